@@ -1,0 +1,117 @@
+// Reads a number as a person or a spreadsheet writes it, without rounding it.
+import big { Integer }
+
+// These are far past any measurement, and stop a cell such as 1e999999999 from filling the memory.
+const most_digits = 400
+const largest_exponent = 400
+
+const currency_signs: List<Text> = ["$", "€", "£", "¥", "₹"]
+
+pub type DecimalMark = point | comma
+
+// The number is `digits` times ten to the power of `exponent`, so 1.50 mm has 150, -2 and "mm".
+pub data Number { digits: Integer, exponent: Int, unit: Text }
+
+// Reads a cell such as "-1,204.5", "3e-7", "12 mm" or "$4".
+pub fn read(cell: Str, mark: DecimalMark) -> Number? {
+  plain = cell.replace("−", "-").replace("\u{a0}", " ").replace("\u{202f}", " ")
+  (sign, unsigned) = split_sign(plain.trim())
+  (currency, amount) = split_currency(unsigned)
+  (figures, after_figures) = split_figures(amount)
+  (digits, places) = try read_figures(figures, mark)
+  (exponent, suffix) = try split_exponent(after_figures)
+  if not is_unit(suffix.trim()) { return none }
+  Number {
+    digits: try Integer.parse_decimal("{sign}{digits}", max_digits: most_digits),
+    exponent: exponent - places,
+    unit: "{currency}{suffix.trim()}",
+  }
+}
+
+// The mark that these cells must have been written with, unless they could have either.
+pub fn mark_of(cells: [Text]) -> DecimalMark? {
+  var lead_of_point = 0
+  for cell in cells {
+    if not cell.has('.') and not cell.has(',') { continue }
+    if read(cell, :point) is not none { lead_of_point += 1 }
+    if read(cell, :comma) is not none { lead_of_point -= 1 }
+  }
+
+  if lead_of_point > 0 { :point } else if lead_of_point < 0 { :comma } else { none }
+}
+
+// Counts each number in the smallest decimal place that any of them has, so 1.5 and 0.25 become 150
+// and 25. That's just another unit, in which they're all whole.
+pub fn as_whole_numbers(numbers: [Number]) -> List<Integer> {
+  smallest = numbers.map(number => number.exponent).min() else return []
+  ten = Integer.from_int(10)
+  numbers.map(number => number.digits.mul(ten.pow(number.exponent - smallest)))
+}
+
+fn split_sign(text: Str) -> (Str, Str) {
+  if text.strip_prefix("-") is some(rest) { return ("-", rest) }
+  ("", text.strip_prefix("+") else text)
+}
+
+fn split_currency(text: Str) -> (Text, Str) {
+  for sign in currency_signs {
+    if text.strip_prefix(sign) is some(rest) { return (sign, rest.trim()) }
+  }
+
+  ("", text)
+}
+
+// The figures are the digits at the start, with the marks and spaces among them.
+fn split_figures(text: Str) -> (Str, Str) {
+  var end = 0
+  while end < text.size
+      and (text[end] is '0'..='9' | '.' | ',' or is_space_before_digit(text, end)) {
+    end += 1
+  }
+
+  (text[..end], text[end..])
+}
+
+fn is_space_before_digit(text: Str, at: Int) -> Bool {
+  text[at] == ' ' and at + 1 < text.size and text[at + 1].is_digit()
+}
+
+// Gives the bare digits, and how many of them come after the decimal mark.
+fn read_figures(figures: Str, mark: DecimalMark) -> (Text, Int)? {
+  (decimal, thousands) = if mark == :point { (".", ",") } else { (",", ".") }
+  (whole, after_mark) = figures.cut_text(decimal)
+  fraction = after_mark else ""
+  digits = (try ungrouped(whole.replace(thousands, " "))) + fraction
+  if digits.is_empty() or not digits.bytes.all(byte => byte.is_digit()) { return none }
+  (digits, fraction.size)
+}
+
+// Joins "1 200 000", or India's "12 00 000". Other groups, as in "1 5", aren't thousands.
+fn ungrouped(whole: Str) -> Text? {
+  groups = whole.split(' ').list()
+  if groups.size <= 1 { return whole }
+  first = groups[0]
+  is_grouped = 1 <= first.size <= 3
+    and not first.starts_with("0")
+    and groups[1..].all(group => group.size is 2 | 3)
+    and groups[groups.size - 1].size == 3
+  if is_grouped { whole.replace(" ", "") } else { none }
+}
+
+// Takes "e-7" off the start of the text. It's none if the exponent is too large.
+fn split_exponent(text: Str) -> (Int, Str)? {
+  if not text.starts_with("e") and not text.starts_with("E") { return (0, text) }
+  (sign, rest) = split_sign(text[1..])
+  length = rest.bytes.find_where(byte => not byte.is_digit()) else rest.size
+  if length == 0 { return (0, text) }
+  size = try rest[..length].to_int()
+  if size > largest_exponent { return none }
+  (if sign == "-" { -size } else { size }, rest[length..])
+}
+
+// This turns away the rest of a date or a time, and the second part of "5 ft 3 in".
+fn is_unit(text: Str) -> Bool {
+  first = text.bytes.first() else return true
+  first is 'a'..='z' | 'A'..='Z' | '%' | '"' | '\'' | 128..=255
+    and text.words().all(word => not word[0].is_digit())
+}
