@@ -1,0 +1,121 @@
+// Takes the unit out of a column, by saying how far each value is from the lowest to the highest.
+// Floats would round differently in each unit, and Seek could grow that into a different station.
+// So this is done in whole numbers, and every unit gives the very same levels.
+import big { Integer }
+
+pub const top_level = 1 << 40
+
+// The lowest value gets level 0, and the highest gets `top_level`. If they're equal, all get 0.
+pub fn levels(values: [Integer]) -> List<Int> {
+  claim result.size == values.size
+  claim every i in 0..values.size {
+    low = lowest(values).value()
+    result[i] == level_of(values[i].value() - low, highest(values).value() - low)
+  }
+
+  if values.is_empty() { return [] }
+  (low, high) = (lowest(values), highest(values))
+  values.map(value => level(value, low, high))
+}
+
+// Whether each value of `after` is its value in `before`, times `times / over`, plus `plus / over`.
+// From Celsius to Fahrenheit, those are 9, 5 and 160.
+pub spec fn is_change_of_unit(
+  before: [Integer],
+  after: [Integer],
+  times: Int,
+  over: Int,
+  plus: Int,
+) -> Bool {
+  times > 0
+    and over > 0
+    and after.size == before.size
+    and every i in 0..before.size { after[i].value() * over == before[i].value() * times + plus }
+}
+
+pub proof fn every_unit_gives_the_same_levels(
+  before: [Integer],
+  after: [Integer],
+  times: Int,
+  over: Int,
+  plus: Int,
+) {
+  require is_change_of_unit(before, after, times, over, plus)
+  claim levels(before) == levels(after)
+
+  if before.is_empty() { return }
+  (low, high) = (lowest(before).value(), highest(before).value())
+  (new_low, new_high) = (lowest(after).value(), highest(after).value())
+
+  // A change of unit keeps the values in order, so the ends of the column stay its ends.
+  prove new_low * over == low * times + plus
+  prove new_high * over == high * times + plus
+  prove every i in 0..before.size { levels(before)[i] == levels(after)[i] } by {
+    equal_shares_have_one_level(
+      before[i].value() - low,
+      high - low,
+      after[i].value() - new_low,
+      new_high - new_low,
+      times,
+      over,
+    )
+  }
+}
+
+proof fn equal_shares_have_one_level(
+  part: Int,
+  whole: Int,
+  new_part: Int,
+  new_whole: Int,
+  times: Int,
+  over: Int,
+) {
+  require times > 0, over > 0, 0 <= part <= whole
+  require new_part * over == part * times, new_whole * over == whole * times
+  claim level_of(part, whole) == level_of(new_part, new_whole)
+
+  if whole == 0 { return }
+  prove new_whole > 0 and new_part >= 0
+  prove new_part * whole == part * new_whole
+  spec shared = level_of(part, whole)
+  prove shared * whole <= part * top_level < (shared + 1) * whole
+  prove shared * new_whole <= new_part * top_level < (shared + 1) * new_whole
+}
+
+spec fn level_of(part: Int, whole: Int) -> Int {
+  if whole == 0 { 0 } else { part * top_level / whole }
+}
+
+fn level(value: Integer, low: Integer, high: Integer) -> Int {
+  proved require low.value() <= value.value() <= high.value()
+  claim result == level_of(value.value() - low.value(), high.value() - low.value())
+
+  division = value.sub(low).mul_int(top_level).div_rem_floor(high.sub(low)) else return 0
+  division.quotient.to_int() else panic("a level is at most the top level")
+}
+
+fn lowest(values: [Integer]) -> Integer {
+  require not values.is_empty()
+  claim any value in values { value.value() == result.value() }
+  claim every value in values { result.value() <= value.value() }
+
+  var found = values[0]
+  for value in values {
+    if value.compare(found) < 0 { found = value }
+  }
+
+  found
+}
+
+fn highest(values: [Integer]) -> Integer {
+  require not values.is_empty()
+  claim any value in values { value.value() == result.value() }
+  claim every value in values { result.value() >= value.value() }
+
+  var found = values[0]
+  for value in values {
+    if value.compare(found) > 0 { found = value }
+  }
+
+  found
+}
