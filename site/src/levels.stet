@@ -6,7 +6,7 @@ import big { Integer }
 pub const top_level = 1 << 40
 
 // The lowest value gets level 0, and the highest gets `top_level`. If they're equal, all get 0.
-pub fn levels(values: [Integer]) -> List<Int> {
+pub fn of(values: [Integer]) -> List<Int> {
   claim result.size == values.size
   claim every i in 0..values.size {
     low = lowest(values).value()
@@ -41,7 +41,7 @@ pub proof fn every_unit_gives_the_same_levels(
   plus: Int,
 ) {
   require is_change_of_unit(before, after, times, over, plus)
-  claim levels(before) == levels(after)
+  claim of(before) == of(after)
 
   if before.is_empty() { return }
   (low, high) = (lowest(before).value(), highest(before).value())
@@ -50,7 +50,7 @@ pub proof fn every_unit_gives_the_same_levels(
   // A change of unit keeps the values in order, so the ends of the column stay its ends.
   prove new_low * over == low * times + plus
   prove new_high * over == high * times + plus
-  prove every i in 0..before.size { levels(before)[i] == levels(after)[i] } by {
+  prove every i in 0..before.size { of(before)[i] == of(after)[i] } by {
     equal_shares_have_one_level(
       before[i].value() - low,
       high - low,

@@ -1,4 +1,4 @@
-fn levels_of(values: [Int]) -> List<Int> { levels(values.map(value => Integer.from_int(value))) }
+fn levels_of(values: [Int]) -> List<Int> { of(values.map(value => Integer.from_int(value))) }
 
 test "a level says how far a value is from the lowest to the highest" {
   expect levels_of([10, -10, 30, 0]) == [top_level / 2, 0, top_level, top_level / 4]

@@ -1,0 +1,66 @@
+// The object that the page turns: a point for each row, with a dimension for each column.
+import big { Integer }
+import math
+import ./levels
+import ./vector { Vector, dot }
+
+// Each column is centered on its mean and divided by its spread, so none outweighs another.
+pub type Cloud {
+  pub readonly points: List<Vector>,
+  // How strongly each column goes with each other one, from -1 to 1.
+  correlations: List<Vector>,
+}
+
+pub fn Cloud.new(rows: Size, columns: [List<Integer>]) -> Cloud {
+  require columns.all(column => column.size == rows)
+  claim result.points.size == rows
+
+  from_levels(rows, columns.map(column => levels.of(column)))
+}
+
+// The picture, its signal and Seek are all worked out from the cloud, and never see the table.
+pub proof fn changing_a_unit_leaves_the_cloud(
+  rows: Size,
+  before: [List<Integer>],
+  after: [List<Integer>],
+  changed: Size,
+  times: Int,
+  over: Int,
+  plus: Int,
+) {
+  require before.all(column => column.size == rows),
+    after.size == before.size,
+    changed < before.size
+  require every i in 0..before.size { i == changed or after[i] == before[i] }
+  require levels.is_change_of_unit(before[changed], after[changed], times, over, plus)
+  claim identical(Cloud(rows, before), Cloud(rows, after))
+
+  levels.every_unit_gives_the_same_levels(before[changed], after[changed], times, over, plus)
+}
+
+pub fn Cloud.dimensions(self) -> Size { @correlations.size }
+
+// How the points' positions along `a` go with their positions along `b`.
+pub fn Cloud.covariance(self, a: [F64], b: [F64]) -> F64 {
+  var total = 0.0
+  for i, row in @correlations { total += a[i] * dot(row, b) }
+  total
+}
+
+fn from_levels(rows: Size, columns: [List<Int>]) -> Cloud {
+  claim result.points.size == rows
+
+  standard = columns.map(column => standardized(column))
+  Cloud {
+    points: List.filled_by(rows, row => standard.map(column => column[row])),
+    correlations: standard.map(a => standard.map(b => dot(a, b) / F64(rows))),
+  }
+}
+
+fn standardized(column: [Int]) -> Vector {
+  values = column.map(level => F64(level))
+  mean = math.sum(values) / F64(values.size)
+  centered = values.map(value => value - mean)
+  spread = (dot(centered, centered) / F64(values.size)).sqrt()
+  if spread > 0.0 { vector.scaled(centered, 1.0 / spread) } else { centered }
+}
