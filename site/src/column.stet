@@ -1,0 +1,38 @@
+// Works out what a column holds, from its cells.
+import ./number { DecimalMark, Number }
+
+const words_for_nothing: List<Text> = [
+  "", "-", "–", "—", ".", "?", "na", "n/a", "#n/a", "nan", "null",
+]
+
+// How a column's numbers are written. The unit is empty if the cells don't give one.
+pub data Notation { mark: DecimalMark, unit: Text }
+
+// A number in another unit than the rest can't be compared with them, so it isn't read.
+pub fn Notation.read(self, cell: Str) -> Number? {
+  found = try number.read(cell, @mark)
+  if found.unit == @unit { found } else { none }
+}
+
+// It's none for a column of words. At least half of what's filled in has to be numbers.
+pub fn notation_of(cells: [Text], usual_mark: DecimalMark) -> Notation? {
+  mark = number.mark_of(cells) else usual_mark
+  units = cells.filter_map(cell => number.read(cell, mark)?.unit)
+  unit = try commonest(units)
+  filled = cells.count(cell => not is_missing(cell))
+  if units.count(other => other == unit) * 2 >= filled { Notation { mark, unit } } else { none }
+}
+
+pub fn is_missing(cell: Str) -> Bool { words_for_nothing.has(cell.lower_ascii()) }
+
+// A serial number isn't a measurement. Only the name can tell, since 1, 2, 3 might be inches.
+pub fn is_serial_number(name: Str) -> Bool {
+  lower = name.lower_ascii().replace("_", " ")
+  lower is "#" | "id" | "index" | "no" | "no." | "row" or lower.ends_with(" id")
+}
+
+pub fn commonest<T: Key + Copy + Owned>(items: [T]) -> T? {
+  var counts = Map<T, Int>()
+  for item in items { counts.get_or_insert(item, 0) += 1 }
+  counts.keys().max_by(item => counts.get(item) else 0)
+}
