@@ -1,5 +1,6 @@
 // Splits pasted text into rows of cells.
 import csv
+import ./number { DecimalMark }
 
 // `line` is where the row starts in the text, counting from 1.
 pub data Row { key line: Int, cells: List<Text> }
@@ -18,6 +19,12 @@ pub fn rows_of(text: Str) -> List<Row> {
   // A quote that's never closed would take all the later rows with it, so then quotes are just
   // text.
   read_quoted(quoted, separator) catch _ { split_at(lines, separator) }
+}
+
+// Where the numbers leave it open, semicolons are the sign of a country that writes decimal commas.
+pub fn decimal_mark_of(text: Str, rows: [Row]) -> DecimalMark {
+  number.mark_of(rows[..min(rows.size, 200)].flat_map(row => row.cells))
+    else (if csv.guess_separator(text) == ';' { :comma } else { :point })
 }
 
 fn read_quoted(text: Str, separator: csv.Separator) -> List<Row> {

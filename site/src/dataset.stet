@@ -1,0 +1,127 @@
+// A table that has been read: its columns, the rows that are dots, and the rows that were skipped.
+import big { Integer }
+import ./cloud { Cloud }
+import ./column { Notation }
+import ./number
+import ./sheet { Row }
+import ./source { Source }
+
+// With two columns there's only one picture, and nothing to tune.
+pub const fewest_dials = 3
+
+pub type Role = measured(Notation) | ignored | words
+pub data Column { key position: Int, name: Text, role: Role }
+
+pub type Dataset {
+  pub readonly columns: List<Column>,
+  // The measured columns, less any that are the same in every row. These are the cloud's
+  // dimensions.
+  pub readonly dials: List<Column>,
+  // The complete rows. Each is the point at the same position in the cloud.
+  pub readonly kept: List<Row>,
+  pub readonly skipped: List<Row>,
+  pub readonly cloud: Cloud,
+}
+  claim @cloud.points.size == @kept.size
+  claim every row in @kept { is_complete(row, @columns) }
+  claim every row in @skipped { not is_complete(row, @columns) }
+
+pub fn read(from: Source) -> Dataset {
+  var rows = sheet.rows_of(from.text)
+  var names = List<Text>()
+  if from.has_header and source.top_of(rows) is some(top) { names = rows.remove(top).cells }
+  Dataset(rows, columns_of(rows, names, from))
+}
+
+pub fn Dataset.new(rows: [Row], columns: List<Column>) -> Dataset {
+  claim result.columns == columns
+  claim result.kept == rows.filter(row => is_complete(row, columns))
+  claim result.skipped == rows.filter(row => not is_complete(row, columns))
+
+  // No row is lost, and none counts twice.
+  claim result.cloud.points.size + result.skipped.size == rows.size
+
+  var kept = List<Row>(), skipped = List<Row>()
+  for row in rows {
+    if is_complete(row, columns) { kept.push(row) } else { skipped.push(row) }
+  }
+
+  var dials = List<Column>(), measurements = List<List<Integer>>()
+  for column in columns {
+    :measured(notation) = column.role else continue
+    values = values_in(kept, column.position, notation)
+    if values.all(value => value == values[0]) { continue }
+    dials.push(column)
+    measurements.push(values)
+  }
+
+  Dataset { columns, dials, cloud: Cloud(kept.size, measurements), kept, skipped }
+}
+
+pub fn Dataset.can_be_tuned(self) -> Bool { @dials.size >= fewest_dials }
+
+// Says what's wrong with a skipped row, so that someone can mend it.
+pub fn Dataset.reason_for_skipping(self, row: Row) -> Text {
+  if has_extra_cells(row, @columns) {
+    return "It has {row.cells.size} cells, and the table has {@columns.size} columns."
+  }
+
+  @columns.filter_map(column => column.complaint_about(row)).join(" ")
+}
+
+// A row is complete if it has a number in each measured column. One that's too long isn't, since a
+// stray separator may have pushed its numbers into the wrong columns.
+fn is_complete(row: Row, columns: [Column]) -> Bool {
+  not has_extra_cells(row, columns) and columns.all(column => column.is_filled_in(row))
+}
+
+fn has_extra_cells(row: Row, columns: [Column]) -> Bool {
+  row.cells.size > columns.size and row.cells[columns.size..].any(cell => not cell.is_empty())
+}
+
+fn Column.is_filled_in(self, row: Row) -> Bool {
+  :measured(notation) = @role else return true
+  notation.read(row.cell(@position)) is not none
+}
+
+fn Column.complaint_about(self, row: Row) -> Text? {
+  :measured(notation) = @role else return none
+  if @is_filled_in(row) { return none }
+  cell = row.cell(@position)
+  if column.is_missing(cell) { return "{@name} is missing." }
+  if number.read(cell, notation.mark) is none {
+    return "{@name} is “{cell}”, which isn't a number."
+  }
+
+  "{@name} is “{cell}”, which isn't in the same unit as the rest."
+}
+
+fn values_in(rows: [Row], position: Int, notation: Notation) -> List<Integer> {
+  claim result.size == rows.size
+
+  numbers = rows.map(row => notation.read(row.cell(position)) else panic("the row is complete"))
+  number.as_whole_numbers(numbers)
+}
+
+fn columns_of(rows: [Row], names: [Text], from: Source) -> List<Column> {
+  width = if names.is_empty() {
+    column.commonest(rows.map(row => row.cells.size)) else 0
+  } else {
+    names.size
+  }
+
+  usual_mark = sheet.decimal_mark_of(from.text, rows)
+  List.filled_by(width, position => {
+    name = names.get(position) else ""
+    notation = column.notation_of(rows.map(row => Text(row.cell(position))), usual_mark)
+    Column {
+      position,
+      name: if name.is_empty() { "Column {position + 1}" } else { name },
+      role: match notation {
+        none => :words
+        some(_) if from.ignored.has(position) => :ignored
+        some(found) => :measured(found)
+      },
+    }
+  })
+}

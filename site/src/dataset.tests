@@ -1,0 +1,97 @@
+fn dataset_of(text: Str) -> Dataset { read(source.guess("", text)) }
+
+fn complaints(found: Dataset) -> List<Text> {
+  found.skipped.map(row => "{row.line}: {found.reason_for_skipping(row)}")
+}
+
+const untidy = """
+  Kind,Length,Width,Ribs
+  whelk,10 mm,4,7
+  whelk,,NA,8
+  ,12 mm,5,9
+
+  cockle,1.3 cm,6,2
+  cockle,14 mm,six,3
+  cockle,15 mm,1,5,3
+  cockle,16 mm,7,4,,
+  cockle,16 mm,7,4
+  limpet,17 mm
+  """
+
+test "each complete row is a point, even a repeated one, and each other row is listed with why" {
+  found = dataset_of(untidy)
+  expect found.kept.map(row => row.line) == [2, 4, 9, 10]
+  expect found.cloud.points.size == 4
+  expect found.dials.map(dial => dial.name) == ["Length", "Width", "Ribs"]
+  expect complaints(found) == [
+    "3: Length is missing. Width is missing.",
+    "6: Length is “1.3 cm”, which isn't in the same unit as the rest.",
+    "7: Width is “six”, which isn't a number.",
+    "8: It has 5 cells, and the table has 4 columns.",
+    "11: Width is missing. Ribs is missing.",
+  ]
+}
+
+test "a gap in an ignored column doesn't cost a row" {
+  found = read(Source { ..source.guess("", untidy), ignored: [1] })
+  expect found.kept.map(row => row.line) == [2, 4, 6, 9, 10]
+  expect not found.can_be_tuned()
+}
+
+test "a column that never varies gets no dial" {
+  found = dataset_of("a,b,c,d\n1,5,2,3\n2,5.0,1,4")
+  expect found.dials.map(dial => dial.name) == ["a", "c", "d"]
+}
+
+test "a table with no names keeps its first row, and a title is listed as skipped" {
+  found = dataset_of("My shells\n1,2,3\n4,6,5")
+  expect found.dials.map(dial => dial.name) == ["Column 1", "Column 2", "Column 3"]
+  expect found.kept.map(row => row.line) == [2, 3] and found.skipped.map(row => row.line) == [1]
+}
+
+test "semicolons and decimal commas give the same cloud as commas and points" {
+  european = dataset_of("a;b;c\n1,250;2;3\n4;6;5\n2;1;9")
+  expect european.cloud == dataset_of("a,b,c\n1.25,2,3\n4,6,5\n2,1,9").cloud
+}
+
+type Tenths = Decimal(1)
+type Hundredths = Decimal(2)
+type Unit = inches_to_millimeters | celsius_to_fahrenheit | celsius_to_kelvin | tiny | with_commas
+
+fn converted(tenths: Int, unit: Unit) -> Text {
+  match unit {
+    :inches_to_millimeters => "{Hundredths.units(tenths * 254)} mm"
+    :celsius_to_fahrenheit => "{Hundredths.units(tenths * 18 + 3200)}°F"
+    :celsius_to_kelvin => "{Hundredths.units(tenths * 10 + 27315)}"
+    :tiny => "{tenths * 1602176634}e-329"
+    :with_commas => (tenths * 100).with_commas()
+  }
+}
+
+test "a column in another unit gives the very same cloud" (rows: List<(i16, u8, u8)>, unit: Unit) {
+  var before = "a\tb\tc\n", after = "a (new unit)\tb\tc\n"
+  for (tenths, b, c) in rows {
+    before += "{Tenths.units(tenths)}\t{b}\t{c}\n"
+    after += "{converted(tenths, unit)}\t{b}\t{c}\n"
+  }
+
+  expect dataset_of(after).kept.size == rows.size
+  expect dataset_of(after).cloud == dataset_of(before).cloud
+}
+
+test "every line with a gap is skipped, and no other" (rows: List<(u8?, u8?, u8?)>) {
+  var text = "a,b,c\n1,1,1\n", whole: List<Int> = [2], gappy = List<Int>()
+  for index, (a, b, c) in rows {
+    cells = [a, b, c].map(cell => cell.map(value => "{value}") else "")
+    text += cells.join(",") + "\n"
+    if cells.has("") { gappy.push(index + 3) } else { whole.push(index + 3) }
+  }
+
+  found = dataset_of(text)
+  expect found.kept.map(row => row.line) == whole and found.skipped.map(row => row.line) == gappy
+}
+
+test "any text can be read, and each skipped row has a reason" (text: Text) {
+  found = dataset_of(text)
+  expect found.skipped.all(row => not found.reason_for_skipping(row).is_empty())
+}
