@@ -1,0 +1,112 @@
+// The cloud's shadow on a plane, and how it's fitted to the round screen.
+import ./cloud { Cloud }
+import ./plane { Plane }
+import ./vector { dot }
+
+// A shadow that's thinner than this, where a column's spread is 1, is little more than rounding.
+pub const thinnest = 0.03
+
+// The screen reaches at most this many spreads from the middle. Dots beyond that wait at its rim.
+const widest_view = 4.5
+
+pub data Point { x: F64, y: F64 }
+
+pub fn Point.distance_to(self, other: Point) -> F64 { (@x - other.x).hypot(@y - other.y) }
+
+pub fn cast(cloud: Cloud, plane: Plane) -> List<Point> {
+  claim result.size == cloud.points.size
+
+  cloud.points.map(point => Point { x: dot(point, plane.across), y: dot(point, plane.up) })
+}
+
+// A dot for each of the cloud's points, in order, inside a circle of radius 1. As in any scatter
+// plot, each axis is scaled to suit what's along it.
+pub fn picture(cloud: Cloud, plane: Plane) -> List<Point> {
+  claim result.size == cloud.points.size
+
+  points = cast(cloud, plane)
+  spread = spread_of(points)
+  (width, height) = (max(spread.xx.sqrt(), thinnest), max(spread.yy.sqrt(), thinnest))
+  scaled = points.map(point => Point {
+    x: (point.x - spread.middle.x) / width,
+    y: (point.y - spread.middle.y) / height,
+  })
+
+  var radius = 1.0
+  for point in scaled {
+    radius = max(radius, min(point.x.hypot(point.y), widest_view))
+  }
+
+  scaled.map(point => {
+    reach = max(radius, point.x.hypot(point.y))
+    Point { x: point.x / reach, y: point.y / reach }
+  })
+}
+
+// Where the points are centered, with their variances and their covariance.
+pub data Spread { middle: Point, xx: F64, xy: F64, yy: F64 }
+
+// Far strays hardly count, or one mistyped number would squash all the rest into a false clump.
+pub fn spread_of(points: [Point]) -> Spread {
+  var spread = weighted_spread(points, _ => 1.0)
+  for _ in 0..2 {
+    rounder = spread.rounder()
+    spread = weighted_spread(points, point => trust_in(rounder.apply(point)))
+  }
+
+  spread
+}
+
+// The spread across the shadow's narrowest direction.
+pub fn Spread.thickness(self) -> F64 {
+  max((@xx + @yy) / 2.0 - ((@xx - @yy) / 2.0).hypot(@xy), 0.0).sqrt()
+}
+
+// The angle of the shadow's longest direction.
+pub fn Spread.slant(self) -> F64 { (2.0 * @xy).atan2(@xx - @yy) / 2.0 }
+
+// Stretches and shears a shadow until its spread is 1 in every direction.
+pub type Rounder { middle: Point, shear: F64, x_scale: F64, y_scale: F64 }
+
+pub fn Spread.rounder(self) -> Rounder {
+  least = 1e-6
+  shear = @xy / max(@xx, least)
+  Rounder {
+    middle: @middle,
+    shear,
+    x_scale: 1.0 / max(@xx, least).sqrt(),
+    y_scale: 1.0 / max(@yy - shear * @xy, least).sqrt(),
+  }
+}
+
+pub fn Rounder.apply(self, point: Point) -> Point {
+  (x, y) = (point.x - @middle.x, point.y - @middle.y)
+  Point { x: x * @x_scale, y: (y - @shear * x) * @y_scale }
+}
+
+// This falls away gradually, so that the picture doesn't jump as a stray swings out.
+fn trust_in(rounded: Point) -> F64 {
+  excess = max(rounded.x * rounded.x + rounded.y * rounded.y - 25.0, 0.0) / 15.0
+  1.0 / (1.0 + excess * excess)
+}
+
+fn weighted_spread(points: [Point], weight_of: fn(Point) -> F64) -> Spread {
+  var total = 1e-12, x = 0.0, y = 0.0, xx = 0.0, xy = 0.0, yy = 0.0
+  for point in points {
+    weight = weight_of(point)
+    total += weight
+    x += weight * point.x
+    y += weight * point.y
+    xx += weight * point.x * point.x
+    xy += weight * point.x * point.y
+    yy += weight * point.y * point.y
+  }
+
+  middle = Point { x: x / total, y: y / total }
+  Spread {
+    middle,
+    xx: max(xx / total - middle.x * middle.x, 0.0),
+    xy: xy / total - middle.x * middle.y,
+    yy: max(yy / total - middle.y * middle.y, 0.0),
+  }
+}
