@@ -36,7 +36,7 @@ pub fn clarity(cloud: Cloud, plane: Plane) -> F64 {
   // Even a true haze is a little lumpy, and more so with few dots. Most of that is taken off.
   lumpiness = 0.7 / (F64(points.size) * blur * blur)
   shortfall = max(haze - entropy_of(density) - lumpiness, 0.0)
-  solidity * (1.0 - (-1.6 * shortfall).exp())
+  solidity * (1.0 - (-2.0 * shortfall).exp())
 }
 
 // Each dot is shared among the four cells round it, so the score changes smoothly as it moves.
