@@ -1,6 +1,7 @@
 // The object that the page turns: a point for each row, with a dimension for each column.
 import big { Integer }
 import math
+import random { Rng }
 import ./levels
 import ./vector { Vector, dot }
 
@@ -45,6 +46,11 @@ pub fn Cloud.covariance(self, a: [F64], b: [F64]) -> F64 {
   var total = 0.0
   for i, row in @correlations { total += a[i] * dot(row, b) }
   total
+}
+
+// The same cloud with at most `count` of its points, picked at random.
+pub fn Cloud.thinned(self, count: Size, edit rng: Rng) -> Cloud {
+  Cloud { points: rng.sample(@points, count), correlations: @correlations }
 }
 
 fn from_levels(rows: Size, columns: [List<Int>]) -> Cloud {

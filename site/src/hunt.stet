@@ -1,0 +1,106 @@
+// Searches for views with a strong signal. It only proposes them, and the band decides what's
+// saved.
+//
+// It climbs roughly from many random views, and then climbs the most promising of those to their
+// very peaks. The rough climbs steer away from the saved stations. The fine ones don't, so a
+// blurred copy of a station slides back onto it, and isn't mistaken for a new one.
+import random { Rng }
+import ./cloud { Cloud }
+import ./likeness { likeness, unrelated }
+import ./plane { Plane, Turn }
+import ./shadow
+import ./signal { clarity }
+import ./vector { Vector }
+
+const rough_climbs = 20
+const fine_climbs = 4
+const rough_degrees: List<F64> = [45.0, 30.0, 30.0, 20.0, 12.0]
+const fine_degrees: List<F64> = [20.0, 12.0, 8.0, 8.0, 5.0, 3.0, 2.0, 1.0]
+
+// More rows than this would slow the search without making it surer.
+const most_rows = 700
+
+// The peaks that were found, with the most worthwhile first. The same seed gives the same peaks.
+pub fn peaks(whole: Cloud, start: Plane, taken: [Plane], seed: Int) -> List<Plane> {
+  var rng = random.new(seed)
+  cloud = whole.thinned(most_rows, edit rng)
+  used = taken.flat_map(station => [station.across, station.up])
+
+  // The person may have tuned in most of a station already, so one climb begins where they are.
+  var starts: List<List<Vector>> = [directions_from(cloud, [start.across, start.up], edit rng)]
+  for attempt in 0..rough_climbs {
+    // Every other climb is kept to the directions that no station has used.
+    avoided = if attempt % 2 == 0 { unrelated(cloud, used) } else { [] }
+    directions = directions_from(cloud, avoided, edit rng)
+    starts.push(directions[min(avoided.size, directions.size)..])
+  }
+
+  foothills = starts.filter_map(directions => climb(cloud, directions, rough_degrees, taken))
+  var found = List<Plane>()
+  for foothill in best_first(cloud, foothills, taken)[..min(fine_climbs, foothills.size)] {
+    directions = directions_from(cloud, [foothill.across, foothill.up], edit rng)
+    if climb(cloud, directions, fine_degrees, []) is some(peak) {
+      found.push(squared_up(whole, peak))
+    }
+  }
+
+  best_first(whole, found, taken)
+}
+
+// A fair signal that's new is worth more than a strong one that borrows an axis from a station, and
+// that's worth more than the faint lumps in static.
+fn worth(cloud: Cloud, view: Plane, taken: [Plane]) -> F64 {
+  clarity(cloud, view) * (-2.5 * overlap(cloud, view, taken)).exp()
+}
+
+// How alike the view is to the station that it's most like.
+fn overlap(cloud: Cloud, view: Plane, taken: [Plane]) -> F64 {
+  var most = 0.0
+  for station in taken { most = max(most, likeness(cloud, station, view)) }
+  most
+}
+
+fn best_first(cloud: Cloud, views: [Plane], taken: [Plane]) -> List<Plane> {
+  var rated = views.map(view => (worth(cloud, view, taken), view))
+  rated.sort_with((a, b) => a.0 > b.0)
+  rated.map(pair => pair.1)
+}
+
+// Every direction that the cloud has, beginning with these. They're unrelated to each other, so
+// that tipping one toward another changes the picture equally however the columns go together.
+fn directions_from(cloud: Cloud, first: List<Vector>, edit rng: Rng) -> List<Vector> {
+  size = cloud.dimensions()
+  unrelated(cloud, first + List.filled_by(size, _ => vector.at_random(size, edit rng)))
+}
+
+// The first two directions are the view's axes. This tips each toward each of the hidden ones in
+// turn, and keeps the tips that help.
+fn climb(cloud: Cloud, from: [Vector], steps: [F64], taken: [Plane]) -> Plane? {
+  if from.size < 2 { return none }
+  var directions: List<Vector> = from
+  var best = worth(cloud, plane.through(directions[0], directions[1]), taken)
+  for degrees in steps {
+    for hidden in 2..directions.size {
+      for axis in 0..2 {
+        for angle in [degrees.to_radians(), -degrees.to_radians()] {
+          (cos, sin) = (angle.cos(), angle.sin())
+          tipped = vector.mix(directions[axis], cos, directions[hidden], sin)
+          reached = worth(cloud, plane.through(tipped, directions[1 - axis]), taken)
+          if reached <= best { continue }
+          best = reached
+          directions[hidden] = vector.mix(directions[axis], -sin, directions[hidden], cos)
+          directions[axis] = tipped
+          break
+        }
+      }
+    }
+  }
+
+  plane.through(directions[0], directions[1])
+}
+
+// Spins a view so that its shadow lies level, and so fills the screen.
+fn squared_up(cloud: Cloud, view: Plane) -> Plane {
+  slant = shadow.spread_of(shadow.cast(cloud, view)).slant()
+  view.turned(Turn { from: view.across, to: view.up, angle: slant })
+}

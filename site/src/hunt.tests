@@ -1,0 +1,30 @@
+import ./helpers { cloud_of, facing, planted_rows }
+
+fn best_peak(cloud: Cloud, taken: [Plane]) -> Plane {
+  peaks(cloud, facing(4, 5), taken, each(1, 2, 3))[0]
+}
+
+test "the hunt finds the clumps first" {
+  cloud = cloud_of(planted_rows())
+  expect likeness(cloud, best_peak(cloud, []), facing(2, 3)) > 0.98
+}
+
+test "once the clumps are saved, the hunt finds the ring" {
+  cloud = cloud_of(planted_rows())
+  expect likeness(cloud, best_peak(cloud, [facing(2, 3)]), facing(0, 1)) > 0.98
+}
+
+test "the hunt sees through a size that swamps every column" {
+  cloud = cloud_of(
+    planted_rows()
+      .map(row => List.filled_by(6, i => 5.0 * row[5] + (if i < 5 { row[i] } else { 0.0 })))
+  )
+  expect signal.score(cloud, best_peak(cloud, [])) > 70
+}
+
+test "the hunt copes with tiny tables and repeated columns" (rows: [(u8, Bool); 4], seed: Int) {
+  cloud = cloud_of(rows.map(((a, b)) => [F64(a), F64(a), if b { 1.0 } else { 0.0 }]))
+  for peak in peaks(cloud, facing(0, 1, dimensions: 3), [], seed) {
+    expect (peak.share(0) + peak.share(1) + peak.share(2)).is_near(1.0, 1e-9)
+  }
+}
