@@ -1,0 +1,52 @@
+.scope {
+  position: relative;
+  width: 100%;
+  aspect-ratio: 1;
+  border-radius: 50%;
+  background:
+    radial-gradient(circle at 36% 26%, #ffffff0b, transparent 42%),
+    radial-gradient(closest-side, #0c2620, #071613 70%, #030a09 88.4%, #6b5330 88.8%, #1b1712 89.4%, #28211a 98.6%, #7a5f37 99.4%);
+  box-shadow: 0 1.5rem 4rem #000a;
+}
+
+canvas {
+  display: block;
+  width: 100%;
+  height: 100%;
+  border-radius: 50%;
+}
+
+.meter {
+  display: grid;
+  grid-template-columns: auto 1fr 2.2ch;
+  gap: 0.9rem;
+  align-items: center;
+  width: 100%;
+}
+
+#signal-name {
+  font: var(--engraved);
+  letter-spacing: 0.14em;
+  text-transform: uppercase;
+  color: var(--muted-foreground);
+}
+
+#strength {
+  font-size: 1.35rem;
+  font-variant-numeric: tabular-nums;
+  line-height: 1;
+  text-align: end;
+  color: var(--phosphor);
+}
+
+.scale {
+  position: relative;
+  height: 0.9rem;
+  background: #ffffff14;
+  mask: linear-gradient(90deg, #000 62%, transparent 62%) 0 0 / 2% 100%;
+}
+
+.lit {
+  height: 100%;
+  background: var(--phosphor);
+}

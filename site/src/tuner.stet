@@ -1,0 +1,73 @@
+// The table that's open, the angle that it's seen from, and how that angle is moving.
+import random
+import ./cloud { Cloud }
+import ./dataset { Dataset }
+import ./plane { Axis, Plane }
+import ./samples { Sample }
+import ./shadow
+import ./signal
+
+// A hand is followed closely, and a flight takes its time so that the eye can follow it.
+type Motion = still | drifting | following(Plane) | flying(Plane)
+
+pub var table = dataset.read(Sample.shells.source())
+pub var angle = static_in(@table.cloud, 0)
+var motion: Motion = if wants_stillness() { :still } else { :drifting }
+
+pub live dots = shadow.picture(@table.cloud, @angle)
+pub live strength = signal.score(@table.cloud, @angle)
+pub live is_drifting = @motion is :drifting
+
+// A dial has to stay under the hand that moves it, so the dials run a little ahead of the picture.
+pub live dialed = if @motion is :following(goal) { goal } else { @angle }
+
+pub fn set_dial(axis: Axis, column: Int, degrees: Int) {
+  @motion = :following(@dialed.with_dial(axis, column, F64(degrees)))
+}
+
+pub fn fly_to(goal: Plane) {
+  if wants_stillness() { @angle = goal }
+  @motion = :flying(goal)
+}
+
+pub fn scramble() { fly_to(static_in(@table.cloud, Random.below(1_000_000))) }
+
+pub fn toggle_drift() {
+  @motion = if @is_drifting { :still } else { :drifting }
+}
+
+task turn {
+  run while @motion is not :still
+
+  var last_frame = await Window.next_frame()
+  loop {
+    now = await Window.next_frame()
+
+    // A hidden tab gets no frames, so a long gap counts as a short one.
+    advance(min(now - last_frame, 100.0) / 1000.0)
+    last_frame = now
+  }
+}
+
+fn advance(seconds: F64) {
+  match @motion {
+    :still => {}
+    :drifting => @angle = @angle.drifted(seconds)
+    :following(goal) => approach(goal, seconds * min(14.0 * @angle.distance_to(goal) + 0.1, 9.0))
+    :flying(goal) => approach(goal, seconds * min(2.6 * @angle.distance_to(goal) + 0.12, 2.2))
+  }
+}
+
+fn approach(goal: Plane, step: F64) {
+  @angle = @angle.toward(goal, step)
+  if @angle == goal { @motion = :still }
+}
+
+fn wants_stillness() -> Bool { Window.matches_media("(prefers-reduced-motion: reduce)") }
+
+// The least clear of a few random views.
+fn static_in(cloud: Cloud, seed: Int) -> Plane {
+  var rng = random.new(seed)
+  views = List.filled_by(6, _ => plane.at_random(cloud.dimensions(), edit rng))
+  views.min_by(view => signal.score(cloud, view)) else panic("there are six views")
+}
