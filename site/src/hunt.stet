@@ -7,8 +7,8 @@
 import random { Rng }
 import ./cloud { Cloud }
 import ./likeness { likeness, unrelated }
-import ./plane { Plane, Turn }
-import ./shadow
+import ./plane { Plane }
+import ./recipe
 import ./signal { clarity }
 import ./vector { Vector }
 
@@ -40,7 +40,7 @@ pub fn peaks(whole: Cloud, start: Plane, taken: [Plane], seed: Int) -> List<Plan
   for foothill in best_first(cloud, foothills, taken)[..min(fine_climbs, foothills.size)] {
     directions = directions_from(cloud, [foothill.across, foothill.up], edit rng)
     if climb(cloud, directions, fine_degrees, []) is some(peak) {
-      found.push(squared_up(whole, peak))
+      found.push(recipe.tidied(whole, peak))
     }
   }
 
@@ -97,10 +97,4 @@ fn climb(cloud: Cloud, from: [Vector], steps: [F64], taken: [Plane]) -> Plane? {
   }
 
   plane.through(directions[0], directions[1])
-}
-
-// Spins a view so that its shadow lies level, and so fills the screen.
-fn squared_up(cloud: Cloud, view: Plane) -> Plane {
-  slant = shadow.spread_of(shadow.cast(cloud, view)).slant()
-  view.turned(Turn { from: view.across, to: view.up, angle: slant })
 }

@@ -62,9 +62,6 @@ pub fn Spread.thickness(self) -> F64 {
   max((@xx + @yy) / 2.0 - ((@xx - @yy) / 2.0).hypot(@xy), 0.0).sqrt()
 }
 
-// The angle of the shadow's longest direction.
-pub fn Spread.slant(self) -> F64 { (2.0 * @xy).atan2(@xx - @yy) / 2.0 }
-
 // Stretches and shears a shadow until its spread is 1 in every direction.
 pub type Rounder { middle: Point, shear: F64, x_scale: F64, y_scale: F64 }
 
