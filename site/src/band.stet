@@ -7,14 +7,14 @@ import ./plane { Plane }
 import ./signal { Score, score }
 
 // A view that Seek found, and the view that it started from.
-pub data Find { plane: Plane, start: Plane }
+pub data Find { id: Int, name: Text, plane: Plane, start: Plane, could_be_chance: Bool = false }
 pub Find is Json
 
-pub data Station { key number: Int, name: Text, find: Find, score: Score, start_score: Score }
+pub data Station { find: Find, score: Score, start_score: Score }
 
 pub type Verdict = saved | no_better | already_saved
 
-pub type Band { cloud: Cloud, pub readonly stations: List<Station> }
+pub type Band { pub readonly cloud: Cloud, pub readonly stations: List<Station> }
   // The scores that a station shows are the real ones, and it beats the view that Seek started
   // from.
   claim every station in @stations {
@@ -29,18 +29,28 @@ pub type Band { cloud: Cloud, pub readonly stations: List<Station> }
     }
   }
 
-pub fn Band.new(cloud: Cloud) -> Band { Band { cloud, stations: [] } }
-
-pub fn Band.judge(self, find: Find) -> Verdict {
-  if score(@cloud, find.plane) <= score(@cloud, find.start) { return :no_better }
-  if @stations.all(station => differ(@cloud, station.find.plane, find.plane)) {
-    :saved
-  } else {
-    :already_saved
+pub fn Band.new(cloud: Cloud, finds: [Find]) -> Band {
+  var band = Band { cloud, stations: [] }
+  size = cloud.dimensions()
+  for find in finds {
+    is_sound = find.plane.fits(size) and find.start.fits(size)
+    if is_sound and band.stations.all(station => station.find.id != find.id) {
+      _ = band.offer(find)
+    }
   }
+
+  band
 }
 
-pub fn Band.offer(edit self, number: Int, name: Str, find: Find) -> Verdict {
+pub fn Band.judge(self, view: Plane, start: Plane) -> Verdict {
+  if @stations.any(station => not differ(@cloud, station.find.plane, view)) {
+    return :already_saved
+  }
+
+  if score(@cloud, view) > score(@cloud, start) { :saved } else { :no_better }
+}
+
+pub fn Band.offer(edit self, find: Find) -> Verdict {
   spec is_better = score(old @cloud, find.plane) > score(old @cloud, find.start)
   spec is_new = every station in old @stations {
     differ(old @cloud, station.find.plane, find.plane)
@@ -57,11 +67,9 @@ pub fn Band.offer(edit self, number: Int, name: Str, find: Find) -> Verdict {
   // Saving a station never costs another.
   claim every i, station in old @stations { identical(@stations[i], station) }
 
-  verdict = @judge(find)
+  verdict = @judge(find.plane, find.start)
   if verdict == :saved {
     @stations.push(Station {
-      number,
-      name,
       find,
       score: score(@cloud, find.plane),
       start_score: score(@cloud, find.start),
@@ -69,4 +77,13 @@ pub fn Band.offer(edit self, number: Int, name: Str, find: Find) -> Verdict {
   }
 
   verdict
+}
+
+pub fn Band.finds(self) -> List<Find> { @stations.map(station => station.find) }
+
+// The first name such as "Station 3" that isn't in use.
+pub fn Band.free_name(self) -> Text {
+  var number = 1
+  while @stations.any(station => station.find.name == "Station {number}") { number += 1 }
+  "Station {number}"
 }

@@ -1,7 +1,9 @@
 // The object that the page turns: a point for each row, with a dimension for each column.
 import big { Integer }
+import codec
 import math
 import random { Rng }
+import sha256
 import ./levels
 import ./vector { Vector, dot }
 
@@ -51,6 +53,29 @@ pub fn Cloud.covariance(self, a: [F64], b: [F64]) -> F64 {
 // The same cloud with at most `count` of its points, picked at random.
 pub fn Cloud.thinned(self, count: Size, edit rng: Rng) -> Cloud {
   Cloud { points: rng.sample(@points, count), correlations: @correlations }
+}
+
+// A cloud with no shape in it, which has as many columns as this one, and as many rows up to a
+// limit.
+pub fn Cloud.static_like(self, most_rows: Size, edit rng: Rng) -> Cloud {
+  rows = min(@points.size, most_rows)
+  from_levels(
+    rows,
+    List.filled_by(
+      @dimensions(),
+      _ => List.filled_by(rows, _ => (1e6 * rng.normal()).to_int_clamped()),
+    ),
+  )
+}
+
+// Names the cloud, so that its stations are found again, whatever units it comes back in.
+pub fn Cloud.fingerprint(self) -> Text {
+  var bytes = List<u8>()
+  for point in @points {
+    for position in point { bytes.put_le32(u32.wrap((1e6 * position).to_int_clamped())) }
+  }
+
+  "{@dimensions()}-{codec.hex(sha256.sha256(bytes)[..8])}"
 }
 
 fn from_levels(rows: Size, columns: [List<Int>]) -> Cloud {

@@ -47,6 +47,21 @@ pub fn peaks(whole: Cloud, start: Plane, taken: [Plane], seed: Int) -> List<Plan
   best_first(whole, found, taken)
 }
 
+// Search hard enough and even static has lumps, above all with few rows and many columns. This
+// hunts in pure static of the cloud's size, and gives a score a little above the best that it finds
+// there.
+pub fn reach_of_chance(cloud: Cloud) -> Int {
+  var rng = random.new(0)
+  static = cloud.static_like(most_rows, edit rng)
+  lumps = peaks(static, plane.at_random(static.dimensions(), edit rng), [], 0)
+  (lumps.map(lump => signal.score(static, lump)).max() else 0) * 5 / 4 + 5
+}
+
+// Whether a view owes little to any station, and doesn't just pair up axes that they have already.
+pub fn is_fresh(cloud: Cloud, view: Plane, taken: [Plane]) -> Bool {
+  overlap(cloud, view, taken) < 0.3
+}
+
 // A fair signal that's new is worth more than a strong one that borrows an axis from a station, and
 // that's worth more than the faint lumps in static.
 fn worth(cloud: Cloud, view: Plane, taken: [Plane]) -> F64 {

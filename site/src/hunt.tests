@@ -28,3 +28,14 @@ test "the hunt copes with tiny tables and repeated columns" (rows: [(u8, Bool); 
     expect (peak.share(0) + peak.share(1) + peak.share(2)).is_near(1.0, 1e-9)
   }
 }
+
+test "the best lump in static is within the reach of chance" {
+  var rng = random.new(each(1, 2, 3))
+  cloud = cloud_of(List.filled_by(each(12, 30, 100, 400), _ => vector.at_random(6, edit rng)))
+  expect signal.score(cloud, peaks(cloud, facing(0, 1), [], 7)[0]) <= reach_of_chance(cloud)
+}
+
+test "a real ring is beyond the reach of chance" {
+  cloud = cloud_of(planted_rows(count: each(100, 300)))
+  expect signal.score(cloud, facing(0, 1)) > reach_of_chance(cloud)
+}

@@ -5,7 +5,7 @@ test "a view doesn't differ from itself, spun, mirrored or nudged" (seed: Int, s
   var rng = random.new(seed)
   cloud = cloud_of(planted_rows(count: 40))
   first = plane.at_random(6, edit rng)
-  spun = first.turned(plane.Turn { from: first.across, to: first.up, angle: F64(spin) })
+  spun = first.spun(F64(spin))
   mirrored = Plane { across: spun.up, up: spun.across }
   nudged = spun.toward(plane.at_random(6, edit rng), 0.3)
   expect [first, spun, mirrored, nudged].all(other => not differ(cloud, first, other))

@@ -21,6 +21,15 @@ pub fn at_random(dimensions: Size, edit rng: Rng) -> Plane {
   through(vector.at_random(dimensions, edit rng), vector.at_random(dimensions, edit rng))
 }
 
+// Whether this is a true plane in so many dimensions. One that was read from storage may not be.
+pub fn Plane.fits(self, dimensions: Size) -> Bool {
+  @across.size == dimensions
+    and @up.size == dimensions
+    and dot(@across, @up).abs() < 1e-6
+    and vector.length(@across).is_near(1.0, 1e-6)
+    and vector.length(@up).is_near(1.0, 1e-6)
+}
+
 pub fn Plane.along(self, axis: Axis) -> [F64] {
   if axis == :across { @across } else { @up }
 }
@@ -56,6 +65,9 @@ pub fn Turn.carry(self, a: [F64]) -> Vector {
 
 // Going through `through` stops the rounding of many small turns from adding up.
 pub fn Plane.turned(self, turn: Turn) -> Plane { through(turn.carry(@across), turn.carry(@up)) }
+
+// Spins the picture clockwise, and shows nothing new.
+pub fn Plane.spun(self, angle: F64) -> Plane { @turned(Turn { from: @across, to: @up, angle }) }
 
 // How far the plane has to turn to become `goal`, in radians.
 pub fn Plane.distance_to(self, goal: Plane) -> F64 {

@@ -27,6 +27,6 @@ test "each percent is its column's share, and they never pass 100" (seed: Int) {
 
 test "tidying undoes any spin or mirroring" (spin: u8) {
   mirrored = each(facing(0, 1), facing(1, 0))
-  spun = mirrored.turned(Turn { from: mirrored.across, to: mirrored.up, angle: F64(spin) })
+  spun = mirrored.spun(F64(spin))
   expect tidied(cloud_of(planted_rows(count: 60)), spun).distance_to(facing(0, 1)) < 0.1
 }
