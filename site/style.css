@@ -54,18 +54,6 @@ main {
   width: min(100%, 34rem);
 }
 
-.controls {
-  display: flex;
-  flex-wrap: wrap;
-  gap: 0.5rem;
-  justify-content: center;
-}
-
-.controls [aria-pressed="true"] {
-  border-color: var(--phosphor);
-  color: var(--phosphor);
-}
-
 .panel {
   display: flex;
   flex-direction: column;
@@ -103,7 +91,7 @@ main {
   .stage {
     grid-area: stage;
     align-self: center;
-    width: min(100%, max(100dvh - 16rem, 20rem));
+    width: min(100%, max(100dvh - 16.5rem, 20rem));
   }
 
   .panel {

@@ -1,8 +1,9 @@
 // A table with many columns, seen as a cloud of static that can be tuned into clusters and rings.
-import icons { Icon }
+import widgets/toasts
+import ./controls { Controls }
 import ./dials { Dials }
 import ./scope { Meter, Scope }
-import ./tuner
+import ./station_list { StationList }
 
 view Page() {
   <div class="radio dark">
@@ -19,15 +20,8 @@ view Page() {
         <Controls/>
       </section>
       <Dials/>
+      <StationList/>
     </main>
-  </div>
-}
-
-view Controls() {
-  <div class="controls">
-    <button on.click={tuner.scramble()}><Icon name={icons.shuffle}/>"Scramble"</button>
-    <button aria-pressed={tuner.is_drifting} on.click={tuner.toggle_drift()}>
-      <Icon name={icons.orbit}/>"Drift"
-    </button>
+    <toasts.ToastList/>
   </div>
 }

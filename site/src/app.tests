@@ -1,4 +1,5 @@
 import test_tabs { BrowserTab, css, open_tab, role, wait }
+import ./page_helpers { strength }
 
 with test_tabs
 
@@ -10,7 +11,7 @@ test "the page opens on static, with a dot for each complete shell" {
   tab = open_tab("/")
   expect tab.is_visible(role(:img, "517 dots, one for each complete row"))
   expect tab.count(css("input[type=range]")) == 16
-  expect (tab.texts(css("#strength"))[0].to_int() else 100) < 10
+  expect strength(tab) < 10
 }
 
 test "the cloud drifts until a dial is moved" {

@@ -60,8 +60,18 @@ input {
     linear-gradient(90deg, #594d3b 1px, transparent 1px) 0 50% / calc((100% - 1px) / 18) 26% repeat-x;
 }
 
+input::-webkit-slider-runnable-track {
+  background: none;
+}
+
+input::-moz-range-track,
+input::-moz-range-progress {
+  background: none;
+}
+
 input::-webkit-slider-thumb {
   appearance: none;
+  border-image: none;
   width: 0.7rem;
   height: 1.3rem;
   border-radius: 3px;

@@ -30,6 +30,21 @@ pub fn dots(pen: CanvasRenderingContext2D, all: [Point]) {
   }
 }
 
+// A station's small picture, on a canvas that's `width` pixels each way.
+pub fn thumbnail(pen: CanvasRenderingContext2D, all: [Point], width: F64) {
+  radius = (34.0 / F64(all.size).sqrt()).clamp(0.8, 3.5)
+  pen.clear_rect(0, 0, width, width)
+  pen.fill_style = phosphor
+  for dot in all {
+    disc(
+      pen,
+      Point { x: width * (0.5 + 0.44 * dot.x), y: width * (0.5 - 0.44 * dot.y) },
+      radius,
+      0.85,
+    )
+  }
+}
+
 // A spoke shows which way a column grows, and is longer the more of the picture it makes.
 pub fn spokes(pen: CanvasRenderingContext2D, angle: Plane) {
   pen.font = "600 26px system-ui, sans-serif"

@@ -1,6 +1,6 @@
 // Says which columns make a view, and how much each of them contributes.
 import ./cloud { Cloud }
-import ./plane { Axis, Plane, Turn }
+import ./plane { Axis, Plane }
 import ./shadow
 import ./vector
 
@@ -45,12 +45,7 @@ pub fn formula(view: Plane, axis: Axis, names: [Text]) -> Text {
 // Spins and mirrors a view so that its shadow fills the screen, and each axis leans on few columns.
 // So one shape comes out the same way up, wherever the search came at it from.
 pub fn tidied(cloud: Cloud, view: Plane) -> Plane {
-  spins = List.filled_by(45, step => view.turned(Turn {
-    from: view.across,
-    to: view.up,
-    angle: F64(2 * step).to_radians(),
-  }))
-
+  spins = List.filled_by(45, step => view.spun(F64(2 * step).to_radians()))
   best =
     spins.max_by(spun => simplicity(spun) - 2.0 * slant(cloud, spun)) else panic("there are spins")
   (a, b) = (facing_forward(best.across), facing_forward(best.up))

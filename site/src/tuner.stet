@@ -1,14 +1,16 @@
 // The table that's open, the angle that it's seen from, and how that angle is moving.
+import math
 import random
 import ./cloud { Cloud }
 import ./dataset { Dataset }
 import ./plane { Axis, Plane }
 import ./samples { Sample }
+import ./seeker
 import ./shadow
 import ./signal
 
 // A hand is followed closely, and a flight takes its time so that the eye can follow it.
-type Motion = still | drifting | following(Plane) | flying(Plane)
+type Motion = still | drifting | sweeping | following(Plane) | flying(Plane)
 
 pub var table = dataset.read(Sample.shells.source())
 pub var angle = static_in(@table.cloud, 0)
@@ -16,24 +18,35 @@ var motion: Motion = if wants_stillness() { :still } else { :drifting }
 
 pub live dots = shadow.picture(@table.cloud, @angle)
 pub live strength = signal.score(@table.cloud, @angle)
+pub live is_still = @motion is :still
 pub live is_drifting = @motion is :drifting
 
 // A dial has to stay under the hand that moves it, so the dials run a little ahead of the picture.
 pub live dialed = if @motion is :following(goal) { goal } else { @angle }
 
 pub fn set_dial(axis: Axis, column: Int, degrees: Int) {
-  @motion = :following(@dialed.with_dial(axis, column, F64(degrees)))
+  take_over(:following(@dialed.with_dial(axis, column, F64(degrees))))
 }
 
-pub fn fly_to(goal: Plane) {
-  if wants_stillness() { @angle = goal }
-  @motion = :flying(goal)
-}
-
-pub fn scramble() { fly_to(static_in(@table.cloud, Random.below(1_000_000))) }
+pub fn tune_to(goal: Plane) { take_over(:flying(goal)) }
+pub fn scramble() { tune_to(static_in(@table.cloud, Random.below(1_000_000))) }
 
 pub fn toggle_drift() {
-  @motion = if @is_drifting { :still } else { :drifting }
+  take_over(if @is_drifting { :still } else { :drifting })
+}
+
+pub fn halt() { take_over(:still) }
+
+// These two are for Seek, so unlike a person's moves they leave it running.
+pub fn fly_to(goal: Plane) { @motion = :flying(goal) }
+
+pub fn sweep() {
+  @motion = if wants_stillness() { :still } else { :sweeping }
+}
+
+fn take_over(next: Motion) {
+  seeker.stop()
+  @motion = next
 }
 
 task turn {
@@ -53,6 +66,8 @@ fn advance(seconds: F64) {
   match @motion {
     :still => {}
     :drifting => @angle = @angle.drifted(seconds)
+    :sweeping => @angle = @angle.drifted(9.0 * seconds)
+    :flying(goal) if wants_stillness() => approach(goal, math.tau)
     :following(goal) => approach(goal, seconds * min(14.0 * @angle.distance_to(goal) + 0.1, 9.0))
     :flying(goal) => approach(goal, seconds * min(2.6 * @angle.distance_to(goal) + 0.12, 2.2))
   }

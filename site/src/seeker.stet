@@ -1,0 +1,85 @@
+// What the Seek button does: it hunts, flies to what it found, saves that, and hunts again.
+import worker
+import ./band { Find }
+import ./hunt
+import ./plane { Plane }
+import ./signal
+import ./stations
+import ./tuner
+
+const most_stations_a_press = 4
+
+// Each hunt takes at least this long, so that there's time to look at the last station.
+const pause = 1200ms
+
+pub type Report = idle | hunting(to_beat: Int) | saved(count: Int) | none_better(Int) | none_new
+
+pub var report = Report.idle
+pub live is_seeking = seek.running
+
+// Every station of one press has to beat the view that was showing at the press.
+pub action seek() {
+  skip if running
+
+  start = copy tuner.angle
+  @report = :hunting(tuner.strength)
+  tuner.sweep()
+  cloud = copy tuner.table.cloud
+  chance = await worker.run(() => hunt.reach_of_chance(cloud)) else 100
+  for count in 1..=most_stations_a_press {
+    peaks = await next_peaks(start)
+    peak = peaks.first_where(view => stations.band.judge(view, start) == :saved) else {
+      if count == 1 { give_up(peaks, start) }
+      return
+    }
+
+    // After its first find, a press goes on only for those that are well worth having.
+    could_be_chance = signal.score(cloud, peak) <= chance
+    if count > 1 and (could_be_chance or not hunt.is_fresh(cloud, peak, taken())) { return }
+    tuner.fly_to(peak)
+    await until tuner.is_still
+    find = Find {
+      id: Random.below(1 << 50),
+      name: stations.band.free_name(),
+      plane: peak,
+      start,
+      could_be_chance,
+    }
+
+    // Another tab may have saved it during the flight.
+    if stations.offer(find) != :saved {
+      if count == 1 { @report = :none_new }
+      return
+    }
+
+    @report = :saved(count)
+  }
+}
+
+// Anything that a person does to the view ends a search, and makes its report stale.
+pub fn stop() {
+  seek.stop()
+  @report = :idle
+}
+
+fn taken() -> List<Plane> { stations.band.stations.map(station => station.find.plane) }
+
+fn next_peaks(start: Plane) -> List<Plane> {
+  began = Clock.monotonic()
+  (cloud, avoided, seed) = (copy tuner.table.cloud, taken(), Random.below(1_000_000))
+  peaks = await worker.run(() => hunt.peaks(cloud, start, avoided, seed)) else []
+  await sleep(pause - min(Clock.monotonic() - began, pause))
+  peaks
+}
+
+fn give_up(peaks: [Plane], start: Plane) {
+  are_all_saved =
+    not peaks.is_empty() and peaks.all(view => stations.band.judge(view, start) == :already_saved)
+  @report = if are_all_saved {
+    :none_new
+  } else {
+    :none_better(signal.score(tuner.table.cloud, start))
+  }
+
+  tuner.fly_to(start)
+}

@@ -1,0 +1,100 @@
+// The saved stations, each with its picture and its recipe.
+import browser
+import icons { Icon }
+import ./band { Station }
+import ./paint
+import ./plane { Axis, Plane }
+import ./recipe
+import ./shadow
+import ./stations
+import ./tuner
+
+const thumbnail_width = 200.0
+
+pub view StationList() {
+  <section class="panel" aria-label="Stations" tabindex="-1">
+    <header><h2>"Stations"</h2></header>
+    if stations.band.stations.is_empty() {
+      <div class="nothing">
+        <Icon name={icons.radio_tower}/>
+        <p>"No stations yet."</p>
+        <p>
+          "Press Seek. Each clear angle that it finds is kept here, with a recipe of the columns that make it."
+        </p>
+      </div>
+    }
+    for station in stations.band.stations key station.find.id { <Card station={station}/> }
+  </section>
+}
+
+view Card(station: Station) {
+  live name = station.find.name
+  live is_tuned = tuner.angle == station.find.plane
+
+  <article class.tuned={@is_tuned} aria-label={@name}>
+    <button
+      class="plain picture"
+      aria-label="Tune to {@name}"
+      aria-pressed={@is_tuned}
+      on.click={tuner.tune_to(station.find.plane)}
+    >
+      <canvas
+        width={thumbnail_width}
+        height={thumbnail_width}
+        on.mount={draw(element, station.find.plane)}
+      ></canvas>
+    </button>
+    <div class="about">
+      <input
+        aria-label="Name of {@name}"
+        maxlength="40"
+        value={@name}
+        on.change={stations.rename(station.find.id, value)}
+      />
+      <p class="score">"Signal " <b>"{station.score}"</b> ", up from {station.start_score}"</p>
+      if station.find.could_be_chance {
+        <p class="doubt">"Could be chance: pure static this size scores about as well."</p>
+      }
+    </div>
+    <button
+      class="ghost icon small"
+      aria-label="Forget {@name}"
+      on.click={stations.forget(station.find.id)}
+    >
+      <Icon name={icons.x}/>
+    </button>
+    <Recipe angle={station.find.plane} shows_formulas={@is_tuned}/>
+  </article>
+}
+
+view Recipe(angle: Plane, shows_formulas: Bool) {
+  live names = tuner.table.dials.map(column => column.name)
+  live made = recipe.of(angle)
+
+  <ul class="recipe" aria-label="Recipe">
+    for part in @made.ingredients {
+      <li>
+        <span>{@names[part.column]}</span>
+        <span class="bar" style.width="{min(2 * part.percent, 100)}%"></span>
+        <span>" {part.percent}%"</span>
+      </li>
+    }
+    if @made.rest > 0 {
+      <li class="muted"><span>"The rest"</span><span></span><span>" {@made.rest}%"</span></li>
+    }
+  </ul>
+  if shows_formulas {
+    <dl>
+      for axis in Axis.all {
+        <dt>{axis.name}</dt>
+        <dd>{recipe.formula(angle, axis, @names)}</dd>
+      }
+    </dl>
+    <p class="aside">"Each column is counted in standard deviations from its mean."</p>
+  }
+}
+
+fn draw(canvas: HTMLCanvasElement, angle: Plane) {
+  pen = canvas.get_context("2d") else return
+  paint.thumbnail(pen, shadow.picture(tuner.table.cloud, angle), thumbnail_width)
+}

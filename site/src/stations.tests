@@ -1,0 +1,51 @@
+import test_tabs { css, wait }
+import ./page_helpers { open_still, seek, station_count, text_of }
+
+with test_tabs
+
+test "a station keeps its name and its recipe after a reload" {
+  tab = open_still()
+  seek(tab)
+  tab.type("Name of Station 2", " The year ")
+  tab.press("enter")
+  recipes = text_of(tab, ".recipe")
+  tab.reload()
+  expect tab.value("Name of The year") == "The year"
+  expect text_of(tab, ".recipe") == recipes and station_count(tab) == 2
+}
+
+test "a blank name is refused" {
+  tab = open_still()
+  seek(tab)
+  tab.type("Name of Station 1", "  ")
+  tab.press("enter")
+  expect tab.value("Name of Station 1") == "Station 1"
+}
+
+test "a forgotten station can be brought back" {
+  tab = open_still()
+  seek(tab)
+  tab.click("Forget Station 1")
+  expect station_count(tab) == 1 and not tab.is_visible("Tune to Station 1")
+  tab.click("Undo")
+  expect station_count(tab) == 2 and tab.is_visible("Tune to Station 1")
+}
+
+test "Undo doesn't double a station that Seek has found again" {
+  tab = open_still()
+  seek(tab)
+  tab.click("Forget Station 1")
+  tab.click("Scramble")
+  wait(100ms)
+  seek(tab)
+  tab.click("Undo")
+  expect station_count(tab) == 2
+  expect tab.is_visible("Seek has already found that station again.")
+}
+
+test "Seek still works when the browser's storage is full" {
+  tab = open_still()
+  tab.set_storage_full(true)
+  seek(tab)
+  expect station_count(tab) == 2
+}
