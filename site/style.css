@@ -64,7 +64,7 @@ main {
   background: #17130fcc;
 }
 
-.panel h2 {
+.panel > header h2 {
   font: var(--engraved);
   letter-spacing: 0.14em;
   text-transform: uppercase;
@@ -75,6 +75,16 @@ main {
   margin: 0.25rem 0 0;
   font-size: 0.85rem;
   color: var(--muted-foreground);
+}
+
+dialog.editor {
+  width: min(52rem, 100vw - 1.5rem);
+  max-width: none;
+}
+
+.skipped td {
+  white-space: normal;
+  overflow-wrap: anywhere;
 }
 
 /* With room enough, the whole set fits the window, and the panels scroll by themselves. */

@@ -2,16 +2,26 @@
 import widgets/toasts
 import ./controls { Controls }
 import ./dials { Dials }
+import ./editor { Editor }
+import ./picker { Picker }
 import ./scope { Meter, Scope }
 import ./station_list { StationList }
 
+// A table can be pasted straight onto the page.
+fn take_paste(event: TextEvent) {
+  if event.in_text_field or editor.is_open or event.text.is_blank() { return }
+  event.prevent_default()
+  editor.begin_with(event.text)
+}
+
 view Page() {
-  <div class="radio dark">
+  <div class="radio dark" on.paste={take_paste(event)}>
     <header class="masthead">
       <hgroup>
         <h1>"Tuning In a Table"</h1>
         <p>"Every dot is a row. Somewhere in the static, there's a shape."</p>
       </hgroup>
+      <Picker/>
     </header>
     <main>
       <section class="stage" aria-label="Picture">
@@ -22,6 +32,7 @@ view Page() {
       <Dials/>
       <StationList/>
     </main>
+    <Editor/>
     <toasts.ToastList/>
   </div>
 }

@@ -29,7 +29,7 @@ pub type Dataset {
 pub fn read(from: Source) -> Dataset {
   var rows = sheet.rows_of(from.text)
   var names = List<Text>()
-  if from.has_header and source.top_of(rows) is some(top) { names = rows.remove(top).cells }
+  if from.header_among(rows) is some(top) { names = rows.remove(top).cells }
   Dataset(rows, columns_of(rows, names, from))
 }
 
@@ -119,7 +119,7 @@ fn columns_of(rows: [Row], names: [Text], from: Source) -> List<Column> {
       name: if name.is_empty() { "Column {position + 1}" } else { name },
       role: match notation {
         none => :words
-        some(_) if from.ignored.has(position) => :ignored
+        some(_) if not from.measures(position, name) => :ignored
         some(found) => :measured(found)
       },
     }

@@ -1,4 +1,4 @@
-fn dataset_of(text: Str) -> Dataset { read(source.guess("", text)) }
+fn dataset_of(text: Str) -> Dataset { read(Source { text }) }
 
 fn complaints(found: Dataset) -> List<Text> {
   found.skipped.map(row => "{row.line}: {found.reason_for_skipping(row)}")
@@ -33,7 +33,7 @@ test "each complete row is a point, even a repeated one, and each other row is l
 }
 
 test "a gap in an ignored column doesn't cost a row" {
-  found = read(Source { ..source.guess("", untidy), ignored: [1] })
+  found = read(Source { text: untidy, measured: Map.of([1], position => (position, false)) })
   expect found.kept.map(row => row.line) == [2, 4, 6, 9, 10]
   expect not found.can_be_tuned()
 }

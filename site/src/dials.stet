@@ -1,9 +1,11 @@
 // Two dials for each column, which lean it across the picture and up it.
+import ./picker { RowCount }
 import ./plane { Axis }
 import ./tuner
 
 pub view Dials() {
   <section class="panel" aria-label="Dials">
+    <RowCount/>
     <header>
       <h2>"Dials"</h2>
       <p>"Slide one, and the others move to keep the object solid."</p>

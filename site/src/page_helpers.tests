@@ -1,13 +1,16 @@
 // Steps and questions that the page tests share.
-import test_tabs { BrowserTab, becomes_true, css, open_blank_tab, wait }
+import test_tabs { BrowserTab, becomes_true, css, open_tab, wait }
 
-// With reduced motion the page doesn't drift, so a test knows what it starts from.
-pub fn open_still() -> BrowserTab {
-  tab = open_blank_tab()
-  tab.set_reduced_motion(true)
-  tab.visit("/")
+// Opens the page and stops its drift, so that a test knows what it starts from.
+pub fn open_still(browser: Str = "laptop") -> BrowserTab {
+  tab = open_tab("/", browser: browser)
+  tab.set_frame_rate(10)
+  tab.click("Drift")
   tab
 }
+
+// Waits for any turn to end.
+pub fn settle() { wait(4s) }
 
 pub fn text_of(tab: BrowserTab, selector: Str) -> Text { tab.texts(css(selector)).join(" | ") }
 
@@ -18,7 +21,19 @@ pub fn strength(tab: BrowserTab) -> Int {
 pub fn seek(tab: BrowserTab) {
   tab.click("Seek")
   expect becomes_true(60s, () => tab.is_visible("Seek"))
-  wait(100ms)
+  settle()
 }
 
 pub fn station_count(tab: BrowserTab) -> Int { tab.count(css("article")) }
+
+pub fn paste_table(tab: BrowserTab, text: Str) {
+  tab.click("Paste a table")
+  tab.paste("Rows and columns", text)
+  tab.click("Tune in")
+}
+
+pub fn dial_settings(tab: BrowserTab) -> List<Text> {
+  List.filled_by(tab.count(css("input[type=range]")), i => {
+    tab.value(css("ol li:nth-child({i / 2 + 1}) input:nth-of-type({i % 2 + 1})"))
+  })
+}

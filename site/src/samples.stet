@@ -37,7 +37,7 @@ pub fn Sample.source(self) -> Source {
     lines.push(cells.join(","))
   }
 
-  Source { title: @title, text: lines.join("\n"), has_header: true }
+  Source { title: @title, text: lines.join("\n") }
 }
 
 fn make_row(design: Design, edit rng: Rng) -> List<Text> {

@@ -14,6 +14,10 @@ const pause = 1200ms
 
 pub type Report = idle | hunting(to_beat: Int) | saved(count: Int) | none_better(Int) | none_new
 
+// This seeds each hunt. So pressing again tries new angles, and yet the same presses on the same
+// measurements find the same stations.
+var hunts = 0
+
 pub var report = Report.idle
 pub live is_seeking = seek.running
 
@@ -42,7 +46,7 @@ pub action seek() {
       id: Random.below(1 << 50),
       name: stations.band.free_name(),
       plane: peak,
-      start,
+      start: copy start,
       could_be_chance,
     }
 
@@ -65,8 +69,9 @@ pub fn stop() {
 fn taken() -> List<Plane> { stations.band.stations.map(station => station.find.plane) }
 
 fn next_peaks(start: Plane) -> List<Plane> {
+  @hunts += 1
   began = Clock.monotonic()
-  (cloud, avoided, seed) = (copy tuner.table.cloud, taken(), Random.below(1_000_000))
+  (cloud, avoided, seed) = (copy tuner.table.cloud, taken(), @hunts)
   peaks = await worker.run(() => hunt.peaks(cloud, start, avoided, seed)) else []
   await sleep(pause - min(Clock.monotonic() - began, pause))
   peaks

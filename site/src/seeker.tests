@@ -1,5 +1,5 @@
 import test_tabs { BrowserTab, css, open_tab, wait }
-import ./page_helpers { open_still, seek, station_count, strength, text_of }
+import ./page_helpers { open_still, seek, settle, station_count, strength, text_of }
 
 with test_tabs
 
@@ -27,7 +27,7 @@ test "Seek finds both shapes that are hidden in the shells, and names their colu
     == ["Gloss Hue Lip Rib", "Length Spire Weight Width"]
   for station in 1..=2 {
     tab.click("Tune to Station {station}")
-    wait(4s)
+    settle()
     expect strength(tab) > 70
     expect text_of(tab, ".tuned .score") == "Signal {strength(tab)}, up from {at_first}"
   }
@@ -37,7 +37,7 @@ test "from the best view there is, Seek saves nothing and comes back" {
   tab = open_still()
   seek(tab)
   tab.click("Tune to Station 1")
-  wait(100ms)
+  settle()
   best = strength(tab)
   seek(tab)
   expect station_count(tab) == 2 and strength(tab) == best

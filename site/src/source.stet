@@ -1,38 +1,28 @@
-// What a person gives the page: some text, and two choices about how to read it.
+// What a person gives the page: some text, and any choices that they've made about how to read it.
+// What they haven't chosen is guessed.
 import json { Json }
 import ./column
 import ./number
 import ./sheet { Row }
 
 pub data Source {
-  title: Text,
   text: Text,
-  has_header: Bool,
-  // The positions of columns of numbers that aren't to be measured.
-  ignored: List<Int> = [],
+  title: Text = "",
+  has_header: Bool? = none,
+  // Whether to measure the column at each position.
+  measured: Map<Int, Bool> = Map(),
 }
 
 pub Source is Json
 
-// Makes the choices that the text suggests.
-pub fn guess(title: Str, text: Str) -> Source {
-  rows = sheet.rows_of(text)
-  top = top_of(rows) else return Source { title, text, has_header: true }
-  if not looks_like_names(rows[top], rows[top + 1..]) {
-    return Source { title, text, has_header: false }
-  }
-
-  var ignored = List<Int>()
-  for position, name in rows[top].cells {
-    if column.is_serial_number(name) { ignored.push(position) }
-  }
-
-  Source { title, text, has_header: true, ignored }
+// The position of the row that names the columns. It may be below a title.
+pub fn Source.header_among(self, rows: [Row]) -> Int? {
+  top = try rows.find_where(row => row.cells.count(cell => not cell.is_empty()) > 1)
+  if @has_header else looks_like_names(rows[top], rows[top + 1..]) { top } else { none }
 }
 
-// The position of the table's first row, below any title.
-pub fn top_of(rows: [Row]) -> Int? {
-  rows.find_where(row => row.cells.count(cell => not cell.is_empty()) > 1)
+pub fn Source.measures(self, position: Int, name: Str) -> Bool {
+  @measured.get(position) else (not column.is_serial_number(name))
 }
 
 // Names are words that stand over numbers. One mistyped number doesn't make a row of names.

@@ -1,5 +1,5 @@
 import test_tabs { css, wait }
-import ./page_helpers { open_still, seek, station_count, text_of }
+import ./page_helpers { open_still, seek, settle, station_count, text_of }
 
 with test_tabs
 
@@ -34,10 +34,12 @@ test "a forgotten station can be brought back" {
 test "Undo doesn't double a station that Seek has found again" {
   tab = open_still()
   seek(tab)
-  tab.click("Forget Station 1")
   tab.click("Scramble")
-  wait(100ms)
-  seek(tab)
+  settle()
+  tab.click("Forget Station 1")
+  tab.hover("Undo")
+  tab.click("Seek")
+  wait(6s)
   tab.click("Undo")
   expect station_count(tab) == 2
   expect tab.is_visible("Seek has already found that station again.")

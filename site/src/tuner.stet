@@ -3,8 +3,8 @@ import math
 import random
 import ./cloud { Cloud }
 import ./dataset { Dataset }
+import ./library
 import ./plane { Axis, Plane }
-import ./samples { Sample }
 import ./seeker
 import ./shadow
 import ./signal
@@ -12,9 +12,9 @@ import ./signal
 // A hand is followed closely, and a flight takes its time so that the eye can follow it.
 type Motion = still | drifting | sweeping | following(Plane) | flying(Plane)
 
-pub var table = dataset.read(Sample.shells.source())
+pub var table = dataset.read(library.source)
 pub var angle = static_in(@table.cloud, 0)
-var motion: Motion = if wants_stillness() { :still } else { :drifting }
+var motion = first_motion()
 
 pub live dots = shadow.picture(@table.cloud, @angle)
 pub live strength = signal.score(@table.cloud, @angle)
@@ -23,6 +23,18 @@ pub live is_drifting = @motion is :drifting
 
 // A dial has to stay under the hand that moves it, so the dials run a little ahead of the picture.
 pub live dialed = if @motion is :following(goal) { goal } else { @angle }
+
+// The same measurements in other units are the same cloud, so then the picture doesn't even move.
+pub fn load(next: Dataset) {
+  require next.can_be_tuned()
+
+  if next.cloud != @table.cloud {
+    @angle = static_in(next.cloud, 0)
+    take_over(first_motion())
+  }
+
+  @table = next
+}
 
 pub fn set_dial(axis: Axis, column: Int, degrees: Int) {
   take_over(:following(@dialed.with_dial(axis, column, F64(degrees))))
@@ -76,6 +88,10 @@ fn advance(seconds: F64) {
 fn approach(goal: Plane, step: F64) {
   @angle = @angle.toward(goal, step)
   if @angle == goal { @motion = :still }
+}
+
+fn first_motion() -> Motion {
+  if wants_stillness() { :still } else { :drifting }
 }
 
 fn wants_stillness() -> Bool { Window.matches_media("(prefers-reduced-motion: reduce)") }

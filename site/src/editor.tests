@@ -1,0 +1,147 @@
+import test_tabs { BrowserTab, css, open_tab, role, wait }
+import ./page_helpers { dial_settings, open_still, paste_table, seek, station_count, text_of }
+import ./samples { Sample }
+
+with test_tabs
+
+const pebbles = """
+  ID,Kind,Length,Width,Weight,Shine
+  1,flint,10,4,7,1
+  2,flint,12,,8,2
+  3,chalk,11,6,heavy,3
+  4,chalk,15,1,5,
+  5,chalk,16,7,4,5
+  6,slate,13,2,9,4
+  """
+
+fn skipped_rows(tab: BrowserTab) -> List<Text> { tab.texts(css("dialog tbody td")) }
+
+test "a pasted table gets a dot for each complete row, and lists the others" {
+  tab = open_tab("/")
+  paste_table(tab, pebbles)
+  expect tab.is_visible(role(:img, "3 dots, one for each complete row"))
+  expect text_of(tab, "ol .name") == "Length | Width | Weight | Shine"
+  tab.click("3 dots, 3 rows skipped")
+  expect skipped_rows(tab) == [
+    "3",
+    "Width is missing.",
+    "2, flint, 12, , 8, 2",
+    "4",
+    "Weight is “heavy”, which isn't a number.",
+    "3, chalk, 11, 6, heavy, 3",
+    "5",
+    "Shine is missing.",
+    "4, chalk, 15, 1, 5,",
+  ]
+}
+
+test "leaving out a column brings back its rows, and mending a row keeps that choice" {
+  tab = open_tab("/")
+  tab.paste(css("main"), pebbles)
+  expect text_of(tab, "#preview") == "3 dots, 3 rows skipped."
+  tab.click("Shine")
+  expect text_of(tab, "#preview") == "4 dots, 2 rows skipped."
+  tab.type("Rows and columns", pebbles.replace("heavy", "6"))
+  expect text_of(tab, "#preview") == "5 dots, 1 row skipped."
+  tab.click("Tune in")
+  expect text_of(tab, "ol .name") == "Length | Width | Weight"
+}
+
+test "every skipped row can be reached, however many there are" {
+  tab = open_tab("/")
+  paste_table(tab, "a,b,c\n1,2,3\n2,1,4\n" + "1,,3\n".repeat(30))
+  tab.click("2 dots, 30 rows skipped")
+  tab.click("Next page")
+  expect text_of(tab, "dialog tbody td:first-child") == "29 | 30 | 31 | 32 | 33"
+}
+
+test "a table that can't be turned says why, and Cancel leaves the old one" {
+  tab = open_tab("/")
+  tab.click("Paste a table")
+  expect tab.is_disabled("Tune in")
+  for (text, why) in [
+    ("Dear diary", "It takes 3 columns of numbers to turn a table, and this has 0."),
+    ("a,b\n1,2\n3,4", "It takes 3 columns of numbers to turn a table, and this has 2."),
+    ("a,b,c\n1,2,3\n4,,6", "It takes 2 complete rows, and this has 1."),
+    ("x,y,z\n1,2,3\n4,2,6", "It takes 3 columns that vary, and this has 2."),
+  ] {
+    tab.type("Rows and columns", text)
+    expect text_of(tab, "#preview") == why and tab.is_disabled("Tune in")
+  }
+
+  tab.click("Cancel")
+  expect tab.is_visible("517 dots, 3 rows skipped")
+}
+
+test "your own table outlasts a reload and a look at the samples" {
+  tab = open_tab("/")
+  paste_table(tab, pebbles)
+  tab.reload()
+  expect tab.is_visible("3 dots, 3 rows skipped")
+  tab.click("Cheeses")
+  tab.reload()
+  expect tab.is_visible("477 dots, 3 rows skipped")
+  tab.click("Your table")
+  expect tab.is_visible("3 dots, 3 rows skipped")
+  tab.paste(css("main"), "a,b,c\n1,2,3\n2,1,4")
+  expect text_of(tab, "#preview") == "2 dots, 0 rows skipped. This replaces “Your table”."
+}
+
+test "a file can be opened, in an older encoding too, but not if it isn't text" {
+  tab = open_tab("/")
+  tab.add_file("sheet.xlsx", "application/zip", [80, 75, 3, 4, 0, 0])
+  tab.add_file("Rocks.csv", "text/csv", concat(["Gr", [0xf6], "sse;b;c\n1,5;2;3\n2;1;4"]))
+  tab.click("Paste a table")
+  tab.drop_files(css(".drop-zone"), ["sheet.xlsx"])
+  expect tab.has_text(css(".alert"), "sheet.xlsx isn't a text file.")
+  tab.drop_files(css(".drop-zone"), ["Rocks.csv"])
+  tab.click("Tune in")
+  expect text_of(tab, "ol .name") == "Grösse | b | c" and text_of(tab, ".count h2") == "Rocks"
+}
+
+test "opening another table ends a search, and each table has its own stations" {
+  tab = open_still()
+  seek(tab)
+  tab.click("Buttons")
+  tab.click("Seek")
+  wait(600ms)
+  tab.click("Cheeses")
+  wait(5s)
+  expect station_count(tab) == 0
+  tab.click("Seashells")
+  expect station_count(tab) == 2
+}
+
+// The shells, with their lengths in kilometers.
+fn shells_in_kilometers() -> Text {
+  lines = Sample.shells.source().text.lines().map(line => {
+    var cells = line.split(',').list().map(cell => Text(cell))
+    cells[3] = if cells[3] == "Length (mm)" { "Length (km)" } else { "{cells[3]}e-6" }
+    cells.join(",")
+  })
+
+  lines.join("\n")
+}
+
+test "changing a column's unit leaves the view and the stations as they were" {
+  tab = open_still()
+  seek(tab)
+  (dials, signal) = (dial_settings(tab), text_of(tab, "#strength"))
+  paste_table(tab, shells_in_kilometers())
+  expect tab.is_visible("Length (km), across")
+  expect dial_settings(tab) == dials
+    and text_of(tab, "#strength") == signal
+    and station_count(tab) == 2
+}
+
+test "Seek finds the very same stations in any unit" {
+  var results = List<Text>()
+  for browser, text in [Sample.shells.source().text, shells_in_kilometers()] {
+    tab = open_still(browser: "browser {browser}")
+    paste_table(tab, text)
+    seek(tab)
+    results.push(text_of(tab, "article").replace("(km)", "(mm)") + dial_settings(tab).join(" "))
+  }
+
+  expect results[0] == results[1]
+}
