@@ -54,6 +54,16 @@ main {
   width: min(100%, 34rem);
 }
 
+.finds {
+  display: flex;
+  flex-direction: column;
+  gap: 0.75rem;
+}
+
+.finds > :first-child {
+  flex: 1;
+}
+
 .panel {
   display: flex;
   flex-direction: column;

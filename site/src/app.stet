@@ -1,5 +1,6 @@
 // A table with many columns, seen as a cloud of static that can be tuned into clusters and rings.
 import widgets/toasts
+import ./colors { ColorKey }
 import ./controls { Controls }
 import ./dials { Dials }
 import ./editor { Editor }
@@ -30,7 +31,10 @@ view Page() {
         <Controls/>
       </section>
       <Dials/>
-      <StationList/>
+      <div class="finds">
+        <StationList/>
+        <ColorKey/>
+      </div>
     </main>
     <Editor/>
     <toasts.ToastList/>

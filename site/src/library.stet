@@ -1,7 +1,8 @@
 // Which table is open. The person's own is kept in the browser, even while they look at a sample.
 import json { Json }
 import storage
-import ./dataset { Dataset }
+import ./colors
+import ./dataset
 import ./samples { Sample }
 import ./source { Source }
 import ./tuner
@@ -32,6 +33,7 @@ pub fn open_own(given: Source) {
 
 fn show(next: Source) {
   tuner.load(dataset.read(next))
+  colors.reset()
   @source = next
 }
 

@@ -1,79 +1,86 @@
 // Draws on the round screen. Its background and its rim are in scope.css.
 import browser
 import math { tau }
+import ./grouping { Grouping }
 import ./plane { Plane }
+import ./rim
 import ./shadow { Point }
+import ./vector { Vector }
 
 // The canvas is this many pixels each way, and the style sheet scales it to fit.
 pub const size = 1200.0
 
-// The dots stay inside this radius, which leaves the rim for the columns' numbers.
-pub const reach = 505.0
-const rim = 566.0
+// The picture's radius of 1 is this much of the canvas's width, which leaves room for the rim.
+const reach = 0.42
+const rim_radius = 1.12
 
-const phosphor = "#9ff5d0"
 const brass = "#e9b665"
-
-pub fn to_canvas(dot: Point) -> Point {
-  Point { x: size / 2.0 + reach * dot.x, y: size / 2.0 - reach * dot.y }
-}
+const phosphor: Vector = [159.0, 245.0, 208.0]
+const group_colors: List<Vector> = [
+  [255.0, 200.0, 87.0], [96.0, 200.0, 255.0], [255.0, 122.0, 150.0], [140.0, 235.0, 120.0],
+  [196.0, 150.0, 255.0], [250.0, 250.0, 240.0], [255.0, 140.0, 66.0], [45.0, 212.0, 191.0],
+]
 
 pub fn clear(pen: CanvasRenderingContext2D) { pen.clear_rect(0, 0, size, size) }
 
-pub fn dots(pen: CanvasRenderingContext2D, all: [Point]) {
-  radius = (110.0 / F64(all.size).sqrt()).clamp(2.2, 9.0)
-  pen.fill_style = phosphor
-  for dot in all {
-    at = to_canvas(dot)
-    disc(pen, at, 2.8 * radius, 0.07)
-    disc(pen, at, radius, 0.9)
-  }
+// With no colors, every dot is the screen's own green.
+pub data Inks { colors: List<Text> = [], of_dot: List<Int> = [] }
+
+pub fn inks_for(grouping: Grouping, strength: F64) -> Inks {
+  Inks { colors: List.filled_by(grouping.groups.size, group => group_color(group, strength)), of_dot: grouping.of_dot }
+}
+
+pub fn swatch(group: Int) -> Vector { group_colors[group] }
+
+// A group's color, which fades to the screen's green as `strength` falls to 0.
+fn group_color(group: Int, strength: F64) -> Text {
+  channels = vector.mix(group_colors[group], strength, phosphor, 1.0 - strength)
+  "rgb({channels.map(channel => channel.to_fixed(0)).join(" ")})"
+}
+
+pub fn dots(pen: CanvasRenderingContext2D, all: [Point], inks: Inks) {
+  radius = (110.0 / F64(all.size).sqrt()).clamp(2.2, 10.0)
+
+  // Thousands of dots glow enough by themselves.
+  if all.size < 2000 { scatter(pen, all, inks, size, 2.8 * radius, 0.07) }
+  scatter(pen, all, inks, size, radius, 0.9)
 }
 
 // A station's small picture, on a canvas that's `width` pixels each way.
-pub fn thumbnail(pen: CanvasRenderingContext2D, all: [Point], width: F64) {
-  radius = (34.0 / F64(all.size).sqrt()).clamp(0.8, 3.5)
+pub fn thumbnail(pen: CanvasRenderingContext2D, all: [Point], inks: Inks, width: F64) {
   pen.clear_rect(0, 0, width, width)
-  pen.fill_style = phosphor
-  for dot in all {
-    disc(
-      pen,
-      Point { x: width * (0.5 + 0.44 * dot.x), y: width * (0.5 - 0.44 * dot.y) },
-      radius,
-      0.85,
-    )
-  }
+  scatter(pen, all, inks, width, (34.0 / F64(all.size).sqrt()).clamp(0.8, 3.5), 0.85)
 }
 
-// A spoke shows which way a column grows, and is longer the more of the picture it makes.
-pub fn spokes(pen: CanvasRenderingContext2D, angle: Plane) {
+// Each column's number sits on the rim, in the direction that the column grows.
+pub fn bearings(pen: CanvasRenderingContext2D, angle: Plane) {
   pen.font = "600 26px system-ui, sans-serif"
   pen.text_align = :center
   pen.text_baseline = :middle
-  pen.stroke_style = brass
-  pen.line_width = 2
-  for column, x in angle.across {
-    y = angle.up[column]
-    length = x.hypot(y)
-    if length < 0.1 { continue }
-    presence = min((length - 0.1) * 2.5, 1.0)
-    tip = to_canvas(Point { x, y })
-    pen.global_alpha = 0.22 * presence
-    pen.begin_path()
-    pen.move_to(size / 2.0, size / 2.0)
-    pen.line_to(tip.x, tip.y)
-    pen.stroke()
-
-    badge = to_canvas(Point { x: x / length * rim / reach, y: y / length * rim / reach })
+  for mark in rim.marks(angle) {
+    at = on_canvas(Point { x: rim_radius * mark.bearing.cos(), y: rim_radius * mark.bearing.sin() }, size)
+    pen.global_alpha = mark.presence
     pen.fill_style = brass
-    disc(pen, badge, 21.0, presence)
+    disc(pen, at, 21.0)
     pen.fill_style = "#17120b"
-    pen.fill_text("{column + 1}", badge.x, badge.y + 1.0)
+    pen.fill_text("{mark.column + 1}", at.x, at.y + 1.0)
   }
 }
 
-fn disc(pen: CanvasRenderingContext2D, at: Point, radius: F64, opacity: F64) {
+fn scatter(pen: CanvasRenderingContext2D, all: [Point], inks: Inks, width: F64, radius: F64, opacity: F64) {
   pen.global_alpha = opacity
+  pen.fill_style = group_color(0, 0.0)
+  for index, dot in all {
+    if not inks.colors.is_empty() { pen.fill_style = inks.colors[inks.of_dot[index]] }
+    disc(pen, on_canvas(dot, width), radius)
+  }
+}
+
+fn on_canvas(dot: Point, width: F64) -> Point {
+  Point { x: width * (0.5 + reach * dot.x), y: width * (0.5 - reach * dot.y) }
+}
+
+fn disc(pen: CanvasRenderingContext2D, at: Point, radius: F64) {
   pen.begin_path()
   pen.arc(at.x, at.y, radius, 0, tau)
   pen.fill()

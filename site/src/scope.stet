@@ -1,17 +1,18 @@
 // The round screen, and the meter under it.
 import browser
+import ./colors
 import ./paint
 import ./tuner
 
 pub view Scope() {
   task repaint {
-    restart on tuner.angle, tuner.dots
+    restart on tuner.angle, tuner.dots, colors.inks
 
     await next_draw()
     pen = document.element("canvas#scope").get_context("2d") else return
     paint.clear(pen)
-    paint.spokes(pen, tuner.angle)
-    paint.dots(pen, tuner.dots)
+    paint.bearings(pen, tuner.angle)
+    paint.dots(pen, tuner.dots, colors.inks)
   }
 
   <div class="scope">

@@ -2,6 +2,7 @@
 import browser
 import icons { Icon }
 import ./band { Station }
+import ./colors
 import ./paint
 import ./plane { Axis, Plane }
 import ./recipe
@@ -29,6 +30,8 @@ pub view StationList() {
 
 view Card(station: Station) {
   live name = station.find.name
+  live sorted_by = colors.sorted_by.get(station.find.id).map(found => found.1)
+  live inks = @sorted_by.map(grouping => paint.inks_for(grouping, 1.0)) else paint.Inks {}
   live is_tuned = tuner.angle == station.find.plane
 
   <article class.tuned={@is_tuned} aria-label={@name}>
@@ -38,11 +41,7 @@ view Card(station: Station) {
       aria-pressed={@is_tuned}
       on.click={tuner.tune_to(station.find.plane)}
     >
-      <canvas
-        width={thumbnail_width}
-        height={thumbnail_width}
-        on.mount={draw(element, station.find.plane)}
-      ></canvas>
+      <Thumbnail key={@inks.of_dot} angle={station.find.plane} inks={@inks}/>
     </button>
     <div class="about">
       <input
@@ -52,6 +51,7 @@ view Card(station: Station) {
         on.change={stations.rename(station.find.id, value)}
       />
       <p class="score">"Signal " <b>"{station.score}"</b> ", up from {station.start_score}"</p>
+      if @sorted_by is some(grouping) { <p class="sorts">"Sorts the dots by {grouping.name}"</p> }
       if station.find.could_be_chance {
         <p class="doubt">"Could be chance: pure static this size scores about as well."</p>
       }
@@ -94,7 +94,11 @@ view Recipe(angle: Plane, shows_formulas: Bool) {
   }
 }
 
-fn draw(canvas: HTMLCanvasElement, angle: Plane) {
-  pen = canvas.get_context("2d") else return
-  paint.thumbnail(pen, shadow.picture(tuner.table.cloud, angle), thumbnail_width)
+view Thumbnail(angle: Plane, inks: paint.Inks) {
+  fn draw(canvas: HTMLCanvasElement) {
+    pen = canvas.get_context("2d") else return
+    paint.thumbnail(pen, shadow.picture(tuner.table.cloud, angle), inks, thumbnail_width)
+  }
+
+  <canvas width={thumbnail_width} height={thumbnail_width} on.mount={draw(element)}></canvas>
 }
