@@ -7,7 +7,7 @@ test "color comes in with a station, by the column that it sorts, and goes with 
   tab = open_still()
   expect text_of(tab, ".key li") == ""
   seek(tab)
-  expect text_of(tab, ".sorts") == "Sorts the dots by Species | Sorts the dots by Season"
+  expect text_of(tab, ".sorts") == "Sorts the dots by Season | Sorts the dots by Species"
   expect text_of(tab, ".key li") == "Autumn | Spring | Summer | Winter"
   tab.click("Tune to Station 1")
   settle()

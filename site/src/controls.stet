@@ -25,7 +25,7 @@ pub view Controls() {
 
 fn words_for(report: Report, is_seeking: Bool) -> Text {
   match report {
-    :idle => "Slide the dials, or let Seek hunt for clumps and gaps."
+    :idle => "Slide the dials, drag the cloud, or let Seek hunt for clumps and gaps."
     :hunting(to_beat) => "Hunting for a signal above {to_beat}…"
     :saved(count) if is_seeking =>
       "Saved {count.with_noun("station", "stations")}. Hunting for another…"

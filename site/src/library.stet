@@ -3,6 +3,7 @@ import json { Json }
 import storage
 import ./colors
 import ./dataset
+import ./pointing
 import ./samples { Sample }
 import ./source { Source }
 import ./tuner
@@ -32,8 +33,9 @@ pub fn open_own(given: Source) {
 }
 
 fn show(next: Source) {
-  tuner.load(dataset.read(next))
+  pointing.let_go()
   colors.reset()
+  tuner.load(dataset.read(next))
   @source = next
 }
 

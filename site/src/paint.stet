@@ -16,6 +16,7 @@ const rim_radius = 1.12
 
 const brass = "#e9b665"
 const phosphor: Vector = [159.0, 245.0, 208.0]
+
 const group_colors: List<Vector> = [
   [255.0, 200.0, 87.0], [96.0, 200.0, 255.0], [255.0, 122.0, 150.0], [140.0, 235.0, 120.0],
   [196.0, 150.0, 255.0], [250.0, 250.0, 240.0], [255.0, 140.0, 66.0], [45.0, 212.0, 191.0],
@@ -27,7 +28,10 @@ pub fn clear(pen: CanvasRenderingContext2D) { pen.clear_rect(0, 0, size, size) }
 pub data Inks { colors: List<Text> = [], of_dot: List<Int> = [] }
 
 pub fn inks_for(grouping: Grouping, strength: F64) -> Inks {
-  Inks { colors: List.filled_by(grouping.groups.size, group => group_color(group, strength)), of_dot: grouping.of_dot }
+  Inks {
+    colors: List.filled_by(grouping.groups.size, group => group_color(group, strength)),
+    of_dot: grouping.of_dot,
+  }
 }
 
 pub fn swatch(group: Int) -> Vector { group_colors[group] }
@@ -46,6 +50,17 @@ pub fn dots(pen: CanvasRenderingContext2D, all: [Point], inks: Inks) {
   scatter(pen, all, inks, size, radius, 0.9)
 }
 
+// A ring round the dot whose row is shown.
+pub fn halo(pen: CanvasRenderingContext2D, dot: Point) {
+  at = on_canvas(dot, size)
+  pen.global_alpha = 1.0
+  pen.stroke_style = "white"
+  pen.line_width = 3
+  pen.begin_path()
+  pen.arc(at.x, at.y, 19, 0, tau)
+  pen.stroke()
+}
+
 // A station's small picture, on a canvas that's `width` pixels each way.
 pub fn thumbnail(pen: CanvasRenderingContext2D, all: [Point], inks: Inks, width: F64) {
   pen.clear_rect(0, 0, width, width)
@@ -58,7 +73,10 @@ pub fn bearings(pen: CanvasRenderingContext2D, angle: Plane) {
   pen.text_align = :center
   pen.text_baseline = :middle
   for mark in rim.marks(angle) {
-    at = on_canvas(Point { x: rim_radius * mark.bearing.cos(), y: rim_radius * mark.bearing.sin() }, size)
+    at = on_canvas(
+      Point { x: rim_radius * mark.bearing.cos(), y: rim_radius * mark.bearing.sin() },
+      size,
+    )
     pen.global_alpha = mark.presence
     pen.fill_style = brass
     disc(pen, at, 21.0)
@@ -67,13 +85,25 @@ pub fn bearings(pen: CanvasRenderingContext2D, angle: Plane) {
   }
 }
 
-fn scatter(pen: CanvasRenderingContext2D, all: [Point], inks: Inks, width: F64, radius: F64, opacity: F64) {
+fn scatter(
+  pen: CanvasRenderingContext2D,
+  all: [Point],
+  inks: Inks,
+  width: F64,
+  radius: F64,
+  opacity: F64,
+) {
   pen.global_alpha = opacity
   pen.fill_style = group_color(0, 0.0)
   for index, dot in all {
     if not inks.colors.is_empty() { pen.fill_style = inks.colors[inks.of_dot[index]] }
     disc(pen, on_canvas(dot, width), radius)
   }
+}
+
+// The spot that's drawn so far across the canvas and down it, from 0 to 1.
+pub fn in_picture(across: F64, down: F64) -> Point {
+  Point { x: (across - 0.5) / reach, y: (0.5 - down) / reach }
 }
 
 fn on_canvas(dot: Point, width: F64) -> Point {

@@ -138,7 +138,13 @@ const buttons = Design {
     Measure { name: "Price (p)", mean: 60.0, spread: 12.0 },
   ],
   secrets: [
-    Secret { shape: :face, across: 0, up: 1, label: "Material", parts: ["Brass", "Coral", "Glass"] },
+    Secret {
+      shape: :face,
+      across: 0,
+      up: 1,
+      label: "Material",
+      parts: ["Brass", "Coral", "Glass"],
+    },
     Secret {
       shape: :spiral,
       across: 3,

@@ -14,6 +14,58 @@ canvas {
   width: 100%;
   height: 100%;
   border-radius: 50%;
+  cursor: grab;
+  touch-action: none;
+}
+
+canvas:active {
+  cursor: grabbing;
+}
+
+.label {
+  position: absolute;
+  top: 0;
+  right: -0.5rem;
+  max-width: 48%;
+  max-height: 100%;
+  padding: 0.55rem 0.75rem;
+  overflow: hidden;
+  border: 1px solid #e9b66544;
+  border-radius: 0.6rem;
+  background: #17130fe6;
+  font-size: 0.78rem;
+  line-height: 1.4;
+  pointer-events: none;
+}
+
+.label.on-left {
+  right: auto;
+  left: -0.5rem;
+}
+
+.label h2 {
+  margin: 0 0 0.2rem;
+  font: var(--engraved);
+  color: var(--brass);
+}
+
+dl {
+  display: grid;
+  grid-template-columns: auto auto;
+  gap: 0 0.8rem;
+  margin: 0;
+}
+
+dt,
+dd {
+  margin: 0;
+  overflow: hidden;
+  text-overflow: ellipsis;
+  white-space: nowrap;
+}
+
+dd {
+  text-align: end;
 }
 
 .meter {

@@ -2,17 +2,19 @@
 import browser
 import ./colors
 import ./paint
+import ./pointing
 import ./tuner
 
 pub view Scope() {
   task repaint {
-    restart on tuner.angle, tuner.dots, colors.inks
+    restart on tuner.angle, tuner.dots, colors.inks, pointing.chosen
 
     await next_draw()
     pen = document.element("canvas#scope").get_context("2d") else return
     paint.clear(pen)
     paint.bearings(pen, tuner.angle)
     paint.dots(pen, tuner.dots, colors.inks)
+    if pointing.chosen is some(index) { paint.halo(pen, tuner.dots[index]) }
   }
 
   <div class="scope">
@@ -22,8 +24,30 @@ pub view Scope() {
       height={paint.size}
       role="img"
       aria-label="{tuner.dots.size} dots, one for each complete row"
+      on.pointerdown={pointing.press(event)}
+      on.pointermove={pointing.move(event)}
+      on.pointerup={pointing.lift(event)}
+      on.pointercancel={pointing.cancel(event)}
+      on.pointerleave={pointing.leave()}
     ></canvas>
+    if pointing.chosen is some(index) { <Label index={index}/> }
   </div>
+}
+
+// A dot's row, as it was written. It keeps to the other side of the screen from its dot.
+view Label(index: Int) {
+  row = tuner.table.kept.get(index) else return
+  dot = tuner.dots.get(index) else return
+
+  <aside class="label" class.on-left={dot.x > 0.0} aria-label="The chosen dot">
+    <h2>"Line {row.line}"</h2>
+    <dl>
+      for column in tuner.table.columns {
+        <dt>{column.name}</dt>
+        <dd>{row.cell(column.position)}</dd>
+      }
+    </dl>
+  </aside>
 }
 
 pub view Meter() {

@@ -55,7 +55,8 @@ test "Stop, a dial, Scramble and Drift each end a search before it saves" {
   if control.has(',') { tab.type(control, "10") } else { tab.click(control) }
   wait(8s)
   expect station_count(tab) == 0 and tab.is_visible("Seek")
-  expect text_of(tab, "#report") == "Slide the dials, or let Seek hunt for clumps and gaps."
+  expect text_of(tab, "#report")
+    == "Slide the dials, drag the cloud, or let Seek hunt for clumps and gaps."
 }
 
 test "two tabs that seek at once don't save the same station twice" {

@@ -1,4 +1,4 @@
-// The saved stations, each with its picture and its recipe.
+// The saved stations, newest first, each with its picture and its recipe.
 import browser
 import icons { Icon }
 import ./band { Station }
@@ -24,7 +24,9 @@ pub view StationList() {
         </p>
       </div>
     }
-    for station in stations.band.stations key station.find.id { <Card station={station}/> }
+    for station in stations.band.stations.reversed() key station.find.id {
+      <Card station={station}/>
+    }
   </section>
 }
 

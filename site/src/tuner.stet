@@ -49,6 +49,11 @@ pub fn toggle_drift() {
 
 pub fn halt() { take_over(:still) }
 
+pub fn hold_at(next: Plane) {
+  halt()
+  @angle = next
+}
+
 // These two are for Seek, so unlike a person's moves they leave it running.
 pub fn fly_to(goal: Plane) { @motion = :flying(goal) }
 

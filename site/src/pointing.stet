@@ -1,0 +1,69 @@
+// What a mouse or a finger does on the screen. It points out a dot, or drags the object round.
+import math
+import extra/gestures
+import ./grip { Grip }
+import ./paint
+import ./shadow { Point }
+import ./tuner
+
+// How near the pointer has to be to a dot, where the picture's radius is 1.
+const near = 0.09
+
+var pointers = gestures.Pointers.new()
+var held: Grip? = none
+var hovered: Int? = none
+var pinned: Int? = none
+
+// The position of the dot whose row is shown.
+pub live chosen = if @hovered is none { @pinned } else { @hovered }
+
+pub fn press(event: PointerEvent) {
+  @pointers.press(event)
+  @held = none
+}
+
+pub fn move(event: PointerEvent) {
+  if @pointers.move(event) is some(motion) {
+    drag(spot_of(event), motion.dx / event.width, -motion.dy / event.width)
+  } else if @pointers.count() == 0 {
+    @hovered = dot_at(spot_of(event))
+  }
+}
+
+// A tap pins a dot, so that it can be followed as the object turns.
+pub fn lift(event: PointerEvent) {
+  if @pointers.lift(event) { @pinned = dot_at(spot_of(event)) }
+  @held = none
+}
+
+pub fn cancel(event: PointerEvent) {
+  @pointers.cancel(event)
+  @held = none
+}
+
+pub fn leave() { @hovered = none }
+
+pub fn let_go() { (@held, @hovered, @pinned) = (none, none, none) }
+
+// The distances are in widths of the screen. A drag right across it is half a turn.
+fn drag(spot: Point, right: F64, up: F64) {
+  // A key or another finger may have turned the object since it was gripped.
+  if @held?.plane != tuner.angle { @held = grip_near(spot) }
+  rolled = @held?.rolled(math.pi * right, math.pi * up) else return
+  tuner.hold_at(rolled.plane)
+  @held = rolled
+  @hovered = none
+}
+
+fn grip_near(spot: Point) -> Grip? {
+  grip.on(tuner.table.cloud.points[try shadow.nearest(tuner.dots, spot)], tuner.angle)
+}
+
+fn dot_at(spot: Point) -> Int? {
+  dot = try shadow.nearest(tuner.dots, spot)
+  if tuner.dots[dot].distance_to(spot) <= near { dot } else { none }
+}
+
+fn spot_of(event: PointerEvent) -> Point {
+  paint.in_picture(event.x / event.width, event.y / event.height)
+}

@@ -1,0 +1,118 @@
+import test_tabs { BrowserTab, css, open_blank_tab, wait }
+import ./page_helpers { dial_settings, open_still, paste_table, settle, text_of }
+
+with test_tabs
+
+const screen = css("#scope")
+
+// Length and Weight both have a mean of 0, the same spread, and nothing to do with each other. So
+// with those across and up, the corners are 1 from the middle of the picture and the rest are 0.35.
+const stones = """
+  Kind,Length,Width,Weight
+  flint,2,5,2
+  chalk,-2,1,2
+  chalk,9,,9
+  chalk,-2,4,-2
+  chalk,2,2,-2
+  flint,1,7,0
+  chalk,-1,3,0
+  chalk,0,6,1
+  chalk,0,9,-1
+  """
+
+fn open_stones() -> BrowserTab {
+  tab = open_still()
+  paste_table(tab, stones)
+  tab.type("Length, across", "90")
+  tab.type("Weight, up", "90")
+  settle()
+  tab
+}
+
+// Where a stone should be drawn, in pixels. The picture's radius is 0.42 of the screen's width.
+fn place_of(tab: BrowserTab, length: Int, weight: Int) -> (F64, F64) {
+  width = tab.bounding_box(screen).width
+  step = 0.42 * width / 8.0.sqrt()
+  (width / 2.0 + step * F64(length), width / 2.0 - step * F64(weight))
+}
+
+fn point_at_stone(tab: BrowserTab, length: Int, weight: Int) {
+  (x, y) = place_of(tab, length, weight)
+  tab.point_at(screen, x, y)
+}
+
+test "each complete row is drawn where its numbers put it, and nothing else is" {
+  tab = open_stones()
+  var lit = List<(Int, Int)>()
+  for length in -2..=2 {
+    for weight in -2..=2 {
+      (x, y) = place_of(tab, length, weight)
+      if tab.color_at(screen, x, y).g > 150 { lit.push((length, weight)) }
+    }
+  }
+
+  expect lit == [(-2, -2), (-2, 2), (-1, 0), (0, -1), (0, 1), (1, 0), (2, -2), (2, 2)]
+}
+
+test "a dot has the color that the key gives its group" {
+  tab = open_stones()
+  tab.type("Color by", "By Kind")
+  expect text_of(tab, ".key li") == "chalk | flint"
+  for (length, weight, place_in_key) in [(2, 2, 2), (1, 0, 2), (-2, -2, 1)] {
+    (x, y) = place_of(tab, length, weight)
+    dot = tab.color_at(screen, x, y)
+    swatch = tab.attribute(css(".key li:nth-child({place_in_key}) .swatch"), "style") else ""
+    channels = swatch
+        .cut('(').1
+        ?.cut(')').0
+        .split(',')
+        .list()
+        .filter_map(part => part.trim().to_int())
+      else []
+    expect (dot.r - channels[0]).abs() < 5 and (dot.b - channels[2]).abs() < 5
+  }
+}
+
+test "pointing at a dot shows its own row, even after a skipped one, and a click pins it" {
+  tab = open_stones()
+  point_at_stone(tab, 2, -2)
+  expect text_of(tab, ".label h2, .label dd") == "Line 6 | chalk | 2 | 2 | -2"
+  point_at_stone(tab, 0, 0)
+  expect tab.count(css(".label")) == 0
+  point_at_stone(tab, 0, 1)
+  tab.pointer_down()
+  tab.pointer_up()
+  tab.click("Scramble")
+  settle()
+  expect text_of(tab, ".label h2") == "Line 9"
+  tab.click("Cheeses")
+  expect tab.count(css(".label")) == 0
+}
+
+test "dragging turns a hidden column into view, and stops when it's let go" {
+  tab = open_stones()
+  point_at_stone(tab, 1, 0)
+  tab.pointer_down()
+  point_at_stone(tab, 2, 0)
+  tab.pointer_up()
+
+  // That's 0.148 of the width, or 27 degrees. The stone is a wide one, so wide ones go with it.
+  expect dial_settings(tab) == ["63", "0", "27", "0", "0", "90"]
+  point_at_stone(tab, 0, 2)
+  settle()
+  expect dial_settings(tab) == ["63", "0", "27", "0", "0", "90"]
+}
+
+test "with reduced motion the cloud keeps still, and goes straight to where it's sent" {
+  tab = open_blank_tab()
+  tab.set_reduced_motion(true)
+  tab.visit("/")
+  at_first = dial_settings(tab)
+  wait(500ms)
+  expect dial_settings(tab) == at_first
+  tab.click("Scramble")
+  wait(100ms)
+  scrambled = dial_settings(tab)
+  wait(500ms)
+  expect scrambled != at_first and dial_settings(tab) == scrambled
+}
