@@ -92,6 +92,11 @@ dialog.editor {
   max-width: none;
 }
 
+dialog.help {
+  width: min(36rem, 100vw - 1.5rem);
+  max-width: none;
+}
+
 .skipped td {
   white-space: normal;
   overflow-wrap: anywhere;

@@ -4,6 +4,7 @@ import ./colors { ColorKey }
 import ./controls { Controls }
 import ./dials { Dials }
 import ./editor { Editor }
+import ./help
 import ./picker { Picker }
 import ./scope { Meter, Scope }
 import ./station_list { StationList }
@@ -16,7 +17,7 @@ fn take_paste(event: TextEvent) {
 }
 
 view Page() {
-  <div class="radio dark" on.paste={take_paste(event)}>
+  <div class="radio dark" on.keydown={help.press_key(event)} on.paste={take_paste(event)}>
     <header class="masthead">
       <hgroup>
         <h1>"Tuning In a Table"</h1>

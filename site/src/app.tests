@@ -1,5 +1,5 @@
 import test_tabs { BrowserTab, css, open_tab, role, wait }
-import ./page_helpers { strength }
+import ./page_helpers { open_still, strength }
 
 with test_tabs
 
@@ -23,4 +23,24 @@ test "the cloud drifts until a dial is moved" {
   wait(2s)
   expect dials(tab)[..2] == ["90", "0"]
   expect tab.attribute("Drift", "aria-pressed") == "false"
+}
+
+test "the keys work the buttons, but not while someone is typing" {
+  tab = open_still()
+  tab.press("s")
+  expect tab.is_visible("Stop")
+  tab.press("s")
+  tab.press("d")
+  tab.press("m")
+  expect tab.is_visible("Seek")
+  expect tab.attribute("Drift", "aria-pressed") == "true"
+    and tab.attribute("Sound", "aria-pressed") == "true"
+  tab.click("Sound")
+  expect tab.attribute("Sound", "aria-pressed") == "false"
+  tab.click("Paste a table")
+  tab.type("Title", "s")
+  tab.click("Cancel")
+  expect tab.is_visible("Seek")
+  tab.click("How it works")
+  expect tab.is_visible(role(:dialog, "How it works"))
 }

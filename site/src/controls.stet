@@ -1,13 +1,14 @@
 // The buttons under the screen, and the line that says how Seek is getting on.
 import icons { Icon }
 import ./seeker { Report }
+import ./speaker
 import ./tuner
 
 pub view Controls() {
   <div class="controls">
     <button
       class="primary seek"
-      on.click={if seeker.is_seeking { tuner.halt() } else { seeker.seek() }}
+      on.click={seeker.toggle()}
     >
       if seeker.is_seeking {
         <Icon name={icons.square}/>"Stop"
@@ -18,6 +19,9 @@ pub view Controls() {
     <button on.click={tuner.scramble()}><Icon name={icons.shuffle}/>"Scramble"</button>
     <button aria-pressed={tuner.is_drifting} on.click={tuner.toggle_drift()}>
       <Icon name={icons.orbit}/>"Drift"
+    </button>
+    <button class="icon" aria-label="Sound" aria-pressed={speaker.is_on} on.click={speaker.toggle()}>
+      <Icon name={if speaker.is_on { icons.volume_2 } else { icons.volume_x }}/>
     </button>
   </div>
   <p id="report" role="status">{words_for(seeker.report, seeker.is_seeking)}</p>

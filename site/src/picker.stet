@@ -2,6 +2,7 @@
 import icons { Icon }
 import widgets/dialog
 import ./editor
+import ./help { Help }
 import ./library
 import ./samples { Sample }
 import ./skipped { SkippedRows }
@@ -24,6 +25,7 @@ pub view Picker() {
     <button on.click={editor.begin_with("")}>
       <Icon name={icons.clipboard_paste}/>"Paste a table"
     </button>
+    <Help/>
   </div>
 }
 

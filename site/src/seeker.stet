@@ -21,8 +21,10 @@ var hunts = 0
 pub var report = Report.idle
 pub live is_seeking = seek.running
 
+pub fn toggle() { if @is_seeking { tuner.halt() } else { seek() } }
+
 // Every station of one press has to beat the view that was showing at the press.
-pub action seek() {
+action seek() {
   skip if running
 
   start = copy tuner.angle
