@@ -3,6 +3,7 @@
 @palette { color: #e9b665; gray: warm }
 
 :root {
+  --cabinet: #120f0b;
   --brass: #e9b665;
   --phosphor: #9ff5d0;
   --knob: linear-gradient(90deg, #cdbb9a, #fff4dc 42%, #b8542e 42% 58%, #fff4dc 58%, #cdbb9a);
@@ -11,12 +12,12 @@
 }
 
 body {
-  background: radial-gradient(ellipse at 50% 40%, #241d15, #100d0a 75%) fixed;
+  background: var(--cabinet);
 }
 
 .radio {
   display: grid;
-  grid-template-rows: auto minmax(0, 1fr);
+  grid-template: auto minmax(0, 1fr) / minmax(0, 1fr);
   gap: 1rem;
   max-width: 100rem;
   margin-inline: auto;
@@ -43,15 +44,25 @@ h1 {
 main {
   display: grid;
   grid-template-columns: minmax(0, 1fr);
-  gap: 1.25rem;
+  gap: 0.75rem 1.25rem;
 }
 
+/* On a narrow window the screen stays at the top, so it's in sight while the dials are moved. */
 .stage {
-  display: flex;
-  flex-direction: column;
-  gap: 0.8rem;
-  justify-self: center;
-  width: min(100%, 34rem);
+  display: contents;
+}
+
+.screen {
+  position: sticky;
+  top: 0;
+  z-index: 2;
+  display: grid;
+  grid-template-columns: min(100%, 42svh);
+  gap: 0.5rem;
+  justify-content: center;
+  margin-inline: -1.25rem;
+  padding: 0.5rem 1.25rem;
+  background: var(--cabinet);
 }
 
 .finds {
@@ -104,6 +115,10 @@ dialog.help {
 
 /* With room enough, the whole set fits the window, and the panels scroll by themselves. */
 @media (min-width: 62rem) {
+  body {
+    background: radial-gradient(ellipse at 50% 40%, #241d15, var(--cabinet) 75%);
+  }
+
   .radio {
     height: 100dvh;
     min-height: 36rem;
@@ -115,8 +130,14 @@ dialog.help {
 
   .stage {
     grid-area: stage;
-    align-self: center;
+    display: grid;
+    gap: 0.8rem;
+    place-self: center;
     width: min(100%, max(100dvh - 16.5rem, 20rem));
+  }
+
+  .screen {
+    display: contents;
   }
 
   .panel {

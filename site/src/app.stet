@@ -26,11 +26,13 @@ view Page() {
       <Picker/>
     </header>
     <main>
-      <section class="stage" aria-label="Picture">
-        <Scope/>
-        <Meter/>
+      <div class="stage">
+        <div class="screen">
+          <Scope/>
+          <Meter/>
+        </div>
         <Controls/>
-      </section>
+      </div>
       <Dials/>
       <div class="finds">
         <StationList/>

@@ -44,3 +44,12 @@ test "the keys work the buttons, but not while someone is typing" {
   tab.click("How it works")
   expect tab.is_visible(role(:dialog, "How it works"))
 }
+
+test "on a phone nothing overflows, and the screen stays in sight beside the last dial" {
+  tab = open_still()
+  tab.resize(360, 700)
+  expect not tab.overflows_horizontally(css("html"))
+  tab.type("Gloss (%), up", "40")
+  (screen, dial) = (tab.bounding_box(css("#scope")), tab.bounding_box("Gloss (%), up"))
+  expect screen.y >= 0.0 and screen.y + screen.height <= dial.y <= 700.0
+}

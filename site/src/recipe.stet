@@ -25,21 +25,16 @@ pub fn of(view: Plane) -> Recipe {
   Recipe { rest: 100 - ingredients.sum(part => part.percent), ingredients }
 }
 
-// Such as "0.80 Length − 0.60 Width".
-pub fn formula(view: Plane, axis: Axis, names: [Text]) -> Text {
-  var text = ""
+// The weight of each column that matters along an axis, such as "+0.80 Length" and "−0.60 Width".
+pub fn terms(view: Plane, axis: Axis, names: [Text]) -> List<Text> {
+  var found = List<Text>()
   for column, weight in view.along(axis) {
     if weight.abs() < least_weight { continue }
-    if not text.is_empty() {
-      text += if weight < 0.0 { " − " } else { " + " }
-    } else if weight < 0.0 {
-      text += "−"
-    }
-
-    text += "{weight.abs().to_fixed(2)} {names[column]}"
+    sign = if weight < 0.0 { "−" } else { "+" }
+    found.push("{sign}{weight.abs().to_fixed(2)} {names[column]}")
   }
 
-  if text.is_empty() { "a little of every column" } else { text }
+  if found.is_empty() { ["a little of every column"] } else { found }
 }
 
 // Spins and mirrors a view so that its shadow fills the screen, and each axis leans on few columns.

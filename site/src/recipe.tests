@@ -11,8 +11,8 @@ test "a recipe lists the columns that matter, largest first" {
 
 test "a formula has each weight with its sign" {
   names: List<Text> = ["Length", "Hue", "Width", "Lip", "Gloss"]
-  expect formula(slanted, :across, names) == "−0.60 Length + 0.80 Width"
-  expect formula(slanted, :up, names) == "0.99 Hue"
+  expect terms(slanted, :across, names) == ["−0.60 Length", "+0.80 Width"]
+  expect terms(slanted, :up, names) == ["+0.99 Hue"]
 }
 
 test "each percent is its column's share, and they never pass 100" (seed: Int) {

@@ -6,7 +6,7 @@
   background:
     radial-gradient(circle at 36% 26%, #ffffff0b, transparent 42%),
     radial-gradient(closest-side, #0c2620, #071613 70%, #030a09 88.4%, #6b5330 88.8%, #1b1712 89.4%, #28211a 98.6%, #7a5f37 99.4%);
-  box-shadow: 0 1.5rem 4rem #000a;
+  box-shadow: 0 0.2rem 0.6rem #000a;
 }
 
 canvas {
@@ -70,7 +70,7 @@ dd {
 
 .meter {
   display: grid;
-  grid-template-columns: auto 1fr 2.2ch;
+  grid-template-columns: auto 1fr 2.3rem;
   gap: 0.9rem;
   align-items: center;
   width: 100%;

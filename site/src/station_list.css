@@ -150,6 +150,9 @@ dt {
 }
 
 dd {
+  display: flex;
+  flex-wrap: wrap;
+  gap: 0 0.5rem;
   margin: 0;
 }
 
