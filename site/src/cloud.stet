@@ -50,6 +50,13 @@ pub fn Cloud.covariance(self, a: [F64], b: [F64]) -> F64 {
   total
 }
 
+// A random direction that leans toward those in which the cloud is longest.
+pub fn Cloud.long_way(self, edit rng: Rng) -> Vector {
+  var direction = vector.at_random(@dimensions(), edit rng)
+  for _ in 0..4 { direction = vector.square_to([], @correlations.map(row => dot(row, direction))) }
+  direction
+}
+
 // The same cloud with at most `count` of its points, picked at random.
 pub fn Cloud.thinned(self, count: Size, edit rng: Rng) -> Cloud {
   Cloud { points: rng.sample(@points, count), correlations: @correlations }

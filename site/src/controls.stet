@@ -34,6 +34,7 @@ fn words_for(report: Report, is_seeking: Bool) -> Text {
     :saved(count) if is_seeking =>
       "Saved {count.with_noun("station", "stations")}. Hunting for another…"
     :saved(count) => "Saved {count.with_noun("station", "stations")}."
+    :none_better(0) => "Seek found no new clumps or gaps."
     :none_better(to_beat) =>
       "Seek found nothing new above this view's {to_beat}. Scramble to set it a lower bar."
     :none_new => "Seek found only stations that you already have."

@@ -12,7 +12,8 @@ import ./recipe
 import ./signal { clarity }
 import ./vector { Vector }
 
-const rough_climbs = 20
+const random_starts = 18
+const plain_starts = 3
 const fine_climbs = 4
 const rough_degrees: List<F64> = [45.0, 30.0, 30.0, 20.0, 12.0]
 const fine_degrees: List<F64> = [20.0, 12.0, 8.0, 8.0, 5.0, 3.0, 2.0, 1.0]
@@ -24,17 +25,7 @@ const most_rows = 700
 pub fn peaks(whole: Cloud, start: Plane, taken: [Plane], seed: Int) -> List<Plane> {
   var rng = random.new(seed)
   cloud = whole.thinned(most_rows, edit rng)
-  used = taken.flat_map(station => [station.across, station.up])
-
-  // The person may have tuned in most of a station already, so one climb begins where they are.
-  var starts: List<List<Vector>> = [directions_from(cloud, [start.across, start.up], edit rng)]
-  for attempt in 0..rough_climbs {
-    // Every other climb is kept to the directions that no station has used.
-    avoided = if attempt % 2 == 0 { unrelated(cloud, used) } else { [] }
-    directions = directions_from(cloud, avoided, edit rng)
-    starts.push(directions[min(avoided.size, directions.size)..])
-  }
-
+  starts = starts_in(cloud, start, taken, edit rng)
   foothills = starts.filter_map(directions => climb(cloud, directions, rough_degrees, taken))
   var found = List<Plane>()
   for foothill in best_first(cloud, foothills, taken)[..min(fine_climbs, foothills.size)] {
@@ -60,6 +51,46 @@ pub fn reach_of_chance(cloud: Cloud) -> Int {
 // Whether a view owes little to any station, and doesn't just pair up axes that they have already.
 pub fn is_fresh(cloud: Cloud, view: Plane, taken: [Plane]) -> Bool {
   overlap(cloud, view, taken) < 0.3
+}
+
+// Where the rough climbs begin. With many columns, a random view is too faint to climb from, so
+// several kinds of likely place are tried.
+fn starts_in(cloud: Cloud, current: Plane, taken: [Plane], edit rng: Rng) -> List<List<Vector>> {
+  // The person may have tuned in most of a station already, or two columns alone may show one.
+  likely = [current] + best_first(cloud, plain_plots(cloud.dimensions()), taken)[..plain_starts]
+  var starts = likely.map(view => directions_from(cloud, [view.across, view.up], edit rng))
+  used = unrelated(cloud, taken.flat_map(station => [station.across, station.up]))
+  for attempt in 0..random_starts {
+    if attempt % 3 == 0 {
+      // Groups that differ in many columns at once stretch the cloud along their differences.
+      long_ways = List.filled_by(2, _ => cloud.long_way(edit rng))
+      starts.push(directions_from(cloud, long_ways, edit rng))
+    } else {
+      // Some climbs are kept to the directions that no station has used.
+      avoided = if attempt % 3 == 1 and used.size + 2 <= cloud.dimensions() {
+        copy used
+      } else {
+        []
+      }
+
+      directions = directions_from(cloud, avoided, edit rng)
+      starts.push(directions[min(avoided.size, directions.size)..])
+    }
+  }
+
+  starts
+}
+
+// Every plot of one column against another.
+fn plain_plots(size: Size) -> List<Plane> {
+  var plots = List<Plane>()
+  for across in 0..size {
+    for up in across + 1..size {
+      plots.push(Plane { across: vector.axis(size, across), up: vector.axis(size, up) })
+    }
+  }
+
+  plots
 }
 
 // A fair signal that's new is worth more than a strong one that borrows an axis from a station, and

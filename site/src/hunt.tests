@@ -39,3 +39,17 @@ test "a real ring is beyond the reach of chance" {
   cloud = cloud_of(planted_rows(count: each(100, 300)))
   expect signal.score(cloud, facing(0, 1)) > reach_of_chance(cloud)
 }
+
+test "the hunt finds a ring in two of forty columns" {
+  var rng = random.new(4)
+  cloud = cloud_of(planted_rows().map(row => vector.at_random(38, edit rng) + row[..2]))
+  found = peaks(cloud, facing(0, 1, dimensions: 40), [], 1)[0]
+  expect likeness(cloud, found, facing(38, 39, dimensions: 40)) > 0.95
+}
+
+test "the hunt finds clumps that are spread thinly over forty columns" {
+  var rng = random.new(4)
+  cloud =
+    cloud_of(planted_rows().map(row => List.filled_by(40, i => row[2 + i % 2] + rng.normal())))
+  expect signal.score(cloud, peaks(cloud, facing(0, 1, dimensions: 40), [], 1)[0]) > 60
+}
