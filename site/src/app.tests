@@ -53,3 +53,9 @@ test "on a phone nothing overflows, and the screen stays in sight beside the las
   (screen, dial) = (tab.bounding_box(css("#scope")), tab.bounding_box("Gloss (%), up"))
   expect screen.y >= 0.0 and screen.y + screen.height <= dial.y <= 700.0
 }
+
+test "clicking, typing and reloading at random breaks nothing" {
+  set_time_limit(120s)
+  tab = open_still()
+  tab.run_random_steps(80)
+}

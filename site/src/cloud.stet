@@ -53,7 +53,10 @@ pub fn Cloud.covariance(self, a: [F64], b: [F64]) -> F64 {
 // A random direction that leans toward those in which the cloud is longest.
 pub fn Cloud.long_way(self, edit rng: Rng) -> Vector {
   var direction = vector.at_random(@dimensions(), edit rng)
-  for _ in 0..4 { direction = vector.square_to([], @correlations.map(row => dot(row, direction))) }
+  for _ in 0..4 {
+    direction = vector.square_to([], @correlations.map(row => dot(row, direction)))
+  }
+
   direction
 }
 

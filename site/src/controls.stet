@@ -6,10 +6,7 @@ import ./tuner
 
 pub view Controls() {
   <div class="controls">
-    <button
-      class="primary seek"
-      on.click={seeker.toggle()}
-    >
+    <button class="primary seek" on.click={seeker.toggle()}>
       if seeker.is_seeking {
         <Icon name={icons.square}/>"Stop"
       } else {
@@ -20,7 +17,12 @@ pub view Controls() {
     <button aria-pressed={tuner.is_drifting} on.click={tuner.toggle_drift()}>
       <Icon name={icons.orbit}/>"Drift"
     </button>
-    <button class="icon" aria-label="Sound" aria-pressed={speaker.is_on} on.click={speaker.toggle()}>
+    <button
+      class="icon"
+      aria-label="Sound"
+      aria-pressed={speaker.is_on}
+      on.click={speaker.toggle()}
+    >
       <Icon name={if speaker.is_on { icons.volume_2 } else { icons.volume_x }}/>
     </button>
   </div>

@@ -13,6 +13,7 @@ pub type Role = measured(Notation) | ignored | words
 pub data Column { key position: Int, name: Text, role: Role }
 
 pub type Dataset {
+  pub readonly has_header: Bool,
   pub readonly columns: List<Column>,
   // The measured columns, less any that are the same in every row. These are the cloud's
   // dimensions.
@@ -30,10 +31,10 @@ pub fn read(from: Source) -> Dataset {
   var rows = sheet.rows_of(from.text)
   var names = List<Text>()
   if from.header_among(rows) is some(top) { names = rows.remove(top).cells }
-  Dataset(rows, columns_of(rows, names, from))
+  Dataset(rows, columns_of(rows, names, from), not names.is_empty())
 }
 
-pub fn Dataset.new(rows: [Row], columns: List<Column>) -> Dataset {
+pub fn Dataset.new(rows: [Row], columns: List<Column>, has_header: Bool) -> Dataset {
   claim result.columns == columns
   claim result.kept == rows.filter(row => is_complete(row, columns))
   claim result.skipped == rows.filter(row => not is_complete(row, columns))
@@ -55,7 +56,7 @@ pub fn Dataset.new(rows: [Row], columns: List<Column>) -> Dataset {
     measurements.push(values)
   }
 
-  Dataset { columns, dials, cloud: Cloud(kept.size, measurements), kept, skipped }
+  Dataset { has_header, columns, dials, cloud: Cloud(kept.size, measurements), kept, skipped }
 }
 
 pub fn Dataset.can_be_tuned(self) -> Bool { @dials.size >= fewest_dials }
@@ -119,7 +120,7 @@ fn columns_of(rows: [Row], names: [Text], from: Source) -> List<Column> {
       name: if name.is_empty() { "Column {position + 1}" } else { name },
       role: match notation {
         none => :words
-        some(_) if not from.measures(position, name) => :ignored
+        some(_) if not from.measures(position, names.get(position)) => :ignored
         some(found) => :measured(found)
       },
     }

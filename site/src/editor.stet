@@ -4,13 +4,15 @@ import browser
 import icons { Icon }
 import uploads
 import widgets/dialog
-import ./dataset { Column, Dataset }
+import ./dataset { Dataset }
 import ./library
-import ./sheet
 import ./skipped { SkippedRows }
 import ./source { Source }
 
 const example = "Kind, Length, Width, Weight\nWhelk, 41.5, 26.0, 11.2\nCockle, 30.2, 28.4, 8.7\n…"
+
+// In bytes. This is about a thousand rows.
+const long_text = 50_000
 
 // It's none while the dialog is closed.
 var opened_with: Source? = none
@@ -38,10 +40,52 @@ pub view Editor() {
 view Form(first: Source) {
   var title = first.title
   var draft = Source { ..first, title: "" }
+
+  // Reading a long table takes a moment, so its preview waits for a pause in the typing.
+  var previewed = @draft
+  live preview = dataset.read(@previewed)
+
+  task follow_draft {
+    restart on @draft
+
+    if @draft.text.size > long_text { await sleep(400ms) }
+    @previewed = @draft
+  }
+
+  fn finish() {
+    @previewed = @draft
+    if not @preview.can_be_tuned() { return }
+    name = if @title.is_blank() { "Your table" } else { @title.trim() }
+    library.open_own(Source { ..@draft, title: name }, @preview)
+    @opened_with = none
+  }
+
+  <form on.submit={finish()}>
+    <header>
+      <h2>"Your table"</h2>
+      <p class="muted">
+        "Paste cells from a spreadsheet, with a row for each thing and a column for each "
+        "measurement. It stays in this browser."
+      </p>
+    </header>
+    <Entry draft={edit @draft} title={edit @title}/>
+    if not @previewed.text.is_blank() {
+      <Choices draft={edit @draft} table={@preview}/>
+      if not @preview.skipped.is_empty() { <SkippedRows table={@preview}/> }
+    }
+    <footer>
+      <p id="preview" role="status">
+        if not @previewed.text.is_blank() { {verdict_on(@preview)} }
+      </p>
+      <button type="button" on.click={@opened_with = none}>"Cancel"</button>
+      <button class="primary" disabled={not @preview.can_be_tuned()}>"Tune in"</button>
+    </footer>
+  </form>
+}
+
+// The text can be typed or pasted, or come from a file that's chosen or dropped.
+view Entry(edit draft: Source, edit title: Text) {
   var file_problem = ""
-  live preview = dataset.read(@draft)
-  live has_header = @draft.has_header
-    else (@draft.text.is_blank() or @draft.header_among(sheet.rows_of(@draft.text)) is not none)
 
   action open_files(files: List<File>) {
     restart if running
@@ -58,91 +102,62 @@ view Form(first: Source) {
     @draft = Source { text }
   }
 
-  fn finish() {
-    library.open_own(Source {
-      ..@draft,
-      title: if @title.is_blank() { "Your table" } else { @title.trim() },
-    })
-
-    @opened_with = none
-  }
-
-  <form on.submit={finish()}>
-    <header>
-      <h2>"Your table"</h2>
-      <p class="muted">
-        "Paste cells from a spreadsheet, with a row for each thing and a column for each measurement. It stays in this browser."
-      </p>
-    </header>
-    <uploads.DropZone on.files={open_files(value)}>
-      <textarea
-        aria-label="Rows and columns"
-        autofocus
-        wrap="off"
-        spellcheck="false"
-        placeholder={example}
-        value={@draft.text}
-        on.input={
-          @draft.text = value
-          @file_problem = ""
-        }
-      ></textarea>
-    </uploads.DropZone>
-    <div class="row">
-      <input aria-label="Title" placeholder="Title" maxlength="40" value={edit @title}/>
-      <uploads.FileButton
-        accept=".csv,.tsv,.txt,text/*"
-        multiple={false}
-        on.files={open_files(value)}
-      >
-        <Icon name={icons.file_up}/>"Open a file"
-      </uploads.FileButton>
-      <label>
-        <input type="checkbox" checked={@has_header} on.change={@draft.has_header = checked}/>
-        "The first row names the columns"
-      </label>
-    </div>
-    if not @file_problem.is_empty() { <p class="alert danger" role="alert">{@file_problem}</p> }
-    if not @draft.text.is_blank() {
-      <fieldset>
-        <legend>"Columns to measure"</legend>
-        for column in @preview.columns {
-          <ColumnChoice
-            column={column}
-            table={@preview}
-            on.choose={@draft.measured[column.position] = value}
-          />
-        }
-      </fieldset>
-      if not @preview.skipped.is_empty() { <SkippedRows table={@preview}/> }
-    }
-    <footer>
-      <p id="preview" role="status">
-        if not @draft.text.is_blank() { {verdict_on(@preview)} }
-      </p>
-      <button type="button" on.click={@opened_with = none}>"Cancel"</button>
-      <button class="primary" disabled={not @preview.can_be_tuned()}>"Tune in"</button>
-    </footer>
-  </form>
+  <uploads.DropZone on.files={open_files(value)}>
+    <textarea
+      aria-label="Rows and columns"
+      autofocus
+      wrap="off"
+      spellcheck="false"
+      placeholder={example}
+      value={edit @draft.text}
+      on.input={@file_problem = ""}
+    ></textarea>
+  </uploads.DropZone>
+  <div class="row">
+    <input aria-label="Title" placeholder="Title" maxlength="40" value={edit @title}/>
+    <uploads.FileButton
+      accept=".csv,.tsv,.txt,text/*"
+      multiple={false}
+      on.files={open_files(value)}
+    >
+      <Icon name={icons.file_up}/>"Open a file"
+    </uploads.FileButton>
+  </div>
+  if not @file_problem.is_empty() { <p class="alert danger" role="alert">{@file_problem}</p> }
 }
 
-view ColumnChoice(column: Column, table: Dataset, on.choose: Bool) {
-  live is_measured = column.role is :measured(_)
-  live is_flat = @is_measured and table.kept.size > 1 and not table.dials.has(column)
-
+view Choices(edit draft: Source, table: Dataset) {
   <label>
     <input
       type="checkbox"
-      checked={@is_measured}
-      disabled={column.role is :words}
-      on.change={on.choose(checked)}
+      checked={@draft.has_header else table.has_header}
+      on.change={@draft.has_header = checked}
     />
-    <span>
-      {column.name}
-      if column.role is :words { <small>" (words)"</small> }
-      if @is_flat { <small>" (never varies)"</small> }
-    </span>
+    "The first row names the columns"
   </label>
+  <fieldset>
+    <legend>"Columns to measure"</legend>
+    for column in table.columns {
+      is_measured = column.role is :measured(_)
+      <label>
+        <input
+          type="checkbox"
+          checked={
+            column.role is not :words and (@draft.measured.get(column.position) else is_measured)
+          }
+          disabled={column.role is :words}
+          on.change={@draft.measured[column.position] = checked}
+        />
+        <span>
+          {column.name}
+          if column.role is :words { <small>" (words)"</small> }
+          if is_measured and table.kept.size > 1 and not table.dials.has(column) {
+            <small>" (never varies)"</small>
+          }
+        </span>
+      </label>
+    }
+  </fieldset>
 }
 
 fn verdict_on(table: Dataset) -> Text {

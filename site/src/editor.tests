@@ -145,3 +145,23 @@ test "Seek finds the very same stations in any unit" {
 
   expect results[0] == results[1]
 }
+
+test "names that look like numbers can be marked as names" {
+  tab = open_still()
+  tab.paste(css("main"), "2024,2025,2026\n1,2,3\n2,1,4")
+  expect text_of(tab, "#preview") == "3 dots, 0 rows skipped."
+  tab.click("The first row names the columns")
+  tab.click("Tune in")
+  expect text_of(tab, "ol .name") == "2024 | 2025 | 2026"
+    and tab.is_visible("2 dots, 0 rows skipped")
+}
+
+test "a long table that's tuned in before its preview has caught up loses nothing" {
+  tab = open_still()
+  rows = "1.00000,2.00000,3.00000\n2.00000,1.00000,4.00000\n".repeat(1100)
+  tab.paste(css("main"), rows)
+  tab.paste("Rows and columns", "\n5,6,7\n5,6,\n")
+  expect text_of(tab, "#preview") == "2,200 dots, 0 rows skipped."
+  tab.click("Tune in")
+  expect tab.is_visible("2,201 dots, 1 row skipped")
+}

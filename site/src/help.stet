@@ -51,7 +51,8 @@ pub view Help() {
         "clump or leave gaps."
       </p>
       <p>
-        <b>"Seek"</b> " saves an angle only if it beats the one that you pressed it on, and doesn't "
+        <b>"Seek"</b>
+        " saves an angle only if it beats the one that you pressed it on, and doesn't "
         "look like a station that you have."
       </p>
       <p>

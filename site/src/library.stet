@@ -2,7 +2,7 @@
 import json { Json }
 import storage
 import ./colors
-import ./dataset
+import ./dataset { Dataset }
 import ./pointing
 import ./samples { Sample }
 import ./source { Source }
@@ -22,21 +22,23 @@ pub var source: Source = @sample?.source() else (@own else Sample.shells.source(
 pub fn open_sample(chosen: Sample) {
   @saved.change(it => it.sample = chosen.name)
   @sample = chosen
-  show(chosen.source())
+  @source = chosen.source()
+  show(dataset.read(@source))
 }
 
-pub fn open_own(given: Source) {
-  if not dataset.read(given).can_be_tuned() { return }
+// `table` is what `given` reads as.
+pub fn open_own(given: Source, table: Dataset) {
+  if not table.can_be_tuned() { return }
   @saved.set(Saved { own: given, sample: "" })
   @sample = none
-  show(given)
+  @source = given
+  show(table)
 }
 
-fn show(next: Source) {
+fn show(table: Dataset) {
   pointing.let_go()
   colors.reset()
-  tuner.load(dataset.read(next))
-  @source = next
+  tuner.load(table)
 }
 
 // It's none if the page should open on the person's own table.

@@ -4,6 +4,7 @@
 
 .own {
   display: block;
+  flex: none;
   max-width: 10rem;
   overflow: hidden;
   text-overflow: ellipsis;

@@ -1,6 +1,7 @@
 // The buttons that choose a table, and the line that says what became of its rows.
 import icons { Icon }
 import widgets/dialog
+import ./dataset
 import ./editor
 import ./help { Help }
 import ./library
@@ -17,7 +18,11 @@ pub view Picker() {
         </button>
       }
       if library.own is some(own) {
-        <button class="own" aria-pressed={library.source == own} on.click={library.open_own(own)}>
+        <button
+          class="own"
+          aria-pressed={library.source == own}
+          on.click={library.open_own(own, dataset.read(own))}
+        >
           {own.title}
         </button>
       }

@@ -21,7 +21,9 @@ var hunts = 0
 pub var report = Report.idle
 pub live is_seeking = seek.running
 
-pub fn toggle() { if @is_seeking { tuner.halt() } else { seek() } }
+pub fn toggle() {
+  if @is_seeking { tuner.halt() } else { seek() }
+}
 
 // Every station of one press has to beat the view that was showing at the press.
 action seek() {

@@ -1,5 +1,6 @@
+import random
 import test_tabs { BrowserTab, css, open_tab, wait }
-import ./page_helpers { open_still, seek, settle, station_count, strength, text_of }
+import ./page_helpers { open_still, paste_table, seek, settle, station_count, strength, text_of }
 
 with test_tabs
 
@@ -66,4 +67,22 @@ test "two tabs that seek at once don't save the same station twice" {
   wait(20s)
   expect station_count(first) == 2 and station_count(second) == 2
   expect main_columns(first, 1) != main_columns(first, 2)
+}
+
+test "a lump in a small table of static is marked as maybe chance, and a real shape isn't" {
+  tab = open_still()
+  seek(tab)
+  expect station_count(tab) == 2 and tab.count(css(".doubt")) == 0
+  var rng = random.new(1)
+  rows = List.filled_by(25, _ => List.filled_by(5, _ => rng.normal().to_fixed(2)).join(","))
+  paste_table(tab, rows.join("\n"))
+  seek(tab)
+  expect station_count(tab) == 1 and tab.count(css(".doubt")) == 1
+}
+
+test "columns that only repeat each other have no stations" {
+  tab = open_still()
+  paste_table(tab, "a,b,c\n1,2,30\n2,4,60\n3,6,90\n9,18,270")
+  seek(tab)
+  expect station_count(tab) == 0 and text_of(tab, "#report") == "Seek found no new clumps or gaps."
 }

@@ -21,8 +21,11 @@ pub fn Source.header_among(self, rows: [Row]) -> Int? {
   if @has_header else looks_like_names(rows[top], rows[top + 1..]) { top } else { none }
 }
 
-pub fn Source.measures(self, position: Int, name: Str) -> Bool {
-  @measured.get(position) else (not column.is_serial_number(name))
+// Serial numbers start out unmeasured. R and pandas write theirs first, under an empty name.
+pub fn Source.measures(self, position: Int, header: Str?) -> Bool {
+  is_serial =
+    header is some(name) and (column.is_serial_number(name) or (position == 0 and name.is_empty()))
+  @measured.get(position) else (not is_serial)
 }
 
 // Names are words that stand over numbers. One mistyped number doesn't make a row of names.

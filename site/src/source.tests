@@ -14,4 +14,5 @@ test "a person's choices come before the guesses" {
   chosen = Source { text, has_header: true, measured: Map.of([1], position => (position, true)) }
   expect chosen.header_among(sheet.rows_of(text)) == 0
   expect chosen.measures(1, "ID") and not chosen.measures(2, "ID") and chosen.measures(2, "Length")
+  expect not chosen.measures(0, "") and chosen.measures(0, none)
 }

@@ -89,7 +89,9 @@ view Recipe(angle: Plane, shows_formulas: Bool) {
     <dl>
       for axis in Axis.all {
         <dt>{axis.name}</dt>
-        <dd>for index, term in recipe.terms(angle, axis, @names) key index { <span>"{term} "</span> }</dd>
+        <dd>
+          for index, term in recipe.terms(angle, axis, @names) key index { <span>"{term} "</span> }
+        </dd>
       }
     </dl>
     <p class="aside">"Each column is counted in standard deviations from its mean."</p>
