@@ -45,7 +45,10 @@ pub fn reach_of_chance(cloud: Cloud) -> Int {
   var rng = random.new(0)
   static = cloud.static_like(most_rows, edit rng)
   lumps = peaks(static, plane.at_random(static.dimensions(), edit rng), [], 0)
-  (lumps.map(lump => signal.score(static, lump)).max() else 0) * 5 / 4 + 5
+  best = lumps.map(lump => signal.score(static, lump)).max() else 0
+
+  // The fewer the rows, the more one batch of static differs from the next.
+  best + 3 + (70.0 / F64(static.points.size).sqrt()).to_int_clamped(0, 100)
 }
 
 // Whether a view owes little to any station, and doesn't just pair up axes that they have already.

@@ -33,7 +33,9 @@ action seek() {
   @report = :hunting(tuner.strength)
   tuner.sweep()
   cloud = copy tuner.table.cloud
-  chance = await worker.run(() => hunt.reach_of_chance(cloud)) else 100
+
+  // Where the browser has no worker to give, the page does the work itself.
+  chance = await worker.run(() => hunt.reach_of_chance(cloud)) else hunt.reach_of_chance(cloud)
   for count in 1..=most_stations_a_press {
     peaks = await next_peaks(start)
     peak = peaks.first_where(view => stations.band.judge(view, start) == :saved) else {
@@ -76,7 +78,8 @@ fn next_peaks(start: Plane) -> List<Plane> {
   @hunts += 1
   began = Clock.monotonic()
   (cloud, avoided, seed) = (copy tuner.table.cloud, taken(), @hunts)
-  peaks = await worker.run(() => hunt.peaks(cloud, start, avoided, seed)) else []
+  peaks = await worker.run(() => hunt.peaks(cloud, start, avoided, seed))
+    else hunt.peaks(cloud, start, avoided, seed)
   await sleep(pause - min(Clock.monotonic() - began, pause))
   peaks
 }
