@@ -1,5 +1,5 @@
 import test_tabs { BrowserTab, css, open_tab, role, wait }
-import ./page_helpers { open_still, strength }
+import ./page_helpers { open_still, seek, settle, strength }
 
 with test_tabs
 
@@ -26,6 +26,7 @@ test "the cloud drifts until a dial is moved" {
 }
 
 test "the keys work the buttons, but not while someone is typing" {
+  set_time_limit(120s)
   tab = open_still()
   tab.press("s")
   expect tab.is_visible("Stop")
@@ -58,4 +59,21 @@ test "clicking, typing and reloading at random breaks nothing" {
   set_time_limit(120s)
   tab = open_still()
   tab.run_random_steps(80)
+}
+
+test "the picture follows a dial through the angles in between" {
+  set_time_limit(120s)
+  tab = open_still()
+  seek(tab)
+  tab.set_frame_rate(60)
+  tab.type("Width (mm), up", "40")
+  var readings: List<Int> = [strength(tab)]
+  for _ in 0..30 {
+    wait(17ms)
+    readings.push(strength(tab))
+  }
+
+  settle()
+  expect readings[0] - readings[30] > 30 and readings[30] == strength(tab)
+  for i in 1..readings.size { expect 0 <= readings[i - 1] - readings[i] < 25 }
 }

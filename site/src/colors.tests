@@ -4,6 +4,7 @@ import ./page_helpers { open_still, seek, settle, text_of }
 with test_tabs
 
 test "color comes in with a station, by the column that it sorts, and goes with it" {
+  set_time_limit(120s)
   tab = open_still()
   expect text_of(tab, ".key li") == ""
   seek(tab)

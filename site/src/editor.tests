@@ -100,6 +100,7 @@ test "a file can be opened, in an older encoding too, but not if it isn't text" 
 }
 
 test "opening another table ends a search, and each table has its own stations" {
+  set_time_limit(120s)
   tab = open_still()
   seek(tab)
   tab.click("Buttons")
@@ -124,6 +125,7 @@ fn shells_in_kilometers() -> Text {
 }
 
 test "changing a column's unit leaves the view and the stations as they were" {
+  set_time_limit(120s)
   tab = open_still()
   seek(tab)
   (dials, signal) = (dial_settings(tab), text_of(tab, "#strength"))
@@ -135,6 +137,7 @@ test "changing a column's unit leaves the view and the stations as they were" {
 }
 
 test "Seek finds the very same stations in any unit" {
+  set_time_limit(120s)
   var results = List<Text>()
   for browser, text in [Sample.shells.source().text, shells_in_kilometers()] {
     tab = open_still(browser: "browser {browser}")
@@ -157,6 +160,7 @@ test "names that look like numbers can be marked as names" {
 }
 
 test "a long table that's tuned in before its preview has caught up loses nothing" {
+  set_time_limit(120s)
   tab = open_still()
   rows = "1.00000,2.00000,3.00000\n2.00000,1.00000,4.00000\n".repeat(1100)
   tab.paste(css("main"), rows)

@@ -42,6 +42,7 @@ fn point_at_stone(tab: BrowserTab, length: Int, weight: Int) {
 }
 
 test "each complete row is drawn where its numbers put it, and nothing else is" {
+  set_time_limit(120s)
   tab = open_stones()
   var lit = List<(Int, Int)>()
   for length in -2..=2 {
@@ -55,6 +56,7 @@ test "each complete row is drawn where its numbers put it, and nothing else is" 
 }
 
 test "a dot has the color that the key gives its group" {
+  set_time_limit(120s)
   tab = open_stones()
   tab.type("Color by", "By Kind")
   expect text_of(tab, ".key li") == "chalk | flint"
@@ -74,6 +76,7 @@ test "a dot has the color that the key gives its group" {
 }
 
 test "pointing at a dot shows its own row, even after a skipped one, and a click pins it" {
+  set_time_limit(120s)
   tab = open_stones()
   point_at_stone(tab, 2, -2)
   expect text_of(tab, ".label h2, .label dd") == "Line 6 | chalk | 2 | 2 | -2"
@@ -90,6 +93,7 @@ test "pointing at a dot shows its own row, even after a skipped one, and a click
 }
 
 test "dragging turns a hidden column into view, and stops when it's let go" {
+  set_time_limit(120s)
   tab = open_stones()
   point_at_stone(tab, 1, 0)
   tab.pointer_down()

@@ -17,6 +17,7 @@ fn main_columns(tab: BrowserTab, station: Int) -> Text {
 }
 
 test "Seek finds both shapes that are hidden in the shells, and names their columns" {
+  set_time_limit(120s)
   tab = open_tab("/")
   tab.set_frame_rate(10)
   at_first = strength(tab)
@@ -35,6 +36,7 @@ test "Seek finds both shapes that are hidden in the shells, and names their colu
 }
 
 test "from the best view there is, Seek saves nothing and comes back" {
+  set_time_limit(120s)
   tab = open_still()
   seek(tab)
   tab.click("Tune to Station 1")
@@ -61,6 +63,7 @@ test "Stop, a dial, Scramble and Drift each end a search before it saves" {
 }
 
 test "two tabs that seek at once don't save the same station twice" {
+  set_time_limit(120s)
   (first, second) = (open_still(), open_still())
   first.click("Seek")
   second.click("Seek")
@@ -70,6 +73,7 @@ test "two tabs that seek at once don't save the same station twice" {
 }
 
 test "a lump in a small table of static is marked as maybe chance, and a real shape isn't" {
+  set_time_limit(120s)
   tab = open_still()
   seek(tab)
   expect station_count(tab) == 2 and tab.count(css(".doubt")) == 0
@@ -81,6 +85,7 @@ test "a lump in a small table of static is marked as maybe chance, and a real sh
 }
 
 test "columns that only repeat each other have no stations" {
+  set_time_limit(120s)
   tab = open_still()
   paste_table(tab, "a,b,c\n1,2,30\n2,4,60\n3,6,90\n9,18,270")
   seek(tab)

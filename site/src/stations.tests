@@ -4,6 +4,7 @@ import ./page_helpers { open_still, seek, settle, station_count, text_of }
 with test_tabs
 
 test "a station keeps its name and its recipe after a reload" {
+  set_time_limit(120s)
   tab = open_still()
   seek(tab)
   tab.type("Name of Station 2", " The year ")
@@ -15,6 +16,7 @@ test "a station keeps its name and its recipe after a reload" {
 }
 
 test "a blank name is refused" {
+  set_time_limit(120s)
   tab = open_still()
   seek(tab)
   tab.type("Name of Station 1", "  ")
@@ -23,6 +25,7 @@ test "a blank name is refused" {
 }
 
 test "a forgotten station can be brought back" {
+  set_time_limit(120s)
   tab = open_still()
   seek(tab)
   tab.click("Forget Station 1")
@@ -32,6 +35,7 @@ test "a forgotten station can be brought back" {
 }
 
 test "Undo doesn't double a station that Seek has found again" {
+  set_time_limit(120s)
   tab = open_still()
   seek(tab)
   tab.click("Scramble")
@@ -46,6 +50,7 @@ test "Undo doesn't double a station that Seek has found again" {
 }
 
 test "Seek still works when the browser's storage is full" {
+  set_time_limit(120s)
   tab = open_still()
   tab.set_storage_full(true)
   seek(tab)

@@ -1,0 +1,46 @@
+import math { tau }
+import test_tabs { BrowserTab, css }
+import ./page_helpers { open_still, seek, text_of }
+
+with test_tabs
+
+fn expect_terms(tab: BrowserTab, line: Int, expected: [(F64, Str)]) {
+  terms = tab.texts(css(".tuned dd:nth-of-type({line}) span"))
+  expect terms.size == expected.size
+  for index, (weight, name) in expected {
+    (number, rest) = terms[index].cut(' ')
+    expect rest == name and ((number.replace("−", "-").to_float() else 9.0) - weight).abs() < 0.05
+  }
+}
+
+// The shells' ring was blended in by turns of 42° and then 22° across, and of 50° up.
+test "a station's formulas give back the blend that hid it" {
+  set_time_limit(120s)
+  tab = open_still()
+  seek(tab)
+  expect text_of(tab, ".tuned .sorts") == "Sorts the dots by Season"
+  expect_terms(tab, 1, [(-0.28, "Weight (g)"), (0.69, "Lip (mm)"), (0.67, "Gloss (%)")])
+  expect_terms(tab, 2, [(0.77, "Rib gap (mm)"), (-0.64, "Hue (°)")])
+}
+
+// How many of twelve places round a circle have a dot nearby. The thumbnail is 80 pixels wide.
+fn lit_on_circle(tab: BrowserTab, card: Int, radius: F64) -> Int {
+  canvas = css("article:nth-of-type({card}) canvas")
+  List.filled_by(12, step => tau * F64(step) / 12.0).count(turn => {
+    [-3.0, -1.5, 0.0, 1.5, 3.0].any(further => {
+      out = radius + further
+      tab.color_at(canvas, 40.0 + out * turn.cos(), 40.0 + out * turn.sin()).a > 0
+    })
+  })
+}
+
+test "each station's thumbnail is its own picture, even after a reload" {
+  set_time_limit(120s)
+  tab = open_still()
+  seek(tab)
+  tab.reload()
+  expect lit_on_circle(tab, 1, 28.0) >= 9 and lit_on_circle(tab, 1, 15.0) == 0
+
+  // Each of the five clumps covers one or two places.
+  expect 5 <= lit_on_circle(tab, 2, 22.0) <= 10 and lit_on_circle(tab, 2, 3.0) == 0
+}
