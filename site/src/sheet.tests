@@ -26,3 +26,8 @@ test "any text can be split" (text: Text) {
   rows = rows_of(text)
   for i in 1..rows.size { expect rows[i - 1].line < rows[i].line }
 }
+
+test "empty cells between tabs keep their places, even beside quotes" {
+  expect outline("\ta\tb\tc\n\t\"x\"\t\t1\n\t\t\t\n2\t\t\"y\"\t")
+    == ["1: /a/b/c", "2: /x//1", "3: ///", "4: 2//y/"]
+}
