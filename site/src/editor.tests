@@ -169,3 +169,13 @@ test "a long table that's tuned in before its preview has caught up loses nothin
   tab.click("Tune in")
   expect tab.is_visible("2,201 dots, 1 row skipped")
 }
+
+test "rows that begin with a ditto mark are each a dot or listed" {
+  tab = open_still()
+  paste_table(
+    tab,
+    "Kind\ta\tb\tc\nwhelk\t1\t2\t3\n\"\t4\t5\t7\n\"\t2\t\t1\n\"\t3\t3\t8\n\"\t9\t1\t1",
+  )
+  tab.click("4 dots, 1 row skipped")
+  expect skipped_rows(tab) == ["4", "b is missing.", "\", 2, , 1"]
+}

@@ -1,55 +1,128 @@
 // Splits pasted text into rows of cells.
 import csv
+import ./column
 import ./number { DecimalMark }
 
-// `line` is where the row starts in the text, counting from 1.
-pub data Row { key line: Int, cells: List<Text> }
+// A table that can be tuned has at least this many numbers in a complete row.
+const fewest_numbers = 3
+
+const separators: List<csv.Separator> = ['\t', ';', '|', ',']
+
+// `line` is where the row starts in the text, counting from 1. It ends on a later line only if a
+// quoted cell has a line break in it.
+pub data Row { key line: Int, last_line: Int, cells: List<Text> }
 
 // A row may leave off its last cells, which are then empty.
-pub fn Row.cell(self, column: Int) -> Str { @cells.get(column) else "" }
+pub fn Row.cell(self, position: Int) -> Str { @cells.get(position) else "" }
 
 // Cells may be separated by tabs, commas, semicolons, bars or spaces. A blank line isn't a row.
 pub fn rows_of(text: Str) -> List<Row> {
-  lines = (text.strip_prefix("\u{feff}") else text).replace("\r\n", "\n").replace("\r", "\n")
-  separator = csv.guess_separator(lines)
-  if not lines.has(separator) { return split_at_spaces(lines) }
-  quoted =
-    csv.repair(lines, separator, csv.Leniency { quotes: :allow_stray, trim_around_quotes: true })
+  lines = lines_of(text)
+  separator = separator_of(lines)
+  var rows = List<Row>(), width: Int? = none, at = 0
+  while at < lines.size {
+    if is_blank(lines[at], separator) {
+      at += 1
+      continue
+    }
 
-  // A quote that's never closed would take all the later rows with it, so then quotes are just
-  // text.
-  read_quoted(quoted, separator) catch _ { split_at(lines, separator) }
+    row = row_at(lines, at, separator, width)
+    if width is none and row.cells.size >= fewest_numbers { width = row.cells.size }
+    at = row.last_line
+    rows.push(row)
+  }
+
+  rows
 }
 
 // Where the numbers leave it open, semicolons are the sign of a country that writes decimal commas.
 pub fn decimal_mark_of(text: Str, rows: [Row]) -> DecimalMark {
   number.mark_of(rows[..min(rows.size, 200)].flat_map(row => row.cells))
-    else (if csv.guess_separator(text) == ';' { :comma } else { :point })
+    else (if separator_of(lines_of(text)) == ';' { :comma } else { :point })
 }
 
-fn read_quoted(text: Str, separator: csv.Separator) -> List<Row> {
-  var rows = List<Row>(), reader = csv.reader(text, separator)
-  while reader.next() {
-    if reader.row.size == 1 and reader.row[0].is_blank() { continue }
-    rows.push(Row { line: reader.line, cells: reader.row.map(cell => Text(cell.trim())) })
+fn lines_of(text: Str) -> List<Text> {
+  plain = (text.strip_prefix("\u{feff}") else text).replace("\r\n", "\n").replace("\r", "\n")
+  plain.lines().map(line => Text(line))
+}
+
+// It's none if the cells are separated by spaces. A stray quote or a decimal comma can mislead the
+// guess, so one that yields no measurements gives way to one that does.
+fn separator_of(lines: [Text]) -> csv.Separator? {
+  guess = csv.guess_separator(lines.join("\n"))
+  for separator in [guess] + separators {
+    if lines.any(line => has_measurements(cells_in(line, separator))) { return separator }
   }
 
-  rows
+  is_spaced = guess == ','
+    and lines.any(line => not line.contains(", ") and has_measurements(cells_in(line, none)))
+  if is_spaced or not lines.any(line => line.has(guess)) { none } else { guess }
 }
 
-fn split_at(text: Str, separator: csv.Separator) -> List<Row> {
-  split_lines(text, line => line.split(separator).list().map(cell => Text(cell.trim())))
+// Between tabs, a line of them is a row of empty cells.
+fn is_blank(line: Str, separator: csv.Separator?) -> Bool {
+  line.is_blank() and not (separator is some(byte) and line.has(byte))
 }
 
-fn split_at_spaces(text: Str) -> List<Row> {
-  split_lines(text, line => line.words().list().map(word => Text(word)))
+// `width` is how many cells the table's first row has, unless this is that row.
+fn row_at(lines: [Text], at: Size, separator: csv.Separator?, width: Int?) -> Row {
+  if separator is some(byte) and long_row_at(lines, at, byte, width) is some(row) { return row }
+  Row { line: at + 1, last_line: at + 1, cells: cells_in(lines[at], separator) }
 }
 
-fn split_lines(text: Str, cells_of: fn(Str) -> List<Text>) -> List<Row> {
-  var rows = List<Row>()
-  for index, line in text.lines() {
-    if not line.is_blank() { rows.push(Row { line: index + 1, cells: cells_of(line) }) }
-  }
-
-  rows
+// Where a line's quotes make no sense, they're just text.
+fn cells_in(line: Str, separator: csv.Separator?) -> List<Text> {
+  byte = separator else return line.words().list().map(word => Text(word))
+  if line.has('"') and quoted_cells(line, byte) is some(cells) { return trimmed(cells) }
+  line.split(byte).list().map(cell => Text(cell.trim()))
 }
+
+// The row that starts here, if it runs over several lines. Two stray quotes, such as ditto marks,
+// look just like the ends of one cell, and would swallow every row between them.
+fn long_row_at(lines: [Text], first: Size, separator: csv.Separator, width: Int?) -> Row? {
+  if not has_odd_quote(lines[first]) { return none }
+  last = first + 1 + (try lines[first + 1..].find_where(line => has_odd_quote(line)))
+  spanned = lines[first..=last]
+  cells = try quoted_cells(spanned.join("\n"), separator)
+  if hides_rows(spanned, cells, separator, width else cells.size) { return none }
+  Row { line: first + 1, last_line: last + 1, cells: trimmed(cells) }
+}
+
+// Whether these lines are likelier to be rows of their own than one row with these cells. A wrong
+// yes only adds to the list of skipped rows, where a wrong no would lose a row unseen.
+fn hides_rows(lines: [Text], cells: [Text], separator: csv.Separator, width: Int) -> Bool {
+  if cells[min(width, cells.size)..].any(cell => not cell.is_blank()) { return true }
+  enclosed = cells
+    .filter(cell => cell.has('\n'))
+    .flat_map(cell => lines_of(cell))
+    .filter(line => line.has(separator))
+    .map(line => cells_in(line, separator))
+  if enclosed.any(parts => has_measurements(parts)) { return true }
+
+  // Words with commas may split into as many cells by luck, and may begin or end with a comma.
+  lines.count(line => cells_in(line, separator).size == width) >= 2
+    and enclosed.any(
+      parts => parts.any(is_number) or parts.count(part => column.is_missing(part)) >= 2
+    )
+}
+
+// It's none unless the text is one row, with every quoted cell closed.
+fn quoted_cells(text: Str, separator: csv.Separator) -> List<Text>? {
+  leniency = csv.Leniency { quotes: :allow_stray, trim_around_quotes: true }
+  rows = csv.rows(csv.repair(text, separator, leniency), separator) catch _ { return none }
+  if rows.size == 1 { rows[0] } else { none }
+}
+
+fn has_odd_quote(line: Str) -> Bool {
+  line.has('"') and line.bytes.count(byte => byte == '"') % 2 == 1
+}
+
+fn has_measurements(cells: [Text]) -> Bool {
+  cells.size >= fewest_numbers and cells.count(is_number) >= fewest_numbers
+}
+
+fn is_number(cell: Text) -> Bool {
+  DecimalMark.all.any(mark => number.read(cell, mark) is not none)
+}
+
+fn trimmed(cells: [Text]) -> List<Text> { cells.map(cell => Text(cell.trim())) }

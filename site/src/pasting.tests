@@ -1,0 +1,121 @@
+// Draws tables, writes them out as people and programs do, and checks what becomes of each row.
+import ./dataset
+import ./source { Source }
+
+table Separator | text: Str {
+  comma         | ","
+  tab           | "\t"
+  semicolon     | ";"
+  bar           | "|"
+}
+
+table Ending | text: Str {
+  unix       | "\n"
+  windows    | "\r\n"
+  old_mac    | "\r"
+}
+
+// The words in a cell are made of these.
+table Piece | text: Str {
+  word      | "whelk"
+  accented  | "Grösse"
+  quote     | "\""
+  quoted    | "\"big\""
+  inches    | "x5\""
+  backslash | "\\"
+  space     | " "
+  comma     | ",and"
+  tab       | "\tand"
+  semicolon | ";and"
+  bar       | "|and"
+  new_line  | "\nand"
+  paragraph | "\n\nand"
+}
+
+type Words = List<Piece> where it.size <= 4
+type Measure = number(i16) | gap | not_available | typo
+type Place = Int where 0 <= it <= 3
+
+// `mistake` takes the place of one of the numbers.
+data Specimen { numbers: [i16; 3], mistake: (Place, Measure)? = none, follows_blank: Bool = false }
+
+// The column of words comes after `words_at` of the three columns of numbers.
+data Layout { separator: Separator, ending: Ending, words_at: Place }
+
+// The guesses about a table need some rows to go on. These keep the numbers in the majority.
+fn with_sound_rows(drawn: [(Text, Specimen)]) -> List<(Text, Specimen)> {
+  drawn + List.filled(drawn.size + 1, (Text("cockle"), Specimen { numbers: [3, 7, -2] }))
+}
+
+fn Specimen.measures(self) -> List<Measure> {
+  List.filled_by(3, i => {
+    if @mistake is some((at, measure)) and at % 3 == i { measure } else { :number(@numbers[i]) }
+  })
+}
+
+fn Specimen.cells(self, words: Str, layout: Layout) -> List<Text> {
+  var cells: List<Text> = @measures().map(measure => match measure {
+    :number(value) => "{value}"
+    :gap => ""
+    :not_available => "NA"
+    :typo => "oops"
+  })
+
+  cells.insert(layout.words_at, words)
+  cells
+}
+
+// Each row is drawn with its words, and `written` is how a cell goes into the text.
+fn expect_every_row(drawn: [(Text, Specimen)], layout: Layout, written: fn(Str) -> Text) {
+  var names: List<Text> = ["a", "b", "c"]
+  names.insert(layout.words_at, "Kind")
+  var text = names.map(name => written(name)).join(layout.separator.text) + "\n"
+  var dots = List<(Int, List<Text>)>(), skipped = List<(Int, List<Text>)>()
+  for (words, specimen) in with_sound_rows(drawn) {
+    if specimen.follows_blank { text += "\n" }
+    cells = specimen.cells(words, layout)
+    row = (text.bytes.count(byte => byte == '\n') + 1, cells.map(cell => Text(cell.trim())))
+    is_complete = specimen.measures().all(measure => measure is :number(_))
+    if is_complete { dots.push(row) } else { skipped.push(row) }
+    text += cells.map(cell => written(cell)).join(layout.separator.text) + "\n"
+  }
+
+  found = dataset.read(Source { text: text.replace("\n", layout.ending.text) })
+  expect found.kept.map(row => (row.line, row.cells)) == dots
+  expect found.skipped.map(row => (row.line, row.cells)) == skipped
+  expect found.cloud.points.size == dots.size
+}
+
+test "each row that a program wrote is a dot or is listed, whatever its words" (
+  drawn: List<(Words, Specimen)>,
+  layout: Layout,
+  quotes_every_cell: Bool,
+) {
+  rows = drawn.map(((words, specimen)) => (words.map(piece => Text(piece.text)).join(""), specimen))
+  expect_every_row(rows, layout, cell => {
+    needs_quotes = cell.has('"') or cell.has('\n') or cell.contains(layout.separator.text)
+    if needs_quotes or quotes_every_cell { "\"{cell.replace("\"", "\"\"")}\"" } else { cell }
+  })
+}
+
+// Nobody who types a table doubles a quote, or minds leaving one open.
+table Typed | text: Str {
+  plain     | "whelk"
+  nothing   | ""
+  ditto     | "\""
+  opened    | "\"Big whelk"
+  closed    | "whelk\""
+  inches    | "x5\" by x2\""
+  nickname  | "\"Big\" whelk"
+  within    | "the \"big one"
+  listing   | "red, white; blue|green"
+}
+
+test "each row that a person typed is a dot or is listed, wherever its quotes fall" (
+  drawn: List<(Typed, Specimen)>,
+  layout: Layout,
+) {
+  rows =
+    drawn.map(((typed, specimen)) => (typed.text.replace(layout.separator.text, " "), specimen))
+  expect_every_row(rows, layout, cell => cell)
+}
