@@ -40,7 +40,7 @@ type Place = Int where 0 <= it <= 3
 data Specimen { numbers: [i16; 3], mistake: (Place, Measure)? = none, follows_blank: Bool = false }
 
 // The column of words comes after `words_at` of the three columns of numbers.
-data Layout { separator: Separator, ending: Ending, words_at: Place }
+data Layout { separator: Separator, ending: Ending, words_at: Place, has_header: Bool }
 
 // The guesses about a table need some rows to go on. These keep the numbers in the majority.
 fn with_sound_rows(drawn: [(Text, Specimen)]) -> List<(Text, Specimen)> {
@@ -69,7 +69,8 @@ fn Specimen.cells(self, words: Str, layout: Layout) -> List<Text> {
 fn expect_every_row(drawn: [(Text, Specimen)], layout: Layout, written: fn(Str) -> Text) {
   var names: List<Text> = ["a", "b", "c"]
   names.insert(layout.words_at, "Kind")
-  var text = names.map(name => written(name)).join(layout.separator.text) + "\n"
+  header = names.map(name => written(name)).join(layout.separator.text) + "\n"
+  var text: Text = if layout.has_header { header } else { "" }
   var dots = List<(Int, List<Text>)>(), skipped = List<(Int, List<Text>)>()
   for (words, specimen) in with_sound_rows(drawn) {
     if specimen.follows_blank { text += "\n" }

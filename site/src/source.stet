@@ -28,12 +28,14 @@ pub fn Source.measures(self, position: Int, header: Str?) -> Bool {
   @measured.get(position) else (not is_serial)
 }
 
-// Names are words that stand over numbers. One mistyped number doesn't make a row of names.
+// Names are words that stand over numbers. A row that's taken for names is neither a dot nor
+// listed, so gaps, or one mistyped number, aren't enough.
 fn looks_like_names(first: Row, below: [Row]) -> Bool {
-  var words = 0, numbers = 0
+  var columns_of_numbers = 0, words = 0, numbers = 0
   for position, cell in first.cells {
     cells = below[..min(below.size, 50)].map(row => Text(row.cell(position)))
     notation = column.notation_of(cells, number.mark_of([cell]) else :point) else continue
+    columns_of_numbers += 1
     if notation.read(cell) is not none {
       numbers += 1
     } else if not column.is_missing(cell) {
@@ -41,9 +43,9 @@ fn looks_like_names(first: Row, below: [Row]) -> Bool {
     }
   }
 
-  if words + numbers == 0 {
+  if columns_of_numbers == 0 {
     return first.cells.all(cell => number.read(cell, :point) is none)
   }
 
-  words >= numbers
+  words >= max(numbers, min(columns_of_numbers, 2))
 }
