@@ -13,7 +13,7 @@ pub type Role = measured(Notation) | ignored | words
 pub data Column { key position: Int, name: Text, role: Role }
 
 pub type Dataset {
-  pub readonly has_header: Bool,
+  pub readonly header: Row?,
   pub readonly columns: List<Column>,
   // The measured columns, less any that are the same in every row. These are the cloud's
   // dimensions.
@@ -28,14 +28,34 @@ pub type Dataset {
   claim every row in @skipped { not is_complete(row, @columns) }
 
 pub fn read(from: Source) -> Dataset {
+  // Each line that isn't blank is in just one place: the header, a dot's row or a skipped row.
+  claim every at, line in sheet.lines_of(from.text) {
+    line.is_blank() or result.places_of(at + 1) == 1
+  }
+
+  claim every row in result.kept + result.skipped { sheet.rows_of(from.text).has(row) }
+
   var rows = sheet.rows_of(from.text)
-  var names = List<Text>()
-  if from.header_among(rows) is some(top) { names = rows.remove(top).cells }
-  Dataset(rows, columns_of(rows, names, from), not names.is_empty())
+  spec all = rows
+  var header: Row? = none
+  if from.header_among(rows) is some(top) { header = rows.remove(top) }
+  found = Dataset(rows, columns_of(rows, header?.cells else [], from), header)
+  prove every line: Int { found.places_of(line) == all.count(row => row.covers(line)) } by {
+    prove found.kept.count(row => row.covers(line)) + found.skipped.count(row => row.covers(line))
+      == rows.count(row => row.covers(line))
+  }
+
+  found
 }
 
-pub fn Dataset.new(rows: [Row], columns: List<Column>, has_header: Bool) -> Dataset {
-  claim result.columns == columns
+spec fn Dataset.places_of(self, line: Int) -> Int {
+  (if @header is some(row) and row.covers(line) { 1 } else { 0 })
+    + @kept.count(row => row.covers(line))
+    + @skipped.count(row => row.covers(line))
+}
+
+pub fn Dataset.new(rows: [Row], columns: List<Column>, header: Row?) -> Dataset {
+  claim result.columns == columns and result.header == header
   claim result.kept == rows.filter(row => is_complete(row, columns))
   claim result.skipped == rows.filter(row => not is_complete(row, columns))
 
@@ -56,7 +76,7 @@ pub fn Dataset.new(rows: [Row], columns: List<Column>, has_header: Bool) -> Data
     measurements.push(values)
   }
 
-  Dataset { has_header, columns, dials, cloud: Cloud(kept.size, measurements), kept, skipped }
+  Dataset { header, columns, dials, cloud: Cloud(kept.size, measurements), kept, skipped }
 }
 
 pub fn Dataset.can_be_tuned(self) -> Bool { @dials.size >= fewest_dials }

@@ -130,7 +130,7 @@ view Choices(edit draft: Source, table: Dataset) {
   <label>
     <input
       type="checkbox"
-      checked={@draft.has_header else table.has_header}
+      checked={@draft.has_header else (table.header is not none)}
       on.change={@draft.has_header = checked}
     />
     "The first row names the columns"

@@ -15,12 +15,29 @@ pub data Row { key line: Int, last_line: Int, cells: List<Text> }
 // A row may leave off its last cells, which are then empty.
 pub fn Row.cell(self, position: Int) -> Str { @cells.get(position) else "" }
 
+pub fn Row.covers(self, line: Int) -> Bool { @line <= line <= @last_line }
+
 // Cells may be separated by tabs, commas, semicolons, bars or spaces. A blank line isn't a row.
 pub fn rows_of(text: Str) -> List<Row> {
+  // Each line that isn't blank is in just one row.
+  claim every at, line in lines_of(text) {
+    line.is_blank() or result.count(row => row.covers(at + 1)) == 1
+  }
+
+  claim every row in result {
+    is_read_from(row, lines_of(text), separator_of(lines_of(text)))
+  }
+
   lines = lines_of(text)
   separator = separator_of(lines)
   var rows = List<Row>(), width: Int? = none, at = 0
   while at < lines.size {
+    invariant 0 <= at <= lines.size
+    invariant every row in rows { row.last_line <= at and is_read_from(row, lines, separator) }
+    invariant every done in 0..at {
+      lines[done].is_blank() or rows.count(row => row.covers(done + 1)) == 1
+    }
+
     if is_blank(lines[at], separator) {
       at += 1
       continue
@@ -35,13 +52,27 @@ pub fn rows_of(text: Str) -> List<Row> {
   rows
 }
 
+// A row's cells come from its own lines, and it has several only between two unpaired quotes.
+spec fn is_read_from(row: Row, lines: [Text], separator: csv.Separator?) -> Bool {
+  1 <= row.line <= row.last_line <= lines.size
+    and if row.line == row.last_line {
+      row.cells == cells_in(lines[row.line - 1], separator)
+    } else {
+      has_odd_quote(lines[row.line - 1])
+        and has_odd_quote(lines[row.last_line - 1])
+        and separator is some(byte)
+        and quoted_cells(lines[row.line - 1..row.last_line], byte) is some(cells)
+        and row.cells == trimmed(cells)
+    }
+}
+
 // Where the numbers leave it open, semicolons are the sign of a country that writes decimal commas.
 pub fn decimal_mark_of(text: Str, rows: [Row]) -> DecimalMark {
   number.mark_of(rows[..min(rows.size, 200)].flat_map(row => row.cells))
     else (if separator_of(lines_of(text)) == ';' { :comma } else { :point })
 }
 
-fn lines_of(text: Str) -> List<Text> {
+pub fn lines_of(text: Str) -> List<Text> {
   plain = (text.strip_prefix("\u{feff}") else text).replace("\r\n", "\n").replace("\r", "\n")
   plain.lines().map(line => Text(line))
 }
@@ -66,6 +97,9 @@ fn is_blank(line: Str, separator: csv.Separator?) -> Bool {
 
 // `width` is how many cells the table's first row has, unless this is that row.
 fn row_at(lines: [Text], at: Size, separator: csv.Separator?, width: Int?) -> Row {
+  require at < lines.size
+  claim result.line == at + 1 and is_read_from(result, lines, separator)
+
   if separator is some(byte) and long_row_at(lines, at, byte, width) is some(row) { return row }
   Row { line: at + 1, last_line: at + 1, cells: cells_in(lines[at], separator) }
 }
@@ -73,7 +107,7 @@ fn row_at(lines: [Text], at: Size, separator: csv.Separator?, width: Int?) -> Ro
 // Where a line's quotes make no sense, they're just text.
 fn cells_in(line: Str, separator: csv.Separator?) -> List<Text> {
   byte = separator else return line.words().list().map(word => Text(word))
-  if line.has('"') and quoted_cells(line, byte) is some(cells) { return trimmed(cells) }
+  if line.has('"') and quoted_cells([line], byte) is some(cells) { return trimmed(cells) }
   line.split(byte).list().map(cell => Text(cell.trim()))
 }
 
@@ -83,7 +117,7 @@ fn long_row_at(lines: [Text], first: Size, separator: csv.Separator, width: Int?
   if not has_odd_quote(lines[first]) { return none }
   last = first + 1 + (try lines[first + 1..].find_where(line => has_odd_quote(line)))
   spanned = lines[first..=last]
-  cells = try quoted_cells(spanned.join("\n"), separator)
+  cells = try quoted_cells(spanned, separator)
   if hides_rows(spanned, cells, separator, width else cells.size) { return none }
   Row { line: first + 1, last_line: last + 1, cells: trimmed(cells) }
 }
@@ -106,10 +140,13 @@ fn hides_rows(lines: [Text], cells: [Text], separator: csv.Separator, width: Int
     )
 }
 
-// It's none unless the text is one row, with every quoted cell closed.
-fn quoted_cells(text: Str, separator: csv.Separator) -> List<Text>? {
+// It's none unless the lines are one row, with every quoted cell closed.
+fn quoted_cells(lines: [Text], separator: csv.Separator) -> List<Text>? {
   leniency = csv.Leniency { quotes: :allow_stray, trim_around_quotes: true }
-  rows = csv.rows(csv.repair(text, separator, leniency), separator) catch _ { return none }
+  rows = csv.rows(csv.repair(lines.join("\n"), separator, leniency), separator) catch _ {
+    return none
+  }
+
   if rows.size == 1 { rows[0] } else { none }
 }
 
