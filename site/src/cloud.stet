@@ -80,13 +80,27 @@ pub fn Cloud.static_like(self, most_rows: Size, edit rng: Rng) -> Cloud {
 
 // Names the cloud, so that its stations are found again, whatever units it comes back in.
 pub fn Cloud.fingerprint(self) -> Text {
+  "{@dimensions()}-{codec.hex(sha256.sha256(bytes_of(@points))[..8])}"
+}
+
+fn bytes_of(points: [Vector]) -> List<u8> {
+  // Every position of every point is in it.
+  claim result == points.flat_map(point => point.flat_map(position => four_bytes(position)))
+
   var bytes = List<u8>()
-  for point in @points {
-    for position in point { bytes.put_le32(u32.wrap((1e6 * position).to_int_clamped())) }
+  for point in points {
+    for position in point { bytes.put_le32(millionths(position)) }
   }
 
-  "{@dimensions()}-{codec.hex(sha256.sha256(bytes)[..8])}"
+  bytes
 }
+
+spec fn four_bytes(position: F64) -> [u8] {
+  n = millionths(position)
+  [u8.wrap(n), u8.wrap(n >> 8), u8.wrap(n >> 16), u8.wrap(n >> 24)]
+}
+
+fn millionths(position: F64) -> u32 { u32.wrap((1e6 * position).to_int_clamped()) }
 
 fn from_levels(rows: Size, columns: [List<Int>]) -> Cloud {
   claim result.points.size == rows

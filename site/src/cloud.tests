@@ -13,3 +13,19 @@ test "covariance follows how the columns go together" {
   expect cloud.covariance([1.0, 0.0, 0.0], [0.0, 0.0, 1.0]) == 0.0
   expect cloud.covariance([1.0, -1.0, 1.0], [1.0, -1.0, 1.0]) == 5.0
 }
+
+// A swap leaves the column's mean and spread alone, so only those two points move.
+test "swapping two numbers anywhere in a long table changes its fingerprint" {
+  (row, column) = (each(0, 100, 517, 2998), each(0, 1, 11))
+  before = List.filled_by(12, step => List.filled_by(3000, i => i * (step + 1) % 3001))
+  var after = copy before
+  after[column].swap(row, row + 1)
+  (old_cloud, new_cloud) = (cloud_of(before), cloud_of(after))
+  expect new_cloud.fingerprint() != old_cloud.fingerprint()
+}
+
+test "a fingerprint is the same in any unit, and differs after the smallest mend" {
+  name = cloud_of([[0, 500, 100_000], [3, 1, 2]]).fingerprint()
+  expect cloud_of([[320, 9320, 1_800_320], [3, 1, 2]]).fingerprint() == name
+  expect cloud_of([[0, 501, 100_000], [3, 1, 2]]).fingerprint() != name
+}

@@ -15,6 +15,14 @@ test "a station keeps its name and its recipe after a reload" {
   expect text_of(tab, ".recipe") == recipes and station_count(tab) == 2
 }
 
+// If this name changes, everyone's saved stations are lost.
+test "the shells' stations are stored under the name that they've always had" {
+  set_time_limit(120s)
+  tab = open_still()
+  seek(tab)
+  expect (tab.stored(:local, "stations") else "").contains("\"8-79b0ffd6d773f8cc\"")
+}
+
 test "a blank name is refused" {
   set_time_limit(120s)
   tab = open_still()
