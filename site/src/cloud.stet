@@ -16,9 +16,20 @@ pub type Cloud {
 
 pub fn Cloud.new(rows: Size, columns: [List<Integer>]) -> Cloud {
   require columns.all(column => column.size == rows)
-  claim result.points.size == rows
+  claim result.points.size == rows and result.dimensions() == columns.size
+  claim every row, point in result.points {
+    point.size == columns.size and every at, column in columns {
+      identical(point[at], position_of(column[row].value(), column))
+    }
+  }
 
   from_levels(rows, columns.map(column => levels.of(column)))
+}
+
+// Where a value goes along its column. The other rows only set the scale, which is the same for
+// all.
+pub spec fn position_of(value: Int, column: [Integer]) -> F64 {
+  Scale(levels.of(column)).apply(levels.among(column, value))
 }
 
 // The picture, its signal and Seek are all worked out from the cloud, and never see the table.
@@ -103,7 +114,12 @@ spec fn four_bytes(position: F64) -> [u8] {
 fn millionths(position: F64) -> u32 { u32.wrap((1e6 * position).to_int_clamped()) }
 
 fn from_levels(rows: Size, columns: [List<Int>]) -> Cloud {
-  claim result.points.size == rows
+  require columns.all(column => column.size == rows)
+  claim result.points.size == rows and result.dimensions() == columns.size
+  claim every row, point in result.points {
+    point.size == columns.size
+      and every at, column in columns { identical(point[at], Scale(column).apply(column[row])) }
+  }
 
   standard = columns.map(column => standardized(column))
   Cloud {
@@ -113,9 +129,19 @@ fn from_levels(rows: Size, columns: [List<Int>]) -> Cloud {
 }
 
 fn standardized(column: [Int]) -> Vector {
+  scale = Scale(column)
+  column.map(level => scale.apply(level))
+}
+
+// Centers a column's levels on their mean, and gives them a spread of 1.
+type Scale { mean: F64, factor: F64 }
+
+fn Scale.new(column: [Int]) -> Scale {
   values = column.map(level => F64(level))
   mean = math.sum(values) / F64(values.size)
   centered = values.map(value => value - mean)
   spread = (dot(centered, centered) / F64(values.size)).sqrt()
-  if spread > 0.0 { vector.scaled(centered, 1.0 / spread) } else { centered }
+  Scale { mean, factor: if spread > 0.0 { 1.0 / spread } else { 1.0 } }
 }
+
+fn Scale.apply(self, level: Int) -> F64 { (F64(level) - @mean) * @factor }

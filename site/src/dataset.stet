@@ -2,7 +2,7 @@
 import big { Integer }
 import ./cloud { Cloud }
 import ./column { Notation }
-import ./number
+import ./number { Number }
 import ./sheet { Row }
 import ./source { Source }
 
@@ -23,7 +23,9 @@ pub type Dataset {
   pub readonly skipped: List<Row>,
   pub readonly cloud: Cloud,
 }
-  claim @cloud.points.size == @kept.size
+  claim @cloud.points.size == @kept.size and @cloud.dimensions() == @dials.size
+  claim @dials == @columns.filter(column => column.varies_in(@kept))
+  claim identical(@cloud, Cloud(@kept.size, measurements_in(@kept, @dials)))
   claim every row in @kept { is_complete(row, @columns) }
   claim every row in @skipped { not is_complete(row, @columns) }
 
@@ -62,21 +64,31 @@ pub fn Dataset.new(rows: [Row], columns: List<Column>, header: Row?) -> Dataset 
   // No row is lost, and none counts twice.
   claim result.cloud.points.size + result.skipped.size == rows.size
 
+  // Each point comes from its own row.
+  claim every dot, row in result.kept {
+    every at, dial in result.dials {
+      if dial.number_in(row) returns own {
+        identical(result.cloud.points[dot][at], position_among(dial.numbers_in(result.kept), own))
+      }
+    }
+  }
+
   var kept = List<Row>(), skipped = List<Row>()
   for row in rows {
     if is_complete(row, columns) { kept.push(row) } else { skipped.push(row) }
   }
 
-  var dials = List<Column>(), measurements = List<List<Integer>>()
-  for column in columns {
-    :measured(notation) = column.role else continue
-    values = values_in(kept, column.position, notation)
-    if values.all(value => value == values[0]) { continue }
-    dials.push(column)
-    measurements.push(values)
-  }
+  dials = columns.filter(column => column.varies_in(kept))
+  cloud = Cloud(kept.size, measurements_in(kept, dials))
+  Dataset { header, columns, dials, cloud, kept, skipped }
+}
 
-  Dataset { header, columns, dials, cloud: Cloud(kept.size, measurements), kept, skipped }
+// Where a number goes along its column, on the scale that the whole column sets.
+spec fn position_among(numbers: [Number], own: Number) -> F64 {
+  cloud.position_of(
+    own.counted_in(number.smallest_place(numbers)),
+    number.as_whole_numbers(numbers),
+  )
 }
 
 pub fn Dataset.can_be_tuned(self) -> Bool { @dials.size >= fewest_dials }
@@ -117,11 +129,27 @@ fn Column.complaint_about(self, row: Row) -> Text? {
   "{@name} is “{cell}”, which isn't in the same unit as the rest."
 }
 
-fn values_in(rows: [Row], position: Int, notation: Notation) -> List<Integer> {
-  claim result.size == rows.size
+fn Column.varies_in(self, rows: [Row]) -> Bool {
+  @role is :measured(_) and rows.any(row => not @number_in(row).equals(@number_in(rows[0])))
+}
 
-  numbers = rows.map(row => notation.read(row.cell(position)) else panic("the row is complete"))
-  number.as_whole_numbers(numbers)
+fn Column.number_in(self, row: Row) -> Number {
+  :measured(notation) = @role else panic("the column is measured")
+  notation.read(row.cell(@position)) else panic("the row is complete")
+}
+
+fn Column.numbers_in(self, rows: [Row]) -> List<Number> {
+  claim result.size == rows.size
+  claim every i, row in rows { result[i] == @number_in(row) }
+
+  rows.map(row => @number_in(row))
+}
+
+fn measurements_in(rows: [Row], dials: [Column]) -> List<List<Integer>> {
+  claim result.size == dials.size
+  claim every i, dial in dials { result[i] == number.as_whole_numbers(dial.numbers_in(rows)) }
+
+  dials.map(dial => number.as_whole_numbers(dial.numbers_in(rows)))
 }
 
 fn columns_of(rows: [Row], names: [Text], from: Source) -> List<Column> {

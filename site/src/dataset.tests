@@ -91,6 +91,37 @@ test "every line with a gap is skipped, and no other" (rows: List<(u8?, u8?, u8?
   expect found.kept.map(row => row.line) == whole and found.skipped.map(row => row.line) == gappy
 }
 
+// How many standard deviations a value is from the mean, worked out the plain way.
+fn standard_score(value: F64, all: [F64]) -> F64 {
+  var mean = 0.0, variance = 0.0
+  for each in all { mean += each / F64(all.size) }
+  for each in all { variance += (each - mean).powi(2) / F64(all.size) }
+  (value - mean) / variance.sqrt()
+}
+
+test "a point has its own row's numbers, in standard deviations from their columns' means" (
+  drawn: List<(i16?, i16, u8)>,
+) {
+  var text = "ID,a,Kind,same,b,c\n", whole = List<List<F64>>()
+  for index, (a, b, c) in [(some(i16(1)), i16(2), u8(3)), (4, 6, 5)] + drawn {
+    cell = a.map(tenths => "{Tenths.units(tenths)}") else ""
+    text += "{index},{cell},whelk,7,{b},{c}e{index % 2}\n"
+    if a is some(tenths) {
+      whole.push([F64(tenths), F64(b), F64(c) * 10.0.powi(index % 2)])
+    }
+  }
+
+  points = dataset_of(text).cloud.points
+  expect points.size == whole.size
+  for dot, row in whole {
+    expect points[dot].size == 3
+    for dial, value in row {
+      expect (points[dot][dial] - standard_score(value, whole.map(other => other[dial]))).abs()
+        < 1e-6
+    }
+  }
+}
+
 test "any text can be read, and each skipped row has a reason" (text: Text) {
   found = dataset_of(text)
   expect found.skipped.all(row => not found.reason_for_skipping(row).is_empty())

@@ -8,14 +8,17 @@ pub const top_level = 1 << 40
 // The lowest value gets level 0, and the highest gets `top_level`. If they're equal, all get 0.
 pub fn of(values: [Integer]) -> List<Int> {
   claim result.size == values.size
-  claim every i in 0..values.size {
-    low = lowest(values).value()
-    result[i] == level_of(values[i].value() - low, highest(values).value() - low)
-  }
+  claim every i, value in values { result[i] == among(values, value.value()) }
 
   if values.is_empty() { return [] }
   (low, high) = (lowest(values), highest(values))
   values.map(value => level(value, low, high))
+}
+
+// A value's level on the scale that these values set.
+pub spec fn among(values: [Integer], value: Int) -> Int {
+  low = lowest(values).value()
+  level_of(value - low, highest(values).value() - low).clamp(0, top_level)
 }
 
 // Whether each value of `after` is its value in `before`, times `times / over`, plus `plus / over`.
@@ -89,6 +92,7 @@ spec fn level_of(part: Int, whole: Int) -> Int {
 fn level(value: Integer, low: Integer, high: Integer) -> Int {
   proved require low.value() <= value.value() <= high.value()
   claim result == level_of(value.value() - low.value(), high.value() - low.value())
+  claim 0 <= result <= top_level
 
   division = value.sub(low).mul_int(top_level).div_rem_floor(high.sub(low)) else return 0
   division.quotient.to_int() else panic("a level is at most the top level")

@@ -43,9 +43,40 @@ pub fn mark_of(cells: [Text]) -> DecimalMark? {
 // Counts each number in the smallest decimal place that any of them has, so 1.5 and 0.25 become 150
 // and 25. That's just another unit, in which they're all whole.
 pub fn as_whole_numbers(numbers: [Number]) -> List<Integer> {
-  smallest = numbers.map(number => number.exponent).min() else return []
-  ten = Integer.from_int(10)
-  numbers.map(number => number.digits.mul(ten.pow(number.exponent - smallest)))
+  claim result.size == numbers.size
+  claim every i, number in numbers {
+    result[i].value() == number.counted_in(smallest_place(numbers))
+  }
+
+  smallest = smallest_place(numbers)
+  numbers.map(number => number.whole_in(smallest))
+}
+
+pub fn smallest_place(numbers: [Number]) -> Int {
+  claim every number in numbers { result <= number.exponent }
+
+  numbers.map(number => number.exponent).min() else 0
+}
+
+// The number as a count of ten to the power of `place`, so 1.5 at place -2 is 150.
+pub spec fn Number.counted_in(self, place: Int) -> Int {
+  @digits.value() * big.power(10, @exponent - place)
+}
+
+fn Number.whole_in(self, place: Int) -> Integer {
+  require place <= @exponent
+  claim result.value() == @counted_in(place)
+
+  @digits.mul(Integer.from_int(10).pow(@exponent - place))
+}
+
+// 5 and 5.0 are equal. Their units aren't compared.
+pub fn Number.equals(self, other: Number) -> Bool {
+  spec finer = min(@exponent, other.exponent)
+  claim result == (@counted_in(finer) == other.counted_in(finer))
+
+  place = min(@exponent, other.exponent)
+  @whole_in(place).compare(other.whole_in(place)) == 0
 }
 
 fn split_sign(text: Str) -> (Str, Str) {

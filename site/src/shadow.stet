@@ -26,32 +26,56 @@ pub fn nearest(dots: [Point], spot: Point, except: Int? = none) -> Int? {
 
 pub fn cast(cloud: Cloud, plane: Plane) -> List<Point> {
   claim result.size == cloud.points.size
+  claim every i, point in cloud.points { identical(result[i], shadow_of(point, plane)) }
 
-  cloud.points.map(point => Point { x: dot(point, plane.across), y: dot(point, plane.up) })
+  cloud.points.map(point => shadow_of(point, plane))
 }
 
-// A dot for each of the cloud's points, in order, inside a circle of radius 1. As in any scatter
-// plot, each axis is scaled to suit what's along it.
+// A dot for each of the cloud's points, in order, inside a circle of radius 1.
 pub fn picture(cloud: Cloud, plane: Plane) -> List<Point> {
   claim result.size == cloud.points.size
 
-  points = cast(cloud, plane)
-  spread = spread_of(points)
-  (width, height) = (max(spread.xx.sqrt(), thinnest), max(spread.yy.sqrt(), thinnest))
-  scaled = points.map(point => Point {
-    x: (point.x - spread.middle.x) / width,
-    y: (point.y - spread.middle.y) / height,
-  })
-
-  var radius = 1.0
-  for point in scaled {
-    radius = max(radius, min(point.x.hypot(point.y), widest_view))
+  // Each dot is its own point's shadow. The others only set the frame, which is the same for all.
+  claim every i, point in cloud.points {
+    identical(result[i], Frame(cast(cloud, plane)).place(shadow_of(point, plane)))
   }
 
-  scaled.map(point => {
-    reach = max(radius, point.x.hypot(point.y))
-    Point { x: point.x / reach, y: point.y / reach }
-  })
+  points = cast(cloud, plane)
+  frame = Frame(points)
+  points.map(point => frame.place(point))
+}
+
+fn shadow_of(point: [F64], plane: Plane) -> Point {
+  Point { x: dot(point, plane.across), y: dot(point, plane.up) }
+}
+
+// Fits a shadow to the screen. As in any scatter plot, each axis is scaled to suit what's along it.
+type Frame { middle: Point, width: F64, height: F64, radius: F64 = 1.0 }
+
+fn Frame.new(points: [Point]) -> Frame {
+  spread = spread_of(points)
+  var frame = Frame {
+    middle: spread.middle,
+    width: max(spread.xx.sqrt(), thinnest),
+    height: max(spread.yy.sqrt(), thinnest),
+  }
+
+  for point in points {
+    scaled = frame.scaled(point)
+    frame.radius = max(frame.radius, min(scaled.x.hypot(scaled.y), widest_view))
+  }
+
+  frame
+}
+
+fn Frame.scaled(self, point: Point) -> Point {
+  Point { x: (point.x - @middle.x) / @width, y: (point.y - @middle.y) / @height }
+}
+
+fn Frame.place(self, point: Point) -> Point {
+  scaled = @scaled(point)
+  reach = max(@radius, scaled.x.hypot(scaled.y))
+  Point { x: scaled.x / reach, y: scaled.y / reach }
 }
 
 // Where the points are centered, with their variances and their covariance.
