@@ -52,6 +52,13 @@ pub proof fn changing_a_unit_leaves_the_cloud(
   levels.every_unit_gives_the_same_levels(before[changed], after[changed], times, over, plus)
 }
 
+pub proof fn depends_only_on_levels(rows: Size, before: [List<Integer>], after: [List<Integer>]) {
+  require before.all(column => column.size == rows), after.all(column => column.size == rows)
+  require after.size == before.size
+  require every i in 0..before.size { levels.of(before[i]) == levels.of(after[i]) }
+  claim identical(Cloud(rows, before), Cloud(rows, after))
+}
+
 pub fn Cloud.dimensions(self) -> Size { @correlations.size }
 
 // How the points' positions along `a` go with their positions along `b`.

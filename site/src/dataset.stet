@@ -2,6 +2,7 @@
 import big { Integer }
 import ./cloud { Cloud }
 import ./column { Notation }
+import ./levels
 import ./number { Number }
 import ./sheet { Row }
 import ./source { Source }
@@ -58,8 +59,8 @@ spec fn Dataset.places_of(self, line: Int) -> Int {
 
 pub fn Dataset.new(rows: [Row], columns: List<Column>, header: Row?) -> Dataset {
   claim result.columns == columns and result.header == header
-  claim result.kept == rows.filter(row => is_complete(row, columns))
-  claim result.skipped == rows.filter(row => not is_complete(row, columns))
+  claim result.kept == rows.filter(row => has_every_number(row, columns))
+  claim result.skipped == rows.filter(row => not has_every_number(row, columns))
 
   // No row is lost, and none counts twice.
   claim result.cloud.points.size + result.skipped.size == rows.size
@@ -73,6 +74,11 @@ pub fn Dataset.new(rows: [Row], columns: List<Column>, header: Row?) -> Dataset 
     }
   }
 
+  // A proof knows nothing of a call until it's told that the call returns.
+  claim every column in columns { column.is_worked_out(result.kept) }
+  claim measurements_in(result.kept, result.dials) returns _
+  claim Cloud(result.kept.size, measurements_in(result.kept, result.dials)) returns _
+
   var kept = List<Row>(), skipped = List<Row>()
   for row in rows {
     if is_complete(row, columns) { kept.push(row) } else { skipped.push(row) }
@@ -81,6 +87,17 @@ pub fn Dataset.new(rows: [Row], columns: List<Column>, header: Row?) -> Dataset 
   dials = columns.filter(column => column.varies_in(kept))
   cloud = Cloud(kept.size, measurements_in(kept, dials))
   Dataset { header, columns, dials, cloud, kept, skipped }
+}
+
+pub spec fn Column.is_worked_out(self, rows: [Row]) -> Bool {
+  @varies_in(rows) returns _
+    and if @varies_in(rows) {
+      @numbers_in(rows) returns _
+        and number.as_whole_numbers(@numbers_in(rows)) returns _
+        and levels.of(number.as_whole_numbers(@numbers_in(rows))) returns _
+    } else {
+      true
+    }
 }
 
 // Where a number goes along its column, on the scale that the whole column sets.
@@ -105,7 +122,15 @@ pub fn Dataset.reason_for_skipping(self, row: Row) -> Text {
 // A row is complete if it has a number in each measured column. One that's too long isn't, since a
 // stray separator may have pushed its numbers into the wrong columns.
 fn is_complete(row: Row, columns: [Column]) -> Bool {
+  claim result == has_every_number(row, columns)
+
   not has_extra_cells(row, columns) and columns.all(column => column.is_filled_in(row))
+}
+
+pub spec fn has_every_number(row: Row, columns: [Column]) -> Bool {
+  not row.reaches_past(columns.size) and every column in columns {
+    if column.role is :measured(_) { column.reading(row) is not none }
+  }
 }
 
 fn has_extra_cells(row: Row, columns: [Column]) -> Bool {
@@ -113,8 +138,13 @@ fn has_extra_cells(row: Row, columns: [Column]) -> Bool {
 }
 
 fn Column.is_filled_in(self, row: Row) -> Bool {
-  :measured(notation) = @role else return true
-  notation.read(row.cell(@position)) is not none
+  @role is not :measured(_) or @reading(row) is not none
+}
+
+// The number that a row has in this column, if the column is measured.
+pub fn Column.reading(self, row: Row) -> Number? {
+  :measured(notation) = @role else return none
+  notation.read(row.cell(@position))
 }
 
 fn Column.complaint_about(self, row: Row) -> Text? {
@@ -129,23 +159,28 @@ fn Column.complaint_about(self, row: Row) -> Text? {
   "{@name} is “{cell}”, which isn't in the same unit as the rest."
 }
 
-fn Column.varies_in(self, rows: [Row]) -> Bool {
+pub fn Column.varies_in(self, rows: [Row]) -> Bool {
+  claim result == (@role is :measured(_) and any row in rows { not @is_same_in(row, rows[0]) })
+
   @role is :measured(_) and rows.any(row => not @number_in(row).equals(@number_in(rows[0])))
 }
 
-fn Column.number_in(self, row: Row) -> Number {
-  :measured(notation) = @role else panic("the column is measured")
-  notation.read(row.cell(@position)) else panic("the row is complete")
+pub spec fn Column.is_same_in(self, row: Row, other: Row) -> Bool {
+  @reading(row) is some(a) and @reading(other) is some(b) and a.is_same_as(b)
 }
 
-fn Column.numbers_in(self, rows: [Row]) -> List<Number> {
+pub fn Column.number_in(self, row: Row) -> Number {
+  @reading(row) else panic("the row is complete")
+}
+
+pub fn Column.numbers_in(self, rows: [Row]) -> List<Number> {
   claim result.size == rows.size
   claim every i, row in rows { result[i] == @number_in(row) }
 
   rows.map(row => @number_in(row))
 }
 
-fn measurements_in(rows: [Row], dials: [Column]) -> List<List<Integer>> {
+pub fn measurements_in(rows: [Row], dials: [Column]) -> List<List<Integer>> {
   claim result.size == dials.size
   claim every i, dial in dials { result[i] == number.as_whole_numbers(dial.numbers_in(rows)) }
 

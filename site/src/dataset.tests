@@ -79,6 +79,38 @@ test "a column in another unit gives the very same cloud" (rows: List<(i16, u8, 
   expect dataset_of(after).cloud == dataset_of(before).cloud
 }
 
+type Position = Int where 0 <= it < 3
+
+// The new numbers are `times` hundredths of the old ones, plus `plus` hundredths.
+data Rescaling { times: u16, plus: i32, column: Position, writes_commas: Bool } where times > 0
+
+// As a spreadsheet writes it, with only the decimal places that it needs.
+fn shortest(hundredths: Int) -> Text {
+  full = "{Hundredths.units(hundredths)}"
+  full.strip_suffix(".00") else (full.strip_suffix("0") else full)
+}
+
+test "any column can take any scale and offset, and the same rows make the same cloud" (
+  rows: List<[i16?; 3]>,
+  change: Rescaling,
+) {
+  var before = "a;b;c\n", after = "a;b;c\n"
+  for row in rows {
+    var cells = row.map(cell => cell.map(value => "{value}") else "NA")
+    before += cells.join(";") + "\n"
+    if row[change.column] is some(value) {
+      written = shortest(Int(value) * change.times + change.plus)
+      cells[change.column] = if change.writes_commas { written.replace(".", ",") } else { written }
+    }
+
+    after += cells.join(";") + "\n"
+  }
+
+  (old_table, new_table) = (dataset_of(before), dataset_of(after))
+  expect new_table.kept.map(row => row.line) == old_table.kept.map(row => row.line)
+  expect new_table.cloud == old_table.cloud
+}
+
 test "every line with a gap is skipped, and no other" (rows: List<(u8?, u8?, u8?)>) {
   var text = "a,b,c\n1,1,1\n", whole: List<Int> = [2], gappy = List<Int>()
   for index, (a, b, c) in rows {

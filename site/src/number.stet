@@ -54,6 +54,7 @@ pub fn as_whole_numbers(numbers: [Number]) -> List<Integer> {
 
 pub fn smallest_place(numbers: [Number]) -> Int {
   claim every number in numbers { result <= number.exponent }
+  claim numbers.is_empty() or any number in numbers { result == number.exponent }
 
   numbers.map(number => number.exponent).min() else 0
 }
@@ -72,11 +73,15 @@ fn Number.whole_in(self, place: Int) -> Integer {
 
 // 5 and 5.0 are equal. Their units aren't compared.
 pub fn Number.equals(self, other: Number) -> Bool {
-  spec finer = min(@exponent, other.exponent)
-  claim result == (@counted_in(finer) == other.counted_in(finer))
+  claim result == @is_same_as(other)
 
   place = min(@exponent, other.exponent)
   @whole_in(place).compare(other.whole_in(place)) == 0
+}
+
+pub spec fn Number.is_same_as(self, other: Number) -> Bool {
+  place = min(@exponent, other.exponent)
+  @counted_in(place) == other.counted_in(place)
 }
 
 fn split_sign(text: Str) -> (Str, Str) {

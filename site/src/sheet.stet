@@ -15,6 +15,11 @@ pub data Row { key line: Int, last_line: Int, cells: List<Text> }
 // A row may leave off its last cells, which are then empty.
 pub fn Row.cell(self, position: Int) -> Str { @cells.get(position) else "" }
 
+// Whether it has something in a cell beyond the first `width`.
+pub spec fn Row.reaches_past(self, width: Int) -> Bool {
+  any position, cell in @cells { position >= width and not cell.is_empty() }
+}
+
 pub fn Row.covers(self, line: Int) -> Bool { @line <= line <= @last_line }
 
 // Cells may be separated by tabs, commas, semicolons, bars or spaces. A blank line isn't a row.
