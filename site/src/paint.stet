@@ -93,6 +93,12 @@ fn scatter(
   radius: F64,
   opacity: F64,
 ) {
+  // There's one disc for each dot, in its place, and no other.
+  claim disc.calls.size == all.size
+  claim before disc(_, at, _) {
+    disc.calls.size < all.size and identical(at, on_canvas(all[disc.calls.size], width))
+  }
+
   pen.global_alpha = opacity
   pen.fill_style = group_color(0, 0.0)
   for index, dot in all {

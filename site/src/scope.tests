@@ -55,6 +55,32 @@ test "each complete row is drawn where its numbers put it, and nothing else is" 
   expect lit == [(-2, -2), (-2, 2), (-1, 0), (0, -1), (0, 1), (1, 0), (2, -2), (2, 2)]
 }
 
+// From 2,000 dots up, they're painted another way.
+test "every dot of a long table is drawn, from the first row to the last" {
+  set_time_limit(120s)
+  side = each(24, 46)
+  tab = open_still()
+  rows = List.filled_by(side * side, i => "{i % side},{i / side},{i % 7}")
+  tab.paste(css("main"), "x,y,z\n" + rows.join("\n"))
+  tab.click("Tune in")
+  tab.type("x, across", "90")
+  tab.type("y, up", "90")
+  settle()
+
+  // The rows make a square grid, whose corners touch the picture's edge.
+  width = tab.bounding_box(screen).width
+  middle = F64(side - 1) / 2.0
+  step = 0.42 * width / (middle * 2.0.sqrt())
+  for i in 0..rows.size {
+    x = width / 2.0 + step * (F64(i % side) - middle)
+    y = width / 2.0 - step * (F64(i / side) - middle)
+    expect (i, tab.color_at(screen, x, y).a > 150) == (i, true)
+    if i % 97 == 0 {
+      expect tab.color_at(screen, x + step / 2.0, y + step / 2.0).a < 50
+    }
+  }
+}
+
 test "a dot has the color that the key gives its group" {
   set_time_limit(120s)
   tab = open_stones()
