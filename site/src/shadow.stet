@@ -116,9 +116,15 @@ pub fn Rounder.apply(self, point: Point) -> Point {
   Point { x: x * @x_scale, y: (y - @shear * x) * @y_scale }
 }
 
+// The points with a spread of 1 in every direction, counting strays like any other.
+pub fn rounded(points: [Point]) -> List<Point> {
+  rounder = weighted_spread(points, _ => 1.0).rounder()
+  points.map(point => rounder.apply(point))
+}
+
 // This falls away gradually, so that the picture doesn't jump as a stray swings out.
-fn trust_in(rounded: Point) -> F64 {
-  excess = max(rounded.x * rounded.x + rounded.y * rounded.y - 25.0, 0.0) / 15.0
+fn trust_in(point: Point) -> F64 {
+  excess = max(point.x * point.x + point.y * point.y - 25.0, 0.0) / 15.0
   1.0 / (1.0 + excess * excess)
 }
 
