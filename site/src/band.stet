@@ -30,9 +30,23 @@ pub type Band { pub readonly cloud: Cloud, pub readonly stations: List<Station> 
   }
 
 pub fn Band.new(cloud: Cloud, finds: [Find]) -> Band {
+  claim identical(result.cloud, cloud)
+
+  // Stations that kept the rules all come back, in their order.
+  claim if every at in 0..finds.size { belongs_after(finds[..at], finds[at], cloud) } {
+    result.stations.size == finds.size
+      and every at, find in finds { identical(result.stations[at].find, find) }
+  }
+
   var band = Band { cloud, stations: [] }
   size = cloud.dimensions()
-  for find in finds {
+  for at, find in finds {
+    invariant identical(band.cloud, cloud)
+    invariant if every done in 0..finds.size { belongs_after(finds[..done], finds[done], cloud) } {
+      band.stations.size == at
+        and every done in 0..at { identical(band.stations[done].find, finds[done]) }
+    }
+
     is_sound = find.plane.fits(size) and find.start.fits(size)
     if is_sound and band.stations.all(station => station.find.id != find.id) {
       _ = band.offer(find)
@@ -40,6 +54,15 @@ pub fn Band.new(cloud: Cloud, finds: [Find]) -> Band {
   }
 
   band
+}
+
+spec fn belongs_after(earlier: [Find], find: Find, cloud: Cloud) -> Bool {
+  find.plane.fits(cloud.dimensions())
+    and find.start.fits(cloud.dimensions())
+    and score(cloud, find.plane) > score(cloud, find.start)
+    and every other in earlier {
+      other.id != find.id and differ(cloud, other.plane, find.plane)
+    }
 }
 
 pub fn Band.judge(self, view: Plane, start: Plane) -> Verdict {
@@ -63,6 +86,8 @@ pub fn Band.offer(edit self, find: Find) -> Verdict {
   } else {
     identical(self, old self)
   }
+
+  claim identical(@cloud, old @cloud)
 
   // Saving a station never costs another.
   claim every i, station in old @stations { identical(@stations[i], station) }

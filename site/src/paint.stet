@@ -102,6 +102,8 @@ fn scatter(
   pen.global_alpha = opacity
   pen.fill_style = group_color(0, 0.0)
   for index, dot in all {
+    invariant disc.calls.size == index
+
     if not inks.colors.is_empty() { pen.fill_style = inks.colors[inks.of_dot[index]] }
     disc(pen, on_canvas(dot, width), radius)
   }
