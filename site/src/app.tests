@@ -77,3 +77,16 @@ test "the picture follows a dial through the angles in between" {
   expect readings[0] - readings[30] > 30 and readings[30] == strength(tab)
   for i in 1..readings.size { expect 0 <= readings[i - 1] - readings[i] < 25 }
 }
+
+test "the cloud doesn't jump when a hidden tab comes back" {
+  tab = open_tab("/")
+  wait(100ms)
+  tab.hide()
+  before = dials(tab)
+  wait(10s)
+  tab.show()
+  wait(100ms)
+  for i, dial in dials(tab) {
+    expect ((dial.to_int() else 999) - (before[i].to_int() else 0)).abs() <= 2
+  }
+}

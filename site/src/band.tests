@@ -31,3 +31,8 @@ test "stored finds are held to the same rules, and damaged ones are dropped" {
   expect band.finds() == [found(1, ring, static)]
   expect band.free_name() == "Station 2"
 }
+
+test "a stored find whose starting view is damaged is dropped" {
+  start = each(facing(0, 1, dimensions: 3), Plane { ..static, up: static.across })
+  expect Band(cloud_of(planted_rows()), [found(1, ring, start)]).stations.is_empty()
+}

@@ -29,3 +29,8 @@ test "a fingerprint is the same in any unit, and differs after the smallest mend
   expect cloud_of([[320, 9320, 1_800_320], [3, 1, 2]]).fingerprint() == name
   expect cloud_of([[0, 501, 100_000], [3, 1, 2]]).fingerprint() != name
 }
+
+test "a column goes fully with itself, however long it is" {
+  cloud = cloud_of([List.filled_by(each(2, 5000), i => i * i)])
+  expect cloud.covariance([1.0], [1.0]).is_near(1.0, 1e-9)
+}

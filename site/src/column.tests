@@ -21,3 +21,8 @@ test "a serial number is known by its name" {
   expect is_serial_number("ID") and is_serial_number("Shell_id")
   expect not is_serial_number("Acid") and not is_serial_number("No. of ribs")
 }
+
+test "half of what's filled in is enough" {
+  expect notation_of(["1", "oops", "2", "lost"], :point) is not none
+  expect notation_of(["1", "oops", "2", "lost", "torn"], :point) is none
+}

@@ -158,3 +158,8 @@ test "any text can be read, and each skipped row has a reason" (text: Text) {
   found = dataset_of(text)
   expect found.skipped.all(row => not found.reason_for_skipping(row).is_empty())
 }
+
+test "a decimal comma in one column settles a doubtful one in another" {
+  european = dataset_of("a\tb\tc\n1,250\t2,5\t3\n4\t6\t5\n2\t1\t9")
+  expect european.cloud == dataset_of("a,b,c\n1.25,2.5,3\n4,6,5\n2,1,9").cloud
+}

@@ -179,3 +179,28 @@ test "rows that begin with a ditto mark are each a dot or listed" {
   tab.click("4 dots, 1 row skipped")
   expect skipped_rows(tab) == ["4", "b is missing.", "\", 2, , 1"]
 }
+
+test "a long list of skipped rows has each of them once, in order" {
+  tab = open_still()
+  tab.paste(css("main"), "a,b,c\n1,2,3\n2,1,4\n" + "1,,3\n".repeat(260))
+  tab.click("Tune in")
+  tab.click("2 dots, 260 rows skipped")
+  var listed = tab.texts(css("dialog tbody td:first-child"))
+  for _ in 0..10 {
+    tab.click("Next page")
+    listed += tab.texts(css("dialog tbody td:first-child"))
+  }
+
+  expect listed == List.filled_by(260, i => "{i + 4}")
+}
+
+test "the same rows are dots after a reload, since the choices are kept with the table" {
+  tab = open_still()
+  tab.paste(css("main"), "2023,2024,2025,2026\n1,2,3,\n2,1,4,5\n4,4,1,6")
+  tab.click("The first row names the columns")
+  tab.click("2026")
+  tab.click("Tune in")
+  tab.reload()
+  expect tab.is_visible("3 dots, 0 rows skipped")
+    and text_of(tab, "ol .name") == "2023 | 2024 | 2025"
+}

@@ -53,3 +53,10 @@ test "the hunt finds clumps that are spread thinly over forty columns" {
     cloud_of(planted_rows().map(row => List.filled_by(40, i => row[2 + i % 2] + rng.normal())))
   expect signal.score(cloud, peaks(cloud, facing(0, 1, dimensions: 40), [], 1)[0]) > 60
 }
+
+test "the hunt finds the clumps in a long table that's sorted by them" {
+  rows = planted_rows(count: 3000)
+  sorted = List.filled_by(rows.size, i => rows[i % 1000 * 3 + i / 1000])
+  cloud = cloud_of(sorted)
+  expect likeness(cloud, peaks(cloud, facing(4, 5), [], 1)[0], facing(2, 3)) > 0.98
+}

@@ -49,3 +49,8 @@ test "any whole number with any exponent reads back" (digits: Int, exponent: i8)
 }
 
 test "no text makes the reader panic" (cell: Text, mark: DecimalMark) { _ = read(cell, mark) }
+
+test "the largest and smallest exponents are read exactly" {
+  expect reading("7e400") == "7e400" and reading("7.5e-400") == "75e-401"
+  expect reading("7e401") == "not a number" and reading("7e-401") == "not a number"
+}

@@ -91,3 +91,64 @@ test "columns that only repeat each other have no stations" {
   seek(tab)
   expect station_count(tab) == 0 and text_of(tab, "#report") == "Seek found no new clumps or gaps."
 }
+
+test "while the picture is still following a dial, Seek has to beat what's showing" {
+  set_time_limit(120s)
+  tab = open_still()
+  seek(tab)
+  tab.click("Tune to Station 1")
+  settle()
+  showing = strength(tab)
+  tab.type("Gloss (%), up", "90")
+  seek(tab)
+  expect station_count(tab) == 2
+  expect text_of(tab, "#report")
+    == "Seek found nothing new above this view's {showing}. Scramble to set it a lower bar."
+}
+
+// Each pair of columns makes three clumps of its own, and columns from two pairs make more.
+fn clumpy_rows(pairs: Size) -> List<Text> {
+  var rng = random.new(1)
+  List.filled_by(200, _ => {
+    cells = List.filled_by(pairs, _ => {
+      (x, y) = [(0.0, 20.0), (17.0, -10.0), (-17.0, -10.0)][rng.below(3)]
+      "{(x + rng.normal()).to_fixed(1)},{(y + rng.normal()).to_fixed(1)}"
+    })
+
+    cells.join(",")
+  })
+}
+
+test "a press saves four stations at most, and the next saves four more" {
+  set_time_limit(120s)
+  tab = open_still()
+  paste_table(tab, clumpy_rows(5).join("\n"))
+  seek(tab)
+  expect station_count(tab) == 4 and text_of(tab, "#report") == "Saved 4 stations."
+  tab.click("Scramble")
+  settle()
+  seek(tab)
+  expect station_count(tab) == 8
+}
+
+test "another table with as many columns ends a search too" {
+  set_time_limit(120s)
+  tab = open_still()
+  tab.click("Seek")
+  wait(600ms)
+  paste_table(tab, clumpy_rows(4).join("\n"))
+  expect tab.is_visible("Seek")
+  wait(8s)
+  expect station_count(tab) == 0
+}
+
+test "dials and recipes name the right columns, after one that never varies" {
+  set_time_limit(120s)
+  tab = open_still()
+  var rng = random.new(2)
+  rows = clumpy_rows(1).map(row => "7,{rng.normal().to_fixed(2)},{row}")
+  paste_table(tab, "Same,Noise,Length,Width\n" + rows.join("\n"))
+  expect text_of(tab, "ol .name") == "Noise | Length | Width"
+  seek(tab)
+  expect main_columns(tab, 1) == "Length Width"
+}

@@ -32,3 +32,12 @@ test "two columns that go together are no signal, even if one repeats the other"
   cloud = cloud_of(planted_rows().map(row => [row[4], row[4] + independence * row[5], row[0]]))
   expect score(cloud, facing(0, 1, dimensions: 3)) < 12
 }
+
+test "every row counts toward the score, wherever it comes in a long table" {
+  rows = planted_rows(count: 3000)
+  first: List<List<F64>> = rows.map(row => [row[2], row[3], row[0]])
+  second: List<List<F64>> = rows.map(row => [row[4], row[5], row[0]])
+  view = facing(0, 1, dimensions: 3)
+  (clumps_first, static_first) = (cloud_of(first + second), cloud_of(second + first))
+  expect (clarity(clumps_first, view) - clarity(static_first, view)).abs() < 1e-6
+}

@@ -64,3 +64,29 @@ test "Seek still works when the browser's storage is full" {
   seek(tab)
   expect station_count(tab) == 2
 }
+
+test "saving one table's stations leaves another's alone" {
+  set_time_limit(120s)
+  tab = open_still()
+  seek(tab)
+  shells = text_of(tab, ".recipe")
+  tab.click("Cheeses")
+  seek(tab)
+  cheeses = text_of(tab, ".recipe")
+  tab.click("Seashells")
+  expect text_of(tab, ".recipe") == shells and station_count(tab) == 2
+  tab.click("Cheeses")
+  expect text_of(tab, ".recipe") == cheeses and station_count(tab) == 2
+}
+
+test "Undo gives a station back to its own table, though another has been opened" {
+  set_time_limit(120s)
+  tab = open_still()
+  seek(tab)
+  tab.click("Forget Station 1")
+  tab.click("Cheeses")
+  tab.click("Undo")
+  expect station_count(tab) == 0
+  tab.click("Seashells")
+  expect station_count(tab) == 2 and tab.is_visible("Tune to Station 1")
+}
