@@ -28,21 +28,31 @@ Your latest table and the stations are kept in the browser, and nothing is sent 
 A row is complete if it has a number in each measured column, in the same unit as the rest of that
 column, and has no cells beyond the last column. The header and blank lines aren't rows.
 
-- **Proved** (dataset, cloud, shadow): the complete rows are kept and all the others are skipped, in
-  order, with none lost or counted twice. A picture has as many dots as there are rows kept.
-- **Only tested:** splitting the text into rows, finding the header, deciding what's a number and so
-  which rows are complete, that each dot is on the screen and where its own row puts it, and the
-  list that the page shows.
+- **Proved** (sheet, dataset): each line of the text that isn't blank is in exactly one place: the
+  header, a kept row or a skipped row. A row takes several lines only between two unpaired quotation
+  marks. The complete rows are kept and all the others are skipped, in order.
+- **Proved** (dataset, cloud, shadow): a picture has one dot for each kept row, worked out from that
+  row's own numbers. The other rows only set the scales, which are the same for every dot.
+- **Proved** (paint): the loop that paints a picture draws a disc for each dot that it's given, at
+  that dot's place.
+- **Only tested:** cutting the text into lines and cells, whether two quotation marks on different
+  lines enclose one cell, which row is the header, and what's a number, and so which rows are
+  complete. Drawn tables check those together, row by row, with all sorts of words, quotation marks
+  and separators.
+- **Only tested:** that the scales are the right ones and keep each dot on the screen, that the page
+  hands the painter every dot, and the list that it shows.
 
 ### Changing a column's unit never changes the picture
 
 Numbers are read as exact decimals, and the unit is divided out before anything is rounded.
 
-- **Proved** (levels, cloud): multiply a column of whole numbers by any positive fraction, and add
-  any offset, and the cloud is the same to the last bit. That covers inches to millimeters, and
-  Celsius to Fahrenheit. The picture, the signal and Seek are worked out from that cloud.
-- **Only tested:** turning a column's text into those whole numbers, and that the page keeps its
-  view and finds the same stations after a change of unit.
+- **Proved** (units): take the numbers that are read from a table's cells, multiply any columns by
+  positive fractions, and add any offsets. If nothing else about the table changes, the same rows
+  are kept and the cloud is the same to the last bit, however many decimal places each cell has.
+  That covers inches to millimeters, and Celsius to Fahrenheit.
+- **Only tested:** reading a cell's text as a number, and that the header, the decimal mark and the
+  columns to measure are still guessed right in the new unit. So is the rest of the way from the
+  cloud: that the page keeps its view, and finds the same stations.
 
 If a conversion rounds its results, they're slightly different measurements, and the dots move by
 that much. A scale that runs backward or isn't linear, such as decibels, isn't a change of unit.
@@ -52,16 +62,24 @@ that much. A scale that runs backward or isn't linear, such as decibels, isn't a
 The starting view is the one that's showing when Seek is pressed, so from the clearest view there
 is, Seek saves nothing and says so. To beat it is to read higher on the meter. Two views differ if
 less than 70% of one picture can be predicted from the other, so a spun or mirrored copy doesn't.
+That has to hold both for the whole shadow and for the dots as they're drawn (up to 700 of them), so
+a copy that only moves one mistyped number's dot doesn't differ either.
 
-- **Proved** (band): every station scores higher than its starting view, and differs from each one
-  before it, including those that come back from storage or from Undo. A view that's offered is
-  saved exactly when both hold, and saving it changes no other station.
-- **Only tested:** that the score really measures clumps and gaps, that "differs" catches copies,
-  that Seek passes on the right starting view, and that the search finds the shapes that are there.
-  It can miss one, above all among dozens of columns.
+- **Proved** (band, likeness): every station scores higher than its starting view, and is less than
+  70% like each one before it by both measures, including those that come back from storage or from
+  Undo. A view that's offered is saved exactly when both hold, and saving it changes no other
+  station. Stored stations all come back if they're undamaged and all keep these rules.
+- **Only tested:** that the score really measures clumps and gaps, that the two measures of likeness
+  are what can be predicted, that Seek passes on the right starting view, and that the search finds
+  the shapes that are there. It can miss one, above all among dozens of columns.
+- **Only tested:** storing the stations, and that each table gets its own. They're filed under a
+  hash of the cloud. The bytes for it are proved to have every point, to a millionth of a spread.
 
-Smooth turning, the recipes, the colors and the warning about chance are only tested. No test
-listens to the sound.
+### What holds for all of these
+
+The proofs are about calls that return. That no table makes the page panic or hang is only tested,
+and none of these rules is left to a check at run time. Smooth turning, the recipes, the colors, the
+thumbnails and the warning about chance are only tested. No test listens to the sound.
 
 ## Smaller decisions
 
@@ -69,6 +87,15 @@ listens to the sound.
   with its own stations. Put it back and the old ones return.
 - A station is marked "could be chance" if a hunt in pure static of the same size scores about as
   well. It's a rough guide, and not a test of significance.
+- A quoted cell may run over several lines, unless those lines look like rows of their own, as they
+  do between two ditto marks. Then its quotation marks are just text. That's a guess, which goes by
+  the numbers between them and the table's width, and it can go wrong either way. A note with three
+  numbers between commas on one line is split up, and its pieces are listed. Two stray marks with
+  fewer than three numbers on each line between them can still join rows that are ragged, or that
+  have only words.
+- Two quotation marks on one line are read as CSV reads them. A row that's left short is listed.
+- The first row is taken for names if it has words over at least two columns of numbers, and over as
+  many as it has numbers. A checkbox overrules that.
 - `1,200` is read with a decimal comma only if other cells, or semicolons between them, suggest it.
 - A column such as "ID" starts out unmeasured, and one that never varies gets no dial.
 - Each axis is scaled to fit the screen, and a dot that's very far from the rest waits at the rim.
@@ -84,11 +111,12 @@ It's all in site/src, with each file's tests and styles beside it.
 | Reading a table | sheet, number, column, source, dataset |
 | Making the picture | levels, cloud, vector, plane, grip, shadow, rim, grouping |
 | Finding stations | signal, likeness, hunt, band, recipe |
+| The proof about units | units |
 | The samples | samples, shapes |
 | The page's state | library, tuner, seeker, stations, pointing, speaker |
 | What it shows | app, scope, paint, dials, controls, station_list, colors, picker, editor, skipped, help |
 
-The first four rows have no vars or views. To check it all, run `stet prove --thorough`, and then
+The first five rows have no vars or views. To check it all, run `stet prove --thorough`, and then
 `stet test --thorough --scripts`.
 
 It uses Stet's look, icons, dialogs, toasts, shortcuts, uploads, gestures and data_table. It leaves

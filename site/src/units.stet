@@ -81,8 +81,7 @@ pub proof fn changing_units_leaves_the_cloud(
   )
 }
 
-// These show that the rule above applies: to a column that's left alone, and to 21.5 °C as 70.70
-// °F.
+// The rule above applies to a column that's left alone, and to 21.5 °C written as 70.70 °F.
 pub proof fn conversions_exist(same: Number, celsius: Number, fahrenheit: Number) {
   require celsius.digits.value() == 215, celsius.exponent == -1
   require fahrenheit.digits.value() == 7070, fahrenheit.exponent == -2
