@@ -41,7 +41,6 @@ pub fn Band.new(cloud: Cloud, finds: [Find]) -> Band {
   var band = Band { cloud, stations: [] }
   size = cloud.dimensions()
   for at, find in finds {
-    invariant identical(band.cloud, cloud)
     invariant if every done in 0..finds.size { belongs_after(finds[..done], finds[done], cloud) } {
       band.stations.size == at
         and every done in 0..at { identical(band.stations[done].find, finds[done]) }
