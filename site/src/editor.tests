@@ -136,6 +136,29 @@ test "changing a column's unit leaves the view and the stations as they were" {
     and station_count(tab) == 2
 }
 
+// Divides a column of a CSV table, and rounds the results as a spreadsheet does.
+fn divided(text: Str, column: Int, divisor: F64, places: Int) -> Text {
+  lines = text.lines().map(line => {
+    var cells = line.split(',').list().map(cell => Text(cell))
+    if cells[column].to_float() is some(value) {
+      cells[column] = (value / divisor).to_fixed(places)
+    }
+
+    cells.join(",")
+  })
+
+  lines.join("\n")
+}
+
+test "millimeters to inches, which has to be rounded, leaves the view and the stations" {
+  set_time_limit(120s)
+  tab = open_still()
+  seek(tab)
+  dials = dial_settings(tab)
+  paste_table(tab, divided(Sample.shells.source().text, 3, 25.4, 3))
+  expect station_count(tab) == 2 and dial_settings(tab) == dials
+}
+
 test "Seek finds the very same stations in any unit" {
   set_time_limit(120s)
   var results = List<Text>()
