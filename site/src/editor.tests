@@ -1,3 +1,4 @@
+import random
 import test_tabs { BrowserTab, css, open_tab, role, wait }
 import ./page_helpers { dial_settings, open_still, paste_table, seek, station_count, text_of }
 import ./samples { Sample }
@@ -157,6 +158,50 @@ test "millimeters to inches, which has to be rounded, leaves the view and the st
   dials = dial_settings(tab)
   paste_table(tab, divided(Sample.shells.source().text, 3, 25.4, 3))
   expect station_count(tab) == 2 and dial_settings(tab) == dials
+}
+
+// All that a person has set up on the page.
+fn setup_of(tab: BrowserTab) -> List<Text> {
+  dial_settings(tab) + tab.texts(css(".key li, .label h2, .recipe")) + [tab.value("Color by")]
+}
+
+test "one rounded conversion after another leaves all that a person has set up" {
+  set_time_limit(120s)
+  tab = open_still()
+  seek(tab)
+  tab.type("Color by", "By Species")
+  width = tab.bounding_box(css("#scope")).width
+  tab.point_at(css("#scope"), 0.5 * width, 0.14 * width)
+  tab.pointer_down()
+  tab.pointer_up()
+  tab.hover("Seek")
+  expect station_count(tab) == 2 and tab.count(css(".label")) == 1
+  before = setup_of(tab)
+  var rng = random.new(1), text = Sample.shells.source().text
+  for column in 3..11 {
+    text = divided(text, column, 0.3 + 30.0 * rng.float(), 3 + rng.below(12))
+    tab.paste(css("main"), text)
+    tab.click("Tune in")
+    expect setup_of(tab) == before
+  }
+
+  tab.reload()
+  expect station_count(tab) == 2
+}
+
+test "your table keeps its stations in a new unit, though a sample was showing, and on the way back" {
+  set_time_limit(120s)
+  tab = open_still()
+  millimeters = Sample.shells.source().text.replace("smudged", "20")
+  paste_table(tab, millimeters)
+  seek(tab)
+  tab.click("Cheeses")
+  paste_table(tab, divided(millimeters, 3, 25.4, 2))
+  expect station_count(tab) == 2
+  tab.type("Name of Station 1", "Kinds")
+  tab.press("enter")
+  paste_table(tab, millimeters)
+  expect station_count(tab) == 2 and tab.is_visible("Tune to Kinds")
 }
 
 test "Seek finds the very same stations in any unit" {
