@@ -55,7 +55,9 @@ Numbers are read as exact decimals, and the unit is divided out before anything 
   cloud: that the page keeps its view, and finds the same stations.
 
 If a conversion rounds its results, they're slightly different measurements, and the dots move by
-that much. A scale that runs backward or isn't linear, such as decibels, isn't a change of unit.
+that much. The view, the colors and the stations stay, so long as no column's numbers move by more
+than about a quarter of its spread. That's only tested. A scale that runs backward or isn't linear,
+such as decibels, isn't a change of unit.
 
 ### Seek saves a station only if it beats the starting view, and differs from those saved
 
@@ -83,8 +85,9 @@ thumbnails and the warning about chance are only tested. No test listens to the 
 
 ## Smaller decisions
 
-- Stations belong to a table's measurements. Mend a row or leave out a column and it's a new table,
-  with its own stations. Put it back and the old ones return.
+- Stations belong to a table's measurements. Add a row, sort the rows or leave out a column and it's
+  a new table, with its own stations. Put it back and the old ones return. A table that's pasted
+  with only small changes to its numbers is given the stations of the one that it replaces.
 - A station is marked "could be chance" if a hunt in pure static of the same size scores about as
   well. It's a rough guide, and not a test of significance.
 - A quoted cell may run over several lines, unless those lines look like rows of their own, as they

@@ -7,6 +7,9 @@ import sha256
 import ./levels
 import ./vector { Vector, dot }
 
+// Rounding a column to steps of most of a spread moves its points about this far, in spreads.
+const widest_rounding = 0.25
+
 // Each column is centered on its mean and divided by its spread, so none outweighs another.
 pub type Cloud {
   pub readonly points: List<Vector>,
@@ -60,6 +63,20 @@ pub proof fn depends_only_on_levels(rows: Size, before: [List<Integer>], after: 
 }
 
 pub fn Cloud.dimensions(self) -> Size { @correlations.size }
+
+// Whether these could be the same measurements, rounded differently. Few changes of unit come out
+// exact: a millimeter is 0.03937… inches.
+pub fn Cloud.is_near(self, other: Cloud) -> Bool {
+  if @points.size != other.points.size or @dimensions() != other.dimensions() { return false }
+  var squares = List.filled(@dimensions(), 0.0)
+  for row, point in @points {
+    for column, position in point {
+      squares[column] += (position - other.points[row][column]).powi(2)
+    }
+  }
+
+  squares.all(total => total <= F64(@points.size) * widest_rounding.powi(2))
+}
 
 // How the points' positions along `a` go with their positions along `b`.
 pub fn Cloud.covariance(self, a: [F64], b: [F64]) -> F64 {

@@ -34,3 +34,16 @@ test "a column goes fully with itself, however long it is" {
   cloud = cloud_of([List.filled_by(each(2, 5000), i => i * i)])
   expect cloud.covariance([1.0], [1.0]).is_near(1.0, 1e-9)
 }
+
+test "a cloud is near itself rounded, and not near other measurements" {
+  lengths = List.filled_by(100, i => i * 37 % 101)
+  widths = List.filled_by(100, i => i * 11 % 103)
+  cloud = cloud_of([lengths, widths])
+
+  // The spread of each is about 29.
+  expect cloud.is_near(cloud_of([lengths, widths.map(width => width / 20)]))
+  expect not cloud.is_near(cloud_of([lengths, widths.map(width => width / 40)]))
+  expect not cloud.is_near(cloud_of([widths, lengths]))
+  expect not cloud.is_near(cloud_of([lengths, widths, widths]))
+  expect not cloud.is_near(cloud_of([lengths + [50], widths + [50]]))
+}

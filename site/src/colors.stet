@@ -33,6 +33,8 @@ pub live inks = if @tint is some((grouping, strength)) {
 // A column's position means nothing in another table.
 pub fn reset() { @choice = :automatic }
 
+pub fn is_choice_offered() -> Bool { choices().any(option => option.0 == @choice) }
+
 fn match_stations() -> Map<Int, (Plane, Grouping)> {
   var matches = Map<Int, (Plane, Grouping)>()
   for find in stations.band.finds() {

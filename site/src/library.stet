@@ -6,6 +6,7 @@ import ./dataset { Dataset }
 import ./pointing
 import ./samples { Sample }
 import ./source { Source }
+import ./stations
 import ./tuner
 
 data Saved { own: Source? = none, sample: Text = "shells" }
@@ -29,6 +30,14 @@ pub fn open_sample(chosen: Sample) {
 // `table` is what `given` reads as.
 pub fn open_own(given: Source, table: Dataset) {
   if not table.can_be_tuned() { return }
+  if @own != given {
+    // It may be the table that's showing in other units, or the one that it replaces.
+    stations.hand_on(tuner.table.cloud, table.cloud)
+    if @own is some(replaced) and replaced != @source {
+      stations.hand_on(dataset.read(replaced).cloud, table.cloud)
+    }
+  }
+
   @saved.set(Saved { own: given, sample: "" })
   @sample = none
   @source = given
@@ -36,9 +45,10 @@ pub fn open_own(given: Source, table: Dataset) {
 }
 
 fn show(table: Dataset) {
-  pointing.let_go()
-  colors.reset()
+  is_same_object = table.cloud.is_near(tuner.table.cloud)
   tuner.load(table)
+  if not is_same_object { pointing.let_go() }
+  if not is_same_object or not colors.is_choice_offered() { colors.reset() }
 }
 
 // It's none if the page should open on the person's own table.

@@ -3,6 +3,7 @@ import json { Json }
 import storage
 import widgets/toasts
 import ./band { Band, Find, Verdict }
+import ./cloud { Cloud }
 import ./tuner
 
 // Each cloud's finds, under its fingerprint.
@@ -10,7 +11,7 @@ data Shelves { finds: Map<Text, List<Find>> = Map() }
 Shelves is Json
 
 live shelves = storage.slot("stations", Shelves {})
-live fingerprint = tuner.table.cloud.fingerprint()
+pub live fingerprint = tuner.table.cloud.fingerprint()
 
 pub live band = Band(tuner.table.cloud, @shelves.value.finds.get(@fingerprint) else [])
 
@@ -40,6 +41,16 @@ pub action forget(id: Int) {
   } else if offer(forgotten) != :saved {
     toasts.show("Seek has already found that station again.")
   }
+}
+
+// Rounding gives the same measurements a new fingerprint, so their stations have to be carried over.
+// They're judged again, and come before any that the new cloud had already.
+pub fn hand_on(from: Cloud, to: Cloud) {
+  if from == to or not from.is_near(to) { return }
+  handed = @shelves.value.finds.get(from.fingerprint()) else return
+  key = to.fingerprint()
+  finds = Band(to, handed + (@shelves.value.finds.get(key) else [])).finds()
+  @shelves.change(it => it.finds[key] = copy finds)
 }
 
 fn shelve(finds: List<Find>) {

@@ -24,11 +24,11 @@ pub live is_drifting = @motion is :drifting
 // A dial has to stay under the hand that moves it, so the dials run a little ahead of the picture.
 pub live dialed = if @motion is :following(goal) { goal } else { @angle }
 
-// The same measurements in other units are the same cloud, so then the picture doesn't even move.
+// The same measurements in other units are seen from the same angle.
 pub fn load(next: Dataset) {
   require next.can_be_tuned()
 
-  if next.cloud != @table.cloud {
+  if not next.cloud.is_near(@table.cloud) {
     @angle = static_in(next.cloud, 0)
     take_over(first_motion())
   }
