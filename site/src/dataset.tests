@@ -163,3 +163,14 @@ test "a decimal comma in one column settles a doubtful one in another" {
   european = dataset_of("a\tb\tc\n1,250\t2,5\t3\n4\t6\t5\n2\t1\t9")
   expect european.cloud == dataset_of("a,b,c\n1.25,2.5,3\n4,6,5\n2,1,9").cloud
 }
+
+test "two ditto marks in a row don't shift its numbers into the wrong columns" {
+  table = "Kind,Site,a,b,c,ID\nwhelk,bay,1,2,3,101\n\",\",4,5,7,102\nlimpet,cove,2,9,1,103"
+  expect dataset_of(table).cloud == dataset_of("a,b,c\n1,2,3\n4,5,7\n2,9,1").cloud
+}
+
+test "a spoiled row between ditto marks is listed" {
+  spoiled = each("4,5", "lost,lost,lost")
+  found = dataset_of("Kind,a,b,c\nwhelk,1,2,3\n\",{spoiled}\n\",2,9,1")
+  expect found.kept.map(row => row.line) == [2, 4] and found.skipped.map(row => row.line) == [3]
+}
