@@ -1,5 +1,6 @@
 // Draws tables, writes them out as people and programs do, and checks what becomes of each row.
 import ./dataset
+import ./sheet
 import ./source { Source }
 
 table Separator | text: Str {
@@ -47,6 +48,15 @@ fn with_sound_rows(drawn: [(Text, Specimen)]) -> List<(Text, Specimen)> {
   drawn + List.filled(drawn.size + 1, (Text("cockle"), Specimen { numbers: [3, 7, -2] }))
 }
 
+fn Measure.text(self, unit: Str) -> Text {
+  match self {
+    :number(value) => "{value}{unit}"
+    :gap => ""
+    :not_available => "NA"
+    :typo => "oops"
+  }
+}
+
 fn Specimen.measures(self) -> List<Measure> {
   List.filled_by(3, i => {
     if @mistake is some((at, measure)) and at % 3 == i { measure } else { :number(@numbers[i]) }
@@ -54,13 +64,7 @@ fn Specimen.measures(self) -> List<Measure> {
 }
 
 fn Specimen.cells(self, words: Str, layout: Layout) -> List<Text> {
-  var cells: List<Text> = @measures().map(measure => match measure {
-    :number(value) => "{value}"
-    :gap => ""
-    :not_available => "NA"
-    :typo => "oops"
-  })
-
+  var cells: List<Text> = @measures().map(measure => measure.text(""))
   cells.insert(layout.words_at, words)
   cells
 }
@@ -119,4 +123,31 @@ test "each row that a person typed is a dot or is listed, wherever its quotes fa
   rows =
     drawn.map(((typed, specimen)) => (typed.text.replace(layout.separator.text, " "), specimen))
   expect_every_row(rows, layout, cell => cell)
+}
+
+// A line of a notebook, with up to three columns of words among its three of numbers.
+data Entry { dittos: [Bool; 3], measures: [Measure; 3], leaves_off_last: Bool }
+
+fn Entry.cells(self, words_at: [Place], unit: Str) -> List<Text> {
+  var cells: List<Text> = @measures.map(measure => measure.text(unit))
+  for i, at in words_at {
+    cells.insert(at, if @dittos[i] { "\"" } else { "whelk" })
+  }
+
+  if @leaves_off_last { cells[..cells.size - 1] } else { cells }
+}
+
+type Places = List<Place> where 1 <= it.size <= 3
+
+test "each line of a notebook is a row with its own cells, however many ditto marks it has" (
+  entries: List<Entry>,
+  words_at: Places,
+  separator: Separator,
+  is_in_inches: Bool,
+) {
+  sound = Entry { dittos: [false; 3], measures: [:number(7); 3], leaves_off_last: false }
+  rows =
+    ([sound] + entries).map(entry => entry.cells(words_at, if is_in_inches { "\"" } else { "" }))
+  text = rows.map(cells => cells.join(separator.text)).join("\n")
+  expect sheet.rows_of(text).map(row => row.cells) == rows
 }
