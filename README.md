@@ -96,7 +96,8 @@ thumbnails and the warning about chance are only tested. No test listens to the 
   numbers between commas on one line is split up, and its pieces are listed. Two stray marks with
   fewer than three numbers on each line between them can still join rows that are ragged, or that
   have only words.
-- Two quotation marks on one line are read as CSV reads them. A row that's left short is listed.
+- Two quotation marks on one line are read as CSV reads them, unless that leaves the row short and
+  one of them is a ditto mark, with a cell to itself.
 - The first row is taken for names if it has words over at least two columns of numbers, and over as
   many as it has numbers. A checkbox overrules that.
 - `1,200` is read with a decimal comma only if other cells, or semicolons between them, suggest it.

@@ -62,6 +62,9 @@ spec fn is_read_from(row: Row, lines: [Text], separator: csv.Separator?) -> Bool
   1 <= row.line <= row.last_line <= lines.size
     and if row.line == row.last_line {
       row.cells == cells_in(lines[row.line - 1], separator)
+        or (separator is some(byte)
+          and has_ditto(lines[row.line - 1], byte)
+          and row.cells == split_at(lines[row.line - 1], byte))
     } else {
       has_odd_quote(lines[row.line - 1])
         and has_odd_quote(lines[row.last_line - 1])
@@ -105,15 +108,34 @@ fn row_at(lines: [Text], at: Size, separator: csv.Separator?, width: Int?) -> Ro
   require at < lines.size
   claim result.line == at + 1 and is_read_from(result, lines, separator)
 
-  if separator is some(byte) and long_row_at(lines, at, byte, width) is some(row) { return row }
-  Row { line: at + 1, last_line: at + 1, cells: cells_in(lines[at], separator) }
+  alone = Row { line: at + 1, last_line: at + 1, cells: cells_in(lines[at], separator) }
+  byte = separator else return alone
+  row = long_row_at(lines, at, byte, width) else alone
+
+  // Programs write whole rows. So if one comes out short, a ditto mark was taken to open a cell.
+  if row.cells.size < (width else 0) and has_ditto(lines[at], byte) {
+    return Row { line: at + 1, last_line: at + 1, cells: split_at(lines[at], byte) }
+  }
+
+  row
 }
 
 // Where a line's quotes make no sense, they're just text.
 fn cells_in(line: Str, separator: csv.Separator?) -> List<Text> {
   byte = separator else return line.words().list().map(word => Text(word))
   if line.has('"') and quoted_cells([line], byte) is some(cells) { return trimmed(cells) }
-  line.split(byte).list().map(cell => Text(cell.trim()))
+  split_at(line, byte)
+}
+
+fn split_at(line: Str, separator: csv.Separator) -> List<Text> {
+  line.split(separator).list().map(cell => Text(cell.trim()))
+}
+
+// A quote that has a cell to itself stands for the cell above.
+fn is_ditto(cell: Text) -> Bool { cell == "\"" }
+
+fn has_ditto(line: Str, separator: csv.Separator) -> Bool {
+  line.has('"') and split_at(line, separator).any(is_ditto)
 }
 
 // The row that starts here, if it runs over several lines. Two stray quotes, such as ditto marks,
@@ -131,6 +153,8 @@ fn long_row_at(lines: [Text], first: Size, separator: csv.Separator, width: Int?
 // yes only adds to the list of skipped rows, where a wrong no would lose a row unseen.
 fn hides_rows(lines: [Text], cells: [Text], separator: csv.Separator, width: Int) -> Bool {
   if cells[min(width, cells.size)..].any(cell => not cell.is_blank()) { return true }
+  (first, last) = (split_at(lines[0], separator), split_at(lines[lines.size - 1], separator))
+  if are_marks(first, last, cells.size == width) { return true }
   enclosed = cells
     .filter(cell => cell.has('\n'))
     .flat_map(cell => lines_of(cell))
@@ -143,6 +167,16 @@ fn hides_rows(lines: [Text], cells: [Text], separator: csv.Separator, width: Int
     and enclosed.any(
       parts => parts.any(is_number) or parts.count(part => column.is_missing(part)) >= 2
     )
+}
+
+// Whether a ditto mark on one line has been paired with another, or with an inch mark.
+fn are_marks(first: [Text], last: [Text], make_a_whole_row: Bool) -> Bool {
+  // A note that begins and ends with a line break has its quotes alone too.
+  are_at_breaks =
+    first.find_where(is_ditto) == first.size - 1 and last.find_last_where(is_ditto) == 0
+  first.any(is_ditto)
+    and last.any(cell => is_ditto(cell) or (cell.ends_with("\"") and is_number(cell)))
+    and not (are_at_breaks and make_a_whole_row)
 }
 
 // It's none unless the lines are one row, with every quoted cell closed.

@@ -76,3 +76,13 @@ test "a comma in a number doesn't stop spaces from separating the cells" {
   expect outline("Shell 1, 2, 3") == ["1: Shell 1/2/3"]
   expect outline("Shell 1\t2\t3") == ["1: Shell 1/2/3"]
 }
+
+test "a ditto mark isn't closed by an inch mark" {
+  expect outline("a,k,b,c\n,\",,\n5\",x,NA")[1..] == ["2: /\"//", "3: 5\"/x/NA"]
+}
+
+test "a program's quotes aren't taken for ditto marks" {
+  expect outline("k,a,b,c\n\",\",1,2,3\n\"x,\",4,5,6")[1..] == ["2: ,/1/2/3", "3: x,/4/5/6"]
+  expect outline("a,k,b,c\n1,\"\nworn\n\",2,3")[1..] == ["2: 1/worn/2/3"]
+  expect outline("k,a,b,c,note\n\"Brie, ripe\",1,2,3")[1..] == ["2: Brie, ripe/1/2/3"]
+}
