@@ -174,3 +174,10 @@ test "a spoiled row between ditto marks is listed" {
   found = dataset_of("Kind,a,b,c\nwhelk,1,2,3\n\",{spoiled}\n\",2,9,1")
   expect found.kept.map(row => row.line) == [2, 4] and found.skipped.map(row => row.line) == [3]
 }
+
+test "a list of numbers in a note neither costs its row nor becomes a dot" {
+  before = dataset_of("Note,a,b,c\n\"ribs:\n10, 12, 14\",1,2,3\nworn,4,5,7")
+  expect before.kept.map(row => row.line) == [2, 4] and before.skipped.is_empty()
+  after = dataset_of("a,b,c,Note\n1,2,3,\"ribs:\n10, 12, 14\nworn\"\n4,5,7,new")
+  expect after.kept.map(row => row.line) == [2, 5] and after.skipped.is_empty()
+}
