@@ -103,6 +103,31 @@ test "each row that a program wrote is a dot or is listed, whatever its words" (
   })
 }
 
+// A line of a note, which is a word or a list of numbers.
+type Remark = worn | listing(List<u8>)
+type Note = List<Remark> where it.size <= 4
+
+test "a note with lists of numbers in it is one cell" (
+  drawn: List<(Note, Specimen)>,
+  separator: Separator,
+  ending: Ending,
+  words_at: Place,
+) {
+  rows = drawn.map(((note, specimen)) => {
+    lines = note.map(remark => match remark {
+      :worn => Text("worn")
+      :listing(numbers) =>
+        numbers.map(each => "{each}").join(if separator == :semicolon { "; " } else { ", " })
+    })
+
+    (lines.join("\n"), specimen)
+  })
+
+  expect_every_row(rows, Layout { separator, ending, words_at, has_header: true }, cell => {
+    if cell.has('\n') or cell.contains(separator.text) { "\"{cell}\"" } else { cell }
+  })
+}
+
 // Nobody who types a table doubles a quote, or minds leaving one open.
 table Typed | text: Str {
   plain     | "whelk"
@@ -119,10 +144,11 @@ table Typed | text: Str {
 test "each row that a person typed is a dot or is listed, wherever its quotes fall" (
   drawn: List<(Typed, Specimen)>,
   layout: Layout,
+  is_spaced: Bool,
 ) {
   rows =
     drawn.map(((typed, specimen)) => (typed.text.replace(layout.separator.text, " "), specimen))
-  expect_every_row(rows, layout, cell => cell)
+  expect_every_row(rows, layout, cell => if is_spaced { " {cell}" } else { cell })
 }
 
 // A line of a notebook, with up to three columns of words among its three of numbers.
