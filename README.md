@@ -92,10 +92,8 @@ thumbnails and the warning about chance are only tested. No test listens to the 
   well. It's a rough guide, and not a test of significance.
 - A quoted cell may run over several lines, unless those lines look like rows of their own, as they
   do between two ditto marks. Then its quotation marks are just text. That's a guess, which goes by
-  the numbers between them and the table's width, and it can go wrong either way. A note with three
-  numbers between commas on one line is split up, and its pieces are listed. Two stray marks with
-  fewer than three numbers on each line between them can still join rows that are ragged, or that
-  have only words.
+  the numbers and spaces between them and the table's width, and it can go wrong either way (see the
+  questions above).
 - Two quotation marks on one line are read as CSV reads them, unless that leaves the row short and
   one of them is a ditto mark, with a cell to itself.
 - The first row is taken for names if it has words over at least two columns of numbers, and over as

@@ -89,13 +89,27 @@ pub fn lines_of(text: Str) -> List<Text> {
 // guess, so one that yields no measurements gives way to one that does.
 fn separator_of(lines: [Text]) -> csv.Separator? {
   guess = csv.guess_separator(lines.join("\n"))
-  for separator in [guess] + separators {
-    if lines.any(line => has_measurements(cells_in(line, separator))) { return separator }
-  }
-
+  candidates = [guess] + separators
+  found =
+    first_to_measure(candidates, outside_quotes(lines)) else first_to_measure(candidates, lines)
+  if found is some(separator) { return separator }
   is_spaced = guess == ','
     and lines.any(line => not line.contains(", ") and has_measurements(cells_in(line, none)))
   if is_spaced or not lines.any(line => line.has(guess)) { none } else { guess }
+}
+
+fn first_to_measure(candidates: [csv.Separator], lines: [Text]) -> csv.Separator? {
+  candidates.first_where(each => lines.any(line => has_measurements(cells_in(line, each))))
+}
+
+// The lines that can't be part of a note, whose lists of numbers may look like rows.
+fn outside_quotes(lines: [Text]) -> List<Text> {
+  var outside = List<Text>(), is_open = false
+  for line in lines {
+    if has_odd_quote(line) { is_open = not is_open } else if not is_open { outside.push(line) }
+  }
+
+  outside
 }
 
 // Between tabs, a line of them is a row of empty cells.
@@ -150,17 +164,25 @@ fn long_row_at(lines: [Text], first: Size, separator: csv.Separator, width: Int?
 }
 
 // Whether these lines are likelier to be rows of their own than one row with these cells. A wrong
-// yes only adds to the list of skipped rows, where a wrong no would lose a row unseen.
+// yes usually shows in the list of skipped rows, where a wrong no would lose a row unseen.
 fn hides_rows(lines: [Text], cells: [Text], separator: csv.Separator, width: Int) -> Bool {
   if cells[min(width, cells.size)..].any(cell => not cell.is_blank()) { return true }
-  (first, last) = (split_at(lines[0], separator), split_at(lines[lines.size - 1], separator))
-  if are_marks(first, last, cells.size == width) { return true }
+  is_whole = cells.size == width and width >= fewest_numbers
+
+  // A program puts no spaces between its cells, so in its rows "10, 12, 14" is only punctuation.
+  is_from_a_program = is_whole and not cells.any(cell => is_padded(cell))
   enclosed = cells
     .filter(cell => cell.has('\n'))
     .flat_map(cell => lines_of(cell))
-    .filter(line => line.has(separator))
+    .filter(line => line.has(separator) and not (is_from_a_program and is_prose(line, separator)))
     .map(line => cells_in(line, separator))
   if enclosed.any(parts => has_measurements(parts)) { return true }
+
+  // A note that begins with a line break has its quote alone too, but encloses no cells.
+  (first, last) = (split_at(lines[0], separator), split_at(lines[lines.size - 1], separator))
+  has_other_dittos = (first[..first.size - 1] + last[1..]).any(is_ditto)
+  is_plain_note = is_whole and enclosed.is_empty() and not has_other_dittos
+  if are_marks(first, last) and not is_plain_note { return true }
 
   // Words with commas may split into as many cells by luck, and may begin or end with a comma.
   lines.count(line => cells_in(line, separator).size == width) >= 2
@@ -169,14 +191,16 @@ fn hides_rows(lines: [Text], cells: [Text], separator: csv.Separator, width: Int
     )
 }
 
-// Whether a ditto mark on one line has been paired with another, or with an inch mark.
-fn are_marks(first: [Text], last: [Text], make_a_whole_row: Bool) -> Bool {
-  // A note that begins and ends with a line break has its quotes alone too.
-  are_at_breaks =
-    first.find_where(is_ditto) == first.size - 1 and last.find_last_where(is_ditto) == 0
+fn is_padded(cell: Str) -> Bool { cell.starts_with(" ") and not cell.has('\n') }
+
+fn is_prose(line: Str, separator: csv.Separator) -> Bool {
+  line.split(separator).list()[1..].all(part => part.starts_with(" "))
+}
+
+// Whether a ditto mark on the first line has been paired with another, or with an inch mark.
+fn are_marks(first: [Text], last: [Text]) -> Bool {
   first.any(is_ditto)
     and last.any(cell => is_ditto(cell) or (cell.ends_with("\"") and is_number(cell)))
-    and not (are_at_breaks and make_a_whole_row)
 }
 
 // It's none unless the lines are one row, with every quoted cell closed.

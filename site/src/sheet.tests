@@ -81,6 +81,15 @@ test "a ditto mark isn't closed by an inch mark" {
   expect outline("a,k,b,c\n,\",,\n5\",x,NA")[1..] == ["2: /\"//", "3: 5\"/x/NA"]
 }
 
+test "a note's lists of numbers don't set the separator" {
+  text = "a\tk\tb\tc\n0\t\"1, 2, 3\n4, 5\n6, 7\"\t0\t0\n1\t\"1, 2\n3, 4\n5, 6\"\t1\t1\n3\tx\t7\t2"
+  expect rows_of(text).map(row => (row.line, row.cells.size)) == [(1, 4), (2, 4), (5, 4), (8, 4)]
+}
+
+test "stray quotes at the very start and end don't make a whole table one note" {
+  expect outline("\"Big, 1, 2, 3\nx, 4, 5, 6\"") == ["1: \"Big/1/2/3", "2: x/4/5/6\""]
+}
+
 test "a program's quotes aren't taken for ditto marks" {
   expect outline("k,a,b,c\n\",\",1,2,3\n\"x,\",4,5,6")[1..] == ["2: ,/1/2/3", "3: x,/4/5/6"]
   expect outline("a,k,b,c\n1,\"\nworn\n\",2,3")[1..] == ["2: 1/worn/2/3"]
