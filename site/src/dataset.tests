@@ -181,3 +181,27 @@ test "a list of numbers in a note neither costs its row nor becomes a dot" {
   after = dataset_of("a,b,c,Note\n1,2,3,\"ribs:\n10, 12, 14\nworn\"\n4,5,7,new")
   expect after.kept.map(row => row.line) == [2, 5] and after.skipped.is_empty()
 }
+
+test "grams to milligrams leaves a table that's separated by spaces readable" {
+  grams = dataset_of("a b c\n1500000 2 4\n2500000 1 3\n4500000 5 1")
+  expect dataset_of("a b c\n1,500,000,000 2 4\n2,500,000,000 1 3\n4,500,000,000 5 1").cloud
+    == grams.cloud
+}
+
+test "decimal commas between spaces aren't taken for separators" {
+  expect dataset_of("a b c\n1,5 203,1 402,2\n2,5 103,4 301,7\n4,5 253,9 100,3").cloud
+    == dataset_of("a b c\n1.5 203.1 402.2\n2.5 103.4 301.7\n4.5 253.9 100.3").cloud
+}
+
+test "a unit in the singular is the same unit" {
+  hours = dataset_of("a,b,c\n24 h,2,3\n48 h,1,4\n96 h,5,1")
+  expect dataset_of("a,b,c\n1 day,2,3\n2 days,1,4\n4 days,5,1").cloud == hours.cloud
+}
+
+test "a unit may be a rate, and a price may have its sign after the currency" {
+  plain = dataset_of("a,b,c\n1,2,3\n-2,1,4\n4,5,1")
+  (before, after) = each(("", "/min"), ("$", ""))
+  expect dataset_of(
+    "a,b,c\n{before}1{after},2,3\n{before}-2{after},1,4\n{before}4{after},5,1"
+  ).cloud == plain.cloud
+}
