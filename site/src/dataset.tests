@@ -205,3 +205,39 @@ test "a unit may be a rate, and a price may have its sign after the currency" {
     "a,b,c\n{before}1{after},2,3\n{before}-2{after},1,4\n{before}4{after},5,1"
   ).cloud == plain.cloud
 }
+
+type Style = millions | decimal_comma | days | inches | feet | pounds | per_minute | dollars
+
+// A number in some other unit, as a person writes it. `gap` goes before a word.
+fn styled(value: Int, style: Style, gap: Str) -> Text {
+  match style {
+    :millions => (value * 1_000_000_000).with_commas()
+    :decimal_comma => "{Hundredths.units(value * 10_001)}".replace(".", ",")
+    :days => "{value}{gap}{if value == 1 { "day" } else { "days" }}"
+    :inches => "{value}{gap}{if value == 1 { "inch" } else { "inches" }}"
+    :feet => "{value}{gap}{if value == 1 { "foot" } else { "feet" }}"
+    :pounds => "{value}{gap}{if value == 1 { "lb" } else { "lbs" }}"
+    :per_minute => "{value}/min"
+    :dollars => "${value}"
+  }
+}
+
+test "however each column's new unit is written, between any separators, the cloud is the same" (
+  drawn: List<[i8; 3]>,
+  styles: [Style; 3],
+) {
+  separator = each(" ", "\t", ",", ";", "|")
+  var before = "a,b,c\n", after = ["a", "b", "c"].join(separator) + "\n"
+  for row in drawn {
+    before += row.map(value => "{value}").join(",") + "\n"
+    cells =
+      List.filled_by(3, i => styled(row[i], styles[i], if separator == " " { "" } else { " " }))
+    after += cells
+        .map(cell => if cell.contains(separator) { "\"{cell}\"" } else { cell })
+        .join(separator)
+      + "\n"
+  }
+
+  expect dataset_of(after).kept.size == drawn.size
+  expect dataset_of(after).cloud == dataset_of(before).cloud
+}
