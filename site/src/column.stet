@@ -5,22 +5,31 @@ const words_for_nothing: List<Text> = [
   "", "-", "–", "—", ".", "?", "na", "n/a", "#n/a", "nan", "null",
 ]
 
-// How a column's numbers are written. The unit is empty if the cells don't give one.
+// How a column's numbers are written. The unit is in the singular, and empty if the cells don't
+// give one.
 pub data Notation { mark: DecimalMark, unit: Text }
 
 // A number in another unit than the rest can't be compared with them, so it isn't read.
 pub fn Notation.read(self, cell: Str) -> Number? {
   found = try number.read(cell, @mark)
-  if found.unit == @unit { found } else { none }
+  if singular(found.unit) == @unit { found } else { none }
 }
 
 // It's none for a column of words. At least half of what's filled in has to be numbers.
 pub fn notation_of(cells: [Text], usual_mark: DecimalMark) -> Notation? {
   mark = number.mark_of(cells) else usual_mark
-  units = cells.filter_map(cell => number.read(cell, mark)?.unit)
+  units = cells.filter_map(cell => number.read(cell, mark).map(found => singular(found.unit)))
   unit = try commonest(units)
   filled = cells.count(cell => not is_missing(cell))
   if units.count(other => other == unit) * 2 >= filled { Notation { mark, unit } } else { none }
+}
+
+// "1 day" is in the same unit as "2 days". But "ms" and "m/s" aren't plurals.
+fn singular(unit: Str) -> Text {
+  if unit == "feet" { return "foot" }
+  if unit.strip_suffix("ches") is some(start) { return "{start}ch" }
+  stem = unit.strip_suffix("s") else return unit
+  if stem.size >= 2 and stem[stem.size - 1] is 'a'..='z' { stem } else { unit }
 }
 
 pub fn is_missing(cell: Str) -> Bool { words_for_nothing.has(cell.lower_ascii()) }

@@ -26,3 +26,9 @@ test "half of what's filled in is enough" {
   expect notation_of(["1", "oops", "2", "lost"], :point) is not none
   expect notation_of(["1", "oops", "2", "lost", "torn"], :point) is none
 }
+
+test "units that only look like plurals are kept apart" {
+  for (unit, other) in [("m", "ms"), ("", "s"), ("µ", "µs"), ("m/", "m/s"), ("mm", "cms")] {
+    expect notation_of(["1 {unit}"], :point)?.read("2 {other}") is none
+  }
+}

@@ -15,8 +15,14 @@ pub data Number { digits: Integer, exponent: Int, unit: Text }
 // Reads a cell such as "-1,204.5", "3e-7", "12 mm" or "$4".
 pub fn read(cell: Str, mark: DecimalMark) -> Number? {
   plain = cell.replace("−", "-").replace("\u{a0}", " ").replace("\u{202f}", " ")
-  (sign, unsigned) = split_sign(plain.trim())
-  (currency, amount) = split_currency(unsigned)
+  (first_sign, unsigned) = split_sign(plain.trim())
+  (currency, priced) = split_currency(unsigned)
+  (sign, amount) = if currency.is_empty() or first_sign == "-" {
+    (first_sign, priced)
+  } else {
+    split_sign(priced)
+  }
+
   (figures, after_figures) = split_figures(amount)
   (digits, places) = try read_figures(figures, mark)
   (exponent, suffix) = try split_exponent(after_figures)
@@ -148,6 +154,12 @@ fn split_exponent(text: Str) -> (Int, Str)? {
 // This turns away the rest of a date or a time, and the second part of "5 ft 3 in".
 fn is_unit(text: Str) -> Bool {
   first = text.bytes.first() else return true
-  first is 'a'..='z' | 'A'..='Z' | '%' | '"' | '\'' | 128..=255
+  (first is 'a'..='z' | 'A'..='Z' | '%' | '"' | '\'' | 128..=255 or is_rate(text))
     and text.words().all(word => not word[0].is_digit())
+}
+
+// Such as "/min", and not the rest of 1/2 or of 9/Mar/2026.
+fn is_rate(text: Str) -> Bool {
+  per = text.strip_prefix("/") else return false
+  per.bytes.first() is some('a'..='z' | 'A'..='Z') and not per.has('/')
 }

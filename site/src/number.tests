@@ -27,6 +27,7 @@ test "what only looks like a number isn't read as one" {
     expect reading(cell) == "not a number"
   }
 
+  for cell in ["9/Mar/2026", "5/", "--5", "+-5", "-$-5"] { expect reading(cell) == "not a number" }
   for cell in ["1,5", "0,125", "1 5", "1,2345", "1e999999999", "9".repeat(500)] {
     expect reading(cell) == "not a number"
   }

@@ -89,13 +89,29 @@ pub fn lines_of(text: Str) -> List<Text> {
 // guess, so one that yields no measurements gives way to one that does.
 fn separator_of(lines: [Text]) -> csv.Separator? {
   guess = csv.guess_separator(lines.join("\n"))
-  candidates = [guess] + separators
-  found =
-    first_to_measure(candidates, outside_quotes(lines)) else first_to_measure(candidates, lines)
+  (candidates, outside) = ([guess] + separators, outside_quotes(lines))
+  found = first_to_measure(candidates, outside) else first_to_measure(candidates, lines)
+  if found == ',' and spaces_beat_commas(outside) { return none }
   if found is some(separator) { return separator }
   is_spaced = guess == ','
     and lines.any(line => not line.contains(", ") and has_measurements(cells_in(line, none)))
   if is_spaced or not lines.any(line => line.has(guess)) { none } else { guess }
+}
+
+// Commas inside numbers can cut a line into numbers too, but they don't cut up the header.
+fn spaces_beat_commas(lines: [Text]) -> Bool {
+  spaced = fit_of(lines.filter(line => has_commas_only_in_numbers(line)), none)
+  spaced.0 > 0 and spaced > fit_of(lines, ',')
+}
+
+fn has_commas_only_in_numbers(line: Str) -> Bool {
+  not line.contains(", ") and cells_in(line, none).all(word => not word.has(',') or is_number(word))
+}
+
+// How many lines a separator cuts into measurements, and how many into enough cells for them.
+fn fit_of(lines: [Text], separator: csv.Separator?) -> (Int, Int) {
+  rows = lines.map(line => cells_in(line, separator))
+  (rows.count(cells => has_measurements(cells)), rows.count(cells => cells.size >= fewest_numbers))
 }
 
 fn first_to_measure(candidates: [csv.Separator], lines: [Text]) -> csv.Separator? {

@@ -95,3 +95,10 @@ test "a program's quotes aren't taken for ditto marks" {
   expect outline("a,k,b,c\n1,\"\nworn\n\",2,3")[1..] == ["2: 1/worn/2/3"]
   expect outline("k,a,b,c,note\n\"Brie, ripe\",1,2,3")[1..] == ["2: Brie, ripe/1/2/3"]
 }
+
+test "numbers with spaces between them in a name don't hide the commas" {
+  expect outline("k,a,b,c\nlot 1 2 3 x,1,2,3\ny,4,5,6")[1] == "2: lot 1 2 3 x/1/2/3"
+  expect outline("my own k,a,b,c\nlot 1 2 3 x,1,2,3\nlot 1 2 3 y,4,,6")[1] == "2: lot 1 2 3 x/1/2/3"
+  expect outline("k,a,b,c\n\"x\n1 2 3\n4 5 6\ny\",1,2,3").size == 2
+  expect outline("a,b,c\n1 200,3 400,5 600")[1] == "2: 1 200/3 400/5 600"
+}
