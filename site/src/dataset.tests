@@ -241,3 +241,10 @@ test "however each column's new unit is written, between any separators, the clo
   expect dataset_of(after).kept.size == drawn.size
   expect dataset_of(after).cloud == dataset_of(before).cloud
 }
+
+test "one misplaced comma doesn't shrink the other weights a thousandfold" {
+  sound = "a\tb\tc\n950\t2.5\t3.5\n1,200\t1.5\t4.5\n1,350\t5.5\t1.5\n"
+  found = dataset_of(sound + "12,00\t3.5\t2.5")
+  expect found.cloud == dataset_of(sound).cloud
+  expect complaints(found) == ["5: a is “12,00”, which isn't a number."]
+}
