@@ -248,3 +248,29 @@ test "one misplaced comma doesn't shrink the other weights a thousandfold" {
   expect found.cloud == dataset_of(sound).cloud
   expect complaints(found) == ["5: a is “12,00”, which isn't a number."]
 }
+
+table Figure   | text: Str {
+  zero         | "0"
+  five         | "5"
+  three_digits | "125"
+  comma        | ","
+  point        | "."
+}
+
+test "whatever is mistyped in one cell, the other rows' numbers are read as they were" (
+  weights: List<u16>,
+  typo: List<Figure>,
+  writes_commas: Bool,
+) {
+  rows = ([u16(1200), 1350] + weights).map(weight => "{Int(weight).with_commas()}\t2.5\t3.5\n")
+  var sound = rows.join("")
+  if writes_commas {
+    sound = sound.replace(",", "_").replace(".", ",").replace("_", ".")
+  }
+
+  mistyped = typo.map(figure => Text(figure.text)).join("")
+  (before, after) = (dataset_of(sound), dataset_of("{sound}{mistyped}\t2\t3"))
+  expect before.kept.size == rows.size
+  expect after.columns[0].numbers_in(after.kept[..rows.size])
+    == before.columns[0].numbers_in(before.kept)
+}
