@@ -99,6 +99,8 @@ thumbnails and the warning about chance are only tested. No test listens to the 
 - The first row is taken for names if it has words over at least two columns of numbers, and over as
   many as it has numbers. A checkbox overrules that.
 - `1,200` is read with a decimal comma only if other cells, or semicolons between them, suggest it.
+  One odd cell doesn't turn its column against the rest of the table, and its row is listed.
+- A unit may follow each number, in the singular or the plural, and $, €, £, ¥ or ₹ may come first.
 - A column such as "ID" starts out unmeasured, and one that never varies gets no dial.
 - Each axis is scaled to fit the screen, and a dot that's very far from the rest waits at the rim.
 - A table of 10,000 rows and 20 columns takes about a second to read, and turns at about 40 frames a

@@ -17,11 +17,22 @@ pub fn Notation.read(self, cell: Str) -> Number? {
 
 // It's none for a column of words. At least half of what's filled in has to be numbers.
 pub fn notation_of(cells: [Text], usual_mark: DecimalMark) -> Notation? {
-  mark = number.mark_of(cells) else usual_mark
+  mark = mark_among(cells, usual_mark)
   units = cells.filter_map(cell => number.read(cell, mark).map(found => singular(found.unit)))
   unit = try commonest(units)
   filled = cells.count(cell => not is_missing(cell))
   if units.count(other => other == unit) * 2 >= filled { Notation { mark, unit } } else { none }
+}
+
+// A column may have its own mark. But one cell is likelier a slip than a reason to read several
+// others, such as 1,200, differently from the rest of the table.
+fn mark_among(cells: [Text], usual: DecimalMark) -> DecimalMark {
+  own = number.mark_of(cells) else return usual
+  if own == usual { return usual }
+  marked =
+    cells.filter(cell => (cell.has('.') or cell.has(',')) and number.read(cell, own) is not none)
+  doubtful = marked.count(cell => number.read(cell, usual) is not none)
+  if doubtful > 1 and marked.size - doubtful == 1 { usual } else { own }
 }
 
 // "1 day" is in the same unit as "2 days". But "ms" and "m/s" aren't plurals.

@@ -9,6 +9,8 @@ test "a column holds numbers if most of what's filled in does" {
 test "a column follows the table's decimal mark only if its own cells leave that open" {
   expect notation_of(["1,200", "7"], :comma)?.mark == :comma
   expect notation_of(["1,200", "7.5"], :comma)?.mark == :point
+  expect notation_of(["1,200", "1,350", "7.5"], :comma)?.mark == :comma
+  expect notation_of(["1,200", "1,350", "7.5", "8.5"], :comma)?.mark == :point
 }
 
 test "a number in another unit than its column's isn't read" {
