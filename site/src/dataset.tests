@@ -274,3 +274,9 @@ test "whatever is mistyped in one cell, the other rows' numbers are read as they
   expect after.columns[0].numbers_in(after.kept[..rows.size])
     == before.columns[0].numbers_in(before.kept)
 }
+
+test "a title of two words isn't taken for the names" {
+  found =
+    dataset_of(each("Shells, Cornwall\na,b,c\n1,2,3\n4,1,2", "My shells\na b c\n1 2 3\n4 1 2"))
+  expect found.kept.map(row => row.line) == [3, 4] and found.skipped.map(row => row.line) == [1]
+}
