@@ -280,3 +280,20 @@ test "a title of two words isn't taken for the names" {
     dataset_of(each("Shells, Cornwall\na,b,c\n1,2,3\n4,1,2", "My shells\na b c\n1 2 3\n4 1 2"))
   expect found.kept.map(row => row.line) == [3, 4] and found.skipped.map(row => row.line) == [1]
 }
+
+type Words = Int where 1 <= it <= 9
+
+test "a title of any length costs no row its dot" (
+  rows: List<[u8; 4]>,
+  words: Words,
+  has_header: Bool,
+) {
+  separator = each(" ", "\t", ",", ";")
+  lines = ([[u8(1), 2, 3, 4], [4, 1, 2, 3]] + rows).map(
+    row => row.map(value => "{value}").join(separator)
+  )
+  names = if has_header { ["a", "b", "c", "d"].join(separator) + "\n" } else { "" }
+  table = names + lines.join("\n")
+  titled = dataset_of(List.filled(words, Text("Shells")).join(separator) + "\n" + table)
+  expect titled.kept.size == lines.size and titled.cloud == dataset_of(table).cloud
+}
