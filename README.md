@@ -97,7 +97,8 @@ thumbnails and the warning about chance are only tested. No test listens to the 
 - Two quotation marks on one line are read as CSV reads them, unless that leaves the row short and
   one of them is a ditto mark, with a cell to itself.
 - The first row is taken for names if it has words over at least two columns of numbers, and over as
-  many as it has numbers. A checkbox overrules that.
+  many as it has numbers. A checkbox overrules that. A line above it that's too short to name the
+  columns of most rows is a title, and is listed as skipped.
 - `1,200` is read with a decimal comma only if other cells, or semicolons between them, suggest it.
   One odd cell doesn't turn its column against the rest of the table, and its row is listed.
 - A unit may follow each number, in the singular or the plural, and $, €, £, ¥ or ₹ may come first.

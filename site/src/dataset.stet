@@ -112,7 +112,7 @@ pub fn Dataset.can_be_tuned(self) -> Bool { @dials.size >= fewest_dials }
 
 // Says what's wrong with a skipped row, so that someone can mend it.
 pub fn Dataset.reason_for_skipping(self, row: Row) -> Text {
-  if has_extra_cells(row, @columns) {
+  if row.has_cells_past(@columns.size) {
     return "It has {row.cells.size} cells, and the table has {@columns.size} columns."
   }
 
@@ -124,17 +124,13 @@ pub fn Dataset.reason_for_skipping(self, row: Row) -> Text {
 fn is_complete(row: Row, columns: [Column]) -> Bool {
   claim result == has_every_number(row, columns)
 
-  not has_extra_cells(row, columns) and columns.all(column => column.is_filled_in(row))
+  not row.has_cells_past(columns.size) and columns.all(column => column.is_filled_in(row))
 }
 
 pub spec fn has_every_number(row: Row, columns: [Column]) -> Bool {
   not row.reaches_past(columns.size) and every column in columns {
     if column.role is :measured(_) { column.reading(row) is not none }
   }
-}
-
-fn has_extra_cells(row: Row, columns: [Column]) -> Bool {
-  row.cells.size > columns.size and row.cells[columns.size..].any(cell => not cell.is_empty())
 }
 
 fn Column.is_filled_in(self, row: Row) -> Bool {

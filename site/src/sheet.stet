@@ -20,6 +20,12 @@ pub spec fn Row.reaches_past(self, width: Int) -> Bool {
   any position, cell in @cells { position >= width and not cell.is_empty() }
 }
 
+pub fn Row.has_cells_past(self, width: Size) -> Bool {
+  claim result == @reaches_past(width)
+
+  @cells.size > width and @cells[width..].any(cell => not cell.is_empty())
+}
+
 pub fn Row.covers(self, line: Int) -> Bool { @line <= line <= @last_line }
 
 // Cells may be separated by tabs, commas, semicolons, bars or spaces. A blank line isn't a row.

@@ -5,6 +5,8 @@ import ./column
 import ./number
 import ./sheet { Row }
 
+const rows_to_guess_by = 50
+
 pub data Source {
   text: Text,
   title: Text = "",
@@ -17,8 +19,13 @@ pub Source is Json
 
 // The position of the row that names the columns. It may be below a title.
 pub fn Source.header_among(self, rows: [Row]) -> Int? {
-  top = try rows.find_where(row => row.cells.count(cell => not cell.is_empty()) > 1)
-  if @has_header else looks_like_names(rows[top], rows[top + 1..]) { top } else { none }
+  for top, row in rows {
+    below = rows[top + 1..min(top + 1 + rows_to_guess_by, rows.size)]
+    if is_title(row, below) { continue }
+    return if @has_header else looks_like_names(row, below) { top } else { none }
+  }
+
+  none
 }
 
 // Serial numbers start out unmeasured. R and pandas write theirs first, under an empty name.
@@ -28,12 +35,18 @@ pub fn Source.measures(self, position: Int, header: Str?) -> Bool {
   @measured.get(position) else (not is_serial)
 }
 
+// A title has one cell, or too few to name the columns of most rows.
+fn is_title(row: Row, below: [Row]) -> Bool {
+  row.cells.count(cell => not cell.is_empty()) <= 1
+    or below.count(other => other.has_cells_past(row.cells.size)) * 2 > below.size
+}
+
 // Names are words that stand over numbers. A row that's taken for names is neither a dot nor
 // listed, so gaps, or one mistyped number, aren't enough.
 fn looks_like_names(first: Row, below: [Row]) -> Bool {
   var columns_of_numbers = 0, words = 0, numbers = 0
   for position, cell in first.cells {
-    cells = below[..min(below.size, 50)].map(row => Text(row.cell(position)))
+    cells = below.map(row => Text(row.cell(position)))
     notation = column.notation_of(cells, number.mark_of([cell]) else :point) else continue
     columns_of_numbers += 1
     if notation.read(cell) is not none {
