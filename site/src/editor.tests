@@ -272,3 +272,15 @@ test "the same rows are dots after a reload, since the choices are kept with the
   expect tab.is_visible("3 dots, 0 rows skipped")
     and text_of(tab, "ol .name") == "2023 | 2024 | 2025"
 }
+
+test "Escape asks before it throws away a table that has been typed" {
+  tab = open_still()
+  tab.click("Paste a table")
+  tab.type("Rows and columns", pebbles)
+  tab.press("escape")
+  tab.click("Keep editing")
+  expect tab.value("Rows and columns") == pebbles
+  tab.press("escape")
+  tab.click("Discard")
+  expect tab.count(css("dialog")) == 0 and tab.is_visible("517 dots, 3 rows skipped")
+}
