@@ -90,3 +90,27 @@ test "the cloud doesn't jump when a hidden tab comes back" {
     expect ((dial.to_int() else 999) - (before[i].to_int() else 0)).abs() <= 2
   }
 }
+
+// A test's tab answers no when the browser asks whether to leave.
+test "what's typed in any field outlasts a stray Escape or reload" {
+  set_time_limit(120s)
+  tab = open_still()
+  field = each("Rows and columns", "Title", "Name of Station 1")
+  if field == "Name of Station 1" { seek(tab) } else { tab.click("Edit") }
+  tab.type(field, "Whelks")
+  if each(true, false) {
+    tab.reload()
+  } else {
+    tab.press("escape")
+    if tab.is_visible("Keep editing") { tab.click("Keep editing") }
+  }
+
+  expect tab.value(field) == "Whelks"
+}
+
+test "nothing is asked where there's nothing to lose" {
+  tab = open_still()
+  tab.click("Edit")
+  if each(true, false) { tab.reload() } else { tab.press("escape") }
+  expect tab.count(css("dialog")) == 0
+}
