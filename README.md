@@ -19,7 +19,9 @@ It's written in Stet, whose pages are experimental. It has only been tried in Ch
   it. If a station keeps apart the groups in a column of words, their colors come in with it.
 - **Point at a dot** to read its row, and click to follow it as the object turns.
 
-Your latest table and the stations are kept in the browser, and nothing is sent anywhere.
+Your latest table and the stations are kept in the browser, and nothing is sent anywhere. The page
+asks before Escape or a reload throws away what you've typed, though a phone may reload without
+asking.
 
 ## The rules
 

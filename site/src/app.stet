@@ -1,4 +1,5 @@
 // A table with many columns, seen as a cloud of static that can be tuned into clusters and rings.
+import widgets/dialog
 import widgets/toasts
 import ./colors { ColorKey }
 import ./controls { Controls }
@@ -40,6 +41,7 @@ view Page() {
       </div>
     </main>
     <Editor/>
+    <dialog.ConfirmDialog/>
     <toasts.ToastList/>
   </div>
 }

@@ -91,8 +91,7 @@ test "the cloud doesn't jump when a hidden tab comes back" {
   }
 }
 
-// A test's tab answers no when the browser asks whether to leave.
-test "what's typed in any field outlasts a stray Escape or reload" {
+test "what's typed in any field isn't lost to Escape or a reload without a question" {
   set_time_limit(120s)
   tab = open_still()
   field = each("Rows and columns", "Title", "Name of Station 1")
@@ -100,17 +99,20 @@ test "what's typed in any field outlasts a stray Escape or reload" {
   tab.type(field, "Whelks")
   if each(true, false) {
     tab.reload()
+    expect tab.browser_messages() == ["Leave site?"]
   } else {
     tab.press("escape")
     if tab.is_visible("Keep editing") { tab.click("Keep editing") }
+    expect tab.value(field) == "Whelks"
   }
-
-  expect tab.value(field) == "Whelks"
 }
 
 test "nothing is asked where there's nothing to lose" {
   tab = open_still()
   tab.click("Edit")
+  tab.type("Title", "Mine")
+  tab.click(each("Tune in", "Cancel"))
+  tab.click("Edit")
   if each(true, false) { tab.reload() } else { tab.press("escape") }
-  expect tab.count(css("dialog")) == 0
+  expect tab.count(css("dialog")) == 0 and tab.browser_messages().is_empty()
 }

@@ -2,6 +2,7 @@
 // changes.
 import browser
 import icons { Icon }
+import router
 import uploads
 import widgets/dialog
 import ./dataset { Dataset }
@@ -30,14 +31,24 @@ pub fn edit_open_table() {
 }
 
 pub view Editor() {
+  var has_changes = false
+
+  // Escape is easily pressed by mistake, unlike Cancel.
+  action escape() {
+    skip if running
+
+    if @has_changes and not await dialog.confirm("Discard your changes?", accept: "Discard", decline: "Keep editing", is_destructive: true) { return }
+    @opened_with = none
+  }
+
   if @opened_with is some(first) {
-    <dialog.AlertDialog class="editor" aria-label="Your table" on.close={@opened_with = none}>
-      <Form first={first}/>
+    <dialog.AlertDialog class="editor" aria-label="Your table" on.close={escape()}>
+      <Form first={first} has_changes={edit @has_changes}/>
     </dialog.AlertDialog>
   }
 }
 
-view Form(first: Source) {
+view Form(first: Source, edit has_changes: Bool) {
   var title = first.title
   var draft = Source { ..first, title: "" }
 
@@ -50,6 +61,13 @@ view Form(first: Source) {
 
     if @draft.text.size > long_text { await sleep(400ms) }
     @previewed = @draft
+  }
+
+  task guard_changes {
+    restart on @draft, @title
+
+    @has_changes = Source { ..@draft, title: @title } != first
+    if @has_changes { await router.ask_before_leaving("Leave without tuning in your table?") }
   }
 
   fn finish() {

@@ -1,6 +1,7 @@
 // The saved stations, newest first, each with its picture and its recipe.
 import browser
 import icons { Icon }
+import router
 import ./band { Station }
 import ./colors
 import ./paint
@@ -36,6 +37,15 @@ view Card(station: Station) {
   live inks = @sorted_by.map(grouping => paint.inks_for(grouping, 1.0)) else paint.Inks {}
   live is_tuned = tuner.angle == station.find.plane
 
+  // A name is saved at Enter, or when its field is left.
+  var typed: Text? = none
+
+  task guard_name {
+    run while @typed is not none and @typed != @name
+
+    await router.ask_before_leaving("Leave without saving the station's name?")
+  }
+
   <article class.tuned={@is_tuned} aria-label={@name}>
     <button
       class="plain picture"
@@ -49,8 +59,12 @@ view Card(station: Station) {
       <input
         aria-label="Name of {@name}"
         maxlength="40"
-        value={@name}
-        on.change={stations.rename(station.find.id, value)}
+        value={@typed else @name}
+        on.input={@typed = value}
+        on.change={
+          stations.rename(station.find.id, value)
+          @typed = none
+        }
       />
       <p class="score">"Signal " <b>"{station.score}"</b> ", up from {station.start_score}"</p>
       if @sorted_by is some(grouping) { <p class="sorts">"Sorts the dots by {grouping.name}"</p> }

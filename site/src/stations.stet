@@ -43,8 +43,8 @@ pub action forget(id: Int) {
   }
 }
 
-// Rounding gives the same measurements a new fingerprint, so their stations have to be carried over.
-// They're judged again, and come before any that the new cloud had already.
+// Rounding gives the same measurements a new fingerprint, so their stations have to be carried
+// over. They're judged again, and come before any that the new cloud had already.
 pub fn hand_on(from: Cloud, to: Cloud) {
   if from == to or not from.is_near(to) { return }
   handed = @shelves.value.finds.get(from.fingerprint()) else return

@@ -11,7 +11,7 @@ test "a station keeps its name and its recipe after a reload" {
   tab.press("enter")
   recipes = text_of(tab, ".recipe")
   tab.reload()
-  expect tab.value("Name of The year") == "The year"
+  expect tab.value("Name of The year") == "The year" and tab.browser_messages().is_empty()
   expect text_of(tab, ".recipe") == recipes and station_count(tab) == 2
 }
 
