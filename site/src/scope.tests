@@ -146,3 +146,19 @@ test "with reduced motion the cloud keeps still, and goes straight to where it's
   wait(500ms)
   expect scrambled != at_first and dial_settings(tab) == scrambled
 }
+
+test "the keyboard can read a dot's row, and follow it" {
+  set_time_limit(120s)
+  tab = open_stones()
+  tab.focus("Seek")
+  tab.press("shift+tab")
+  expect tab.is_focused(screen)
+  tab.press("right")
+  expect tab.texts(css(".label dd")).get(1) == "-2"
+  line = text_of(tab, ".label h2")
+  tab.press("x")
+  settle()
+  expect text_of(tab, ".label h2") == line
+  tab.press("escape")
+  expect tab.count(css(".label")) == 0
+}
