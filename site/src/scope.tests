@@ -162,3 +162,19 @@ test "the keyboard can read a dot's row, and follow it" {
   tab.press("escape")
   expect tab.count(css(".label")) == 0
 }
+
+// Some of the stones share a column of the picture, and some a row.
+test "each arrow key reaches every dot, in order" {
+  set_time_limit(120s)
+  tab = open_stones()
+  (key, cell, sign) = each(("right", 1, 1), ("left", 1, -1), ("up", 3, 1), ("down", 3, -1))
+  var lines = List<Text>(), places = List<Int>()
+  for _ in 0..8 {
+    tab.press_in(screen, key)
+    lines.push(text_of(tab, ".label h2"))
+    places.push(sign * (tab.texts(css(".label dd"))[cell].to_int() else panic("it's a number")))
+  }
+
+  expect lines.sorted() == [10, 2, 3, 5, 6, 7, 8, 9].map(line => "Line {line}")
+  expect places == places.sorted()
+}
