@@ -17,7 +17,8 @@ It's written in Stet, whose pages are experimental. It has only been tried in Ch
   and with the sound on, the hiss gives way to a chord.
 - **Press Seek.** It saves up to four stations a press, each with a recipe of the columns that make
   it. If a station keeps apart the groups in a column of words, their colors come in with it.
-- **Point at a dot** to read its row, and click to follow it as the object turns.
+- **Point at a dot** to read its row, and click to follow it as the object turns. Or Tab to the
+  screen, and step from dot to dot with the arrow keys. Shift goes faster, and Escape lets go.
 
 Your latest table and the stations are kept in the browser, and nothing is sent anywhere. The page
 asks before Escape or a reload throws away what you've typed, though a phone may reload without

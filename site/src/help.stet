@@ -57,7 +57,8 @@ pub view Help() {
       </p>
       <p>
         <b>"The dots"</b> " are your rows. Point at one to read it, or click to follow it. One "
-        "that's very far from the rest waits at the edge, and is often a mistyped number."
+        "that's very far from the rest waits at the edge, and is often a mistyped number. "
+        "With the keyboard, Tab to the screen and use the arrows, with Shift to go faster."
       </p>
       <shortcuts.Sheet commands={commands}/>
       <footer><button class="primary" on.click={@is_open = false}>"Close"</button></footer>

@@ -1,4 +1,5 @@
 // What a mouse or a finger does on the screen. It points out a dot, or drags the object round.
+// The arrow keys point out dots too.
 import math
 import extra/gestures
 import ./grip { Grip }
@@ -8,6 +9,9 @@ import ./tuner
 
 // How near the pointer has to be to a dot, where the picture's radius is 1.
 const near = 0.09
+
+// With Shift, an arrow key passes this many dots.
+const stride = 20
 
 var pointers = gestures.Pointers.new()
 var held: Grip? = none
@@ -39,6 +43,22 @@ pub fn lift(event: PointerEvent) {
 pub fn cancel(event: PointerEvent) {
   @pointers.cancel(event)
   @held = none
+}
+
+pub fn press_key(event: KeyEvent) {
+  if event.ctrl or event.alt or event.meta { return }
+  steps = if event.shift { stride } else { 1 }
+  @pinned = match event.key {
+    "ArrowRight" => shadow.step_among(tuner.dots, @chosen, steps, dot => dot.x)
+    "ArrowLeft" => shadow.step_among(tuner.dots, @chosen, -steps, dot => dot.x)
+    "ArrowUp" => shadow.step_among(tuner.dots, @chosen, steps, dot => dot.y)
+    "ArrowDown" => shadow.step_among(tuner.dots, @chosen, -steps, dot => dot.y)
+    "Escape" => none
+    else => return
+  }
+
+  @hovered = none
+  event.prevent_default()
 }
 
 pub fn leave() { @hovered = none }

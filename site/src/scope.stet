@@ -24,6 +24,8 @@ pub view Scope() {
       height={paint.size}
       role="img"
       aria-label="{tuner.dots.size} dots, one for each complete row"
+      tabindex="0"
+      on.keydown={pointing.press_key(event)}
       on.pointerdown={pointing.press(event)}
       on.pointermove={pointing.move(event)}
       on.pointerup={pointing.lift(event)}

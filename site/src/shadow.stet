@@ -24,6 +24,15 @@ pub fn nearest(dots: [Point], spot: Point, except: Int? = none) -> Int? {
   found
 }
 
+// The dot that's so many steps on from `start`, with the dots in order of `key`. With no start, one
+// step forward is the first dot, and one step back is the last.
+pub fn step_among(dots: [Point], start: Int?, steps: Int, key: fn(Point) -> F64) -> Int? {
+  var order = List.filled_by(dots.size, dot => dot)
+  order.sort_with((a, b) => key(dots[a]) < key(dots[b]))
+  from = order.find_where(dot => dot == start) else (if steps > 0 { -1 } else { order.size })
+  order.get(max(min(from + steps, order.size - 1), 0))
+}
+
 pub fn cast(cloud: Cloud, plane: Plane) -> List<Point> {
   claim result.size == cloud.points.size
   claim every i, point in cloud.points { identical(result[i], shadow_of(point, plane)) }
