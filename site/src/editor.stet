@@ -37,7 +37,16 @@ pub view Editor() {
   action escape() {
     skip if running
 
-    if @has_changes and not await dialog.confirm("Discard your changes?", accept: "Discard", decline: "Keep editing", is_destructive: true) { return }
+    if @has_changes
+        and not await dialog.confirm(
+          "Discard your changes?",
+          accept: "Discard",
+          decline: "Keep editing",
+          is_destructive: true,
+        ) {
+      return
+    }
+
     @opened_with = none
   }
 
@@ -67,7 +76,9 @@ view Form(first: Source, edit has_changes: Bool) {
     restart on @draft, @title
 
     @has_changes = Source { ..@draft, title: @title } != first
-    if @has_changes { await router.ask_before_leaving("Leave without tuning in your table?") }
+    if @has_changes {
+      await router.ask_before_leaving("Leave without tuning in your table?")
+    }
   }
 
   fn finish() {

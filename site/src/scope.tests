@@ -81,6 +81,18 @@ test "every dot of a long table is drawn, from the first row to the last" {
   }
 }
 
+test "a mended number's dot moves at once, though the angle stays" {
+  set_time_limit(120s)
+  tab = open_stones()
+  (x, y) = place_of(tab, 1, 0)
+  further = x + 0.2 * (x - place_of(tab, 0, 0).0)
+  expect tab.color_at(screen, further, y).a < 100
+  dials = dial_settings(tab)
+  paste_table(tab, stones.replace("flint,1,7,0", "flint,1.25,7,0"))
+  expect dial_settings(tab) == dials
+  expect tab.color_at(screen, further, y).a > 150 and tab.color_at(screen, x, y).a < 100
+}
+
 test "a dot has the color that the key gives its group" {
   set_time_limit(120s)
   tab = open_stones()

@@ -53,7 +53,11 @@ view Card(station: Station) {
       aria-pressed={@is_tuned}
       on.click={tuner.tune_to(station.find.plane)}
     >
-      <Thumbnail key={(stations.fingerprint, @inks.of_dot)} angle={station.find.plane} inks={@inks}/>
+      <Thumbnail
+        key={(stations.fingerprint, @inks.of_dot)}
+        angle={station.find.plane}
+        inks={@inks}
+      />
     </button>
     <div class="about">
       <input

@@ -1,4 +1,5 @@
 import math { tau }
+import random
 import test_tabs { BrowserTab, css }
 import ./page_helpers { open_still, seek, text_of }
 
@@ -43,4 +44,26 @@ test "each station's thumbnail is its own picture, even after a reload" {
 
   // Each of the five clumps covers one or two places.
   expect 5 <= lit_on_circle(tab, 2, 22.0) <= 10 and lit_on_circle(tab, 2, 3.0) == 0
+}
+
+test "a thumbnail has the last rows of a long table too" {
+  set_time_limit(120s)
+  var rng = random.new(1)
+  rows = List.filled_by(1800, i => {
+    (x, y) = [(0.0, 20.0), (17.0, -10.0), (-17.0, -10.0)][i / 600]
+    [x, y, 0.0].map(middle => (middle + rng.normal()).to_fixed(1)).join(",")
+  })
+
+  tab = open_still()
+  tab.paste(css("main"), rows.join("\n"))
+  tab.click("Tune in")
+  seek(tab)
+  canvas = css("article:last-of-type canvas")
+  lit = List.filled_by(60, step => {
+    turn = tau * F64(step) / 60.0
+    tab.color_at(canvas, 40.0 + 28.0 * turn.cos(), 40.0 + 28.0 * turn.sin()).a > 100
+  })
+
+  clumps = List.filled_by(60, step => lit[step] and not lit[(step + 1) % 60]).count(ends => ends)
+  expect clumps == 3
 }
