@@ -102,3 +102,9 @@ test "numbers with spaces between them in a name don't hide the commas" {
   expect outline("k,a,b,c\n\"x\n1 2 3\n4 5 6\ny\",1,2,3").size == 2
   expect outline("a,b,c\n1 200,3 400,5 600")[1] == "2: 1 200/3 400/5 600"
 }
+
+test "a title doesn't set the width that ditto marks and notes are judged by" {
+  top = "Shells, Bude, 2026\nk,s,a,b,c\n"
+  expect outline(top + "\",\",4,5,7")[2..] == ["3: \"/\"/4/5/7"]
+  expect outline(top + "\"worn\nwet\",y,4,5,7")[2..] == ["3: worn\nwet/y/4/5/7"]
+}
