@@ -41,7 +41,7 @@ pub fn rows_of(text: Str) -> List<Row> {
 
   lines = lines_of(text)
   separator = separator_of(lines)
-  var rows = List<Row>(), width: Int? = none, at = 0
+  var rows = List<Row>(), width: Int? = none, is_at_top = true, at = 0
   while at < lines.size {
     invariant 0 <= at <= lines.size
     invariant every row in rows { row.last_line <= at and is_read_from(row, lines, separator) }
@@ -55,7 +55,11 @@ pub fn rows_of(text: Str) -> List<Row> {
     }
 
     row = row_at(lines, at, separator, width)
-    if width is none and row.cells.size >= fewest_numbers { width = row.cells.size }
+    is_at_top = is_at_top and not has_measurements(row.cells)
+    if row.cells.size >= max(width else 0, fewest_numbers) and (is_at_top or width is none) {
+      width = row.cells.size
+    }
+
     at = row.last_line
     rows.push(row)
   }
@@ -139,7 +143,7 @@ fn is_blank(line: Str, separator: csv.Separator?) -> Bool {
   line.is_blank() and not (separator is some(byte) and line.has(byte))
 }
 
-// `width` is how many cells the table's first row has, unless this is that row.
+// `width` is how many cells the header has, or else the first row, unless this is that row.
 fn row_at(lines: [Text], at: Size, separator: csv.Separator?, width: Int?) -> Row {
   require at < lines.size
   claim result.line == at + 1 and is_read_from(result, lines, separator)
