@@ -9,6 +9,34 @@ can tune it in like a radio.
 
 It's written in Stet, whose pages are experimental. It has only been tried in Chromium.
 
+## Questions for the owner
+
+The spec doesn't settle these. Each has been tried, and says what the page does today.
+
+1. **Is the same gap, seen from another side, a new station?** With one yes-or-no column, each press
+   of Seek can save the same two stripes again, with the dots in another order along them. Those
+   pictures are only half alike, so they differ by the 70% rule. A stricter rule would also refuse
+   real shapes that share one axis with a station.
+2. **Should stations follow a table that's edited?** Mending a skipped row, adding one or sorting
+   them hides every station until the old rows are put back. They could be carried over and judged
+   again, as they are after a rounded change of unit.
+3. **Is a long tail a clump?** Unrelated columns with many small values and a few large ones, as
+   prices have, read over 70 on the meter from angles that show no shape. Their stations aren't
+   marked as chance. And one number that's a hundred times too large flattens its column, which can
+   hide a shape. Scoring by ranks would help with both, and would change every score.
+4. **How many columns should it take?** There's no limit, and a press of Seek on 150 columns takes
+   nearly three minutes. The label on a dot also cuts off the columns that don't fit the screen.
+5. **Should the page ask, where the text can be read two ways?** It guesses, and in these cases it
+   guesses wrong without saying so:
+   - A line such as `10,12,14`, with no spaces, inside a quoted note is taken for a row.
+   - A stray quote that opens a word, as in `"Big`, and another on a later line can join a spoiled
+     row to that one, so that it isn't listed.
+   - With no header, a first row such as `Brie,n.d.,n.d.,4` is taken for names. And a header such as
+     `Kind,400,500,600` is taken for a row. The checkbox mends both.
+   - With no header, rows that all look like `1,5 203,1 402,2` are cut at their commas.
+   - If nothing else in the table has a decimal mark, one `12,00` makes `1,200` mean 1.2.
+   - `CHF 12` is read as words, like `Shell 12`, so its column isn't measured.
+
 ## Using it
 
 - **Paste a table** anywhere on the page, or open a CSV file. It needs three columns of numbers
@@ -40,8 +68,8 @@ column, and has no cells beyond the last column. The header and blank lines aren
   that dot's place.
 - **Only tested:** cutting the text into lines and cells, whether two quotation marks on different
   lines enclose one cell, which row is the header, and what's a number, and so which rows are
-  complete. Drawn tables check those together, row by row, with all sorts of words, quotation marks
-  and separators.
+  complete. Drawn tables check those together, row by row, with all sorts of words, notes, titles,
+  quotation marks and separators.
 - **Only tested:** that the scales are the right ones and keep each dot on the screen, that the page
   hands the painter every dot, and the list that it shows.
 
