@@ -204,6 +204,19 @@ test "your table keeps its stations in a new unit, though a sample was showing, 
   expect station_count(tab) == 2 and tab.is_visible("Tune to Kinds")
 }
 
+test "converting a sample again doesn't undo the names that your copy's stations were given" {
+  set_time_limit(120s)
+  tab = open_still()
+  seek(tab)
+  inches = divided(Sample.shells.source().text, 3, 25.4, 3)
+  paste_table(tab, inches)
+  tab.type("Name of Station 1", "Kinds")
+  tab.press("enter")
+  tab.click("Seashells")
+  paste_table(tab, inches + "\n")
+  expect station_count(tab) == 2 and tab.is_visible("Tune to Kinds")
+}
+
 test "Seek finds the very same stations in any unit" {
   set_time_limit(120s)
   var results = List<Text>()
