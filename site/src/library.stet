@@ -1,6 +1,7 @@
 // Which table is open. The person's own is kept in the browser, even while they look at a sample.
 import json { Json }
 import storage
+import ./cloud { Cloud }
 import ./colors
 import ./dataset { Dataset }
 import ./pointing
@@ -31,11 +32,13 @@ pub fn open_sample(chosen: Sample) {
 pub fn open_own(given: Source, table: Dataset) {
   if not table.can_be_tuned() { return }
   if @own != given {
-    // It may be the table that's showing in other units, or the one that it replaces.
-    stations.hand_on(tuner.table.cloud, table.cloud)
+    // It may be the table that it replaces in other units, or the one that's showing.
+    var earlier: List<Cloud> = [tuner.table.cloud]
     if @own is some(replaced) and replaced != @source {
-      stations.hand_on(dataset.read(replaced).cloud, table.cloud)
+      earlier.insert(0, dataset.read(replaced).cloud)
     }
+
+    stations.hand_on(earlier, table.cloud)
   }
 
   @saved.set(Saved { own: given, sample: "" })

@@ -44,12 +44,12 @@ pub action forget(id: Int) {
 }
 
 // Rounding gives the same measurements a new fingerprint, so their stations have to be carried
-// over. They're judged again, and come before any that the new cloud had already.
-pub fn hand_on(from: Cloud, to: Cloud) {
-  if from == to or not from.is_near(to) { return }
-  handed = @shelves.value.finds.get(from.fingerprint()) else return
+// over. They're judged again, and of two that are alike, the earlier cloud's is kept.
+pub fn hand_on(from: [Cloud], to: Cloud) {
   key = to.fingerprint()
-  finds = Band(to, handed + (@shelves.value.finds.get(key) else [])).finds()
+  keys = from.filter(cloud => cloud.is_near(to)).map(cloud => cloud.fingerprint())
+  if keys.all(other => other == key or not @shelves.value.finds.has(other)) { return }
+  finds = Band(to, (keys + [key]).flat_map(each => @shelves.value.finds.get(each) else [])).finds()
   @shelves.change(it => it.finds[key] = copy finds)
 }
 
