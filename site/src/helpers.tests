@@ -24,6 +24,31 @@ pub fn planted_rows(count: Size = 300) -> List<List<F64>> {
   })
 }
 
+// Unrelated bell-shaped columns. Where `is_large`, a row is four spreads larger in the first three.
+pub fn bell_rows(
+  count: Size,
+  columns: Size,
+  seed: Int,
+  is_large: fn(Int) -> Bool,
+) -> List<List<F64>> {
+  var rng = random.new(seed)
+  List.filled_by(count, row => {
+    List.filled_by(
+      columns,
+      column => rng.normal() + (if column < 3 and is_large(row) { 4.0 } else { 0.0 }),
+    )
+  })
+}
+
+// Adds a yes-or-no column, which changes every `run` rows.
+pub fn with_stripes(rows: [List<F64>], run: Int) -> List<List<F64>> {
+  List.filled_by(rows.size, row => rows[row] + [F64(row / run % 2)])
+}
+
+pub fn csv_of(names: Str, rows: [List<F64>]) -> Text {
+  "{names}\n" + rows.map(row => row.map(value => value.to_fixed(2)).join(",")).join("\n")
+}
+
 pub fn facing(across: Int, up: Int, dimensions: Size = 6) -> Plane {
   Plane { across: vector.axis(dimensions, across), up: vector.axis(dimensions, up) }
 }

@@ -26,6 +26,14 @@ pub fn seek(tab: BrowserTab) {
 
 pub fn station_count(tab: BrowserTab) -> Int { tab.count(css("article")) }
 
+// Each station's score and its starting view's, newest first.
+pub fn scores(tab: BrowserTab) -> List<(Int, Int)> {
+  tab.texts(css(".score")).map(line => {
+    numbers = line.replace(",", "").words().list().filter_map(word => word.to_int())
+    (numbers[0], numbers[1])
+  })
+}
+
 pub fn paste_table(tab: BrowserTab, text: Str) {
   tab.click("Paste a table")
   tab.paste("Rows and columns", text)

@@ -1,6 +1,9 @@
 import random
 import test_tabs { BrowserTab, css, open_tab, wait }
-import ./page_helpers { open_still, paste_table, seek, settle, station_count, strength, text_of }
+import ./helpers { bell_rows, csv_of, with_stripes }
+import ./page_helpers {
+  open_still, paste_table, scores, seek, settle, station_count, strength, text_of,
+}
 
 with test_tabs
 
@@ -151,4 +154,56 @@ test "dials and recipes name the right columns, after one that never varies" {
   expect text_of(tab, "ol .name") == "Noise | Length | Width"
   seek(tab)
   expect main_columns(tab, 1) == "Length Width"
+}
+
+fn seek_from_static(tab: BrowserTab, presses: Int) {
+  for _ in 0..presses {
+    seek(tab)
+    tab.click("Scramble")
+    settle()
+  }
+}
+
+// A lump in static of this size scores under 30.
+test "five presses save two stripes, or two clumps, just once" {
+  set_time_limit(120s)
+  tab = open_still()
+  paste_table(
+    tab,
+    if each(true, false) {
+      csv_of("a,b,c,d,e,Banded", with_stripes(bell_rows(200, 5, 1, _ => false), 1))
+    } else {
+      csv_of("a,b,c,d,e", bell_rows(200, 5, 1, row => row % 2 == 1))
+    },
+  )
+  seek_from_static(tab, 5)
+  expect scores(tab).count(((score, _)) => score > 35) == 1
+}
+
+test "each of three gaps shows in some station" {
+  set_time_limit(120s)
+  tab = open_still()
+  rows = with_stripes(with_stripes(with_stripes(bell_rows(200, 3, 1, _ => false), 1), 2), 4)
+  paste_table(tab, csv_of("a,b,c,Banded,Ribbed,Spiny", rows))
+  seek_from_static(tab, 4)
+
+  // A column that's a whole axis makes half of a picture.
+  lines = tab.texts(css(".recipe li"))
+  for name in ["Banded", "Ribbed", "Spiny"] {
+    expect (name, lines.has("{name} 50%") or lines.has("{name} 49%")) == (name, true)
+  }
+}
+
+test "one press on each sample saves both of its shapes" {
+  set_time_limit(120s)
+  tab = open_still()
+  (sample, sorted_by) = each(
+    ("Seashells", ["Season", "Species"]),
+    ("Cheeses", ["Milk", "Rind"]),
+    ("Buttons", ["Era", "Material"]),
+  )
+  tab.click(sample)
+  seek(tab)
+  expect station_count(tab) == 2
+  expect tab.texts(css(".sorts")).sorted() == sorted_by.map(name => "Sorts the dots by {name}")
 }
