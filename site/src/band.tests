@@ -1,4 +1,8 @@
-import ./helpers { cloud_of, facing, planted_rows }
+import random
+import ./helpers { bell_rows, cloud_of, facing, planted_rows, with_stripes }
+import ./hunt
+import ./shadow
+import ./vector
 
 const ring = facing(0, 1)
 const clumps = facing(2, 3)
@@ -35,4 +39,79 @@ test "stored finds are held to the same rules, and damaged ones are dropped" {
 test "a stored find whose starting view is damaged is dropped" {
   start = each(facing(0, 1, dimensions: 3), Plane { ..static, up: static.across })
   expect Band(cloud_of(planted_rows()), [found(1, ring, start)]).stations.is_empty()
+}
+
+// Groups that differ along one direction only.
+type Gap = yes_or_no | mostly_no | three_steps | two_kinds | beside_a_typo
+
+fn Gap.group_of(self, row: Int) -> Int {
+  match self {
+    :mostly_no => if row % 5 == 0 { 1 } else { 0 }
+    :three_steps => row % 3
+    else => row % 2
+  }
+}
+
+fn Gap.rows(self, count: Size, columns: Size, seed: Int) -> List<List<F64>> {
+  var rows = bell_rows(count, columns, seed, row => self == :two_kinds and @group_of(row) == 1)
+  if self != :two_kinds {
+    for at, edit row in rows { row[0] = F64(@group_of(at)) }
+  }
+
+  if self == :beside_a_typo { rows[7][1] = 1e4 }
+  rows
+}
+
+// Whether most of a row's group can be told from where its dot is.
+fn shows(gap: Gap, cloud: Cloud, view: Plane) -> Bool {
+  dots = shadow.rounded(shadow.picture(cloud, view))
+  groups = cloud_of(List.filled_by(dots.size, row => [F64(gap.group_of(row))])).points
+    .map(point => point[0])
+  told =
+    vector.dot(groups, dots.map(dot => dot.x)).hypot(vector.dot(groups, dots.map(dot => dot.y)))
+  told > 0.8 * F64(dots.size)
+}
+
+type Rows = Int where 80 <= it <= 400
+type Columns = Int where 4 <= it <= 8
+
+test "whatever the hunts offer, one gap gets one station" (
+  gap: Gap,
+  rows: Rows,
+  columns: Columns,
+  seed: Int,
+) {
+  set_time_limit(120s)
+  var band = Band(cloud_of(gap.rows(rows, columns, seed)), [])
+  start = facing(2, 3, dimensions: columns)
+  for press in 0..3 {
+    for peak in hunt.peaks(band.cloud, start, band.stations.map(each => each.find.plane), press) {
+      _ = band.offer(found(band.stations.size, peak, start))
+    }
+  }
+
+  expect band.stations.count(station => shows(gap, band.cloud, station.find.plane)) == 1
+}
+
+test "a view that shares a direction is new just if it has a shape of its own, however it's spun" (
+  seed: Int,
+  spin: u8,
+) {
+  var rng = random.new(seed)
+  rows = planted_rows().map(row => row + vector.at_random(2, edit rng))
+  var band = Band(cloud_of(with_stripes(with_stripes(rows, 1), 2)), [])
+  (haze, banded, ribbed) = (6, 8, 9)
+  (saved, offered, verdict) = each(
+    ((banded, haze), (banded, 7), Verdict.already_saved),
+    ((banded, ribbed), (7, ribbed), Verdict.already_saved),
+    ((0, 1), (0, haze), Verdict.already_saved),
+    ((banded, haze), (banded, ribbed), Verdict.saved),
+    ((banded, haze), (ribbed, haze), Verdict.saved),
+    ((banded, 0), (0, 1), Verdict.saved),
+    ((banded, 2), (2, 3), Verdict.saved),
+  )
+  start = facing(4, 5, dimensions: 10)
+  expect band.offer(found(1, facing(saved.0, saved.1, dimensions: 10), start)) == :saved
+  view = facing(offered.0, offered.1, dimensions: 10).spun(F64(spin))
+  expect band.offer(found(2, view, start)) == verdict
 }
