@@ -1,8 +1,8 @@
 // The stations that have been saved for one cloud. Whatever a search proposes, and whatever was in
-// the browser's storage, it gets onto the band only through `offer`.
+// the browser's storage, it gets onto the band only through `admit`.
 import json { Json }
 import ./cloud { Cloud }
-import ./likeness { differ }
+import ./likeness { differ, repeats_any }
 import ./plane { Plane }
 import ./signal { Score, score }
 
@@ -48,7 +48,7 @@ pub fn Band.new(cloud: Cloud, finds: [Find]) -> Band {
 
     is_sound = find.plane.fits(size) and find.start.fits(size)
     if is_sound and band.stations.all(station => station.find.id != find.id) {
-      _ = band.offer(find)
+      _ = band.admit(find)
     }
   }
 
@@ -64,34 +64,26 @@ spec fn belongs_after(earlier: [Find], find: Find, cloud: Cloud) -> Bool {
     }
 }
 
+// What would become of a view that Seek offered.
 pub fn Band.judge(self, view: Plane, start: Plane) -> Verdict {
-  if @stations.any(station => not differ(@cloud, station.find.plane, view)) {
-    return :already_saved
-  }
-
-  if score(@cloud, view) > score(@cloud, start) { :saved } else { :no_better }
+  if repeats_any(@cloud, view, @planes()) { :already_saved } else { @judge_as_station(view, start) }
 }
 
+// Seek's way onto the band. It's stricter than the way back for a station that was saved before.
 pub fn Band.offer(edit self, find: Find) -> Verdict {
-  spec is_better = score(old @cloud, find.plane) > score(old @cloud, find.start)
-  spec is_new = every station in old @stations {
-    differ(old @cloud, station.find.plane, find.plane)
-  }
+  spec is_repeat = repeats_any(old @cloud, find.plane, old @planes())
 
-  claim (result == :saved) == (is_better and is_new)
-  claim if result == :saved {
-    @stations.size == (old @stations).size + 1
-      and identical(@stations[@stations.size - 1].find, find)
-  } else {
-    identical(self, old self)
-  }
+  claim (result == :saved) == (not is_repeat and (old self).would_keep(find))
+  claim if result == :saved { @is_one_more_than(old self, find) } else { identical(self, old self) }
 
-  claim identical(@cloud, old @cloud)
+  if repeats_any(@cloud, find.plane, @planes()) { :already_saved } else { @admit(find) }
+}
 
-  // Saving a station never costs another.
-  claim every i, station in old @stations { identical(@stations[i], station) }
+pub fn Band.admit(edit self, find: Find) -> Verdict {
+  claim (result == :saved) == (old self).would_keep(find)
+  claim if result == :saved { @is_one_more_than(old self, find) } else { identical(self, old self) }
 
-  verdict = @judge(find.plane, find.start)
+  verdict = @judge_as_station(find.plane, find.start)
   if verdict == :saved {
     @stations.push(Station {
       find,
@@ -102,6 +94,29 @@ pub fn Band.offer(edit self, find: Find) -> Verdict {
 
   verdict
 }
+
+spec fn Band.would_keep(self, find: Find) -> Bool {
+  score(@cloud, find.plane) > score(@cloud, find.start)
+    and every station in @stations { differ(@cloud, station.find.plane, find.plane) }
+}
+
+// Saving a station never costs another.
+spec fn Band.is_one_more_than(self, before: Band, find: Find) -> Bool {
+  identical(@cloud, before.cloud)
+    and @stations.size == before.stations.size + 1
+    and identical(@stations[@stations.size - 1].find, find)
+    and every i, station in before.stations { identical(@stations[i], station) }
+}
+
+fn Band.judge_as_station(self, view: Plane, start: Plane) -> Verdict {
+  if @stations.any(station => not differ(@cloud, station.find.plane, view)) {
+    return :already_saved
+  }
+
+  if score(@cloud, view) > score(@cloud, start) { :saved } else { :no_better }
+}
+
+pub fn Band.planes(self) -> List<Plane> { @stations.map(station => station.find.plane) }
 
 pub fn Band.finds(self) -> List<Find> { @stations.map(station => station.find) }
 

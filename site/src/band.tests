@@ -75,6 +75,19 @@ fn shows(gap: Gap, cloud: Cloud, view: Plane) -> Bool {
 type Rows = Int where 80 <= it <= 400
 type Columns = Int where 4 <= it <= 8
 
+// How many stations show the gap, once every peak of three hunts has been offered.
+fn stations_for(gap: Gap, rows: Rows, columns: Columns, seed: Int) -> Int {
+  var band = Band(cloud_of(gap.rows(rows, columns, seed)), [])
+  start = facing(2, 3, dimensions: columns)
+  for press in 0..3 {
+    for peak in hunt.peaks(band.cloud, start, band.planes(), press) {
+      _ = band.offer(found(band.stations.size, peak, start))
+    }
+  }
+
+  band.stations.count(station => shows(gap, band.cloud, station.find.plane))
+}
+
 test "whatever the hunts offer, one gap gets one station" (
   gap: Gap,
   rows: Rows,
@@ -82,15 +95,11 @@ test "whatever the hunts offer, one gap gets one station" (
   seed: Int,
 ) {
   set_time_limit(120s)
-  var band = Band(cloud_of(gap.rows(rows, columns, seed)), [])
-  start = facing(2, 3, dimensions: columns)
-  for press in 0..3 {
-    for peak in hunt.peaks(band.cloud, start, band.stations.map(each => each.find.plane), press) {
-      _ = band.offer(found(band.stations.size, peak, start))
-    }
-  }
+  expect stations_for(gap, rows, columns, seed) == 1
+}
 
-  expect band.stations.count(station => shows(gap, band.cloud, station.find.plane)) == 1
+test "a mistyped number at the rim isn't a shape of a view's own" {
+  expect stations_for(:beside_a_typo, 80, 8, 458746) == 1
 }
 
 test "a view that shares a direction is new just if it has a shape of its own, however it's spun" (
@@ -114,4 +123,14 @@ test "a view that shares a direction is new just if it has a shape of its own, h
   expect band.offer(found(1, facing(saved.0, saved.1, dimensions: 10), start)) == :saved
   view = facing(offered.0, offered.1, dimensions: 10).spun(F64(spin))
   expect band.offer(found(2, view, start)) == verdict
+}
+
+test "stations that repeat a gap come back from storage and from Undo, as they were saved" {
+  cloud = cloud_of(with_stripes(planted_rows(), 1))
+  start = facing(4, 5, dimensions: 7)
+  (first, second) =
+    (found(1, facing(6, 4, dimensions: 7), start), found(2, facing(6, 5, dimensions: 7), start))
+  expect Band(cloud, [first, second]).stations.size == 2
+  var band = Band(cloud, [first])
+  expect band.judge(second.plane, start) == :already_saved and band.admit(second) == :saved
 }

@@ -3,7 +3,8 @@
 import random
 import ./cloud { Cloud }
 import ./plane { Plane }
-import ./shadow
+import ./shadow { Point }
+import ./signal
 import ./vector { Vector }
 
 // Two pictures that share one axis, and have nothing else in common, are 0.5 alike.
@@ -17,6 +18,35 @@ pub fn differ(cloud: Cloud, a: Plane, b: Plane) -> Bool {
   claim result == (likeness(cloud, a, b) < 0.7 and likeness_on_screen(cloud, a, b) < 0.7)
 
   likeness(cloud, a, b) < too_alike and likeness_on_screen(cloud, a, b) < too_alike
+}
+
+// Whether the view's only shape lies along a direction that one of the stations shows, with plain
+// haze the other way. Such a view is only half like the station, and yet shows nothing new.
+pub fn repeats_any(cloud: Cloud, view: Plane, stations: [Plane]) -> Bool {
+  if stations.is_empty() { return false }
+  few = few_of(cloud)
+  along = only_shape_in(on_screen(few, view), cloud.dimensions()) else return false
+  stations.any(station => predicted(along, on_screen(few, station)) >= too_alike)
+}
+
+// Where each dot is along the picture's shape, if there's only haze at right angles to that.
+fn only_shape_in(dots: [Point], columns: Size) -> List<F64>? {
+  // One mistyped number at the rim would make the rest of the haze seem narrow.
+  var rest: List<Point> = dots
+  _ = rest.remove(try dots.find(try dots.max_by(dot => dot.x.hypot(dot.y))))
+  angles = List.filled_by(60, step => F64(3 * step).to_radians())
+  upright = try angles.min_by(angle => signal.shape_upward(spun(rest, angle)))
+
+  // This is a little above the lumps that hunts found in haze, with 20 to 3,000 rows and 4 to 24
+  // columns.
+  lumps = 1.2 * F64(columns).cbrt() / F64(dots.size).sqrt()
+  if signal.shape_upward(spun(rest, upright)) >= lumps { return none }
+  spun(dots, upright).map(dot => dot.x)
+}
+
+fn spun(dots: [Point], angle: F64) -> List<Point> {
+  (cos, sin) = (angle.cos(), angle.sin())
+  dots.map(dot => Point { x: cos * dot.x + sin * dot.y, y: cos * dot.y - sin * dot.x })
 }
 
 // It's 1 if one picture is the other spun, mirrored or stretched, and 0 if neither says anything
@@ -34,18 +64,29 @@ pub fn likeness(cloud: Cloud, a: Plane, b: Plane) -> F64 {
 // One mistyped number can be most of a shadow's spread, and so make a copy seem new. On the screen
 // it's only one dot at the rim. This is slower than `likeness`, which the hunt steers by.
 fn likeness_on_screen(cloud: Cloud, a: Plane, b: Plane) -> F64 {
+  few = few_of(cloud)
+  (of_a, of_b) = (on_screen(few, a), on_screen(few, b))
+  (predicted(of_a.map(dot => dot.x), of_b) + predicted(of_a.map(dot => dot.y), of_b)) / 2.0
+}
+
+fn few_of(cloud: Cloud) -> Cloud {
   var rng = random.new(0)
-  few = cloud.thinned(most_dots, edit rng)
-  (of_a, of_b) = (shadow.rounded(shadow.picture(few, a)), shadow.rounded(shadow.picture(few, b)))
-  var xx = 0.0, xy = 0.0, yx = 0.0, yy = 0.0
-  for i, dot in of_a {
-    xx += dot.x * of_b[i].x
-    xy += dot.x * of_b[i].y
-    yx += dot.y * of_b[i].x
-    yy += dot.y * of_b[i].y
+  cloud.thinned(most_dots, edit rng)
+}
+
+fn on_screen(cloud: Cloud, view: Plane) -> List<Point> {
+  shadow.rounded(shadow.picture(cloud, view))
+}
+
+// How much of `values` can be predicted from where the dots are. Both have a spread of 1.
+fn predicted(values: [F64], dots: [Point]) -> F64 {
+  var x = 0.0, y = 0.0
+  for i, value in values {
+    x += value * dots[i].x
+    y += value * dots[i].y
   }
 
-  (xx * xx + xy * xy + yx * yx + yy * yy) / (2.0 * F64(of_a.size).powi(2))
+  (x * x + y * y) / F64(values.size).powi(2)
 }
 
 // Takes out of each direction what the earlier ones say about it, and scales it to a spread of 1. A

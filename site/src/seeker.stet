@@ -45,7 +45,10 @@ action seek() {
 
     // After its first find, a press goes on only for those that are well worth having.
     could_be_chance = signal.score(cloud, peak) <= chance
-    if count > 1 and (could_be_chance or not hunt.is_fresh(cloud, peak, taken())) { return }
+    if count > 1 and (could_be_chance or not hunt.is_fresh(cloud, peak, stations.band.planes())) {
+      return
+    }
+
     tuner.fly_to(peak)
     await until tuner.is_still
     find = Find {
@@ -72,12 +75,10 @@ pub fn stop() {
   @report = :idle
 }
 
-fn taken() -> List<Plane> { stations.band.stations.map(station => station.find.plane) }
-
 fn next_peaks(start: Plane) -> List<Plane> {
   @hunts += 1
   began = Clock.monotonic()
-  (cloud, avoided, seed) = (copy tuner.table.cloud, taken(), @hunts)
+  (cloud, avoided, seed) = (copy tuner.table.cloud, stations.band.planes(), @hunts)
   peaks = await worker.run(() => hunt.peaks(cloud, start, avoided, seed))
     else hunt.peaks(cloud, start, avoided, seed)
   await sleep(pause - min(Clock.monotonic() - began, pause))

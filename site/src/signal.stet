@@ -28,8 +28,7 @@ pub fn clarity(cloud: Cloud, plane: Plane) -> F64 {
   solidity = (spread.thickness() / shadow.thinnest - 1.0).clamp(0.0, 1.0)
   if solidity == 0.0 { return 0.0 }
 
-  // The fewer the dots, the more they're blurred, so that the gaps between single dots don't count.
-  blur = 0.7 * F64(points.size).pow(-0.2)
+  blur = blur_for(points.size)
   density = blurred(counted(points, spread.rounder()), blur)
   haze = 1.0 + (tau * (1.0 + blur * blur)).ln()
 
@@ -38,6 +37,20 @@ pub fn clarity(cloud: Cloud, plane: Plane) -> F64 {
   shortfall = max(haze - entropy_of(density) - lumpiness, 0.0)
   solidity * (1.0 - (-2.0 * shortfall).exp())
 }
+
+// How much shape the dots have up the picture, beyond any that they have across it. It's the
+// shortfall in entropy of each upright slice, so a ring has some and upright stripes have none.
+pub fn shape_upward(points: [Point]) -> F64 {
+  blur = blur_for(points.size)
+  density = blurred(counted(points, shadow.spread_of(points).rounder()), blur)
+  var slices = List.filled(grid_size, 0.0)
+  for cell, amount in density { slices[cell % grid_size] += amount }
+  haze = (1.0 + (tau * (1.0 + blur * blur)).ln()) / 2.0
+  haze - (entropy_of(density) - entropy_of(slices) + cell_width.ln())
+}
+
+// The fewer the dots, the more they're blurred, so that the gaps between single dots don't count.
+fn blur_for(dots: Size) -> F64 { 0.7 * F64(dots).pow(-0.2) }
 
 // Each dot is shared among the four cells round it, so the score changes smoothly as it moves.
 fn counted(points: [Point], rounder: shadow.Rounder) -> List<F64> {

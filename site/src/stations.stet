@@ -38,7 +38,13 @@ pub action forget(id: Int) {
   if home != @fingerprint {
     // Another table has been opened since. The station is judged again when its own comes back.
     @shelves.change(it => it.finds.get_or_insert(home, []).push(forgotten))
-  } else if offer(forgotten) != :saved {
+    return
+  }
+
+  var larger = copy @band
+  if larger.admit(forgotten) == :saved {
+    shelve(larger.finds())
+  } else {
     toasts.show("Seek has already found that station again.")
   }
 }
