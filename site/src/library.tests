@@ -1,8 +1,9 @@
 // What stays on the page when a table is edited.
+import random
 import test_tabs { BrowserTab, css }
-import ./helpers { bell_rows, csv_of }
+import ./helpers { bell_rows, csv_of, planted_rows }
 import ./page_helpers {
-  dial_settings, open_still, paste_table, scores, seek, station_count, text_of,
+  dial_settings, open_still, paste_table, scores, seek, settle, station_count, strength, text_of,
 }
 import ./samples { Sample }
 
@@ -69,4 +70,98 @@ test "a station is judged again without its rows, and is as it was when they're 
   expect scores(tab) == before and text_of(tab, "#hidden") == ""
   edit_to(tab, lines[..1] + lines[121..])
   expect station_count(tab) == 0 and text_of(tab, "#hidden") == ""
+}
+
+// Each row has a name, a ring in two columns, and haze in two. Only the last 80 are banded, so
+// without them that column never varies and has no dial.
+fn specimens() -> List<Text> {
+  rows = planted_rows(count: 200)
+  List.filled_by(rows.size, at => {
+    cells = (rows[at][..2] + rows[at][4..]).map(value => value.to_fixed(2))
+    "No {at},{if at >= 120 { 1 } else { 0 }},{cells.join(",")}"
+  })
+}
+
+const specimen_names = "Name,Banded,x,y,a,b"
+
+// The two stations are the bands, which had to beat the ring, and then the ring.
+fn open_specimens() -> BrowserTab {
+  tab = open_still()
+  paste_table(tab, specimen_names + "\n" + specimens().join("\n"))
+  tab.type("x, across", "90")
+  tab.type("y, up", "90")
+  settle()
+  seek(tab)
+  tab.click("Scramble")
+  settle()
+  seek(tab)
+  expect station_count(tab) == 2
+  tab
+}
+
+fn hidden_count(tab: BrowserTab) -> Int { text_of(tab, "#hidden").cut(' ').0.to_int() else 0 }
+
+fn shown_names(tab: BrowserTab) -> List<Text> {
+  List.filled_by(station_count(tab), at => tab.value(css("article:nth-of-type({at + 1}) input")))
+}
+
+fn followed_row(tab: BrowserTab) -> Text { tab.texts(css(".label dd")).join(",") }
+
+type Change =
+  | drop_banded
+  | drop(u8)
+  | drop_followed
+  | mend_followed
+  | add(u8)
+  | shuffle(u8)
+  | put_back
+  | rename
+  | forget
+
+type Changes = List<Change> where it.size <= 6
+
+test "after any edits, each station is shown or counted, and a followed dot keeps to its row" (
+  changes: Changes,
+) {
+  set_time_limit(120s)
+  tab = open_specimens()
+  tab.press_in(css("#scope"), "right")
+  var rows = specimens(), names = shown_names(tab), followed = followed_row(tab)
+  at_first = scores(tab)
+  for step, change in changes + [:put_back] {
+    match change {
+      :drop_banded => rows.retain(row => row.split(',').list()[1] == "0")
+      :drop(at) => _ = rows.remove(Int(at) % rows.size)
+      :drop_followed => rows.retain(row => row != followed)
+      :mend_followed =>
+        rows = rows.map(row => if row == followed { "{row.cut_last(',').0},5" } else { row })
+      :add(at) => rows.insert(Int(at) % rows.size, "New {step},0,1.00,0.00,0.{at},-1.00")
+      :shuffle(seed) => {
+        var rng = random.new(seed)
+        rng.shuffle(edit rows)
+      }
+      :put_back => rows = specimens()
+      :rename => if shown_names(tab).first() is some(name) {
+        name_station(tab, name, "Mine {step}")
+        names = names.map(each => if each == name { "Mine {step}" } else { each })
+      }
+      :forget => if shown_names(tab).first() is some(name) {
+        tab.click("Forget {name}")
+        names.retain(each => each != name)
+      }
+    }
+
+    edit_to(tab, [Text(specimen_names)] + rows)
+    if not rows.has(followed) { followed = "" }
+    expect followed_row(tab) == followed
+    expect station_count(tab) + hidden_count(tab) == names.size
+    expect shown_names(tab).all(name => names.has(name))
+    for at, name in shown_names(tab) {
+      tab.click("Tune to {name}")
+      settle()
+      expect scores(tab)[at].1 < scores(tab)[at].0 == strength(tab)
+    }
+  }
+
+  expect shown_names(tab) == names and scores(tab).all(pair => at_first.has(pair))
 }
