@@ -134,3 +134,21 @@ test "stations that repeat a gap come back from storage and from Undo, as they w
   var band = Band(cloud, [first])
   expect band.judge(second.plane, start) == :already_saved and band.admit(second) == :saved
 }
+
+test "a find that fails the rules is hidden and keeps its name, and a damaged one isn't counted" {
+  finds = [
+    found(1, static, ring),
+    found(2, ring, static),
+    found(3, ring, static),
+    found(4, facing(0, 1, dimensions: 3), static),
+  ]
+  band = Band(cloud_of(planted_rows()), finds)
+  expect band.hidden == [finds[0], finds[2]] and band.free_name() == "Station 4"
+}
+
+test "a station that comes back has its old angle, and the name that it was given" {
+  (plain, named) = (found(1, ring, static), Find { ..found(1, ring, static), name: "Year" })
+  waiting = [found(2, clumps, static), Find { ..found(1, clumps, ring), name: "Old" }]
+  expect merged([plain, named], waiting) == [Find { ..waiting[1], name: "Year" }, waiting[0]]
+  expect merged([plain], waiting)[0].name == "Station 1"
+}

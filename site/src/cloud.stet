@@ -78,6 +78,11 @@ pub fn Cloud.is_near(self, other: Cloud) -> Bool {
   squares.all(total => total <= F64(@points.size) * widest_rounding.powi(2))
 }
 
+// The same for one point of two clouds that are near.
+pub fn Cloud.is_near_at(self, row: Int, other: Cloud) -> Bool {
+  vector.mix(@points[row], 1.0, other.points[row], -1.0).all(gap => gap.abs() <= widest_rounding)
+}
+
 // How the points' positions along `a` go with their positions along `b`.
 pub fn Cloud.covariance(self, a: [F64], b: [F64]) -> F64 {
   var total = 0.0

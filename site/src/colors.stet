@@ -1,5 +1,6 @@
 // Colors the dots by a column of words. Left to itself, color comes in as a station does, as on an
 // old television, using the column that the station keeps apart.
+import ./dataset { Column }
 import ./grouping { Grouping }
 import ./likeness { likeness }
 import ./paint
@@ -33,7 +34,19 @@ pub live inks = if @tint is some((grouping, strength)) {
 // A column's position means nothing in another table.
 pub fn reset() { @choice = :automatic }
 
-pub fn is_choice_offered() -> Bool { choices().any(option => option.0 == @choice) }
+// After an edit, a chosen column is known by its name. A renamed one is known by its position.
+pub fn follow(before: [Column]) {
+  :by(position) = @choice else return
+  (columns, name) = (tuner.table.columns, before[position].name)
+  namesakes = columns.filter(column => column.name == name).map(column => column.position)
+  moved = if namesakes is [only] { only } else { position }
+  is_there = not namesakes.is_empty() or columns.size == before.size
+  @choice = if is_there and @groupings.any(each => each.column == moved) {
+    :by(moved)
+  } else {
+    :automatic
+  }
+}
 
 fn match_stations() -> Map<Int, (Plane, Grouping)> {
   var matches = Map<Int, (Plane, Grouping)>()

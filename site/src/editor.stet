@@ -85,7 +85,7 @@ view Form(first: Source, edit has_changes: Bool) {
     @previewed = @draft
     if not @preview.can_be_tuned() { return }
     name = if @title.is_blank() { "Your table" } else { @title.trim() }
-    library.open_own(Source { ..@draft, title: name }, @preview)
+    library.tune_in(Source { ..@draft, title: name }, @preview)
     @opened_with = none
   }
 

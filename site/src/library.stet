@@ -4,6 +4,7 @@ import storage
 import ./cloud { Cloud }
 import ./colors
 import ./dataset { Dataset }
+import ./kinship { Kinship }
 import ./pointing
 import ./samples { Sample }
 import ./source { Source }
@@ -25,33 +26,46 @@ pub fn open_sample(chosen: Sample) {
   @saved.change(it => it.sample = chosen.name)
   @sample = chosen
   @source = chosen.source()
-  show(dataset.read(@source))
+  table = dataset.read(@source)
+  show(table, kinship.between(tuner.table, table))
 }
 
-// `table` is what `given` reads as.
-pub fn open_own(given: Source, table: Dataset) {
-  if not table.can_be_tuned() { return }
-  if @own != given {
-    // It may be the table that it replaces in other units, or the one that's showing.
-    var earlier: List<Cloud> = [tuner.table.cloud]
-    if @own is some(replaced) and replaced != @source {
-      earlier.insert(0, dataset.read(replaced).cloud)
-    }
+// Goes back to the person's own table, as it was.
+pub fn open_own(given: Source) {
+  table = dataset.read(given)
+  if table.can_be_tuned() { show_own(given, table, kinship.between(tuner.table, table)) }
+}
 
-    stations.hand_on(earlier, table.cloud)
+// Makes `given` the person's own table. `table` is what it reads as.
+pub fn tune_in(given: Source, table: Dataset) {
+  require table.can_be_tuned()
+
+  // It may be an edit or a conversion of the table that it replaces, or of the one that's showing.
+  var earlier = List<(Cloud, Kinship)>()
+  if @own is some(own) and own != @source {
+    replaced = dataset.read(own)
+    if kinship.between(replaced, table) is some(kin) { earlier.push((replaced.cloud, kin)) }
   }
 
+  with_showing = kinship.between(tuner.table, table)
+  if with_showing is some(kin) { earlier.push((tuner.table.cloud, kin)) }
+  stations.hand_on(earlier, table.cloud)
+  show_own(given, table, with_showing)
+}
+
+fn show_own(given: Source, table: Dataset, kin: Kinship?) {
   @saved.set(Saved { own: given, sample: "" })
   @sample = none
   @source = given
-  show(table)
+  show(table, kin)
 }
 
-fn show(table: Dataset) {
-  is_same_object = table.cloud.is_near(tuner.table.cloud)
-  tuner.load(table)
-  if not is_same_object { pointing.let_go() }
-  if not is_same_object or not colors.is_choice_offered() { colors.reset() }
+// `kin` is how the table is related to the one that's showing.
+fn show(table: Dataset, kin: Kinship?) {
+  columns = copy tuner.table.columns
+  pointing.follow(dot => kin?.follow(dot, tuner.table, table))
+  tuner.load(table, kin)
+  if kin is none { colors.reset() } else { colors.follow(columns) }
 }
 
 // It's none if the page should open on the person's own table.

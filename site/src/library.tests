@@ -60,12 +60,8 @@ test "a station is judged again without its rows, and is as it was when they're 
   before = scores(tab)
   expect before.size == 1 and before[0].0 > 45
   edit_to(tab, lines[..121])
-  if scores(tab) is [(score, start)] {
-    expect start < score < 20 and text_of(tab, "#hidden") == ""
-  } else {
-    expect text_of(tab, "#hidden").starts_with("1 station isn't shown.")
-  }
-
+  expect station_count(tab) + hidden_count(tab) == 1
+  expect scores(tab).all(((score, start)) => start < score < 20)
   edit_to(tab, lines)
   expect scores(tab) == before and text_of(tab, "#hidden") == ""
   edit_to(tab, lines[..1] + lines[121..])
@@ -109,37 +105,34 @@ fn followed_row(tab: BrowserTab) -> Text { tab.texts(css(".label dd")).join(",")
 
 type Change =
   | drop_banded
-  | drop(u8)
+  | drop
   | drop_followed
   | mend_followed
-  | add(u8)
-  | shuffle(u8)
+  | add
+  | shuffle
   | put_back
   | rename
   | forget
 
-type Changes = List<Change> where it.size <= 6
-
-test "after any edits, each station is shown or counted, and a followed dot keeps to its row" (
-  changes: Changes,
-) {
+// Each run makes every kind of change, in its own order.
+test "after any edits, each station is shown or counted, and a followed dot keeps to its row" {
   set_time_limit(120s)
   tab = open_specimens()
   tab.press_in(css("#scope"), "right")
   var rows = specimens(), names = shown_names(tab), followed = followed_row(tab)
   at_first = scores(tab)
+  var rng = random.new(each(0..6)), changes: List<Change> = Change.all
+  rng.shuffle(edit changes)
   for step, change in changes + [:put_back] {
+    line = rng.below(rows.size)
     match change {
       :drop_banded => rows.retain(row => row.split(',').list()[1] == "0")
-      :drop(at) => _ = rows.remove(Int(at) % rows.size)
+      :drop => _ = rows.remove(line)
       :drop_followed => rows.retain(row => row != followed)
       :mend_followed =>
         rows = rows.map(row => if row == followed { "{row.cut_last(',').0},5" } else { row })
-      :add(at) => rows.insert(Int(at) % rows.size, "New {step},0,1.00,0.00,0.{at},-1.00")
-      :shuffle(seed) => {
-        var rng = random.new(seed)
-        rng.shuffle(edit rows)
-      }
+      :add => rows.insert(line, "New,0,1.00,0.00,0.50,-1.00")
+      :shuffle => rng.shuffle(edit rows)
       :put_back => rows = specimens()
       :rename => if shown_names(tab).first() is some(name) {
         name_station(tab, name, "Mine {step}")
@@ -164,4 +157,88 @@ test "after any edits, each station is shown or counted, and a followed dot keep
   }
 
   expect shown_names(tab) == names and scores(tab).all(pair => at_first.has(pair))
+}
+
+test "a station that no longer beats its start is counted, even after a reload and other work" {
+  set_time_limit(120s)
+  tab = open_specimens()
+  at_first = scores(tab)
+  edit_to(tab, [Text(specimen_names)] + specimens()[..120])
+  name_station(tab, "Station 2", "Ring")
+  tab.reload()
+  expect shown_names(tab) == ["Ring"]
+  expect text_of(tab, "#hidden")
+    == "1 station isn't shown. On these rows, it no longer beats its starting view, or is too like another."
+  edit_to(tab, [Text(specimen_names)] + specimens())
+  expect shown_names(tab) == ["Ring", "Station 1"] and scores(tab) == at_first
+}
+
+test "an edit of your own table gets its stations, though a sample was showing" {
+  set_time_limit(120s)
+  tab = open_specimens()
+  tab.click("Cheeses")
+  paste_table(tab, specimen_names + "\n" + specimens()[1..].reversed().join("\n"))
+  expect station_count(tab) == 2
+}
+
+test "mending a sample the same way twice brings the stations that it has gained" {
+  set_time_limit(120s)
+  tab = open_still()
+  mended = lines_of(Sample.shells.source().text.replace("smudged", "40.0"))
+  edit_to(tab, mended)
+  tab.click("Seashells")
+  seek(tab)
+  edit_to(tab, mended)
+  expect station_count(tab) == 2
+}
+
+test "Undo brings a station back to a table that has been edited meanwhile" {
+  set_time_limit(120s)
+  tab = open_specimens()
+  tab.click("Forget Station 1")
+  edit_to(tab, [Text(specimen_names)] + specimens().reversed())
+  tab.click("Undo")
+  expect shown_names(tab) == ["Station 1", "Station 2"]
+}
+
+// The sample and its mended copy have each been searched, so their stations are alike.
+test "forgetting a station shows one that it hid, and Undo hides that again" {
+  set_time_limit(120s)
+  tab = open_still()
+  mended = lines_of(Sample.shells.source().text.replace("smudged", "40.0"))
+  edit_to(tab, mended)
+  tab.click("Scramble")
+  settle()
+  seek(tab)
+  name_station(tab, "Station 1", "Mine")
+  tab.click("Seashells")
+  tab.click("Scramble")
+  settle()
+  seek(tab)
+  edit_to(tab, mended)
+  expect text_of(tab, "#hidden").starts_with("2 stations aren't shown.")
+  tab.click("Forget Mine")
+  expect station_count(tab) == 2 and hidden_count(tab) == 1
+  tab.click("Undo")
+  expect tab.is_visible("Tune to Mine") and hidden_count(tab) == 2
+}
+
+test "the colors stay with their column when another is put before it" {
+  tab = open_still()
+  tab.type("Color by", "By Season")
+  lines = lines_of(Sample.shells.source().text)
+  edit_to(tab, ["Beach,{lines[0]}"] + lines[1..].reversed().map(line => "North,{line}"))
+  expect text_of(tab, ".key li") == "Autumn | Spring | Summer | Winter"
+}
+
+test "an edit ends a search, and one in another tab loses none of its stations" {
+  set_time_limit(120s)
+  (first, second) = (open_specimens(), open_still())
+  first.click("Seek")
+  second.click("Seek")
+  edit_to(first, [Text(specimen_names)] + specimens()[..120])
+  expect first.is_visible("Seek")
+  settle()
+  expect station_count(first) + hidden_count(first) == 2
+  expect shown_names(second).has("Station 1") and shown_names(second).has("Station 2")
 }

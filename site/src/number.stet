@@ -85,6 +85,13 @@ pub fn Number.equals(self, other: Number) -> Bool {
   @whole_in(place).compare(other.whole_in(place)) == 0
 }
 
+// Two numbers have the same spelling just if they're equal, so 50 and 50.0 are both "5e1".
+pub fn Number.spelling(self) -> Text {
+  digits = @digits.decimal()
+  last = digits.bytes.find_last_where(byte => byte != '0') else return "0"
+  "{digits[..=last]}e{@exponent + digits.size - 1 - last}"
+}
+
 pub spec fn Number.is_same_as(self, other: Number) -> Bool {
   place = min(@exponent, other.exponent)
   @counted_in(place) == other.counted_in(place)

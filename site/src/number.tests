@@ -55,3 +55,16 @@ test "the largest and smallest exponents are read exactly" {
   expect reading("7e400") == "7e400" and reading("7.5e-400") == "75e-401"
   expect reading("7e401") == "not a number" and reading("7e-401") == "not a number"
 }
+
+test "two numbers are spelled alike just if they're equal" (
+  a: i8,
+  b: i8,
+  zeros: (Bool, Bool, Bool),
+) {
+  written = [
+    "{a}{if zeros.0 { "0" } else { "" }}",
+    "{b}{if zeros.1 { "00" } else { "" }}e{if zeros.2 { -1 } else { -2 }}",
+  ]
+  [x, y] = written.filter_map(cell => read(cell, :point)) else panic("both are numbers")
+  expect (x.spelling() == y.spelling()) == x.equals(y)
+}

@@ -1,7 +1,6 @@
 // The buttons that choose a table, and the line that says what became of its rows.
 import icons { Icon }
 import widgets/dialog
-import ./dataset
 import ./editor
 import ./help { Help }
 import ./library
@@ -18,11 +17,7 @@ pub view Picker() {
         </button>
       }
       if library.own is some(own) {
-        <button
-          class="own"
-          aria-pressed={library.source == own}
-          on.click={library.open_own(own, dataset.read(own))}
-        >
+        <button class="own" aria-pressed={library.source == own} on.click={library.open_own(own)}>
           {own.title}
         </button>
       }

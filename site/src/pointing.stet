@@ -63,7 +63,12 @@ pub fn press_key(event: KeyEvent) {
 
 pub fn leave() { @hovered = none }
 
-pub fn let_go() { (@held, @hovered, @pinned) = (none, none, none) }
+// For a new table. `moved` gives a dot's place in it, if it has one.
+pub fn follow(moved: fn(Int) -> Int?) {
+  @held = none
+  if @hovered is some(dot) { @hovered = moved(dot) }
+  if @pinned is some(dot) { @pinned = moved(dot) }
+}
 
 // The distances are in widths of the screen. A drag right across it is half a turn.
 fn drag(spot: Point, right: F64, up: F64) {

@@ -21,6 +21,16 @@
   color: var(--foreground);
 }
 
+[role="status"] {
+  display: contents;
+}
+
+#hidden {
+  margin: 0;
+  font-size: 0.85rem;
+  color: #f0a884;
+}
+
 article {
   display: grid;
   flex: none;

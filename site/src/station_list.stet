@@ -16,7 +16,12 @@ const thumbnail_width = 200.0
 pub view StationList() {
   <section class="panel" aria-label="Stations" tabindex="-1">
     <header><h2>"Stations"</h2></header>
-    if stations.band.stations.is_empty() {
+    <div role="status">
+      if not stations.band.hidden.is_empty() {
+        <p id="hidden">{words_for_hidden(stations.band.hidden.size)}</p>
+      }
+    </div>
+    if stations.band.stations.is_empty() and stations.band.hidden.is_empty() {
       <div class="nothing">
         <Icon name={icons.radio_tower}/>
         <p>"No stations yet."</p>
@@ -29,6 +34,11 @@ pub view StationList() {
       <Card station={station}/>
     }
   </section>
+}
+
+fn words_for_hidden(count: Int) -> Text {
+  (are, each) = if count == 1 { ("station isn't", "it") } else { ("stations aren't", "each") }
+  "{count} {are} shown. On these rows, {each} no longer beats its starting view, or is too like another."
 }
 
 view Card(station: Station) {

@@ -4,62 +4,91 @@ import storage
 import widgets/toasts
 import ./band { Band, Find, Verdict }
 import ./cloud { Cloud }
+import ./kinship { Kinship }
 import ./tuner
 
-// Each cloud's finds, under its fingerprint.
-data Shelves { finds: Map<Text, List<Find>> = Map() }
+data Shelves {
+  // Each cloud's finds, under its fingerprint. They include those that its band hides.
+  finds: Map<Text, List<Find>> = Map(),
+  // The ids of forgotten stations, which mustn't come back when a table's old rows do.
+  forgotten: List<Int> = [],
+}
+
 Shelves is Json
 
 live shelves = storage.slot("stations", Shelves {})
 pub live fingerprint = tuner.table.cloud.fingerprint()
+live shelf = finds_under(@fingerprint)
 
-pub live band = Band(tuner.table.cloud, @shelves.value.finds.get(@fingerprint) else [])
+pub live band = Band(tuner.table.cloud, @shelf)
 
 pub fn offer(find: Find) -> Verdict {
   var larger = copy @band
   verdict = larger.offer(find)
-  if verdict == :saved { shelve(larger.finds()) }
+  if verdict == :saved { shelve(@fingerprint, @shelf + [find]) }
   verdict
 }
 
 pub fn rename(id: Int, name: Str) {
   if name.is_blank() { return }
-  shelve(@band.finds()
-    .map(find => if find.id == id { Find { ..find, name: name.trim() } } else { find }))
+  shelve(@fingerprint, @shelf.map(find => if find.id == id {
+    Find { ..find, name: name.trim() }
+  } else {
+    find
+  }))
 }
 
 pub action forget(id: Int) {
   overlap if running
 
   forgotten = @band.finds().first_where(find => find.id == id) else return
-  home = copy @fingerprint
-  shelve(@band.finds().filter(find => find.id != id))
+  (home, table, hidden) = (copy @fingerprint, copy tuner.table, copy @band.hidden)
+  shelve(home, @shelf.filter(find => find.id != id))
+  @shelves.change(it => it.forgotten.push(id))
   if not await toasts.show_with_button("Forgot {forgotten.name}.", "Undo") { return }
+  @shelves.change(it => it.forgotten.retain(other => other != id))
   if home != @fingerprint {
-    // Another table has been opened since. The station is judged again when its own comes back.
-    @shelves.change(it => it.finds.get_or_insert(home, []).push(forgotten))
+    // Another table has been opened since. The station is judged again when its own comes back,
+    // and at once if this is an edit of it.
+    shelve(home, finds_under(home) + [forgotten])
+    if kinship.between(table, tuner.table) is some(kin) {
+      shelve(@fingerprint, band.merged(@shelf, carried([forgotten], kin)))
+    }
+
     return
   }
 
-  var larger = copy @band
-  if larger.admit(forgotten) == :saved {
-    shelve(larger.finds())
+  // It goes ahead of any hidden station that has taken its place.
+  var finds = copy @shelf
+  finds.insert(
+    finds.find_where(find => hidden.has(find) and @band.shows(find.id)) else finds.size,
+    forgotten,
+  )
+  if Band(tuner.table.cloud, finds).shows(id) {
+    shelve(home, finds)
   } else {
     toasts.show("Seek has already found that station again.")
   }
 }
 
-// Rounding gives the same measurements a new fingerprint, so their stations have to be carried
-// over. They're judged again, and of two that are alike, the earlier cloud's is kept.
-pub fn hand_on(from: [Cloud], to: Cloud) {
+// An edit or a rounding gives a table a new fingerprint, so its stations have to be carried over.
+// They're judged again, and of two that are alike, the earlier cloud's is shown.
+pub fn hand_on(from: [(Cloud, Kinship)], to: Cloud) {
+  handed = from.flat_map(((cloud, kin)) => carried(finds_under(cloud.fingerprint()), kin))
   key = to.fingerprint()
-  keys = from.filter(cloud => cloud.is_near(to)).map(cloud => cloud.fingerprint())
-  if keys.all(other => other == key or not @shelves.value.finds.has(other)) { return }
-  finds = Band(to, (keys + [key]).flat_map(each => @shelves.value.finds.get(each) else [])).finds()
-  @shelves.change(it => it.finds[key] = copy finds)
+  if from.is_empty() or (handed.is_empty() and finds_under(key).is_empty()) { return }
+  waiting = finds_under(key).filter(find => not @shelves.value.forgotten.has(find.id))
+  shelve(key, band.merged(handed, waiting))
 }
 
-fn shelve(finds: List<Find>) {
-  key = copy @fingerprint
-  @shelves.change(it => it.finds[key] = copy finds)
+fn carried(finds: [Find], kin: Kinship) -> List<Find> {
+  finds.filter_map(find => Find {
+    ..find,
+    plane: try kin.carry(find.plane),
+    start: try kin.carry(find.start),
+  })
 }
+
+fn finds_under(key: Str) -> List<Find> { @shelves.value.finds.get(key) else [] }
+
+fn shelve(key: Text, finds: List<Find>) { @shelves.change(it => it.finds[key] = copy finds) }

@@ -3,6 +3,7 @@ import math
 import random
 import ./cloud { Cloud }
 import ./dataset { Dataset }
+import ./kinship { Kinship }
 import ./library
 import ./plane { Axis, Plane }
 import ./seeker
@@ -24,13 +25,17 @@ pub live is_drifting = @motion is :drifting
 // A dial has to stay under the hand that moves it, so the dials run a little ahead of the picture.
 pub live dialed = if @motion is :following(goal) { goal } else { @angle }
 
-// The same measurements in other units are seen from the same angle.
-pub fn load(next: Dataset) {
+// An edited table, or the same measurements in other units, is seen from the same angle.
+pub fn load(next: Dataset, kin: Kinship?) {
   require next.can_be_tuned()
 
-  if not next.cloud.is_near(@table.cloud) {
+  if kin is none {
     @angle = static_in(next.cloud, 0)
     take_over(first_motion())
+  } else if kin is some(edited) and not edited.is_near {
+    // A search or a flight was for the old rows.
+    @angle = edited.carry(@angle) else panic("the angle is a true plane")
+    take_over(if @is_drifting { :drifting } else { :still })
   }
 
   @table = next
