@@ -1,6 +1,8 @@
 import random
 import test_tabs { BrowserTab, css, open_tab, role, wait }
-import ./page_helpers { dial_settings, open_still, paste_table, seek, station_count, text_of }
+import ./page_helpers {
+  dial_settings, open_still, paste_table, replace_text, seek, station_count, text_of,
+}
 import ./samples { Sample }
 
 with test_tabs
@@ -296,4 +298,46 @@ test "Escape asks before it throws away a table that has been typed" {
   tab.press("escape")
   tab.click("Discard")
   expect tab.count(css("dialog")) == 0 and tab.is_visible("517 dots, 3 rows skipped")
+}
+
+const has_names = "The first row names the columns"
+
+test "a tick on the first row outlasts a new row, but not another table" {
+  tab = open_still()
+  cheeses = "Kind,400,500,600\nEdam,25,2.4,42\nFeta,21,2.9,55\nComte,34,0.8,36"
+  tab.paste(css("main"), cheeses)
+  tab.click(has_names)
+  tab.click("Tune in")
+  tab.click("Edit")
+  tab.type("Rows and columns", cheeses + "\nBrie,28,1.6,48")
+  expect text_of(tab, "#preview").starts_with("4 dots, 0 rows skipped.")
+    and tab.is_checked(has_names)
+  replace_text(
+    tab,
+    "Whelk,41,26,11\nConch,44,27,13\nMurex,39,24,10\nCockle,30,28,8\nLimpet,25,20,4",
+  )
+  expect not tab.is_checked(has_names)
+  tab.click("Tune in")
+  expect tab.is_visible("5 dots, 0 rows skipped")
+}
+
+test "a tick stays with its column, and out of another table" {
+  tab = open_still()
+  tab.paste(
+    css("main"),
+    "Kind,Length,Width,Height,Weight\nWhelk,41,26,19,11\nConch,44,27,22,13\nMurex,39,24,25,10",
+  )
+  tab.click("Width")
+  replace_text(
+    tab,
+    "Kind,Lip,Length,Width,Height,Weight\nWhelk,2,41,26,19,11\nConch,5,44,27,22,13\nMurex,3,39,24,25,10",
+  )
+  expect ["Lip", "Length", "Width", "Height", "Weight"].filter(name => not tab.is_checked(name))
+    == ["Width"]
+  replace_text(
+    tab,
+    "Cheese,Fat,Salt,Water,Age\nEdam,25,2.4,42,90\nFeta,21,2.9,55,60\nComte,34,0.8,36,400",
+  )
+  tab.click("Tune in")
+  expect text_of(tab, "ol .name") == "Fat | Salt | Water | Age"
 }

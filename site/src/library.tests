@@ -3,7 +3,7 @@ import random
 import test_tabs { BrowserTab, css }
 import ./helpers { bell_rows, csv_of, planted_rows }
 import ./page_helpers {
-  dial_settings, open_still, paste_table, scores, seek, settle, station_count, strength, text_of,
+  dial_settings, open_still, paste_table, replace_text, scores, seek, settle, station_count, strength, text_of,
 }
 import ./samples { Sample }
 
@@ -11,8 +11,7 @@ with test_tabs
 
 fn edit_to(tab: BrowserTab, lines: [Text]) {
   tab.click("Edit")
-  tab.press_in("Rows and columns", "ctrl+a")
-  tab.paste("Rows and columns", lines.join("\n"))
+  replace_text(tab, lines.join("\n"))
   tab.click("Tune in")
 }
 

@@ -45,3 +45,9 @@ pub fn dial_settings(tab: BrowserTab) -> List<Text> {
     tab.value(css("ol li:nth-child({i / 2 + 1}) input:nth-of-type({i % 2 + 1})"))
   })
 }
+
+// Pastes over all of the editor's text.
+pub fn replace_text(tab: BrowserTab, text: Str) {
+  tab.press_in("Rows and columns", "ctrl+a")
+  tab.paste("Rows and columns", text)
+}
