@@ -5,6 +5,7 @@ import icons { Icon }
 import router
 import uploads
 import widgets/dialog
+import ./choices
 import ./dataset { Dataset }
 import ./library
 import ./skipped { SkippedRows }
@@ -59,33 +60,37 @@ pub view Editor() {
 
 view Form(first: Source, edit has_changes: Bool) {
   var title = first.title
-  var draft = Source { ..first, title: "" }
+  var text = first.text
+
+  // The choices, with the text that they were made for. Each later text is compared with that one,
+  // so that no choice is lost halfway through the typing.
+  var chosen = Source { ..first, title: "" }
 
   // Reading a long table takes a moment, so its preview waits for a pause in the typing.
-  var previewed = @draft
+  var previewed = @chosen
   live preview = dataset.read(@previewed)
 
   task follow_draft {
-    restart on @draft
+    restart on @text, @chosen
 
-    if @draft.text.size > long_text { await sleep(400ms) }
-    @previewed = @draft
+    if @text.size > long_text { await sleep(400ms) }
+    @previewed = choices.carried(@chosen, @text)
   }
 
   task guard_changes {
-    restart on @draft, @title
+    restart on @text, @chosen, @title
 
-    @has_changes = Source { ..@draft, title: @title } != first
+    @has_changes = Source { ..@chosen, text: @text, title: @title } != first
     if @has_changes {
       await router.ask_before_leaving("Leave without tuning in your table?")
     }
   }
 
   fn finish() {
-    @previewed = @draft
+    @previewed = choices.carried(@chosen, @text)
     if not @preview.can_be_tuned() { return }
     name = if @title.is_blank() { "Your table" } else { @title.trim() }
-    library.tune_in(Source { ..@draft, title: name }, @preview)
+    library.tune_in(Source { ..@previewed, title: name }, @preview)
     @opened_with = none
   }
 
@@ -97,9 +102,13 @@ view Form(first: Source, edit has_changes: Bool) {
         "measurement. It stays in this browser."
       </p>
     </header>
-    <Entry draft={edit @draft} title={edit @title}/>
+    <Entry text={edit @text} title={edit @title} on.open={@chosen = Source { text: @text }}/>
     if not @previewed.text.is_blank() {
-      <Choices draft={edit @draft} table={@preview}/>
+      <Choices
+        given={if @chosen.text == @previewed.text { @chosen } else { @previewed }}
+        table={@preview}
+        on.choose={@chosen = value}
+      />
       if not @preview.skipped.is_empty() { <SkippedRows table={@preview}/> }
     }
     <footer>
@@ -113,14 +122,14 @@ view Form(first: Source, edit has_changes: Bool) {
 }
 
 // The text can be typed or pasted, or come from a file that's chosen or dropped.
-view Entry(edit draft: Source, edit title: Text) {
+view Entry(edit text: Text, edit title: Text, on.open) {
   var file_problem = ""
 
   action open_files(files: List<File>) {
     restart if running
 
     file = files.first() else return
-    text = await text_in(file) else {
+    opened = await text_in(file) else {
       @file_problem =
         "{Files.name(file)} isn't a text file. Copy its cells and paste them, or save it as CSV."
       return
@@ -128,7 +137,8 @@ view Entry(edit draft: Source, edit title: Text) {
 
     @file_problem = ""
     @title = Files.name(file).cut_last('.').0
-    @draft = Source { text }
+    @text = opened
+    await on.open()
   }
 
   <uploads.DropZone on.files={open_files(value)}>
@@ -138,7 +148,7 @@ view Entry(edit draft: Source, edit title: Text) {
       wrap="off"
       spellcheck="false"
       placeholder={example}
-      value={edit @draft.text}
+      value={edit @text}
       on.input={@file_problem = ""}
     ></textarea>
   </uploads.DropZone>
@@ -155,12 +165,18 @@ view Entry(edit draft: Source, edit title: Text) {
   if not @file_problem.is_empty() { <p class="alert danger" role="alert">{@file_problem}</p> }
 }
 
-view Choices(edit draft: Source, table: Dataset) {
+view Choices(given: Source, table: Dataset, on.choose: Source) {
+  fn measure(position: Int, is_measured: Bool) {
+    var next = given
+    next.measured[position] = is_measured
+    on.choose(next)
+  }
+
   <label>
     <input
       type="checkbox"
-      checked={@draft.has_header else (table.header is not none)}
-      on.change={@draft.has_header = checked}
+      checked={given.has_header else (table.header is not none)}
+      on.change={on.choose(Source { ..given, has_header: checked })}
     />
     "The first row names the columns"
   </label>
@@ -172,10 +188,10 @@ view Choices(edit draft: Source, table: Dataset) {
         <input
           type="checkbox"
           checked={
-            column.role is not :words and (@draft.measured.get(column.position) else is_measured)
+            column.role is not :words and (given.measured.get(column.position) else is_measured)
           }
           disabled={column.role is :words}
-          on.change={@draft.measured[column.position] = checked}
+          on.change={measure(column.position, checked)}
         />
         <span>
           {column.name}
