@@ -105,6 +105,15 @@ test "the choices outlast a new unit in every column" (top: Top, rows: Rows, see
   expect carried(chosen, grid.text()) == grid.source()
 }
 
+fn shares_a_column(a: Grid, b: Grid) -> Bool {
+  (short, long) = if a.rows.size <= b.rows.size { (a.rows, b.rows) } else { (b.rows, a.rows) }
+  [1, 2, 3, 4].any(
+    x => [1, 2, 3, 4].any(
+      y => short.count(row => long.any(other => other[y] == row[x])) * 2 > short.size
+    )
+  )
+}
+
 test "another table is guessed afresh, whatever was chosen" (
   tops: (Top, Top),
   rows: (Rows, Rows),
@@ -114,8 +123,16 @@ test "another table is guessed afresh, whatever was chosen" (
   var rng = random.new(seed)
   var grid = Grid(tops.0, rows.0, edit rng)
   for at, tick in ticks { grid.ticks[at + 1] = tick }
-  text = Grid(tops.1, rows.1, edit rng).text()
-  expect carried(grid.source(), text) == Source { text }
+  other = Grid(tops.1, rows.1, edit rng)
+  found = carried(grid.source(), other.text())
+  expect dataset.read(found).kept.size >= other.rows.size
+
+  // This is the rule's limit: under the same names, a column that shares most of its cells by luck.
+  is_lookalike =
+    grid.names.count(name => other.names.any(each => each.cut(' ').0 == name.cut(' ').0)) > 2
+  if not (is_lookalike and shares_a_column(grid, other)) {
+    expect found == Source { text: other.text() }
+  }
 }
 
 type Rating = Int where 1 <= it <= 5
@@ -131,4 +148,51 @@ test "a tick on the first row takes no row from a table of ratings" (
   found = dataset.read(carried(Source { text: before.join("\n"), has_header: true }, text))
   is_an_edit = before.count(row => after.has(row)) * 2 >= before.size - 1
   if before.first() != after.first() and not is_an_edit { expect found.kept.size == b.size }
+}
+
+const cheeses = "Edam,25,2.4,42\nFeta,21,2.9,55\nComte,34,0.8,36"
+
+fn keeps_tick(text: Str) -> Bool {
+  carried(Source { text: "Kind,400,500,600\n{cheeses}", has_header: true }, text).has_header == true
+}
+
+test keeps_tick {
+  "Kind,400,550,600\n{cheeses}\nBrie,28,1.6,48" => true
+  "My cheeses\nKind,400,500,600\n{cheeses}" => true
+  "Kind;400;600\nEdam;25;42\nFeta;21;55\nComte;34;36" => true
+  cheeses                                   => false
+  "{cheeses}\nKind,400,500,600"             => false
+  "Kind,400,500,9\nKind,400,500,600\n{cheeses}" => false
+  ""                                        => false
+}
+
+test "a renamed column keeps its tick, and a deleted one gives it to no other" {
+  chosen = Source {
+    text: "Kind,Fat,Slat,Water\n{cheeses}",
+    measured: Map.of([2], at => (at, false)),
+  }
+
+  expect carried(chosen, "Kind,Fat,Salt,Water\n{cheeses}").measured == chosen.measured
+  expect carried(chosen, "Kind,Fat,Water\nEdam,25,42\nFeta,21,55\nComte,34,36").measured.is_empty()
+}
+
+test "measuring ID costs no row of another batch with the same names and serial numbers" {
+  chosen = Source {
+    text: "ID,a,b,c\n1,5,2,7\n2,1,9,3\n3,4,4,8",
+    measured: Map.of([0], at => (at, true)),
+  }
+
+  expect dataset.read(
+    carried(chosen, "ID,a,b,c\n1,20,31,14\n2,26,37,19\n3,22,30,11\n,25,33,12")
+  ).skipped.is_empty()
+}
+
+test "one column that goes with another by luck doesn't make two tables the same" {
+  var rng = random.new(47)
+  chosen = Source {
+    text: Grid(:words, 6, edit rng).text(),
+    measured: Map.of([1], at => (at, false)),
+  }
+
+  expect carried(chosen, Grid(:serial, 6, edit rng).text()).measured.is_empty()
 }

@@ -341,3 +341,15 @@ test "a tick stays with its column, and out of another table" {
   tab.click("Tune in")
   expect text_of(tab, "ol .name") == "Fat | Salt | Water | Age"
 }
+
+test "a choice that's made while a long table's preview lags is kept with the new rows" {
+  set_time_limit(120s)
+  tab = open_still()
+  rows = List.filled_by(2000, i => "{i}.00000,{i % 7}.00000,{i % 11}.00000,{i % 13}.00000")
+  tab.paste(css("main"), "a,b,c,d\n" + rows.join("\n"))
+  tab.paste("Rows and columns", "\n5,,7,8\n")
+  tab.click("b")
+  expect not tab.is_checked("b")
+  tab.click("Tune in")
+  expect tab.is_visible("2,001 dots, 0 rows skipped") and text_of(tab, "ol .name") == "a | c | d"
+}
