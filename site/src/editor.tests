@@ -353,3 +353,18 @@ test "a choice that's made while a long table's preview lags is kept with the ne
   tab.click("Tune in")
   expect tab.is_visible("2,001 dots, 0 rows skipped") and text_of(tab, "ol .name") == "a | c | d"
 }
+
+const rocks = "Grösse,b,c\n1,2,3\n2,1,4"
+
+test "opening a file asks before it replaces what's been typed" {
+  tab = open_still()
+  tab.add_file("Rocks.csv", "text/csv", rocks.bytes)
+  tab.click("Paste a table")
+  tab.type("Rows and columns", pebbles)
+  tab.type(css("input[type=file]"), "Rocks.csv")
+  tab.click("Keep editing")
+  expect tab.value("Rows and columns") == pebbles and tab.value("Title") == ""
+  tab.type(css("input[type=file]"), "Rocks.csv")
+  tab.click("Replace")
+  expect tab.value("Rows and columns") == rocks and tab.value("Title") == "Rocks"
+}
