@@ -368,3 +368,51 @@ test "opening a file asks before it replaces what's been typed" {
   tab.click("Replace")
   expect tab.value("Rows and columns") == rocks and tab.value("Title") == "Rocks"
 }
+
+// What a person may have done before opening a file, and whether the file would lose any of it.
+table Before       | is_lost: Bool {
+  nothing          | false
+  edit_pressed     | false
+  tick             | false
+  other_file       | false
+  typed_and_erased | false
+  pasted_the_same  | false
+  typed            | true
+  typed_title      | true
+  pasted_on_page   | true
+  mended           | true
+  mended_file      | true
+}
+
+test "a file asks first just if something that was typed or pasted would be lost" {
+  set_time_limit(120s)
+  (tab, before) = (open_still(), each(Before.all))
+  tab.add_file("Rocks.csv", "text/csv", rocks.bytes)
+  tab.add_file("Pebbles.csv", "text/csv", pebbles.bytes)
+  match before {
+    :pasted_on_page => tab.paste(css("main"), pebbles)
+    :edit_pressed | :tick | :mended => {
+      paste_table(tab, pebbles)
+      tab.click("Edit")
+    }
+    else => tab.click("Paste a table")
+  }
+
+  if before is :other_file | :mended_file { tab.type(css("input[type=file]"), "Pebbles.csv") }
+  match before {
+    :tick => tab.click("Shine")
+    :typed | :typed_and_erased => tab.type("Rows and columns", "Whelk")
+    :typed_title => tab.type("Title", "Whelks")
+    :pasted_the_same => replace_text(tab, rocks)
+    :mended | :mended_file => replace_text(tab, pebbles.replace("heavy", "6"))
+    else => {}
+  }
+
+  if before == :typed_and_erased { tab.type("Rows and columns", "") }
+  fields = (tab.value("Rows and columns"), tab.value("Title"))
+  tab.drop_files(css(".drop-zone"), ["Rocks.csv"])
+  expect tab.is_visible("Keep editing") == before.is_lost
+  if before.is_lost { tab.press("escape") }
+  expect (tab.value("Rows and columns"), tab.value("Title"))
+    == if before.is_lost { fields } else { (rocks, "Rocks") }
+}
