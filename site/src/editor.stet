@@ -125,6 +125,9 @@ view Form(first: Source, edit has_changes: Bool) {
 view Entry(edit text: Text, edit title: Text, on.open) {
   var file_problem = ""
 
+  // The text and title that can be had again, from the open table or from the last file.
+  var kept = (library.source.text, @title)
+
   action open_files(files: List<File>) {
     restart if running
 
@@ -136,8 +139,19 @@ view Entry(edit text: Text, edit title: Text, on.open) {
     }
 
     @file_problem = ""
-    @title = Files.name(file).cut_last('.').0
-    @text = opened
+    name = Text(Files.name(file).cut_last('.').0)
+    if (is_lost(@text, @kept.0, opened) or is_lost(@title, @kept.1, name))
+        and not await dialog.confirm(
+          "Replace what you've typed with {Files.name(file)}?",
+          accept: "Replace",
+          decline: "Keep editing",
+          is_destructive: true,
+        ) {
+      return
+    }
+
+    @kept = (opened, name)
+    (@text, @title) = @kept
     await on.open()
   }
 
@@ -163,6 +177,10 @@ view Entry(edit text: Text, edit title: Text, on.open) {
     </uploads.FileButton>
   </div>
   if not @file_problem.is_empty() { <p class="alert danger" role="alert">{@file_problem}</p> }
+}
+
+fn is_lost(typed: Str, kept: Str, replacement: Str) -> Bool {
+  not typed.is_blank() and typed != kept and typed != replacement
 }
 
 view Choices(given: Source, table: Dataset, on.choose: Source) {
