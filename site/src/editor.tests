@@ -416,3 +416,44 @@ test "a file asks first just if something that was typed or pasted would be lost
   expect (tab.value("Rows and columns"), tab.value("Title"))
     == if before.is_lost { fields } else { (rocks, "Rocks") }
 }
+
+// With its byte-order mark.
+fn utf16(text: Str, is_big_endian: Bool) -> List<u8> {
+  var units = List<u16>(), bytes = List<u8>()
+  units.extend_utf16("\u{feff}{text}")
+  for unit in units {
+    if is_big_endian { bytes.put_be16(unit) } else { bytes.put_le16(unit) }
+  }
+
+  bytes
+}
+
+test "UTF-16 in either byte order reads as the same text does in UTF-8" {
+  tab = open_still()
+  text = "Kind\tGrösse\t重さ\tc\r\n🐚\t1\t2\t3\r\nWhelk\t2\t1\t4\r\n"
+  tab.add_file("Narrow.txt", "text/plain", text.bytes)
+  tab.add_file("Wide.txt", "text/plain", utf16(text, each(true, false)))
+  tab.click("Paste a table")
+  tab.type(css("input[type=file]"), "Narrow.txt")
+  narrow = tab.value("Rows and columns")
+  tab.type("Rows and columns", "Whelk")
+  tab.type(css("input[type=file]"), "Wide.txt")
+  tab.click("Replace")
+  expect tab.value("Rows and columns") == narrow
+  tab.click("Tune in")
+  expect text_of(tab, "ol .name") == "Grösse | 重さ | c"
+    and tab.is_visible("2 dots, 0 rows skipped")
+}
+
+test "UTF-16 with no mark, and UTF-32, are refused without a question" {
+  tab = open_still()
+  tab.add_file(
+    "Odd.txt",
+    "text/plain",
+    each(utf16(rocks, false)[2..], utf16("\u{0}a\u{0}", false)[..]),
+  )
+  tab.paste(css("main"), pebbles)
+  tab.type(css("input[type=file]"), "Odd.txt")
+  expect tab.has_text(css(".alert"), "Odd.txt isn't a text file.") and tab.count(css("dialog")) == 1
+  expect tab.value("Rows and columns") == pebbles
+}
