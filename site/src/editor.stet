@@ -242,9 +242,15 @@ fn verdict_on(table: Dataset) -> Text {
   "{skipped.summary(table)}." + (replaced.map(title => " This replaces “{title}”.") else "")
 }
 
-// Spreadsheets on Windows often save CSV in their own encoding. Text never has a zero byte.
+// Spreadsheets save "Unicode text" as UTF-16 with a byte-order mark, and on Windows they often save
+// CSV in their own encoding. Text never has a zero character.
 fn text_in(file: File) -> Text? {
   bytes = try await Files.read_bytes(file)
-  if bytes.has(0) { return none }
-  if bytes.utf8() is some(text) { text } else { TextDecoder("windows-1252").decode(bytes) }
+  text = match bytes {
+    [0xff, 0xfe, ..] => TextDecoder("utf-16le").decode(bytes)
+    [0xfe, 0xff, ..] => TextDecoder("utf-16be").decode(bytes)
+    else => bytes.utf8() else TextDecoder("windows-1252").decode(bytes)
+  }
+
+  if text.has(0) { none } else { text }
 }
