@@ -8,7 +8,10 @@ import ./editor { Editor }
 import ./help
 import ./picker { Picker }
 import ./scope { Meter, Scope }
+import ./speaker { Loudspeaker, WebAudio }
 import ./station_list { StationList }
+
+with Loudspeaker = WebAudio {}
 
 // A table can be pasted straight onto the page.
 fn take_paste(event: TextEvent) {

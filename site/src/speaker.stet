@@ -1,31 +1,58 @@
 // Lets you tune by ear. The static hisses, and gives way to a chord as the signal rises.
 import browser
 import random
+import ./signal { Score }
 import ./tuner
 
 const chord_hertz: List<F64> = [220.0, 277.18, 329.63, 440.0]
 
-data Speaker { context: AudioContext, hiss: GainNode, chord: GainNode }
-
-// A browser allows sound only after a click or a key press, so this is made when it's switched on.
-var speaker: Speaker? = none
+// A test listens in the browser's place.
+pub port Loudspeaker {
+  // It's false if the browser has no sound.
+  start() -> Bool
+  play(hiss: F64, chord: F64)
+}
 
 pub var is_on = false
 
-pub fn toggle() {
-  if @speaker is none and window.supports("AudioContext") { @speaker = build() }
-  @is_on = not @is_on and @speaker is not none
-}
+pub fn toggle() { @is_on = not @is_on and Loudspeaker.start() }
 
 task follow_signal {
   restart on @is_on, tuner.strength
 
-  playing = @speaker else return
-  volume = if @is_on { 1.0 } else { 0.0 }
-  clear = min(F64(tuner.strength) / 70.0, 1.0)
+  (hiss, chord) = loudness(@is_on, tuner.strength)
+  Loudspeaker.play(hiss, chord)
+}
+
+// The hiss's, and the chord's.
+fn loudness(is_switched_on: Bool, strength: Score) -> (F64, F64) {
+  volume = if is_switched_on { 1.0 } else { 0.0 }
+  clear = min(F64(strength) / 70.0, 1.0)
+  (volume * 0.07 * (1.0 - clear).powi(2), volume * 0.035 * clear.pow(1.5))
+}
+
+data Speaker { context: AudioContext, hiss: GainNode, chord: GainNode }
+
+// A browser allows sound only after a click or a key press, so this is made when it's switched on.
+var built: Speaker? = none
+
+pub data WebAudio {}
+
+pub WebAudio is Loudspeaker {
+  fn start(self) -> Bool { start_audio() }
+  fn play(self, hiss: F64, chord: F64) { set_gains(hiss, chord) }
+}
+
+fn start_audio() -> Bool {
+  if @built is none and window.supports("AudioContext") { @built = build() }
+  @built is not none
+}
+
+fn set_gains(hiss: F64, chord: F64) {
+  playing = @built else return
   now = playing.context.current_time
-  playing.hiss.gain.set_target_at_time(volume * 0.07 * (1.0 - clear).powi(2), now, 0.05)
-  playing.chord.gain.set_target_at_time(volume * 0.035 * clear.pow(1.5), now, 0.05)
+  playing.hiss.gain.set_target_at_time(hiss, now, 0.05)
+  playing.chord.gain.set_target_at_time(chord, now, 0.05)
 }
 
 fn build() -> Speaker {
