@@ -110,6 +110,22 @@ spec fn position_among(numbers: [Number], own: Number) -> F64 {
 
 pub fn Dataset.can_be_tuned(self) -> Bool { @dials.size >= fewest_dials }
 
+// The first and last line of each row that has several, be it the header, a dot or a skipped row.
+pub fn Dataset.joined_lines(self) -> List<(Int, Int)> {
+  claim every first: Int {
+    every last: Int {
+      result.has((first, last))
+        == (first < last
+          and ((@header is some(top) and top.line == first and top.last_line == last)
+            or any row in @kept + @skipped { row.line == first and row.last_line == last }))
+    }
+  }
+
+  var spans = (@kept + @skipped).map(row => (row.line, row.last_line))
+  if @header is some(top) { spans.push((top.line, top.last_line)) }
+  spans.filter(span => span.0 < span.1).sorted()
+}
+
 // Says what's wrong with a skipped row, so that someone can mend it.
 pub fn Dataset.reason_for_skipping(self, row: Row) -> Text {
   if row.has_cells_past(@columns.size) {

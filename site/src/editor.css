@@ -31,6 +31,12 @@ small {
   display: inline;
 }
 
+#joined {
+  max-height: 6rem;
+  margin: 0;
+  overflow-y: auto;
+}
+
 /* The verdict and the buttons stay in sight while the skipped rows scroll. */
 footer {
   position: sticky;

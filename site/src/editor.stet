@@ -109,6 +109,9 @@ view Form(first: Source, edit has_changes: Bool) {
         table={@preview}
         on.choose={@chosen = value}
       />
+      if words_for_joined(@preview.joined_lines()) is some(words) {
+        <p id="joined" class="alert" role="status" tabindex="0">{words}</p>
+      }
       if not @preview.skipped.is_empty() { <SkippedRows table={@preview}/> }
     }
     <footer>
@@ -221,6 +224,13 @@ view Choices(given: Source, table: Dataset, on.choose: Source) {
       </label>
     }
   </fieldset>
+}
+
+fn words_for_joined(spans: [(Int, Int)]) -> Text? {
+  ranges = spans.map(((first, last)) => "{first} to {last}")
+  last = try ranges.last()
+  if ranges.size == 1 { return "Lines {last} were read as one row." }
+  "Lines {ranges[..ranges.size - 1].join(", ")} and {last} were each read as one row."
 }
 
 fn verdict_on(table: Dataset) -> Text {

@@ -457,3 +457,21 @@ test "UTF-16 with no mark, and UTF-32, are refused without a question" {
   expect tab.has_text(css(".alert"), "Odd.txt isn't a text file.") and tab.count(css("dialog")) == 1
   expect tab.value("Rows and columns") == pebbles
 }
+
+test "the editor says which lines it read as one row" {
+  tab = open_still()
+  rest = "Murex,39,24,10\nCockle,30,28,8\nLimpet,25,20,4"
+  tab.paste(css("main"), "Kind,Length,Width,Weight\n\"Big whelk,41\nOld one\",44,27,13\n{rest}")
+  expect text_of(tab, "#preview") == "4 dots, 0 rows skipped."
+  expect text_of(tab, "#joined") == "Lines 2 to 3 were read as one row."
+
+  // These are the header, a skipped row and a dot.
+  replace_text(
+    tab,
+    "\"Kind of\nshell\",a,b,c\n\n\"Old\nworn\none\",4,,1\n{rest}\n\"Big\none\",4,2,1",
+  )
+  expect text_of(tab, "#preview") == "4 dots, 1 row skipped."
+  expect text_of(tab, "#joined") == "Lines 1 to 2, 4 to 6 and 10 to 11 were each read as one row."
+  replace_text(tab, rest)
+  expect text_of(tab, "#joined") == ""
+}

@@ -3,7 +3,8 @@ import random
 import test_tabs { BrowserTab, css }
 import ./helpers { bell_rows, csv_of, planted_rows }
 import ./page_helpers {
-  dial_settings, open_still, paste_table, replace_text, scores, seek, settle, station_count, strength, text_of,
+  dial_settings, open_still, paste_table, replace_text, scores, seek, settle, station_count,
+  strength, text_of,
 }
 import ./samples { Sample }
 

@@ -76,12 +76,17 @@ fn expect_every_row(drawn: [(Text, Specimen)], layout: Layout, written: fn(Str) 
   header = names.map(name => written(name)).join(layout.separator.text) + "\n"
   var text: Text = if layout.has_header { header } else { "" }
   var dots = List<(Int, List<Text>)>(), skipped = List<(Int, List<Text>)>()
+  var joined = List<(Int, Int)>()
   for (words, specimen) in with_sound_rows(drawn) {
     if specimen.follows_blank { text += "\n" }
     cells = specimen.cells(words, layout)
     row = (text.bytes.count(byte => byte == '\n') + 1, cells.map(cell => Text(cell.trim())))
     is_complete = specimen.measures().all(measure => measure is :number(_))
     if is_complete { dots.push(row) } else { skipped.push(row) }
+    if words.has('\n') {
+      joined.push((row.0, row.0 + words.bytes.count(byte => byte == '\n')))
+    }
+
     text += cells.map(cell => written(cell)).join(layout.separator.text) + "\n"
   }
 
@@ -89,6 +94,7 @@ fn expect_every_row(drawn: [(Text, Specimen)], layout: Layout, written: fn(Str) 
   expect found.kept.map(row => (row.line, row.cells)) == dots
   expect found.skipped.map(row => (row.line, row.cells)) == skipped
   expect found.cloud.points.size == dots.size
+  expect found.joined_lines() == joined
 }
 
 test "each row that a program wrote is a dot or is listed, whatever its words" (
