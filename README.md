@@ -9,28 +9,46 @@ can tune it in like a radio.
 
 It's written in Stet, whose pages are experimental. It has only been tried in Chromium.
 
-## Questions for the owner
+## The owner's decisions, and their limits
 
-The spec doesn't settle these. Each has been tried, and says what the page does today.
-
-1. **Is the same gap, seen from another side, a new station?** With one yes-or-no column, each press
-   of Seek can save the same two stripes again, with the dots in another order along them. Those
-   pictures are only half alike, so they differ by the 70% rule. A stricter rule would also refuse
-   real shapes that share one axis with a station.
-2. **Should stations follow a table that's edited?** Mending a skipped row, adding one or sorting
-   them hides every station until the old rows are put back. They could be carried over and judged
-   again, as they are after a rounded change of unit.
-3. **Is a long tail a clump?** Unrelated columns with many small values and a few large ones, as
-   prices have, read over 70 on the meter from angles that show no shape. Their stations aren't
-   marked as chance. And one number that's a hundred times too large flattens its column, which can
-   hide a shape. Scoring by ranks would help with both, and would change every score.
-4. **How many columns should it take?** There's no limit, and a press of Seek on 150 columns takes
-   nearly three minutes. The label on a dot also cuts off the columns that don't fit the screen.
-5. **Should the page ask, where the text can be read two ways?** It guesses, and in these cases it
-   guesses wrong without saying so:
+1. **One discovery gets one station.** Seek passes over a view whose only shape lies along a
+   direction that a station shows, with plain haze the other way. The test spins the picture to
+   where it has least shape upward. It's a repeat if that's no more than a hunt finds in haze of
+   that size, and one station predicts 70% of what's across.
+   - A faint shape counts as haze. With 200 rows and 6 columns, a second gap has to be about five
+     spreads wide. With 30 rows, even a clean one may not count.
+   - With few rows, a gap that hardly stands out from chance can still be saved twice.
+   - A view that pairs two stations' shapes, one along each direction, is new.
+   - It's only for Seek. Stored stations and Undo go by the 70% rule alone.
+2. **Stations follow an edit.** A table is an edit of the one that's showing, or of your own that it
+   replaces, if more than half of each one's complete rows are in the other. Rows are compared by
+   their measured numbers, and a row that's repeated counts each time.
+   - Measuring another column, leaving one out or reordering them makes a new table. So does
+     changing a unit and the rows in one go. Going back brings the old stations back.
+   - A station keeps its angle, and isn't tuned again. Its "could be chance" mark stays as it was.
+   - A column that stops varying drops out of each angle, and only the old rows restore its weight.
+   - A hidden station is counted above the list, and can't be forgotten until it shows again.
+3. **The editor's choices belong to one table.** The text is still that table if more than half of
+   its columns keep their names, and one of those keeps most of its cells. With no names, more than
+   half have to keep most of their cells. A name goes by its first word, and a change of unit in
+   most columns counts as keeping their cells. A tick follows its column, by name or else by cells.
+   - A new batch with the same names and a column in common, such as the species, keeps the choices.
+     So may a table of ratings with no names that replaces another.
+   - Renaming most columns starts afresh. So does changing most units along with the rows, unless a
+     named column is left as it was.
+   - The two ticks that can cost a row need more. The first row's stays only while that's the same
+     row, or is mended above much the same rows. One on a column such as "ID" stays only while most
+     columns keep their cells.
+4. **Long tails and huge typos are scored like anything else.** Unrelated columns with many small
+   values and a few large ones, as prices have, read over 70 on the meter from angles that show no
+   shape, and their stations aren't marked as chance. One number that's a hundred times too large
+   flattens its column, which can hide a shape.
+5. **There's no limit on columns.** A press of Seek on 150 takes nearly three minutes, and the label
+   on a dot cuts off those that don't fit the screen.
+6. **Where the text can be read two ways, the page guesses and doesn't ask.** Whenever it reads
+   several lines as one row, the editor says so and gives their numbers. That shows up a stray quote,
+   as in `"Big`, that has joined a spoiled row to a later one. These guesses go wrong with no warning:
    - A line such as `10,12,14`, with no spaces, inside a quoted note is taken for a row.
-   - A stray quote that opens a word, as in `"Big`, and another on a later line can join a spoiled
-     row to that one, so that it isn't listed.
    - With no header, a first row such as `Brie,n.d.,n.d.,4` is taken for names. And a header such as
      `Kind,400,500,600` is taken for a row. The checkbox mends both.
    - With no header, rows that all look like `1,5 203,1 402,2` are cut at their commas.
@@ -39,8 +57,9 @@ The spec doesn't settle these. Each has been tried, and says what the page does 
 
 ## Using it
 
-- **Paste a table** anywhere on the page, or open a CSV file. It needs three columns of numbers
-  that vary. There are also three made-up collections, each with two shapes hidden in it.
+- **Paste a table** anywhere on the page, or open a CSV or text file, in UTF-8, Windows-1252 or
+  UTF-16 with a byte-order mark. It needs three columns of numbers that vary. There are also three
+  made-up collections, each with two shapes hidden in it.
 - **Slide the dials,** or drag the cloud. The meter's signal rises as the dots clump or leave gaps,
   and with the sound on, the hiss gives way to a chord.
 - **Press Seek.** It saves up to four stations a press, each with a recipe of the columns that make
@@ -49,8 +68,8 @@ The spec doesn't settle these. Each has been tried, and says what the page does 
   screen, and step from dot to dot with the arrow keys. Shift goes faster, and Escape lets go.
 
 Your latest table and the stations are kept in the browser, and nothing is sent anywhere. The page
-asks before Escape or a reload throws away what you've typed, though a phone may reload without
-asking.
+asks before Escape, a file or a reload throws away what you've typed, though a phone may reload
+without asking.
 
 ## The rules
 
@@ -62,6 +81,8 @@ column, and has no cells beyond the last column. The header and blank lines aren
 - **Proved** (sheet, dataset): each line of the text that isn't blank is in exactly one place: the
   header, a kept row or a skipped row. A row takes several lines only between two unpaired quotation
   marks. The complete rows are kept and all the others are skipped, in order.
+- **Proved** (dataset): the lines that are given to the editor as joined are just those of the rows
+  that have several. Putting them into words is only tested.
 - **Proved** (dataset, cloud, shadow): a picture has one dot for each kept row, worked out from that
   row's own numbers. The other rows only set the scales, which are the same for every dot.
 - **Proved** (paint): the loop that paints a picture draws a disc for each dot that it's given, at
@@ -99,32 +120,51 @@ That has to hold both for the whole shadow and for the dots as they're drawn (up
 a copy that only moves one mistyped number's dot doesn't differ either.
 
 - **Proved** (band, likeness): every station scores higher than its starting view, and is less than
-  70% like each one before it by both measures, including those that come back from storage or from
-  Undo. A view that's offered is saved exactly when both hold, and saving it changes no other
-  station. Stored stations all come back if they're undamaged and all keep these rules.
+  70% like each one before it by both measures, on the rows as they are now. That includes those
+  that come back from storage, from Undo or through an edit. A view that Seek offers is saved exactly
+  when both hold and it isn't found to be a repeat, and saving it changes no other station. Stored
+  stations all come back if they're undamaged and all keep these rules.
+- **Only tested:** that the test for a repeat gives one gap one station, and lets other shapes by.
 - **Only tested:** that the score really measures clumps and gaps, that the two measures of likeness
   are what can be predicted, that Seek passes on the right starting view, and that the search finds
   the shapes that are there. It can miss one, above all among dozens of columns.
 - **Only tested:** storing the stations, and that each table gets its own. They're filed under a
   hash of the cloud. The bytes for it are proved to have every point, to a millionth of a spread.
 
+### An edit never hides a station without saying so
+
+- **Proved** (band): each undamaged station that's stored for a table is either shown or among the
+  hidden, and a hidden one really does fail a rule. Merging two tables' stations drops none.
+- **Proved** (kinship): given each row's numbers as text, two tables are an edit just if more than
+  half of each one's rows are in the other.
+- **Only tested:** writing those numbers, handing the stations on with their names and angles, the
+  count that the page shows, and that the view, the colors and a followed dot stay.
+
+### A choice for one table never costs another a row
+
+This is **only tested,** on drawn tables and changes, and within the limits of decision 3.
+
 ### What holds for all of these
 
 The proofs are about calls that return. That no table makes the page panic or hang is only tested,
 and none of these rules is left to a check at run time. Smooth turning, the recipes, the colors, the
-thumbnails and the warning about chance are only tested. No test listens to the sound.
+thumbnails and the warning about chance are only tested. So is how loud the hiss and the chord are
+set, and no test hears what the browser makes of that.
 
 ## Smaller decisions
 
-- Stations belong to a table's measurements. Add a row, sort the rows or leave out a column and it's
-  a new table, with its own stations. Put it back and the old ones return. A table that's pasted
-  with only small changes to its numbers is given the stations of the one that it replaces.
+- Stations are kept for each state of a table's measurements, and none of those is ever cleared. A
+  table that's pasted with only small changes to its numbers is given the stations of the one that
+  it replaces, as an edit is. A forgotten station doesn't come back when an edit is undone.
+- A followed dot's row is known by its measured numbers. It's still followed if each has moved by no
+  more than a quarter of a spread and the rows are in the same order.
+- A file is always guessed afresh. It asks first for a typed title too, and not for ticks alone.
 - A station is marked "could be chance" if a hunt in pure static of the same size scores about as
   well. It's a rough guide, and not a test of significance.
 - A quoted cell may run over several lines, unless those lines look like rows of their own, as they
   do between two ditto marks. Then its quotation marks are just text. That's a guess, which goes by
-  the numbers and spaces between them and the table's width, and it can go wrong either way (see the
-  questions above).
+  the numbers and spaces between them and the table's width, and it can go wrong either way (see
+  decision 6).
 - Two quotation marks on one line are read as CSV reads them, unless that leaves the row short and
   one of them is a ditto mark, with a cell to itself.
 - The first row is taken for names if it has words over at least two columns of numbers, and over as
@@ -136,7 +176,8 @@ thumbnails and the warning about chance are only tested. No test listens to the 
 - A column such as "ID" starts out unmeasured, and one that never varies gets no dial.
 - Each axis is scaled to fit the screen, and a dot that's very far from the rest waits at the rim.
 - A table of 10,000 rows and 20 columns takes about a second to read, and turns at about 40 frames a
-  second without a GPU. With 60 columns, Seek takes about 20 seconds.
+  second without a GPU. Following an edit of it takes a second or two more.
+  With 60 columns, Seek takes about 20 seconds.
 
 ## The code
 
@@ -145,6 +186,7 @@ It's all in site/src, with each file's tests and styles beside it.
 | Job | Files |
 |-|-|
 | Reading a table | sheet, number, column, source, dataset |
+| Following a change to it | choices, kinship |
 | Making the picture | levels, cloud, vector, plane, grip, shadow, rim, grouping |
 | Finding stations | signal, likeness, hunt, band, recipe |
 | The proof about units | units |
@@ -152,7 +194,7 @@ It's all in site/src, with each file's tests and styles beside it.
 | The page's state | library, tuner, seeker, stations, pointing, speaker |
 | What it shows | app, scope, paint, dials, controls, station_list, colors, picker, editor, skipped, help |
 
-The first five rows have no vars or views. To check it all, run `stet prove --thorough`, and then
+The first six rows have no vars or views. To check it all, run `stet prove --thorough`, and then
 `stet test --thorough --scripts`.
 
 It uses Stet's look, icons, dialogs, toasts, shortcuts, uploads, gestures and data_table. It leaves

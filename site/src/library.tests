@@ -80,7 +80,7 @@ fn specimens() -> List<Text> {
 
 const specimen_names = "Name,Banded,x,y,a,b"
 
-// The two stations are the bands, which had to beat the ring, and then the ring.
+// Station 1 is the bands, which had to beat the ring. Station 2 had only static to beat.
 fn open_specimens() -> BrowserTab {
   tab = open_still()
   paste_table(tab, specimen_names + "\n" + specimens().join("\n"))
@@ -164,13 +164,13 @@ test "a station that no longer beats its start is counted, even after a reload a
   tab = open_specimens()
   at_first = scores(tab)
   edit_to(tab, [Text(specimen_names)] + specimens()[..120])
-  name_station(tab, "Station 2", "Ring")
+  name_station(tab, "Station 2", "Rim")
   tab.reload()
-  expect shown_names(tab) == ["Ring"]
+  expect shown_names(tab) == ["Rim"]
   expect text_of(tab, "#hidden")
     == "1 station isn't shown. On these rows, it no longer beats its starting view, or is too like another."
   edit_to(tab, [Text(specimen_names)] + specimens())
-  expect shown_names(tab) == ["Ring", "Station 1"] and scores(tab) == at_first
+  expect shown_names(tab) == ["Rim", "Station 1"] and scores(tab) == at_first
 }
 
 test "an edit of your own table gets its stations, though a sample was showing" {
