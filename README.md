@@ -46,8 +46,9 @@ It's written in Stet, whose pages are experimental. It has only been tried in Ch
 5. **There's no limit on columns.** A press of Seek on 150 takes nearly three minutes, and the label
    on a dot cuts off those that don't fit the screen.
 6. **Where the text can be read two ways, the page guesses and doesn't ask.** Whenever it reads
-   several lines as one row, the editor says so and gives their numbers. That shows up a stray quote,
-   as in `"Big`, that has joined a spoiled row to a later one. These guesses go wrong with no warning:
+   several lines as one row, the editor says so and gives their numbers. That shows up a stray
+   quote, as in `"Big`, that has joined a spoiled row to a later one. These guesses go wrong with no
+   warning:
    - A line such as `10,12,14`, with no spaces, inside a quoted note is taken for a row.
    - With no header, a first row such as `Brie,n.d.,n.d.,4` is taken for names. And a header such as
      `Kind,400,500,600` is taken for a row. The checkbox mends both.
@@ -121,9 +122,9 @@ a copy that only moves one mistyped number's dot doesn't differ either.
 
 - **Proved** (band, likeness): every station scores higher than its starting view, and is less than
   70% like each one before it by both measures, on the rows as they are now. That includes those
-  that come back from storage, from Undo or through an edit. A view that Seek offers is saved exactly
-  when both hold and it isn't found to be a repeat, and saving it changes no other station. Stored
-  stations all come back if they're undamaged and all keep these rules.
+  that come back from storage, from Undo or through an edit. A view that Seek offers is saved
+  exactly when both hold and it isn't found to be a repeat, and saving it changes no other station.
+  Stored stations all come back if they're undamaged and all keep these rules.
 - **Only tested:** that the test for a repeat gives one gap one station, and lets other shapes by.
 - **Only tested:** that the score really measures clumps and gaps, that the two measures of likeness
   are what can be predicted, that Seek passes on the right starting view, and that the search finds
@@ -176,8 +177,8 @@ set, and no test hears what the browser makes of that.
 - A column such as "ID" starts out unmeasured, and one that never varies gets no dial.
 - Each axis is scaled to fit the screen, and a dot that's very far from the rest waits at the rim.
 - A table of 10,000 rows and 20 columns takes about a second to read, and turns at about 40 frames a
-  second without a GPU. Following an edit of it takes a second or two more.
-  With 60 columns, Seek takes about 20 seconds.
+  second without a GPU. Following an edit of it takes a second or two more. With 60 columns, Seek
+  takes about 20 seconds.
 
 ## The code
 
@@ -192,7 +193,8 @@ It's all in site/src, with each file's tests and styles beside it.
 | The proof about units | units |
 | The samples | samples, shapes |
 | The page's state | library, tuner, seeker, stations, pointing, speaker |
-| What it shows | app, scope, paint, dials, controls, station_list, colors, picker, editor, skipped, help |
+| What it shows | app, scope, paint, dials, controls, station_list, colors, picker, editor, skipped,
+help |
 
 The first six rows have no vars or views. To check it all, run `stet prove --thorough`, and then
 `stet test --thorough --scripts`.
