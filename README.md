@@ -132,6 +132,21 @@ a copy that only moves one mistyped number's dot doesn't differ either.
 - **Only tested:** storing the stations, and that each table gets its own. They're filed under a
   hash of the cloud. The bytes for it are proved to have every point, to a millionth of a spread.
 
+### A column that's by ratio counts as its logarithm
+
+- A column can't be by ratio if a complete row has zero or less in it, or if its name or its cells
+  have a degree sign.
+- No switch changes which rows are dots or are skipped, or any station's picture or score.
+- Multiplying a column by a positive number never changes the picture, by ratio or not.
+- Every station that's shown beats its starting view and differs from the others, each with its own
+  switches. One that has a column by ratio that can't be is hidden and counted.
+- A table keeps its switches wherever it keeps its stations. The page turns one on only when you do,
+  or tune to a station that has it.
+
+**The limit:** switching a column on says that its zero means none. So adding one amount to all its
+numbers isn't a change of unit: its dots move, and the stations are judged again. That includes a
+temperature with no degree sign, which the page can't tell from a length.
+
 ### An edit never hides a station without saying so
 
 - **Proved** (band): each undamaged station that's stored for a table is either shown or among the
