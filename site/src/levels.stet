@@ -98,7 +98,7 @@ fn level(value: Integer, low: Integer, high: Integer) -> Int {
   division.quotient.to_int() else panic("a level is at most the top level")
 }
 
-fn lowest(values: [Integer]) -> Integer {
+pub fn lowest(values: [Integer]) -> Integer {
   require not values.is_empty()
   claim any value in values { value.value() == result.value() }
   claim every value in values { result.value() <= value.value() }
@@ -111,7 +111,7 @@ fn lowest(values: [Integer]) -> Integer {
   found
 }
 
-fn highest(values: [Integer]) -> Integer {
+pub fn highest(values: [Integer]) -> Integer {
   require not values.is_empty()
   claim any value in values { value.value() == result.value() }
   claim every value in values { result.value() >= value.value() }
