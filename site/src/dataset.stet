@@ -4,6 +4,7 @@ import ./cloud { Cloud }
 import ./column { Notation }
 import ./levels
 import ./number { Number }
+import ./ratio { Bar }
 import ./sheet { Row }
 import ./source { Source }
 
@@ -22,7 +23,12 @@ pub type Dataset {
   // The complete rows. Each is the point at the same position in the cloud.
   pub readonly kept: List<Row>,
   pub readonly skipped: List<Row>,
+  // With no column by ratio.
   pub readonly cloud: Cloud,
+  // For each dial, why it can't be by ratio.
+  pub readonly bars: List<Bar?>,
+  // Some dial that can be has a largest number at least ten times its smallest.
+  pub readonly suggests_ratios: Bool,
 }
   claim @cloud.points.size == @kept.size and @cloud.dimensions() == @dials.size
   claim @dials == @columns.filter(column => column.varies_in(@kept))
@@ -85,8 +91,25 @@ pub fn Dataset.new(rows: [Row], columns: List<Column>, header: Row?) -> Dataset 
   }
 
   dials = columns.filter(column => column.varies_in(kept))
-  cloud = Cloud(kept.size, measurements_in(kept, dials))
-  Dataset { header, columns, dials, cloud, kept, skipped }
+  measurements = measurements_in(kept, dials)
+  cloud = Cloud(kept.size, measurements)
+  bars = List.filled_by(dials.size, at => dials[at].bar_among(kept, measurements[at]))
+  suggests_ratios = List
+    .filled_by(dials.size, at => bars[at] is none and ratio.spans_tenfold(measurements[at]))
+    .has(true)
+  Dataset { header, columns, dials, cloud, kept, skipped, bars, suggests_ratios }
+}
+
+// `values` are the column's numbers in those rows. A degree sign comes first, since mending a
+// number wouldn't help.
+fn Column.bar_among(self, rows: [Row], values: [Integer]) -> Bar? {
+  if @is_in_degrees() { return :degrees }
+  :not_positive(rows[try values.find_where(value => value.sign() <= 0)].line)
+}
+
+fn Column.is_in_degrees(self) -> Bool {
+  ratio.has_degree_sign(@name)
+    or (@role is :measured(notation) and ratio.has_degree_sign(notation.unit))
 }
 
 pub spec fn Column.is_worked_out(self, rows: [Row]) -> Bool {
@@ -109,6 +132,18 @@ spec fn position_among(numbers: [Number], own: Number) -> F64 {
 }
 
 pub fn Dataset.can_be_tuned(self) -> Bool { @dials.size >= fewest_dials }
+
+pub fn Dataset.can_be_by_ratio(self, dial: Int) -> Bool {
+  0 <= dial < @bars.size and @bars[dial] is none
+}
+
+// Says why a dial can't be by ratio, as the end of a sentence.
+pub fn Dataset.reason_against_ratio(self, dial: Int) -> Text? {
+  match try @bars[dial] {
+    :degrees => "it's in degrees, so its zero may not mean none"
+    :not_positive(line) => "line {line} has zero or less"
+  }
+}
 
 // The first and last line of each row that has several, be it the header, a dot or a skipped row.
 pub fn Dataset.joined_lines(self) -> List<(Int, Int)> {

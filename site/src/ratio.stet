@@ -1,6 +1,6 @@
 // Comparing a column by ratio, so that 10 to 20 is the same step as 100 to 200.
 import big { Integer }
-import ./levels { lowest }
+import ./levels { highest, lowest }
 
 // Ratios and their logarithms are whole numbers, with this many bits after the point.
 const places = 96
@@ -8,6 +8,20 @@ const one = Integer.from_int(1).shl(places)
 
 // Up to this ratio, the logarithm bends by far less than a level.
 const nearly_one = one.add_int(levels.top_level)
+
+// The positions of the dials that are by ratio, in order.
+pub type Switches = List<Int>
+
+// Why a column can't be by ratio. `line` is that of the first complete row with zero or less.
+pub type Bar = degrees | not_positive(line: Int)
+
+pub fn has_degree_sign(text: Str) -> Bool {
+  text.contains("°") or text.contains("℃") or text.contains("℉")
+}
+
+pub fn spans_tenfold(values: [Integer]) -> Bool {
+  not values.is_empty() and highest(values).compare(lowest(values).mul_int(10)) >= 0
+}
 
 // The logarithms of positive values, in a unit and from a zero of their own. Each value is divided
 // by the lowest before anything is rounded, so every unit gives the very same levels.
