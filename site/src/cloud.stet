@@ -100,6 +100,14 @@ pub fn Cloud.long_way(self, edit rng: Rng) -> Vector {
   direction
 }
 
+// The same points, in just these dimensions.
+pub fn Cloud.only(self, places: [Int]) -> Cloud {
+  Cloud {
+    points: @points.map(point => places.map(place => point[place])),
+    correlations: places.map(row => places.map(place => @correlations[row][place])),
+  }
+}
+
 // The same cloud with at most `count` of its points, picked at random.
 pub fn Cloud.thinned(self, count: Size, edit rng: Rng) -> Cloud {
   Cloud { points: rng.sample(@points, count), correlations: @correlations }

@@ -4,7 +4,7 @@ import ./cloud { Cloud }
 import ./column { Notation }
 import ./levels
 import ./number { Number }
-import ./ratio { Bar }
+import ./ratio { Bar, Switches }
 import ./sheet { Row }
 import ./source { Source }
 
@@ -135,6 +135,10 @@ pub fn Dataset.can_be_tuned(self) -> Bool { @dials.size >= fewest_dials }
 
 pub fn Dataset.can_be_by_ratio(self, dial: Int) -> Bool {
   0 <= dial < @bars.size and @bars[dial] is none
+}
+
+pub fn Dataset.all_by_ratio(self) -> Switches {
+  List.filled_by(@dials.size, dial => dial).filter(dial => @can_be_by_ratio(dial))
 }
 
 // Says why a dial can't be by ratio, as the end of a sentence.
