@@ -2,7 +2,8 @@
 // the browser's storage, it gets onto the band only through `admit`.
 import json { Json }
 import ./cloud { Cloud }
-import ./likeness { differ, repeats_any }
+import ./clouds { Clouds }
+import ./likeness { Landmark, differ, repeats_any }
 import ./plane { Plane }
 import ./signal { Score, score }
 
@@ -137,7 +138,12 @@ fn Band.judge_as_station(self, view: Plane, start: Plane) -> Verdict {
   if score(@cloud, view) > score(@cloud, start) { :saved } else { :no_better }
 }
 
-pub fn Band.planes(self) -> List<Plane> { @stations.map(station => station.find.plane) }
+pub fn Band.landmarks(self) -> List<Landmark> {
+  clouds = Clouds.without_ratios(@cloud)
+  @stations.map(station => Landmark(clouds, station.find.plane, [], []))
+}
+
+fn Band.planes(self) -> List<Plane> { @stations.map(station => station.find.plane) }
 
 pub fn Band.finds(self) -> List<Find> { @stations.map(station => station.find) }
 

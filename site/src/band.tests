@@ -80,7 +80,7 @@ fn stations_for(gap: Gap, rows: Rows, columns: Columns, seed: Int) -> Int {
   var band = Band(cloud_of(gap.rows(rows, columns, seed)), [])
   start = facing(2, 3, dimensions: columns)
   for press in 0..3 {
-    for peak in hunt.peaks(band.cloud, start, band.planes(), press) {
+    for peak in hunt.peaks(band.cloud, start, band.landmarks(), press) {
       _ = band.offer(found(band.stations.size, peak, start))
     }
   }

@@ -90,6 +90,10 @@ pub fn Cloud.covariance(self, a: [F64], b: [F64]) -> F64 {
   total
 }
 
+pub fn Cloud.covariance_with(self, column: Int, direction: [F64]) -> F64 {
+  dot(@correlations[column], direction)
+}
+
 // A random direction that leans toward those in which the cloud is longest.
 pub fn Cloud.long_way(self, edit rng: Rng) -> Vector {
   var direction = vector.at_random(@dimensions(), edit rng)

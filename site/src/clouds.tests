@@ -1,8 +1,6 @@
 import random
+import ./helpers { clouds_of, switches_of }
 import ./shadow { Point }
-import ./source { Source }
-
-fn clouds_of(text: Str) -> Clouds { Clouds(dataset.read(Source { text })) }
 
 fn are_near(a: [Point], b: [Point]) -> Bool {
   a.size == b.size and List.filled_by(a.size, at => a[at].distance_to(b[at])).all(gap => gap < 1e-7)
@@ -47,7 +45,7 @@ test "multiplying the columns gives the very same cloud, whatever the switches" 
     List.filled_by(3, at => "{row[at] * factors[at].0}e{factors[at].1}").join(",")
   })
 
-  by_ratio = List.filled_by(3, dial => dial).filter(dial => switches[dial])
+  by_ratio = switches_of(switches)
   cloud = clouds_of(before.join("\n")).by(by_ratio).value
   expect cloud.points.size == all.size and cloud == clouds_of(after.join("\n")).by(by_ratio).value
 }
@@ -55,7 +53,7 @@ test "multiplying the columns gives the very same cloud, whatever the switches" 
 test "each picture is a shadow of the cloud that has both" (seed: Int, switches: [Bool; 3]) {
   var rng = random.new(seed)
   (clouds, view) = (clouds_of(five_shells), plane.at_random(3, edit rng))
-  by_ratio = List.filled_by(3, dial => dial).filter(dial => switches[dial])
+  by_ratio = switches_of(switches)
   expect are_near(
     shadow.picture(clouds.both.value, clouds.in_both(view, by_ratio)),
     shadow.picture(clouds.by(by_ratio).value, view),

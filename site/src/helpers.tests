@@ -3,7 +3,10 @@ import big { Integer }
 import math { tau }
 import random { Rng }
 import ./cloud { Cloud }
+import ./clouds { Clouds }
+import ./dataset
 import ./plane { Plane }
+import ./source { Source }
 import ./vector
 
 pub fn cloud_of(rows: [List<F64>]) -> Cloud {
@@ -12,6 +15,18 @@ pub fn cloud_of(rows: [List<F64>]) -> Cloud {
     column => rows.map(row => Integer.from_int((row[column] * 1e6).to_int_clamped())),
   )
   Cloud(rows.size, columns)
+}
+
+pub fn clouds_of(text: Str) -> Clouds { Clouds(dataset.read(Source { text })) }
+
+// The positions of those that are on.
+pub fn switches_of(are_on: [Bool]) -> List<Int> {
+  List.filled_by(are_on.size, dial => dial).filter(dial => are_on[dial])
+}
+
+// The planted shapes, in columns that have to be by ratio to show them.
+pub fn grown_rows(count: Size = 300) -> List<List<F64>> {
+  planted_rows(count: count).map(row => row.map(value => 1000.0 * (2.0 * value).exp()))
 }
 
 // Columns 0 and 1 make a ring, 2 and 3 make three clumps, and 4 and 5 are static.

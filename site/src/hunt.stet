@@ -6,7 +6,7 @@
 // blurred copy of a station slides back onto it, and isn't mistaken for a new one.
 import random { Rng }
 import ./cloud { Cloud }
-import ./likeness { likeness, unrelated }
+import ./likeness { Landmark, unrelated }
 import ./plane { Plane }
 import ./recipe
 import ./signal { clarity }
@@ -22,7 +22,7 @@ const fine_degrees: List<F64> = [20.0, 12.0, 8.0, 8.0, 5.0, 3.0, 2.0, 1.0]
 const most_rows = 700
 
 // The peaks that were found, with the most worthwhile first. The same seed gives the same peaks.
-pub fn peaks(whole: Cloud, start: Plane, taken: [Plane], seed: Int) -> List<Plane> {
+pub fn peaks(whole: Cloud, start: Plane, taken: [Landmark], seed: Int) -> List<Plane> {
   var rng = random.new(seed)
   cloud = whole.thinned(most_rows, edit rng)
   starts = starts_in(cloud, start, taken, edit rng)
@@ -52,17 +52,17 @@ pub fn reach_of_chance(cloud: Cloud) -> Int {
 }
 
 // Whether a view owes little to any station, and doesn't just pair up axes that they have already.
-pub fn is_fresh(cloud: Cloud, view: Plane, taken: [Plane]) -> Bool {
+pub fn is_fresh(cloud: Cloud, view: Plane, taken: [Landmark]) -> Bool {
   overlap(cloud, view, taken) < 0.3
 }
 
 // Where the rough climbs begin. With many columns, a random view is too faint to climb from, so
 // several kinds of likely place are tried.
-fn starts_in(cloud: Cloud, current: Plane, taken: [Plane], edit rng: Rng) -> List<List<Vector>> {
+fn starts_in(cloud: Cloud, current: Plane, taken: [Landmark], edit rng: Rng) -> List<List<Vector>> {
   // The person may have tuned in most of a station already, or two columns alone may show one.
   likely = [current] + best_first(cloud, plain_plots(cloud.dimensions()), taken)[..plain_starts]
   var starts = likely.map(view => directions_from(cloud, [view.across, view.up], edit rng))
-  used = unrelated(cloud, taken.flat_map(station => [station.across, station.up]))
+  used = unrelated(cloud, taken.flat_map(station => [station.plane.across, station.plane.up]))
   for attempt in 0..random_starts {
     if attempt % 3 == 0 {
       // Groups that differ in many columns at once stretch the cloud along their differences.
@@ -98,18 +98,18 @@ fn plain_plots(size: Size) -> List<Plane> {
 
 // A fair signal that's new is worth more than a strong one that borrows an axis from a station, and
 // that's worth more than the faint lumps in static.
-fn worth(cloud: Cloud, view: Plane, taken: [Plane]) -> F64 {
+fn worth(cloud: Cloud, view: Plane, taken: [Landmark]) -> F64 {
   clarity(cloud, view) * (-2.5 * overlap(cloud, view, taken)).exp()
 }
 
 // How alike the view is to the station that it's most like.
-fn overlap(cloud: Cloud, view: Plane, taken: [Plane]) -> F64 {
+fn overlap(cloud: Cloud, view: Plane, taken: [Landmark]) -> F64 {
   var most = 0.0
-  for station in taken { most = max(most, likeness(cloud, station, view)) }
+  for station in taken { most = max(most, station.likeness_to(cloud, view)) }
   most
 }
 
-fn best_first(cloud: Cloud, views: [Plane], taken: [Plane]) -> List<Plane> {
+fn best_first(cloud: Cloud, views: [Plane], taken: [Landmark]) -> List<Plane> {
   var rated = views.map(view => (worth(cloud, view, taken), view))
   rated.sort_with((a, b) => a.0 > b.0)
   rated.map(pair => pair.1)
@@ -124,7 +124,7 @@ fn directions_from(cloud: Cloud, first: List<Vector>, edit rng: Rng) -> List<Vec
 
 // The first two directions are the view's axes. This tips each toward each of the hidden ones in
 // turn, and keeps the tips that help.
-fn climb(cloud: Cloud, from: [Vector], steps: [F64], taken: [Plane]) -> Plane? {
+fn climb(cloud: Cloud, from: [Vector], steps: [F64], taken: [Landmark]) -> Plane? {
   if from.size < 2 { return none }
   var directions: List<Vector> = from
   var best = worth(cloud, plane.through(directions[0], directions[1]), taken)

@@ -1,7 +1,10 @@
+import ./clouds { Clouds }
 import ./helpers { cloud_of, facing, planted_rows }
+import ./likeness { likeness }
 
 fn best_peak(cloud: Cloud, taken: [Plane]) -> Plane {
-  peaks(cloud, facing(4, 5), taken, each(1, 2, 3))[0]
+  landmarks = taken.map(view => Landmark(Clouds.without_ratios(cloud), view, [], []))
+  peaks(cloud, facing(4, 5), landmarks, each(1, 2, 3))[0]
 }
 
 test "the hunt finds the clumps first" {

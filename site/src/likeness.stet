@@ -2,6 +2,7 @@
 // columns that go together give one picture from many angles.
 import random
 import ./cloud { Cloud }
+import ./clouds { Clouds }
 import ./plane { Plane }
 import ./shadow { Point }
 import ./signal
@@ -59,6 +60,31 @@ pub fn likeness(cloud: Cloud, a: Plane, b: Plane) -> F64 {
   }
 
   shared / F64(max(max(of_a.size, of_b.size), 1))
+}
+
+// A picture that a hunt steers by, which may have other switches than the cloud that's hunted.
+pub type Landmark {
+  pub readonly plane: Plane,
+  // How each of its unrelated axes goes with each column of the hunted cloud.
+  ties: List<Vector>,
+}
+
+pub fn Landmark.new(clouds: Clouds, plane: Plane, by_ratio: [Int], hunted: [Int]) -> Landmark {
+  (both, wide) = (clouds.both.value, clouds.in_both(plane, by_ratio))
+  ties = unrelated(both, [wide.across, wide.up])
+    .map(axis => clouds.places_of(hunted).map(place => both.covariance_with(place, axis)))
+  Landmark { plane, ties }
+}
+
+// The same measure as `likeness`.
+pub fn Landmark.likeness_to(self, hunted: Cloud, view: Plane) -> F64 {
+  axes = unrelated(hunted, [view.across, view.up])
+  var shared = 0.0
+  for tie in @ties {
+    for axis in axes { shared += vector.dot(tie, axis).powi(2) }
+  }
+
+  shared / F64(max(max(@ties.size, axes.size), 1))
 }
 
 // One mistyped number can be most of a shadow's spread, and so make a copy seem new. On the screen

@@ -1,5 +1,5 @@
 import random
-import ./helpers { cloud_of, facing, planted_rows }
+import ./helpers { cloud_of, clouds_of, csv_of, facing, grown_rows, planted_rows, switches_of }
 import ./shadow { Point }
 
 test "a view doesn't differ from itself, spun, mirrored or nudged" (seed: Int, spin: u8) {
@@ -74,6 +74,20 @@ test "likeness is how much of one shadow the other predicts, in columns that go 
   expect differ(cloud, a, b) == differ(cloud, b, a)
   if share > 0.7 { expect not differ(cloud, a, b) }
   if share < 0.6 { expect differ(cloud, a, b) }
+}
+
+test "a landmark's likeness is how much of one shadow the other predicts, whatever their switches" (
+  seed: Int,
+  saved: [Bool; 6],
+  hunted: [Bool; 6],
+) {
+  var rng = random.new(seed)
+  clouds = clouds_of(csv_of("a,b,c,d,e,f", grown_rows(count: 40)))
+  (a, b) = (plane.at_random(6, edit rng), plane.at_random(6, edit rng))
+  (of_a, of_b) = (switches_of(saved), switches_of(hunted))
+  share = predictable(shadow.cast(clouds.by(of_a).value, a), shadow.cast(clouds.by(of_b).value, b))
+  expect (Landmark(clouds, a, of_a, of_b).likeness_to(clouds.by(of_b).value, b) - share).abs()
+    < 1e-6
 }
 
 // The mistake squashes the rest of its column, so leaning on that column moves only its own dot.

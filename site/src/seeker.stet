@@ -45,7 +45,8 @@ action seek() {
 
     // After its first find, a press goes on only for those that are well worth having.
     could_be_chance = signal.score(cloud, peak) <= chance
-    if count > 1 and (could_be_chance or not hunt.is_fresh(cloud, peak, stations.band.planes())) {
+    if count > 1
+        and (could_be_chance or not hunt.is_fresh(cloud, peak, stations.band.landmarks())) {
       return
     }
 
@@ -78,7 +79,7 @@ pub fn stop() {
 fn next_peaks(start: Plane) -> List<Plane> {
   @hunts += 1
   began = Clock.monotonic()
-  (cloud, avoided, seed) = (copy tuner.table.cloud, stations.band.planes(), @hunts)
+  (cloud, avoided, seed) = (copy tuner.table.cloud, stations.band.landmarks(), @hunts)
   peaks = await worker.run(() => hunt.peaks(cloud, start, avoided, seed))
     else hunt.peaks(cloud, start, avoided, seed)
   await sleep(pause - min(Clock.monotonic() - began, pause))
