@@ -1,115 +1,155 @@
-// The stations that have been saved for one cloud. Whatever a search proposes, and whatever was in
+// The stations that have been saved for one table. Whatever a search proposes, and whatever was in
 // the browser's storage, it gets onto the band only through `admit`.
 import json { Json }
 import ./cloud { Cloud }
 import ./clouds { Clouds }
 import ./likeness { Landmark, differ, repeats_any }
 import ./plane { Plane }
+import ./ratio { Switches }
 import ./signal { Score, score }
 
-// A view that Seek found, and the view that it started from.
-pub data Find { id: Int, name: Text, plane: Plane, start: Plane, could_be_chance: Bool = false }
+// A view that Seek found, the view that it started from, and the switches that both had.
+pub data Find {
+  id: Int,
+  name: Text,
+  plane: Plane,
+  start: Plane,
+  could_be_chance: Bool = false,
+  by_ratio: Switches = [],
+}
+
 pub Find is Json
 
-pub data Station { find: Find, score: Score, start_score: Score }
+pub data Station { find: Find, cloud: Frozen<Cloud>, score: Score, start_score: Score }
 
-pub type Verdict = saved | no_better | already_saved
+pub type Verdict = saved | no_better | already_saved | barred
 
 pub type Band {
-  pub readonly cloud: Cloud,
+  pub readonly clouds: Clouds,
   pub readonly stations: List<Station>,
   // Finds from before an edit, which don't keep the rules on these rows.
   pub readonly hidden: List<Find>,
 }
+  // A station's cloud comes from its own switches, each of which can be on.
+  claim every station in @stations {
+    @clouds.allow(station.find.by_ratio)
+      and identical(station.cloud, @clouds.by(station.find.by_ratio))
+  }
   // The scores that a station shows are the real ones, and it beats the view that Seek started
   // from.
   claim every station in @stations {
-    station.score == score(@cloud, station.find.plane)
-      and station.start_score == score(@cloud, station.find.start)
+    station.score == score(station.cloud.value, station.find.plane)
+      and station.start_score == score(station.cloud.value, station.find.start)
       and station.score > station.start_score
   }
   // Each station differs from every one that was saved before it.
   claim every later in 0..@stations.size {
     every earlier in 0..later {
-      differ(@cloud, @stations[earlier].find.plane, @stations[later].find.plane)
+      @stations[earlier].find.differs_from(@stations[later].find, @clouds)
     }
   }
   // None is hidden without cause.
   claim every find in @hidden {
-    score(@cloud, find.plane) <= score(@cloud, find.start)
-      or any station in @stations { not differ(@cloud, station.find.plane, find.plane) }
+    not @clouds.allow(find.by_ratio)
+      or not find.beats_start(@clouds)
+      or any station in @stations { not station.find.differs_from(find, @clouds) }
   }
 
-pub fn Band.new(cloud: Cloud, finds: [Find]) -> Band {
-  claim identical(result.cloud, cloud)
+pub fn Band.new(clouds: Clouds, finds: [Find]) -> Band {
+  claim identical(result.clouds, clouds)
 
   // Each find that's undamaged is shown, or else counted among the hidden.
-  claim every find in finds { not find.fits(cloud) or result.has(find.id) }
+  claim every find in finds { not find.fits(clouds) or result.has(find.id) }
 
   // Stations that kept the rules all come back, in their order.
-  claim if every at in 0..finds.size { belongs_after(finds[..at], finds[at], cloud) } {
+  claim if every at in 0..finds.size { belongs_after(finds[..at], finds[at], clouds) } {
     result.stations.size == finds.size
       and every at, find in finds { identical(result.stations[at].find, find) }
   }
 
-  var band = Band { cloud, stations: [], hidden: [] }
+  var band = Band { clouds, stations: [], hidden: [] }
   for at, find in finds {
-    invariant every done in 0..at { not finds[done].fits(cloud) or band.has(finds[done].id) }
-    invariant if every done in 0..finds.size { belongs_after(finds[..done], finds[done], cloud) } {
+    invariant every done in 0..at { not finds[done].fits(clouds) or band.has(finds[done].id) }
+    invariant if every done in 0..finds.size { belongs_after(finds[..done], finds[done], clouds) } {
       band.stations.size == at
         and band.hidden.is_empty()
         and every done in 0..at { identical(band.stations[done].find, finds[done]) }
     }
 
-    if not find.fits(cloud) or band.has(find.id) { continue }
+    if not find.fits(clouds) or band.has(find.id) { continue }
     if band.admit(find) != :saved { band.hidden.push(find) }
   }
 
   band
 }
 
-fn Find.fits(self, cloud: Cloud) -> Bool {
-  @plane.fits(cloud.dimensions()) and @start.fits(cloud.dimensions())
+fn Find.fits(self, clouds: Clouds) -> Bool {
+  @plane.fits(clouds.dials())
+    and @start.fits(clouds.dials())
+    and @by_ratio.all(dial => 0 <= dial < clouds.dials())
+}
+
+spec fn Find.beats_start(self, clouds: Clouds) -> Bool {
+  score(clouds.by(@by_ratio).value, @plane) > score(clouds.by(@by_ratio).value, @start)
+}
+
+// Each picture has its own switches.
+spec fn Find.differs_from(self, later: Find, clouds: Clouds) -> Bool {
+  differ(
+    clouds.both.value,
+    clouds.in_both(@plane, @by_ratio),
+    clouds.in_both(later.plane, later.by_ratio),
+  )
 }
 
 fn Band.has(self, id: Int) -> Bool { @shows(id) or @hidden.any(find => find.id == id) }
 
 pub fn Band.shows(self, id: Int) -> Bool { @stations.any(station => station.find.id == id) }
 
-spec fn belongs_after(earlier: [Find], find: Find, cloud: Cloud) -> Bool {
-  find.plane.fits(cloud.dimensions())
-    and find.start.fits(cloud.dimensions())
-    and score(cloud, find.plane) > score(cloud, find.start)
-    and every other in earlier {
-      other.id != find.id and differ(cloud, other.plane, find.plane)
-    }
+spec fn belongs_after(earlier: [Find], find: Find, clouds: Clouds) -> Bool {
+  find.plane.fits(clouds.dials())
+    and find.start.fits(clouds.dials())
+    and (every dial in find.by_ratio { 0 <= dial < clouds.dials() })
+    and clouds.allow(find.by_ratio)
+    and find.beats_start(clouds)
+    and every other in earlier { other.id != find.id and other.differs_from(find, clouds) }
 }
 
 // What would become of a view that Seek offered.
-pub fn Band.judge(self, view: Plane, start: Plane) -> Verdict {
-  if repeats_any(@cloud, view, @planes()) { :already_saved } else { @judge_as_station(view, start) }
+pub fn Band.judge(self, view: Plane, start: Plane, by_ratio: [Int]) -> Verdict {
+  if not @clouds.allow(by_ratio) { return :barred }
+  if @is_repeated_by(view, by_ratio) { return :already_saved }
+  @judge_as_station(view, start, by_ratio)
 }
 
 // Seek's way onto the band. It's stricter than the way back for a station that was saved before.
 pub fn Band.offer(edit self, find: Find) -> Verdict {
-  spec is_repeat = repeats_any(old @cloud, find.plane, old @planes())
-
-  claim (result == :saved) == (not is_repeat and (old self).would_keep(find))
+  claim (result == :saved)
+    == ((old self).would_keep(find) and not (old self).is_repeated_by(find.plane, find.by_ratio))
   claim if result == :saved { @is_one_more_than(old self, find) } else { identical(self, old self) }
 
-  if repeats_any(@cloud, find.plane, @planes()) { :already_saved } else { @admit(find) }
+  if not @clouds.allow(find.by_ratio) { return :barred }
+  if @is_repeated_by(find.plane, find.by_ratio) { :already_saved } else { @admit(find) }
+}
+
+fn Band.is_repeated_by(self, view: Plane, by_ratio: [Int]) -> Bool {
+  saved = @stations.map(station => @clouds.in_both(station.find.plane, station.find.by_ratio))
+  repeats_any(@clouds.both.value, @clouds.in_both(view, by_ratio), saved, @clouds.dials())
 }
 
 fn Band.admit(edit self, find: Find) -> Verdict {
   claim (result == :saved) == (old self).would_keep(find)
   claim if result == :saved { @is_one_more_than(old self, find) } else { identical(self, old self) }
 
-  verdict = @judge_as_station(find.plane, find.start)
+  if not @clouds.allow(find.by_ratio) { return :barred }
+  verdict = @judge_as_station(find.plane, find.start, find.by_ratio)
   if verdict == :saved {
+    cloud = @clouds.by(find.by_ratio)
     @stations.push(Station {
       find,
-      score: score(@cloud, find.plane),
-      start_score: score(@cloud, find.start),
+      score: score(cloud.value, find.plane),
+      start_score: score(cloud.value, find.start),
+      cloud,
     })
   }
 
@@ -117,33 +157,35 @@ fn Band.admit(edit self, find: Find) -> Verdict {
 }
 
 spec fn Band.would_keep(self, find: Find) -> Bool {
-  score(@cloud, find.plane) > score(@cloud, find.start)
-    and every station in @stations { differ(@cloud, station.find.plane, find.plane) }
+  @clouds.allow(find.by_ratio)
+    and find.beats_start(@clouds)
+    and every station in @stations { station.find.differs_from(find, @clouds) }
 }
 
 // Saving a station never costs another.
 spec fn Band.is_one_more_than(self, before: Band, find: Find) -> Bool {
-  identical(@cloud, before.cloud)
+  identical(@clouds, before.clouds)
     and identical(@hidden, before.hidden)
     and @stations.size == before.stations.size + 1
     and identical(@stations[@stations.size - 1].find, find)
     and every i, station in before.stations { identical(@stations[i], station) }
 }
 
-fn Band.judge_as_station(self, view: Plane, start: Plane) -> Verdict {
-  if @stations.any(station => not differ(@cloud, station.find.plane, view)) {
-    return :already_saved
-  }
+fn Band.judge_as_station(self, view: Plane, start: Plane, by_ratio: [Int]) -> Verdict {
+  wide = @clouds.in_both(view, by_ratio)
+  are_all_different = @stations.all(station => {
+    differ(@clouds.both.value, @clouds.in_both(station.find.plane, station.find.by_ratio), wide)
+  })
 
-  if score(@cloud, view) > score(@cloud, start) { :saved } else { :no_better }
+  if not are_all_different { return :already_saved }
+  cloud = @clouds.by(by_ratio)
+  if score(cloud.value, view) > score(cloud.value, start) { :saved } else { :no_better }
 }
 
-pub fn Band.landmarks(self) -> List<Landmark> {
-  clouds = Clouds.without_ratios(@cloud)
-  @stations.map(station => Landmark(clouds, station.find.plane, [], []))
+// The stations, for a hunt that has these switches.
+pub fn Band.landmarks(self, hunted: [Int]) -> List<Landmark> {
+  @stations.map(station => Landmark(@clouds, station.find.plane, station.find.by_ratio, hunted))
 }
-
-fn Band.planes(self) -> List<Plane> { @stations.map(station => station.find.plane) }
 
 pub fn Band.finds(self) -> List<Find> { @stations.map(station => station.find) }
 

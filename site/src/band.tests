@@ -1,5 +1,7 @@
 import random
-import ./helpers { bell_rows, cloud_of, facing, planted_rows, with_stripes }
+import ./helpers {
+  bell_rows, cloud_of, clouds_of, csv_of, facing, grown_rows, planted_rows, with_stripes,
+}
 import ./hunt
 import ./shadow
 import ./vector
@@ -12,8 +14,10 @@ fn found(id: Int, view: Plane, start: Plane) -> Find {
   Find { id, name: "Station {id}", plane: view, start }
 }
 
+fn plain_band(cloud: Cloud, finds: [Find]) -> Band { Band(Clouds.without_ratios(cloud), finds) }
+
 test "a find is saved only if it beats its start and is new" {
-  var band = Band(cloud_of(planted_rows()), [])
+  var band = plain_band(cloud_of(planted_rows()), [])
   expect band.offer(found(1, ring, ring)) == :no_better
   expect band.offer(found(2, ring, clumps)) == :no_better
   expect band.offer(found(3, ring, static)) == :saved
@@ -24,7 +28,7 @@ test "a find is saved only if it beats its start and is new" {
 }
 
 test "stored finds are held to the same rules, and damaged ones are dropped" {
-  band = Band(cloud_of(planted_rows()), [
+  band = plain_band(cloud_of(planted_rows()), [
     found(2, facing(0, 1, dimensions: 3), static),
     found(3, Plane { ..ring, up: ring.across }, static),
     found(4, static, ring),
@@ -38,7 +42,7 @@ test "stored finds are held to the same rules, and damaged ones are dropped" {
 
 test "a stored find whose starting view is damaged is dropped" {
   start = each(facing(0, 1, dimensions: 3), Plane { ..static, up: static.across })
-  expect Band(cloud_of(planted_rows()), [found(1, ring, start)]).stations.is_empty()
+  expect plain_band(cloud_of(planted_rows()), [found(1, ring, start)]).stations.is_empty()
 }
 
 // Groups that differ along one direction only.
@@ -77,15 +81,15 @@ type Columns = Int where 4 <= it <= 8
 
 // How many stations show the gap, once every peak of three hunts has been offered.
 fn stations_for(gap: Gap, rows: Rows, columns: Columns, seed: Int) -> Int {
-  var band = Band(cloud_of(gap.rows(rows, columns, seed)), [])
+  var band = plain_band(cloud_of(gap.rows(rows, columns, seed)), [])
   start = facing(2, 3, dimensions: columns)
   for press in 0..3 {
-    for peak in hunt.peaks(band.cloud, start, band.landmarks(), press) {
+    for peak in hunt.peaks(band.clouds.plain.value, start, band.landmarks([]), press) {
       _ = band.offer(found(band.stations.size, peak, start))
     }
   }
 
-  band.stations.count(station => shows(gap, band.cloud, station.find.plane))
+  band.stations.count(station => shows(gap, station.cloud.value, station.find.plane))
 }
 
 test "whatever the hunts offer, one gap gets one station" (
@@ -108,7 +112,7 @@ test "a view that shares a direction is new just if it has a shape of its own, h
 ) {
   var rng = random.new(seed)
   rows = planted_rows().map(row => row + vector.at_random(2, edit rng))
-  var band = Band(cloud_of(with_stripes(with_stripes(rows, 1), 2)), [])
+  var band = plain_band(cloud_of(with_stripes(with_stripes(rows, 1), 2)), [])
   (haze, banded, ribbed) = (6, 8, 9)
   (saved, offered, verdict) = each(
     ((banded, haze), (banded, 7), Verdict.already_saved),
@@ -130,9 +134,9 @@ test "stations that repeat a gap come back from storage and from Undo, as they w
   start = facing(4, 5, dimensions: 7)
   (first, second) =
     (found(1, facing(6, 4, dimensions: 7), start), found(2, facing(6, 5, dimensions: 7), start))
-  expect Band(cloud, [first, second]).stations.size == 2
-  var band = Band(cloud, [first])
-  expect band.judge(second.plane, start) == :already_saved and band.admit(second) == :saved
+  expect plain_band(cloud, [first, second]).stations.size == 2
+  var band = plain_band(cloud, [first])
+  expect band.judge(second.plane, start, []) == :already_saved and band.admit(second) == :saved
 }
 
 test "a find that fails the rules is hidden and keeps its name, and a damaged one isn't counted" {
@@ -142,7 +146,7 @@ test "a find that fails the rules is hidden and keeps its name, and a damaged on
     found(3, ring, static),
     found(4, facing(0, 1, dimensions: 3), static),
   ]
-  band = Band(cloud_of(planted_rows()), finds)
+  band = plain_band(cloud_of(planted_rows()), finds)
   expect band.hidden == [finds[0], finds[2]] and band.free_name() == "Station 4"
 }
 
@@ -151,4 +155,52 @@ test "a station that comes back has its old angle, and the name that it was give
   waiting = [found(2, clumps, static), Find { ..found(1, clumps, ring), name: "Old" }]
   expect merged([plain, named], waiting) == [Find { ..waiting[1], name: "Year" }, waiting[0]]
   expect merged([plain], waiting)[0].name == "Station 1"
+}
+
+const all_six: Switches = [0, 1, 2, 3, 4, 5]
+
+fn found_by(by_ratio: Switches, id: Int, view: Plane, start: Plane) -> Find {
+  Find { ..found(id, view, start), by_ratio }
+}
+
+test "a station and its start are scored with its own switches" {
+  var band = Band(clouds_of(csv_of("a,b,c,d,e,f", grown_rows())), [])
+  expect band.offer(found(1, ring, static)) == :no_better
+  expect band.offer(found_by(all_six, 2, ring, static)) == :saved
+  by_hand = cloud_of(planted_rows())
+  expect band.stations.map(station => (station.score, station.start_score))
+    == [(score(by_hand, ring), score(by_hand, static))]
+}
+
+// The logarithm of a narrow column is much like the column, and that of a wide one isn't.
+test "one angle with other switches is another station just if it's another picture" {
+  narrow = clouds_of(csv_of("a,b,c,d,e,f", planted_rows().map(row => row.map(z => 30.0 + z))))
+  wide =
+    clouds_of(csv_of("a,b,c,d,e,f", planted_rows().map(row => row.map(z => 1e9 * (5.0 * z).exp()))))
+  start = plane.through([1.0, 0.0, 1.0, 0.0, 1.0, 0.0], [0.0, 1.0, 0.0, 1.0, 0.0, 1.0])
+  (plain, by_ratio) = (found(1, ring, start), found_by(all_six, 2, ring, static))
+  finds = each([plain, by_ratio], [by_ratio, plain])
+  expect Band(narrow, finds).finds() == finds[..1] and Band(narrow, finds).hidden == finds[1..]
+  expect Band(wide, finds).finds() == finds
+}
+
+test "a gap isn't saved again with other switches" {
+  rows = with_stripes(bell_rows(200, 5, 1, _ => false).map(row => row.map(z => 30.0 + 3.0 * z)), 1)
+  (first, second) = each((all_six[..0], all_six[..5]), (all_six[..5], all_six[..0]))
+  var band = Band(clouds_of(csv_of("a,b,c,d,e,Banded", rows)), [])
+  expect band.offer(found_by(first, 1, facing(5, 0), clumps)) == :saved
+  expect band.offer(found_by(second, 2, facing(5, 1), clumps)) == :already_saved
+}
+
+test "a find with a column that can't be by ratio is hidden, and one with no such dial is dropped" {
+  var rows = grown_rows()
+  rows[7][5] = 0.0
+  finds = [
+    found_by(all_six, 1, ring, static),
+    found_by([0, 1, 4], 2, ring, facing(4, 2)),
+    found_by([each(-1, 6)], 3, clumps, static),
+  ]
+  var band = Band(clouds_of(csv_of("a,b,c,d,e,f", rows)), finds)
+  expect band.hidden == finds[..1] and band.finds() == finds[1..2]
+  expect band.offer(found_by(all_six, 4, clumps, static)) == :barred
 }

@@ -51,7 +51,7 @@ pub fn follow(before: [Column]) {
 fn match_stations() -> Map<Int, (Plane, Grouping)> {
   var matches = Map<Int, (Plane, Grouping)>()
   for find in stations.band.finds() {
-    dots = shadow.picture(stations.band.cloud, find.plane)
+    dots = shadow.picture(tuner.table.cloud, find.plane)
     if grouping.shown_by(dots, @groupings) is some(shown) { matches[find.id] = (find.plane, shown) }
   }
 

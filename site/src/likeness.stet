@@ -23,10 +23,11 @@ pub fn differ(cloud: Cloud, a: Plane, b: Plane) -> Bool {
 
 // Whether the view's only shape lies along a direction that one of the stations shows, with plain
 // haze the other way. Such a view is only half like the station, and yet shows nothing new.
-pub fn repeats_any(cloud: Cloud, view: Plane, stations: [Plane]) -> Bool {
+// `columns` is how many the hunt had to turn.
+pub fn repeats_any(cloud: Cloud, view: Plane, stations: [Plane], columns: Size) -> Bool {
   if stations.is_empty() { return false }
   few = few_of(cloud)
-  along = only_shape_in(on_screen(few, view), cloud.dimensions()) else return false
+  along = only_shape_in(on_screen(few, view), columns) else return false
   stations.any(station => predicted(along, on_screen(few, station)) >= too_alike)
 }
 

@@ -38,7 +38,7 @@ action seek() {
   chance = await worker.run(() => hunt.reach_of_chance(cloud)) else hunt.reach_of_chance(cloud)
   for count in 1..=most_stations_a_press {
     peaks = await next_peaks(start)
-    peak = peaks.first_where(view => stations.band.judge(view, start) == :saved) else {
+    peak = peaks.first_where(view => stations.band.judge(view, start, []) == :saved) else {
       if count == 1 { give_up(peaks, start) }
       return
     }
@@ -46,7 +46,7 @@ action seek() {
     // After its first find, a press goes on only for those that are well worth having.
     could_be_chance = signal.score(cloud, peak) <= chance
     if count > 1
-        and (could_be_chance or not hunt.is_fresh(cloud, peak, stations.band.landmarks())) {
+        and (could_be_chance or not hunt.is_fresh(cloud, peak, stations.band.landmarks([]))) {
       return
     }
 
@@ -79,7 +79,7 @@ pub fn stop() {
 fn next_peaks(start: Plane) -> List<Plane> {
   @hunts += 1
   began = Clock.monotonic()
-  (cloud, avoided, seed) = (copy tuner.table.cloud, stations.band.landmarks(), @hunts)
+  (cloud, avoided, seed) = (copy tuner.table.cloud, stations.band.landmarks([]), @hunts)
   peaks = await worker.run(() => hunt.peaks(cloud, start, avoided, seed))
     else hunt.peaks(cloud, start, avoided, seed)
   await sleep(pause - min(Clock.monotonic() - began, pause))
@@ -88,7 +88,7 @@ fn next_peaks(start: Plane) -> List<Plane> {
 
 fn give_up(peaks: [Plane], start: Plane) {
   are_all_saved =
-    not peaks.is_empty() and peaks.all(view => stations.band.judge(view, start) == :already_saved)
+    not peaks.is_empty() and peaks.all(view => stations.band.judge(view, start, []) == :already_saved)
   @report = if are_all_saved {
     :none_new
   } else {

@@ -4,6 +4,7 @@ import storage
 import widgets/toasts
 import ./band { Band, Find, Verdict }
 import ./cloud { Cloud }
+import ./clouds { Clouds }
 import ./kinship { Kinship }
 import ./tuner
 
@@ -20,7 +21,7 @@ live shelves = storage.slot("stations", Shelves {})
 pub live fingerprint = tuner.table.cloud.fingerprint()
 live shelf = finds_under(@fingerprint)
 
-pub live band = Band(tuner.table.cloud, @shelf)
+pub live band = Band(Clouds.without_ratios(tuner.table.cloud), @shelf)
 
 pub fn offer(find: Find) -> Verdict {
   var larger = copy @band
@@ -64,7 +65,7 @@ pub action forget(id: Int) {
     finds.find_where(find => hidden.has(find) and @band.shows(find.id)) else finds.size,
     forgotten,
   )
-  if Band(tuner.table.cloud, finds).shows(id) {
+  if Band(Clouds.without_ratios(tuner.table.cloud), finds).shows(id) {
     shelve(home, finds)
   } else {
     toasts.show("Seek has already found that station again.")
