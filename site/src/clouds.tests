@@ -1,19 +1,10 @@
 import random
-import ./helpers { clouds_of, switches_of }
+import ./helpers { clouds_of, five_shells, switches_of }
 import ./shadow { Point }
 
 fn are_near(a: [Point], b: [Point]) -> Bool {
   a.size == b.size and List.filled_by(a.size, at => a[at].distance_to(b[at])).all(gap => gap < 1e-7)
 }
-
-const five_shells = """
-  Kind,Length,Width,Weight
-  Limpet,10,4,10
-  Cockle,20,9,1
-  Whelk,40,5,1000
-  Murex,80,12,100
-  Conch,160,7,10000
-  """
 
 test "at any angle, the dots are where their logarithms would put them" (seed: Int) {
   var rng = random.new(seed)

@@ -1,10 +1,10 @@
 // Colors the dots by a column of words. Left to itself, color comes in as a station does, as on an
 // old television, using the column that the station keeps apart.
+import ./band { Station }
 import ./dataset { Column }
 import ./grouping { Grouping }
 import ./likeness { likeness }
 import ./paint
-import ./plane { Plane }
 import ./shadow
 import ./stations
 import ./tuner
@@ -16,7 +16,7 @@ var choice = Choice.automatic
 live groupings = grouping.all_in(tuner.table)
 
 // Each station that keeps a column's groups apart, by its id.
-pub live sorted_by: Map<Int, (Plane, Grouping)> = match_stations()
+pub live sorted_by: Map<Int, (Station, Grouping)> = match_stations()
 
 // The grouping in use, and how strong its colors are, from 0 to 1.
 live tint: (Grouping, F64)? = match @choice {
@@ -48,21 +48,27 @@ pub fn follow(before: [Column]) {
   }
 }
 
-fn match_stations() -> Map<Int, (Plane, Grouping)> {
-  var matches = Map<Int, (Plane, Grouping)>()
-  for find in stations.band.finds() {
-    dots = shadow.picture(tuner.table.cloud, find.plane)
-    if grouping.shown_by(dots, @groupings) is some(shown) { matches[find.id] = (find.plane, shown) }
+fn match_stations() -> Map<Int, (Station, Grouping)> {
+  var matches = Map<Int, (Station, Grouping)>()
+  for station in stations.band.stations {
+    dots = shadow.picture(station.cloud.value, station.find.plane)
+    if grouping.shown_by(dots, @groupings) is some(shown) {
+      matches[station.find.id] = (station, shown)
+    }
   }
 
   matches
 }
 
 fn nearest_station() -> (Grouping, F64)? {
-  (plane, shown) =
-    try @sorted_by.values().max_by(((plane, _)) => likeness(tuner.table.cloud, plane, tuner.angle))
-  strength = (likeness(tuner.table.cloud, plane, tuner.angle) - 0.7) / 0.25
+  (nearest, shown) = try @sorted_by.values().max_by(((station, _)) => nearness_of(station))
+  strength = (nearness_of(nearest) - 0.7) / 0.25
   if strength > 0.0 { (shown, min(strength, 1.0)) } else { none }
+}
+
+// This goes by the dials and the station's own switches, so flipping one leaves the colors.
+fn nearness_of(station: Station) -> F64 {
+  likeness(station.cloud.value, station.find.plane, tuner.angle)
 }
 
 fn choices() -> List<(Choice, Text)> {

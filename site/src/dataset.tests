@@ -1,3 +1,5 @@
+import ./helpers { ribbed_shells }
+
 fn dataset_of(text: Str) -> Dataset { read(Source { text }) }
 
 fn complaints(found: Dataset) -> List<Text> {
@@ -298,21 +300,12 @@ test "a title of any length costs no row its dot" (
   expect titled.kept.size == lines.size and titled.cloud == dataset_of(table).cloud
 }
 
-const ribbed = """
-  Kind,Length,Width,Ribs
-  Limpet,10,4,3
-  Cockle,20,9,0
-  Whelk,40,5,-2
-  Murex,100,12,40
-  Conch,0,7,?
-  Olive,30,6,8
-  """
-
 test "a column can't be by ratio if a complete row has zero or less, and the first is given" {
-  expect dataset_of(ribbed).bars == [none, none, :not_positive(3)]
-  expect dataset_of(ribbed.replace("9,0", "9,0.001")).bars == [none, none, :not_positive(4)]
-  expect dataset_of(ribbed.replace("9,0", "?,0")).bars == [none, none, :not_positive(4)]
-  expect dataset_of(ribbed.replace("?", "1")).bars == [:not_positive(6), none, :not_positive(3)]
+  expect dataset_of(ribbed_shells).bars == [none, none, :not_positive(3)]
+  expect dataset_of(ribbed_shells.replace("9,0", "9,0.001")).bars == [none, none, :not_positive(4)]
+  expect dataset_of(ribbed_shells.replace("9,0", "?,0")).bars == [none, none, :not_positive(4)]
+  expect dataset_of(ribbed_shells.replace("?", "1")).bars
+    == [:not_positive(6), none, :not_positive(3)]
 }
 
 test "a column can't be by ratio if its name or its cells have a degree sign" {
@@ -322,9 +315,9 @@ test "a column can't be by ratio if its name or its cells have a degree sign" {
 }
 
 test "ratios are suggested from ten times, in a column that can be by ratio" {
-  expect dataset_of(ribbed).suggests_ratios
+  expect dataset_of(ribbed_shells).suggests_ratios
   expect not dataset_of(
-    ribbed.replace("100", each("99", "99.99999999999999999999"))
+    ribbed_shells.replace("100", each("99", "99.99999999999999999999"))
   ).suggests_ratios
   expect dataset_of("a,b,c\n0.07,1,2\n0.7,2,3").suggests_ratios
 }

@@ -46,8 +46,41 @@ li,
   white-space: nowrap;
 }
 
+label {
+  display: flex;
+  flex: none;
+  gap: 0.4rem;
+  align-items: center;
+  min-height: 1.5rem;
+  margin-inline-start: auto;
+  font-size: 0.75rem;
+  font-weight: 400;
+}
+
+.all {
+  display: flex;
+  flex-wrap: wrap;
+  gap: 0.3rem 0.5rem;
+  align-items: center;
+  justify-content: space-between;
+  font-size: 0.85rem;
+}
+
+#suggestion {
+  margin: 0;
+  font-size: 0.85rem;
+  color: var(--phosphor);
+}
+
+.reason {
+  grid-column: 1 / -1;
+  margin: 0;
+  font-size: 0.75rem;
+  color: var(--muted-foreground);
+}
+
 /* The track is a tuning scale, with a longer mark where the column is out of the picture. */
-input {
+input[type="range"] {
   appearance: none;
   width: 100%;
   min-width: 0;

@@ -60,6 +60,40 @@ pub fn with_stripes(rows: [List<F64>], run: Int) -> List<List<F64>> {
   List.filled_by(rows.size, row => rows[row] + [F64(row / run % 2)])
 }
 
+// Three species that differ only in their proportions, from young to old.
+pub fn shells_of_all_ages(seed: Int) -> Text {
+  var rng = random.new(seed)
+  rows = List.filled_by(210, row => {
+    (species, wide, high) =
+      [("Whelk", 0.6, 0.4), ("Cone", 0.72, 0.4), ("Olive", 0.66, 0.5)][row / 70]
+    size = 30.0 * (rng.normal() / 2.0).exp()
+    (width, height) = (wide * size, high * size)
+    numbers = [size, width, height, 0.3 * size, size * width * height / 900.0]
+    "{species},{numbers.map(n => (n * (1.0 + 0.025 * rng.normal())).to_fixed(2)).join(",")}"
+  })
+
+  "Species,Length,Width,Height,Aperture,Weight\n" + rows.join("\n")
+}
+
+pub const five_shells = """
+  Kind,Length,Width,Weight
+  Limpet,10,4,10
+  Cockle,20,9,1
+  Whelk,40,5,1000
+  Murex,80,12,100
+  Conch,160,7,10000
+  """
+
+pub const ribbed_shells = """
+  Kind,Length,Width,Ribs
+  Limpet,10,4,3
+  Cockle,20,9,0
+  Whelk,40,5,-2
+  Murex,100,12,40
+  Conch,0,7,?
+  Olive,30,6,8
+  """
+
 pub fn csv_of(names: Str, rows: [List<F64>]) -> Text {
   "{names}\n" + rows.map(row => row.map(value => value.to_fixed(2)).join(",")).join("\n")
 }

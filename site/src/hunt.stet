@@ -23,6 +23,15 @@ const most_rows = 700
 
 // The peaks that were found, with the most worthwhile first. The same seed gives the same peaks.
 pub fn peaks(whole: Cloud, start: Plane, taken: [Landmark], seed: Int) -> List<Plane> {
+  // A station with other switches may show a blur of the very shape that these bring out. So one
+  // search ignores such stations, and they don't count against what's found.
+  same = taken.filter(station => station.has_same_switches)
+  var found = search(whole, start, taken, seed)
+  if same.size < taken.size { found += search(whole, start, same, seed) }
+  best_first(whole, found, same)
+}
+
+fn search(whole: Cloud, start: Plane, taken: [Landmark], seed: Int) -> List<Plane> {
   var rng = random.new(seed)
   cloud = whole.thinned(most_rows, edit rng)
   starts = starts_in(cloud, start, taken, edit rng)
@@ -35,7 +44,7 @@ pub fn peaks(whole: Cloud, start: Plane, taken: [Landmark], seed: Int) -> List<P
     }
   }
 
-  best_first(whole, found, taken)
+  found
 }
 
 // Search hard enough and even static has lumps, above all with few rows and many columns. This

@@ -1,5 +1,5 @@
 import ./clouds { Clouds }
-import ./helpers { cloud_of, facing, planted_rows }
+import ./helpers { cloud_of, clouds_of, csv_of, facing, planted_rows, shells_of_all_ages }
 import ./likeness { likeness }
 
 fn best_peak(cloud: Cloud, taken: [Plane]) -> Plane {
@@ -62,4 +62,22 @@ test "the hunt finds the clumps in a long table that's sorted by them" {
   sorted = List.filled_by(rows.size, i => rows[i % 1000 * 3 + i / 1000])
   cloud = cloud_of(sorted)
   expect likeness(cloud, peaks(cloud, facing(4, 5), [], 1)[0], facing(2, 3)) > 0.98
+}
+
+// The curve of weight against size is about 40% like the species' three clumps, which score over
+// 70. A blur of them that's less like it scores about 55.
+test "a station from before the switches doesn't steer the hunt off the species" {
+  set_time_limit(120s)
+  seed = each(1..=30)
+  (clouds, start) = (clouds_of(shells_of_all_ages(seed)), facing(0, 1, dimensions: 5))
+  (all, curve) = ([0, 1, 2, 3, 4], peaks(clouds.plain.value, start, [], seed)[0])
+  cloud = clouds.by(all).value
+  expect signal.score(cloud, peaks(cloud, start, [Landmark(clouds, curve, [], all)], seed)[0]) > 70
+}
+
+test "the hunt still gets past a shape that's saved with other switches" {
+  clouds = clouds_of(csv_of("a,b,c,d,e,f", planted_rows().map(row => row.map(z => 30.0 + z))))
+  cloud = clouds.by([2, 3]).value
+  found = peaks(cloud, facing(4, 5), [Landmark(clouds, facing(2, 3), [], [2, 3])], each(1, 2, 3))
+  expect found.any(peak => likeness(cloud, peak, facing(0, 1)) > 0.98)
 }

@@ -66,6 +66,7 @@ pub fn likeness(cloud: Cloud, a: Plane, b: Plane) -> F64 {
 // A picture that a hunt steers by, which may have other switches than the cloud that's hunted.
 pub type Landmark {
   pub readonly plane: Plane,
+  pub readonly has_same_switches: Bool,
   // How each of its unrelated axes goes with each column of the hunted cloud.
   ties: List<Vector>,
 }
@@ -74,7 +75,7 @@ pub fn Landmark.new(clouds: Clouds, plane: Plane, by_ratio: [Int], hunted: [Int]
   (both, wide) = (clouds.both.value, clouds.in_both(plane, by_ratio))
   ties = unrelated(both, [wide.across, wide.up])
     .map(axis => clouds.places_of(hunted).map(place => both.covariance_with(place, axis)))
-  Landmark { plane, ties }
+  Landmark { plane, has_same_switches: by_ratio == hunted, ties }
 }
 
 // The same measure as `likeness`.

@@ -1,5 +1,6 @@
 // Steps and questions that the page tests share.
 import test_tabs { BrowserTab, becomes_true, css, open_tab, wait }
+import ./helpers { shells_of_all_ages }
 
 // Opens the page and stops its drift, so that a test knows what it starts from.
 pub fn open_still(browser: Str = "laptop") -> BrowserTab {
@@ -42,7 +43,7 @@ pub fn paste_table(tab: BrowserTab, text: Str) {
 
 pub fn dial_settings(tab: BrowserTab) -> List<Text> {
   List.filled_by(tab.count(css("input[type=range]")), i => {
-    tab.value(css("ol li:nth-child({i / 2 + 1}) input:nth-of-type({i % 2 + 1})"))
+    tab.value(css("ol li:nth-child({i / 2 + 1}) > input:nth-of-type({i % 2 + 1})"))
   })
 }
 
@@ -50,4 +51,28 @@ pub fn dial_settings(tab: BrowserTab) -> List<Text> {
 pub fn replace_text(tab: BrowserTab, text: Str) {
   tab.press_in("Rows and columns", "ctrl+a")
   tab.paste("Rows and columns", text)
+}
+
+// The names of the columns whose switches are on.
+pub fn switched_on(tab: BrowserTab) -> Text {
+  tab.texts(css("ol .name")).filter(name => tab.is_checked("{name}, by ratio")).join(" ")
+}
+
+pub fn tune_to(tab: BrowserTab, name: Str) {
+  tab.click("Tune to {name}")
+  settle()
+}
+
+// The shells of `shells_of_all_ages`, with Station 1 from before the switches were turned on, and
+// Station 2 from after.
+pub fn open_shells_of_all_ages() -> BrowserTab {
+  tab = open_still()
+  paste_table(tab, shells_of_all_ages(1))
+  seek(tab)
+  tab.click("Turn all on")
+  tab.click("Scramble")
+  settle()
+  seek(tab)
+  expect station_count(tab) == 2
+  tab
 }

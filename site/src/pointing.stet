@@ -81,7 +81,7 @@ fn drag(spot: Point, right: F64, up: F64) {
 }
 
 fn grip_near(spot: Point) -> Grip? {
-  grip.on(tuner.table.cloud.points[try shadow.nearest(tuner.dots, spot)], tuner.angle)
+  grip.on(tuner.cloud.points[try shadow.nearest(tuner.dots, spot)], tuner.angle)
 }
 
 fn dot_at(spot: Point) -> Int? {

@@ -25,13 +25,15 @@ pub fn of(view: Plane) -> Recipe {
   Recipe { rest: 100 - ingredients.sum(part => part.percent), ingredients }
 }
 
-// The weight of each column that matters along an axis, such as "+0.80 Length" and "−0.60 Width".
-pub fn terms(view: Plane, axis: Axis, names: [Text]) -> List<Text> {
+// The weight of each column that matters along an axis, such as "+0.80 Length" and "−0.60 log
+// Width".
+pub fn terms(view: Plane, axis: Axis, names: [Text], by_ratio: [Int] = []) -> List<Text> {
   var found = List<Text>()
   for column, weight in view.along(axis) {
     if weight.abs() < least_weight { continue }
     sign = if weight < 0.0 { "−" } else { "+" }
-    found.push("{sign}{weight.abs().to_fixed(2)} {names[column]}")
+    log = if by_ratio.has(column) { "log " } else { "" }
+    found.push("{sign}{weight.abs().to_fixed(2)} {log}{names[column]}")
   }
 
   if found.is_empty() { ["a little of every column"] } else { found }

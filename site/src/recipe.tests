@@ -12,6 +12,7 @@ test "a recipe lists the columns that matter, largest first" {
 test "a formula has each weight with its sign" {
   names: List<Text> = ["Length", "Hue", "Width", "Lip", "Gloss"]
   expect terms(slanted, :across, names) == ["−0.60 Length", "+0.80 Width"]
+  expect terms(slanted, :across, names, by_ratio: [1, 2]) == ["−0.60 Length", "+0.80 log Width"]
   expect terms(slanted, :up, names) == ["+0.99 Hue"]
 }
 

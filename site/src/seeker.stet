@@ -32,13 +32,13 @@ action seek() {
   start = copy tuner.angle
   @report = :hunting(tuner.strength)
   tuner.sweep()
-  cloud = copy tuner.table.cloud
+  (cloud, by_ratio) = (copy tuner.cloud.value, copy tuner.by_ratio)
 
   // Where the browser has no worker to give, the page does the work itself.
   chance = await worker.run(() => hunt.reach_of_chance(cloud)) else hunt.reach_of_chance(cloud)
   for count in 1..=most_stations_a_press {
     peaks = await next_peaks(start)
-    peak = peaks.first_where(view => stations.band.judge(view, start, []) == :saved) else {
+    peak = peaks.first_where(view => stations.band.judge(view, start, by_ratio) == :saved) else {
       if count == 1 { give_up(peaks, start) }
       return
     }
@@ -46,7 +46,7 @@ action seek() {
     // After its first find, a press goes on only for those that are well worth having.
     could_be_chance = signal.score(cloud, peak) <= chance
     if count > 1
-        and (could_be_chance or not hunt.is_fresh(cloud, peak, stations.band.landmarks([]))) {
+        and (could_be_chance or not hunt.is_fresh(cloud, peak, stations.band.landmarks(by_ratio))) {
       return
     }
 
@@ -58,6 +58,7 @@ action seek() {
       plane: peak,
       start: copy start,
       could_be_chance,
+      by_ratio: copy by_ratio,
     }
 
     // Another tab may have saved it during the flight.
@@ -79,7 +80,7 @@ pub fn stop() {
 fn next_peaks(start: Plane) -> List<Plane> {
   @hunts += 1
   began = Clock.monotonic()
-  (cloud, avoided, seed) = (copy tuner.table.cloud, stations.band.landmarks([]), @hunts)
+  (cloud, avoided, seed) = (copy tuner.cloud.value, stations.band.landmarks(tuner.by_ratio), @hunts)
   peaks = await worker.run(() => hunt.peaks(cloud, start, avoided, seed))
     else hunt.peaks(cloud, start, avoided, seed)
   await sleep(pause - min(Clock.monotonic() - began, pause))
@@ -87,12 +88,12 @@ fn next_peaks(start: Plane) -> List<Plane> {
 }
 
 fn give_up(peaks: [Plane], start: Plane) {
-  are_all_saved =
-    not peaks.is_empty() and peaks.all(view => stations.band.judge(view, start, []) == :already_saved)
+  are_all_saved = not peaks.is_empty()
+    and peaks.all(view => stations.band.judge(view, start, tuner.by_ratio) == :already_saved)
   @report = if are_all_saved {
     :none_new
   } else {
-    :none_better(signal.score(tuner.table.cloud, start))
+    :none_better(signal.score(tuner.cloud.value, start))
   }
 
   tuner.fly_to(start)

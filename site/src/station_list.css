@@ -131,7 +131,20 @@ li {
   margin: 0;
 }
 
-li > :first-child {
+.column {
+  display: flex;
+  gap: 0.3rem;
+  align-items: baseline;
+}
+
+.column small {
+  flex: none;
+  font-size: 0.7rem;
+  color: var(--brass);
+}
+
+li > :first-child,
+.column span {
   overflow: hidden;
   text-overflow: ellipsis;
   white-space: nowrap;

@@ -45,7 +45,7 @@ view Card(station: Station) {
   live name = station.find.name
   live sorted_by = colors.sorted_by.get(station.find.id).map(found => found.1)
   live inks = @sorted_by.map(grouping => paint.inks_for(grouping, 1.0)) else paint.Inks {}
-  live is_tuned = tuner.angle == station.find.plane
+  live is_tuned = tuner.angle == station.find.plane and tuner.by_ratio == station.find.by_ratio
 
   // A name is saved at Enter, or when its field is left.
   var typed: Text? = none
@@ -61,13 +61,9 @@ view Card(station: Station) {
       class="plain picture"
       aria-label="Tune to {@name}"
       aria-pressed={@is_tuned}
-      on.click={tuner.tune_to(station.find.plane)}
+      on.click={tuner.tune_to(station.find.plane, station.find.by_ratio)}
     >
-      <Thumbnail
-        key={(stations.fingerprint, @inks.of_dot)}
-        angle={station.find.plane}
-        inks={@inks}
-      />
+      <Thumbnail key={(stations.fingerprint, @inks.of_dot)} station={station} inks={@inks}/>
     </button>
     <div class="about">
       <input
@@ -93,18 +89,21 @@ view Card(station: Station) {
     >
       <Icon name={icons.x}/>
     </button>
-    <Recipe angle={station.find.plane} shows_formulas={@is_tuned}/>
+    <Recipe angle={station.find.plane} by_ratio={station.find.by_ratio} shows_formulas={@is_tuned}/>
   </article>
 }
 
-view Recipe(angle: Plane, shows_formulas: Bool) {
+view Recipe(angle: Plane, by_ratio: [Int], shows_formulas: Bool) {
   live names = tuner.table.dials.map(column => column.name)
   live made = recipe.of(angle)
 
   <ul class="recipe" aria-label="Recipe">
     for part in @made.ingredients {
       <li>
-        <span>{@names[part.column]}</span>
+        <span class="column">
+          <span>{@names[part.column]}</span>
+          if by_ratio.has(part.column) { <small>" by ratio"</small> }
+        </span>
         <span class="bar" style.width="{min(2 * part.percent, 100)}%"></span>
         <span>" {part.percent}%"</span>
       </li>
@@ -118,18 +117,24 @@ view Recipe(angle: Plane, shows_formulas: Bool) {
       for axis in Axis.all {
         <dt>{axis.name}</dt>
         <dd>
-          for index, term in recipe.terms(angle, axis, @names) key index { <span>"{term} "</span> }
+          for index, term in recipe.terms(angle, axis, @names, by_ratio: by_ratio) key index {
+            <span>"{term} "</span>
+          }
         </dd>
       }
     </dl>
-    <p class="aside">"Each column is counted in standard deviations from its mean."</p>
+    <p class="aside">
+      if by_ratio.is_empty() { "Each column" } else { "Each column, or its logarithm," }
+      " is counted in standard deviations from its mean."
+    </p>
   }
 }
 
-view Thumbnail(angle: Plane, inks: paint.Inks) {
+view Thumbnail(station: Station, inks: paint.Inks) {
   fn draw(canvas: HTMLCanvasElement) {
     pen = canvas.get_context("2d") else return
-    paint.thumbnail(pen, shadow.picture(tuner.table.cloud, angle), inks, thumbnail_width)
+    dots = shadow.picture(station.cloud.value, station.find.plane)
+    paint.thumbnail(pen, dots, inks, thumbnail_width)
   }
 
   <canvas width={thumbnail_width} height={thumbnail_width} on.mount={draw(element)}></canvas>

@@ -21,7 +21,15 @@ live shelves = storage.slot("stations", Shelves {})
 pub live fingerprint = tuner.table.cloud.fingerprint()
 live shelf = finds_under(@fingerprint)
 
-pub live band = Band(Clouds.without_ratios(tuner.table.cloud), @shelf)
+pub live band = band_of(@shelf)
+
+fn band_of(finds: [Find]) -> Band {
+  if tuner.by_ratio.is_empty() and finds.all(find => find.by_ratio.is_empty()) {
+    Band(Clouds.without_ratios(tuner.table.cloud), finds)
+  } else {
+    Band(tuner.clouds, finds)
+  }
+}
 
 pub fn offer(find: Find) -> Verdict {
   var larger = copy @band
@@ -65,7 +73,7 @@ pub action forget(id: Int) {
     finds.find_where(find => hidden.has(find) and @band.shows(find.id)) else finds.size,
     forgotten,
   )
-  if Band(Clouds.without_ratios(tuner.table.cloud), finds).shows(id) {
+  if band_of(finds).shows(id) {
     shelve(home, finds)
   } else {
     toasts.show("Seek has already found that station again.")

@@ -1,11 +1,13 @@
-// The table that's open, the angle that it's seen from, and how that angle is moving.
+// The table that's open, its switches, the angle that it's seen from, and how that angle is moving.
 import math
 import random
 import ./cloud { Cloud }
+import ./clouds { Clouds }
 import ./dataset { Dataset }
 import ./kinship { Kinship }
 import ./library
 import ./plane { Axis, Plane }
+import ./ratio { Switches }
 import ./seeker
 import ./shadow
 import ./signal
@@ -14,11 +16,17 @@ import ./signal
 type Motion = still | drifting | sweeping | following(Plane) | flying(Plane)
 
 pub var table = dataset.read(library.source)
-pub var angle = static_in(@table.cloud, 0)
+pub var by_ratio: Switches = []
+
+// The logarithms aren't worked out until this is first read.
+pub live clouds = Clouds(@table)
+pub live cloud = if @by_ratio.is_empty() { Frozen.of(@table.cloud) } else { @clouds.by(@by_ratio) }
+
+pub var angle = static_in(@cloud.value, 0)
 var motion = first_motion()
 
-pub live dots = shadow.picture(@table.cloud, @angle)
-pub live strength = signal.score(@table.cloud, @angle)
+pub live dots = shadow.picture(@cloud.value, @angle)
+pub live strength = signal.score(@cloud.value, @angle)
 pub live is_still = @motion is :still
 pub live is_drifting = @motion is :drifting
 
@@ -39,14 +47,33 @@ pub fn load(next: Dataset, kin: Kinship?) {
   }
 
   @table = next
+  @by_ratio = []
 }
 
 pub fn set_dial(axis: Axis, column: Int, degrees: Int) {
   take_over(:following(@dialed.with_dial(axis, column, F64(degrees))))
 }
 
-pub fn tune_to(goal: Plane) { take_over(:flying(goal)) }
-pub fn scramble() { tune_to(static_in(@table.cloud, Random.below(1_000_000))) }
+pub fn set_switch(dial: Int, is_on: Bool) {
+  others = @by_ratio.filter(other => other != dial)
+  set_switches(if is_on { (others + [dial]).sorted() } else { others })
+}
+
+// It ends a search, and any other turn carries on.
+pub fn set_switches(next: Switches) {
+  if next == @by_ratio { return }
+  take_over(if seeker.is_seeking { :still } else { @motion })
+  @by_ratio = next
+}
+
+pub fn tune_to(goal: Plane, its_switches: Switches) {
+  set_switches(its_switches)
+  take_over(:flying(goal))
+}
+
+pub fn scramble() {
+  take_over(:flying(static_in(@cloud.value, Random.below(1_000_000))))
+}
 
 pub fn toggle_drift() {
   take_over(if @is_drifting { :still } else { :drifting })
