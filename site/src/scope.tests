@@ -1,4 +1,5 @@
 import test_tabs { BrowserTab, css, open_blank_tab, wait }
+import ./helpers { five_shells }
 import ./page_helpers { dial_settings, open_still, paste_table, settle, text_of }
 
 with test_tabs
@@ -189,4 +190,67 @@ test "each arrow key reaches every dot, in order" {
 
   expect lines.sorted() == [10, 2, 3, 5, 6, 7, 8, 9].map(line => "Line {line}")
   expect places == places.sorted()
+}
+
+// With Length across and Width up, Whelk is the only dot at about this height. It's where its
+// 40 puts it, or by ratio in the very middle. This gives how far left of there it's drawn.
+fn whelk_offset(tab: BrowserTab) -> Int {
+  width = tab.bounding_box(screen).width
+  lit = List.filled_by(40, step => step).filter(step => {
+    List
+      .filled_by(6, down => 0.66 + 0.008 * F64(down))
+      .any(y => tab.color_at(screen, width * (0.5 - 0.003 * F64(step)), width * y).a > 150)
+  })
+
+  expect not lit.is_empty()
+  lit.max() else 0
+}
+
+fn show_length_and_width(tab: BrowserTab) {
+  paste_table(tab, five_shells)
+  tab.type("Length, across", "90")
+  tab.type("Width, up", "90")
+  settle()
+}
+
+test "the dots glide when a switch is flipped, and come back to just where they were" {
+  set_time_limit(120s)
+  tab = open_still()
+  show_length_and_width(tab)
+  at_first = whelk_offset(tab)
+  tab.click("Length, by ratio")
+  expect whelk_offset(tab) == at_first
+  wait(450ms)
+  halfway = whelk_offset(tab)
+  settle()
+  expect whelk_offset(tab) + 3 < halfway < at_first - 3
+
+  // A second flip on the way starts from where the dots are.
+  tab.click("Length, by ratio")
+  wait(450ms)
+  on_the_way = whelk_offset(tab)
+  tab.click("Weight, by ratio")
+  expect whelk_offset(tab) == on_the_way < at_first
+  settle()
+  expect whelk_offset(tab) == at_first
+}
+
+test "with reduced motion the dots jump when a switch is flipped" {
+  set_time_limit(120s)
+  tab = open_blank_tab()
+  tab.set_reduced_motion(true)
+  tab.visit("/")
+  show_length_and_width(tab)
+  at_first = whelk_offset(tab)
+  tab.click("Length, by ratio")
+  at_once = whelk_offset(tab)
+  settle()
+  expect whelk_offset(tab) == at_once < at_first
+}
+
+test "another table can be opened during a glide" {
+  tab = open_still()
+  tab.click("Turn all on")
+  tab.click("Cheeses")
+  expect tab.attribute(screen, "aria-label") == "477 dots, one for each complete row"
 }

@@ -54,6 +54,18 @@ pub fn picture(cloud: Cloud, plane: Plane) -> List<Point> {
   points.map(point => frame.place(point))
 }
 
+// The dots as they glide from one picture to another. They start and stop gently.
+pub fn on_the_way(from: [Point], to: [Point], time: F64) -> List<Point> {
+  require from.size == to.size
+  claim result.size == to.size
+
+  part = time * time * (3.0 - 2.0 * time)
+  List.filled_by(to.size, i => Point {
+    x: from[i].x + part * (to[i].x - from[i].x),
+    y: from[i].y + part * (to[i].y - from[i].y),
+  })
+}
+
 fn shadow_of(point: [F64], plane: Plane) -> Point {
   Point { x: dot(point, plane.across), y: dot(point, plane.up) }
 }

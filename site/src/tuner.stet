@@ -9,8 +9,10 @@ import ./library
 import ./plane { Axis, Plane }
 import ./ratio { Switches }
 import ./seeker
-import ./shadow
+import ./shadow { Point }
 import ./signal
+
+const glide_seconds = 0.7
 
 // A hand is followed closely, and a flight takes its time so that the eye can follow it.
 type Motion = still | drifting | sweeping | following(Plane) | flying(Plane)
@@ -25,7 +27,16 @@ pub live cloud = if @by_ratio.is_empty() { Frozen.of(@table.cloud) } else { @clo
 pub var angle = static_in(@cloud.value, 0)
 var motion = first_motion()
 
-pub live dots = shadow.picture(@cloud.value, @angle)
+// Where the dots were when a switch was last flipped, and how far they've come, from 0 to 1.
+var flipped_at: List<Point> = []
+var glided = 1.0
+
+pub live dots = if @glided < 1.0 {
+  shadow.on_the_way(@flipped_at, shadow.picture(@cloud.value, @angle), @glided)
+} else {
+  shadow.picture(@cloud.value, @angle)
+}
+
 pub live strength = signal.score(@cloud.value, @angle)
 pub live is_still = @motion is :still
 pub live is_drifting = @motion is :drifting
@@ -48,6 +59,7 @@ pub fn load(next: Dataset, kin: Kinship?) {
 
   @table = next
   @by_ratio = []
+  @glided = 1.0
 }
 
 pub fn set_dial(axis: Axis, column: Int, degrees: Int) {
@@ -63,6 +75,8 @@ pub fn set_switch(dial: Int, is_on: Bool) {
 pub fn set_switches(next: Switches) {
   if next == @by_ratio { return }
   take_over(if seeker.is_seeking { :still } else { @motion })
+  @flipped_at = @dots
+  @glided = if wants_stillness() { 1.0 } else { 0.0 }
   @by_ratio = next
 }
 
@@ -99,7 +113,7 @@ fn take_over(next: Motion) {
 }
 
 task turn {
-  run while @motion is not :still
+  run while @motion is not :still or @glided < 1.0
 
   var last_frame = await Window.next_frame()
   loop {
@@ -112,6 +126,7 @@ task turn {
 }
 
 fn advance(seconds: F64) {
+  @glided = min(@glided + seconds / glide_seconds, 1.0)
   match @motion {
     :still => {}
     :drifting => @angle = @angle.drifted(seconds)
