@@ -72,6 +72,16 @@ label {
   color: var(--phosphor);
 }
 
+[role="status"] {
+  display: contents;
+}
+
+.switched-off {
+  margin: 0;
+  font-size: 0.85rem;
+  color: #f0a884;
+}
+
 .reason {
   grid-column: 1 / -1;
   margin: 0;

@@ -6,6 +6,13 @@ import ./tuner
 pub view Dials() {
   <section class="panel" aria-label="Dials">
     <RowCount/>
+    <div role="status">
+      for dial in tuner.switched_off {
+        column = tuner.table.dials.get(dial) else continue
+        reason = tuner.table.reason_against_ratio(dial) else continue
+        <p class="switched-off">"{column.name} is no longer by ratio: {reason}."</p>
+      }
+    </div>
     <header>
       <h2>"Dials"</h2>
       <p>"Slide one, and the others move to keep the object solid."</p>

@@ -1,6 +1,7 @@
 // Tells whether one table is another in a new state, and if so where its views and dots have gone.
 import ./dataset { Column, Dataset }
 import ./plane { Plane }
+import ./ratio { Switches }
 import ./vector
 
 pub type Kinship {
@@ -33,6 +34,13 @@ pub fn Kinship.carry(self, view: Plane) -> Plane? {
   if not view.fits(@former_dimensions) { return none }
   if @former_dials == List.filled_by(@former_dimensions, dial => some(dial)) { return view }
   plane.through(@weights_from(view.across), @weights_from(view.up))
+}
+
+// Each switch stays with its column. A new dial's is on only if it's among `waiting`.
+pub fn Kinship.carry_switches(self, by_ratio: [Int], waiting: [Int] = []) -> Switches {
+  List.filled_by(@former_dials.size, dial => dial).filter(dial => {
+    if @former_dials[dial] is some(former) { by_ratio.has(former) } else { waiting.has(dial) }
+  })
 }
 
 fn Kinship.weights_from(self, direction: [F64]) -> vector.Vector {

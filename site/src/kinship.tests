@@ -38,6 +38,14 @@ test "a view keeps its weights when a column starts or stops varying" {
   expect between(varied, same)?.carry(three) is none
 }
 
+test "a switch stays with its column when another starts or stops varying" {
+  same = table_of("Same,a,b,c\n7,1,2,3\n7,4,1,5\n7,2,9,1")
+  varied = table_of("Same,a,b,c\n7,1,2,3\n7,4,1,5\n7,2,9,1\n8,3,3,3")
+  expect between(same, varied)?.carry_switches([0, 2]) == [1, 3]
+  expect between(same, varied)?.carry_switches([2], waiting: [0, 1]) == [0, 3]
+  expect between(varied, same)?.carry_switches([0, 2]) == [1]
+}
+
 // Where the dot for the first row goes. Forty more rows keep the tables near each other.
 fn followed(before: Str, after: Str) -> Int? {
   rest = List.filled_by(40, n => "more,{n % 9},{n % 7},{n % 5}.5").join("\n")

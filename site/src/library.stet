@@ -6,9 +6,11 @@ import ./colors
 import ./dataset { Dataset }
 import ./kinship { Kinship }
 import ./pointing
+import ./ratio { Switches }
 import ./samples { Sample }
 import ./source { Source }
 import ./stations
+import ./switches
 import ./tuner
 
 data Saved { own: Source? = none, sample: Text = "shells" }
@@ -27,13 +29,14 @@ pub fn open_sample(chosen: Sample) {
   @sample = chosen
   @source = chosen.source()
   table = dataset.read(@source)
-  show(table, kinship.between(tuner.table, table))
+  show(table, kinship.between(tuner.table, table), switches.kept_for(table))
 }
 
 // Goes back to the person's own table, as it was.
 pub fn open_own(given: Source) {
   table = dataset.read(given)
-  if table.can_be_tuned() { show_own(given, table, kinship.between(tuner.table, table)) }
+  if not table.can_be_tuned() { return }
+  show_own(given, table, kinship.between(tuner.table, table), switches.kept_for(table))
 }
 
 // Makes `given` the person's own table. `table` is what it reads as.
@@ -42,29 +45,40 @@ pub fn tune_in(given: Source, table: Dataset) {
 
   // It may be an edit or a conversion of the table that it replaces, or of the one that's showing.
   var earlier = List<(Cloud, Kinship)>()
+  waiting = switches.kept_for(table)
+  var by_ratio = waiting
   if @own is some(own) and own != @source {
     replaced = dataset.read(own)
-    if kinship.between(replaced, table) is some(kin) { earlier.push((replaced.cloud, kin)) }
+    if kinship.between(replaced, table) is some(kin) {
+      earlier.push((replaced.cloud, kin))
+      by_ratio = kin.carry_switches(switches.kept_for(replaced), waiting: waiting)
+    }
   }
 
   with_showing = kinship.between(tuner.table, table)
-  if with_showing is some(kin) { earlier.push((tuner.table.cloud, kin)) }
+  if with_showing is some(kin) {
+    earlier.push((tuner.table.cloud, kin))
+
+    // The switches that are showing come first, so that the picture stays.
+    by_ratio = kin.carry_switches(tuner.by_ratio, waiting: waiting)
+  }
+
   stations.hand_on(earlier, table.cloud)
-  show_own(given, table, with_showing)
+  show_own(given, table, with_showing, by_ratio)
 }
 
-fn show_own(given: Source, table: Dataset, kin: Kinship?) {
+fn show_own(given: Source, table: Dataset, kin: Kinship?, by_ratio: Switches) {
   @saved.set(Saved { own: given, sample: "" })
   @sample = none
   @source = given
-  show(table, kin)
+  show(table, kin, by_ratio)
 }
 
 // `kin` is how the table is related to the one that's showing.
-fn show(table: Dataset, kin: Kinship?) {
+fn show(table: Dataset, kin: Kinship?, by_ratio: Switches) {
   columns = copy tuner.table.columns
   pointing.follow(dot => kin?.follow(dot, tuner.table, table))
-  tuner.load(table, kin)
+  tuner.load(table, kin, by_ratio)
   if kin is none { colors.reset() } else { colors.follow(columns) }
 }
 

@@ -3,20 +3,12 @@ import random
 import test_tabs { BrowserTab, css }
 import ./helpers { bell_rows, csv_of, planted_rows }
 import ./page_helpers {
-  dial_settings, open_still, paste_table, replace_text, scores, seek, settle, station_count,
+  dial_settings, edit_to, lines_of, open_still, paste_table, scores, seek, settle, station_count,
   strength, text_of,
 }
 import ./samples { Sample }
 
 with test_tabs
-
-fn edit_to(tab: BrowserTab, lines: [Text]) {
-  tab.click("Edit")
-  replace_text(tab, lines.join("\n"))
-  tab.click("Tune in")
-}
-
-fn lines_of(text: Str) -> List<Text> { text.lines().map(line => Text(line)) }
 
 fn name_station(tab: BrowserTab, old_name: Str, name: Str) {
   tab.type("Name of {old_name}", name)

@@ -76,3 +76,11 @@ pub fn open_shells_of_all_ages() -> BrowserTab {
   expect station_count(tab) == 2
   tab
 }
+
+pub fn edit_to(tab: BrowserTab, lines: [Text]) {
+  tab.click("Edit")
+  replace_text(tab, lines.join("\n"))
+  tab.click("Tune in")
+}
+
+pub fn lines_of(text: Str) -> List<Text> { text.lines().map(line => Text(line)) }

@@ -95,6 +95,7 @@ fn carried(finds: [Find], kin: Kinship) -> List<Find> {
     ..find,
     plane: try kin.carry(find.plane),
     start: try kin.carry(find.start),
+    by_ratio: kin.carry_switches(find.by_ratio),
   })
 }
 

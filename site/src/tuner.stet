@@ -11,6 +11,8 @@ import ./ratio { Switches }
 import ./seeker
 import ./shadow { Point }
 import ./signal
+import ./stations
+import ./switches
 
 const glide_seconds = 0.7
 
@@ -18,7 +20,10 @@ const glide_seconds = 0.7
 type Motion = still | drifting | sweeping | following(Plane) | flying(Plane)
 
 pub var table = dataset.read(library.source)
-pub var by_ratio: Switches = []
+pub var by_ratio = switches.kept_for(@table)
+
+// The dials whose switches went off at the last edit, since they can no longer be by ratio.
+pub var switched_off: Switches = []
 
 // The logarithms aren't worked out until this is first read.
 pub live clouds = Clouds(@table)
@@ -45,21 +50,29 @@ pub live is_drifting = @motion is :drifting
 pub live dialed = if @motion is :following(goal) { goal } else { @angle }
 
 // An edited table, or the same measurements in other units, is seen from the same angle.
-pub fn load(next: Dataset, kin: Kinship?) {
+pub fn load(next: Dataset, kin: Kinship?, wanted: Switches) {
   require next.can_be_tuned()
 
-  if kin is none {
-    @angle = static_in(next.cloud, 0)
+  (former_cloud, former_switches) = (copy @cloud, copy @by_ratio)
+  @table = next
+  @by_ratio = wanted.filter(dial => next.can_be_by_ratio(dial))
+  @switched_off = wanted.filter(dial => not next.can_be_by_ratio(dial))
+  @glided = 1.0
+  switches.keep(stations.fingerprint, @by_ratio)
+  edited = kin else {
+    @angle = static_in(@cloud.value, 0)
     take_over(first_motion())
-  } else if kin is some(edited) and not edited.is_near {
-    // A search or a flight was for the old rows.
-    @angle = edited.carry(@angle) else panic("the angle is a true plane")
-    take_over(if @is_drifting { :drifting } else { :still })
+    return
   }
 
-  @table = next
-  @by_ratio = []
-  @glided = 1.0
+  // An offset is no change of unit in a column that's by ratio.
+  if edited.is_near and @by_ratio == former_switches and @cloud.value.is_near(former_cloud.value) {
+    return
+  }
+
+  // A search or a flight was for the old picture.
+  @angle = edited.carry(@angle) else panic("the angle is a true plane")
+  take_over(if @is_drifting { :drifting } else { :still })
 }
 
 pub fn set_dial(axis: Axis, column: Int, degrees: Int) {
@@ -77,7 +90,8 @@ pub fn set_switches(next: Switches) {
   take_over(if seeker.is_seeking { :still } else { @motion })
   @flipped_at = @dots
   @glided = if wants_stillness() { 1.0 } else { 0.0 }
-  @by_ratio = next
+  (@by_ratio, @switched_off) = (next, [])
+  switches.keep(stations.fingerprint, next)
 }
 
 pub fn tune_to(goal: Plane, its_switches: Switches) {
