@@ -25,7 +25,8 @@
   display: contents;
 }
 
-#hidden {
+#hidden,
+#barred {
   margin: 0;
   font-size: 0.85rem;
   color: #f0a884;

@@ -2,7 +2,7 @@
 import browser
 import icons { Icon }
 import router
-import ./band { Station }
+import ./band { Find, Station }
 import ./colors
 import ./paint
 import ./plane { Axis, Plane }
@@ -14,12 +14,15 @@ import ./tuner
 const thumbnail_width = 200.0
 
 pub view StationList() {
+  live barred = stations.band.hidden.filter(find => not stations.band.clouds.allow(find.by_ratio))
+
   <section class="panel" aria-label="Stations" tabindex="-1">
     <header><h2>"Stations"</h2></header>
     <div role="status">
-      if not stations.band.hidden.is_empty() {
-        <p id="hidden">{words_for_hidden(stations.band.hidden.size)}</p>
+      if stations.band.hidden.size > @barred.size {
+        <p id="hidden">{words_for_hidden(stations.band.hidden.size - @barred.size)}</p>
       }
+      if not @barred.is_empty() { <p id="barred">{words_for_barred(@barred)}</p> }
     </div>
     if stations.band.stations.is_empty() and stations.band.hidden.is_empty() {
       <div class="nothing">
@@ -41,11 +44,29 @@ fn words_for_hidden(count: Int) -> Text {
   "{count} {are} shown. On these rows, {each} no longer beats its starting view, or is too like another."
 }
 
+fn words_for_barred(finds: [Find]) -> Text {
+  (are, each) = if finds.size == 1 { ("station isn't", "it") } else { ("stations aren't", "each") }
+  var words = "{finds.size} {are} shown, since {each} has a column by ratio that can't be."
+  for dial, column in tuner.table.dials {
+    reason = tuner.table.reason_against_ratio(dial) else continue
+    if finds.any(find => find.by_ratio.has(dial)) { words += " {column.name}: {reason}." }
+  }
+
+  words
+}
+
 view Card(station: Station) {
   live name = station.find.name
   live sorted_by = colors.sorted_by.get(station.find.id).map(found => found.1)
   live inks = @sorted_by.map(grouping => paint.inks_for(grouping, 1.0)) else paint.Inks {}
   live is_tuned = tuner.angle == station.find.plane and tuner.by_ratio == station.find.by_ratio
+
+  // An offset moves the dots of a column that's by ratio, and leaves the table's fingerprint.
+  live fingerprint = if station.find.by_ratio.is_empty() {
+    stations.fingerprint
+  } else {
+    station.cloud.value.fingerprint()
+  }
 
   // A name is saved at Enter, or when its field is left.
   var typed: Text? = none
@@ -63,7 +84,7 @@ view Card(station: Station) {
       aria-pressed={@is_tuned}
       on.click={tuner.tune_to(station.find.plane, station.find.by_ratio)}
     >
-      <Thumbnail key={(stations.fingerprint, @inks.of_dot)} station={station} inks={@inks}/>
+      <Thumbnail key={(@fingerprint, @inks.of_dot)} station={station} inks={@inks}/>
     </button>
     <div class="about">
       <input

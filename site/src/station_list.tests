@@ -1,7 +1,8 @@
 import math { tau }
 import random
 import test_tabs { BrowserTab, css }
-import ./page_helpers { open_still, seek, text_of }
+import ./helpers { shells_of_all_ages }
+import ./page_helpers { edit_to, lines_of, open_shells_of_all_ages, open_still, seek, text_of }
 
 with test_tabs
 
@@ -66,4 +67,32 @@ test "a thumbnail has the last rows of a long table too" {
 
   clumps = List.filled_by(60, step => lit[step] and not lit[(step + 1) % 60]).count(ends => ends)
   expect clumps == 3
+}
+
+// How opaque a thumbnail is, on a grid of places.
+fn thumbnail(tab: BrowserTab, card: Int) -> List<Int> {
+  canvas = css("article:nth-of-type({card}) canvas")
+  List.filled_by(121, at => {
+    Int(tab.color_at(canvas, 15.0 + 5.0 * F64(at % 11), 15.0 + 5.0 * F64(at / 11)).a)
+  })
+}
+
+test "a thumbnail goes by its own switches, and follows an offset in a column that's by ratio" {
+  set_time_limit(120s)
+  tab = open_shells_of_all_ages()
+  (species, curve) = (thumbnail(tab, 1), thumbnail(tab, 2))
+  tab.click("Turn all off")
+  tab.reload()
+  expect thumbnail(tab, 1) == species and thumbnail(tab, 2) == curve
+  tab.click("Turn all on")
+  tab.reload()
+  expect thumbnail(tab, 1) == species and thumbnail(tab, 2) == curve
+  heavier = lines_of(shells_of_all_ages(1)).map(line => {
+    (rest, last) = line.cut_last(',')
+    if last?.to_float() is some(weight) { "{rest},{(weight + 0.05).to_fixed(2)}" } else { line }
+  })
+
+  edit_to(tab, heavier)
+  expect tab.is_visible("Sorts the dots by Species")
+  expect thumbnail(tab, 1) != species and thumbnail(tab, 2) == curve
 }

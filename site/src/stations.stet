@@ -2,7 +2,7 @@
 import json { Json }
 import storage
 import widgets/toasts
-import ./band { Band, Find, Verdict }
+import ./band { Band, Find, Station, Verdict }
 import ./cloud { Cloud }
 import ./clouds { Clouds }
 import ./kinship { Kinship }
@@ -50,13 +50,14 @@ pub fn rename(id: Int, name: Str) {
 pub action forget(id: Int) {
   overlap if running
 
-  forgotten = @band.finds().first_where(find => find.id == id) else return
+  station = copy (@band.stations.first_where(each => each.find.id == id) else return)
+  forgotten = station.find
   (home, table, hidden) = (copy @fingerprint, copy tuner.table, copy @band.hidden)
   shelve(home, @shelf.filter(find => find.id != id))
   @shelves.change(it => it.forgotten.push(id))
   if not await toasts.show_with_button("Forgot {forgotten.name}.", "Undo") { return }
   @shelves.change(it => it.forgotten.retain(other => other != id))
-  if home != @fingerprint {
+  if home != @fingerprint or has_moved(station) {
     // Another table has been opened since. The station is judged again when its own comes back,
     // and at once if this is an edit of it.
     shelve(home, finds_under(home) + [forgotten])
@@ -78,6 +79,13 @@ pub action forget(id: Int) {
   } else {
     toasts.show("Seek has already found that station again.")
   }
+}
+
+// An offset leaves the table's fingerprint, and yet it's an edit of a column that's by ratio.
+fn has_moved(station: Station) -> Bool {
+  by_ratio = station.find.by_ratio
+  not by_ratio.is_empty()
+    and (not tuner.clouds.allow(by_ratio) or tuner.clouds.by(by_ratio).value != station.cloud.value)
 }
 
 // An edit or a rounding gives a table a new fingerprint, so its stations have to be carried over.

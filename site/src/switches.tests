@@ -154,3 +154,65 @@ test "stored switches that can't be on are off" {
   tab.reload()
   expect switched_on(tab) == "Length (mm) Width (mm)"
 }
+
+test "a station whose column is barred is hidden and counted, and returns as it was" {
+  set_time_limit(120s)
+  tab = open_shells_of_all_ages()
+  tab.type("Name of Station 2", "Species")
+  tab.press("enter")
+  before = cards(tab)
+  edit_to(tab, with_weight_on_line_8("0"))
+  if each(true, false) {
+    tab.click("Turn all off")
+    tab.click("Turn all on")
+    tab.reload()
+  }
+
+  expect station_count(tab) == 1 and tab.is_visible("Tune to Station 1")
+  expect text_of(tab, "#hidden, #barred")
+    == "1 station isn't shown, since it has a column by ratio that can't be. Weight: line 8 has zero or less."
+  edit_to(tab, lines_of(shells_of_all_ages(1)))
+  expect cards(tab) == before and text_of(tab, "#hidden, #barred") == ""
+  expect switched_on(tab) == all_but_weight
+  tune_to(tab, "Species")
+  expect switched_on(tab) == all_five
+}
+
+// An offset leaves the name that a table's stations are stored under.
+test "Undo keeps a station that an offset has barred meanwhile" {
+  set_time_limit(120s)
+  tab = open_shells_of_all_ages()
+  before = cards(tab)
+  offset = each(-5.0, 100.0)
+  tab.click("Forget Station 2")
+  edit_to(tab, with_weights((_, weight) => (weight + offset).to_fixed(2)))
+  tab.click("Undo")
+  expect station_count(tab) == 1 and text_of(tab, "#hidden, #barred").starts_with("1 station isn't")
+  edit_to(tab, lines_of(shells_of_all_ages(1)))
+  expect cards(tab) == before
+}
+
+test "Undo brings a station back with its own switches, whatever they are now" {
+  set_time_limit(120s)
+  tab = open_shells_of_all_ages()
+  before = cards(tab)
+  tab.click("Forget Station 2")
+  tab.click("Turn all off")
+  tab.click("Undo")
+  expect cards(tab) == before and switched_on(tab) == ""
+}
+
+test "Undo doesn't double a station that Seek has found again with other switches" {
+  set_time_limit(120s)
+  tab = open_still()
+  seek(tab)
+  tab.click("Turn all on")
+  tab.click("Scramble")
+  settle()
+  tab.click("Forget Station 1")
+  tab.hover("Undo")
+  tab.click("Seek")
+  wait(6s)
+  tab.click("Undo")
+  expect station_count(tab) == 2 and tab.is_visible("Seek has already found that station again.")
+}
