@@ -144,7 +144,7 @@ pub fn Dataset.all_by_ratio(self) -> Switches {
 // Says why a dial can't be by ratio, as the end of a sentence.
 pub fn Dataset.reason_against_ratio(self, dial: Int) -> Text? {
   match try @bars[dial] {
-    :degrees => "it's in degrees, so its zero may not mean none"
+    :degrees => "it has a degree sign"
     :not_positive(line) => "line {line} has zero or less"
   }
 }

@@ -66,9 +66,13 @@ label {
   font-size: 0.85rem;
 }
 
-#suggestion {
+.hint {
+  min-height: 2lh;
   margin: 0;
   font-size: 0.85rem;
+}
+
+#suggestion {
   color: var(--phosphor);
 }
 
@@ -80,6 +84,7 @@ label {
   margin: 0;
   font-size: 0.85rem;
   color: #f0a884;
+  overflow-wrap: anywhere;
 }
 
 .reason {

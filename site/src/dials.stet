@@ -82,7 +82,14 @@ view AllSwitches() {
       if @are_on { "Turn all off" } else { "Turn all on" }
     </button>
   </div>
-  if tuner.by_ratio.is_empty() and tuner.table.suggests_ratios {
-    <p id="suggestion">"Some numbers here are ten times others or more. Try comparing by ratio."</p>
+  if tuner.table.suggests_ratios {
+    if tuner.by_ratio.is_empty() {
+      <p id="suggestion" class="hint">
+        "Sizes here differ tenfold or more. Try comparing by ratio."
+      </p>
+    } else {
+      // This takes the suggestion's place, so that the switches don't move from under the hand.
+      <p class="hint muted">"By ratio, 10 to 20 is the same step as 100 to 200."</p>
+    }
   }
 }

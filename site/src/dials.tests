@@ -99,8 +99,7 @@ test "the samples have switches, but for degrees, and none suggests them" {
   expect tab.count(css("[role=switch]:checked")) == count and text_of(tab, ".count .link") == rows
   if in_degrees.is_empty() { return }
   expect tab.is_disabled("{in_degrees}, by ratio")
-  expect text_of(tab, ".reason")
-    == "Can't be by ratio: it's in degrees, so its zero may not mean none."
+  expect text_of(tab, ".reason") == "Can't be by ratio: it has a degree sign."
 }
 
 // A lump in static of this size scores under 30.
@@ -146,4 +145,35 @@ test "a switch is worked from the keyboard, and leaves the other keys and the dr
   tab.press("space")
   tab.press("s")
   expect switched_on(tab) == "" and tab.is_visible("Stop")
+}
+
+test "the help says when to use ratios" {
+  tab = open_still()
+  tab.click("How it works")
+  expect tab.has_text(role(:dialog, "How it works"), "size can hide the differences in shape")
+}
+
+test "on a phone the switches, the button and the reasons all fit" {
+  tab = open_still()
+  tab.resize(each(320, 390), 700)
+  long = "Greatest_length_from_apex_to_siphonal_canal_in_millimeters"
+  text = ribbed_shells.replace("Length", long)
+  paste_table(tab, text)
+  tab.click("Turn all on")
+  paste_table(tab, text.replace("Limpet,10", "Limpet,0"))
+  expect not tab.overflows_horizontally(css("html"))
+  panel = tab.bounding_box(role(:region, "Dials"))
+  parts = [
+    ".switched-off",
+    ".all button",
+    "li:nth-child(1) label",
+    "li:nth-child(2) label",
+    "#reason-0",
+    "#reason-2",
+  ]
+  for part in parts {
+    box = tab.bounding_box(css(part))
+    expect panel.x <= box.x and box.x + box.width <= panel.x + panel.width
+    expect (part, tab.overflows_horizontally(css(part))) == (part, false)
+  }
 }

@@ -1,5 +1,10 @@
+.row {
+  max-width: 100%;
+}
+
 .segmented {
   flex-wrap: wrap;
+  max-width: 100%;
 }
 
 .own {

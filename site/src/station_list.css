@@ -30,6 +30,7 @@
   margin: 0;
   font-size: 0.85rem;
   color: #f0a884;
+  overflow-wrap: anywhere;
 }
 
 article {

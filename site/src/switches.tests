@@ -130,7 +130,7 @@ test "a degree sign in a new name turns a switch off too" {
   edit_to(tab, lines_of(five_shells.replace("Width", "Width (°)")))
   expect switched_on(tab) == "Length Weight"
   expect text_of(tab, ".switched-off")
-    .starts_with("Width (°) is no longer by ratio: it's in degrees")
+    .starts_with("Width (°) is no longer by ratio: it has a degree sign")
   edit_to(tab, lines_of(five_shells))
   expect switched_on(tab) == "Length Weight"
 }
