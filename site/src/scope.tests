@@ -1,6 +1,6 @@
 import test_tabs { BrowserTab, css, open_blank_tab, wait }
 import ./helpers { five_shells }
-import ./page_helpers { dial_settings, open_still, paste_table, settle, text_of }
+import ./page_helpers { dial_settings, open_still, paste_table, settle, switched_on, text_of }
 
 with test_tabs
 
@@ -253,4 +253,50 @@ test "another table can be opened during a glide" {
   tab.click("Turn all on")
   tab.click("Cheeses")
   expect tab.attribute(screen, "aria-label") == "477 dots, one for each complete row"
+}
+
+// How opaque the screen is, on a grid of places.
+fn picture_on(tab: BrowserTab, side: Int) -> List<Int> {
+  width = tab.bounding_box(screen).width
+  List.filled_by(side * side, at => {
+    (x, y) = (0.3 + 0.4 * F64(at % side) / F64(side), 0.3 + 0.4 * F64(at / side) / F64(side))
+    Int(tab.color_at(screen, width * x, width * y).a)
+  })
+}
+
+test "turning all on and off again gives exactly the picture from before" {
+  set_time_limit(120s)
+  tab = open_still()
+  before = picture_on(tab, 12)
+  tab.click("Turn all on")
+  settle()
+  expect picture_on(tab, 12) != before and tab.is_visible("517 dots, 3 rows skipped")
+  tab.click("Turn all off")
+  settle()
+  expect picture_on(tab, 12) == before
+}
+
+// By ratio, Length counts as 1 to 5 and Weight as 1, 0, 3, 2 and 4. Both have the same spread, so
+// they're drawn like the stones, about their means of 3 and 2.
+test "by ratio, the dots are drawn where their logarithms put them, in any unit" {
+  set_time_limit(120s)
+  tab = open_still()
+  paste_table(tab, five_shells)
+  for name in ["Length", "Weight"] { tab.click("{name}, by ratio") }
+  tab.type("Length, across", "90")
+  tab.type("Weight, up", "90")
+  settle()
+  if each(false, true) {
+    paste_table(
+      tab,
+      "Kind,Length,Width,Weight\nLimpet,254,36,.01\nCockle,508,41,.001\nWhelk,1016,37,1\n"
+        + "Murex,2032,44,.1\nConch,4064,39,10",
+    )
+  }
+
+  expect switched_on(tab) == "Length Weight"
+  for (length, weight) in [(1, 1), (2, 0), (3, 3), (4, 2), (5, 4)] {
+    (x, y) = place_of(tab, length - 3, weight - 2)
+    expect (length, tab.color_at(screen, x, y).g > 150) == (length, true)
+  }
 }

@@ -1,5 +1,5 @@
 import test_tabs { css, wait }
-import ./page_helpers { open_still, seek, settle, station_count, text_of }
+import ./page_helpers { open_still, seek, settle, station_count, switched_on, text_of }
 
 with test_tabs
 
@@ -89,4 +89,19 @@ test "Undo gives a station back to its own table, though another has been opened
   expect station_count(tab) == 0
   tab.click("Seashells")
   expect station_count(tab) == 2 and tab.is_visible("Tune to Station 1")
+}
+
+test "stations from before there were switches open with theirs all off" {
+  set_time_limit(120s)
+  tab = open_still()
+  seek(tab)
+  cards = text_of(tab, ".about, .recipe")
+  old_form = (tab.stored(:local, "stations") else "").replace(`,"by_ratio":[]`, "")
+  expect old_form.contains("Station 2") and not old_form.contains("by_ratio")
+  tab.click("Turn all on")
+  tab.store(:local, "stations", old_form)
+  tab.reload()
+  expect text_of(tab, ".about, .recipe") == cards and tab.is_visible("Turn all off")
+  tab.click("Tune to Station 1")
+  expect switched_on(tab) == ""
 }
