@@ -42,7 +42,7 @@ fn to_lowest(values: [Integer]) -> List<Integer> {
 // In base 2. A ratio may be too large for a float, so its whole doublings are counted first.
 fn logarithm(ratio: Integer) -> Integer {
   doublings = ratio.magnitude.bit_length() - 1 - places
-  excess = ratio.shr(doublings).sub(one).divide_to_float(one) else panic("it's under 1")
-  exact = F64(doublings) + excess.log1p() / 2.0.ln()
+  excess = ratio.shr(doublings).sub(one).to_float() else panic("it's under 1")
+  exact = F64(doublings) + excess.ldexp(-places).log1p() / 2.0.ln()
   Integer.from_float(exact.ldexp(places)) else panic("it's finite")
 }
