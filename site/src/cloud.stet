@@ -106,6 +106,12 @@ pub fn Cloud.long_way(self, edit rng: Rng) -> Vector {
 
 // The same points, in just these dimensions.
 pub fn Cloud.only(self, places: [Int]) -> Cloud {
+  claim result.points.size == @points.size and result.dimensions() == places.size
+  claim every row, point in result.points {
+    point.size == places.size
+      and every at, place in places { identical(point[at], @points[row][place]) }
+  }
+
   Cloud {
     points: @points.map(point => places.map(place => point[place])),
     correlations: places.map(row => places.map(place => @correlations[row][place])),

@@ -33,6 +33,7 @@ pub type Dataset {
   claim @cloud.points.size == @kept.size and @cloud.dimensions() == @dials.size
   claim @dials == @columns.filter(column => column.varies_in(@kept))
   claim identical(@cloud, Cloud(@kept.size, measurements_in(@kept, @dials)))
+  claim @bars.size == @dials.size
   claim every row in @kept { is_complete(row, @columns) }
   claim every row in @skipped { not is_complete(row, @columns) }
 
@@ -80,6 +81,8 @@ pub fn Dataset.new(rows: [Row], columns: List<Column>, header: Row?) -> Dataset 
     }
   }
 
+  claim every at, dial in result.dials { dial.is_barred_by(result.bars[at], result.kept) }
+
   // A proof knows nothing of a call until it's told that the call returns.
   claim every column in columns { column.is_worked_out(result.kept) }
   claim measurements_in(result.kept, result.dials) returns _
@@ -100,9 +103,28 @@ pub fn Dataset.new(rows: [Row], columns: List<Column>, header: Row?) -> Dataset 
   Dataset { header, columns, dials, cloud, kept, skipped, bars, suggests_ratios }
 }
 
+// Whether `bar` is the right one for the column, or rightly none.
+pub spec fn Column.is_barred_by(self, bar: Bar?, rows: [Row]) -> Bool {
+  match bar {
+    some(:degrees) => @is_in_degrees()
+    some(:not_positive(line)) => any first, row in rows {
+      row.line == line
+        and not @is_positive_in(row)
+        and every earlier in rows[..first] { @is_positive_in(earlier) }
+    }
+    none => not @is_in_degrees() and every row in rows { @is_positive_in(row) }
+  }
+}
+
+pub spec fn Column.is_positive_in(self, row: Row) -> Bool { @number_in(row).digits.value() > 0 }
+
 // `values` are the column's numbers in those rows. A degree sign comes first, since mending a
 // number wouldn't help.
 fn Column.bar_among(self, rows: [Row], values: [Integer]) -> Bar? {
+  proved require values.size == rows.size
+  proved require every i, row in rows { (values[i].value() > 0) == @is_positive_in(row) }
+  claim @is_barred_by(result, rows)
+
   if @is_in_degrees() { return :degrees }
   :not_positive(rows[try values.find_where(value => value.sign() <= 0)].line)
 }

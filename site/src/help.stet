@@ -47,7 +47,8 @@ pub view Help() {
         "it grows. Every column is scaled to the same spread, so its unit makes no difference."
       </p>
       <p>
-        <b>"By ratio"</b> " is for a collection that runs from small to large, such as young shells "
+        <b>"By ratio"</b>
+        " is for a collection that runs from small to large, such as young shells "
         "and old ones, where size can hide the differences in shape. With it on, 10 to 20 is the "
         "same step as 100 to 200, so proportions stand out. Use it for lengths, weights and prices, "
         "whose zero means none, and not for temperatures or years."
