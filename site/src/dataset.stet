@@ -33,6 +33,8 @@ pub type Dataset {
   claim @cloud.points.size == @kept.size and @cloud.dimensions() == @dials.size
   claim @dials == @columns.filter(column => column.varies_in(@kept))
   claim identical(@cloud, Cloud(@kept.size, measurements_in(@kept, @dials)))
+  claim measurements_in(@kept, @dials) returns _
+    and Cloud(@kept.size, measurements_in(@kept, @dials)) returns _
   claim @bars.size == @dials.size
   claim every row in @kept { is_complete(row, @columns) }
   claim every row in @skipped { not is_complete(row, @columns) }
@@ -85,8 +87,6 @@ pub fn Dataset.new(rows: [Row], columns: List<Column>, header: Row?) -> Dataset 
 
   // A proof knows nothing of a call until it's told that the call returns.
   claim every column in columns { column.is_worked_out(result.kept) }
-  claim measurements_in(result.kept, result.dials) returns _
-  claim Cloud(result.kept.size, measurements_in(result.kept, result.dials)) returns _
 
   var kept = List<Row>(), skipped = List<Row>()
   for row in rows {
