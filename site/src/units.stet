@@ -1,9 +1,11 @@
 // Proves that changing the units in a table's cells leaves its cloud the same. Nothing here runs.
-import big
+import big { Integer }
 import ./cloud
+import ./clouds { Clouds, has_logarithms, position_by_ratio }
 import ./dataset { Column, Dataset, has_every_number, measurements_in }
 import ./levels
 import ./number { Number, as_whole_numbers, smallest_place }
+import ./ratio
 import ./sheet { Row }
 
 // Multiplies a number by `times / over`, and adds `plus / over`. The numbers are counted in a
@@ -35,6 +37,10 @@ spec fn Change.turns(self, row: Row, new_row: Row) -> Bool {
     and every at, column in @before {
       cell_is_converted(column, row, @after[at], new_row, @conversions[at])
     }
+}
+
+spec fn Change.only_multiplies(self, column: Column) -> Bool {
+  every at, each in @before { each != column or @conversions[at].plus == 0 }
 }
 
 spec fn cell_is_converted(
@@ -81,7 +87,125 @@ pub proof fn changing_units_leaves_the_cloud(
   )
 }
 
-// The rule above applies to a column that's left alone, and to 21.5 °C written as 70.70 °F.
+// The same holds whatever the switches, so long as a column that's by ratio is only multiplied.
+pub proof fn changing_units_leaves_the_points_by_ratio(
+  rows: [Row],
+  new_rows: [Row],
+  columns: List<Column>,
+  new_columns: List<Column>,
+  header: Row?,
+  new_header: Row?,
+  conversions: [Conversion],
+  by_ratio: [Int],
+) {
+  spec change = Change { before: columns, after: new_columns, conversions }
+
+  require change.fits(), new_rows.size == rows.size
+  require every i, row in rows { change.turns(row, new_rows[i]) }
+  require Dataset(rows, columns, header) returns _,
+    Dataset(new_rows, new_columns, new_header) returns _
+
+  spec before = Dataset(rows, columns, header)
+  spec after = Dataset(new_rows, new_columns, new_header)
+
+  require every dial in by_ratio {
+    before.can_be_by_ratio(dial)
+      and after.can_be_by_ratio(dial)
+      and change.only_multiplies(before.dials[dial])
+  }
+
+  require Clouds(before) returns _, Clouds(before).by(by_ratio) returns _
+  require Clouds(after) returns _, Clouds(after).by(by_ratio) returns _
+
+  claim identical(Clouds(before).by(by_ratio).points, Clouds(after).by(by_ratio).points)
+
+  changing_units_leaves_the_cloud(
+    rows, new_rows, columns, new_columns, header, new_header, conversions,
+  )
+  the_same_rows_are_kept(rows, new_rows, change)
+  dials_match(before.kept, after.kept, change, columns.size)
+  prove every dial in by_ratio { is_in_the_same_place(before, after, dial) } by {
+    multiplying_leaves_the_positions(before, after, dial)
+  }
+
+  points_match(before, after, by_ratio)
+}
+
+spec fn is_in_the_same_place(before: Dataset, after: Dataset, dial: Int) -> Bool {
+  every row in 0..before.kept.size {
+    identical(position_by_ratio(before, row, dial), position_by_ratio(after, row, dial))
+  }
+}
+
+proof fn points_match(before: Dataset, after: Dataset, by_ratio: [Int]) {
+  require identical(before.cloud, after.cloud)
+  require every dial in by_ratio { before.can_be_by_ratio(dial) and after.can_be_by_ratio(dial) }
+  require Clouds(before) returns _, Clouds(before).by(by_ratio) returns _
+  require Clouds(after) returns _, Clouds(after).by(by_ratio) returns _
+  require every dial in by_ratio { is_in_the_same_place(before, after, dial) }
+
+  spec (points, new_points) =
+    (Clouds(before).by(by_ratio).points, Clouds(after).by(by_ratio).points)
+  claim identical(points, new_points)
+
+  clouds.each_row_is_one_point(before, by_ratio)
+  clouds.each_row_is_one_point(after, by_ratio)
+  prove before.dials.size == after.dials.size and before.kept.size == after.kept.size
+  prove every dial in 0..before.dials.size {
+    if by_ratio.has(dial) { is_in_the_same_place(before, after, dial) }
+  }
+
+  prove every row in 0..points.size {
+    every dial in 0..before.dials.size { identical(points[row][dial], new_points[row][dial]) }
+  } by {
+    cases by_ratio.has(dial)
+  }
+
+  prove every row in 0..points.size { identical(points[row], new_points[row]) }
+}
+
+proof fn multiplying_leaves_the_positions(before: Dataset, after: Dataset, dial: Int) {
+  require 0 <= dial < before.dials.size,
+    dial < after.dials.size,
+    before.kept.size == after.kept.size
+
+  spec numbers = measurements_in(before.kept, before.dials)[dial]
+  spec new_numbers = measurements_in(after.kept, after.dials)[dial]
+
+  require is_multiplied(numbers, new_numbers)
+  require every row in before.kept { before.dials[dial].is_positive_in(row) }
+  require has_logarithms(numbers), has_logarithms(new_numbers)
+
+  claim is_in_the_same_place(before, after, dial)
+
+  prove every value in numbers { value.value() > 0 }
+  prove every factor: Factor {
+    if factor.turns(numbers, new_numbers) {
+      levels.of(ratio.logarithms(numbers)) == levels.of(ratio.logarithms(new_numbers))
+    }
+  } by {
+    ratio.multiplying_leaves_the_levels(numbers, new_numbers, factor.times, factor.over)
+  }
+}
+
+spec data Factor { times: Int, over: Int }
+
+spec fn Factor.turns(self, before: [Integer], after: [Integer]) -> Bool {
+  levels.is_change_of_unit(before, after, @times, @over, 0)
+}
+
+spec fn is_multiplied(before: [Integer], after: [Integer]) -> Bool {
+  any factor: Factor { factor.turns(before, after) }
+}
+
+spec fn is_multiplied_in(column: Column, rows: [Row], new_column: Column, new_rows: [Row]) -> Bool {
+  is_multiplied(
+    as_whole_numbers(column.numbers_in(rows)),
+    as_whole_numbers(new_column.numbers_in(new_rows)),
+  )
+}
+
+// The rules above apply to a column that's left alone, and to 21.5 °C written as 70.70 °F.
 pub proof fn conversions_exist(same: Number, celsius: Number, fahrenheit: Number) {
   require celsius.digits.value() == 215, celsius.exponent == -1
   require fahrenheit.digits.value() == 7070, fahrenheit.exponent == -2
@@ -116,6 +240,9 @@ proof fn dials_match(kept: [Row], new_kept: [Row], change: Change, count: Size) 
   spec new_dials = change.after[..count].filter(column => column.varies_in(new_kept))
   claim new_dials.size == dials.size
   claim every at, dial in dials { same_levels(dial, kept, new_dials[at], new_kept) }
+  claim every at, dial in dials {
+    if change.only_multiplies(dial) { is_multiplied_in(dial, kept, new_dials[at], new_kept) }
+  }
 
   if count == 0 { return }
   spec last = count - 1
@@ -144,6 +271,9 @@ proof fn column_matches(
   require column.is_worked_out(rows), new_column.is_worked_out(new_rows)
   claim column.varies_in(rows) == new_column.varies_in(new_rows)
   claim if column.varies_in(rows) { same_levels(column, rows, new_column, new_rows) }
+  claim if column.varies_in(rows) and conversion.plus == 0 {
+    is_multiplied_in(column, rows, new_column, new_rows)
+  }
 
   if column.role is not :measured(_) { return }
   prove every i, row in rows {
@@ -178,6 +308,9 @@ proof fn converted_numbers_have_the_same_levels(
   require levels.of(as_whole_numbers(before)) returns _,
     levels.of(as_whole_numbers(after)) returns _
   claim levels.of(as_whole_numbers(before)) == levels.of(as_whole_numbers(after))
+  claim if conversion.plus == 0 {
+    is_multiplied(as_whole_numbers(before), as_whole_numbers(after))
+  }
 
   // Each column is counted in its own smallest place, which is one more change of unit.
   spec (old_place, new_place) = (smallest_place(before), smallest_place(after))
@@ -188,6 +321,10 @@ proof fn converted_numbers_have_the_same_levels(
   } by {
     recount(each, old_place, conversion.place)
     recount(after[i], new_place, conversion.place)
+  }
+
+  prove if conversion.plus == 0 {
+    Factor { times, over }.turns(as_whole_numbers(before), as_whole_numbers(after))
   }
 
   levels.every_unit_gives_the_same_levels(
