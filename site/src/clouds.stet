@@ -77,11 +77,6 @@ pub proof fn each_row_is_one_point(table: Dataset, by_ratio: [Int]) {
       }
     }
   }
-
-  prove Clouds(table).dials() == table.dials.size
-  prove every dial in 0..table.dials.size {
-    if by_ratio.has(dial) { table.can_be_by_ratio(dial) }
-  }
 }
 
 // Logarithms take a while in a long table, and this will do while nothing is by ratio.

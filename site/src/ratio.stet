@@ -84,11 +84,12 @@ proof fn equal_ratios_round_alike(
   require new_value * over == value * times, new_low * over == low * times
   claim new_low > 0 and new_value > 0 and value * scale / low == new_value * scale / new_low
 
-  prove new_low > 0 and new_value > 0
   prove new_value * low == value * new_low
 
   spec shared = value * scale / low
   prove shared * low <= value * scale < (shared + 1) * low
+
+  // The same whole number is the quotient in the new unit.
   prove shared * new_low <= new_value * scale < (shared + 1) * new_low
 }
 

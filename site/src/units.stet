@@ -157,11 +157,7 @@ proof fn points_match(before: Dataset, after: Dataset, by_ratio: [Int]) {
 
   prove every row in 0..points.size {
     every dial in 0..before.dials.size { identical(points[row][dial], new_points[row][dial]) }
-  } by {
-    cases by_ratio.has(dial)
   }
-
-  prove every row in 0..points.size { identical(points[row], new_points[row]) }
 }
 
 proof fn multiplying_leaves_the_positions(before: Dataset, after: Dataset, dial: Int) {
@@ -287,6 +283,7 @@ proof fn column_matches(
     }
   }
 
+  // Equal numbers stay equal, so it's a dial in both tables or in neither.
   prove column.varies_in(rows) == new_column.varies_in(new_rows)
   if column.varies_in(rows) {
     converted_numbers_have_the_same_levels(
@@ -321,10 +318,6 @@ proof fn converted_numbers_have_the_same_levels(
   } by {
     recount(each, old_place, conversion.place)
     recount(after[i], new_place, conversion.place)
-  }
-
-  prove if conversion.plus == 0 {
-    Factor { times, over }.turns(as_whole_numbers(before), as_whole_numbers(after))
   }
 
   levels.every_unit_gives_the_same_levels(
