@@ -42,7 +42,7 @@ It's written in Stet, whose pages are experimental. It has only been tried in Ch
 4. **Long tails and huge typos are scored like anything else.** Unrelated columns with many small
    values and a few large ones, as prices have, read over 70 on the meter from angles that show no
    shape, and their stations aren't marked as chance. One number that's a hundred times too large
-   flattens its column, which can hide a shape.
+   flattens its column, which can hide a shape. Switching a column to by ratio shortens its tail.
 5. **There's no limit on columns.** A press of Seek on 150 takes nearly three minutes, and the label
    on a dot cuts off those that don't fit the screen.
 6. **Where the text can be read two ways, the page guesses and doesn't ask.** Whenever it reads
@@ -65,12 +65,14 @@ It's written in Stet, whose pages are experimental. It has only been tried in Ch
   and with the sound on, the hiss gives way to a chord.
 - **Press Seek.** It saves up to four stations a press, each with a recipe of the columns that make
   it. If a station keeps apart the groups in a column of words, their colors come in with it.
+- **Switch on "By ratio"** if your things run from small to large, so that size doesn't hide shape.
+  Then 10 to 20 is the same step as 100 to 200. Each station remembers its switches.
 - **Point at a dot** to read its row, and click to follow it as the object turns. Or Tab to the
   screen, and step from dot to dot with the arrow keys. Shift goes faster, and Escape lets go.
 
-Your latest table and the stations are kept in the browser, and nothing is sent anywhere. The page
-asks before Escape, a file or a reload throws away what you've typed, though a phone may reload
-without asking.
+Your latest table, the switches and the stations are kept in the browser, and nothing is sent
+anywhere. The page asks before Escape, a file or a reload throws away what you've typed, though a
+phone may reload without asking.
 
 ## The rules
 
@@ -97,7 +99,8 @@ column, and has no cells beyond the last column. The header and blank lines aren
 
 ### Changing a column's unit never changes the picture
 
-Numbers are read as exact decimals, and the unit is divided out before anything is rounded.
+Numbers are read as exact decimals, and the unit is divided out before anything is rounded. This is
+with every switch off, and ratios have their own section below.
 
 - **Proved** (units): take the numbers that are read from a table's cells, multiply any columns by
   positive fractions, and add any offsets. If nothing else about the table changes, the same rows
@@ -118,7 +121,8 @@ The starting view is the one that's showing when Seek is pressed, so from the cl
 is, Seek saves nothing and says so. To beat it is to read higher on the meter. Two views differ if
 less than 70% of one picture can be predicted from the other, so a spun or mirrored copy doesn't.
 That has to hold both for the whole shadow and for the dots as they're drawn (up to 700 of them), so
-a copy that only moves one mistyped number's dot doesn't differ either.
+a copy that only moves one mistyped number's dot doesn't differ either. Each picture has its own
+switches, and a starting view has its station's.
 
 - **Proved** (band, likeness): every station scores higher than its starting view, and is less than
   70% like each one before it by both measures, on the rows as they are now. That includes those
@@ -127,21 +131,29 @@ a copy that only moves one mistyped number's dot doesn't differ either.
   Stored stations all come back if they're undamaged and all keep these rules.
 - **Only tested:** that the test for a repeat gives one gap one station, and lets other shapes by.
 - **Only tested:** that the score really measures clumps and gaps, that the two measures of likeness
-  are what can be predicted, that Seek passes on the right starting view, and that the search finds
-  the shapes that are there. It can miss one, above all among dozens of columns.
+  are what can be predicted, even between pictures with different switches, that Seek passes on the
+  right starting view and switches, and that the search finds the shapes that are there. It can miss
+  one, above all among dozens of columns.
 - **Only tested:** storing the stations, and that each table gets its own. They're filed under a
   hash of the cloud. The bytes for it are proved to have every point, to a millionth of a spread.
 
 ### A column that's by ratio counts as its logarithm
 
-- A column can't be by ratio if a complete row has zero or less in it, or if its name or its cells
-  have a degree sign.
-- No switch changes which rows are dots or are skipped, or any station's picture or score.
-- Multiplying a column by a positive number never changes the picture, by ratio or not.
-- Every station that's shown beats its starting view and differs from the others, each with its own
-  switches. One that has a column by ratio that can't be is hidden and counted.
-- A table keeps its switches wherever it keeps its stations. The page turns one on only when you do,
-  or tune to a station that has it.
+Each number is divided by its column's smallest before anything is rounded, and the logarithm is
+taken of that.
+
+- **Proved** (dataset): a column can't be by ratio just if a complete row has zero or less in it, or
+  it's found to have a degree sign. The line that's given is that of the first such row. Spotting
+  the sign is only tested.
+- **Proved** (clouds): whatever the switches, the cloud has one point for each complete row, and a
+  switch moves the points only along its own column.
+- **Proved** (ratio, units): multiply any columns by positive fractions, and add any offsets to
+  those that aren't by ratio. With the same switches, the points are the same to the last bit.
+- **Proved** (band): a station's cloud and both of its scores come from the table and its own
+  switches, each of which can be on. The page's switches play no part in that.
+- **Only tested:** that what's taken is the logarithm, the suggestion, the glide, and keeping the
+  switches. So is that the page gives the band the right table, draws each thumbnail from its
+  station's cloud, and has the same stations after a column is multiplied.
 
 **The limit:** switching a column on says that its zero means none. So adding one amount to all its
 numbers isn't a change of unit: its dots move, and the stations are judged again. That includes a
@@ -150,11 +162,12 @@ temperature with no degree sign, which the page can't tell from a length.
 ### An edit never hides a station without saying so
 
 - **Proved** (band): each undamaged station that's stored for a table is either shown or among the
-  hidden, and a hidden one really does fail a rule. Merging two tables' stations drops none.
+  hidden, and a hidden one really does fail a rule, or has a column by ratio that can't be. Merging
+  two tables' stations drops none.
 - **Proved** (kinship): given each row's numbers as text, two tables are an edit just if more than
   half of each one's rows are in the other.
-- **Only tested:** writing those numbers, handing the stations on with their names and angles, the
-  count that the page shows, and that the view, the colors and a followed dot stay.
+- **Only tested:** writing those numbers, handing the stations on with their names, angles and
+  switches, the counts that the page shows, and that the view, the colors and a followed dot stay.
 
 ### A choice for one table never costs another a row
 
@@ -172,6 +185,16 @@ set, and no test hears what the browser makes of that.
 - Stations are kept for each state of a table's measurements, and none of those is ever cleared. A
   table that's pasted with only small changes to its numbers is given the stations of the one that
   it replaces, as an edit is. A forgotten station doesn't come back when an edit is undone.
+- Switches are kept in the same way. If a new table is an edit of both your own and the sample
+  that's showing, it takes the sample's, so that the picture stays. Each tab has its own, and a
+  table opens with those that were set last.
+- A flip stops Seek, and any other turn carries on. Colors that come in with a station go by the
+  dials and that station's switches, so they stay through a flip even if its clumps don't.
+- A degree sign is °, ℃ or ℉, and not º. One in a skipped row's cell alone doesn't count. A column
+  with both a degree sign and a zero gives the sign as its reason.
+- Where some stations have other switches, each hunt searches twice, and once ignores them. A plain
+  station can show a blur of the shape that ratios bring out, and would steer the search off it. If
+  it's 70% like that shape, the clear one isn't saved until the blurred one is forgotten.
 - A followed dot's row is known by its measured numbers. It's still followed if each has moved by no
   more than a quarter of a spread and the rows are in the same order.
 - A file is always guessed afresh. It asks first for a typed title too, and not for ticks alone.
@@ -192,8 +215,8 @@ set, and no test hears what the browser makes of that.
 - A column such as "ID" starts out unmeasured, and one that never varies gets no dial.
 - Each axis is scaled to fit the screen, and a dot that's very far from the rest waits at the rim.
 - A table of 10,000 rows and 20 columns takes about a second to read, and turns at about 40 frames a
-  second without a GPU. Following an edit of it takes a second or two more. With 60 columns, Seek
-  takes about 20 seconds.
+  second without a GPU. Following an edit of it takes a second or two more, and its logarithms take
+  about a second when they're first needed. With 60 columns, Seek takes about 20 seconds.
 
 ## The code
 
@@ -203,11 +226,11 @@ It's all in site/src, with each file's tests and styles beside it.
 |-|-|
 | Reading a table | sheet, number, column, source, dataset |
 | Following a change to it | choices, kinship |
-| Making the picture | levels, cloud, vector, plane, grip, shadow, rim, grouping |
+| Making the picture | levels, ratio, cloud, clouds, vector, plane, grip, shadow, rim, grouping |
 | Finding stations | signal, likeness, hunt, band, recipe |
 | The proof about units | units |
 | The samples | samples, shapes |
-| The page's state | library, tuner, seeker, stations, pointing, speaker |
+| The page's state | library, tuner, switches, seeker, stations, pointing, speaker |
 | What it shows | app, scope, paint, dials, controls, station_list, colors, picker, editor, skipped,
 help |
 
