@@ -192,6 +192,28 @@ test "a gap isn't saved again with other switches" {
   expect band.offer(found_by(second, 2, facing(5, 1), clumps)) == :already_saved
 }
 
+test "whatever the hunts offer, and whichever switches each has, two stripes get one station" {
+  set_time_limit(120s)
+  seed = each(0..24)
+  var rng = random.new(seed)
+  rows = bell_rows(200, 5, seed, _ => false).map(row => row.map(z => 30.0 + 3.0 * z))
+  var band = Band(clouds_of(csv_of("a,b,c,d,e,Banded", with_stripes(rows, 1))), [])
+  for press in 0..5 {
+    by_ratio = all_six[..5].filter(_ => press > 0 and (press < 3 or rng.below(2) == 0))
+    for peak in hunt.peaks(
+      band.clouds.by(by_ratio).value,
+      clumps,
+      band.landmarks(by_ratio),
+      press,
+    ) {
+      _ = band.offer(found_by(by_ratio, band.stations.size, peak, clumps))
+    }
+  }
+
+  expect band.stations.count(station => shows(:yes_or_no, station.cloud.value, station.find.plane))
+    == 1
+}
+
 test "a find with a column that can't be by ratio is hidden, and one with no such dial is dropped" {
   var rows = grown_rows()
   rows[7][5] = 0.0
