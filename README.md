@@ -19,7 +19,7 @@ It's written in Stet, whose pages are experimental. It has only been tried in Ch
      spreads wide. With 30 rows, even a clean one may not count.
    - With few rows, a gap that hardly stands out from chance can still be saved twice.
    - A view that pairs two stations' shapes, one along each direction, is new.
-   - It's only for Seek. Stored stations and Undo go by the 70% rule alone.
+   - It's only for Seek. Stored stations, touch-ups and Undo go by the 70% rule alone.
 2. **Stations follow an edit.** A table is an edit of the one that's showing, or of your own that it
    replaces, if more than half of each one's complete rows are in the other. Rows are compared by
    their measured numbers, and a row that's repeated counts each time.
@@ -55,6 +55,13 @@ It's written in Stet, whose pages are experimental. It has only been tried in Ch
    - With no header, rows that all look like `1,5 203,1 402,2` are cut at their commas.
    - If nothing else in the table has a decimal mark, one `12,00` makes `1,200` mean 1.2.
    - `CHF 12` is read as words, like `Shell 12`, so its column isn't measured.
+7. **A station can be touched up by hand, and is still a station.** Its score may fall, but "Keep
+   this view" is refused, with the reason, if the view doesn't beat the station's starting view or
+   is 70% like another station. The ticket doesn't name those two rules, so they stand.
+   - The starting view is scored with the kept switches, so a flip can change "up from".
+   - Undo is refused if the former view is 70% like a station that's been saved or moved since.
+   - The latest touch-up comes along through any edit, even one back to earlier rows. Like a name,
+     it doesn't reach a sample from your edit of it, or old rows that are pasted over another table.
 
 ## Using it
 
@@ -65,6 +72,7 @@ It's written in Stet, whose pages are experimental. It has only been tried in Ch
   and with the sound on, the hiss gives way to a chord.
 - **Press Seek.** It saves up to four stations a press, each with a recipe of the columns that make
   it. If a station keeps apart the groups in a column of words, their colors come in with it.
+- **Touch up a station.** Tune to it, change the picture, and press "Keep this view" on its card.
 - **Switch on "By ratio"** if your things run from small to large, so that size doesn't hide shape.
   Then 10 to 20 is the same step as 100 to 200. Each station remembers its switches.
 - **Point at a dot** to read its row, and click to follow it as the object turns. Or Tab to the
@@ -169,6 +177,10 @@ temperature with no degree sign, which the page can't tell from a length.
 - **Only tested:** writing those numbers, handing the stations on with their names, angles and
   switches, the counts that the page shows, and that the view, the colors and a followed dot stay.
 
+### A touched-up station gives the picture that was kept, and none is moved unasked
+
+Only "Keep this view" and its Undo replace a station's angle or switches.
+
 ### A choice for one table never costs another a row
 
 This is **only tested,** on drawn tables and changes, and within the limits of decision 3.
@@ -190,6 +202,11 @@ set, and no test hears what the browser makes of that.
   table opens with those that were set last.
 - A flip stops Seek, and any other turn carries on. Colors that come in with a station go by the
   dials and that station's switches, so they stay through a flip even if its clumps don't.
+- The picture has come to a station once its card is marked as tuned, so a flight that's cut short
+  gives no "Keep this view". The button is also away while the picture is exactly the station's. It
+  stays after a refusal, and is back after Undo.
+- "Keep this view" takes the angle that's on the screen, even if it's still catching up with a dial,
+  and ends a flip's glide at once. Undoing a touch-up undoes that station's later ones too.
 - A degree sign is °, ℃ or ℉, and not º. One in a skipped row's cell alone doesn't count. A column
   with both a degree sign and a zero gives the sign as its reason.
 - Where some stations have other switches, each hunt searches twice, and once ignores them. A plain
