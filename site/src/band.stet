@@ -182,6 +182,49 @@ fn Band.judge_as_station(self, view: Plane, start: Plane, by_ratio: [Int]) -> Ve
   if score(cloud.value, view) > score(cloud.value, start) { :saved } else { :no_better }
 }
 
+pub type Objection = no_better(start_score: Score) | too_like(name: Text)
+
+// Why a station can't be moved by hand to `moved`, which has its id.
+pub fn Band.objection_to(self, moved: Find) -> Objection? {
+  require @clouds.allow(moved.by_ratio)
+
+  cloud = @clouds.by(moved.by_ratio)
+  start_score = score(cloud.value, moved.start)
+  if score(cloud.value, moved.plane) <= start_score { return :no_better(start_score) }
+  :too_like((try @too_like(moved).first()).name)
+}
+
+// The other stations that `moved` doesn't differ from. The earlier of each pair is measured first,
+// as it is when they're read from storage.
+pub fn Band.too_like(self, moved: Find) -> List<Find> {
+  place = @stations.find_where(station => station.find.id == moved.id) else @stations.size
+  wide = @clouds.in_both(moved.plane, moved.by_ratio)
+  var alike = List<Find>()
+  for at, station in @stations {
+    other = @clouds.in_both(station.find.plane, station.find.by_ratio)
+    if (at < place and not differ(@clouds.both.value, other, wide))
+        or (at > place and not differ(@clouds.both.value, wide, other)) {
+      alike.push(station.find)
+    }
+  }
+
+  alike
+}
+
+// What to store in place of `shelf`, which this band was made from, once a station has moved.
+pub fn Band.shelf_with(self, shelf: [Find], moved: Find) -> List<Find> {
+  in_place = replaced(shelf, moved)
+  after = Band(@clouds, in_place)
+  if @stations.all(station => after.shows(station.find.id)) { return in_place }
+
+  // The move has let out a hidden station, which mustn't push out one that's showing.
+  replaced(@finds(), moved) + in_place.filter(find => not @shows(find.id))
+}
+
+fn replaced(finds: [Find], moved: Find) -> List<Find> {
+  finds.map(find => if find.id == moved.id { moved } else { find })
+}
+
 // The stations, for a hunt that has these switches.
 pub fn Band.landmarks(self, hunted: [Int]) -> List<Landmark> {
   @stations.map(station => Landmark(@clouds, station.find.plane, station.find.by_ratio, hunted))

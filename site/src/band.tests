@@ -226,3 +226,74 @@ test "a find with a column that can't be by ratio is hidden, and one with no suc
   expect band.hidden == finds[..1] and band.finds() == finds[1..2]
   expect band.offer(found_by(all_six, 4, clumps, static)) == :barred
 }
+
+// The ring, with its second direction turned so many degrees toward static.
+fn leaning(degrees: F64) -> Plane { ring.with_dial(:up, 4, degrees) }
+
+test "a station may move to a lower score, but not to its start's, or onto another station" {
+  cloud = cloud_of(planted_rows())
+  band = plain_band(cloud, [found(1, ring, static), found(2, clumps, static)])
+  expect score(cloud, leaning(10.0)) < score(cloud, ring)
+  expect band.objection_to(found(1, leaning(10.0), static)) is none
+  expect band.objection_to(found(1, static, static)) == :no_better(score(cloud, static))
+  expect band.objection_to(found(1, clumps.spun(1.0), static)) == :too_like("Station 2")
+  expect band.objection_to(found(2, leaning(10.0), static)) == :too_like("Station 1")
+}
+
+test "a move isn't held to Seek's test for a repeat" {
+  start = facing(4, 5, dimensions: 7)
+  band = plain_band(cloud_of(with_stripes(planted_rows(), 1)), [
+    found(1, facing(6, 4, dimensions: 7), start),
+    found(2, facing(0, 1, dimensions: 7), start),
+  ])
+  moved = found(2, facing(6, 5, dimensions: 7), start)
+  expect band.judge(moved.plane, start, []) == :already_saved and band.objection_to(moved) is none
+}
+
+test "a moved station's start is scored with its new switches" {
+  band = Band(clouds_of(csv_of("a,b,c,d,e,f", grown_rows())), [found_by(all_six, 1, ring, static)])
+  expect band.objection_to(found(1, ring, static))
+    == :no_better(score(band.clouds.plain.value, static))
+}
+
+test "a hidden station that a move lets out doesn't push out one that's showing" {
+  // The second is halfway between the first and the third, and so is too like both.
+  between = facing(2, 3).with_dial(:up, 4, 45.0)
+  shelf = [found(1, clumps, static), found(2, between, static), found(3, facing(2, 4), static)]
+  band = plain_band(cloud_of(planted_rows()), shelf)
+  expect band.hidden == shelf[1..2]
+  moved = found(1, ring, static)
+  after = Band(band.clouds, band.shelf_with(shelf, moved))
+  expect after.finds() == [moved, shelf[2]] and after.hidden == shelf[1..2]
+}
+
+test "a move leaves a hidden station its place, for when it comes back" {
+  shelf = [found(1, static, ring), found(2, ring, static)]
+  moved = found(2, leaning(10.0), static)
+  expect plain_band(cloud_of(planted_rows()), shelf).shelf_with(shelf, moved) == [shelf[0], moved]
+}
+
+test "a move is refused just if it would hide a station, and otherwise changes no other" (
+  seed: Int,
+) {
+  var rng = random.new(seed)
+  views = List.filled_by(9, _ => {
+    [ring, clumps, facing(2, 4)][rng.below(3)].with_dial(:up, rng.below(6), F64(rng.below(90)))
+  })
+
+  shelf = List.filled_by(8, id => found(id, views[id], static))
+  band = plain_band(cloud_of(planted_rows(count: 60)), shelf)
+  if band.stations.is_empty() { return }
+  var shown = band.finds()
+  at = rng.below(shown.size)
+  shown[at].plane = views[8]
+  is_allowed = band.objection_to(shown[at]) is none
+  expect is_allowed == Band(band.clouds, shown).hidden.is_empty()
+  if not is_allowed { return }
+  after = Band(band.clouds, band.shelf_with(shelf, shown[at]))
+  expect after.finds().filter(find => band.shows(find.id)) == shown
+  expect (after.finds() + after.hidden)
+      .filter(find => not band.shows(find.id))
+      .sorted_by(find => find.id)
+    == band.hidden
+}
