@@ -16,6 +16,8 @@ pub data Find {
   start: Plane,
   could_be_chance: Bool = false,
   by_ratio: Switches = [],
+  // Which touch-up gave it this view and these switches, or 0 if Seek did. A later one is higher.
+  touch_up: Int = 0,
 }
 
 pub Find is Json

@@ -1,4 +1,4 @@
-// The buttons under the screen, and the line that says how Seek is getting on.
+// The buttons under the screen, and the line that says how Seek or a touch-up went.
 import icons { Icon }
 import ./seeker { Report }
 import ./speaker
@@ -40,5 +40,6 @@ fn words_for(report: Report, is_seeking: Bool) -> Text {
     :none_better(to_beat) =>
       "Seek found nothing new above this view's {to_beat}. Scramble to set it a lower bar."
     :none_new => "Seek found only stations that you already have."
+    :note(words) => words
   }
 }

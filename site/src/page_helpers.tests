@@ -84,3 +84,21 @@ pub fn edit_to(tab: BrowserTab, lines: [Text]) {
 }
 
 pub fn lines_of(text: Str) -> List<Text> { text.lines().map(line => Text(line)) }
+
+// How opaque the screen is, on a grid of places.
+pub fn picture_on(tab: BrowserTab, side: Int) -> List<Int> {
+  screen = css("#scope")
+  width = tab.bounding_box(screen).width
+  List.filled_by(side * side, at => {
+    (x, y) = (0.3 + 0.4 * F64(at % side) / F64(side), 0.3 + 0.4 * F64(at / side) / F64(side))
+    Int(tab.color_at(screen, width * x, width * y).a)
+  })
+}
+
+// How opaque a thumbnail is, on a grid of places.
+pub fn thumbnail(tab: BrowserTab, card: Int) -> List<Int> {
+  canvas = css("article:nth-of-type({card}) canvas")
+  List.filled_by(121, at => {
+    Int(tab.color_at(canvas, 15.0 + 5.0 * F64(at % 11), 15.0 + 5.0 * F64(at / 11)).a)
+  })
+}

@@ -1,6 +1,8 @@
 import test_tabs { BrowserTab, css, open_blank_tab, wait }
 import ./helpers { five_shells }
-import ./page_helpers { dial_settings, open_still, paste_table, settle, switched_on, text_of }
+import ./page_helpers {
+  dial_settings, open_still, paste_table, picture_on, settle, switched_on, text_of,
+}
 
 with test_tabs
 
@@ -253,15 +255,6 @@ test "another table can be opened during a glide" {
   tab.click("Turn all on")
   tab.click("Cheeses")
   expect tab.attribute(screen, "aria-label") == "477 dots, one for each complete row"
-}
-
-// How opaque the screen is, on a grid of places.
-fn picture_on(tab: BrowserTab, side: Int) -> List<Int> {
-  width = tab.bounding_box(screen).width
-  List.filled_by(side * side, at => {
-    (x, y) = (0.3 + 0.4 * F64(at % side) / F64(side), 0.3 + 0.4 * F64(at / side) / F64(side))
-    Int(tab.color_at(screen, width * x, width * y).a)
-  })
 }
 
 test "turning all on and off again gives exactly the picture from before" {

@@ -12,7 +12,7 @@ const most_stations_a_press = 4
 // Each hunt takes at least this long, so that there's time to look at the last station.
 const pause = 1200ms
 
-pub type Report = idle | hunting(to_beat: Int) | saved(count: Int) | none_better(Int) | none_new
+pub type Report = idle | hunting(to_beat: Int) | saved(count: Int) | none_better(Int) | none_new | note(Text)
 
 // This seeds each hunt. So pressing again tries new angles, and yet the same presses on the same
 // measurements find the same stations.
@@ -30,6 +30,7 @@ action seek() {
   skip if running
 
   start = copy tuner.angle
+  tuner.leave_station()
   @report = :hunting(tuner.strength)
   tuner.sweep()
   (cloud, by_ratio) = (copy tuner.cloud.value, copy tuner.by_ratio)
@@ -75,6 +76,11 @@ action seek() {
 pub fn stop() {
   seek.stop()
   @report = :idle
+}
+
+// Lends the line under the buttons to other news, unless a search is using it.
+pub fn note(words: Text) {
+  if not @is_seeking { @report = :note(words) }
 }
 
 fn next_peaks(start: Plane) -> List<Plane> {

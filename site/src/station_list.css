@@ -115,6 +115,12 @@ input:not(:hover, :focus) {
   color: #f0a884;
 }
 
+.keep {
+  grid-column: 1 / -1;
+  border-color: var(--brass);
+  color: var(--brass);
+}
+
 .recipe,
 dl {
   grid-column: 1 / -1;

@@ -59,7 +59,7 @@ view Card(station: Station) {
   live name = station.find.name
   live sorted_by = colors.sorted_by.get(station.find.id).map(found => found.1)
   live inks = @sorted_by.map(grouping => paint.inks_for(grouping, 1.0)) else paint.Inks {}
-  live is_tuned = tuner.angle == station.find.plane and tuner.by_ratio == station.find.by_ratio
+  live is_tuned = tuner.is_tuned_to(station.find)
 
   // An offset moves the dots of a column that's by ratio, and leaves the table's fingerprint.
   live fingerprint = if station.find.by_ratio.is_empty() {
@@ -77,14 +77,19 @@ view Card(station: Station) {
     await router.ask_before_leaving("Leave without saving the station's name?")
   }
 
-  <article class.tuned={@is_tuned} aria-label={@name}>
+  // With a tabindex, the card takes the focus when "Keep this view" goes.
+  <article class.tuned={@is_tuned} aria-label={@name} tabindex="-1">
     <button
       class="plain picture"
       aria-label="Tune to {@name}"
       aria-pressed={@is_tuned}
       on.click={tuner.tune_to(station.find.plane, station.find.by_ratio)}
     >
-      <Thumbnail key={(@fingerprint, @inks.of_dot)} station={station} inks={@inks}/>
+      <Thumbnail
+        key={(@fingerprint, station.find.touch_up, @inks.of_dot)}
+        station={station}
+        inks={@inks}
+      />
     </button>
     <div class="about">
       <input
@@ -110,6 +115,15 @@ view Card(station: Station) {
     >
       <Icon name={icons.x}/>
     </button>
+    if tuner.taken_from == station.find.id and not @is_tuned {
+      <button
+        class="keep small"
+        aria-label="Keep this view as {@name}"
+        on.click={stations.touch_up(station.find.id)}
+      >
+        "Keep this view"
+      </button>
+    }
     <Recipe angle={station.find.plane} by_ratio={station.find.by_ratio} shows_formulas={@is_tuned}/>
   </article>
 }

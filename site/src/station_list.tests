@@ -2,7 +2,9 @@ import math { tau }
 import random
 import test_tabs { BrowserTab, css }
 import ./helpers { shells_of_all_ages }
-import ./page_helpers { edit_to, lines_of, open_shells_of_all_ages, open_still, seek, text_of }
+import ./page_helpers {
+  edit_to, lines_of, open_shells_of_all_ages, open_still, seek, text_of, thumbnail,
+}
 
 with test_tabs
 
@@ -67,14 +69,6 @@ test "a thumbnail has the last rows of a long table too" {
 
   clumps = List.filled_by(60, step => lit[step] and not lit[(step + 1) % 60]).count(ends => ends)
   expect clumps == 3
-}
-
-// How opaque a thumbnail is, on a grid of places.
-fn thumbnail(tab: BrowserTab, card: Int) -> List<Int> {
-  canvas = css("article:nth-of-type({card}) canvas")
-  List.filled_by(121, at => {
-    Int(tab.color_at(canvas, 15.0 + 5.0 * F64(at % 11), 15.0 + 5.0 * F64(at / 11)).a)
-  })
 }
 
 test "a thumbnail goes by its own switches, and follows an offset in a column that's by ratio" {

@@ -2,10 +2,11 @@
 import json { Json }
 import storage
 import widgets/toasts
-import ./band { Band, Find, Station, Verdict }
+import ./band { Band, Find, Objection, Station, Verdict }
 import ./cloud { Cloud }
 import ./clouds { Clouds }
 import ./kinship { Kinship }
+import ./seeker
 import ./tuner
 
 data Shelves {
@@ -13,6 +14,8 @@ data Shelves {
   finds: Map<Text, List<Find>> = Map(),
   // The ids of forgotten stations, which mustn't come back when a table's old rows do.
   forgotten: List<Int> = [],
+  // How many touch-ups there have been, on any table.
+  touch_ups: Int = 0,
 }
 
 Shelves is Json
@@ -47,6 +50,34 @@ pub fn rename(id: Int, name: Str) {
   }))
 }
 
+// Moves a station to the picture that's showing.
+pub fn touch_up(id: Int) {
+  tuner.freeze()
+  former = copy (@band.finds().first_where(find => find.id == id) else return)
+  number = @shelves.value.touch_ups + 1
+  kept = Find { ..former, plane: tuner.angle, by_ratio: tuner.by_ratio, touch_up: number }
+  if @band.objection_to(kept) is some(objection) {
+    words = "{kept.name} is unchanged. {words_for(objection)}"
+    seeker.note(words)
+
+    // On a phone, the line under the buttons is out of sight from the card.
+    toasts.show(words, kind: :warning, duration: 10s)
+    return
+  }
+
+  @shelves.change(it => it.touch_ups = number)
+  shelve(@fingerprint, @band.shelf_with(@shelf, kept))
+  seeker.note("Kept this view as {kept.name}, with a signal of {tuner.strength}.")
+}
+
+fn words_for(objection: Objection) -> Text {
+  match objection {
+    :no_better(to_beat) =>
+      "This view's {tuner.strength} doesn't beat its starting view's {to_beat}."
+    :too_like(name) => "This view is too like {name}."
+  }
+}
+
 pub action forget(id: Int) {
   overlap if running
 
@@ -55,6 +86,7 @@ pub action forget(id: Int) {
   (home, table, hidden) = (copy @fingerprint, copy tuner.table, copy @band.hidden)
   shelve(home, @shelf.filter(find => find.id != id))
   @shelves.change(it => it.forgotten.push(id))
+  if tuner.taken_from == id { tuner.leave_station() }
   if not await toasts.show_with_button("Forgot {forgotten.name}.", "Undo") { return }
   @shelves.change(it => it.forgotten.retain(other => other != id))
   if home != @fingerprint or has_moved(station) {

@@ -1,6 +1,7 @@
 // The table that's open, its switches, the angle that it's seen from, and how that angle is moving.
 import math
 import random
+import ./band { Find }
 import ./cloud { Cloud }
 import ./clouds { Clouds }
 import ./dataset { Dataset }
@@ -32,6 +33,9 @@ pub live cloud = if @by_ratio.is_empty() { Frozen.of(@table.cloud) } else { @clo
 pub var angle = static_in(@cloud.value, 0)
 var motion = first_motion()
 
+// The id of the station that the picture had come to, before it was changed by hand.
+pub var taken_from: Int? = none
+
 // Where the dots were when a switch was last flipped, and how far they've come, from 0 to 1.
 var flipped_at: List<Point> = []
 var glided = 1.0
@@ -58,6 +62,7 @@ pub fn load(next: Dataset, kin: Kinship?, wanted: Switches) {
   @by_ratio = wanted.filter(dial => next.can_be_by_ratio(dial))
   @switched_off = wanted.filter(dial => not next.can_be_by_ratio(dial))
   @glided = 1.0
+  leave_station()
   switches.keep(stations.fingerprint, @by_ratio)
   edited = kin else {
     @angle = static_in(@cloud.value, 0)
@@ -76,6 +81,7 @@ pub fn load(next: Dataset, kin: Kinship?, wanted: Switches) {
 }
 
 pub fn set_dial(axis: Axis, column: Int, degrees: Int) {
+  take_in_hand()
   take_over(:following(@dialed.with_dial(axis, column, F64(degrees))))
 }
 
@@ -87,6 +93,7 @@ pub fn set_switch(dial: Int, is_on: Bool) {
 // It ends a search, and any other turn carries on.
 pub fn set_switches(next: Switches) {
   if next == @by_ratio { return }
+  take_in_hand()
   take_over(if seeker.is_seeking { :still } else { @motion })
   @flipped_at = @dots
   @glided = if wants_stillness() { 1.0 } else { 0.0 }
@@ -96,22 +103,43 @@ pub fn set_switches(next: Switches) {
 
 pub fn tune_to(goal: Plane, its_switches: Switches) {
   set_switches(its_switches)
+  leave_station()
   take_over(:flying(goal))
 }
 
 pub fn scramble() {
+  leave_station()
   take_over(:flying(static_in(@cloud.value, Random.below(1_000_000))))
 }
 
 pub fn toggle_drift() {
+  take_in_hand()
   take_over(if @is_drifting { :still } else { :drifting })
 }
 
 pub fn halt() { take_over(:still) }
 
+// Stops a flip's glide too, so that the dots are just where the angle and the switches put them.
+pub fn freeze() {
+  halt()
+  @glided = 1.0
+}
+
 pub fn hold_at(next: Plane) {
+  take_in_hand()
   halt()
   @angle = next
+}
+
+pub fn is_tuned_to(find: Find) -> Bool { @angle == find.plane and @by_ratio == find.by_ratio }
+
+pub fn leave_station() { @taken_from = none }
+
+// This comes before each change by hand. A picture that has just set off is no longer at a station.
+fn take_in_hand() {
+  if @taken_from is none and (@is_still or @motion == :flying(@angle)) {
+    @taken_from = stations.band.stations.first_where(station => is_tuned_to(station.find))?.find.id
+  }
 }
 
 // These two are for Seek, so unlike a person's moves they leave it running.

@@ -1,0 +1,276 @@
+// Keeping a view of one's own as a station.
+import test_tabs { BrowserTab, css, wait }
+import ./helpers { bell_rows, csv_of, with_stripes }
+import ./page_helpers {
+  dial_settings, edit_to, lines_of, open_still, paste_table, picture_on, scores, seek, settle,
+  station_count, strength, switched_on, text_of, thumbnail, tune_to,
+}
+import ./samples { Sample }
+
+with test_tabs
+
+const keep = css(".keep")
+
+fn cards(tab: BrowserTab) -> Text { text_of(tab, ".about, .recipe") }
+
+fn striped_rows() -> List<List<F64>> {
+  with_stripes(bell_rows(200, 5, 1, _ => false).map(row => row.map(z => 30.0 + 3.0 * z)), 1)
+}
+
+fn striped_lines() -> List<Text> {
+  lines_of(csv_of("Length,Width,Height,Weight,Lip,Banded", striped_rows()))
+}
+
+fn open_stripes() -> BrowserTab {
+  tab = open_still()
+  paste_table(tab, striped_lines().join("\n"))
+  seek(tab)
+  expect station_count(tab) == 1 and tab.count(keep) == 0
+  tab
+}
+
+// Leaves Banded across, and just one column up.
+fn tidy(tab: BrowserTab, up: Str) {
+  tab.type("Banded, across", "90")
+  tab.type("{up}, up", "90")
+  settle()
+}
+
+fn recipe(tab: BrowserTab) -> Text { tab.texts(css(".recipe li")).sorted().join(", ") }
+
+// The shells, tuned to Kinds, which sorts them by species and is below Station 2 in the list.
+fn open_kinds() -> BrowserTab {
+  tab = open_still()
+  seek(tab)
+  tab.type("Name of Station 1", "Kinds")
+  tab.press("enter")
+  tune_to(tab, "Kinds")
+  expect text_of(tab, ".tuned .sorts") == "Sorts the dots by Species"
+  tab
+}
+
+fn nudge(tab: BrowserTab) {
+  dial = "Length (mm), across"
+  tab.type(dial, "{(tab.value(dial).to_int() else panic("a dial has a number")) + 5}")
+  settle()
+}
+
+fn drag(tab: BrowserTab) {
+  tab.point_at(css("#scope"), 200.0, 200.0)
+  tab.pointer_down()
+  tab.point_at(css("#scope"), 212.0, 200.0)
+  tab.pointer_up()
+}
+
+test "two stripes can be given a plain recipe" {
+  set_time_limit(120s)
+  tab = open_stripes()
+  (found, start) = scores(tab)[0]
+  tidy(tab, "Length")
+  tab.click("Keep this view as Station 1")
+  expect recipe(tab) == "Banded 50%, Length 50%" and scores(tab) == [(strength(tab), start)]
+  expect 74 <= strength(tab) <= found <= 79
+  expect tab.count(css(".tuned")) == 1 and tab.count(keep) == 0
+  expect text_of(tab, ".tuned dd") == "+1.00 Banded | +1.00 Length"
+  expect text_of(tab, "#report") == "Kept this view as Station 1, with a signal of {strength(tab)}."
+  tidy(tab, "Width")
+  tab.click(keep)
+  expect recipe(tab) == "Banded 50%, Width 50%"
+}
+
+test "tuning gives the picture that was kept, after a reload, a sample and a change of unit" {
+  set_time_limit(120s)
+  tab = open_stripes()
+  tidy(tab, "Length")
+  tab.click(keep)
+  kept = picture_on(tab, 10)
+  in_millimeters = striped_lines().map(line => {
+    (first, rest) = line.cut(',')
+    if first.to_float() is some(inches) {
+      "{(25.4 * inches).to_fixed(3)},{rest else ""}"
+    } else {
+      line
+    }
+  })
+
+  for step in 0..4 {
+    if step == 1 { tab.reload() }
+    if step == 2 {
+      for title in ["Cheeses", "Your table"] { tab.click(title) }
+    }
+
+    if step == 3 { edit_to(tab, in_millimeters) }
+    tab.click("Scramble")
+    settle()
+    expect picture_on(tab, 10) != kept
+    tune_to(tab, "Station 1")
+    expect (step, picture_on(tab, 10)) == (step, kept)
+  }
+
+  edit_to(tab, in_millimeters + ["762.0,31,29,30,32,0"])
+  expect recipe(tab) == "Banded 50%, Length 50%"
+}
+
+test "a kept station has a new score and thumbnail, and its old name and place" {
+  set_time_limit(120s)
+  tab = open_kinds()
+  (before, pictures) = (scores(tab), [thumbnail(tab, 1), thumbnail(tab, 2)])
+  nudge(tab)
+  expect tab.count(keep) == 1 and strength(tab) < before[1].0 and scores(tab) == before
+  tab.click("Keep this view as Kinds")
+  expect scores(tab) == [before[0], (strength(tab), before[1].1)]
+  expect thumbnail(tab, 1) == pictures[0] and thumbnail(tab, 2) != pictures[1]
+  expect text_of(tab, ".tuned .sorts") == "Sorts the dots by Species"
+  expect tab.value(css("article:nth-of-type(2) input")) == "Kinds"
+}
+
+test "a kept station has the switches that were showing" {
+  set_time_limit(120s)
+  tab = open_kinds()
+  tab.click("Length (mm), by ratio")
+  tab.click(keep)
+  at_the_press = picture_on(tab, 10)
+  expect text_of(tab, ".tuned .column:has(small)") == "Length (mm) by ratio"
+  expect text_of(tab, ".tuned dd").contains("log Length")
+  tune_to(tab, "Station 2")
+  expect switched_on(tab) == "" and tab.count(keep) == 0
+  tune_to(tab, "Kinds")
+  expect switched_on(tab) == "Length (mm)" and picture_on(tab, 10) == at_the_press
+}
+
+type Leaving = scramble | seek | tune_away | tune_back | forget | open | reopen | edit_rows | reload
+
+test "the button goes when the station is left, and the station is as it was" {
+  set_time_limit(120s)
+  tab = open_kinds()
+
+  // Undo puts a forgotten station at the top of the list.
+  before = tab.texts(css(".about, .recipe")).sorted()
+  for leaving in Leaving.all {
+    tune_to(tab, "Kinds")
+    drag(tab)
+    expect tab.is_visible("Keep this view as Kinds")
+    match leaving {
+      :scramble => tab.click("Scramble")
+      :seek => for label in ["Seek", "Stop"] { tab.click(label) }
+      :tune_away => tab.click("Tune to Station 2")
+      :tune_back => tab.click("Tune to Kinds")
+      :forget => for label in ["Forget Kinds", "Undo"] { tab.click(label) }
+      :open => for label in ["Cheeses", "Seashells"] { tab.click(label) }
+      :reopen => tab.click("Seashells")
+      :edit_rows => edit_to(tab, lines_of(Sample.shells.source().text.replace("Shell 1,", "One,")))
+      :reload => tab.reload()
+    }
+
+    expect (leaving, tab.count(keep)) == (leaving, 0)
+    nudge(tab)
+    expect (leaving, tab.count(keep)) == (leaving, 0)
+    expect tab.texts(css(".about, .recipe")).sorted() == before
+  }
+}
+
+test "forgetting another station leaves the button" {
+  set_time_limit(120s)
+  tab = open_kinds()
+  nudge(tab)
+  tab.click("Forget Station 2")
+  expect tab.is_visible("Keep this view as Kinds")
+}
+
+test "a picture that hasn't come to a station gives no button" {
+  set_time_limit(120s)
+  tab = open_kinds()
+  tab.click(each("Tune to Station 2", "Scramble"))
+  wait(each(0ms, 400ms))
+  tab.click("Length (mm), by ratio")
+  settle()
+  nudge(tab)
+  expect tab.count(keep) == 0
+}
+
+test "Seek brings the picture to a station while it hunts for another, and when it comes back" {
+  set_time_limit(120s)
+  tab = open_still()
+  tab.click("Seek")
+  while station_count(tab) == 0 { wait(100ms) }
+  nudge(tab)
+  expect tab.is_visible("Keep this view as Station 1") and station_count(tab) == 1
+  tune_to(tab, "Station 1")
+  seek(tab)
+  expect tab.count(keep) == 0 and station_count(tab) == 1
+  nudge(tab)
+  expect tab.is_visible("Keep this view as Station 1")
+}
+
+test "a press stops a drift or a dial's turn where it is, and a followed dot stays" {
+  set_time_limit(120s)
+  tab = open_kinds()
+  tab.press_in(css("#scope"), "right")
+  row = text_of(tab, ".label h2")
+  if each(true, false) { tab.click("Drift") } else { tab.type("Hue (°), up", "12") }
+  while tab.count(keep) == 0 { wait(20ms) }
+  showing = strength(tab)
+  tab.click(keep)
+  dials = dial_settings(tab)
+  settle()
+  expect tab.attribute("Drift", "aria-pressed") == "false" and dial_settings(tab) == dials
+  expect tab.count(css(".tuned")) == 1 and scores(tab)[1].0 == showing
+  expect row.starts_with("Line ") and text_of(tab, ".label h2") == row
+}
+
+test "the button works from the keyboard, and leaves the focus in its card" {
+  set_time_limit(120s)
+  tab = open_kinds()
+  nudge(tab)
+  tab.focus("Forget Kinds")
+  tab.press("tab")
+  key = each("enter", "space", "x")
+  tab.press(key)
+  expect tab.count(keep) == 0 and tab.is_focused(css("article:nth-of-type(2)"))
+  expect text_of(tab, "#report").starts_with("Kept this view") == (key != "x")
+}
+
+test "a view that doesn't beat the station's start is refused" {
+  set_time_limit(120s)
+  tab = open_still()
+  paste_table(tab, striped_lines().join("\n"))
+  tab.type("Banded, across", "70")
+  settle()
+  start = strength(tab)
+  seek(tab)
+  expect station_count(tab) == 1 and start > 0
+  before = cards(tab)
+  tab.type("Length, across", "90")
+  tab.type("Width, up", "90")
+  settle()
+  tab.click(keep)
+  expect text_of(tab, "#report")
+    == "Station 1 is unchanged. This view's {strength(tab)} doesn't beat its starting view's {start}."
+  expect cards(tab) == before and tab.count(keep) == 1 and text_of(tab, "#hidden") == ""
+}
+
+// Turns the dials until the picture is close to the one that had these settings.
+fn dial_in(tab: BrowserTab, settings: [Text]) {
+  for _ in 0..4 {
+    for at, degrees in settings {
+      tab.type(css("ol li:nth-child({at / 2 + 1}) > input:nth-of-type({at % 2 + 1})"), degrees)
+    }
+  }
+
+  settle()
+}
+
+test "a view that's too like another station is refused, whichever is the earlier" {
+  set_time_limit(120s)
+  tab = open_kinds()
+  before = cards(tab)
+  (moved, other) = each(("Kinds", "Station 2"), ("Station 2", "Kinds"))
+  tune_to(tab, other)
+  settings = dial_settings(tab)
+  tune_to(tab, moved)
+  dial_in(tab, settings)
+  tab.click("Keep this view as {moved}")
+  expect text_of(tab, "#report") == "{moved} is unchanged. This view is too like {other}."
+  tab.reload()
+  expect cards(tab) == before and text_of(tab, "#hidden") == ""
+}
