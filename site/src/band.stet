@@ -243,7 +243,8 @@ pub fn Band.free_name(self) -> Text {
 }
 
 // The finds that are carried to a table, and then those that were waiting there, each once. One
-// that comes back has the angle that it had there, and the name that it has now.
+// that comes back has the name that it has now, and the angle that it had there unless it has been
+// touched up since.
 pub fn merged(carried: [Find], waiting: [Find]) -> List<Find> {
   claim every find in carried + waiting {
     any kept in result { kept.id == find.id }
@@ -254,10 +255,20 @@ pub fn merged(carried: [Find], waiting: [Find]) -> List<Find> {
     if all.any(other => other.id == find.id) { continue }
     named = carried.first_where(other => other.id == find.id and other.is_named()) else find
     as_it_was = waiting.first_where(other => other.id == find.id) else find
-    all.push(Find { ..as_it_was, name: named.name })
+    latest = with_latest_view(as_it_was, carried)
+    all.push(Find { ..latest, name: named.name })
   }
 
   all
+}
+
+fn with_latest_view(find: Find, others: [Find]) -> Find {
+  later = others.filter(other => other.id == find.id and other.touch_up > find.touch_up)
+  find.with_view_of(later.max_by(other => other.touch_up) else find)
+}
+
+fn Find.with_view_of(self, other: Find) -> Find {
+  Find { ..self, plane: other.plane, by_ratio: other.by_ratio, touch_up: other.touch_up }
 }
 
 fn Find.is_named(self) -> Bool { @name.strip_prefix("Station ")?.to_int() is none }

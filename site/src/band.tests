@@ -157,6 +157,18 @@ test "a station that comes back has its old angle, and the name that it was give
   expect merged([plain], waiting)[0].name == "Station 1"
 }
 
+test "a station that comes back has its latest touch-up, and the start that it had there" {
+  first = found(1, ring, static)
+  second = Find { ..found(1, clumps, ring), by_ratio: [2], touch_up: 4 }
+  third = Find { ..found(1, facing(2, 4), clumps), touch_up: 9 }
+  expect merged([second], [first]) == [Find { ..second, start: static }]
+  expect merged([first], [second]) == [second]
+  expect merged([first, third, second], []) == [Find { ..third, start: static }]
+
+  // The same touch-up may have lost a column's weight on its way round.
+  expect merged([Find { ..second, plane: ring }], [second]) == [second]
+}
+
 const all_six: Switches = [0, 1, 2, 3, 4, 5]
 
 fn found_by(by_ratio: Switches, id: Int, view: Plane, start: Plane) -> Find {

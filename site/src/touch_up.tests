@@ -274,3 +274,34 @@ test "a view that's too like another station is refused, whichever is the earlie
   tab.reload()
   expect cards(tab) == before and text_of(tab, "#hidden") == ""
 }
+
+const new_row: Text = "30,31,29,30,32,0"
+
+test "a touch-up comes along when an edit goes back to earlier rows, and so does the next" {
+  set_time_limit(120s)
+  tab = open_stripes()
+  edit_to(tab, striped_lines() + [new_row])
+  for (up, lines) in [("Length", striped_lines()), ("Width", striped_lines() + [new_row])] {
+    tidy(tab, up)
+    tab.click("{up}, by ratio")
+    tab.click(keep)
+    kept = recipe(tab)
+    expect kept == "Banded 50%, {up} by ratio 50%"
+    tab.reload()
+    edit_to(tab, lines)
+    expect recipe(tab) == kept
+    tune_to(tab, "Station 1")
+  }
+}
+
+test "a sample's touch-up follows an edit of it, though your own table has that station too" {
+  set_time_limit(120s)
+  tab = open_kinds()
+  mended = Sample.shells.source().text.replace("smudged", "40.0")
+  edit_to(tab, lines_of(mended))
+  tab.click("Seashells")
+  tab.click("Length (mm), by ratio")
+  tab.click(keep)
+  edit_to(tab, lines_of(mended)[..each(521, 520)])
+  expect text_of(tab, ".tuned .column:has(small)") == "Length (mm) by ratio"
+}
