@@ -262,6 +262,15 @@ pub fn merged(carried: [Find], waiting: [Find]) -> List<Find> {
   all
 }
 
+// Takes back touch-up `number`, and any later one of the same station. `formers` has that station
+// as it was, if it was among these finds.
+pub fn undone(finds: [Find], formers: [Find], number: Int) -> List<Find> {
+  finds.map(find => {
+    former = formers.first_where(other => other.id == find.id and find.touch_up >= number)
+    find.with_view_of(former else find)
+  })
+}
+
 fn with_latest_view(find: Find, others: [Find]) -> Find {
   later = others.filter(other => other.id == find.id and other.touch_up > find.touch_up)
   find.with_view_of(later.max_by(other => other.touch_up) else find)

@@ -9,9 +9,11 @@ import ./kinship { Kinship }
 import ./seeker
 import ./tuner
 
+type Filed = Map<Text, List<Find>>
+
 data Shelves {
   // Each cloud's finds, under its fingerprint. They include those that its band hides.
-  finds: Map<Text, List<Find>> = Map(),
+  finds: Filed = Map(),
   // The ids of forgotten stations, which mustn't come back when a table's old rows do.
   forgotten: List<Int> = [],
   // How many touch-ups there have been, on any table.
@@ -26,11 +28,16 @@ live shelf = finds_under(@fingerprint)
 
 pub live band = band_of(@shelf)
 
-fn band_of(finds: [Find]) -> Band {
+// For each touch-up that can still be undone, its station on every shelf as it would be without it.
+var undoable = Map<Int, Filed>()
+
+fn band_of(finds: [Find]) -> Band { Band(clouds_for(finds), finds) }
+
+fn clouds_for(finds: [Find]) -> Clouds {
   if tuner.by_ratio.is_empty() and finds.all(find => find.by_ratio.is_empty()) {
-    Band(Clouds.without_ratios(tuner.table.cloud), finds)
+    Clouds.without_ratios(tuner.table.cloud)
   } else {
-    Band(tuner.clouds, finds)
+    tuner.clouds
   }
 }
 
@@ -51,23 +58,62 @@ pub fn rename(id: Int, name: Str) {
 }
 
 // Moves a station to the picture that's showing.
-pub fn touch_up(id: Int) {
+pub action touch_up(id: Int) {
+  overlap if running
+
   tuner.freeze()
   former = copy (@band.finds().first_where(find => find.id == id) else return)
   number = @shelves.value.touch_ups + 1
   kept = Find { ..former, plane: tuner.angle, by_ratio: tuner.by_ratio, touch_up: number }
   if @band.objection_to(kept) is some(objection) {
-    words = "{kept.name} is unchanged. {words_for(objection)}"
-    seeker.note(words)
-
-    // On a phone, the line under the buttons is out of sight from the card.
-    toasts.show(words, kind: :warning, duration: 10s)
+    refuse("{kept.name} is unchanged. {words_for(objection)}")
     return
   }
 
+  hidden = copy @band.hidden
+  @undoable[number] = copies_of(id)
   @shelves.change(it => it.touch_ups = number)
   shelve(@fingerprint, @band.shelf_with(@shelf, kept))
   seeker.note("Kept this view as {kept.name}, with a signal of {tuner.strength}.")
+  is_undone = await toasts.show_with_button("Touched up {kept.name}.", "Undo")
+  formers = @undoable.swap_remove(number) else panic("only this touch-up removes it")
+  if is_undone { undo_touch_up(kept, formers, hidden) }
+}
+
+// `hidden` is the finds that were hidden before the touch-up, and so may be hidden again.
+fn undo_touch_up(kept: Find, formers: Filed, hidden: [Find]) {
+  if @shelves.value.forgotten.has(kept.id) {
+    refuse("{kept.name} has been forgotten.")
+    return
+  }
+
+  former = band.undone(@shelf, formers.get(@fingerprint) else [], kept.touch_up)
+    .first_where(find => find.id == kept.id)
+  if former is some(find) and @band.shows(find.id) {
+    alike = Band(clouds_for(@shelf + [find]), @shelf).too_like(find)
+    if alike.first_where(other => not hidden.has(other)) is some(other) {
+      refuse("{find.name} is unchanged. Its former view is too like {other.name}.")
+      return
+    }
+  }
+
+  for key, finds in formers { shelve(key, band.undone(finds_under(key), finds, kept.touch_up)) }
+  seeker.note("{former?.name else kept.name} has its former view again.")
+}
+
+fn copies_of(id: Int) -> Filed {
+  var copies = Map<Text, List<Find>>()
+  for key, finds in @shelves.value.finds {
+    if finds.first_where(find => find.id == id) is some(find) { copies[key] = [find] }
+  }
+
+  copies
+}
+
+// On a phone, the line under the buttons is out of sight from the cards.
+fn refuse(words: Text) {
+  seeker.note(words)
+  toasts.show(words, kind: :warning, duration: 10s)
 }
 
 fn words_for(objection: Objection) -> Text {
@@ -123,11 +169,19 @@ fn has_moved(station: Station) -> Bool {
 // An edit or a rounding gives a table a new fingerprint, so its stations have to be carried over.
 // They're judged again, and of two that are alike, the earlier cloud's is shown.
 pub fn hand_on(from: [(Cloud, Kinship)], to: Cloud) {
-  handed = from.flat_map(((cloud, kin)) => carried(finds_under(cloud.fingerprint()), kin))
+  handed = carried_from(@shelves.value.finds, from)
   key = to.fingerprint()
+  for _, edit formers in @undoable {
+    formers[key] = band.merged(carried_from(formers, from), formers.get(key) else [])
+  }
+
   if from.is_empty() or (handed.is_empty() and finds_under(key).is_empty()) { return }
   waiting = finds_under(key).filter(find => not @shelves.value.forgotten.has(find.id))
   shelve(key, band.merged(handed, waiting))
+}
+
+fn carried_from(filed: Filed, from: [(Cloud, Kinship)]) -> List<Find> {
+  from.flat_map(((cloud, kin)) => carried(filed.get(cloud.fingerprint()) else [], kin))
 }
 
 fn carried(finds: [Find], kin: Kinship) -> List<Find> {

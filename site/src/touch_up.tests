@@ -1,6 +1,6 @@
 // Keeping a view of one's own as a station.
 import test_tabs { BrowserTab, css, wait }
-import ./helpers { bell_rows, csv_of, with_stripes }
+import ./helpers { bell_rows, csv_of, five_shells, with_stripes }
 import ./page_helpers {
   dial_settings, edit_to, lines_of, open_still, paste_table, picture_on, scores, seek, settle,
   station_count, strength, switched_on, text_of, thumbnail, tune_to,
@@ -304,4 +304,169 @@ test "a sample's touch-up follows an edit of it, though your own table has that 
   tab.click(keep)
   edit_to(tab, lines_of(mended)[..each(521, 520)])
   expect text_of(tab, ".tuned .column:has(small)") == "Length (mm) by ratio"
+}
+
+test "Undo gives back the former angle and switches, and no dot moves" {
+  set_time_limit(120s)
+  tab = open_kinds()
+  (before, small) = (cards(tab), thumbnail(tab, 2))
+  nudge(tab)
+  if each(true, false) { tab.click("Length (mm), by ratio") }
+  tab.click(keep)
+  showing = (picture_on(tab, 8), dial_settings(tab), switched_on(tab))
+  expect cards(tab) != before and tab.is_visible("Touched up Kinds.")
+  tab.click("Undo")
+  settle()
+  expect cards(tab) == before and thumbnail(tab, 2) == small
+  expect (picture_on(tab, 8), dial_settings(tab), switched_on(tab)) == showing
+  expect text_of(tab, "#report") == "Kinds has its former view again." and tab.count(keep) == 1
+}
+
+test "Undo gives back switches that nothing else has on, and leaves a new name" {
+  set_time_limit(120s)
+  tab = open_kinds()
+  for _ in 0..2 {
+    wait(11s)
+    tab.click("Length (mm), by ratio")
+    tab.click(keep)
+  }
+
+  tab.type("Name of Kinds", "Sorts")
+  tab.press("enter")
+  tab.click("Undo")
+  expect switched_on(tab) == "" and text_of(tab, ".column:has(small)") == "Length (mm) by ratio"
+  expect tab.is_visible("Tune to Sorts")
+}
+
+// Presses Undo in one of several messages. The newest is 1.
+fn undo(tab: BrowserTab, message: Int) {
+  tab.click(css("[data-kind]:nth-child({message}) button", text: "Undo"))
+}
+
+test "two touch-ups are both undone, in either order, even if storage is full" {
+  set_time_limit(120s)
+  tab = open_kinds()
+  before = cards(tab)
+  tab.set_storage_full(each(false, true))
+  tab.click("Length (mm), by ratio")
+  tab.click(keep)
+  once = cards(tab)
+  tab.click("Width (mm), by ratio")
+  tab.click(keep)
+  (message, between) = each((1, once), (2, before))
+  undo(tab, message)
+  expect cards(tab) == between
+  wait(1s)
+  tab.click("Undo")
+  expect cards(tab) == before
+}
+
+// Without its last row, Lip never varies, and so has no dial.
+fn lines_with_one_lip() -> List<Text> {
+  var rows = striped_rows()
+  for at, edit row in rows {
+    row[4] = if at == 199 { 31.0 } else { 30.0 }
+  }
+
+  lines_of(csv_of("Length,Width,Height,Weight,Lip,Banded", rows))
+}
+
+test "Undo reaches each state of the table, though it has been edited and left meanwhile" {
+  set_time_limit(120s)
+  (tab, all_rows) = (open_still(), lines_with_one_lip())
+  paste_table(tab, all_rows.join("\n"))
+  seek(tab)
+  states = [all_rows[..], all_rows[..200], all_rows[..190]]
+  var before = List<Text>()
+  for lines in states {
+    edit_to(tab, lines)
+    before.push(cards(tab))
+  }
+
+  edit_to(tab, states[each(0, 1)])
+  tune_to(tab, "Station 1")
+  tidy(tab, "Length")
+  tab.click(keep)
+  for lines in states { edit_to(tab, lines) }
+  edit_to(tab, all_rows[..180])
+  expect recipe(tab).contains("Length 50%")
+  tab.click("Cheeses")
+  tab.click("Undo")
+  tab.click("Your table")
+  expect not recipe(tab).contains("Length 50%") and station_count(tab) == 1
+  for at, lines in states {
+    edit_to(tab, lines)
+    expect (at, cards(tab)) == (at, before[at])
+  }
+}
+
+test "Undo is refused if the former view has become another station's" {
+  set_time_limit(120s)
+  tab = open_kinds()
+  tune_to(tab, "Station 2")
+  seasons = dial_settings(tab)
+  tab.click("Forget Station 2")
+  wait(11s)
+  tune_to(tab, "Kinds")
+  dial_in(tab, seasons)
+  tab.click(keep)
+  expect text_of(tab, ".sorts") == "Sorts the dots by Season"
+  tab.hover("Undo")
+  tab.press("x")
+  settle()
+  tab.press("s")
+  wait(20s)
+  before = cards(tab)
+  expect station_count(tab) == 2
+  tab.click("Undo")
+  expect text_of(tab, "#report") == "Kinds is unchanged. Its former view is too like Station 1."
+  expect cards(tab) == before and text_of(tab, "#hidden") == ""
+}
+
+// Two states of the table are searched apart, and so each has a station of its own.
+test "a touch-up shows a station that it hid, and Undo hides that again" {
+  set_time_limit(120s)
+  tab = open_still()
+  for lines in [striped_lines(), striped_lines() + [new_row]] {
+    wait(11s)
+    paste_table(tab, five_shells)
+    paste_table(tab, lines.join("\n"))
+    seek(tab)
+    tidy(tab, "Length")
+    tab.click(keep)
+  }
+
+  wait(11s)
+  edit_to(tab, striped_lines())
+  before = (cards(tab), text_of(tab, "#hidden"))
+  expect before.1.starts_with("1 station isn't shown.")
+  tidy(tab, "Width")
+  tab.click(keep)
+  expect station_count(tab) == 2 and text_of(tab, "#hidden") == ""
+  tab.click("Undo")
+  expect (cards(tab), text_of(tab, "#hidden")) == before
+}
+
+test "Undo doesn't bring back a station that has been forgotten" {
+  set_time_limit(120s)
+  tab = open_kinds()
+  nudge(tab)
+  tab.click(keep)
+  tab.click("Forget Kinds")
+  undo(tab, 2)
+  expect station_count(tab) == 1 and text_of(tab, "#report") == "Kinds has been forgotten."
+}
+
+test "two tabs touch up a station each, and one's Undo leaves the other's" {
+  set_time_limit(120s)
+  (first, second) = (open_kinds(), open_still())
+  tune_to(second, "Station 2")
+  first.click("Length (mm), by ratio")
+  second.click("Gloss (%), by ratio")
+  first.click(keep)
+  second.click(keep)
+  expect text_of(first, ".column:has(small)") == "Gloss (%) by ratio | Length (mm) by ratio"
+  first.click("Undo")
+  expect text_of(second, ".column:has(small)") == "Gloss (%) by ratio"
+    and cards(first) == cards(second)
 }
