@@ -113,6 +113,11 @@ dialog.help {
   overflow-wrap: anywhere;
 }
 
+/* A message can have a station's name in it. */
+.toast {
+  overflow-wrap: anywhere;
+}
+
 /* With room enough, the whole set fits the window, and the panels scroll by themselves. */
 @media (min-width: 62rem) {
   body {

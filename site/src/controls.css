@@ -29,5 +29,6 @@ button {
   font-size: 0.87rem;
   line-height: 1.3;
   text-align: center;
+  overflow-wrap: anywhere;
   color: var(--muted-foreground);
 }

@@ -60,7 +60,8 @@ pub view Help() {
       <p>
         <b>"Seek"</b>
         " saves an angle only if it beats the one that you pressed it on, and doesn't "
-        "look like a station that you have."
+        "look like a station that you have. To touch up a station, tune to it, change the picture, "
+        "and press “Keep this view” on its card."
       </p>
       <p>
         <b>"The dots"</b> " are your rows. Point at one to read it, or click to follow it. One "

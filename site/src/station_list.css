@@ -117,7 +117,6 @@ input:not(:hover, :focus) {
 
 .keep {
   grid-column: 1 / -1;
-  border-color: var(--brass);
   color: var(--brass);
 }
 

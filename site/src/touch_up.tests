@@ -173,8 +173,8 @@ test "forgetting another station leaves the button" {
   set_time_limit(120s)
   tab = open_kinds()
   nudge(tab)
-  tab.click("Forget Station 2")
-  expect tab.is_visible("Keep this view as Kinds")
+  tab.press_in("Forget Station 2", "enter")
+  expect tab.is_visible("Keep this view as Kinds") and tab.is_focused(css(".finds > :first-child"))
 }
 
 test "a picture that hasn't come to a station gives no button" {
@@ -469,4 +469,42 @@ test "two tabs touch up a station each, and one's Undo leaves the other's" {
   first.click("Undo")
   expect text_of(second, ".column:has(small)") == "Gloss (%) by ratio"
     and cards(first) == cards(second)
+}
+
+test "the button and its messages fit a phone, even with a long name, and the help mentions it" {
+  set_time_limit(120s)
+  tab = open_kinds()
+  tab.resize(320, 700)
+  tab.type("Name of Kinds", "W".repeat(40))
+  tab.press("enter")
+  nudge(tab)
+  (button, card) = (tab.bounding_box(keep), tab.bounding_box(css("article:has(.keep)")))
+  expect card.x < button.x and button.x + button.width < card.x + card.width <= 320.0
+  expect not tab.overflows_horizontally(keep) and not tab.overflows_horizontally(css("html"))
+  tab.click(keep)
+  message = tab.bounding_box(css("[data-kind]"))
+  expect message.x >= 0.0 and message.x + message.width <= 320.0
+  for part in ["html", "#report", "[data-kind]"] {
+    expect not tab.overflows_horizontally(css(part))
+  }
+
+  tab.click("How it works")
+  expect tab.has_text(css("dialog"), "press “Keep this view” on its card.")
+}
+
+test "stations from before there were touch-ups open, and can be touched up" {
+  set_time_limit(120s)
+  tab = open_kinds()
+  before = cards(tab)
+  old_form = (tab.stored(:local, "stations") else "")
+    .replace(`,"touch_up":0`, "")
+    .replace(`,"touch_ups":0`, "")
+  expect old_form.contains("Kinds") and not old_form.contains("touch_up")
+  tab.store(:local, "stations", old_form)
+  tab.reload()
+  expect cards(tab) == before
+  tune_to(tab, "Kinds")
+  nudge(tab)
+  tab.click(keep)
+  expect tab.count(css(".tuned")) == 1 and cards(tab) != before
 }
