@@ -59,6 +59,7 @@ pub type Band {
 
 pub fn Band.new(clouds: Clouds, finds: [Find]) -> Band {
   claim identical(result.clouds, clouds)
+  claim result.is_undamaged()
 
   // Each find that's undamaged is shown, or else counted among the hidden.
   claim every find in finds { not find.fits(clouds) or result.has(find.id) }
@@ -69,13 +70,23 @@ pub fn Band.new(clouds: Clouds, finds: [Find]) -> Band {
       and every at, find in finds { identical(result.stations[at].find, find) }
   }
 
+  // So do those at the front, whatever comes after them.
+  claim every last in 0..finds.size {
+    if keep_the_rules(finds, last, clouds) { result.shows(finds[last].id) }
+  }
+
   var band = Band { clouds, stations: [], hidden: [] }
   for at, find in finds {
+    invariant band.is_undamaged()
     invariant every done in 0..at { not finds[done].fits(clouds) or band.has(finds[done].id) }
-    invariant if every done in 0..finds.size { belongs_after(finds[..done], finds[done], clouds) } {
-      band.stations.size == at
-        and band.hidden.is_empty()
-        and every done in 0..at { identical(band.stations[done].find, finds[done]) }
+    invariant if keep_the_rules(finds, at - 1, clouds) {
+      band.stations.size == at and band.hidden.is_empty()
+    }
+
+    invariant every done in 0..at {
+      if keep_the_rules(finds, done, clouds) {
+        done < band.stations.size and identical(band.stations[done].find, finds[done])
+      }
     }
 
     if not find.fits(clouds) or band.has(find.id) { continue }
@@ -89,6 +100,14 @@ fn Find.fits(self, clouds: Clouds) -> Bool {
   @plane.fits(clouds.dials())
     and @start.fits(clouds.dials())
     and @by_ratio.all(dial => 0 <= dial < clouds.dials())
+}
+
+// Each station's angles are true planes, and its id is its own.
+spec fn Band.is_undamaged(self) -> Bool {
+  every at, station in @stations {
+    station.find.fits(@clouds)
+      and every before in 0..at { @stations[before].find.id != station.find.id }
+  }
 }
 
 spec fn Find.beats_start(self, clouds: Clouds) -> Bool {
@@ -115,6 +134,10 @@ spec fn belongs_after(earlier: [Find], find: Find, clouds: Clouds) -> Bool {
     and clouds.allow(find.by_ratio)
     and find.beats_start(clouds)
     and every other in earlier { other.id != find.id and other.differs_from(find, clouds) }
+}
+
+spec fn keep_the_rules(finds: [Find], last: Int, clouds: Clouds) -> Bool {
+  every at in 0..finds.size { at > last or belongs_after(finds[..at], finds[at], clouds) }
 }
 
 // What would become of a view that Seek offered.
@@ -189,6 +212,8 @@ pub type Objection = no_better(start_score: Score) | too_like(name: Text)
 // Why a station can't be moved by hand to `moved`, which has its id.
 pub fn Band.objection_to(self, moved: Find) -> Objection? {
   require @clouds.allow(moved.by_ratio)
+  claim (result is none)
+    == (moved.beats_start(@clouds) and every at in 0..@stations.size { @is_apart(at, moved) })
 
   cloud = @clouds.by(moved.by_ratio)
   start_score = score(cloud.value, moved.start)
@@ -199,7 +224,9 @@ pub fn Band.objection_to(self, moved: Find) -> Objection? {
 // The other stations that `moved` doesn't differ from. The earlier of each pair is measured first,
 // as it is when they're read from storage.
 pub fn Band.too_like(self, moved: Find) -> List<Find> {
-  place = @stations.find_where(station => station.find.id == moved.id) else @stations.size
+  claim result.is_empty() == (every at in 0..@stations.size { @is_apart(at, moved) })
+
+  place = @place_of(moved.id)
   wide = @clouds.in_both(moved.plane, moved.by_ratio)
   var alike = List<Find>()
   for at, station in @stations {
@@ -213,14 +240,78 @@ pub fn Band.too_like(self, moved: Find) -> List<Find> {
   alike
 }
 
+fn Band.place_of(self, id: Int) -> Int {
+  @stations.find_where(station => station.find.id == id) else @stations.size
+}
+
+spec fn Band.is_apart(self, at: Int, moved: Find) -> Bool {
+  (if at < @place_of(moved.id) { @stations[at].find.differs_from(moved, @clouds) } else { true })
+    and (if at > @place_of(moved.id) {
+      moved.differs_from(@stations[at].find, @clouds)
+    } else {
+      true
+    })
+}
+
 // What to store in place of `shelf`, which this band was made from, once a station has moved.
 pub fn Band.shelf_with(self, shelf: [Find], moved: Find) -> List<Find> {
+  // No other find is changed or lost, and the moved one is just as it was given.
+  claim every find in result {
+    if find.id == moved.id {
+      identical(find, moved)
+    } else {
+      any was in shelf + @finds() { identical(find, was) }
+    }
+  }
+
+  claim every was in shelf {
+    any find in result { find.id == was.id }
+  }
+
+  claim @leads(result, moved)
+    or every station in @stations { Band(@clouds, result).shows(station.find.id) }
+
   in_place = replaced(shelf, moved)
   after = Band(@clouds, in_place)
   if @stations.all(station => after.shows(station.find.id)) { return in_place }
 
   // The move has let out a hidden station, which mustn't push out one that's showing.
   replaced(@finds(), moved) + in_place.filter(find => not @shows(find.id))
+}
+
+// A move that isn't objected to hides no station, whatever else is on the shelf.
+pub proof fn a_move_hides_no_station(band: Band, shelf: [Find], moved: Find) {
+  require band.shows(moved.id), moved.fits(band.clouds), band.clouds.allow(moved.by_ratio)
+  require band.is_undamaged()
+  require band.objection_to(moved) returns _, band.objection_to(moved) is none
+  require band.shelf_with(shelf, moved) returns _
+  require Band(band.clouds, band.shelf_with(shelf, moved)) returns _
+
+  spec after = Band(band.clouds, band.shelf_with(shelf, moved))
+  claim every station in band.stations { after.shows(station.find.id) }
+
+  // Where the finds aren't left in place, those that were showing come first.
+  spec front = replaced(band.finds(), moved)
+  spec stored = band.shelf_with(shelf, moved)
+  prove band.stations[band.place_of(moved.id)].find.id == moved.id
+  prove every at, station in band.stations {
+    identical(front[at], if at == band.place_of(moved.id) { moved } else { station.find })
+  }
+
+  prove every at in 0..front.size { belongs_after(front[..at], front[at], band.clouds) }
+  if band.leads(stored, moved) {
+    prove every at in 0..front.size { identical(stored[at], front[at]) }
+    prove every at in 0..front.size { belongs_after(stored[..at], stored[at], band.clouds) }
+    prove every at in 0..front.size { keep_the_rules(stored, at, band.clouds) }
+    prove every at in 0..front.size { after.shows(stored[at].id) }
+  }
+}
+
+// Whether `finds` begins with the stations that are showing, in order, and with one of them moved.
+spec fn Band.leads(self, finds: [Find], moved: Find) -> Bool {
+  finds.size >= @stations.size and every at, station in @stations {
+    identical(finds[at], if station.find.id == moved.id { moved } else { station.find })
+  }
 }
 
 fn replaced(finds: [Find], moved: Find) -> List<Find> {
@@ -250,6 +341,23 @@ pub fn merged(carried: [Find], waiting: [Find]) -> List<Find> {
     any kept in result { kept.id == find.id }
   }
 
+  // A touch-up that's carried never gives way to an earlier view.
+  claim every kept in result {
+    every find in carried { find.id != kept.id or find.touch_up <= kept.touch_up }
+  }
+
+  // One that was waiting keeps its view, unless it gives way to a later touch-up.
+  claim every kept in result {
+    if waiting.first_where(find => find.id == kept.id) is some(was) {
+      kept.has_view_of(was) or kept.touch_up > was.touch_up
+    }
+  }
+
+  // Each view is one that its own station had, with the switches and the number that it had then.
+  claim every kept in result {
+    any find in carried + waiting { kept.has_view_of(find) }
+  }
+
   var all = List<Find>()
   for find in carried + waiting {
     if all.any(other => other.id == find.id) { continue }
@@ -265,15 +373,31 @@ pub fn merged(carried: [Find], waiting: [Find]) -> List<Find> {
 // Takes back touch-up `number`, and any later one of the same station. `formers` has that station
 // as it was, if it was among these finds.
 pub fn undone(finds: [Find], formers: [Find], number: Int) -> List<Find> {
+  claim result.size == finds.size
+  claim every at, find in finds {
+    if find.touch_up >= number and any former in formers { former.id == find.id } {
+      any former in formers { result[at].id == find.id and result[at].has_view_of(former) }
+    } else {
+      identical(result[at], find)
+    }
+  }
+
   finds.map(find => {
-    former = formers.first_where(other => other.id == find.id and find.touch_up >= number)
-    find.with_view_of(former else find)
+    if find.touch_up < number { return find }
+    find.with_view_of(formers.first_where(other => other.id == find.id) else find)
   })
 }
 
 fn with_latest_view(find: Find, others: [Find]) -> Find {
   later = others.filter(other => other.id == find.id and other.touch_up > find.touch_up)
   find.with_view_of(later.max_by(other => other.touch_up) else find)
+}
+
+spec fn Find.has_view_of(self, other: Find) -> Bool {
+  @id == other.id
+    and identical(@plane, other.plane)
+    and @by_ratio == other.by_ratio
+    and @touch_up == other.touch_up
 }
 
 fn Find.with_view_of(self, other: Find) -> Find {

@@ -12,7 +12,13 @@ const most_stations_a_press = 4
 // Each hunt takes at least this long, so that there's time to look at the last station.
 const pause = 1200ms
 
-pub type Report = idle | hunting(to_beat: Int) | saved(count: Int) | none_better(Int) | none_new | note(Text)
+pub type Report =
+  | idle
+  | hunting(to_beat: Int)
+  | saved(count: Int)
+  | none_better(Int)
+  | none_new
+  | note(Text)
 
 // This seeds each hunt. So pressing again tries new angles, and yet the same presses on the same
 // measurements find the same stations.

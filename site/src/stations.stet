@@ -87,8 +87,8 @@ fn undo_touch_up(kept: Find, formers: Filed, hidden: [Find]) {
     return
   }
 
-  former = band.undone(@shelf, formers.get(@fingerprint) else [], kept.touch_up)
-    .first_where(find => find.id == kept.id)
+  finds = band.undone(@shelf, formers.get(@fingerprint) else [], kept.touch_up)
+  former: read Find? = finds.first_where(find => find.id == kept.id)
   if former is some(find) and @band.shows(find.id) {
     alike = Band(clouds_for(@shelf + [find]), @shelf).too_like(find)
     if alike.first_where(other => not hidden.has(other)) is some(other) {
@@ -97,7 +97,10 @@ fn undo_touch_up(kept: Find, formers: Filed, hidden: [Find]) {
     }
   }
 
-  for key, finds in formers { shelve(key, band.undone(finds_under(key), finds, kept.touch_up)) }
+  for key, copies in formers {
+    shelve(key, band.undone(finds_under(key), copies, kept.touch_up))
+  }
+
   seeker.note("{former?.name else kept.name} has its former view again.")
 }
 
