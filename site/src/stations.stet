@@ -155,8 +155,11 @@ pub action forget(id: Int) {
     finds.find_where(find => hidden.has(find) and @band.shows(find.id)) else finds.size,
     forgotten,
   )
-  if band_of(finds).shows(id) {
+  restored = band_of(finds)
+  if restored.shows(id) {
     shelve(home, finds)
+  } else if restored.too_like(forgotten).first_where(find => find.touch_up > 0) is some(other) {
+    toasts.show("{forgotten.name} can't come back, since it's too like {other.name}.")
   } else {
     toasts.show("Seek has already found that station again.")
   }

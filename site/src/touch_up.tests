@@ -457,6 +457,19 @@ test "Undo doesn't bring back a station that has been forgotten" {
   expect station_count(tab) == 1 and text_of(tab, "#report") == "Kinds has been forgotten."
 }
 
+test "a forgotten station doesn't come back over one that has been moved to its view" {
+  set_time_limit(120s)
+  tab = open_kinds()
+  species = dial_settings(tab)
+  tune_to(tab, "Station 2")
+  dial_in(tab, species)
+  tab.click("Forget Kinds")
+  tab.click(keep)
+  undo(tab, 2)
+  expect tab.is_visible("Kinds can't come back, since it's too like Station 2.")
+  expect station_count(tab) == 1 and tab.count(css(".tuned")) == 1
+}
+
 test "two tabs touch up a station each, and one's Undo leaves the other's" {
   set_time_limit(120s)
   (first, second) = (open_kinds(), open_still())
