@@ -134,9 +134,9 @@ switches, and a starting view has its station's.
 
 - **Proved** (band, likeness): every station scores higher than its starting view, and is less than
   70% like each one before it by both measures, on the rows as they are now. That includes those
-  that come back from storage, from Undo or through an edit. A view that Seek offers is saved
-  exactly when both hold and it isn't found to be a repeat, and saving it changes no other station.
-  Stored stations all come back if they're undamaged and all keep these rules.
+  that are touched up, or come back from storage, from Undo or through an edit. A view that Seek
+  offers is saved exactly when both hold and it isn't found to be a repeat, and saving it changes no
+  other station. Stored stations all come back if they're undamaged and all keep these rules.
 - **Only tested:** that the test for a repeat gives one gap one station, and lets other shapes by.
 - **Only tested:** that the score really measures clumps and gaps, that the two measures of likeness
   are what can be predicted, even between pictures with different switches, that Seek passes on the
@@ -179,7 +179,19 @@ temperature with no degree sign, which the page can't tell from a length.
 
 ### A touched-up station gives the picture that was kept, and none is moved unasked
 
-Only "Keep this view" and its Undo replace a station's angle or switches.
+Only "Keep this view" and its Undo replace a station's angle or switches. Touch-ups are numbered, so
+that where two states of a table disagree about a station, the later one can be told.
+
+- **Proved** (band): a view is refused just if it doesn't beat the station's start, or doesn't
+  differ from another that's shown. Otherwise the list to be stored has that view exactly, changes
+  and drops no other station, and still shows each one that was showing.
+- **Proved** (band): when two tables' stations are merged, each has a view that was its own. A
+  touch-up that's carried never gives way to an earlier view, and a station that was waiting gives
+  way only to a later touch-up. Undo changes only copies of its own station that have that touch-up
+  or a later one, and gives them the former view that it's handed.
+- **Only tested:** when the button shows, that the page passes on the picture that's showing, the
+  numbering, storing it, and that tuning then draws the same picture. So are keeping the name, the
+  place and the start, finding the former view for each state of a table, and when Undo is refused.
 
 ### A choice for one table never costs another a row
 
@@ -207,6 +219,8 @@ set, and no test hears what the browser makes of that.
   stays after a refusal, and is back after Undo.
 - "Keep this view" takes the angle that's on the screen, even if it's still catching up with a dial,
   and ends a flip's glide at once. Undoing a touch-up undoes that station's later ones too.
+- A touch-up shows a station that was hidden for being like the former view, unless it's like
+  another too. A forgotten station doesn't come back if one has been moved onto its view.
 - A degree sign is °, ℃ or ℉, and not º. One in a skipped row's cell alone doesn't count. A column
   with both a degree sign and a zero gives the sign as its reason.
 - Where some stations have other switches, each hunt searches twice, and once ignores them. A plain
@@ -237,7 +251,8 @@ set, and no test hears what the browser makes of that.
 
 ## The code
 
-It's all in site/src, with each file's tests and styles beside it.
+It's all in site/src, with each file's tests and styles beside it. Touching up spans several files,
+and its page tests are in touch_up.tests.
 
 | Job | Files |
 |-|-|

@@ -306,6 +306,18 @@ test "a sample's touch-up follows an edit of it, though your own table has that 
   expect text_of(tab, ".tuned .column:has(small)") == "Length (mm) by ratio"
 }
 
+test "a station that could be chance is still marked so once it's touched up" {
+  set_time_limit(120s)
+  tab = open_still()
+  paste_table(tab, csv_of("a,b,c,d,e", bell_rows(25, 5, 1, _ => false)))
+  seek(tab)
+  expect tab.count(css(".doubt")) == 1
+  tab.click("Drift")
+  while tab.count(keep) == 0 { wait(20ms) }
+  tab.click(keep)
+  expect tab.count(css(".tuned .doubt")) == 1
+}
+
 test "Undo gives back the former angle and switches, and no dot moves" {
   set_time_limit(120s)
   tab = open_kinds()
