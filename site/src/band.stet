@@ -89,6 +89,15 @@ pub fn Band.new(clouds: Clouds, finds: [Find]) -> Band {
       }
     }
 
+    // These two steps keep the proof's search short.
+    prove if keep_the_rules(finds, at, clouds) {
+      keep_the_rules(finds, at - 1, clouds)
+        and belongs_after(finds[..at], find, clouds)
+        and every done in 0..at { keep_the_rules(finds, done, clouds) }
+    }
+
+    prove if keep_the_rules(finds, at, clouds) { not band.has(find.id) and band.would_keep(find) }
+
     if not find.fits(clouds) or band.has(find.id) { continue }
     if band.admit(find) != :saved { band.hidden.push(find) }
   }
