@@ -84,6 +84,9 @@ phone may reload without asking.
 
 ## The rules
 
+The *cloud* is the table's complete rows as points, with every column scaled to the same spread. A
+picture is its shadow from one angle. The names after "Proved" are the files that have the claims.
+
 ### Each complete row is exactly one dot, and skipped rows are listed
 
 A row is complete if it has a number in each measured column, in the same unit as the rest of that
@@ -91,9 +94,12 @@ column, and has no cells beyond the last column. The header and blank lines aren
 
 - **Proved** (sheet, dataset): each line of the text that isn't blank is in exactly one place: the
   header, a kept row or a skipped row. A row takes several lines only between two unpaired quotation
-  marks. The complete rows are kept and all the others are skipped, in order.
-- **Proved** (dataset): the lines that are given to the editor as joined are just those of the rows
-  that have several. Putting them into words is only tested.
+  marks. A row that's wrongly taken for the header is neither a dot nor listed.
+- **Proved** (dataset): a row is kept exactly when it has a number in each measured column, and
+  nothing written beyond the last column. That's less than the rule: a row that a stray comma has
+  shifted is kept if the cell that's pushed off its end is empty (REVIEWS.md, bug 2).
+- **Proved** (dataset): the editor is told of every row that takes several lines, and of no other.
+  Its message about them is only tested.
 - **Proved** (dataset, cloud, shadow): a picture has one dot for each kept row, worked out from that
   row's own numbers. The other rows only set the scales, which are the same for every dot.
 - **Proved** (paint): the loop that paints a picture draws a disc for each dot that it's given, at
@@ -132,25 +138,26 @@ That has to hold both for the whole shadow and for the dots as they're drawn (up
 a copy that only moves one mistyped number's dot doesn't differ either. Each picture has its own
 switches, and a starting view has its station's.
 
-- **Proved** (band, likeness): every station scores higher than its starting view, and is less than
-  70% like each one before it by both measures, on the rows as they are now. That includes those
-  that are touched up, or come back from storage, from Undo or through an edit. A view that Seek
-  offers is saved exactly when both hold and it isn't found to be a repeat, and saving it changes no
-  other station. Stored stations all come back if they're undamaged and all keep these rules.
+- **Proved** (band, likeness): every station that's shown scores higher than its starting view, and
+  is less than 70% like each one before it by both measures, on the rows as they are now. That
+  includes those that are touched up, or come back from storage, from Undo or through an edit.
+- **Proved** (band): a view that Seek offers is saved exactly when both rules hold and it isn't
+  found to be a repeat. Saving it changes no other station. A stored list is shown in full if every
+  station in it is undamaged and keeps the rules.
 - **Only tested:** that the test for a repeat gives one gap one station, and lets other shapes by.
 - **Only tested:** that the score really measures clumps and gaps, that the two measures of likeness
   are what can be predicted, even between pictures with different switches, that Seek passes on the
   right starting view and switches, and that the search finds the shapes that are there. It can miss
   one, above all among dozens of columns.
 - **Only tested:** storing the stations, and that each table gets its own. They're filed under a
-  hash of the cloud. The bytes for it are proved to have every point, to a millionth of a spread.
+  hash of the cloud. Every point is proved to go into that hash, to a millionth of a spread.
 
 ### A column that's by ratio counts as its logarithm
 
 Each number is divided by its column's smallest before anything is rounded, and the logarithm is
 taken of that.
 
-- **Proved** (dataset): a column can't be by ratio just if a complete row has zero or less in it, or
+- **Proved** (dataset): a column can be by ratio unless a complete row has zero or less in it, or
   it's found to have a degree sign. The line that's given is that of the first such row. Spotting
   the sign is only tested.
 - **Proved** (clouds): whatever the switches, the cloud has one point for each complete row, and a
@@ -158,7 +165,8 @@ taken of that.
 - **Proved** (ratio, units): multiply any columns by positive fractions, and add any offsets to
   those that aren't by ratio. With the same switches, the points are the same to the last bit.
 - **Proved** (band): a station's cloud and both of its scores come from the table and its own
-  switches, each of which can be on. The page's switches play no part in that.
+  switches, and not from those that are showing. A station that's shown never has a column by ratio
+  that can't be.
 - **Only tested:** that what's taken is the logarithm, the suggestion, the glide, and keeping the
   switches. So is that the page gives the band the right table, draws each thumbnail from its
   station's cloud, and has the same stations after a column is multiplied.
@@ -170,28 +178,34 @@ temperature with no degree sign, which the page can't tell from a length.
 ### An edit never hides a station without saying so
 
 - **Proved** (band): each undamaged station that's stored for a table is either shown or among the
-  hidden, and a hidden one really does fail a rule, or has a column by ratio that can't be. Merging
-  two tables' stations drops none.
-- **Proved** (kinship): given each row's numbers as text, two tables are an edit just if more than
-  half of each one's rows are in the other.
-- **Only tested:** writing those numbers, handing the stations on with their names, angles and
-  switches, the counts that the page shows, and that the view, the colors and a followed dot stay.
+  hidden. A hidden one really does fail a rule, or has a column by ratio that can't be.
+- **Proved** (band): an edit merges the stations that come along with any that the new rows had
+  before, and the merge drops none. Choosing which go into it isn't proved, and a station can be
+  lost there if its copy on a sample was forgotten (REVIEWS.md, bug 1).
+- **Proved** (kinship): the test for an edit passes exactly when more than half of each table's rows
+  are in the other. Stations also pass to a table whose numbers are nearly the same, and that isn't
+  proved. It can take two swapped columns for each other (REVIEWS.md, bug 3).
+- **Only tested:** that rows with equal numbers count as the same row, handing the stations on with
+  their names, angles and switches, the counts that the page shows, and that the view, the colors
+  and a followed dot stay.
 
 ### A touched-up station gives the picture that was kept, and none is moved unasked
 
 Only "Keep this view" and its Undo replace a station's angle or switches. Touch-ups are numbered, so
 that where two states of a table disagree about a station, the later one can be told.
 
-- **Proved** (band): a view is refused just if it doesn't beat the station's start, or doesn't
-  differ from another that's shown. Otherwise the list to be stored has that view exactly, changes
-  and drops no other station, and still shows each one that was showing.
-- **Proved** (band): when two tables' stations are merged, each has a view that was its own. A
-  touch-up that's carried never gives way to an earlier view, and a station that was waiting gives
-  way only to a later touch-up. Undo changes only copies of its own station that have that touch-up
-  or a later one, and gives them the former view that it's handed.
-- **Only tested:** when the button shows, that the page passes on the picture that's showing, the
-  numbering, storing it, and that tuning then draws the same picture. So are keeping the name, the
-  place and the start, finding the former view for each state of a table, and when Undo is refused.
+- **Proved** (band): a view is refused exactly when it doesn't beat the station's starting view, or
+  is too like another station that's shown. Otherwise the list to be stored has exactly that view,
+  and no other station is changed, dropped or hidden.
+- **Proved** (band): when an edit brings two copies of a station together, it keeps the view of one
+  of them, and never swaps a touch-up for an earlier view. The later touch-up wins even if it was
+  made on a sample, so it can replace one that you made on your edit of that sample.
+- **Proved** (band): an Undo that goes ahead changes only its own station, and only in the states of
+  the table that have that touch-up or a later one. Finding the former view is only tested. So is
+  when Undo is refused, which it can be wrongly (REVIEWS.md, bug 4).
+- **Only tested:** the rest of the heading's rule, that tuning draws the picture that was kept and
+  that nothing else moves a station. So are when the button shows, that it takes the picture that's
+  showing, numbering and storing a touch-up, and keeping the name, the place and the starting view.
 
 ### A choice for one table never costs another a row
 
