@@ -102,3 +102,91 @@ I saw each of these. Most are limits that README.md names.
   neither was marked as chance (decision 4).
 - **With 60 rows and 400 columns,** Seek took seven minutes on a busy machine, and the whole recipe
   was "The rest 100%" (decision 5).
+
+## 2027-01-09, a second look, at 26004fe
+
+I drove the built page in Chromium, where the first review hadn't: the colors and "Sorts the dots
+by", repeated rows, columns that aren't bell-shaped or that nearly copy each other, names through
+edits, a phone's screen both ways up, touch, sound, shortcuts, Escape, seven files and 25 more odd
+tables. I also tried the presses in the ticket's cases 3, 4 and 6, and 436 random actions. Nothing
+panicked. The sound goes from hiss to chord to silence, and Stop frees Seek at once for another
+table. The phone was emulated. The bugs are numbered on from the first review's.
+
+### Bugs, worst first
+
+7. **"Sorts the dots by" names a column that the picture doesn't sort, and colors by it.**
+   - *Input, one note:* on Seashells, press Seek. Press Edit, add `,Notes` to the header and
+     `,chipped` to Shell 5's row, and tune in.
+   - *Right:* the ring still sorts the dots by Season, since no dot has moved. One note on one row
+     isn't a group that the ring keeps apart.
+   - *Seen:* "Sorts the dots by Notes", and the key has "(blank)" and "chipped" in place of the
+     seasons. Of the first twelve shells, a note on 5, 8, 10 or 12 does this.
+   - *Input, rows twice:* make 100 rows of five unrelated bell-shaped columns, and Beach, which is
+     North or South at random. Paste the rows twice under one header, and press Seek.
+   - *Right:* no station sorts by Beach, which has nothing to do with the numbers. With the rows
+     once, none does, and the one station is marked as chance.
+   - *Seen:* three stations, each with "Sorts the dots by Beach", and none marked as chance. With
+     Seashells' rows twice, the ring of seasons is said to sort by Species.
+
+8. **Two clean stripes read 0 on the meter, so Seek can't find them and they can't be kept.**
+   - *Input:* 200 rows of Wrap, Net, Gross, Fat and Age. Net is bell-shaped with a mean of 1000 and
+     a spread of 300. Wrap goes Paper, Wax, Paper and so on, and Gross is Net plus 10 or 25 to
+     match, with a scatter of 0.5. Fat and Age are unrelated and bell-shaped. Press Seek. Then slide
+     Net's Across dial to 90, Fat's Up dial to 90, and Gross's Across dial to −45.
+   - *Right:* a high signal, and a station. The screen shows two narrow stripes with a wide gap, and
+     README.md says that the signal rises as the dots clump or leave gaps. The gap is 30 times the
+     scatter, so it isn't rounding.
+   - *Seen:* the meter reads 0. Seek saves only a haze of 12, and pressed on the stripes it says
+     "Seek found only stations that you already have." "Keep this view" is refused. By ratio, Seek
+     also found nothing in shells of all ages whose species differ by 3 to 5%, with 0.5% of scatter.
+
+9. **A station's newer name is replaced by its older one, with no message.**
+   - *Input:* on Seashells, press Seek, and name Station 1 "Clumps". Edit `smudged` to `40.0`, copy
+     the text and tune in. Rename Clumps to "Five species". Paste an unrelated table. Click
+     Seashells, and paste the copied text.
+   - *Right:* "Five species", the last name that it was given, and the one that it had on these very
+     rows. README.md says that going back brings the old stations back.
+   - *Seen:* it's "Clumps", and "Five species" is gone from storage. No sample is needed: paste your
+     older rows over an unrelated table, and then edit them into the newer rows.
+
+10. **A sample and an edit of only its words share one list, so forgetting on one deletes on both.**
+    - *Input:* on Seashells, press Edit, change every `Whelk` to `Buccinum`, and tune in. Press Seek,
+      name Station 1 "Mine", and touch it up. Click Seashells, forget Mine there, and click Your
+      table. Adding a column of words also shares the list.
+    - *Right:* Mine isn't on the sample, and stays on your table. Decision 7 says that a name or a
+      touch-up doesn't reach a sample from your edit of it.
+    - *Seen:* Seashells lists Mine, with the touch-up. Once it's forgotten there, it's gone from your
+      table too. The message offers Undo, but doesn't say that.
+
+11. **In a longer table, Seek again saves one pair of stripes at every press.**
+    - *Input:* 1,000 rows of five unrelated columns, each spread evenly from 20 to 40, and Banded,
+      which goes 0, 1, 0, 1 and so on. Press Seek five times, with Scramble between.
+    - *Right:* one station for the stripes, as decision 1 says. Its limits only warn of few rows.
+    - *Seen:* five, scoring 88 or 89, each half Banded and half another column. It's five too with
+      columns that lean a little, as 30 × e^(0.35z) does, and three with 500 even rows. With 300
+      even rows, or 1,000 bell-shaped ones, it's one.
+
+12. **On a phone that's held sideways, a dot's label can't be read.**
+    - *Input:* open Seashells at 844 by 390, and pick a dot.
+    - *Right:* its row can be read, as README.md says. There's room on both sides of the screen.
+    - *Seen:* every name and value is cut to one character, as in "L… 1…" and "W. 2…". Decision 5
+      only allows for columns that don't fit. Upright, the numbers can be read.
+
+### For the owner to decide
+
+I saw each of these.
+
+- **Unrelated tables of ratings count as edits of each other** (decision 2). I rated 200 cheeses
+  from 1 to 5 in three columns, and then pasted 200 films under other names. The films got the
+  cheeses' named station and switch. Forgetting it there lost it when I pasted the cheeses again.
+- **A touched-up station can lose its main column for good** (decision 2). Keep Banded and Length at
+  50% each, delete the 80 banded rows, and put 79 back. The station has no Banded in it, and scores
+  14 where it had 75. Nothing says so, and only all 80 rows restore it.
+- **A forgotten station comes back** if it was forgotten on your edit of a sample, and you paste that
+  table again with the sample showing.
+- **Two tabs can lose a typed row.** Add a row in each of two tabs, and only the later one is kept.
+  The editor says "This replaces “Your table”", as it does for every edit.
+- **Between semicolons, `1.125` is 1125,** with no warning, in a column of `1.125`, `2`, `1.375` and
+  `3` where nothing else has a decimal mark. README.md gives that rule only for `1,200`.
+- **With 60 rows and 1,000 columns,** Seek took 8.5 GB of memory within 20 seconds, and was still
+  hunting when I stopped it after eight minutes (decision 5).
