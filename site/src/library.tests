@@ -3,17 +3,12 @@ import random
 import test_tabs { BrowserTab, css }
 import ./helpers { bell_rows, csv_of, planted_rows }
 import ./page_helpers {
-  dial_settings, edit_to, lines_of, open_still, paste_table, scores, seek, settle, station_count,
+  dial_settings, edit_to, lines_of, name_station, open_still, paste_table, scores, seek, settle, shown_names, station_count,
   strength, text_of,
 }
 import ./samples { Sample }
 
 with test_tabs
-
-fn name_station(tab: BrowserTab, old_name: Str, name: Str) {
-  tab.type("Name of {old_name}", name)
-  tab.press("enter")
-}
 
 test "the view, the colors and the stations outlast mending, deleting, adding and sorting" {
   set_time_limit(120s)
@@ -88,10 +83,6 @@ fn open_specimens() -> BrowserTab {
 }
 
 fn hidden_count(tab: BrowserTab) -> Int { text_of(tab, "#hidden").cut(' ').0.to_int() else 0 }
-
-fn shown_names(tab: BrowserTab) -> List<Text> {
-  List.filled_by(station_count(tab), at => tab.value(css("article:nth-of-type({at + 1}) input")))
-}
 
 fn followed_row(tab: BrowserTab) -> Text { tab.texts(css(".label dd")).join(",") }
 

@@ -102,3 +102,18 @@ pub fn thumbnail(tab: BrowserTab, card: Int) -> List<Int> {
     Int(tab.color_at(canvas, 15.0 + 5.0 * F64(at % 11), 15.0 + 5.0 * F64(at / 11)).a)
   })
 }
+
+pub fn name_station(tab: BrowserTab, old_name: Str, name: Str) {
+  tab.type("Name of {old_name}", name)
+  tab.press("enter")
+}
+
+pub fn shown_names(tab: BrowserTab) -> List<Text> {
+  List.filled_by(station_count(tab), at => tab.value(css("article:nth-of-type({at + 1}) input")))
+}
+
+pub fn nudge(tab: BrowserTab) {
+  dial = "Length (mm), across"
+  tab.type(dial, "{(tab.value(dial).to_int() else panic("a dial has a number")) + 5}")
+  settle()
+}

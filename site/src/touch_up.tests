@@ -2,7 +2,7 @@
 import test_tabs { BrowserTab, css, wait }
 import ./helpers { bell_rows, csv_of, five_shells, with_stripes }
 import ./page_helpers {
-  dial_settings, edit_to, lines_of, open_still, paste_table, picture_on, scores, seek, settle,
+  dial_settings, edit_to, lines_of, nudge, open_still, paste_table, picture_on, scores, seek, settle,
   station_count, strength, switched_on, text_of, thumbnail, tune_to,
 }
 import ./samples { Sample }
@@ -47,12 +47,6 @@ fn open_kinds() -> BrowserTab {
   tune_to(tab, "Kinds")
   expect text_of(tab, ".tuned .sorts") == "Sorts the dots by Species"
   tab
-}
-
-fn nudge(tab: BrowserTab) {
-  dial = "Length (mm), across"
-  tab.type(dial, "{(tab.value(dial).to_int() else panic("a dial has a number")) + 5}")
-  settle()
 }
 
 fn drag(tab: BrowserTab) {
