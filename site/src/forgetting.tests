@@ -1,4 +1,5 @@
 // Forgetting a station on a sample leaves the person's own table alone.
+import random
 import test_tabs { BrowserTab, css }
 import ./helpers { five_shells }
 import ./page_helpers {
@@ -50,4 +51,56 @@ test "a sample and an edit of only its words each have their own stations" {
   expect shown_names(tab) == ["Station 2", "Station 1"]
   for label in ["Forget Station 1", "Your table"] { tab.click(label) }
   expect shown_names(tab) == ["Station 2", "Kinds"] and cards(tab) == kept
+}
+
+type Difference = nothing | a_word | a_column_of_words | a_unit | a_number | a_row
+
+fn shells_but_for(difference: Difference) -> Text {
+  lines = lines_of(shells())
+  match difference {
+    :nothing => shells()
+    :a_word => shells().replace("Shell 1,", "One,")
+    :a_column_of_words => shells().replace("Gloss (%)", "Gloss (%),Notes")
+    :a_unit => (lines[..1] + lines[1..].map(line => "{line}e-2")).join("\n")
+    :a_number => mended()
+    :a_row => lines[..lines.size - 1].join("\n")
+  }
+}
+
+type Step = forget_on_sample | open_own | reload | replace_own | edit_own | edit_sample
+
+// Each run takes every kind of step twice, in its own order.
+test "whatever is forgotten on a sample, your table has all of its stations whenever it's open" {
+  set_time_limit(120s)
+  (tab, difference) = (open_still(), each(Difference.all))
+  seek(tab)
+  own = shells_but_for(difference)
+  paste_table(tab, own)
+  touch_up_as_kinds(tab)
+  kept = tab.texts(css(".about, .recipe")).sorted()
+  var rng = random.new(Int(difference)), steps: List<Step> = Step.all[..] + Step.all
+  rng.shuffle(edit steps)
+  for step in [Step.forget_on_sample] + steps {
+    match step {
+      :forget_on_sample => {
+        tab.click("Seashells")
+        if shown_names(tab).last() is some(name) { tab.click("Forget {name}") }
+      }
+      :open_own => tab.click("Your table")
+      :reload => tab.reload()
+      :replace_own => {
+        paste_table(tab, five_shells)
+        tab.click("Seashells")
+      }
+      :edit_own => paste_table(tab, shells_but_for(Difference.all[rng.below(Difference.all.size)]))
+      :edit_sample => {
+        tab.click("Seashells")
+        edit_to(tab, lines_of(shells().replace("smudged", "41.0")))
+      }
+    }
+
+    paste_table(tab, own)
+    expect (step, shown_names(tab).sorted()) == (step, ["Kinds", "Station 2"])
+    expect tab.texts(css(".about, .recipe")).sorted() == kept
+  }
 }
