@@ -180,14 +180,24 @@ temperature with no degree sign, which the page can't tell from a length.
 - **Proved** (band): each undamaged station that's stored for a table is either shown or among the
   hidden. A hidden one really does fail a rule, or has a column by ratio that can't be.
 - **Proved** (band): an edit merges the stations that come along with any that the new rows had
-  before, and the merge drops none. Choosing which go into it isn't proved, and a station can be
-  lost there if its copy on a sample was forgotten (REVIEWS.md, bug 1).
+  before, and the merge drops none. The new rows get back all of theirs that weren't forgotten on a
+  table of your own, and choosing those is only tested.
 - **Proved** (kinship): the test for an edit passes exactly when more than half of each table's rows
   are in the other. Stations also pass to a table whose numbers are nearly the same, and that isn't
   proved. It can take two swapped columns for each other (REVIEWS.md, bug 3).
 - **Only tested:** that rows with equal numbers count as the same row, handing the stations on with
   their names, angles and switches, the counts that the page shows, and that the view, the colors
   and a followed dot stay.
+
+### Forgetting a station on a sample never takes one from your own table
+
+A sample has its own list of stations, even where your table has the very same numbers.
+
+- **Proved** (shelves): forgetting on a sample changes neither the stored stations of any table of
+  your own, nor the list of those that mustn't come back to one.
+- **Only tested:** that the page tells a sample from your table, and bringing older storage up to
+  date. That didn't say where a station was forgotten, so one that may have been a sample's is kept.
+  An edit of only a sample's words starts out with the stations that the two used to share.
 
 ### A touched-up station gives the picture that was kept, and none is moved unasked
 
@@ -273,10 +283,10 @@ and its page tests are in touch_up.tests.
 | Reading a table | sheet, number, column, source, dataset |
 | Following a change to it | choices, kinship |
 | Making the picture | levels, ratio, cloud, clouds, vector, plane, grip, shadow, rim, grouping |
-| Finding stations | signal, likeness, hunt, band, recipe |
+| Finding and keeping stations | signal, likeness, hunt, band, recipe, shelves |
 | The proof about units | units |
 | The samples | samples, shapes |
-| The page's state | library, tuner, switches, seeker, stations, pointing, speaker |
+| The page's state | tables, library, tuner, switches, seeker, stations, pointing, speaker |
 | What it shows | app, scope, paint, dials, controls, station_list, colors, picker, editor, skipped,
 help |
 

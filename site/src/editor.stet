@@ -10,6 +10,7 @@ import ./dataset { Dataset }
 import ./library
 import ./skipped { SkippedRows }
 import ./source { Source }
+import ./tables
 
 const example = "Kind, Length, Width, Weight\nWhelk, 41.5, 26.0, 11.2\nCockle, 30.2, 28.4, 8.7\n…"
 
@@ -24,10 +25,10 @@ pub live is_open = @opened_with is not none
 pub fn begin_with(text: Str) { @opened_with = Source { text } }
 
 pub fn edit_open_table() {
-  @opened_with = if library.sample is none {
-    library.source
+  @opened_with = if tables.sample is none {
+    tables.source
   } else {
-    Source { ..library.source, title: "" }
+    Source { ..tables.source, title: "" }
   }
 }
 
@@ -129,7 +130,7 @@ view Entry(edit text: Text, edit title: Text, on.open) {
   var file_problem = ""
 
   // The text and title that can be had again, from the open table or from the last file.
-  var kept = (library.source.text, @title)
+  var kept = (tables.source.text, @title)
 
   action open_files(files: List<File>) {
     restart if running
@@ -248,7 +249,7 @@ fn verdict_on(table: Dataset) -> Text {
     return "It takes {needed} columns that vary, and this has {table.dials.size}."
   }
 
-  replaced = library.own?.title
+  replaced = tables.own?.title
   "{skipped.summary(table)}." + (replaced.map(title => " This replaces “{title}”.") else "")
 }
 

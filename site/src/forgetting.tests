@@ -104,3 +104,56 @@ test "whatever is forgotten on a sample, your table has all of its stations when
     expect tab.texts(css(".about, .recipe")).sorted() == kept
   }
 }
+
+test "your table keeps its stations through an edit, though it has a sample's text and title" {
+  set_time_limit(120s)
+  tab = open_still()
+  seek(tab)
+  tab.click("Edit")
+  tab.type("Title", "Seashells")
+  tab.click("Tune in")
+  tab.click(css(".segmented > :first-child"))
+  tab.click("Forget Station 1")
+  edit_to(tab, lines_of(mended()))
+  expect shown_names(tab) == ["Station 2", "Station 1"]
+}
+
+test "a touch-up on your table can be undone, though the sample's copy is forgotten" {
+  set_time_limit(120s)
+  tab = open_still()
+  seek(tab)
+  edit_to(tab, lines_of(mended()))
+  for label in ["Seashells", "Forget Station 1", "Your table"] { tab.click(label) }
+  touch_up_as_kinds(tab)
+  tab.click(css("[data-kind]:first-child button", text: "Undo"))
+  expect text_of(tab, "#report") == "Kinds has its former view again."
+}
+
+test "stations that a sample and your table shared in storage open on both, and are then apart" {
+  set_time_limit(120s)
+  tab = open_still()
+  seek(tab)
+  old_form = (tab.stored(:local, "stations") else "").replace(`,"are_parted":true`, "")
+  expect old_form.contains("Station 1") and not old_form.contains("are_parted")
+  paste_table(tab, shells_but_for(:a_word))
+  tab.store(:local, "stations", old_form)
+  tab.reload()
+  expect shown_names(tab) == ["Station 2", "Station 1"]
+  for label in ["Seashells", "Forget Station 1", "Your table"] { tab.click(label) }
+  tab.reload()
+  expect shown_names(tab) == ["Station 2", "Station 1"]
+}
+
+test "a station that came back to your table stays there when it's forgotten on the sample" {
+  set_time_limit(120s)
+  tab = open_still()
+  seek(tab)
+  paste_table(tab, mended())
+  for label in ["Forget Station 1", "Seashells"] { tab.click(label) }
+  paste_table(tab, mended())
+  name_station(tab, "Station 1", "Kinds")
+  paste_table(tab, five_shells)
+  for label in ["Seashells", "Forget Station 1"] { tab.click(label) }
+  paste_table(tab, mended())
+  expect shown_names(tab).sorted() == ["Kinds", "Station 2"]
+}

@@ -3,8 +3,8 @@ import random
 import test_tabs { BrowserTab, css }
 import ./helpers { bell_rows, csv_of, planted_rows }
 import ./page_helpers {
-  dial_settings, edit_to, lines_of, name_station, open_still, paste_table, scores, seek, settle, shown_names, station_count,
-  strength, text_of,
+  dial_settings, edit_to, lines_of, name_station, open_still, paste_table, scores, seek, settle,
+  shown_names, station_count, strength, text_of,
 }
 import ./samples { Sample }
 

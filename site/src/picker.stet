@@ -6,18 +6,19 @@ import ./help { Help }
 import ./library
 import ./samples { Sample }
 import ./skipped { SkippedRows }
+import ./tables
 import ./tuner
 
 pub view Picker() {
   <div class="row">
     <div class="segmented" role="group" aria-label="Tables">
       for sample in Sample.all {
-        <button aria-pressed={library.sample == sample} on.click={library.open_sample(sample)}>
+        <button aria-pressed={tables.sample == sample} on.click={library.open_sample(sample)}>
           {sample.title}
         </button>
       }
-      if library.own is some(own) {
-        <button class="own" aria-pressed={library.source == own} on.click={library.open_own(own)}>
+      if tables.own is some(own) {
+        <button class="own" aria-pressed={tables.source == own} on.click={library.open_own(own)}>
           {own.title}
         </button>
       }
@@ -34,7 +35,7 @@ pub view RowCount() {
 
   <div class="count">
     <h2>
-      {library.source.title} if library.sample is not none { <small>" made-up sample"</small> }
+      {tables.source.title} if tables.sample is not none { <small>" made-up sample"</small> }
     </h2>
     <button class="link" aria-haspopup="dialog" on.click={@is_listing = true}>
       {skipped.summary(tuner.table)}

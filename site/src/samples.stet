@@ -5,10 +5,11 @@ import ./shapes { Shape }
 import ./source { Source }
 import ./vector { Vector }
 
-pub table Sample | title: Str  | one: Str | rows: Int {
-  shells         | "Seashells" | "Shell"  | 520
-  cheeses        | "Cheeses"   | "Cheese" | 480
-  buttons        | "Buttons"   | "Button" | 640
+// `fingerprint` is that of its cloud.
+pub table Sample | title: Str  | one: Str | rows: Int | fingerprint: Str {
+  shells         | "Seashells" | "Shell"  | 520 | "8-79b0ffd6d773f8cc"
+  cheeses        | "Cheeses"   | "Cheese" | 480 | "7-88db02ed8ee7e3aa"
+  buttons        | "Buttons"   | "Button" | 640 | "6-5b307253c64ffc65"
 }
 
 data Measure { name: Text, mean: F64, spread: F64, places: Int = 1 }

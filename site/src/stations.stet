@@ -1,30 +1,25 @@
 // The open table's stations, which are kept in the browser.
-import json { Json }
 import storage
 import widgets/toasts
 import ./band { Band, Find, Objection, Station, Verdict }
-import ./cloud { Cloud }
 import ./clouds { Clouds }
 import ./kinship { Kinship }
 import ./seeker
+import ./shelves { Filed, Home, Shelves }
+import ./tables
 import ./tuner
 
-type Filed = Map<Text, List<Find>>
+live stored = storage.slot("stations", Shelves {})
+live shelves = parted(@stored.value)
+pub live fingerprint = tuner.table.cloud.fingerprint()
 
-data Shelves {
-  // Each cloud's finds, under its fingerprint. They include those that its band hides.
-  finds: Filed = Map(),
-  // The ids of forgotten stations, which mustn't come back when a table's old rows do.
-  forgotten: List<Int> = [],
-  // How many touch-ups there have been, on any table.
-  touch_ups: Int = 0,
+pub live home: Home = if tables.sample is some(sample) {
+  :sample(sample)
+} else {
+  :own(@fingerprint)
 }
 
-Shelves is Json
-
-live shelves = storage.slot("stations", Shelves {})
-pub live fingerprint = tuner.table.cloud.fingerprint()
-live shelf = finds_under(@fingerprint)
+live shelf = @shelves.under(@home.key())
 
 pub live band = band_of(@shelf)
 
@@ -44,17 +39,16 @@ fn clouds_for(finds: [Find]) -> Clouds {
 pub fn offer(find: Find) -> Verdict {
   var larger = copy @band
   verdict = larger.offer(find)
-  if verdict == :saved { shelve(@fingerprint, @shelf + [find]) }
+  if verdict == :saved { shelve(@home.key(), @shelf + [find]) }
   verdict
 }
 
 pub fn rename(id: Int, name: Str) {
   if name.is_blank() { return }
-  shelve(@fingerprint, @shelf.map(find => if find.id == id {
-    Find { ..find, name: name.trim() }
-  } else {
-    find
-  }))
+  shelve(
+    @home.key(),
+    @shelf.map(find => if find.id == id { Find { ..find, name: name.trim() } } else { find }),
+  )
 }
 
 // Moves a station to the picture that's showing.
@@ -63,31 +57,31 @@ pub action touch_up(id: Int) {
 
   tuner.freeze()
   former = copy (@band.finds().first_where(find => find.id == id) else return)
-  number = @shelves.value.touch_ups + 1
+  number = @shelves.touch_ups + 1
   kept = Find { ..former, plane: tuner.angle, by_ratio: tuner.by_ratio, touch_up: number }
   if @band.objection_to(kept) is some(objection) {
     refuse("{kept.name} is unchanged. {words_for(objection)}")
     return
   }
 
-  hidden = copy @band.hidden
+  (touched_at, hidden) = (copy @home, copy @band.hidden)
   @undoable[number] = copies_of(id)
-  @shelves.change(it => it.touch_ups = number)
-  shelve(@fingerprint, @band.shelf_with(@shelf, kept))
+  change(it => it.touch_ups = number)
+  shelve(@home.key(), @band.shelf_with(@shelf, kept))
   seeker.note("Kept this view as {kept.name}, with a signal of {tuner.strength}.")
   is_undone = await toasts.show_with_button("Touched up {kept.name}.", "Undo")
   formers = @undoable.swap_remove(number) else panic("only this touch-up removes it")
-  if is_undone { undo_touch_up(kept, formers, hidden) }
+  if is_undone { undo_touch_up(kept, touched_at, formers, hidden) }
 }
 
 // `hidden` is the finds that were hidden before the touch-up, and so may be hidden again.
-fn undo_touch_up(kept: Find, formers: Filed, hidden: [Find]) {
-  if @shelves.value.forgotten.has(kept.id) {
+fn undo_touch_up(kept: Find, touched_at: Home, formers: Filed, hidden: [Find]) {
+  if not @shelves.waiting_at(touched_at).any(find => find.id == kept.id) {
     refuse("{kept.name} has been forgotten.")
     return
   }
 
-  finds = band.undone(@shelf, formers.get(@fingerprint) else [], kept.touch_up)
+  finds = band.undone(@shelf, formers.get(@home.key()) else [], kept.touch_up)
   former: read Find? = finds.first_where(find => find.id == kept.id)
   if former is some(find) and @band.shows(find.id) {
     alike = Band(clouds_for(@shelf + [find]), @shelf).too_like(find)
@@ -98,7 +92,7 @@ fn undo_touch_up(kept: Find, formers: Filed, hidden: [Find]) {
   }
 
   for key, copies in formers {
-    shelve(key, band.undone(finds_under(key), copies, kept.touch_up))
+    shelve(key, band.undone(@shelves.under(key), copies, kept.touch_up))
   }
 
   seeker.note("{former?.name else kept.name} has its former view again.")
@@ -106,7 +100,7 @@ fn undo_touch_up(kept: Find, formers: Filed, hidden: [Find]) {
 
 fn copies_of(id: Int) -> Filed {
   var copies = Map<Text, List<Find>>()
-  for key, finds in @shelves.value.finds {
+  for key, finds in @shelves.finds {
     if finds.first_where(find => find.id == id) is some(find) { copies[key] = [find] }
   }
 
@@ -132,18 +126,17 @@ pub action forget(id: Int) {
 
   station = copy (@band.stations.first_where(each => each.find.id == id) else return)
   forgotten = station.find
-  (home, table, hidden) = (copy @fingerprint, copy tuner.table, copy @band.hidden)
-  shelve(home, @shelf.filter(find => find.id != id))
-  @shelves.change(it => it.forgotten.push(id))
+  (forgotten_at, table, hidden) = (copy @home, copy tuner.table, copy @band.hidden)
+  change(it => it.forget(forgotten_at, id))
   if tuner.taken_from == id { tuner.leave_station() }
   if not await toasts.show_with_button("Forgot {forgotten.name}.", "Undo") { return }
-  @shelves.change(it => it.forgotten.retain(other => other != id))
-  if home != @fingerprint or has_moved(station) {
+  if forgotten_at is :own(_) { change(it => it.forgotten.retain(other => other != id)) }
+  if forgotten_at != @home or has_moved(station) {
     // Another table has been opened since. The station is judged again when its own comes back,
     // and at once if this is an edit of it.
-    shelve(home, finds_under(home) + [forgotten])
+    shelve(forgotten_at.key(), @shelves.under(forgotten_at.key()) + [forgotten])
     if kinship.between(table, tuner.table) is some(kin) {
-      shelve(@fingerprint, band.merged(@shelf, carried([forgotten], kin)))
+      shelve(@home.key(), band.merged(@shelf, carried([forgotten], kin)))
     }
 
     return
@@ -157,7 +150,7 @@ pub action forget(id: Int) {
   )
   restored = band_of(finds)
   if restored.shows(id) {
-    shelve(home, finds)
+    shelve(@home.key(), finds)
   } else if restored.too_like(forgotten).first_where(find => find.touch_up > 0) is some(other) {
     toasts.show("{forgotten.name} can't come back, since it's too like {other.name}.")
   } else {
@@ -172,22 +165,22 @@ fn has_moved(station: Station) -> Bool {
     and (not tuner.clouds.allow(by_ratio) or tuner.clouds.by(by_ratio).value != station.cloud.value)
 }
 
-// An edit or a rounding gives a table a new fingerprint, so its stations have to be carried over.
-// They're judged again, and of two that are alike, the earlier cloud's is shown.
-pub fn hand_on(from: [(Cloud, Kinship)], to: Cloud) {
-  handed = carried_from(@shelves.value.finds, from)
-  key = to.fingerprint()
+// An edit or a rounding gives a table a new home, so its stations have to be carried over. They're
+// judged again, and of two that are alike, the earlier home's is shown.
+pub fn hand_on(from: [(Home, Kinship)], to: Home) {
+  handed = carried_from(@shelves.finds, from)
+  key = to.key()
   for _, edit formers in @undoable {
     formers[key] = band.merged(carried_from(formers, from), formers.get(key) else [])
   }
 
-  if from.is_empty() or (handed.is_empty() and finds_under(key).is_empty()) { return }
-  waiting = finds_under(key).filter(find => not @shelves.value.forgotten.has(find.id))
-  shelve(key, band.merged(handed, waiting))
+  if handed.is_empty() and @shelves.under(key).is_empty() { return }
+  finds = if from.is_empty() { @shelves.under(key) } else { band.merged(handed, @shelves.waiting_at(to)) }
+  change(it => it.stock(to, finds))
 }
 
-fn carried_from(filed: Filed, from: [(Cloud, Kinship)]) -> List<Find> {
-  from.flat_map(((cloud, kin)) => carried(filed.get(cloud.fingerprint()) else [], kin))
+fn carried_from(filed: Filed, from: [(Home, Kinship)]) -> List<Find> {
+  from.flat_map(((earlier, kin)) => carried(filed.get(earlier.key()) else [], kin))
 }
 
 fn carried(finds: [Find], kin: Kinship) -> List<Find> {
@@ -199,6 +192,17 @@ fn carried(finds: [Find], kin: Kinship) -> List<Find> {
   })
 }
 
-fn finds_under(key: Str) -> List<Find> { @shelves.value.finds.get(key) else [] }
+fn shelve(key: Text, finds: List<Find>) { change(it => it.finds[key] = copy finds) }
 
-fn shelve(key: Text, finds: List<Find>) { @shelves.change(it => it.finds[key] = copy finds) }
+fn change(make_change: pure fn(edit Shelves)) {
+  has_own = tables.own is not none
+  @stored.change(it => {
+    it.part(has_own)
+    make_change(edit it)
+  })
+}
+
+fn parted(take found: Shelves) -> Shelves {
+  found.part(tables.own is not none)
+  found
+}

@@ -2,8 +2,8 @@
 import test_tabs { BrowserTab, css, wait }
 import ./helpers { bell_rows, csv_of, five_shells, with_stripes }
 import ./page_helpers {
-  dial_settings, edit_to, lines_of, nudge, open_still, paste_table, picture_on, scores, seek, settle,
-  station_count, strength, switched_on, text_of, thumbnail, tune_to,
+  dial_settings, edit_to, lines_of, nudge, open_still, paste_table, picture_on, scores, seek,
+  settle, station_count, strength, switched_on, text_of, thumbnail, tune_to,
 }
 import ./samples { Sample }
 

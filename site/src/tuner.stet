@@ -6,7 +6,6 @@ import ./cloud { Cloud }
 import ./clouds { Clouds }
 import ./dataset { Dataset }
 import ./kinship { Kinship }
-import ./library
 import ./plane { Axis, Plane }
 import ./ratio { Switches }
 import ./seeker
@@ -14,13 +13,14 @@ import ./shadow { Point }
 import ./signal
 import ./stations
 import ./switches
+import ./tables
 
 const glide_seconds = 0.7
 
 // A hand is followed closely, and a flight takes its time so that the eye can follow it.
 type Motion = still | drifting | sweeping | following(Plane) | flying(Plane)
 
-pub var table = dataset.read(library.source)
+pub var table = dataset.read(tables.source)
 pub var by_ratio = switches.kept_for(@table)
 
 // The dials whose switches went off at the last edit, since they can no longer be by ratio.
