@@ -321,3 +321,27 @@ test "ratios are suggested from ten times, in a column that can be by ratio" {
   ).suggests_ratios
   expect dataset_of("a,b,c\n0.07,1,2\n0.7,2,3").suggests_ratios
 }
+
+test "a row with a cell too many is listed, even if that cell is empty" {
+  found = dataset_of("""
+    Kind,Length,Width,Weight,Notes
+    Whelk,41,5,26.0,11.2,
+    Cockle,30.2,28.4,8.7,chipped
+    Limpet,35.1,24.9,6.3,worn
+    Cowrie,22.8,15.5,4.1,
+    """)
+  expect found.kept.size == 3
+  expect complaints(found) == ["2: It has 6 cells, and the table has 5 columns."]
+}
+
+test "a comma at the end of most rows costs none, and excuses no other cell" {
+  rest = "Cockle,30.2,28.4,8.7,\nLimpet,35.1,24.9,6.3,\nCowrie,22.8,15.5,4.1,"
+  text = "Kind,Length,Width,Weight\nWhelk,41.5,26.0,11.2,\n{rest}"
+  expect dataset_of(text).kept.size == 4 and dataset_of(text).skipped.is_empty()
+  shifted = dataset_of(text.replace("41.5,26.0,11.2,", "41,5,26.0,,"))
+  expect shifted.kept.size == 3
+  expect complaints(shifted) == ["2: It has 6 cells, and the table has 4 columns."]
+  alone = dataset_of(text.replace(rest, "{rest}\n".replace(",\n", "\n")))
+  expect alone.kept.size == 3
+  expect complaints(alone) == ["2: It has 5 cells, and the table has 4 columns."]
+}
