@@ -183,3 +183,36 @@ test "each line of a notebook is a row with its own cells, however many ditto ma
   text = rows.map(cells => cells.join(separator.text)).join("\n")
   expect sheet.rows_of(text).map(row => row.cells) == rows
 }
+
+type Few = Int where 0 <= it <= 2
+
+// A row with a number in each of three columns, and then a note, or not, and some empty cells.
+data Ragged { has_note: Bool, empties: Few }
+
+test "a row is a dot just if it has no cell too many, or only empty ones that most rows have" (
+  drawn: List<Ragged>,
+  usual_empties: Few,
+  has_notes_column: Bool,
+  titles: Few,
+  separator: Separator,
+) {
+  // Notes past the last column stay in the minority, or the header would be a title.
+  plain = Ragged { has_note: false, empties: usual_empties }
+  rows = (drawn + List.filled(drawn.count(row => row.has_note) + 1, plain)).map(row => {
+    var cells: List<Text> = ["whelk", "4", "7", "2"]
+    if row.has_note { cells.push("worn") }
+    cells + List.filled(row.empties, Text(""))
+  })
+
+  var names: List<Text> = ["Kind", "a", "b", "c"]
+  if has_notes_column { names.push("Notes") }
+  lines = ([names] + rows).map(cells => cells.join(separator.text))
+  found = dataset.read(Source { text: "Shells\n".repeat(titles) + lines.join("\n") })
+  expect found.kept.size + found.skipped.size == titles + rows.size
+  for at, cells in rows {
+    is_excused = cells[min(names.size, cells.size)..].all(cell => cell.is_empty())
+      and rows.count(other => other.size >= cells.size) * 2 > rows.size
+    expect found.kept.any(row => row.line == titles + at + 2)
+      == (cells.size <= names.size or is_excused)
+  }
+}
