@@ -90,14 +90,16 @@ picture is its shadow from one angle. The names after "Proved" are the files tha
 ### Each complete row is exactly one dot, and skipped rows are listed
 
 A row is complete if it has a number in each measured column, in the same unit as the rest of that
-column, and has no cells beyond the last column. The header and blank lines aren't rows.
+column, and has no more cells than the table has columns. The one exception is where its extra cells
+are empty, and more than half of the rows have at least as many cells. The header and blank lines
+aren't rows, and a title above the header isn't counted in that half.
 
 - **Proved** (sheet, dataset): each line of the text that isn't blank is in exactly one place: the
   header, a kept row or a skipped row. A row takes several lines only between two unpaired quotation
   marks. A row that's wrongly taken for the header is neither a dot nor listed.
 - **Proved** (dataset): a row is kept exactly when it has a number in each measured column, and
-  nothing written beyond the last column. That's less than the rule: a row that a stray comma has
-  shifted is kept if the cell that's pushed off its end is empty (REVIEWS.md, bug 2).
+  no cell too many, by that rule. A stray comma still goes unseen in a row that has also left off a
+  cell, since it then has as many as the others.
 - **Proved** (dataset): the editor is told of every row that takes several lines, and of no other.
   Its message about them is only tested.
 - **Proved** (dataset, cloud, shadow): a picture has one dot for each kept row, worked out from that

@@ -23,6 +23,8 @@ pub type Dataset {
   // The complete rows. Each is the point at the same position in the cloud.
   pub readonly kept: List<Row>,
   pub readonly skipped: List<Row>,
+  // More than half of the rows have at least this many cells.
+  usual_cells: Int,
   // With no column by ratio.
   pub readonly cloud: Cloud,
   // For each dial, why it can't be by ratio.
@@ -36,8 +38,8 @@ pub type Dataset {
   claim measurements_in(@kept, @dials) returns _
     and Cloud(@kept.size, measurements_in(@kept, @dials)) returns _
   claim @bars.size == @dials.size
-  claim every row in @kept { is_complete(row, @columns) }
-  claim every row in @skipped { not is_complete(row, @columns) }
+  claim every row in @kept { is_complete(row, @columns, @usual_cells) }
+  claim every row in @skipped { not is_complete(row, @columns, @usual_cells) }
 
 pub fn read(from: Source) -> Dataset {
   // Each line that isn't blank is in just one place: the header, a dot's row or a skipped row.
@@ -68,8 +70,10 @@ spec fn Dataset.places_of(self, line: Int) -> Int {
 
 pub fn Dataset.new(rows: [Row], columns: List<Column>, header: Row?) -> Dataset {
   claim result.columns == columns and result.header == header
-  claim result.kept == rows.filter(row => has_every_number(row, columns))
-  claim result.skipped == rows.filter(row => not has_every_number(row, columns))
+
+  spec usual = sheet.usual_of(cell_counts_in(rows, header))
+  claim result.kept == rows.filter(row => has_every_number(row, columns, usual))
+  claim result.skipped == rows.filter(row => not has_every_number(row, columns, usual))
 
   // No row is lost, and none counts twice.
   claim result.cloud.points.size + result.skipped.size == rows.size
@@ -88,9 +92,10 @@ pub fn Dataset.new(rows: [Row], columns: List<Column>, header: Row?) -> Dataset 
   // A proof knows nothing of a call until it's told that the call returns.
   claim every column in columns { column.is_worked_out(result.kept) }
 
+  usual_cells = sheet.usual_of(cell_counts_in(rows, header))
   var kept = List<Row>(), skipped = List<Row>()
   for row in rows {
-    if is_complete(row, columns) { kept.push(row) } else { skipped.push(row) }
+    if is_complete(row, columns, usual_cells) { kept.push(row) } else { skipped.push(row) }
   }
 
   dials = columns.filter(column => column.varies_in(kept))
@@ -100,8 +105,15 @@ pub fn Dataset.new(rows: [Row], columns: List<Column>, header: Row?) -> Dataset 
   suggests_ratios = List
     .filled_by(dials.size, at => bars[at] is none and ratio.spans_tenfold(measurements[at]))
     .has(true)
-  Dataset { header, columns, dials, cloud, kept, skipped, bars, suggests_ratios }
+  Dataset { header, columns, dials, cloud, kept, skipped, usual_cells, bars, suggests_ratios }
 }
+
+pub fn cell_counts_in(rows: [Row], header: Row?) -> List<Size> {
+  rows.filter(row => not is_title(row, header)).map(row => row.cells.size)
+}
+
+// A title is listed as skipped, but has no say in what most rows are like.
+fn is_title(row: Row, header: Row?) -> Bool { header is some(names) and row.line < names.line }
 
 // Whether `bar` is the right one for the column, or rightly none.
 pub spec fn Column.is_barred_by(self, bar: Bar?, rows: [Row]) -> Bool {
@@ -189,25 +201,26 @@ pub fn Dataset.joined_lines(self) -> List<(Int, Int)> {
 
 // Says what's wrong with a skipped row, so that someone can mend it.
 pub fn Dataset.reason_for_skipping(self, row: Row) -> Text {
-  if row.has_cells_past(@columns.size) {
+  if row.is_too_long(@columns.size, @usual_cells) {
     return "It has {row.cells.size} cells, and the table has {@columns.size} columns."
   }
 
   @columns.filter_map(column => column.complaint_about(row)).join(" ")
 }
 
-// A row is complete if it has a number in each measured column. One that's too long isn't, since a
-// stray separator may have pushed its numbers into the wrong columns.
-fn is_complete(row: Row, columns: [Column]) -> Bool {
-  claim result == has_every_number(row, columns)
+// A row is complete if it has a number in each measured column, and isn't too long.
+fn is_complete(row: Row, columns: [Column], usual_cells: Int) -> Bool {
+  claim result == has_every_number(row, columns, usual_cells)
 
-  not row.has_cells_past(columns.size) and columns.all(column => column.is_filled_in(row))
+  not row.is_too_long(columns.size, usual_cells) and columns.all(column => column.is_filled_in(row))
 }
 
-pub spec fn has_every_number(row: Row, columns: [Column]) -> Bool {
-  not row.reaches_past(columns.size) and every column in columns {
-    if column.role is :measured(_) { column.reading(row) is not none }
-  }
+pub spec fn has_every_number(row: Row, columns: [Column], usual_cells: Int) -> Bool {
+  (row.cells.size <= columns.size
+      or (not row.reaches_past(columns.size) and row.cells.size <= usual_cells))
+    and every column in columns {
+      if column.role is :measured(_) { column.reading(row) is not none }
+    }
 }
 
 fn Column.is_filled_in(self, row: Row) -> Bool {

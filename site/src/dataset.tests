@@ -18,11 +18,12 @@ const untidy = """
   cockle,16 mm,7,4,,
   cockle,16 mm,7,4
   limpet,17 mm
+  cockle,16 mm,7,4
   """
 
 test "each complete row is a point, even a repeated one, and each other row is listed with why" {
   found = dataset_of(untidy)
-  expect found.kept.map(row => row.line) == [2, 4, 9, 10]
+  expect found.kept.map(row => row.line) == [2, 4, 10, 12]
   expect found.cloud.points.size == 4
   expect found.dials.map(dial => dial.name) == ["Length", "Width", "Ribs"]
   expect complaints(found) == [
@@ -30,13 +31,14 @@ test "each complete row is a point, even a repeated one, and each other row is l
     "6: Length is “1.3 cm”, which isn't in the same unit as the rest.",
     "7: Width is “six”, which isn't a number.",
     "8: It has 5 cells, and the table has 4 columns.",
+    "9: It has 6 cells, and the table has 4 columns.",
     "11: Width is missing. Ribs is missing.",
   ]
 }
 
 test "a gap in an ignored column doesn't cost a row" {
   found = read(Source { text: untidy, measured: Map.of([1], position => (position, false)) })
-  expect found.kept.map(row => row.line) == [2, 4, 6, 9, 10]
+  expect found.kept.map(row => row.line) == [2, 4, 6, 10, 12]
   expect not found.can_be_tuned()
 }
 

@@ -196,9 +196,9 @@ test "a row is a dot just if it has no cell too many, or only empty ones that mo
   titles: Few,
   separator: Separator,
 ) {
-  // Notes past the last column stay in the minority, or the header would be a title.
+  // Notes past the last column stay a minority of the top rows, or the header would be a title.
   plain = Ragged { has_note: false, empties: usual_empties }
-  rows = (drawn + List.filled(drawn.count(row => row.has_note) + 1, plain)).map(row => {
+  rows = (List.filled(drawn.count(row => row.has_note) + 1, plain) + drawn).map(row => {
     var cells: List<Text> = ["whelk", "4", "7", "2"]
     if row.has_note { cells.push("worn") }
     cells + List.filled(row.empties, Text(""))

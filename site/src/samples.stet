@@ -7,9 +7,9 @@ import ./vector { Vector }
 
 // `fingerprint` is that of its cloud.
 pub table Sample | title: Str  | one: Str | rows: Int | fingerprint: Str {
-  shells         | "Seashells" | "Shell"  | 520 | "8-79b0ffd6d773f8cc"
-  cheeses        | "Cheeses"   | "Cheese" | 480 | "7-88db02ed8ee7e3aa"
-  buttons        | "Buttons"   | "Button" | 640 | "6-5b307253c64ffc65"
+  shells         | "Seashells" | "Shell"  | 520       | "8-79b0ffd6d773f8cc"
+  cheeses        | "Cheeses"   | "Cheese" | 480       | "7-88db02ed8ee7e3aa"
+  buttons        | "Buttons"   | "Button" | 640       | "6-5b307253c64ffc65"
 }
 
 data Measure { name: Text, mean: F64, spread: F64, places: Int = 1 }

@@ -26,6 +26,24 @@ pub fn Row.has_cells_past(self, width: Size) -> Bool {
   @cells.size > width and @cells[width..].any(cell => not cell.is_empty())
 }
 
+// A stray separator may have pushed a row's numbers into the wrong columns, and an empty cell off
+// its end. So extra cells are only let by if they're empty, and no more than most rows have.
+pub fn Row.is_too_long(self, width: Size, usual_cells: Int) -> Bool {
+  @has_cells_past(width) or @cells.size > max(width, usual_cells)
+}
+
+// The most cells that more than half of the rows have, given how many each has.
+pub fn usual_of(cell_counts: [Size]) -> Int {
+  claim every cells: Int {
+    cells <= 0
+      or (cells <= result) == (cell_counts.count(count => count >= cells) * 2 > cell_counts.size)
+  }
+
+  var usual = 0
+  while cell_counts.count(count => count > usual) * 2 > cell_counts.size { usual += 1 }
+  usual
+}
+
 pub fn Row.covers(self, line: Int) -> Bool { @line <= line <= @last_line }
 
 // Cells may be separated by tabs, commas, semicolons, bars or spaces. A blank line isn't a row.

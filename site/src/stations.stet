@@ -175,7 +175,12 @@ pub fn hand_on(from: [(Home, Kinship)], to: Home) {
   }
 
   if handed.is_empty() and @shelves.under(key).is_empty() { return }
-  finds = if from.is_empty() { @shelves.under(key) } else { band.merged(handed, @shelves.waiting_at(to)) }
+  finds = if from.is_empty() {
+    @shelves.under(key)
+  } else {
+    band.merged(handed, @shelves.waiting_at(to))
+  }
+
   change(it => it.stock(to, finds))
 }
 

@@ -2,11 +2,11 @@
 import big { Integer }
 import ./cloud
 import ./clouds { Clouds, has_logarithms, position_by_ratio }
-import ./dataset { Column, Dataset, has_every_number, measurements_in }
+import ./dataset { Column, Dataset, cell_counts_in, has_every_number, measurements_in }
 import ./levels
 import ./number { Number, as_whole_numbers, smallest_place }
 import ./ratio
-import ./sheet { Row }
+import ./sheet { Row, usual_of }
 
 // Multiplies a number by `times / over`, and adds `plus / over`. The numbers are counted in a
 // decimal place that makes them whole, so in tenths, Celsius to Fahrenheit is 9, 5, 1600 and -1.
@@ -33,6 +33,7 @@ spec fn Change.fits(self) -> Bool {
 // Whether each number of the row has been converted, and each cell that had no number has none.
 spec fn Change.turns(self, row: Row, new_row: Row) -> Bool {
   @fits()
+    and row.cells.size == new_row.cells.size
     and row.reaches_past(@before.size) == new_row.reaches_past(@after.size)
     and every at, column in @before {
       cell_is_converted(column, row, @after[at], new_row, @conversions[at])
@@ -71,6 +72,7 @@ pub proof fn changing_units_leaves_the_cloud(
 
   require change.fits(), new_rows.size == rows.size
   require every i, row in rows { change.turns(row, new_rows[i]) }
+  require cell_counts_in(rows, header) == cell_counts_in(new_rows, new_header)
   require Dataset(rows, columns, header) returns _,
     Dataset(new_rows, new_columns, new_header) returns _
 
@@ -78,7 +80,7 @@ pub proof fn changing_units_leaves_the_cloud(
   spec after = Dataset(new_rows, new_columns, new_header)
   claim identical(before.cloud, after.cloud)
 
-  the_same_rows_are_kept(rows, new_rows, change)
+  the_same_rows_are_kept(rows, new_rows, change, usual_of(cell_counts_in(rows, header)))
   dials_match(before.kept, after.kept, change, columns.size)
   cloud.depends_only_on_levels(
     before.kept.size,
@@ -102,6 +104,7 @@ pub proof fn changing_units_leaves_the_points_by_ratio(
 
   require change.fits(), new_rows.size == rows.size
   require every i, row in rows { change.turns(row, new_rows[i]) }
+  require cell_counts_in(rows, header) == cell_counts_in(new_rows, new_header)
   require Dataset(rows, columns, header) returns _,
     Dataset(new_rows, new_columns, new_header) returns _
 
@@ -122,7 +125,7 @@ pub proof fn changing_units_leaves_the_points_by_ratio(
   changing_units_leaves_the_cloud(
     rows, new_rows, columns, new_columns, header, new_header, conversions,
   )
-  the_same_rows_are_kept(rows, new_rows, change)
+  the_same_rows_are_kept(rows, new_rows, change, usual_of(cell_counts_in(rows, header)))
   dials_match(before.kept, after.kept, change, columns.size)
   prove every dial in by_ratio { is_in_the_same_place(before, after, dial) } by {
     multiplying_leaves_the_positions(before, after, dial)
@@ -209,20 +212,20 @@ pub proof fn conversions_exist(same: Number, celsius: Number, fahrenheit: Number
   claim Conversion { times: 9, over: 5, plus: 16000, place: -2 }.turns(celsius, fahrenheit)
 }
 
-pub proof fn the_same_rows_are_kept(rows: [Row], new_rows: [Row], change: Change) {
+pub proof fn the_same_rows_are_kept(rows: [Row], new_rows: [Row], change: Change, usual: Int) {
   require change.fits(), new_rows.size == rows.size
   require every i, row in rows { change.turns(row, new_rows[i]) }
 
-  spec kept = rows.filter(row => has_every_number(row, change.before))
-  spec new_kept = new_rows.filter(row => has_every_number(row, change.after))
+  spec kept = rows.filter(row => has_every_number(row, change.before, usual))
+  spec new_kept = new_rows.filter(row => has_every_number(row, change.after, usual))
   claim new_kept.size == kept.size
   claim every i, row in kept { change.turns(row, new_kept[i]) }
 
   if rows.is_empty() { return }
   spec last = rows.size - 1
-  the_same_rows_are_kept(rows[..last], new_rows[..last], change)
-  prove has_every_number(rows[last], change.before)
-    == has_every_number(new_rows[last], change.after)
+  the_same_rows_are_kept(rows[..last], new_rows[..last], change, usual)
+  prove has_every_number(rows[last], change.before, usual)
+    == has_every_number(new_rows[last], change.after, usual)
 }
 
 // Of the first `count` columns, the same ones are dials, and those have the same levels.
