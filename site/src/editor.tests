@@ -475,3 +475,36 @@ test "the editor says which lines it read as one row" {
   replace_text(tab, rest)
   expect text_of(tab, "#joined") == ""
 }
+
+const four_shells = """
+  Whelk,41.5,26.0,11.2
+  Cockle,30.2,28.4,8.7
+  Limpet,35.1,24.9,6.3
+  Cowrie,22.8,15.5,4.1
+  """
+
+test "a header that's a name short costs no shell its dot, and the editor says what's missing" {
+  (tab, separator) = (open_still(), each(",", "\t"))
+  short = "Length,Width,Weight\n{four_shells}".replace(",", separator)
+  tab.paste(css("main"), short)
+  tab.click(has_names)
+  expect text_of(tab, "#preview") == "4 dots, 1 row skipped." and skipped_rows(tab)[0] == "1"
+  expect text_of(tab, "#short-header")
+    == "Line 1 has 3 names for 4 columns. Give each column a name, and they'll be used."
+  replace_text(tab, "Kind{separator}{short}")
+  expect text_of(tab, "#preview") == "4 dots, 0 rows skipped."
+    and text_of(tab, "#short-header") == ""
+  replace_text(tab, "Shells, Dorset, 2026\nKind{separator}{short}")
+  expect text_of(tab, "#preview") == "4 dots, 1 row skipped." and skipped_rows(tab)[0] == "1"
+  expect text_of(tab, "#short-header") == ""
+  tab.click("Tune in")
+  expect text_of(tab, "ol .name") == "Length | Width | Weight"
+}
+
+test "names that look like numbers can be marked as names under a title" {
+  tab = open_still()
+  tab.paste(css("main"), "Shells\nKind,400,500,600\n{four_shells}")
+  tab.click(has_names)
+  tab.click("Tune in")
+  expect text_of(tab, "ol .name") == "400 | 500 | 600" and tab.is_visible("4 dots, 1 row skipped")
+}
