@@ -1,4 +1,5 @@
 // Draws tables, writes them out as people and programs do, and checks what becomes of each row.
+import ./choices
 import ./dataset
 import ./sheet
 import ./source { Source }
@@ -215,4 +216,39 @@ test "a row is a dot just if it has no cell too many, or only empty ones that mo
     expect found.kept.any(row => row.line == titles + at + 2)
       == (cells.size <= names.size or is_excused)
   }
+}
+
+type Names = Int where 3 <= it <= 6
+
+// What may come between a header and its first whole row.
+type Spoiled = nothing | cut_short | only_a_name | all_empty | typo
+
+test "under three or more names, ticking the box takes no row of measurements, nor does deleting them" (
+  names: Names,
+  missing: Few,
+  are_numbers: Bool,
+  titles: List<Few>,
+  first: Spoiled,
+  separator: Separator,
+) {
+  width = names + missing
+  header = List.filled_by(names, at => if are_numbers { "{400 + at}" } else { "name {at}" })
+  whole = List.filled_by(6, row => List.filled_by(width, at => "{row * (at + 1) % 7}"))
+  spoiled: List<List<Text>> = match first {
+    :nothing => []
+    :cut_short => [whole[0][..2]]
+    :only_a_name => [[Text("Whelk")] + List.filled(width - 1, Text(""))]
+    :all_empty => [List.filled(width, Text(""))]
+    :typo => [[Text("oops")] + whole[0][1..]]
+  }
+
+  top = titles[..min(titles.size, 2)].map(more => List.filled(1 + more / 2, Text("Shells")))
+  text = (top + [header] + spoiled + whole).map(cells => cells.join(separator.text)).join("\n")
+  ticked = Source { text, has_header: true }
+  found = dataset.read(ticked)
+  expect found.header?.line == if missing == 0 { some(top.size + 1) } else { none }
+  expect found.kept.size == whole.size
+
+  bare = whole.map(cells => cells.join(separator.text)).join("\n")
+  expect dataset.read(choices.carried(ticked, bare)).kept.size == whole.size
 }
