@@ -266,6 +266,9 @@ set, and no test hears what the browser makes of that.
 - The first row is taken for names if it has words over at least two columns of numbers, and over as
   many as it has numbers. A checkbox overrules that. A line above it that's too short to name the
   columns of most rows is a title, and is listed as skipped.
+- If such a line has three or more cells and is just above the measurements, the checkbox takes no
+  row, and the editor says how many names and columns there are. A header such as `Kind,400,500,600`
+  looks like measurements, so a title of three cells above it has to be shortened or deleted.
 - `1,200` is read with a decimal comma only if other cells, or semicolons between them, suggest it.
   One odd cell doesn't turn its column against the rest of the table, and its row is listed.
 - A unit may follow each number, in the singular or the plural, and $, €, £, ¥ or ₹ may come first.

@@ -41,12 +41,13 @@ pub fn carried(from: Source, text: Str) -> Source {
   next
 }
 
-// `names` is empty if the table has none.
-type Outline { names: List<Text>, rows: List<List<Text>>, columns: List<Contents> }
+// `names` is empty if the table has none. `top` is the same, or else has names that are too few.
+type Outline { names: List<Text>, top: List<Text>, rows: List<List<Text>>, columns: List<Contents> }
 
 fn Outline.new(from: Source) -> Outline {
   var all = sheet.rows_of(from.text)
-  names: List<Text> = if from.header_among(all) is some(top) { all.remove(top).cells } else { [] }
+  short = from.short_header_among(all)
+  names: List<Text> = if from.header_among(all) is some(at) { all.remove(at).cells } else { [] }
   width = if names.is_empty() {
     column.commonest(all.map(row => row.cells.size)) else 0
   } else {
@@ -54,21 +55,21 @@ fn Outline.new(from: Source) -> Outline {
   }
 
   columns = List.filled_by(width, position => Contents(all.map(row => Text(row.cell(position)))))
-  Outline { names, rows: all.map(row => row.cells), columns }
+  Outline { top: short?.row.cells else names, names, rows: all.map(row => row.cells), columns }
 }
 
 // Whether the first row is still the one that was marked as names. It may have gained or lost
 // columns, or else been mended above much the same rows.
 fn has_same_top(before: Outline, after: Outline) -> Bool {
-  (were, are) = (before.names.map(first_word), after.names.map(first_word))
+  (were, are) = (before.top.map(first_word), after.top.map(first_word))
   if were.filter(word => are.has(word)) == are or are.filter(word => were.has(word)) == were {
     return true
   }
 
   rows = Set.of(after.rows)
   before.rows.count(row => rows.has(row)) * 2 > before.rows.size
-    and not before.rows.has(after.names)
-    and not rows.has(before.names)
+    and not before.rows.has(after.top)
+    and not rows.has(before.top)
 }
 
 // What follows it is often a unit, as in "Width (mm)" or "width_mm".

@@ -31,6 +31,10 @@ small {
   display: inline;
 }
 
+#short-header {
+  margin: 0;
+}
+
 #joined {
   max-height: 6rem;
   margin: 0;

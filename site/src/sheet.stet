@@ -20,7 +20,7 @@ pub spec fn Row.reaches_past(self, width: Int) -> Bool {
   any position, cell in @cells { position >= width and not cell.is_empty() }
 }
 
-pub fn Row.has_cells_past(self, width: Size) -> Bool {
+fn Row.has_cells_past(self, width: Size) -> Bool {
   claim result == @reaches_past(width)
 
   @cells.size > width and @cells[width..].any(cell => not cell.is_empty())
@@ -265,7 +265,7 @@ fn has_measurements(cells: [Text]) -> Bool {
   cells.size >= fewest_numbers and cells.count(is_number) >= fewest_numbers
 }
 
-fn is_number(cell: Text) -> Bool {
+pub fn is_number(cell: Text) -> Bool {
   DecimalMark.all.any(mark => number.read(cell, mark) is not none)
 }
 

@@ -7,6 +7,9 @@ import ./sheet { Row }
 
 const rows_to_guess_by = 50
 
+// A table that can be tuned has at least this many columns to name.
+const fewest_names = 3
+
 pub data Source {
   text: Text,
   title: Text = "",
@@ -19,13 +22,30 @@ pub Source is Json
 
 // The position of the row that names the columns. It may be below a title.
 pub fn Source.header_among(self, rows: [Row]) -> Int? {
-  for top, row in rows {
-    below = rows[top + 1..min(top + 1 + rows_to_guess_by, rows.size)]
-    if is_title(row, below) { continue }
-    return if @has_header else looks_like_names(row, below) { top } else { none }
+  if @short_header_among(rows) is not none { return none }
+  top = try top_of(rows)
+  if @has_header else looks_like_names(rows[top], rows_below(rows, top)) { top } else { none }
+}
+
+pub data ShortHeader { row: Row, names: Int, columns: Int }
+
+// The line that the person means by the first row, if it has too few names for the measurements
+// just below it. Passing over it as a title would take one of those for the names.
+pub fn Source.short_header_among(self, rows: [Row]) -> ShortHeader? {
+  if @has_header != true { return none }
+  top = try top_of(rows)
+  if looks_like_names(rows[top], rows_below(rows, top)) { return none }
+
+  // The measurements may begin with spoiled rows, which pass for titles too.
+  var found: ShortHeader? = none
+  for at, row in reverse rows[..top] {
+    (names, columns) = (filled_in(row), columns_in(rows_below(rows, at)))
+    if row.cells.size >= columns { continue }
+    if names >= fewest_names { found = ShortHeader { row, names, columns } }
+    if not row.cells.any(sheet.is_number) { break }
   }
 
-  none
+  found
 }
 
 // Serial numbers start out unmeasured. R and pandas write theirs first, under an empty name.
@@ -35,10 +55,27 @@ pub fn Source.measures(self, position: Int, header: Str?) -> Bool {
   @measured.get(position) else (not is_serial)
 }
 
-// A title has one cell, or too few to name the columns of most rows.
-fn is_title(row: Row, below: [Row]) -> Bool {
-  row.cells.count(cell => not cell.is_empty()) <= 1
-    or below.count(other => other.has_cells_past(row.cells.size)) * 2 > below.size
+// The position of the first row that isn't a title. A title has one cell, or too few to name the
+// columns of most rows.
+fn top_of(rows: [Row]) -> Int? {
+  for at, row in rows {
+    if filled_in(row) > 1 and row.cells.size >= columns_in(rows_below(rows, at)) { return at }
+  }
+
+  none
+}
+
+fn rows_below(rows: [Row], at: Int) -> [Row] {
+  rows[at + 1..min(at + 1 + rows_to_guess_by, rows.size)]
+}
+
+fn filled_in(row: Row) -> Int { row.cells.count(cell => not cell.is_empty()) }
+
+// How far across most of the rows have something written.
+fn columns_in(rows: [Row]) -> Int {
+  sheet.usual_of(
+    rows.map(row => (row.cells.find_last_where(cell => not cell.is_empty()) else -1) + 1)
+  )
 }
 
 // Names are words that stand over numbers. A row that's taken for names is neither a dot nor
