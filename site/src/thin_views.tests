@@ -1,10 +1,16 @@
 // Views between columns that nearly copy each other.
 import random { Rng }
 import test_tabs { BrowserTab, css }
+import ./cloud { Cloud }
+import ./helpers { clouds_of }
+import ./likeness
 import ./page_helpers {
   edit_to, open_still, paste_table, picture_on, scores, seek, settle, station_count, strength,
   text_of,
 }
+import ./plane { Plane }
+import ./shadow
+import ./signal
 
 fn bell(mean: F64, spread: F64, edit rng: Rng) -> F64 { mean + spread * rng.normal() }
 
@@ -63,4 +69,88 @@ test "one length in two units is no discovery" with test_tabs {
   expect scores(tab).all(((score, _)) => score <= 30)
   show_difference(tab, "Millimeters", "Inches")
   expect strength(tab) == 0
+}
+
+type Rows = Int where 60 <= it <= 300
+type Places = Int where 0 <= it <= 4
+
+// In steps of the last decimal place.
+type Gap = Int where 12 <= it <= 500
+type Spread = Int where 1000 <= it <= 40_000
+
+// The first column less the second is across, and the third is up.
+fn difference_in(text: Str, by_ratio: [Int]) -> (Cloud, Plane) {
+  cloud = clouds_of(text).by(by_ratio).value
+  (cloud, plane.through([1.0, -1.0, 0.0], [0.0, 0.0, 1.0]))
+}
+
+test "a gap of many steps of rounding shows and counts, however alike its two columns are" (
+  rows: Rows,
+  places: Places,
+  gap: Gap,
+  spread: Spread,
+  has_yes_or_no: Bool,
+  seed: Int,
+) {
+  var rng = random.new(seed), lines = List<Text>()
+  step = 0.1.powi(places)
+  for _ in 0..rows / 2 {
+    // Each weight comes in both wrappers, so that the two columns have the same slope.
+    net = bell(9.0 * F64(spread), F64(spread), edit rng)
+    for wrapper in [0, Int(gap)] {
+      gross = net + bell(F64(wrapper), F64(gap) / 30.0, edit rng)
+      other = if has_yes_or_no { F64(rng.below(2)) } else { rng.normal() }
+      lines.push("{(step * net).to_fixed(places)},{(step * gross).to_fixed(places)},{other}")
+    }
+  }
+
+  (cloud, view) = difference_in(lines.join("\n"), [])
+  expect signal.score(cloud, view) > 50
+  dots = shadow.picture(cloud, view)
+  for at, dot in dots {
+    expect if at % 2 == 0 { dot.x > 0.1 } else { dot.x < -0.1 }
+  }
+
+  expect not likeness.differ(cloud, view, view.spun(0.001))
+  expect likeness.likeness(cloud, view, plane.through([1.0, 1.0, 0.0], view.up)) < 0.6
+}
+
+test "by ratio, a few percent between two kinds counts in things of all sizes" (seed: Int) {
+  var rng = random.new(seed)
+  lines = List.filled_by(200, row => {
+    size = 30.0 * (rng.normal() / 2.0).exp()
+    width = size * bell(if row % 2 == 0 { 0.6 } else { 0.618 }, 0.002, edit rng)
+    "{size.to_fixed(2)},{width.to_fixed(2)},{rng.normal()}"
+  })
+
+  (cloud, view) = difference_in(lines.join("\n"), [0, 1])
+  expect signal.score(cloud, view) > 40
+}
+
+table OtherUnit | times: F64 | plus: F64 {
+  inches        | 0.03937    | 0.0
+  ounces        | 0.035274   | 0.0
+  tenths        | 0.1        | 0.0
+  doubled       | 2.0        | 0.0
+  fahrenheit    | 1.8        | 32.0
+}
+
+// Rounding that's coarser than this test's is as thick as a real shape, and is scored like one.
+test "one measurement in two units reads 0, however each is rounded, and by ratio too" (
+  rows: Rows,
+  places: (Places, Places),
+  unit: OtherUnit,
+  is_by_ratio: Bool,
+  seed: Int,
+) {
+  var rng = random.new(seed)
+  lines = List.filled_by(rows, _ => {
+    size = if is_by_ratio { 4000.0 * rng.normal().exp() } else { bell(4000.0, 700.0, edit rng) }
+    converted = size * unit.times + (if is_by_ratio { 0.0 } else { unit.plus })
+    "{size.to_fixed(places.0)},{converted.to_fixed(places.1)},{rng.normal()}"
+  })
+
+  (cloud, view) = difference_in(lines.join("\n"), if is_by_ratio { [0, 1] } else { [] })
+  expect signal.score(cloud, view) == 0
+  expect signal.score(cloud, plane.through([1.0, 0.0, 0.0], [0.0, 1.0, 0.0])) == 0
 }
