@@ -113,7 +113,7 @@ aren't rows, and a title above the header isn't counted in that half.
 - **Only tested:** that the scales are the right ones and keep each dot on the screen, that the page
   hands the painter every dot, and the list that it shows.
 
-### Changing a column's unit never changes the picture
+### Changing a column's unit changes neither the picture nor its signal
 
 Numbers are read as exact decimals, and the unit is divided out before anything is rounded. This is
 with every switch off, and ratios have their own section below.
@@ -121,7 +121,8 @@ with every switch off, and ratios have their own section below.
 - **Proved** (units): take the numbers that are read from a table's cells, multiply any columns by
   positive fractions, and add any offsets. If nothing else about the table changes, the same rows
   are kept and the cloud is the same to the last bit, however many decimal places each cell has.
-  That covers inches to millimeters, and Celsius to Fahrenheit.
+  That covers inches to millimeters, and Celsius to Fahrenheit. The picture and its signal are worked
+  out from the cloud alone, which includes each column's step of rounding.
 - **Only tested:** reading a cell's text as a number, and that the header, the decimal mark and the
   columns to measure are still guessed right in the new unit. So is the rest of the way from the
   cloud: that the page keeps its view, and finds the same stations.
@@ -130,6 +131,23 @@ If a conversion rounds its results, they're slightly different measurements, and
 that much. The view, the colors and the stations stay, so long as no column's numbers move by more
 than about a quarter of its spread. That's only tested. A scale that runs backward or isn't linear,
 such as decibels, isn't a change of unit.
+
+### A gap that's far wider than the rounding counts, and one measurement in two units doesn't
+
+A column's *step* is the largest amount that divides every difference between its numbers, such as
+0.01 g. **A thin shadow reads 0 if its spread is no more than one step, and counts in full from
+two.** A view that mixes columns mixes their steps in the same way. Rounding alone spreads the dots
+by under a third of a step, and two stripes count in full from about six steps apart. An axis is
+only magnified to fill the screen if it counts. This is all **only tested,** on drawn tables.
+
+The rule's limit is that it goes by the digits, and can't know how the numbers came about:
+
+- Two units that were measured separately, or that have more digits than they deserve, can differ
+  by many steps. That's scored like any other shape, and so are a few mistyped conversions.
+- A shadow is thin if it's under 6% of a column's spread. A thicker one always counts, since whole
+  counts and yes-or-no columns are real shapes. So does very coarse rounding, such as whole inches.
+- A step counts as at least 1/524,288 of its column's range, and at most a quarter of its spread.
+  By ratio, it's stretched as the logarithm stretches it.
 
 ### Seek saves a station only if it beats the starting view, and differs from those saved
 
@@ -169,7 +187,8 @@ taken of that.
 - **Proved** (band): a station's cloud and both of its scores come from the table and its own
   switches, and not from those that are showing. A station that's shown never has a column by ratio
   that can't be.
-- **Only tested:** that what's taken is the logarithm, the suggestion, the glide, and keeping the
+- **Only tested:** that what's taken is the logarithm, that the signal is the same in any unit, the
+  suggestion, the glide, and keeping the
   switches. So is that the page gives the band the right table, draws each thumbnail from its
   station's cloud, and has the same stations after a column is multiplied.
 

@@ -15,6 +15,8 @@ pub type Cloud {
   pub readonly points: List<Vector>,
   // How strongly each column goes with each other one, from -1 to 1.
   correlations: List<Vector>,
+  // The step that each column's numbers are rounded to, in spreads.
+  steps: Vector,
 }
 
 pub fn Cloud.new(rows: Size, columns: [List<Integer>]) -> Cloud {
@@ -94,6 +96,45 @@ pub fn Cloud.covariance_with(self, column: Int, direction: [F64]) -> F64 {
   dot(@correlations[column], direction)
 }
 
+// One step of rounding, in a direction that mixes the columns. A yes-or-no column's step is mostly
+// not rounding, and a trace of it mustn't drown the others.
+pub fn Cloud.step_along(self, direction: [F64]) -> F64 {
+  var squares = 0.0
+  for column, step in @steps {
+    squares += (direction[column] * min(step, widest_rounding)).powi(2)
+  }
+
+  squares.sqrt()
+}
+
+// For a cloud whose second half is the logarithms of its first. Those weren't rounded to steps of
+// their own, so they get the first half's, as the logarithm stretches them.
+pub fn Cloud.with_steps_by_ratio(take self) -> Cloud {
+  claim identical(result.points, @points) and result.dimensions() == @dimensions()
+
+  half = @dimensions() / 2
+  stretched = List.filled_by(half, at => @steps[at] * stretch(@in_order(at), @in_order(half + at)))
+  Cloud { ..self, steps: @steps[..half] + stretched }
+}
+
+fn Cloud.in_order(self, column: Int) -> Vector {
+  var positions = @points.map(point => point[column])
+  positions.sort_with((a, b) => a < b)
+  positions
+}
+
+// The root mean square of the slope from each point to the next that's higher.
+fn stretch(from: [F64], to: [F64]) -> F64 {
+  var squares = 0.0, lower = 0
+  for at in 1..from.size {
+    if from[at] == from[lower] { continue }
+    squares += F64(at - lower) * ((to[at] - to[lower]) / (from[at] - from[lower])).powi(2)
+    lower = at
+  }
+
+  (squares / F64(max(lower, 1))).sqrt()
+}
+
 // A random direction that leans toward those in which the cloud is longest.
 pub fn Cloud.long_way(self, edit rng: Rng) -> Vector {
   var direction = vector.at_random(@dimensions(), edit rng)
@@ -115,12 +156,13 @@ pub fn Cloud.only(self, places: [Int]) -> Cloud {
   Cloud {
     points: @points.map(point => places.map(place => point[place])),
     correlations: places.map(row => places.map(place => @correlations[row][place])),
+    steps: places.map(place => @steps[place]),
   }
 }
 
 // The same cloud with at most `count` of its points, picked at random.
 pub fn Cloud.thinned(self, count: Size, edit rng: Rng) -> Cloud {
-  Cloud { points: rng.sample(@points, count), correlations: @correlations }
+  Cloud { points: rng.sample(@points, count), correlations: @correlations, steps: @steps }
 }
 
 // A cloud with no shape in it, which has as many columns as this one, and as many rows up to a
@@ -172,7 +214,12 @@ fn from_levels(rows: Size, columns: [List<Int>]) -> Cloud {
   Cloud {
     points: List.filled_by(rows, row => standard.map(column => column[row])),
     correlations: standard.map(a => standard.map(b => dot(a, b) / F64(rows))),
+    steps: columns.map(column => step_of(column)),
   }
+}
+
+fn step_of(column: [Int]) -> F64 {
+  Scale(column).factor * F64(levels.top_level) / F64(levels.steps_in(column))
 }
 
 fn standardized(column: [Int]) -> Vector {

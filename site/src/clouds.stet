@@ -45,7 +45,7 @@ pub fn Clouds.new(table: Dataset) -> Clouds {
 
   Clouds {
     plain: Frozen.of(table.cloud),
-    both: Frozen.of(Cloud(table.kept.size, columns + by_ratio)),
+    both: Frozen.of(Cloud(table.kept.size, columns + by_ratio).with_steps_by_ratio()),
     allowed: table.all_by_ratio(),
   }
 }

@@ -5,6 +5,9 @@ import big { Integer }
 
 pub const top_level = 1 << 40
 
+// Levels can't tell one fraction from another with more steps than this.
+pub const most_steps = 1 << 19
+
 // The lowest value gets level 0, and the highest gets `top_level`. If they're equal, all get 0.
 pub fn of(values: [Integer]) -> List<Int> {
   claim result.size == values.size
@@ -13,6 +16,32 @@ pub fn of(values: [Integer]) -> List<Int> {
   if values.is_empty() { return [] }
   (low, high) = (lowest(values), highest(values))
   values.map(value => level(value, low, high))
+}
+
+// The fewest equal steps from a column's lowest value to its highest that land on every value. For
+// 1.2, 1.5 and 2.0 that's 8, in any unit.
+pub fn steps_in(levels: [Int]) -> Int {
+  var steps = 1
+  for level in levels {
+    own = denominator_of(level)
+    if own > most_steps { return most_steps }
+    if steps % own != 0 { steps = steps / steps.gcd(own) * own }
+    if steps > most_steps { return most_steps }
+  }
+
+  steps
+}
+
+// That of the simplest fraction of the top level that's within one of `level`. This is Euclid's
+// algorithm, and `miss` is how far off each fraction is, times its denominator.
+fn denominator_of(level: Int) -> Int {
+  var last_miss: Int = top_level, miss = level, last = 0, denominator = 1
+  while miss > denominator {
+    (last, denominator) = (denominator, last + last_miss / miss * denominator)
+    (last_miss, miss) = (miss, last_miss % miss)
+  }
+
+  denominator
 }
 
 // A value's level on the scale that these values set.

@@ -128,7 +128,7 @@ pub fn unrelated(cloud: Cloud, directions: [Vector]) -> List<Vector> {
     }
 
     spread = max(cloud.covariance(rest, rest), 0.0).sqrt()
-    if spread > 1e-6 and spread > shadow.thinnest * vector.length(rest) {
+    if spread > 1e-6 and spread > shadow.rounding_along(cloud, rest) {
       found.push(vector.scaled(rest, 1.0 / spread))
     }
   }

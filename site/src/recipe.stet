@@ -42,7 +42,10 @@ pub fn terms(view: Plane, axis: Axis, names: [Text], by_ratio: [Int] = []) -> Li
 // Spins and mirrors a view so that its shadow fills the screen, and each axis leans on few columns.
 // So one shape comes out the same way up, wherever the search came at it from.
 pub fn tidied(cloud: Cloud, view: Plane) -> Plane {
-  spins = List.filled_by(45, step => view.spun(F64(2 * step).to_radians()))
+  // A degree's slant would hide what's in a thin shadow, so those spins start from dead level.
+  spread = shadow.spread_of(shadow.cast(cloud, view))
+  first = if spread.is_thin() { spread.tilt() } else { 0.0 }
+  spins = List.filled_by(45, step => view.spun(first + F64(2 * step).to_radians()))
   best =
     spins.max_by(spun => simplicity(spun) - 2.0 * slant(cloud, spun)) else panic("there are spins")
   (a, b) = (facing_forward(best.across), facing_forward(best.up))

@@ -3,8 +3,8 @@ import ./cloud { Cloud }
 import ./plane { Plane }
 import ./vector { dot }
 
-// A shadow that's thinner than this, where a column's spread is 1, is little more than rounding.
-pub const thinnest = 0.03
+// A shadow that's thinner than this, where a column's spread is 1, may be only rounding.
+const thin = 0.03
 
 // The screen reaches at most this many spreads from the middle. Dots beyond that wait at its rim.
 const widest_view = 4.5
@@ -46,11 +46,11 @@ pub fn picture(cloud: Cloud, plane: Plane) -> List<Point> {
 
   // Each dot is its own point's shadow. The others only set the frame, which is the same for all.
   claim every i, point in cloud.points {
-    identical(result[i], Frame(cast(cloud, plane)).place(shadow_of(point, plane)))
+    identical(result[i], Frame(cloud, plane, cast(cloud, plane)).place(shadow_of(point, plane)))
   }
 
   points = cast(cloud, plane)
-  frame = Frame(points)
+  frame = Frame(cloud, plane, points)
   points.map(point => frame.place(point))
 }
 
@@ -73,12 +73,12 @@ fn shadow_of(point: [F64], plane: Plane) -> Point {
 // Fits a shadow to the screen. As in any scatter plot, each axis is scaled to suit what's along it.
 type Frame { middle: Point, width: F64, height: F64, radius: F64 = 1.0 }
 
-fn Frame.new(points: [Point]) -> Frame {
+fn Frame.new(cloud: Cloud, plane: Plane, points: [Point]) -> Frame {
   spread = spread_of(points)
   var frame = Frame {
     middle: spread.middle,
-    width: max(spread.xx.sqrt(), thinnest),
-    height: max(spread.yy.sqrt(), thinnest),
+    width: scale_for(cloud, plane.across, spread.xx.sqrt()),
+    height: scale_for(cloud, plane.up, spread.yy.sqrt()),
   }
 
   for point in points {
@@ -87,6 +87,11 @@ fn Frame.new(points: [Point]) -> Frame {
   }
 
   frame
+}
+
+// Rounding isn't magnified.
+fn scale_for(cloud: Cloud, axis: [F64], spread: F64) -> F64 {
+  max(spread, thin * (1.0 - solidity_along(cloud, axis, spread)))
 }
 
 fn Frame.scaled(self, point: Point) -> Point {
@@ -114,15 +119,45 @@ pub fn spread_of(points: [Point]) -> Spread {
 }
 
 // The spread across the shadow's narrowest direction.
-pub fn Spread.thickness(self) -> F64 {
+fn Spread.thickness(self) -> F64 {
   max((@xx + @yy) / 2.0 - ((@xx - @yy) / 2.0).hypot(@xy), 0.0).sqrt()
+}
+
+pub fn Spread.is_thin(self) -> Bool { @thickness() < 2.0 * thin }
+
+// How far to spin the view so that its shadow is narrowest upward.
+pub fn Spread.tilt(self) -> F64 { (2.0 * @xy).atan2(@xx - @yy) / 2.0 }
+
+// It's 0 if the shadow is mere rounding in some direction, as between one measurement in two units,
+// and rises to 1 where it's twice that.
+pub fn solidity(cloud: Cloud, plane: Plane, spread: Spread) -> F64 {
+  if not spread.is_thin() { return 1.0 }
+  (level, thickness) = (plane.spun(spread.tilt()), spread.thickness())
+  length = max(spread.xx + spread.yy - thickness * thickness, 0.0).sqrt()
+  min(solidity_along(cloud, level.up, thickness), solidity_along(cloud, level.across, length))
+}
+
+// `spread` leaves out far strays. Where those are nearly all that a direction has, it's flat too.
+fn solidity_along(cloud: Cloud, direction: [F64], spread: F64) -> F64 {
+  if spread >= 2.0 * thin { return 1.0 }
+  with_strays = max(cloud.covariance(direction, direction), 0.0).sqrt()
+  (spread / max(rounding_along(cloud, direction), thin * min(with_strays, 1.0)) - 1.0).clamp(
+    0.0,
+    1.0,
+  )
+}
+
+// A spread up to this much is put down to rounding, which itself gives under a third of a step. It
+// has a limit, since the steps of a column such as a count of ribs are a shape.
+pub fn rounding_along(cloud: Cloud, direction: [F64]) -> F64 {
+  min(cloud.step_along(direction), thin * vector.length(direction))
 }
 
 // Stretches and shears a shadow until its spread is 1 in every direction.
 pub type Rounder { middle: Point, shear: F64, x_scale: F64, y_scale: F64 }
 
 pub fn Spread.rounder(self) -> Rounder {
-  least = 1e-6
+  least = 1e-12
   shear = @xy / max(@xx, least)
   Rounder {
     middle: @middle,

@@ -25,7 +25,7 @@ pub fn clarity(cloud: Cloud, plane: Plane) -> F64 {
   spread = shadow.spread_of(points)
 
   // Columns that repeat one another cast a thin line, which is no discovery.
-  solidity = (spread.thickness() / shadow.thinnest - 1.0).clamp(0.0, 1.0)
+  solidity = shadow.solidity(cloud, plane, spread)
   if solidity == 0.0 { return 0.0 }
 
   blur = blur_for(points.size)
