@@ -1,5 +1,10 @@
+import random
 import test_tabs { css }
-import ./page_helpers { open_still, seek, settle, text_of }
+import ./helpers { bell_rows, csv_of }
+import ./page_helpers {
+  edit_to, lines_of, open_still, paste_table, seek, settle, station_count, text_of,
+}
+import ./samples { Sample }
 
 with test_tabs
 
@@ -24,4 +29,55 @@ test "a chosen color stays on in static, but not into another table" {
   expect text_of(tab, ".key li") == "Autumn | Spring | Summer | Winter"
   tab.click("Cheeses")
   expect text_of(tab, ".key li") == "" and tab.value("Color by") == "0"
+}
+
+const both_shapes = "Sorts the dots by Season | Sorts the dots by Species"
+
+test "a note on one shell takes neither a station's column nor its colors" {
+  set_time_limit(120s)
+  tab = open_still()
+  seek(tab)
+  for shell in 1..=12 {
+    var lines = lines_of(Sample.shells.source().text)
+    lines[0] += ",Notes"
+    lines[shell] += ",chipped"
+    edit_to(tab, lines)
+    expect (shell, text_of(tab, ".sorts")) == (shell, both_shapes)
+    expect text_of(tab, ".key li") == "Autumn | Spring | Summer | Winter"
+  }
+}
+
+test "the shells are sorted by the same columns with every row twice" {
+  set_time_limit(120s)
+  (tab, lines) = (open_still(), lines_of(Sample.shells.source().text))
+  paste_table(tab, (lines + lines[1..]).join("\n"))
+  seek(tab)
+  expect tab.texts(css(".sorts")).sorted().join(" | ") == both_shapes
+}
+
+test "static with every row twice is sorted by nothing" {
+  set_time_limit(120s)
+  var rng = random.new(1)
+  numbers = lines_of(csv_of("a,b,c,d,e", bell_rows(100, 5, 1, _ => false)))
+  rows = numbers[1..].map(line => "{line},{if rng.below(2) == 0 { "North" } else { "South" }}")
+  tab = open_still()
+  paste_table(tab, "{numbers[0]},Beach\n" + (rows + rows).join("\n"))
+  seek(tab)
+  expect tab.is_visible("200 dots, 0 rows skipped") and station_count(tab) > 0
+  expect text_of(tab, ".sorts") == ""
+}
+
+test "a small group with its own clump is sorted from the rest" {
+  set_time_limit(120s)
+  var rows = bell_rows(200, 5, 1, _ => false).map(row => row.map(z => 30.0 + 3.0 * z))
+  for row in 190..200 { rows[row][0] += 25.0 }
+  var lines = lines_of(csv_of("Length,b,c,d,e,Kind", rows))
+  for line in 1..=200 {
+    lines[line] += if line > 190 { ",Cowrie" } else { ",Whelk" }
+  }
+
+  tab = open_still()
+  paste_table(tab, lines.join("\n"))
+  seek(tab)
+  expect text_of(tab, "article:last-of-type .sorts") == "Sorts the dots by Kind"
 }
