@@ -276,6 +276,9 @@ set, and no test hears what the browser makes of that.
 - A file is always guessed afresh. It asks first for a typed title too, and not for ticks alone.
 - A station is marked "could be chance" if a hunt in pure static of the same size scores about as
   well. It's a rough guide, and not a test of significance.
+- A station sorts the dots by a column if a dot's nearest neighbor is nearly always in its group.
+  Rows with the same numbers and the same word count once, and a word that only one row has is left
+  out. A group of under five rows also needs clear room round it, a tenth of the screen wide.
 - A quoted cell may run over several lines, unless those lines look like rows of their own, as they
   do between two ditto marks. Then its quotation marks are just text. That's a guess, which goes by
   the numbers and spaces between them and the table's width, and it can go wrong either way (see

@@ -14,11 +14,11 @@ pub data Point { x: F64, y: F64 }
 pub fn Point.distance_to(self, other: Point) -> F64 { (@x - other.x).hypot(@y - other.y) }
 
 // The position of the dot that's nearest to `spot`.
-pub fn nearest(dots: [Point], spot: Point, except: Int? = none) -> Int? {
+pub fn nearest(dots: [Point], spot: Point) -> Int? {
   var found: Int? = none, least = F64.infinity()
   for index, dot in dots {
     (dx, dy) = (dot.x - spot.x, dot.y - spot.y)
-    if dx * dx + dy * dy < least and except != index { (found, least) = (index, dx * dx + dy * dy) }
+    if dx * dx + dy * dy < least { (found, least) = (index, dx * dx + dy * dy) }
   }
 
   found
