@@ -508,3 +508,26 @@ test "names that look like numbers can be marked as names under a title" {
   tab.click("Tune in")
   expect text_of(tab, "ol .name") == "400 | 500 | 600" and tab.is_visible("4 dots, 1 row skipped")
 }
+
+const one_note = """
+  Kind,Length,Width,Weight,Notes
+  Whelk,41,26,11,2 chips
+  Conch,44,27,13,
+  Murex,39,24,10,
+  Cockle,30,28,8,
+  Limpet,25,20,4,
+  """
+
+test "one note with a number in it skips no row, until its column is ticked" {
+  tab = open_still()
+  tab.paste(css("main"), one_note)
+  expect text_of(tab, "#preview") == "5 dots, 0 rows skipped." and not tab.is_checked("Notes")
+  tab.click("Notes")
+  expect text_of(tab, "dialog tbody td:first-child") == "3 | 4 | 5 | 6"
+}
+
+test "a column with a number in half of the rows starts out measured" {
+  tab = open_still()
+  tab.paste(css("main"), one_note.cut_last('\n').0.replace("13,", "13,1 chip"))
+  expect text_of(tab, "#preview") == "2 dots, 2 rows skipped." and tab.is_checked("Notes")
+}
