@@ -252,3 +252,32 @@ test "under three or more names, ticking the box takes no row of measurements, n
   bare = whole.map(cells => cells.join(separator.text)).join("\n")
   expect dataset.read(choices.carried(ticked, bare)).kept.size == whole.size
 }
+
+table Nothing | text: Str {
+  empty       | ""
+  dash        | "-"
+  unknown     | "NA"
+}
+
+test "a column starts out measured just if half of the rows have a number in it, and can be ticked" (
+  first: u8,
+  rest: List<u8?>,
+  nothing: Nothing,
+  has_unit: Bool,
+  titles: Few,
+  tick: Bool?,
+) {
+  notes = [some(first)] + rest
+  lines = notes.map(note => {
+    "whelk,4,7,2,"
+      + (note.map(count => "{count}{if has_unit { " chips" } else { "" }}") else nothing.text)
+  })
+
+  var given = Source { text: "Shells\n".repeat(titles) + "Kind,a,b,c,Notes\n" + lines.join("\n") }
+  if tick is some(is_ticked) { given.measured[4] = is_ticked }
+  (found, numbers) = (dataset.read(given), notes.count(note => note is not none))
+  is_measured = tick else (numbers * 2 >= notes.size)
+  expect found.columns[4].role is not :words
+  expect (found.columns[4].role is :measured(_)) == is_measured
+  expect found.kept.size == if is_measured { numbers } else { notes.size }
+}
