@@ -295,6 +295,13 @@ set, and no test hears what the browser makes of that.
   One odd cell doesn't turn its column against the rest of the table, and its row is listed.
 - A unit may follow each number, in the singular or the plural, and $, €, £, ¥ or ₹ may come first.
 - A column such as "ID" starts out unmeasured, and one that never varies gets no dial.
+- A column that has a number, in its own unit, in fewer than half of the rows starts out unmeasured,
+  and can still be ticked. A title above the header isn't counted as a row for this.
+- A date such as `12 March` is read as 12 in a unit called March, so a column of dates that are
+  mostly in one month is measured, and the other months' rows are skipped.
+- A catalog number such as `12a` is read as 12 in a unit called a, so its column can be measured,
+  and then skips the rows with another letter or none.
+- A fraction such as `1 1/2` isn't read as a number, so its row is skipped, or its column is words.
 - Each axis is scaled to fit the screen, and a dot that's very far from the rest waits at the rim.
 - A table of 10,000 rows and 20 columns takes about a second to read, and turns at about 40 frames a
   second without a GPU. Following an edit of it takes a second or two more, and its logarithms take

@@ -15,13 +15,21 @@ pub fn Notation.read(self, cell: Str) -> Number? {
   if singular(found.unit) == @unit { found } else { none }
 }
 
-// It's none for a column of words. At least half of what's filled in has to be numbers.
 pub fn notation_of(cells: [Text], usual_mark: DecimalMark) -> Notation? {
+  numbers_among(cells, usual_mark)?.notation
+}
+
+// `count` is how many cells the notation reads.
+pub data Numbers { notation: Notation, count: Int }
+
+// It's none for a column of words. At least half of what's filled in has to be numbers.
+pub fn numbers_among(cells: [Text], usual_mark: DecimalMark) -> Numbers? {
   mark = mark_among(cells, usual_mark)
   units = cells.filter_map(cell => number.read(cell, mark).map(found => singular(found.unit)))
   unit = try commonest(units)
   filled = cells.count(cell => not is_missing(cell))
-  if units.count(other => other == unit) * 2 >= filled { Notation { mark, unit } } else { none }
+  count = units.count(other => other == unit)
+  if count * 2 >= filled { Numbers { notation: Notation { mark, unit }, count } } else { none }
 }
 
 // A column may have its own mark. But one cell is likelier a slip than a reason to read several

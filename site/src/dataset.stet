@@ -53,7 +53,7 @@ pub fn read(from: Source) -> Dataset {
   spec all = rows
   var header: Row? = none
   if from.header_among(rows) is some(top) { header = rows.remove(top) }
-  found = Dataset(rows, columns_of(rows, header?.cells else [], from), header)
+  found = Dataset(rows, columns_of(rows, header, from), header)
   prove every line: Int { found.places_of(line) == all.count(row => row.covers(line)) } by {
     prove found.kept.count(row => row.covers(line)) + found.skipped.count(row => row.covers(line))
       == rows.count(row => row.covers(line))
@@ -273,7 +273,8 @@ pub fn measurements_in(rows: [Row], dials: [Column]) -> List<List<Integer>> {
   dials.map(dial => number.as_whole_numbers(dial.numbers_in(rows)))
 }
 
-fn columns_of(rows: [Row], names: [Text], from: Source) -> List<Column> {
+fn columns_of(rows: [Row], header: Row?, from: Source) -> List<Column> {
+  names = header?.cells else []
   width = if names.is_empty() {
     column.commonest(rows.map(row => row.cells.size)) else 0
   } else {
@@ -281,16 +282,21 @@ fn columns_of(rows: [Row], names: [Text], from: Source) -> List<Column> {
   }
 
   usual_mark = sheet.decimal_mark_of(from.text, rows)
+  titles = rows.filter(row => is_title(row, header))
   List.filled_by(width, position => {
     name = names.get(position) else ""
-    notation = column.notation_of(rows.map(row => Text(row.cell(position))), usual_mark)
+    numbers = column.numbers_among(rows.map(row => Text(row.cell(position))), usual_mark)
     Column {
       position,
       name: if name.is_empty() { "Column {position + 1}" } else { name },
-      role: match notation {
+      role: match numbers {
         none => :words
-        some(_) if not from.measures(position, names.get(position)) => :ignored
-        some(found) => :measured(found)
+        some(found) => {
+          in_titles = titles.count(row => found.notation.read(row.cell(position)) is not none)
+          is_sparse = (found.count - in_titles) * 2 < rows.size - titles.size
+          is_measured = from.measures(position, names.get(position), is_sparse: is_sparse)
+          if is_measured { :measured(found.notation) } else { :ignored }
+        }
       },
     }
   })

@@ -2,6 +2,10 @@ import ./helpers { ribbed_shells }
 
 fn dataset_of(text: Str) -> Dataset { read(Source { text }) }
 
+fn with_ticks(text: Str, positions: [Int]) -> Dataset {
+  read(Source { text, measured: Map.of(positions, position => (position, true)) })
+}
+
 fn complaints(found: Dataset) -> List<Text> {
   found.skipped.map(row => "{row.line}: {found.reason_for_skipping(row)}")
 }
@@ -123,7 +127,7 @@ test "every line with a gap is skipped, and no other" (rows: List<(u8?, u8?, u8?
     if cells.has("") { gappy.push(index + 3) } else { whole.push(index + 3) }
   }
 
-  found = dataset_of(text)
+  found = with_ticks(text, [0, 1, 2])
   expect found.kept.map(row => row.line) == whole and found.skipped.map(row => row.line) == gappy
 }
 
@@ -147,7 +151,7 @@ test "a point has its own row's numbers, in standard deviations from their colum
     }
   }
 
-  points = dataset_of(text).cloud.points
+  points = with_ticks(text, [1]).cloud.points
   expect points.size == whole.size
   for dot, row in whole {
     expect points[dot].size == 3

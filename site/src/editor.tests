@@ -52,7 +52,8 @@ test "leaving out a column brings back its rows, and mending a row keeps that ch
 
 test "every skipped row can be reached, however many there are" {
   tab = open_tab("/")
-  paste_table(tab, "a,b,c\n1,2,3\n2,1,4\n" + "1,,3\n".repeat(30))
+  tab.paste(css("main"), "a,b,c\n1,2,3\n2,1,4\n" + "1,,3\n".repeat(30))
+  for label in ["b", "Tune in"] { tab.click(label) }
   tab.click("2 dots, 30 rows skipped")
   tab.click("Next page")
   expect text_of(tab, "dialog tbody td:first-child") == "29 | 30 | 31 | 32 | 33"
@@ -266,7 +267,7 @@ test "rows that begin with a ditto mark are each a dot or listed" {
 test "a long list of skipped rows has each of them once, in order" {
   tab = open_still()
   tab.paste(css("main"), "a,b,c\n1,2,3\n2,1,4\n" + "1,,3\n".repeat(260))
-  tab.click("Tune in")
+  for label in ["b", "Tune in"] { tab.click(label) }
   tab.click("2 dots, 260 rows skipped")
   var listed = tab.texts(css("dialog tbody td:first-child"))
   for _ in 0..10 {

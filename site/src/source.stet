@@ -48,11 +48,12 @@ pub fn Source.short_header_among(self, rows: [Row]) -> ShortHeader? {
   found
 }
 
-// Serial numbers start out unmeasured. R and pandas write theirs first, under an empty name.
-pub fn Source.measures(self, position: Int, header: Str?) -> Bool {
+// Serial numbers start out unmeasured, and so does a column that would cost most rows their dots. R
+// and pandas write their serial numbers first, under an empty name.
+pub fn Source.measures(self, position: Int, header: Str?, is_sparse: Bool = false) -> Bool {
   is_serial =
     header is some(name) and (column.is_serial_number(name) or (position == 0 and name.is_empty()))
-  @measured.get(position) else (not is_serial)
+  @measured.get(position) else (not is_serial and not is_sparse)
 }
 
 // The position of the first row that isn't a title. A title has one cell, or too few to name the
