@@ -297,6 +297,8 @@ set, and no test hears what the browser makes of that.
 - A column such as "ID" starts out unmeasured, and one that never varies gets no dial.
 - A column that has a number, in its own unit, in fewer than half of the rows starts out unmeasured,
   and can still be ticked. A title above the header isn't counted as a row for this.
+- A saved table that can't be tuned without such columns opens with them ticked. If it still can't
+  be, its button opens it in the editor.
 - A date such as `12 March` is read as 12 in a unit called March, so a column of dates that are
   mostly in one month is measured, and the other months' rows are skipped.
 - A catalog number such as `12a` is read as 12 in a unit called a, so its column can be measured,

@@ -25,6 +25,8 @@ pub live is_open = @opened_with is not none
 
 pub fn begin_with(text: Str) { @opened_with = Source { text } }
 
+pub fn mend(given: Source) { @opened_with = given }
+
 pub fn edit_open_table() {
   @opened_with = if tables.sample is none {
     tables.source

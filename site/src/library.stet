@@ -18,11 +18,11 @@ pub fn open_sample(chosen: Sample) {
   show(table, kinship.between(tuner.table, table), switches.kept_for(table))
 }
 
-// Goes back to the person's own table, as it was.
-pub fn open_own(given: Source) {
-  table = dataset.read(given)
-  if not table.can_be_tuned() { return }
+// Goes back to the person's own table, as it was. Returns false if it needs mending first.
+pub fn open_own(own: Source) -> Bool {
+  (given, table) = tables.reopened(own) else return false
   show_own(given, table, kinship.between(tuner.table, table), switches.kept_for(table))
+  true
 }
 
 // Makes `given` the person's own table. `table` is what it reads as.
