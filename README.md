@@ -57,11 +57,59 @@ It's written in Stet, whose pages are experimental. It has only been tried in Ch
    - `CHF 12` is read as words, like `Shell 12`, so its column isn't measured.
 7. **A station can be touched up by hand, and is still a station.** Its score may fall, but "Keep
    this view" is refused, with the reason, if the view doesn't beat the station's starting view or
-   is 70% like another station. The ticket doesn't name those two rules, so they stand.
+   is 70% like another station. The owner wants these refusals, and those of Undo.
    - The starting view is scored with the kept switches, so a flip can change "up from".
-   - Undo is refused if the former view is 70% like a station that's been saved or moved since.
+   - Undo is refused if the former view is 70% like a station that's been saved or moved since, or
+     if the station has been forgotten.
    - The latest touch-up comes along through any edit, even one back to earlier rows. Like a name,
      it doesn't reach a sample from your edit of it, or old rows that are pasted over another table.
+
+## Other limits
+
+Reading a table:
+
+- Between spaces, a name of two words, such as `Length (mm)`, puts the later names on the wrong
+  columns, with no warning.
+- Between semicolons, `1.125` is read as 1125 if nothing else in the table has a decimal mark.
+
+Editing one:
+
+- Swapping two columns that go closely together leaves the stations' weights and the switches where
+  they were, and so on the wrong column, until you swap them back.
+- Changing a unit and adding a row in one edit empties the list of stations, and nothing says that
+  going back restores them.
+- Unrelated tables of ratings, such as 1 to 5 in three columns, can count as edits of each other, so
+  they share stations and switches, and forgetting a station on one loses it on the other.
+- A touched-up station loses a column that stops varying when rows are deleted, with no message, and
+  gets it back only if exactly those rows are all put back.
+- A station's newer name is replaced by its older one if you open its older rows, or their sample,
+  after an unrelated table, and then edit them into the newer rows.
+
+Between a sample and your edit of it:
+
+- A later touch-up on the sample replaces your own, with no message or Undo, if you paste your table
+  again while the sample is showing.
+- A station that you forgot on your table comes back if you paste that table again while the sample
+  is showing.
+- Undo of a touch-up on the sample says that the station has been forgotten, and is refused, if you
+  forgot its copy on your table.
+
+With two tabs:
+
+- A touch-up in one tab is lost at that tab's reload, if the other had edited the table before it.
+- The Undo of a touch-up doesn't outlast a reload if another tab edited the table between the two,
+  though the page says that the former view is back.
+- If you add a row in each of two tabs, only the later one is kept.
+
+Seeking and looking:
+
+- With 500 rows or more in columns that aren't bell-shaped, Seek can save the same two stripes again
+  at each press, paired with another column.
+- The "could be chance" mark counts a repeated row each time, so static that's pasted twice may not
+  be marked.
+- With 60 rows and 400 columns, Seek can take seven minutes, and give a recipe of only "The rest".
+- With 60 rows and 1,000 columns, Seek takes over 8 GB of memory, and hadn't ended in eight minutes.
+- On a phone that's held sideways, a dot's label cuts every name and value to one character.
 
 ## Using it
 
@@ -121,8 +169,8 @@ with every switch off, and ratios have their own section below.
 - **Proved** (units): take the numbers that are read from a table's cells, multiply any columns by
   positive fractions, and add any offsets. If nothing else about the table changes, the same rows
   are kept and the cloud is the same to the last bit, however many decimal places each cell has.
-  That covers inches to millimeters, and Celsius to Fahrenheit. The picture and its signal are worked
-  out from the cloud alone, which includes each column's step of rounding.
+  That covers inches to millimeters, and Celsius to Fahrenheit. The picture and its signal are
+  worked out from the cloud alone, which includes each column's step of rounding.
 - **Only tested:** reading a cell's text as a number, and that the header, the decimal mark and the
   columns to measure are still guessed right in the new unit. So is the rest of the way from the
   cloud: that the page keeps its view, and finds the same stations.
@@ -188,9 +236,9 @@ taken of that.
   switches, and not from those that are showing. A station that's shown never has a column by ratio
   that can't be.
 - **Only tested:** that what's taken is the logarithm, that the signal is the same in any unit, the
-  suggestion, the glide, and keeping the
-  switches. So is that the page gives the band the right table, draws each thumbnail from its
-  station's cloud, and has the same stations after a column is multiplied.
+  suggestion, the glide, and keeping the switches. So is that the page gives the band the right
+  table, draws each thumbnail from its station's cloud, and has the same stations after a column is
+  multiplied.
 
 **The limit:** switching a column on says that its zero means none. So adding one amount to all its
 numbers isn't a change of unit: its dots move, and the stations are judged again. That includes a
@@ -205,7 +253,7 @@ temperature with no degree sign, which the page can't tell from a length.
   table of your own, and choosing those is only tested.
 - **Proved** (kinship): the test for an edit passes exactly when more than half of each table's rows
   are in the other. Stations also pass to a table whose numbers are nearly the same, and that isn't
-  proved. It can take two swapped columns for each other (REVIEWS.md, bug 3).
+  proved.
 - **Only tested:** that rows with equal numbers count as the same row, handing the stations on with
   their names, angles and switches, the counts that the page shows, and that the view, the colors
   and a followed dot stay.
@@ -233,7 +281,7 @@ that where two states of a table disagree about a station, the later one can be 
   made on a sample, so it can replace one that you made on your edit of that sample.
 - **Proved** (band): an Undo that goes ahead changes only its own station, and only in the states of
   the table that have that touch-up or a later one. Finding the former view is only tested. So is
-  when Undo is refused, which it can be wrongly (REVIEWS.md, bug 4).
+  when Undo is refused.
 - **Only tested:** the rest of the heading's rule, that tuning draws the picture that was kept and
   that nothing else moves a station. So are when the button shows, that it takes the picture that's
   showing, numbering and storing a touch-up, and keeping the name, the place and the starting view.
@@ -254,9 +302,10 @@ set, and no test hears what the browser makes of that.
 - Stations are kept for each state of a table's measurements, and none of those is ever cleared. A
   table that's pasted with only small changes to its numbers is given the stations of the one that
   it replaces, as an edit is. A forgotten station doesn't come back when an edit is undone.
-- Switches are kept in the same way. If a new table is an edit of both your own and the sample
-  that's showing, it takes the sample's, so that the picture stays. Each tab has its own, and a
-  table opens with those that were set last.
+- Switches are kept in the same way, though a sample shares its own with a table that has the very
+  same numbers. If a new table is an edit of both your own and the sample that's showing, it takes
+  the sample's, so that the picture stays. Each tab has its own, and a table opens with those that
+  were set last.
 - A flip stops Seek, and any other turn carries on. Colors that come in with a station go by the
   dials and that station's switches, so they stay through a flip even if its clumps don't.
 - The picture has come to a station once its card is marked as tuned, so a flight that's cut short
@@ -311,8 +360,8 @@ set, and no test hears what the browser makes of that.
 
 ## The code
 
-It's all in site/src, with each file's tests and styles beside it. Touching up spans several files,
-and its page tests are in touch_up.tests.
+It's all in site/src, with each file's tests and styles beside it. What spans several files has its
+tests in pasting.tests, thin_views.tests, touch_up.tests and forgetting.tests.
 
 | Job | Files |
 |-|-|
@@ -323,8 +372,7 @@ and its page tests are in touch_up.tests.
 | The proof about units | units |
 | The samples | samples, shapes |
 | The page's state | tables, library, tuner, switches, seeker, stations, pointing, speaker |
-| What it shows | app, scope, paint, dials, controls, station_list, colors, picker, editor, skipped,
-help |
+| What it shows | app, scope, paint, dials, controls, station_list, colors, picker, editor, skipped, help |
 
 The first six rows have no vars or views. To check it all, run `stet prove --thorough`, and then
 `stet test --thorough --scripts`.
