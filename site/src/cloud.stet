@@ -173,7 +173,10 @@ pub fn Cloud.static_like(self, most_rows: Size, edit rng: Rng) -> Cloud {
     rows,
     List.filled_by(
       @dimensions(),
-      _ => List.filled_by(rows, _ => (1e6 * rng.normal()).to_int_clamped()),
+      _ => List.filled_by(
+        rows,
+        _ => (F64(levels.top_level) * (0.5 + rng.normal() / 16.0)).to_int_clamped(),
+      ),
     ),
   )
 }

@@ -21,6 +21,9 @@ pub fn of(values: [Integer]) -> List<Int> {
 // The fewest equal steps from a column's lowest value to its highest that land on every value. For
 // 1.2, 1.5 and 2.0 that's 8, in any unit.
 pub fn steps_in(levels: [Int]) -> Int {
+  claim never panics
+  claim 1 <= result <= most_steps
+
   var steps = 1
   for level in levels {
     own = denominator_of(level)
@@ -33,10 +36,16 @@ pub fn steps_in(levels: [Int]) -> Int {
 }
 
 // That of the simplest fraction of the top level that's within one of `level`. This is Euclid's
-// algorithm, and `miss` is how far off each fraction is, times its denominator.
+// algorithm, and `miss` is how far off each fraction is, times its denominator. It gives up past
+// `most_steps`.
 fn denominator_of(level: Int) -> Int {
+  claim never panics
+  claim result >= 1
+
   var last_miss: Int = top_level, miss = level, last = 0, denominator = 1
-  while miss > denominator {
+  while denominator < miss < last_miss and denominator <= most_steps {
+    invariant 0 <= last <= most_steps and denominator >= 1 and last_miss <= top_level
+
     (last, denominator) = (denominator, last + last_miss / miss * denominator)
     (last_miss, miss) = (miss, last_miss % miss)
   }

@@ -18,7 +18,11 @@ pub view Picker() {
         </button>
       }
       if tables.own is some(own) {
-        <button class="own" aria-pressed={tables.source == own} on.click={if not library.open_own(own) { editor.mend(own) }}>
+        <button
+          class="own"
+          aria-pressed={tables.source == own}
+          on.click={if not library.open_own(own) { editor.mend(own) }}
+        >
           {own.title}
         </button>
       }
