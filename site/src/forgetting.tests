@@ -3,8 +3,8 @@ import random
 import test_tabs { BrowserTab, css }
 import ./helpers { five_shells }
 import ./page_helpers {
-  edit_to, lines_of, name_station, nudge, open_still, paste_table, seek, shown_names, text_of,
-  tune_to,
+  edit_to, lines_of, name_station, nudge, open_still, paste_table, seek, settle, shown_names,
+  text_of, tune_to,
 }
 import ./samples { Sample }
 
@@ -156,4 +156,19 @@ test "a station that came back to your table stays there when it's forgotten on 
   for label in ["Seashells", "Forget Station 1"] { tab.click(label) }
   paste_table(tab, mended())
   expect shown_names(tab).sorted() == ["Kinds", "Station 2"]
+}
+
+test "a station that's forgotten on a sample and found again there doesn't hide your own" {
+  set_time_limit(120s)
+  tab = open_still()
+  seek(tab)
+  paste_table(tab, mended())
+  name_station(tab, "Station 1", "Kinds")
+  paste_table(tab, five_shells)
+  for label in ["Seashells", "Forget Station 1", "Scramble"] { tab.click(label) }
+  settle()
+  seek(tab)
+  paste_table(tab, mended())
+  expect shown_names(tab).sorted() == ["Kinds", "Station 2"]
+  expect text_of(tab, "#hidden").starts_with("1 station isn't shown.")
 }
