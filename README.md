@@ -260,13 +260,15 @@ temperature with no degree sign, which the page can't tell from a length.
 
 ### Forgetting a station on a sample never takes one from your own table
 
-A sample has its own list of stations, even where your table has the very same numbers.
+A sample has its own list of stations, even where your table has the very same numbers. If an edit
+brings along a sample's station that's like one of yours, yours is the one that's shown.
 
 - **Proved** (shelves): forgetting on a sample changes neither the stored stations of any table of
   your own, nor the list of those that mustn't come back to one.
-- **Only tested:** that the page tells a sample from your table, and bringing older storage up to
-  date. That didn't say where a station was forgotten, so one that may have been a sample's is kept.
-  An edit of only a sample's words starts out with the stations that the two used to share.
+- **Only tested:** that the page tells a sample from your table, that yours are shown first, and
+  bringing older storage up to date. That didn't say where a station was forgotten, so one that may
+  have been forgotten on a sample is kept. An edit of only a sample's words starts out with the
+  stations that the two used to share.
 
 ### A touched-up station gives the picture that was kept, and none is moved unasked
 

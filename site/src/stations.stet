@@ -166,7 +166,8 @@ fn has_moved(station: Station) -> Bool {
 }
 
 // An edit or a rounding gives a table a new home, so its stations have to be carried over. They're
-// judged again, and of two that are alike, the earlier home's is shown.
+// judged again, and of two that are alike, the earlier home's is shown. But one that only a sample
+// has comes last, so that it can't hide one of the person's own.
 pub fn hand_on(from: [(Home, Kinship)], to: Home) {
   handed = carried_from(@shelves.finds, from)
   key = to.key()
@@ -175,12 +176,9 @@ pub fn hand_on(from: [(Home, Kinship)], to: Home) {
   }
 
   if handed.is_empty() and @shelves.under(key).is_empty() { return }
-  finds = if from.is_empty() {
-    @shelves.under(key)
-  } else {
-    band.merged(handed, @shelves.waiting_at(to))
-  }
-
+  waiting = if from.is_empty() { @shelves.under(key) } else { @shelves.waiting_at(to) }
+  own = carried_from(@shelves.finds, from.filter(((earlier, _)) => earlier is :own(_))) + waiting
+  finds = band.merged(handed, waiting).sorted_by(find => own.all(other => other.id != find.id))
   change(it => it.stock(to, finds))
 }
 
