@@ -93,6 +93,7 @@ Between a sample and your edit of it:
   is showing.
 - Undo of a touch-up on the sample says that the station has been forgotten, and is refused, if you
   forgot its copy on your table.
+- If you forget a station on your table, open the sample and then press Undo, both get it.
 
 With two tabs:
 

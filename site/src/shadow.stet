@@ -141,10 +141,8 @@ pub fn solidity(cloud: Cloud, plane: Plane, spread: Spread) -> F64 {
 fn solidity_along(cloud: Cloud, direction: [F64], spread: F64) -> F64 {
   if spread >= 2.0 * thin { return 1.0 }
   with_strays = max(cloud.covariance(direction, direction), 0.0).sqrt()
-  (spread / max(rounding_along(cloud, direction), thin * min(with_strays, 1.0)) - 1.0).clamp(
-    0.0,
-    1.0,
-  )
+  flat = max(rounding_along(cloud, direction), thin * min(with_strays, 1.0))
+  (spread / flat - 1.0).clamp(0.0, 1.0)
 }
 
 // A spread up to this much is put down to rounding, which itself gives under a third of a step. It

@@ -59,6 +59,7 @@ fn own_to_open() -> Source? {
   (try reopened(try @own)).0
 }
 
+// A var's first value can't save the ticks that it needed.
 task keep_first_ticks {
   if @first_own is some(given) and given != @own { choose_own(given) }
 }
