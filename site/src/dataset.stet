@@ -101,7 +101,7 @@ pub fn Dataset.new(rows: [Row], columns: List<Column>, header: Row?) -> Dataset 
   dials = columns.filter(column => column.varies_in(kept))
   measurements = measurements_in(kept, dials)
   cloud = Cloud(kept.size, measurements)
-  bars = List.filled_by(dials.size, at => dials[at].bar_among(kept, measurements[at]))
+  bars = bars_of(dials, kept, measurements)
   suggests_ratios = List
     .filled_by(dials.size, at => bars[at] is none and ratio.spans_tenfold(measurements[at]))
     .has(true)
@@ -129,6 +129,20 @@ pub spec fn Column.is_barred_by(self, bar: Bar?, rows: [Row]) -> Bool {
 }
 
 pub spec fn Column.is_positive_in(self, row: Row) -> Bool { @number_in(row).digits.value() > 0 }
+
+fn bars_of(dials: [Column], rows: [Row], measurements: [List<Integer>]) -> List<Bar?> {
+  proved require measurements.size == dials.size
+  proved require every at, dial in dials {
+    measurements[at].size == rows.size and every i, row in rows {
+      (measurements[at][i].value() > 0) == dial.is_positive_in(row)
+    }
+  }
+
+  claim result.size == dials.size
+  claim every at, dial in dials { dial.is_barred_by(result[at], rows) }
+
+  List.filled_by(dials.size, at => dials[at].bar_among(rows, measurements[at]))
+}
 
 // `values` are the column's numbers in those rows. A degree sign comes first, since mending a
 // number wouldn't help.

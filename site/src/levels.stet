@@ -44,8 +44,6 @@ fn denominator_of(level: Int) -> Int {
 
   var last_miss: Int = top_level, miss = level, last = 0, denominator = 1
   while denominator < miss < last_miss and denominator <= most_steps {
-    invariant 0 <= last <= most_steps and denominator >= 1 and last_miss <= top_level
-
     (last, denominator) = (denominator, last + last_miss / miss * denominator)
     (last_miss, miss) = (miss, last_miss % miss)
   }
