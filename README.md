@@ -193,6 +193,7 @@ The rule's limit is that it goes by the digits, and can't know how the numbers c
 
 - Two units that were measured separately, or that have more digits than they deserve, can differ
   by many steps. That's scored like any other shape, and so are a few mistyped conversions.
+- Between two near copies with long tails, the scatter counts as any long tail does (decision 4).
 - A shadow is thin if it's under 6% of a column's spread. A thicker one always counts, since whole
   counts and yes-or-no columns are real shapes. So does very coarse rounding, such as whole inches.
 - A step counts as at least 1/524,288 of its column's range, and at most a quarter of its spread.

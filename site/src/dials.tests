@@ -8,11 +8,11 @@ import ./page_helpers {
 
 with test_tabs
 
-// In some of these tables, the first press saves a second long-tailed view after the curve.
+// In some of these tables, the first press saves more long-tailed views after the curve.
 test "by ratio, Seek finds the species that size hid, and earlier stations stay as they were" {
   set_time_limit(120s)
   tab = open_still()
-  (seed, at_first) = each((1, 1), (2, 1), (3, 1), (4, 2), (5, 2), (6, 2), (8, 1))
+  (seed, at_first) = each((1, 1), (2, 1), (3, 1), (4, 2), (5, 3), (6, 2), (8, 2))
   paste_table(tab, shells_of_all_ages(seed))
   expect tab.is_visible(css("#suggestion")) and switched_on(tab) == ""
   seek(tab)
