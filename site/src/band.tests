@@ -1,6 +1,7 @@
 import random
 import ./helpers {
-  bell_rows, cloud_of, clouds_of, csv_of, facing, grown_rows, planted_rows, with_stripes,
+  bell_rows, cloud_of_rows, clouds_of, csv_of, facing, find_of, grown_rows, planted_rows,
+  striped_rows, with_stripes,
 }
 import ./hunt
 import ./shadow
@@ -10,39 +11,35 @@ const ring = facing(0, 1)
 const clumps = facing(2, 3)
 const static = facing(4, 5)
 
-fn found(id: Int, view: Plane, start: Plane) -> Find {
-  Find { id, name: "Station {id}", plane: view, start }
-}
-
 fn plain_band(cloud: Cloud, finds: [Find]) -> Band { Band(Clouds.without_ratios(cloud), finds) }
 
 test "a find is saved only if it beats its start and is new" {
-  var band = plain_band(cloud_of(planted_rows()), [])
-  expect band.offer(found(1, ring, ring)) == :no_better
-  expect band.offer(found(2, ring, clumps)) == :no_better
-  expect band.offer(found(3, ring, static)) == :saved
-  expect band.offer(found(4, ring, static)) == :already_saved
-  expect band.offer(found(5, facing(1, 0), static)) == :already_saved
-  expect band.offer(found(6, clumps, ring)) == :saved
+  var band = plain_band(cloud_of_rows(planted_rows()), [])
+  expect band.offer(find_of(1, ring, ring)) == :no_better
+  expect band.offer(find_of(2, ring, clumps)) == :no_better
+  expect band.offer(find_of(3, ring, static)) == :saved
+  expect band.offer(find_of(4, ring, static)) == :already_saved
+  expect band.offer(find_of(5, facing(1, 0), static)) == :already_saved
+  expect band.offer(find_of(6, clumps, ring)) == :saved
   expect band.finds().map(find => find.id) == [3, 6]
 }
 
 test "stored finds are held to the same rules, and damaged ones are dropped" {
-  band = plain_band(cloud_of(planted_rows()), [
-    found(2, facing(0, 1, dimensions: 3), static),
-    found(3, Plane { ..ring, up: ring.across }, static),
-    found(4, static, ring),
-    found(1, ring, static),
-    found(5, ring, static),
-    found(1, clumps, static),
+  band = plain_band(cloud_of_rows(planted_rows()), [
+    find_of(2, facing(0, 1, dimensions: 3), static),
+    find_of(3, Plane { ..ring, up: ring.across }, static),
+    find_of(4, static, ring),
+    find_of(1, ring, static),
+    find_of(5, ring, static),
+    find_of(1, clumps, static),
   ])
-  expect band.finds() == [found(1, ring, static)]
+  expect band.finds() == [find_of(1, ring, static)]
   expect band.free_name() == "Station 2"
 }
 
 test "a stored find whose starting view is damaged is dropped" {
   start = each(facing(0, 1, dimensions: 3), Plane { ..static, up: static.across })
-  expect plain_band(cloud_of(planted_rows()), [found(1, ring, start)]).stations.is_empty()
+  expect plain_band(cloud_of_rows(planted_rows()), [find_of(1, ring, start)]).stations.is_empty()
 }
 
 // Groups that differ along one direction only.
@@ -69,7 +66,7 @@ fn Gap.rows(self, count: Size, columns: Size, seed: Int) -> List<List<F64>> {
 // Whether most of a row's group can be told from where its dot is.
 fn shows(gap: Gap, cloud: Cloud, view: Plane) -> Bool {
   dots = shadow.rounded(shadow.picture(cloud, view))
-  groups = cloud_of(List.filled_by(dots.size, row => [F64(gap.group_of(row))])).points
+  groups = cloud_of_rows(List.filled_by(dots.size, row => [F64(gap.group_of(row))])).points
     .map(point => point[0])
   told =
     vector.dot(groups, dots.map(dot => dot.x)).hypot(vector.dot(groups, dots.map(dot => dot.y)))
@@ -81,11 +78,11 @@ type Columns = Int where 4 <= it <= 8
 
 // How many stations show the gap, once every peak of three hunts has been offered.
 fn stations_for(gap: Gap, rows: Rows, columns: Columns, seed: Int) -> Int {
-  var band = plain_band(cloud_of(gap.rows(rows, columns, seed)), [])
+  var band = plain_band(cloud_of_rows(gap.rows(rows, columns, seed)), [])
   start = facing(2, 3, dimensions: columns)
   for press in 0..3 {
     for peak in hunt.peaks(band.clouds.plain.value, start, band.landmarks([]), press) {
-      _ = band.offer(found(band.stations.size, peak, start))
+      _ = band.offer(find_of(band.stations.size, peak, start))
     }
   }
 
@@ -112,7 +109,7 @@ test "a view that shares a direction is new just if it has a shape of its own, h
 ) {
   var rng = random.new(seed)
   rows = planted_rows().map(row => row + vector.at_random(2, edit rng))
-  var band = plain_band(cloud_of(with_stripes(with_stripes(rows, 1), 2)), [])
+  var band = plain_band(cloud_of_rows(with_stripes(with_stripes(rows, 1), 2)), [])
   (haze, banded, ribbed) = (6, 8, 9)
   (saved, offered, verdict) = each(
     ((banded, haze), (banded, 7), Verdict.already_saved),
@@ -124,16 +121,16 @@ test "a view that shares a direction is new just if it has a shape of its own, h
     ((banded, 2), (2, 3), Verdict.saved),
   )
   start = facing(4, 5, dimensions: 10)
-  expect band.offer(found(1, facing(saved.0, saved.1, dimensions: 10), start)) == :saved
+  expect band.offer(find_of(1, facing(saved.0, saved.1, dimensions: 10), start)) == :saved
   view = facing(offered.0, offered.1, dimensions: 10).spun(F64(spin))
-  expect band.offer(found(2, view, start)) == verdict
+  expect band.offer(find_of(2, view, start)) == verdict
 }
 
 test "stations that repeat a gap come back from storage and from Undo, as they were saved" {
-  cloud = cloud_of(with_stripes(planted_rows(), 1))
+  cloud = cloud_of_rows(with_stripes(planted_rows(), 1))
   start = facing(4, 5, dimensions: 7)
   (first, second) =
-    (found(1, facing(6, 4, dimensions: 7), start), found(2, facing(6, 5, dimensions: 7), start))
+    (find_of(1, facing(6, 4, dimensions: 7), start), find_of(2, facing(6, 5, dimensions: 7), start))
   expect plain_band(cloud, [first, second]).stations.size == 2
   var band = plain_band(cloud, [first])
   expect band.judge(second.plane, start, []) == :already_saved and band.admit(second) == :saved
@@ -141,26 +138,26 @@ test "stations that repeat a gap come back from storage and from Undo, as they w
 
 test "a find that fails the rules is hidden and keeps its name, and a damaged one isn't counted" {
   finds = [
-    found(1, static, ring),
-    found(2, ring, static),
-    found(3, ring, static),
-    found(4, facing(0, 1, dimensions: 3), static),
+    find_of(1, static, ring),
+    find_of(2, ring, static),
+    find_of(3, ring, static),
+    find_of(4, facing(0, 1, dimensions: 3), static),
   ]
-  band = plain_band(cloud_of(planted_rows()), finds)
+  band = plain_band(cloud_of_rows(planted_rows()), finds)
   expect band.hidden == [finds[0], finds[2]] and band.free_name() == "Station 4"
 }
 
 test "a station that comes back has its old angle, and the name that it was given" {
-  (plain, named) = (found(1, ring, static), Find { ..found(1, ring, static), name: "Year" })
-  waiting = [found(2, clumps, static), Find { ..found(1, clumps, ring), name: "Old" }]
+  (plain, named) = (find_of(1, ring, static), Find { ..find_of(1, ring, static), name: "Year" })
+  waiting = [find_of(2, clumps, static), Find { ..find_of(1, clumps, ring), name: "Old" }]
   expect merged([plain, named], waiting) == [Find { ..waiting[1], name: "Year" }, waiting[0]]
   expect merged([plain], waiting)[0].name == "Station 1"
 }
 
 test "a station that comes back has its latest touch-up, and the start that it had there" {
-  first = found(1, ring, static)
-  second = Find { ..found(1, clumps, ring), by_ratio: [2], touch_up: 4 }
-  third = Find { ..found(1, facing(2, 4), clumps), touch_up: 9 }
+  first = find_of(1, ring, static)
+  second = Find { ..find_of(1, clumps, ring), by_ratio: [2], touch_up: 4 }
+  third = Find { ..find_of(1, facing(2, 4), clumps), touch_up: 9 }
   expect merged([second], [first]) == [Find { ..second, start: static }]
   expect merged([first], [second]) == [second]
   expect merged([first, third, second], []) == [Find { ..third, start: static }]
@@ -171,15 +168,15 @@ test "a station that comes back has its latest touch-up, and the start that it h
 
 const all_six: Switches = [0, 1, 2, 3, 4, 5]
 
-fn found_by(by_ratio: Switches, id: Int, view: Plane, start: Plane) -> Find {
-  Find { ..found(id, view, start), by_ratio }
+fn find_by_ratio(by_ratio: Switches, id: Int, view: Plane, start: Plane) -> Find {
+  Find { ..find_of(id, view, start), by_ratio }
 }
 
 test "a station and its start are scored with its own switches" {
   var band = Band(clouds_of(csv_of("a,b,c,d,e,f", grown_rows())), [])
-  expect band.offer(found(1, ring, static)) == :no_better
-  expect band.offer(found_by(all_six, 2, ring, static)) == :saved
-  by_hand = cloud_of(planted_rows())
+  expect band.offer(find_of(1, ring, static)) == :no_better
+  expect band.offer(find_by_ratio(all_six, 2, ring, static)) == :saved
+  by_hand = cloud_of_rows(planted_rows())
   expect band.stations.map(station => (station.score, station.start_score))
     == [(score(by_hand, ring), score(by_hand, static))]
 }
@@ -190,26 +187,24 @@ test "one angle with other switches is another station just if it's another pict
   wide =
     clouds_of(csv_of("a,b,c,d,e,f", planted_rows().map(row => row.map(z => 1e9 * (5.0 * z).exp()))))
   start = plane.through([1.0, 0.0, 1.0, 0.0, 1.0, 0.0], [0.0, 1.0, 0.0, 1.0, 0.0, 1.0])
-  (plain, by_ratio) = (found(1, ring, start), found_by(all_six, 2, ring, static))
+  (plain, by_ratio) = (find_of(1, ring, start), find_by_ratio(all_six, 2, ring, static))
   finds = each([plain, by_ratio], [by_ratio, plain])
   expect Band(narrow, finds).finds() == finds[..1] and Band(narrow, finds).hidden == finds[1..]
   expect Band(wide, finds).finds() == finds
 }
 
 test "a gap isn't saved again with other switches" {
-  rows = with_stripes(bell_rows(200, 5, 1, _ => false).map(row => row.map(z => 30.0 + 3.0 * z)), 1)
   (first, second) = each((all_six[..0], all_six[..5]), (all_six[..5], all_six[..0]))
-  var band = Band(clouds_of(csv_of("a,b,c,d,e,Banded", rows)), [])
-  expect band.offer(found_by(first, 1, facing(5, 0), clumps)) == :saved
-  expect band.offer(found_by(second, 2, facing(5, 1), clumps)) == :already_saved
+  var band = Band(clouds_of(csv_of("a,b,c,d,e,Banded", striped_rows(1))), [])
+  expect band.offer(find_by_ratio(first, 1, facing(5, 0), clumps)) == :saved
+  expect band.offer(find_by_ratio(second, 2, facing(5, 1), clumps)) == :already_saved
 }
 
 test "whatever the hunts offer, and whichever switches each has, two stripes get one station" {
   set_time_limit(120s)
   seed = each(0..24)
   var rng = random.new(seed)
-  rows = bell_rows(200, 5, seed, _ => false).map(row => row.map(z => 30.0 + 3.0 * z))
-  var band = Band(clouds_of(csv_of("a,b,c,d,e,Banded", with_stripes(rows, 1))), [])
+  var band = Band(clouds_of(csv_of("a,b,c,d,e,Banded", striped_rows(seed))), [])
   for press in 0..5 {
     by_ratio = all_six[..5].filter(_ => press > 0 and (press < 3 or rng.below(2) == 0))
     for peak in hunt.peaks(
@@ -218,7 +213,7 @@ test "whatever the hunts offer, and whichever switches each has, two stripes get
       band.landmarks(by_ratio),
       press,
     ) {
-      _ = band.offer(found_by(by_ratio, band.stations.size, peak, clumps))
+      _ = band.offer(find_by_ratio(by_ratio, band.stations.size, peak, clumps))
     }
   }
 
@@ -230,59 +225,65 @@ test "a find with a column that can't be by ratio is hidden, and one with no suc
   var rows = grown_rows()
   rows[7][5] = 0.0
   finds = [
-    found_by(all_six, 1, ring, static),
-    found_by([0, 1, 4], 2, ring, facing(4, 2)),
-    found_by([each(-1, 6)], 3, clumps, static),
+    find_by_ratio(all_six, 1, ring, static),
+    find_by_ratio([0, 1, 4], 2, ring, facing(4, 2)),
+    find_by_ratio([each(-1, 6)], 3, clumps, static),
   ]
   var band = Band(clouds_of(csv_of("a,b,c,d,e,f", rows)), finds)
   expect band.hidden == finds[..1] and band.finds() == finds[1..2]
-  expect band.offer(found_by(all_six, 4, clumps, static)) == :barred
+  expect band.offer(find_by_ratio(all_six, 4, clumps, static)) == :barred
 }
 
 // The ring, with its second direction turned so many degrees toward static.
 fn leaning(degrees: F64) -> Plane { ring.with_dial(:up, 4, degrees) }
 
 test "a station may move to a lower score, but not to its start's, or onto another station" {
-  cloud = cloud_of(planted_rows())
-  band = plain_band(cloud, [found(1, ring, static), found(2, clumps, static)])
+  cloud = cloud_of_rows(planted_rows())
+  band = plain_band(cloud, [find_of(1, ring, static), find_of(2, clumps, static)])
   expect score(cloud, leaning(10.0)) < score(cloud, ring)
-  expect band.objection_to(found(1, leaning(10.0), static)) is none
-  expect band.objection_to(found(1, static, static)) == :no_better(score(cloud, static))
-  expect band.objection_to(found(1, clumps.spun(1.0), static)) == :too_like("Station 2")
-  expect band.objection_to(found(2, leaning(10.0), static)) == :too_like("Station 1")
+  expect band.objection_to(find_of(1, leaning(10.0), static)) is none
+  expect band.objection_to(find_of(1, static, static)) == :no_better(score(cloud, static))
+  expect band.objection_to(find_of(1, clumps.spun(1.0), static)) == :too_like("Station 2")
+  expect band.objection_to(find_of(2, leaning(10.0), static)) == :too_like("Station 1")
 }
 
 test "a move isn't held to Seek's test for a repeat" {
   start = facing(4, 5, dimensions: 7)
-  band = plain_band(cloud_of(with_stripes(planted_rows(), 1)), [
-    found(1, facing(6, 4, dimensions: 7), start),
-    found(2, facing(0, 1, dimensions: 7), start),
+  band = plain_band(cloud_of_rows(with_stripes(planted_rows(), 1)), [
+    find_of(1, facing(6, 4, dimensions: 7), start),
+    find_of(2, facing(0, 1, dimensions: 7), start),
   ])
-  moved = found(2, facing(6, 5, dimensions: 7), start)
+  moved = find_of(2, facing(6, 5, dimensions: 7), start)
   expect band.judge(moved.plane, start, []) == :already_saved and band.objection_to(moved) is none
 }
 
 test "a moved station's start is scored with its new switches" {
-  band = Band(clouds_of(csv_of("a,b,c,d,e,f", grown_rows())), [found_by(all_six, 1, ring, static)])
-  expect band.objection_to(found(1, ring, static))
+  band =
+    Band(clouds_of(csv_of("a,b,c,d,e,f", grown_rows())), [find_by_ratio(all_six, 1, ring, static)])
+  expect band.objection_to(find_of(1, ring, static))
     == :no_better(score(band.clouds.plain.value, static))
 }
 
 test "a hidden station that a move lets out doesn't push out one that's showing" {
   // The second is halfway between the first and the third, and so is too like both.
   between = facing(2, 3).with_dial(:up, 4, 45.0)
-  shelf = [found(1, clumps, static), found(2, between, static), found(3, facing(2, 4), static)]
-  band = plain_band(cloud_of(planted_rows()), shelf)
+  shelf = [
+    find_of(1, clumps, static),
+    find_of(2, between, static),
+    find_of(3, facing(2, 4), static),
+  ]
+  band = plain_band(cloud_of_rows(planted_rows()), shelf)
   expect band.hidden == shelf[1..2]
-  moved = found(1, ring, static)
+  moved = find_of(1, ring, static)
   after = Band(band.clouds, band.shelf_with(shelf, moved))
   expect after.finds() == [moved, shelf[2]] and after.hidden == shelf[1..2]
 }
 
 test "a move leaves a hidden station its place, for when it comes back" {
-  shelf = [found(1, static, ring), found(2, ring, static)]
-  moved = found(2, leaning(10.0), static)
-  expect plain_band(cloud_of(planted_rows()), shelf).shelf_with(shelf, moved) == [shelf[0], moved]
+  shelf = [find_of(1, static, ring), find_of(2, ring, static)]
+  moved = find_of(2, leaning(10.0), static)
+  expect plain_band(cloud_of_rows(planted_rows()), shelf).shelf_with(shelf, moved)
+    == [shelf[0], moved]
 }
 
 test "a move is refused just if it would hide a station, and otherwise changes no other" (
@@ -293,8 +294,8 @@ test "a move is refused just if it would hide a station, and otherwise changes n
     [ring, clumps, facing(2, 4)][rng.below(3)].with_dial(:up, rng.below(6), F64(rng.below(90)))
   })
 
-  shelf = List.filled_by(8, id => found(id, views[id], static))
-  band = plain_band(cloud_of(planted_rows(count: 60)), shelf)
+  shelf = List.filled_by(8, id => find_of(id, views[id], static))
+  band = plain_band(cloud_of_rows(planted_rows(count: 60)), shelf)
   if band.stations.is_empty() { return }
   var shown = band.finds()
   at = rng.below(shown.size)

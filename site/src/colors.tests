@@ -1,6 +1,6 @@
 import random
 import test_tabs { css }
-import ./helpers { bell_rows, csv_of }
+import ./helpers { bell_rows, csv_of, haze_rows }
 import ./page_helpers {
   edit_to, lines_of, open_still, paste_table, seek, settle, station_count, text_of,
 }
@@ -69,7 +69,7 @@ test "static with every row twice is sorted by nothing" {
 
 test "a small group with its own clump is sorted from the rest" {
   set_time_limit(120s)
-  var rows = bell_rows(200, 5, 1, _ => false).map(row => row.map(z => 30.0 + 3.0 * z))
+  var rows = haze_rows(1)
   for row in 190..200 { rows[row][0] += 25.0 }
   var lines = lines_of(csv_of("Length,b,c,d,e,Kind", rows))
   for line in 1..=200 {

@@ -1,6 +1,4 @@
-import ./helpers { ribbed_shells }
-
-fn dataset_of(text: Str) -> Dataset { read(Source { text }) }
+import ./helpers { ribbed_shells, table_of }
 
 fn with_ticks(text: Str, positions: [Int]) -> Dataset {
   read(Source { text, measured: Map.of(positions, position => (position, true)) })
@@ -26,7 +24,7 @@ const untidy = """
   """
 
 test "each complete row is a point, even a repeated one, and each other row is listed with why" {
-  found = dataset_of(untidy)
+  found = table_of(untidy)
   expect found.kept.map(row => row.line) == [2, 4, 10, 12]
   expect found.cloud.points.size == 4
   expect found.dials.map(dial => dial.name) == ["Length", "Width", "Ribs"]
@@ -47,19 +45,19 @@ test "a gap in an ignored column doesn't cost a row" {
 }
 
 test "a column that never varies gets no dial" {
-  found = dataset_of("a,b,c,d\n1,5,2,3\n2,5.0,1,4")
+  found = table_of("a,b,c,d\n1,5,2,3\n2,5.0,1,4")
   expect found.dials.map(dial => dial.name) == ["a", "c", "d"]
 }
 
 test "a table with no names keeps its first row, and a title is listed as skipped" {
-  found = dataset_of("My shells\n1,2,3\n4,6,5")
+  found = table_of("My shells\n1,2,3\n4,6,5")
   expect found.dials.map(dial => dial.name) == ["Column 1", "Column 2", "Column 3"]
   expect found.kept.map(row => row.line) == [2, 3] and found.skipped.map(row => row.line) == [1]
 }
 
 test "semicolons and decimal commas give the same cloud as commas and points" {
-  european = dataset_of("a;b;c\n1,250;2;3\n4;6;5\n2;1;9")
-  expect european.cloud == dataset_of("a,b,c\n1.25,2,3\n4,6,5\n2,1,9").cloud
+  european = table_of("a;b;c\n1,250;2;3\n4;6;5\n2;1;9")
+  expect european.cloud == table_of("a,b,c\n1.25,2,3\n4,6,5\n2,1,9").cloud
 }
 
 type Tenths = Decimal(1)
@@ -83,8 +81,8 @@ test "a column in another unit gives the very same cloud" (rows: List<(i16, u8, 
     after += "{converted(tenths, unit)}\t{b}\t{c}\n"
   }
 
-  expect dataset_of(after).kept.size == rows.size
-  expect dataset_of(after).cloud == dataset_of(before).cloud
+  expect table_of(after).kept.size == rows.size
+  expect table_of(after).cloud == table_of(before).cloud
 }
 
 type Position = Int where 0 <= it < 3
@@ -114,7 +112,7 @@ test "any column can take any scale and offset, and the same rows make the same 
     after += cells.join(";") + "\n"
   }
 
-  (old_table, new_table) = (dataset_of(before), dataset_of(after))
+  (old_table, new_table) = (table_of(before), table_of(after))
   expect new_table.kept.map(row => row.line) == old_table.kept.map(row => row.line)
   expect new_table.cloud == old_table.cloud
 }
@@ -163,55 +161,54 @@ test "a point has its own row's numbers, in standard deviations from their colum
 }
 
 test "any text can be read, and each skipped row has a reason" (text: Text) {
-  found = dataset_of(text)
+  found = table_of(text)
   expect found.skipped.all(row => not found.reason_for_skipping(row).is_empty())
 }
 
 test "a decimal comma in one column settles a doubtful one in another" {
-  european = dataset_of("a\tb\tc\n1,250\t2,5\t3\n4\t6\t5\n2\t1\t9")
-  expect european.cloud == dataset_of("a,b,c\n1.25,2.5,3\n4,6,5\n2,1,9").cloud
+  european = table_of("a\tb\tc\n1,250\t2,5\t3\n4\t6\t5\n2\t1\t9")
+  expect european.cloud == table_of("a,b,c\n1.25,2.5,3\n4,6,5\n2,1,9").cloud
 }
 
 test "two ditto marks in a row don't shift its numbers into the wrong columns" {
   table = "Kind,Site,a,b,c,ID\nwhelk,bay,1,2,3,101\n\",\",4,5,7,102\nlimpet,cove,2,9,1,103"
-  expect dataset_of(table).cloud == dataset_of("a,b,c\n1,2,3\n4,5,7\n2,9,1").cloud
+  expect table_of(table).cloud == table_of("a,b,c\n1,2,3\n4,5,7\n2,9,1").cloud
 }
 
 test "a spoiled row between ditto marks is listed" {
   spoiled = each("4,5", "lost,lost,lost")
-  found = dataset_of("Kind,a,b,c\nwhelk,1,2,3\n\",{spoiled}\n\",2,9,1")
+  found = table_of("Kind,a,b,c\nwhelk,1,2,3\n\",{spoiled}\n\",2,9,1")
   expect found.kept.map(row => row.line) == [2, 4] and found.skipped.map(row => row.line) == [3]
 }
 
 test "a list of numbers in a note neither costs its row nor becomes a dot" {
-  before = dataset_of("Note,a,b,c\n\"ribs:\n10, 12, 14\",1,2,3\nworn,4,5,7")
+  before = table_of("Note,a,b,c\n\"ribs:\n10, 12, 14\",1,2,3\nworn,4,5,7")
   expect before.kept.map(row => row.line) == [2, 4] and before.skipped.is_empty()
-  after = dataset_of("a,b,c,Note\n1,2,3,\"ribs:\n10, 12, 14\nworn\"\n4,5,7,new")
+  after = table_of("a,b,c,Note\n1,2,3,\"ribs:\n10, 12, 14\nworn\"\n4,5,7,new")
   expect after.kept.map(row => row.line) == [2, 5] and after.skipped.is_empty()
 }
 
 test "grams to milligrams leaves a table that's separated by spaces readable" {
-  grams = dataset_of("a b c\n1500000 2 4\n2500000 1 3\n4500000 5 1")
-  expect dataset_of("a b c\n1,500,000,000 2 4\n2,500,000,000 1 3\n4,500,000,000 5 1").cloud
+  grams = table_of("a b c\n1500000 2 4\n2500000 1 3\n4500000 5 1")
+  expect table_of("a b c\n1,500,000,000 2 4\n2,500,000,000 1 3\n4,500,000,000 5 1").cloud
     == grams.cloud
 }
 
 test "decimal commas between spaces aren't taken for separators" {
-  expect dataset_of("a b c\n1,5 203,1 402,2\n2,5 103,4 301,7\n4,5 253,9 100,3").cloud
-    == dataset_of("a b c\n1.5 203.1 402.2\n2.5 103.4 301.7\n4.5 253.9 100.3").cloud
+  expect table_of("a b c\n1,5 203,1 402,2\n2,5 103,4 301,7\n4,5 253,9 100,3").cloud
+    == table_of("a b c\n1.5 203.1 402.2\n2.5 103.4 301.7\n4.5 253.9 100.3").cloud
 }
 
 test "a unit in the singular is the same unit" {
-  hours = dataset_of("a,b,c\n24 h,2,3\n48 h,1,4\n96 h,5,1")
-  expect dataset_of("a,b,c\n1 day,2,3\n2 days,1,4\n4 days,5,1").cloud == hours.cloud
+  hours = table_of("a,b,c\n24 h,2,3\n48 h,1,4\n96 h,5,1")
+  expect table_of("a,b,c\n1 day,2,3\n2 days,1,4\n4 days,5,1").cloud == hours.cloud
 }
 
 test "a unit may be a rate, and a price may have its sign after the currency" {
-  plain = dataset_of("a,b,c\n1,2,3\n-2,1,4\n4,5,1")
+  plain = table_of("a,b,c\n1,2,3\n-2,1,4\n4,5,1")
   (before, after) = each(("", "/min"), ("$", ""))
-  expect dataset_of(
-    "a,b,c\n{before}1{after},2,3\n{before}-2{after},1,4\n{before}4{after},5,1"
-  ).cloud == plain.cloud
+  expect table_of("a,b,c\n{before}1{after},2,3\n{before}-2{after},1,4\n{before}4{after},5,1").cloud
+    == plain.cloud
 }
 
 type Style = millions | decimal_comma | days | inches | feet | pounds | per_minute | dollars
@@ -246,14 +243,14 @@ test "however each column's new unit is written, between any separators, the clo
       + "\n"
   }
 
-  expect dataset_of(after).kept.size == drawn.size
-  expect dataset_of(after).cloud == dataset_of(before).cloud
+  expect table_of(after).kept.size == drawn.size
+  expect table_of(after).cloud == table_of(before).cloud
 }
 
 test "one misplaced comma doesn't shrink the other weights a thousandfold" {
   sound = "a\tb\tc\n950\t2.5\t3.5\n1,200\t1.5\t4.5\n1,350\t5.5\t1.5\n"
-  found = dataset_of(sound + "12,00\t3.5\t2.5")
-  expect found.cloud == dataset_of(sound).cloud
+  found = table_of(sound + "12,00\t3.5\t2.5")
+  expect found.cloud == table_of(sound).cloud
   expect complaints(found) == ["5: a is “12,00”, which isn't a number."]
 }
 
@@ -277,15 +274,14 @@ test "whatever is mistyped in one cell, the other rows' numbers are read as they
   }
 
   mistyped = typo.map(figure => Text(figure.text)).join("")
-  (before, after) = (dataset_of(sound), dataset_of("{sound}{mistyped}\t2\t3"))
+  (before, after) = (table_of(sound), table_of("{sound}{mistyped}\t2\t3"))
   expect before.kept.size == rows.size
   expect after.columns[0].numbers_in(after.kept[..rows.size])
     == before.columns[0].numbers_in(before.kept)
 }
 
 test "a title of two words isn't taken for the names" {
-  found =
-    dataset_of(each("Shells, Cornwall\na,b,c\n1,2,3\n4,1,2", "My shells\na b c\n1 2 3\n4 1 2"))
+  found = table_of(each("Shells, Cornwall\na,b,c\n1,2,3\n4,1,2", "My shells\na b c\n1 2 3\n4 1 2"))
   expect found.kept.map(row => row.line) == [3, 4] and found.skipped.map(row => row.line) == [1]
 }
 
@@ -302,34 +298,34 @@ test "a title of any length costs no row its dot" (
   )
   names = if has_header { ["a", "b", "c", "d"].join(separator) + "\n" } else { "" }
   table = names + lines.join("\n")
-  titled = dataset_of(List.filled(words, Text("Shells")).join(separator) + "\n" + table)
-  expect titled.kept.size == lines.size and titled.cloud == dataset_of(table).cloud
+  titled = table_of(List.filled(words, Text("Shells")).join(separator) + "\n" + table)
+  expect titled.kept.size == lines.size and titled.cloud == table_of(table).cloud
 }
 
 test "a column can't be by ratio if a complete row has zero or less, and the first is given" {
-  expect dataset_of(ribbed_shells).bars == [none, none, :not_positive(3)]
-  expect dataset_of(ribbed_shells.replace("9,0", "9,0.001")).bars == [none, none, :not_positive(4)]
-  expect dataset_of(ribbed_shells.replace("9,0", "?,0")).bars == [none, none, :not_positive(4)]
-  expect dataset_of(ribbed_shells.replace("?", "1")).bars
+  expect table_of(ribbed_shells).bars == [none, none, :not_positive(3)]
+  expect table_of(ribbed_shells.replace("9,0", "9,0.001")).bars == [none, none, :not_positive(4)]
+  expect table_of(ribbed_shells.replace("9,0", "?,0")).bars == [none, none, :not_positive(4)]
+  expect table_of(ribbed_shells.replace("?", "1")).bars
     == [:not_positive(6), none, :not_positive(3)]
 }
 
 test "a column can't be by ratio if its name or its cells have a degree sign" {
   (name, unit) = each(("Hue (°)", ""), ("Temp", "°C"), ("Temp", " ° F"), ("Temp", "℃"), ("℉", ""))
-  found = dataset_of("Same,a,{name},b\n0,1,12{unit},3\n0,2,{each(130, -1)}{unit},4")
+  found = table_of("Same,a,{name},b\n0,1,12{unit},3\n0,2,{each(130, -1)}{unit},4")
   expect found.bars == [none, :degrees, none] and not found.suggests_ratios
 }
 
 test "ratios are suggested from ten times, in a column that can be by ratio" {
-  expect dataset_of(ribbed_shells).suggests_ratios
-  expect not dataset_of(
+  expect table_of(ribbed_shells).suggests_ratios
+  expect not table_of(
     ribbed_shells.replace("100", each("99", "99.99999999999999999999"))
   ).suggests_ratios
-  expect dataset_of("a,b,c\n0.07,1,2\n0.7,2,3").suggests_ratios
+  expect table_of("a,b,c\n0.07,1,2\n0.7,2,3").suggests_ratios
 }
 
 test "a row with a cell too many is listed, even if that cell is empty" {
-  found = dataset_of("""
+  found = table_of("""
     Kind,Length,Width,Weight,Notes
     Whelk,41,5,26.0,11.2,
     Cockle,30.2,28.4,8.7,chipped
@@ -343,11 +339,11 @@ test "a row with a cell too many is listed, even if that cell is empty" {
 test "a comma at the end of most rows costs none, and excuses no other cell" {
   rest = "Cockle,30.2,28.4,8.7,\nLimpet,35.1,24.9,6.3,\nCowrie,22.8,15.5,4.1,"
   text = "Kind,Length,Width,Weight\nWhelk,41.5,26.0,11.2,\n{rest}"
-  expect dataset_of(text).kept.size == 4 and dataset_of(text).skipped.is_empty()
-  shifted = dataset_of(text.replace("41.5,26.0,11.2,", "41,5,26.0,,"))
+  expect table_of(text).kept.size == 4 and table_of(text).skipped.is_empty()
+  shifted = table_of(text.replace("41.5,26.0,11.2,", "41,5,26.0,,"))
   expect shifted.kept.size == 3
   expect complaints(shifted) == ["2: It has 6 cells, and the table has 4 columns."]
-  alone = dataset_of(text.replace(rest, "{rest}\n".replace(",\n", "\n")))
+  alone = table_of(text.replace(rest, "{rest}\n".replace(",\n", "\n")))
   expect alone.kept.size == 3
   expect complaints(alone) == ["2: It has 5 cells, and the table has 4 columns."]
 }

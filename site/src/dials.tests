@@ -1,6 +1,6 @@
 // The switches beside the dials.
 import test_tabs { BrowserTab, css, role, wait }
-import ./helpers { bell_rows, csv_of, five_shells, ribbed_shells, shells_of_all_ages, with_stripes }
+import ./helpers { csv_of, five_shells, ribbed_shells, shells_of_all_ages, striped_rows }
 import ./page_helpers {
   dial_settings, open_shells_of_all_ages, open_still, paste_table, scores, seek, settle,
   station_count, strength, switched_on, text_of, tune_to,
@@ -106,8 +106,7 @@ test "the samples have switches, but for degrees, and none suggests them" {
 test "two stripes aren't saved again once the switches are on" {
   set_time_limit(120s)
   tab = open_still()
-  rows = bell_rows(200, 5, each(1, 2), _ => false).map(row => row.map(z => 30.0 + 3.0 * z))
-  paste_table(tab, csv_of("a,b,c,d,e,Banded", with_stripes(rows, 1)))
+  paste_table(tab, csv_of("a,b,c,d,e,Banded", striped_rows(each(1, 2))))
   seek(tab)
   tab.click("Turn all on")
   for _ in 0..4 {

@@ -1,8 +1,5 @@
 import random
-import ./helpers { facing }
-import ./source { Source }
-
-fn groupings_of(text: Str) -> List<Grouping> { all_in(dataset.read(Source { text })) }
+import ./helpers { facing, table_of }
 
 const stones = """
   Name,Kind,Beach,Finder,a,b,c
@@ -14,7 +11,7 @@ const stones = """
   """
 
 test "only columns that put several dots together are groupings, and skipped rows are in none" {
-  found = groupings_of(stones)
+  found = all_in(table_of(stones))
   expect found.map(grouping => grouping.name) == ["Kind", "Beach"]
   expect found[0].groups == ["flint", "slate"] and found[0].of_dot == [1, 0, 1, 0]
 }
@@ -22,7 +19,7 @@ test "only columns that put several dots together are groupings, and skipped row
 fn in_a_line(positions: [F64]) -> List<Point> { positions.map(x => Point { x, y: 0.0 }) }
 
 test "a picture shows the grouping whose members lie together" {
-  found = groupings_of(stones)
+  found = all_in(table_of(stones))
   expect shown_by(in_a_line([0.0, 5.0, 0.1, 5.1]), found)?.name == "Kind"
   expect shown_by(in_a_line([0.0, 5.0, 5.1, 0.1]), found)?.name == "Beach"
   expect shown_by(in_a_line([0.0, 0.1, 5.0, 5.1]), found) is none
@@ -30,7 +27,7 @@ test "a picture shows the grouping whose members lie together" {
 
 // Each row has a word, and then three numbers, of which the first two are shown.
 fn is_sorted(rows: [Text]) -> Bool {
-  table = dataset.read(Source { text: "Kind,x,y,z\n" + rows.join("\n") })
+  table = table_of("Kind,x,y,z\n" + rows.join("\n"))
   shown_by(shadow.picture(table.cloud, facing(0, 1, dimensions: 3)), all_in(table)) is not none
 }
 

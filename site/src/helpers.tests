@@ -1,23 +1,28 @@
-// Clouds whose shapes are known, for the other tests.
+// Tables, clouds and views whose shapes are known, for the other tests.
 import big { Integer }
 import math { tau }
 import random { Rng }
+import ./band { Find }
 import ./cloud { Cloud }
 import ./clouds { Clouds }
-import ./dataset
+import ./dataset { Dataset }
 import ./plane { Plane }
 import ./source { Source }
 import ./vector
 
-pub fn cloud_of(rows: [List<F64>]) -> Cloud {
-  columns = List.filled_by(
-    rows[0].size,
-    column => rows.map(row => Integer.from_int((row[column] * 1e6).to_int_clamped())),
-  )
-  Cloud(rows.size, columns)
+pub fn cloud_of_columns(columns: [List<Int>]) -> Cloud {
+  Cloud(columns[0].size, columns.map(column => column.map(value => Integer.from_int(value))))
 }
 
-pub fn clouds_of(text: Str) -> Clouds { Clouds(dataset.read(Source { text })) }
+pub fn cloud_of_rows(rows: [List<F64>]) -> Cloud {
+  cloud_of_columns(
+    List.filled_by(rows[0].size, column => rows.map(row => (row[column] * 1e6).to_int_clamped()))
+  )
+}
+
+pub fn table_of(text: Str) -> Dataset { dataset.read(Source { text }) }
+
+pub fn clouds_of(text: Str) -> Clouds { Clouds(table_of(text)) }
 
 // The positions of those that are on.
 pub fn switches_of(are_on: [Bool]) -> List<Int> {
@@ -60,6 +65,14 @@ pub fn with_stripes(rows: [List<F64>], run: Int) -> List<List<F64>> {
   List.filled_by(rows.size, row => rows[row] + [F64(row / run % 2)])
 }
 
+// 200 rows of five unrelated columns, any of which can be by ratio.
+pub fn haze_rows(seed: Int) -> List<List<F64>> {
+  bell_rows(200, 5, seed, _ => false).map(row => row.map(z => 30.0 + 3.0 * z))
+}
+
+// The haze, and a sixth column that makes two stripes.
+pub fn striped_rows(seed: Int) -> List<List<F64>> { with_stripes(haze_rows(seed), 1) }
+
 // Three species that differ only in their proportions, from young to old.
 pub fn shells_of_all_ages(seed: Int) -> Text {
   var rng = random.new(seed)
@@ -100,6 +113,10 @@ pub fn csv_of(names: Str, rows: [List<F64>]) -> Text {
 
 pub fn facing(across: Int, up: Int, dimensions: Size = 6) -> Plane {
   Plane { across: vector.axis(dimensions, across), up: vector.axis(dimensions, up) }
+}
+
+pub fn find_of(id: Int, view: Plane, start: Plane) -> Find {
+  Find { id, name: "Station {id}", plane: view, start }
 }
 
 fn on_circle(angle: F64, noise: F64, edit rng: Rng) -> List<F64> {

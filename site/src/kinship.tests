@@ -1,7 +1,4 @@
-import ./helpers { facing }
-import ./source { Source }
-
-fn table_of(text: Str) -> Dataset { dataset.read(Source { text }) }
+import ./helpers { facing, table_of }
 
 // Row 5 is 5, 25 and 125, and so on.
 fn powers(numbers: [Int]) -> Dataset {

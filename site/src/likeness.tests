@@ -1,10 +1,10 @@
 import random
-import ./helpers { cloud_of, clouds_of, csv_of, facing, grown_rows, planted_rows, switches_of }
+import ./helpers { cloud_of_rows, clouds_of, csv_of, facing, grown_rows, planted_rows, switches_of }
 import ./shadow { Point }
 
 test "a view doesn't differ from itself, spun, mirrored or nudged" (seed: Int, spin: u8) {
   var rng = random.new(seed)
-  cloud = cloud_of(planted_rows(count: 40))
+  cloud = cloud_of_rows(planted_rows(count: 40))
   first = plane.at_random(6, edit rng)
   spun = first.spun(F64(spin))
   mirrored = Plane { across: spun.up, up: spun.across }
@@ -13,14 +13,14 @@ test "a view doesn't differ from itself, spun, mirrored or nudged" (seed: Int, s
 }
 
 test "views of other columns differ, even if they share an axis" {
-  cloud = cloud_of(planted_rows())
+  cloud = cloud_of_rows(planted_rows())
   expect likeness(cloud, facing(0, 1), facing(2, 3)) < 0.02
   expect (likeness(cloud, facing(0, 1), facing(2, 0)) - 0.5).abs() < 0.02
   expect differ(cloud, facing(0, 1), facing(2, 0))
 }
 
 test "the same picture from repeated columns doesn't differ" {
-  cloud = cloud_of(planted_rows().map(row => [row[0], row[1], row[0] * 25.4, -row[1]]))
+  cloud = cloud_of_rows(planted_rows().map(row => [row[0], row[1], row[0] * 25.4, -row[1]]))
   expect not differ(cloud, facing(0, 1, dimensions: 4), facing(2, 3, dimensions: 4))
 }
 
@@ -39,7 +39,7 @@ fn view_alike_by(share: F64) -> Plane {
 }
 
 test "views stop differing where 70% of one can be predicted from the other" {
-  (cloud, first) = (cloud_of(corners), facing(0, 1, dimensions: 3))
+  (cloud, first) = (cloud_of_rows(corners), facing(0, 1, dimensions: 3))
   expect differ(cloud, first, view_alike_by(0.699))
   expect not differ(cloud, first, view_alike_by(0.701))
 }
@@ -67,7 +67,7 @@ test "likeness is how much of one shadow the other predicts, in columns that go 
   seed: Int,
 ) {
   var rng = random.new(seed)
-  cloud = cloud_of(planted_rows(count: 40).map(row => row[..4].map(value => value + row[5])))
+  cloud = cloud_of_rows(planted_rows(count: 40).map(row => row[..4].map(value => value + row[5])))
   (a, b) = (plane.at_random(4, edit rng), plane.at_random(4, edit rng))
   share = predictable(shadow.cast(cloud, a), shadow.cast(cloud, b))
   expect (likeness(cloud, a, b) - share).abs() < 1e-6
@@ -94,7 +94,7 @@ test "a landmark's likeness is how much of one shadow the other predicts, whatev
 test "a picture doesn't differ from itself with one mistyped number flung to the rim" {
   var rows = planted_rows(count: each(100, 300, 3000))
   rows[7][5] = each(1e4, 1e6)
-  cloud = cloud_of(rows)
+  cloud = cloud_of_rows(rows)
   leaning = facing(0, 1).with_dial(:up, 5, each(60.0, 75.0))
   expect not differ(cloud, facing(0, 1), leaning)
   expect differ(cloud, facing(2, 3), leaning)

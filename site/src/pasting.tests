@@ -1,6 +1,7 @@
 // Draws tables, writes them out as people and programs do, and checks what becomes of each row.
 import ./choices
 import ./dataset
+import ./helpers { table_of }
 import ./sheet
 import ./source { Source }
 
@@ -91,7 +92,7 @@ fn expect_every_row(drawn: [(Text, Specimen)], layout: Layout, written: fn(Str) 
     text += cells.map(cell => written(cell)).join(layout.separator.text) + "\n"
   }
 
-  found = dataset.read(Source { text: text.replace("\n", layout.ending.text) })
+  found = table_of(text.replace("\n", layout.ending.text))
   expect found.kept.map(row => (row.line, row.cells)) == dots
   expect found.skipped.map(row => (row.line, row.cells)) == skipped
   expect found.cloud.points.size == dots.size
@@ -208,7 +209,7 @@ test "a row is a dot just if it has no cell too many, or only empty ones that mo
   var names: List<Text> = ["Kind", "a", "b", "c"]
   if has_notes_column { names.push("Notes") }
   lines = ([names] + rows).map(cells => cells.join(separator.text))
-  found = dataset.read(Source { text: "Shells\n".repeat(titles) + lines.join("\n") })
+  found = table_of("Shells\n".repeat(titles) + lines.join("\n"))
   expect found.kept.size + found.skipped.size == titles + rows.size
   for at, cells in rows {
     is_excused = cells[min(names.size, cells.size)..].all(cell => cell.is_empty())

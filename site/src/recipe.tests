@@ -1,5 +1,5 @@
 import random
-import ./helpers { cloud_of, facing, planted_rows }
+import ./helpers { cloud_of_rows, facing, planted_rows }
 
 const slanted = Plane { across: [-0.6, 0.0, 0.8, 0.0, 0.0], up: [0.0, 0.99, 0.0, 0.0, -0.141067] }
 
@@ -29,5 +29,5 @@ test "each percent is its column's share, and they never pass 100" (seed: Int) {
 test "tidying undoes any spin or mirroring" (spin: u8) {
   mirrored = each(facing(0, 1), facing(1, 0))
   spun = mirrored.spun(F64(spin))
-  expect tidied(cloud_of(planted_rows(count: 60)), spun).distance_to(facing(0, 1)) < 0.1
+  expect tidied(cloud_of_rows(planted_rows(count: 60)), spun).distance_to(facing(0, 1)) < 0.1
 }

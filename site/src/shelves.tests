@@ -1,5 +1,5 @@
 import ./dataset
-import ./helpers { facing }
+import ./helpers { facing, find_of }
 
 // If one of these changes, that sample's saved stations would come back on other rows.
 test "each sample has the fingerprint that it's listed with" {
@@ -7,12 +7,11 @@ test "each sample has the fingerprint that it's listed with" {
   expect dataset.read(sample.source()).cloud.fingerprint() == sample.fingerprint
 }
 
-fn find_of(id: Int, dials: Size) -> Find {
-  view = facing(0, 1, dimensions: dials)
-  Find { id, name: "Station {id}", plane: view, start: view }
-}
-
 fn ids(finds: [Find]) -> List<Int> { finds.map(find => find.id) }
+
+// Views of tables with so many dials. The shells have eight.
+const of_eight = facing(0, 1, dimensions: 8)
+const of_five = facing(0, 1, dimensions: 5)
 
 const shells = Home.sample(:shells)
 const reworded = Home.own(Sample.shells.fingerprint)
@@ -20,7 +19,7 @@ const reworded = Home.own(Sample.shells.fingerprint)
 test "an older shelf that a sample shared goes to both, just once" {
   has_own = each(true, false)
   var shelves = Shelves {}
-  shelves.finds[shells.key()] = [find_of(1, 8), find_of(2, 8)]
+  shelves.finds[shells.key()] = [find_of(1, of_eight, of_eight), find_of(2, of_eight, of_eight)]
   shelves.part(has_own)
   shelves.forget(shells, 1)
   shelves.part(true)
@@ -30,9 +29,9 @@ test "an older shelf that a sample shared goes to both, just once" {
 
 test "in older shelves, a station stays forgotten unless that may have been done on a sample" {
   var shelves = Shelves { forgotten: [1, 2, 3] }
-  shelves.finds[shells.key()] = [find_of(2, 8)]
-  shelves.finds["8-mended"] = [find_of(1, 8), find_of(2, 8)]
-  shelves.finds["5-pebbles"] = [find_of(3, 5)]
+  shelves.finds[shells.key()] = [find_of(2, of_eight, of_eight)]
+  shelves.finds["8-mended"] = [find_of(1, of_eight, of_eight), find_of(2, of_eight, of_eight)]
+  shelves.finds["5-pebbles"] = [find_of(3, of_five, of_five)]
   shelves.part(true)
   expect ids(shelves.waiting_at(:own("8-mended"))) == [1]
   expect shelves.waiting_at(:own("5-pebbles")).is_empty()

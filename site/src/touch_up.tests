@@ -1,6 +1,6 @@
 // Keeping a view of one's own as a station.
 import test_tabs { BrowserTab, css, wait }
-import ./helpers { bell_rows, csv_of, five_shells, with_stripes }
+import ./helpers { bell_rows, csv_of, five_shells, striped_rows }
 import ./page_helpers {
   dial_settings, edit_to, lines_of, nudge, open_still, paste_table, picture_on, scores, seek,
   settle, station_count, strength, switched_on, text_of, thumbnail, tune_to,
@@ -13,12 +13,8 @@ const keep = css(".keep")
 
 fn cards(tab: BrowserTab) -> Text { text_of(tab, ".about, .recipe") }
 
-fn striped_rows() -> List<List<F64>> {
-  with_stripes(bell_rows(200, 5, 1, _ => false).map(row => row.map(z => 30.0 + 3.0 * z)), 1)
-}
-
 fn striped_lines() -> List<Text> {
-  lines_of(csv_of("Length,Width,Height,Weight,Lip,Banded", striped_rows()))
+  lines_of(csv_of("Length,Width,Height,Weight,Lip,Banded", striped_rows(1)))
 }
 
 fn open_stripes() -> BrowserTab {
@@ -369,7 +365,7 @@ test "two touch-ups are both undone, in either order, even if storage is full" {
 
 // Without its last row, Lip never varies, and so has no dial.
 fn lines_with_one_lip() -> List<Text> {
-  var rows = striped_rows()
+  var rows = striped_rows(1)
   for at, edit row in rows {
     row[4] = if at == 199 { 31.0 } else { 30.0 }
   }
