@@ -1,10 +1,9 @@
 import random
 import test_tabs { css }
-import ./helpers { bell_rows, csv_of, haze_rows }
+import ./helpers { bell_rows, csv_of, haze_rows, lines_of, seashells }
 import ./page_helpers {
-  edit_to, lines_of, open_still, paste_table, seek, settle, station_count, text_of,
+  edit_to, open_still, paste_table, scramble, seek, station_count, text_of, tune_to,
 }
-import ./samples { Sample }
 
 with test_tabs
 
@@ -15,11 +14,9 @@ test "color comes in with a station, by the column that it sorts, and goes with 
   seek(tab)
   expect text_of(tab, ".sorts") == "Sorts the dots by Season | Sorts the dots by Species"
   expect text_of(tab, ".key li") == "Autumn | Spring | Summer | Winter"
-  tab.click("Tune to Station 1")
-  settle()
+  tune_to(tab, "Station 1")
   expect text_of(tab, ".key li") == "Cockle | Cowrie | Limpet | Periwinkle | Whelk"
-  tab.click("Scramble")
-  settle()
+  scramble(tab)
   expect text_of(tab, ".key li") == ""
 }
 
@@ -38,7 +35,7 @@ test "a note on one shell takes neither a station's column nor its colors" {
   tab = open_still()
   seek(tab)
   for shell in 1..=12 {
-    var lines = lines_of(Sample.shells.source().text)
+    var lines = lines_of(seashells())
     lines[0] += ",Notes"
     lines[shell] += ",chipped"
     edit_to(tab, lines)
@@ -49,7 +46,7 @@ test "a note on one shell takes neither a station's column nor its colors" {
 
 test "the shells are sorted by the same columns with every row twice" {
   set_time_limit(120s)
-  (tab, lines) = (open_still(), lines_of(Sample.shells.source().text))
+  (tab, lines) = (open_still(), lines_of(seashells()))
   paste_table(tab, (lines + lines[1..]).join("\n"))
   seek(tab)
   expect tab.texts(css(".sorts")).sorted().join(" | ") == both_shapes

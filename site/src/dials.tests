@@ -1,10 +1,7 @@
 // The switches beside the dials.
 import test_tabs { BrowserTab, css, role, wait }
 import ./helpers { csv_of, five_shells, ribbed_shells, shells_of_all_ages, striped_rows }
-import ./page_helpers {
-  dial_settings, open_shells_of_all_ages, open_still, paste_table, scores, seek, settle,
-  station_count, strength, switched_on, text_of, tune_to,
-}
+import ./page_helpers { cards, dial_settings, open_shells_of_all_ages, open_still, paste_table, scores, scramble, seek, settle, station_count, strength, switched_on, text_of, tune_to }
 
 with test_tabs
 
@@ -21,8 +18,7 @@ test "by ratio, Seek finds the species that size hid, and earlier stations stay 
   expect recipes[at_first - 1].contains("Weight") and not recipes.join(" ").contains("by ratio")
   tab.click("Turn all on")
   expect not tab.is_visible(css("#suggestion"))
-  tab.click("Scramble")
-  settle()
+  scramble(tab)
   seek(tab)
   expect station_count(tab) == at_first + 1 and 70 <= scores(tab)[0].0 <= 80
   expect text_of(tab, ".tuned .sorts") == "Sorts the dots by Species"
@@ -34,7 +30,7 @@ test "by ratio, Seek finds the species that size hid, and earlier stations stay 
 test "tuning to a station sets its switches, and a flip leaves the dials and the colors" {
   set_time_limit(120s)
   tab = open_shells_of_all_ages()
-  cards = text_of(tab, ".about, .recipe")
+  before = cards(tab)
   tune_to(tab, "Station 1")
   expect switched_on(tab) == "" and strength(tab) == scores(tab)[1].0
   tune_to(tab, "Station 2")
@@ -46,7 +42,7 @@ test "tuning to a station sets its switches, and a flip leaves the dials and the
     settle()
     expect dial_settings(tab) == dials and tab.count(css(".tuned")) == 0
     expect text_of(tab, ".key li") == "Cone | Olive | Whelk"
-    expect text_of(tab, ".about, .recipe") == cards
+    expect cards(tab) == before
   }
 
   tab.click("Turn all on")
@@ -110,8 +106,7 @@ test "two stripes aren't saved again once the switches are on" {
   seek(tab)
   tab.click("Turn all on")
   for _ in 0..4 {
-    tab.click("Scramble")
-    settle()
+    scramble(tab)
     seek(tab)
   }
 

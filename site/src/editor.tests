@@ -1,9 +1,7 @@
 import random
 import test_tabs { BrowserTab, css, open_tab, role, wait }
-import ./page_helpers {
-  dial_settings, open_still, paste_table, replace_text, seek, station_count, text_of,
-}
-import ./samples { Sample }
+import ./helpers { seashells }
+import ./page_helpers { dial_settings, name_station, open_still, paste_table, replace_text, seek, station_count, text_of }
 
 with test_tabs
 
@@ -119,7 +117,7 @@ test "opening another table ends a search, and each table has its own stations" 
 
 // The shells, with their lengths in kilometers.
 fn shells_in_kilometers() -> Text {
-  lines = Sample.shells.source().text.lines().map(line => {
+  lines = seashells().lines().map(line => {
     var cells = line.split(',').list().map(cell => Text(cell))
     cells[3] = if cells[3] == "Length (mm)" { "Length (km)" } else { "{cells[3]}e-6" }
     cells.join(",")
@@ -159,7 +157,7 @@ test "millimeters to inches, which has to be rounded, leaves the view and the st
   tab = open_still()
   seek(tab)
   dials = dial_settings(tab)
-  paste_table(tab, divided(Sample.shells.source().text, 3, 25.4, 3))
+  paste_table(tab, divided(seashells(), 3, 25.4, 3))
   expect station_count(tab) == 2 and dial_settings(tab) == dials
 }
 
@@ -180,7 +178,7 @@ test "one rounded conversion after another leaves all that a person has set up" 
   tab.hover("Seek")
   expect station_count(tab) == 2 and tab.count(css(".label")) == 1
   before = setup_of(tab)
-  var rng = random.new(1), text = Sample.shells.source().text
+  var rng = random.new(1), text = seashells()
   for column in 3..11 {
     text = divided(text, column, 0.3 + 30.0 * rng.float(), 3 + rng.below(12))
     tab.paste(css("main"), text)
@@ -195,14 +193,13 @@ test "one rounded conversion after another leaves all that a person has set up" 
 test "your table keeps its stations in a new unit, though a sample was showing, and on the way back" {
   set_time_limit(120s)
   tab = open_still()
-  millimeters = Sample.shells.source().text.replace("smudged", "20")
+  millimeters = seashells().replace("smudged", "20")
   paste_table(tab, millimeters)
   seek(tab)
   tab.click("Cheeses")
   paste_table(tab, divided(millimeters, 3, 25.4, 2))
   expect station_count(tab) == 2
-  tab.type("Name of Station 1", "Kinds")
-  tab.press("enter")
+  name_station(tab, "Station 1", "Kinds")
   paste_table(tab, millimeters)
   expect station_count(tab) == 2 and tab.is_visible("Tune to Kinds")
 }
@@ -211,10 +208,9 @@ test "converting a sample again doesn't undo the names that your copy's stations
   set_time_limit(120s)
   tab = open_still()
   seek(tab)
-  inches = divided(Sample.shells.source().text, 3, 25.4, 3)
+  inches = divided(seashells(), 3, 25.4, 3)
   paste_table(tab, inches)
-  tab.type("Name of Station 1", "Kinds")
-  tab.press("enter")
+  name_station(tab, "Station 1", "Kinds")
   tab.click("Seashells")
   paste_table(tab, inches + "\n")
   expect station_count(tab) == 2 and tab.is_visible("Tune to Kinds")
@@ -223,7 +219,7 @@ test "converting a sample again doesn't undo the names that your copy's stations
 test "Seek finds the very same stations in any unit" {
   set_time_limit(120s)
   var results = List<Text>()
-  for browser, text in [Sample.shells.source().text, shells_in_kilometers()] {
+  for browser, text in [seashells(), shells_in_kilometers()] {
     tab = open_still(browser: "browser {browser}")
     paste_table(tab, text)
     seek(tab)

@@ -1,20 +1,10 @@
 // Forgetting a station on a sample leaves the person's own table alone.
 import random
 import test_tabs { BrowserTab, css }
-import ./helpers { five_shells }
-import ./page_helpers {
-  edit_to, lines_of, name_station, nudge, open_still, paste_table, seek, settle, shown_names,
-  text_of, tune_to,
-}
-import ./samples { Sample }
+import ./helpers { five_shells, lines_of, mended_seashells, seashells }
+import ./page_helpers { card_parts, cards, edit_to, mend, name_station, nudge, open_still, paste_table, scramble, seek, shown_names, text_of, tune_to, undo }
 
 with test_tabs
-
-fn shells() -> Text { Sample.shells.source().text }
-
-fn mended() -> Text { shells().replace("smudged", "40.0") }
-
-fn cards(tab: BrowserTab) -> Text { text_of(tab, ".about, .recipe") }
 
 fn touch_up_as_kinds(tab: BrowserTab) {
   name_station(tab, "Station 1", "Kinds")
@@ -27,15 +17,15 @@ test "a station that was forgotten on a sample is still on your edit of it, when
   set_time_limit(120s)
   tab = open_still()
   seek(tab)
-  edit_to(tab, lines_of(mended()))
+  mend(tab)
   for label in ["Seashells", "Forget Station 1", "Your table"] { tab.click(label) }
   touch_up_as_kinds(tab)
   kept = cards(tab)
   paste_table(tab, five_shells)
   tab.click("Seashells")
-  paste_table(tab, mended())
+  paste_table(tab, mended_seashells())
   expect shown_names(tab).sorted() == ["Kinds", "Station 2"]
-  expect tab.texts(css(".about, .recipe")).all(part => kept.contains(part))
+  expect card_parts(tab).all(part => kept.contains(part))
   tab.click("Seashells")
   expect shown_names(tab) == ["Station 2"]
 }
@@ -44,7 +34,7 @@ test "a sample and an edit of only its words each have their own stations" {
   set_time_limit(120s)
   tab = open_still()
   seek(tab)
-  edit_to(tab, lines_of(shells().replace("Whelk", "Buccinum")))
+  edit_to(tab, lines_of(seashells().replace("Whelk", "Buccinum")))
   touch_up_as_kinds(tab)
   kept = cards(tab)
   tab.click("Seashells")
@@ -56,13 +46,13 @@ test "a sample and an edit of only its words each have their own stations" {
 type Difference = nothing | a_word | a_column_of_words | a_unit | a_number | a_row
 
 fn shells_but_for(difference: Difference) -> Text {
-  lines = lines_of(shells())
+  lines = lines_of(seashells())
   match difference {
-    :nothing => shells()
-    :a_word => shells().replace("Shell 1,", "One,")
-    :a_column_of_words => shells().replace("Gloss (%)", "Gloss (%),Notes")
+    :nothing => seashells()
+    :a_word => seashells().replace("Shell 1,", "One,")
+    :a_column_of_words => seashells().replace("Gloss (%)", "Gloss (%),Notes")
     :a_unit => (lines[..1] + lines[1..].map(line => "{line}e-2")).join("\n")
-    :a_number => mended()
+    :a_number => mended_seashells()
     :a_row => lines[..lines.size - 1].join("\n")
   }
 }
@@ -77,7 +67,7 @@ test "whatever is forgotten on a sample, your table has all of its stations when
   own = shells_but_for(difference)
   paste_table(tab, own)
   touch_up_as_kinds(tab)
-  kept = tab.texts(css(".about, .recipe")).sorted()
+  kept = card_parts(tab)
   var rng = random.new(Int(difference)), steps: List<Step> = Step.all[..] + Step.all
   rng.shuffle(edit steps)
   for step in [Step.forget_on_sample] + steps {
@@ -95,13 +85,13 @@ test "whatever is forgotten on a sample, your table has all of its stations when
       :edit_own => paste_table(tab, shells_but_for(Difference.all[rng.below(Difference.all.size)]))
       :edit_sample => {
         tab.click("Seashells")
-        edit_to(tab, lines_of(shells().replace("smudged", "41.0")))
+        edit_to(tab, lines_of(seashells().replace("smudged", "41.0")))
       }
     }
 
     paste_table(tab, own)
     expect (step, shown_names(tab).sorted()) == (step, ["Kinds", "Station 2"])
-    expect tab.texts(css(".about, .recipe")).sorted() == kept
+    expect card_parts(tab) == kept
   }
 }
 
@@ -114,7 +104,7 @@ test "your table keeps its stations through an edit, though it has a sample's te
   tab.click("Tune in")
   tab.click(css(".segmented > :first-child"))
   tab.click("Forget Station 1")
-  edit_to(tab, lines_of(mended()))
+  mend(tab)
   expect shown_names(tab) == ["Station 2", "Station 1"]
 }
 
@@ -122,10 +112,10 @@ test "a touch-up on your table can be undone, though the sample's copy is forgot
   set_time_limit(120s)
   tab = open_still()
   seek(tab)
-  edit_to(tab, lines_of(mended()))
+  mend(tab)
   for label in ["Seashells", "Forget Station 1", "Your table"] { tab.click(label) }
   touch_up_as_kinds(tab)
-  tab.click(css("[data-kind]:first-child button", text: "Undo"))
+  undo(tab, 1)
   expect text_of(tab, "#report") == "Kinds has its former view again."
 }
 
@@ -148,13 +138,13 @@ test "a station that came back to your table stays there when it's forgotten on 
   set_time_limit(120s)
   tab = open_still()
   seek(tab)
-  paste_table(tab, mended())
+  paste_table(tab, mended_seashells())
   for label in ["Forget Station 1", "Seashells"] { tab.click(label) }
-  paste_table(tab, mended())
+  paste_table(tab, mended_seashells())
   name_station(tab, "Station 1", "Kinds")
   paste_table(tab, five_shells)
   for label in ["Seashells", "Forget Station 1"] { tab.click(label) }
-  paste_table(tab, mended())
+  paste_table(tab, mended_seashells())
   expect shown_names(tab).sorted() == ["Kinds", "Station 2"]
 }
 
@@ -162,13 +152,13 @@ test "a station that's forgotten on a sample and found again there doesn't hide 
   set_time_limit(120s)
   tab = open_still()
   seek(tab)
-  paste_table(tab, mended())
+  paste_table(tab, mended_seashells())
   name_station(tab, "Station 1", "Kinds")
   paste_table(tab, five_shells)
-  for label in ["Seashells", "Forget Station 1", "Scramble"] { tab.click(label) }
-  settle()
+  for label in ["Seashells", "Forget Station 1"] { tab.click(label) }
+  scramble(tab)
   seek(tab)
-  paste_table(tab, mended())
+  paste_table(tab, mended_seashells())
   expect shown_names(tab).sorted() == ["Kinds", "Station 2"]
   expect text_of(tab, "#hidden").starts_with("1 station isn't shown.")
 }

@@ -7,6 +7,7 @@ import ./cloud { Cloud }
 import ./clouds { Clouds }
 import ./dataset { Dataset }
 import ./plane { Plane }
+import ./samples { Sample }
 import ./source { Source }
 import ./vector
 
@@ -88,6 +89,20 @@ pub fn shells_of_all_ages(seed: Int) -> Text {
   "Species,Length,Width,Height,Aperture,Weight\n" + rows.join("\n")
 }
 
+// The shells of all ages, with each weight rewritten. `rewrite` is given its line too.
+pub fn with_weights(rewrite: fn(Int, F64) -> Text) -> List<Text> {
+  lines = lines_of(shells_of_all_ages(1))
+  List.filled_by(lines.size, at => {
+    (rest, last) = lines[at].cut_last(',')
+    if last?.to_float() is some(weight) { "{rest},{rewrite(at + 1, weight)}" } else { lines[at] }
+  })
+}
+
+pub fn seashells() -> Text { Sample.shells.source().text }
+
+// One more of its rows is complete.
+pub fn mended_seashells() -> Text { seashells().replace("smudged", "40.0") }
+
 pub const five_shells = """
   Kind,Length,Width,Weight
   Limpet,10,4,10
@@ -106,6 +121,8 @@ pub const ribbed_shells = """
   Conch,0,7,?
   Olive,30,6,8
   """
+
+pub fn lines_of(text: Str) -> List<Text> { text.lines().map(line => Text(line)) }
 
 pub fn csv_of(names: Str, rows: [List<F64>]) -> Text {
   "{names}\n" + rows.map(row => row.map(value => value.to_fixed(2)).join(",")).join("\n")

@@ -1,12 +1,11 @@
 // What stays on the page when a table is edited.
 import random
 import test_tabs { BrowserTab, css }
-import ./helpers { bell_rows, csv_of, planted_rows }
+import ./helpers { bell_rows, csv_of, lines_of, mended_seashells, planted_rows, seashells }
 import ./page_helpers {
-  dial_settings, edit_to, lines_of, name_station, open_still, paste_table, scores, seek, settle,
-  shown_names, station_count, strength, text_of,
+  dial_settings, edit_to, mend, name_station, open_still, paste_table, plot, scores, scramble, seek,
+  settle, shown_names, station_count, strength, text_of, tune_to,
 }
-import ./samples { Sample }
 
 with test_tabs
 
@@ -17,7 +16,7 @@ test "the view, the colors and the stations outlast mending, deleting, adding an
   name_station(tab, "Station 1", "Species")
   tab.type("Color by", "By Season")
   setup = dial_settings(tab) + tab.texts(css(".key li, .recipe"))
-  mended = lines_of(Sample.shells.source().text.replace("smudged", "40.0"))
+  mended = lines_of(mended_seashells())
   fewer = mended[..1] + mended[2..]
   more = fewer + ["Shell 521,Whelk,Spring,44.0,28.0,15.0,11.00,1.90,2.60,38.0,52.0"]
   sorted = more[..1] + more[1..].sorted_by(line => Text(line.split(',').list()[3]))
@@ -71,12 +70,9 @@ const specimen_names = "Name,Banded,x,y,a,b"
 fn open_specimens() -> BrowserTab {
   tab = open_still()
   paste_table(tab, specimen_names + "\n" + specimens().join("\n"))
-  tab.type("x, across", "90")
-  tab.type("y, up", "90")
-  settle()
+  plot(tab, "x", "y")
   seek(tab)
-  tab.click("Scramble")
-  settle()
+  scramble(tab)
   seek(tab)
   expect station_count(tab) == 2
   tab
@@ -133,8 +129,7 @@ test "after any edits, each station is shown or counted, and a followed dot keep
     expect station_count(tab) + hidden_count(tab) == names.size
     expect shown_names(tab).all(name => names.has(name))
     for at, name in shown_names(tab) {
-      tab.click("Tune to {name}")
-      settle()
+      tune_to(tab, name)
       expect scores(tab)[at].1 < scores(tab)[at].0 == strength(tab)
     }
   }
@@ -167,11 +162,10 @@ test "an edit of your own table gets its stations, though a sample was showing" 
 test "mending a sample the same way twice brings the stations that it has gained" {
   set_time_limit(120s)
   tab = open_still()
-  mended = lines_of(Sample.shells.source().text.replace("smudged", "40.0"))
-  edit_to(tab, mended)
+  mend(tab)
   tab.click("Seashells")
   seek(tab)
-  edit_to(tab, mended)
+  mend(tab)
   expect station_count(tab) == 2
 }
 
@@ -188,17 +182,14 @@ test "Undo brings a station back to a table that has been edited meanwhile" {
 test "forgetting a station shows one that it hid, and Undo hides that again" {
   set_time_limit(120s)
   tab = open_still()
-  mended = lines_of(Sample.shells.source().text.replace("smudged", "40.0"))
-  edit_to(tab, mended)
-  tab.click("Scramble")
-  settle()
+  mend(tab)
+  scramble(tab)
   seek(tab)
   name_station(tab, "Station 1", "Mine")
   tab.click("Seashells")
-  tab.click("Scramble")
-  settle()
+  scramble(tab)
   seek(tab)
-  edit_to(tab, mended)
+  mend(tab)
   expect text_of(tab, "#hidden").starts_with("2 stations aren't shown.")
   tab.click("Forget Mine")
   expect station_count(tab) == 2 and hidden_count(tab) == 1
@@ -209,7 +200,7 @@ test "forgetting a station shows one that it hid, and Undo hides that again" {
 test "the colors stay with their column when another is put before it" {
   tab = open_still()
   tab.type("Color by", "By Season")
-  lines = lines_of(Sample.shells.source().text)
+  lines = lines_of(seashells())
   edit_to(tab, ["Beach,{lines[0]}"] + lines[1..].reversed().map(line => "North,{line}"))
   expect text_of(tab, ".key li") == "Autumn | Spring | Summer | Winter"
 }

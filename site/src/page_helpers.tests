@@ -1,6 +1,6 @@
 // Steps and questions that the page tests share.
 import test_tabs { BrowserTab, becomes_true, css, open_tab, wait }
-import ./helpers { shells_of_all_ages }
+import ./helpers { lines_of, mended_seashells, shells_of_all_ages }
 
 // Opens the page and stops its drift, so that a test knows what it starts from.
 pub fn open_still(browser: Str = "laptop") -> BrowserTab {
@@ -12,6 +12,18 @@ pub fn open_still(browser: Str = "laptop") -> BrowserTab {
 
 // Waits for any turn to end.
 pub fn settle() { wait(4s) }
+
+pub fn scramble(tab: BrowserTab) {
+  tab.click("Scramble")
+  settle()
+}
+
+// Sets the dials so that just one column is across, and one is up.
+pub fn plot(tab: BrowserTab, across: Str, up: Str) {
+  tab.type("{across}, across", "90")
+  tab.type("{up}, up", "90")
+  settle()
+}
 
 pub fn text_of(tab: BrowserTab, selector: Str) -> Text { tab.texts(css(selector)).join(" | ") }
 
@@ -26,6 +38,12 @@ pub fn seek(tab: BrowserTab) {
 }
 
 pub fn station_count(tab: BrowserTab) -> Int { tab.count(css("article")) }
+
+// What the stations' cards say, in the order of the list.
+pub fn cards(tab: BrowserTab) -> Text { text_of(tab, ".about, .recipe") }
+
+// The same, for where the order doesn't matter.
+pub fn card_parts(tab: BrowserTab) -> List<Text> { tab.texts(css(".about, .recipe")).sorted() }
 
 // Each station's score and its starting view's, newest first.
 pub fn scores(tab: BrowserTab) -> List<(Int, Int)> {
@@ -70,8 +88,7 @@ pub fn open_shells_of_all_ages() -> BrowserTab {
   paste_table(tab, shells_of_all_ages(1))
   seek(tab)
   tab.click("Turn all on")
-  tab.click("Scramble")
-  settle()
+  scramble(tab)
   seek(tab)
   expect station_count(tab) == 2
   tab
@@ -83,7 +100,13 @@ pub fn edit_to(tab: BrowserTab, lines: [Text]) {
   tab.click("Tune in")
 }
 
-pub fn lines_of(text: Str) -> List<Text> { text.lines().map(line => Text(line)) }
+// Edits the table that's showing into the mended Seashells.
+pub fn mend(tab: BrowserTab) { edit_to(tab, lines_of(mended_seashells())) }
+
+// Presses Undo in one of several messages. The newest is 1.
+pub fn undo(tab: BrowserTab, message: Int) {
+  tab.click(css("[data-kind]:nth-child({message}) button", text: "Undo"))
+}
 
 // How opaque the screen is, on a grid of places.
 pub fn picture_on(tab: BrowserTab, side: Int) -> List<Int> {

@@ -1,8 +1,6 @@
 import test_tabs { BrowserTab, css, open_blank_tab, wait }
 import ./helpers { five_shells }
-import ./page_helpers {
-  dial_settings, open_still, paste_table, picture_on, settle, switched_on, text_of,
-}
+import ./page_helpers { dial_settings, open_still, paste_table, picture_on, plot, scramble, settle, switched_on, text_of }
 
 with test_tabs
 
@@ -26,9 +24,7 @@ const stones = """
 fn open_stones() -> BrowserTab {
   tab = open_still()
   paste_table(tab, stones)
-  tab.type("Length, across", "90")
-  tab.type("Weight, up", "90")
-  settle()
+  plot(tab, "Length", "Weight")
   tab
 }
 
@@ -66,9 +62,7 @@ test "every dot of a long table is drawn, from the first row to the last" {
   rows = List.filled_by(side * side, i => "{i % side},{i / side},{i % 7}")
   tab.paste(css("main"), "x,y,z\n" + rows.join("\n"))
   tab.click("Tune in")
-  tab.type("x, across", "90")
-  tab.type("y, up", "90")
-  settle()
+  plot(tab, "x", "y")
 
   // The rows make a square grid, whose corners touch the picture's edge.
   width = tab.bounding_box(screen).width
@@ -126,8 +120,7 @@ test "pointing at a dot shows its own row, even after a skipped one, and a click
   point_at_stone(tab, 0, 1)
   tab.pointer_down()
   tab.pointer_up()
-  tab.click("Scramble")
-  settle()
+  scramble(tab)
   expect text_of(tab, ".label h2") == "Line 9"
   tab.click("Cheeses")
   expect tab.count(css(".label")) == 0
@@ -210,9 +203,7 @@ fn whelk_offset(tab: BrowserTab) -> Int {
 
 fn show_length_and_width(tab: BrowserTab) {
   paste_table(tab, five_shells)
-  tab.type("Length, across", "90")
-  tab.type("Width, up", "90")
-  settle()
+  plot(tab, "Length", "Width")
 }
 
 test "the dots glide when a switch is flipped, and come back to just where they were" {
@@ -276,9 +267,7 @@ test "by ratio, the dots are drawn where their logarithms put them, in any unit"
   tab = open_still()
   paste_table(tab, five_shells)
   for name in ["Length", "Weight"] { tab.click("{name}, by ratio") }
-  tab.type("Length, across", "90")
-  tab.type("Weight, up", "90")
-  settle()
+  plot(tab, "Length", "Weight")
   if each(false, true) {
     paste_table(
       tab,

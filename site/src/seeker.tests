@@ -1,9 +1,7 @@
 import random
 import test_tabs { BrowserTab, css, open_tab, wait }
 import ./helpers { bell_rows, csv_of, with_stripes }
-import ./page_helpers {
-  open_still, paste_table, scores, seek, settle, station_count, strength, text_of,
-}
+import ./page_helpers { open_still, paste_table, scores, scramble, seek, station_count, strength, text_of, tune_to }
 
 with test_tabs
 
@@ -31,8 +29,7 @@ test "Seek finds both shapes that are hidden in the shells, and names their colu
   expect [main_columns(tab, 1), main_columns(tab, 2)].sorted()
     == ["Gloss Hue Lip Rib", "Length Spire Weight Width"]
   for station in 1..=2 {
-    tab.click("Tune to Station {station}")
-    settle()
+    tune_to(tab, "Station {station}")
     expect strength(tab) > 70
     expect text_of(tab, ".tuned .score") == "Signal {strength(tab)}, up from {at_first}"
   }
@@ -42,8 +39,7 @@ test "from the best view there is, Seek saves nothing and comes back" {
   set_time_limit(120s)
   tab = open_still()
   seek(tab)
-  tab.click("Tune to Station 1")
-  settle()
+  tune_to(tab, "Station 1")
   best = strength(tab)
   seek(tab)
   expect station_count(tab) == 2 and strength(tab) == best
@@ -99,8 +95,7 @@ test "while the picture is still following a dial, Seek has to beat what's showi
   set_time_limit(120s)
   tab = open_still()
   seek(tab)
-  tab.click("Tune to Station 1")
-  settle()
+  tune_to(tab, "Station 1")
   showing = strength(tab)
   tab.type("Gloss (%), up", "90")
   seek(tab)
@@ -128,8 +123,7 @@ test "a press saves four stations at most, and the next saves four more" {
   paste_table(tab, clumpy_rows(5).join("\n"))
   seek(tab)
   expect station_count(tab) == 4 and text_of(tab, "#report") == "Saved 4 stations."
-  tab.click("Scramble")
-  settle()
+  scramble(tab)
   seek(tab)
   expect station_count(tab) == 8
 }
@@ -159,8 +153,7 @@ test "dials and recipes name the right columns, after one that never varies" {
 fn seek_from_static(tab: BrowserTab, presses: Int) {
   for _ in 0..presses {
     seek(tab)
-    tab.click("Scramble")
-    settle()
+    scramble(tab)
   }
 }
 

@@ -1,10 +1,8 @@
 import math { tau }
 import random
 import test_tabs { BrowserTab, css }
-import ./helpers { shells_of_all_ages }
-import ./page_helpers {
-  edit_to, lines_of, open_shells_of_all_ages, open_still, seek, text_of, thumbnail,
-}
+import ./helpers { with_weights }
+import ./page_helpers { edit_to, open_shells_of_all_ages, open_still, seek, text_of, thumbnail }
 
 with test_tabs
 
@@ -81,12 +79,7 @@ test "a thumbnail goes by its own switches, and follows an offset in a column th
   tab.click("Turn all on")
   tab.reload()
   expect thumbnail(tab, 1) == species and thumbnail(tab, 2) == curve
-  heavier = lines_of(shells_of_all_ages(1)).map(line => {
-    (rest, last) = line.cut_last(',')
-    if last?.to_float() is some(weight) { "{rest},{(weight + 0.05).to_fixed(2)}" } else { line }
-  })
-
-  edit_to(tab, heavier)
+  edit_to(tab, with_weights((_, weight) => (weight + 0.05).to_fixed(2)))
   expect tab.is_visible("Sorts the dots by Species")
   expect thumbnail(tab, 1) != species and thumbnail(tab, 2) == curve
 }

@@ -1,5 +1,7 @@
 import test_tabs { css, wait }
-import ./page_helpers { open_still, seek, settle, station_count, switched_on, text_of }
+import ./page_helpers {
+  cards, name_station, open_still, scramble, seek, station_count, switched_on, text_of,
+}
 
 with test_tabs
 
@@ -7,8 +9,7 @@ test "a station keeps its name and its recipe after a reload" {
   set_time_limit(120s)
   tab = open_still()
   seek(tab)
-  tab.type("Name of Station 2", " The year ")
-  tab.press("enter")
+  name_station(tab, "Station 2", " The year ")
   recipes = text_of(tab, ".recipe")
   tab.reload()
   expect tab.value("Name of The year") == "The year" and tab.browser_messages().is_empty()
@@ -27,8 +28,7 @@ test "a blank name is refused" {
   set_time_limit(120s)
   tab = open_still()
   seek(tab)
-  tab.type("Name of Station 1", "  ")
-  tab.press("enter")
+  name_station(tab, "Station 1", "  ")
   expect tab.value("Name of Station 1") == "Station 1"
 }
 
@@ -46,8 +46,7 @@ test "Undo doesn't double a station that Seek has found again" {
   set_time_limit(120s)
   tab = open_still()
   seek(tab)
-  tab.click("Scramble")
-  settle()
+  scramble(tab)
   tab.click("Forget Station 1")
   tab.hover("Undo")
   tab.click("Seek")
@@ -95,13 +94,13 @@ test "stations from before there were switches open with theirs all off" {
   set_time_limit(120s)
   tab = open_still()
   seek(tab)
-  cards = text_of(tab, ".about, .recipe")
+  before = cards(tab)
   old_form = (tab.stored(:local, "stations") else "").replace(`,"by_ratio":[]`, "")
   expect old_form.contains("Station 2") and not old_form.contains("by_ratio")
   tab.click("Turn all on")
   tab.store(:local, "stations", old_form)
   tab.reload()
-  expect text_of(tab, ".about, .recipe") == cards and tab.is_visible("Turn all off")
+  expect cards(tab) == before and tab.is_visible("Turn all off")
   tab.click("Tune to Station 1")
   expect switched_on(tab) == ""
 }

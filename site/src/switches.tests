@@ -1,31 +1,16 @@
 // What becomes of the switches when a table is left, edited or converted.
 import test_tabs { BrowserTab, css, wait }
-import ./helpers { bell_rows, csv_of, five_shells, shells_of_all_ages }
-import ./page_helpers {
-  dial_settings, edit_to, lines_of, open_shells_of_all_ages, open_still, paste_table, scores, seek,
-  settle, station_count, strength, switched_on, text_of, tune_to,
-}
-import ./samples { Sample }
+import ./helpers { bell_rows, csv_of, five_shells, lines_of, shells_of_all_ages, with_weights }
+import ./page_helpers { cards, dial_settings, edit_to, mend, name_station, open_shells_of_all_ages, open_still, paste_table, scores, scramble, seek, station_count, strength, switched_on, text_of, tune_to }
 
 with test_tabs
 
 const all_five = "Length Width Height Aperture Weight"
 const all_but_weight = "Length Width Height Aperture"
 
-// The shells of all ages, with each weight rewritten. `rewrite` is given its line too.
-fn with_weights(rewrite: fn(Int, F64) -> Text) -> List<Text> {
-  lines = lines_of(shells_of_all_ages(1))
-  List.filled_by(lines.size, at => {
-    (rest, last) = lines[at].cut_last(',')
-    if last?.to_float() is some(weight) { "{rest},{rewrite(at + 1, weight)}" } else { lines[at] }
-  })
-}
-
 fn with_weight_on_line_8(cell: Str) -> List<Text> {
   with_weights((line, weight) => if line == 8 { Text(cell) } else { weight.to_fixed(2) })
 }
-
-fn cards(tab: BrowserTab) -> Text { text_of(tab, ".about, .recipe") }
 
 test "the switches outlast a reload, a sample and an edit, and another table has them off" {
   set_time_limit(120s)
@@ -52,7 +37,7 @@ test "the switches outlast a reload, a sample and an edit, and another table has
 test "a sample keeps its own switches, and gives them to an edit of it" {
   tab = open_still()
   tab.click("Lip (mm), by ratio")
-  edit_to(tab, lines_of(Sample.shells.source().text.replace("smudged", "40.0")))
+  mend(tab)
   expect switched_on(tab) == "Lip (mm)"
   tab.click("Gloss (%), by ratio")
   tab.click("Seashells")
@@ -158,8 +143,7 @@ test "stored switches that can't be on are off" {
 test "a station whose column is barred is hidden and counted, and returns as it was" {
   set_time_limit(120s)
   tab = open_shells_of_all_ages()
-  tab.type("Name of Station 2", "Species")
-  tab.press("enter")
+  name_station(tab, "Station 2", "Species")
   before = cards(tab)
   edit_to(tab, with_weight_on_line_8("0"))
   if each(true, false) {
@@ -207,8 +191,7 @@ test "Undo doesn't double a station that Seek has found again with other switche
   tab = open_still()
   seek(tab)
   tab.click("Turn all on")
-  tab.click("Scramble")
-  settle()
+  scramble(tab)
   tab.click("Forget Station 1")
   tab.hover("Undo")
   tab.click("Seek")

@@ -1,17 +1,11 @@
 // Keeping a view of one's own as a station.
 import test_tabs { BrowserTab, css, wait }
-import ./helpers { bell_rows, csv_of, five_shells, striped_rows }
-import ./page_helpers {
-  dial_settings, edit_to, lines_of, nudge, open_still, paste_table, picture_on, scores, seek,
-  settle, station_count, strength, switched_on, text_of, thumbnail, tune_to,
-}
-import ./samples { Sample }
+import ./helpers { bell_rows, csv_of, five_shells, lines_of, mended_seashells, seashells, striped_rows }
+import ./page_helpers { card_parts, cards, dial_settings, edit_to, mend, name_station, nudge, open_still, paste_table, picture_on, plot, scores, scramble, seek, settle, station_count, strength, switched_on, text_of, thumbnail, tune_to, undo }
 
 with test_tabs
 
 const keep = css(".keep")
-
-fn cards(tab: BrowserTab) -> Text { text_of(tab, ".about, .recipe") }
 
 fn striped_lines() -> List<Text> {
   lines_of(csv_of("Length,Width,Height,Weight,Lip,Banded", striped_rows(1)))
@@ -25,21 +19,13 @@ fn open_stripes() -> BrowserTab {
   tab
 }
 
-// Leaves Banded across, and just one column up.
-fn tidy(tab: BrowserTab, up: Str) {
-  tab.type("Banded, across", "90")
-  tab.type("{up}, up", "90")
-  settle()
-}
-
 fn recipe(tab: BrowserTab) -> Text { tab.texts(css(".recipe li")).sorted().join(", ") }
 
 // The shells, tuned to Kinds, which sorts them by species and is below Station 2 in the list.
 fn open_kinds() -> BrowserTab {
   tab = open_still()
   seek(tab)
-  tab.type("Name of Station 1", "Kinds")
-  tab.press("enter")
+  name_station(tab, "Station 1", "Kinds")
   tune_to(tab, "Kinds")
   expect text_of(tab, ".tuned .sorts") == "Sorts the dots by Species"
   tab
@@ -56,14 +42,14 @@ test "two stripes can be given a plain recipe" {
   set_time_limit(120s)
   tab = open_stripes()
   (found, start) = scores(tab)[0]
-  tidy(tab, "Length")
+  plot(tab, "Banded", "Length")
   tab.click("Keep this view as Station 1")
   expect recipe(tab) == "Banded 50%, Length 50%" and scores(tab) == [(strength(tab), start)]
   expect 74 <= strength(tab) <= found <= 79
   expect tab.count(css(".tuned")) == 1 and tab.count(keep) == 0
   expect text_of(tab, ".tuned dd") == "+1.00 Banded | +1.00 Length"
   expect text_of(tab, "#report") == "Kept this view as Station 1, with a signal of {strength(tab)}."
-  tidy(tab, "Width")
+  plot(tab, "Banded", "Width")
   tab.click(keep)
   expect recipe(tab) == "Banded 50%, Width 50%"
 }
@@ -71,7 +57,7 @@ test "two stripes can be given a plain recipe" {
 test "tuning gives the picture that was kept, after a reload, a sample and a change of unit" {
   set_time_limit(120s)
   tab = open_stripes()
-  tidy(tab, "Length")
+  plot(tab, "Banded", "Length")
   tab.click(keep)
   kept = picture_on(tab, 10)
   in_millimeters = striped_lines().map(line => {
@@ -90,8 +76,7 @@ test "tuning gives the picture that was kept, after a reload, a sample and a cha
     }
 
     if step == 3 { edit_to(tab, in_millimeters) }
-    tab.click("Scramble")
-    settle()
+    scramble(tab)
     expect picture_on(tab, 10) != kept
     tune_to(tab, "Station 1")
     expect (step, picture_on(tab, 10)) == (step, kept)
@@ -135,7 +120,7 @@ test "the button goes when the station is left, and the station is as it was" {
   tab = open_kinds()
 
   // Undo puts a forgotten station at the top of the list.
-  before = tab.texts(css(".about, .recipe")).sorted()
+  before = card_parts(tab)
   for leaving in Leaving.all {
     tune_to(tab, "Kinds")
     drag(tab)
@@ -148,14 +133,14 @@ test "the button goes when the station is left, and the station is as it was" {
       :forget => for label in ["Forget Kinds", "Undo"] { tab.click(label) }
       :open => for label in ["Cheeses", "Seashells"] { tab.click(label) }
       :reopen => tab.click("Seashells")
-      :edit_rows => edit_to(tab, lines_of(Sample.shells.source().text.replace("Shell 1,", "One,")))
+      :edit_rows => edit_to(tab, lines_of(seashells().replace("Shell 1,", "One,")))
       :reload => tab.reload()
     }
 
     expect (leaving, tab.count(keep)) == (leaving, 0)
     nudge(tab)
     expect (leaving, tab.count(keep)) == (leaving, 0)
-    expect tab.texts(css(".about, .recipe")).sorted() == before
+    expect card_parts(tab) == before
   }
 }
 
@@ -230,9 +215,7 @@ test "a view that doesn't beat the station's start is refused" {
   seek(tab)
   expect station_count(tab) == 1 and start > 0
   before = cards(tab)
-  tab.type("Length, across", "90")
-  tab.type("Width, up", "90")
-  settle()
+  plot(tab, "Length", "Width")
   tab.click(keep)
   expect text_of(tab, "#report")
     == "Station 1 is unchanged. This view's {strength(tab)} doesn't beat its starting view's {start}."
@@ -272,7 +255,7 @@ test "a touch-up comes along when an edit goes back to earlier rows, and so does
   tab = open_stripes()
   edit_to(tab, striped_lines() + [new_row])
   for (up, lines) in [("Length", striped_lines()), ("Width", striped_lines() + [new_row])] {
-    tidy(tab, up)
+    plot(tab, "Banded", up)
     tab.click("{up}, by ratio")
     tab.click(keep)
     kept = recipe(tab)
@@ -287,12 +270,11 @@ test "a touch-up comes along when an edit goes back to earlier rows, and so does
 test "a sample's touch-up follows an edit of it, though your own table has that station too" {
   set_time_limit(120s)
   tab = open_kinds()
-  mended = Sample.shells.source().text.replace("smudged", "40.0")
-  edit_to(tab, lines_of(mended))
+  mend(tab)
   tab.click("Seashells")
   tab.click("Length (mm), by ratio")
   tab.click(keep)
-  edit_to(tab, lines_of(mended)[..each(521, 520)])
+  edit_to(tab, lines_of(mended_seashells())[..each(521, 520)])
   expect text_of(tab, ".tuned .column:has(small)") == "Length (mm) by ratio"
 }
 
@@ -333,16 +315,10 @@ test "Undo gives back switches that nothing else has on, and leaves a new name" 
     tab.click(keep)
   }
 
-  tab.type("Name of Kinds", "Sorts")
-  tab.press("enter")
+  name_station(tab, "Kinds", "Sorts")
   tab.click("Undo")
   expect switched_on(tab) == "" and text_of(tab, ".column:has(small)") == "Length (mm) by ratio"
   expect tab.is_visible("Tune to Sorts")
-}
-
-// Presses Undo in one of several messages. The newest is 1.
-fn undo(tab: BrowserTab, message: Int) {
-  tab.click(css("[data-kind]:nth-child({message}) button", text: "Undo"))
 }
 
 test "two touch-ups are both undone, in either order, even if storage is full" {
@@ -387,7 +363,7 @@ test "Undo reaches each state of the table, though it has been edited and left m
 
   edit_to(tab, states[each(0, 1)])
   tune_to(tab, "Station 1")
-  tidy(tab, "Length")
+  plot(tab, "Banded", "Length")
   tab.click(keep)
   for lines in states { edit_to(tab, lines) }
   edit_to(tab, all_rows[..180])
@@ -434,7 +410,7 @@ test "a touch-up shows a station that it hid, and Undo hides that again" {
     paste_table(tab, five_shells)
     paste_table(tab, lines.join("\n"))
     seek(tab)
-    tidy(tab, "Length")
+    plot(tab, "Banded", "Length")
     tab.click(keep)
   }
 
@@ -442,7 +418,7 @@ test "a touch-up shows a station that it hid, and Undo hides that again" {
   edit_to(tab, striped_lines())
   before = (cards(tab), text_of(tab, "#hidden"))
   expect before.1.starts_with("1 station isn't shown.")
-  tidy(tab, "Width")
+  plot(tab, "Banded", "Width")
   tab.click(keep)
   expect station_count(tab) == 2 and text_of(tab, "#hidden") == ""
   tab.click("Undo")
@@ -490,8 +466,7 @@ test "the button and its messages fit a phone, even with a long name, and the he
   set_time_limit(120s)
   tab = open_kinds()
   tab.resize(320, 700)
-  tab.type("Name of Kinds", "W".repeat(40))
-  tab.press("enter")
+  name_station(tab, "Kinds", "W".repeat(40))
   nudge(tab)
   (button, card) = (tab.bounding_box(keep), tab.bounding_box(css("article:has(.keep)")))
   expect card.x < button.x and button.x + button.width < card.x + card.width <= 320.0
