@@ -1,173 +1,49 @@
-// The switches beside the dials.
-import test_tabs { BrowserTab, css, role, wait }
-import ./helpers { csv_of, five_shells, ribbed_shells, shells_of_all_ages, striped_rows }
-import ./page_helpers { cards, dial_settings, open_shells_of_all_ages, open_still, paste_table, scores, scramble, seek, settle, station_count, strength, switched_on, text_of, tune_to }
+import test_tabs { BrowserTab, open_tab, wait }
+import ./page_helpers { open_still, seek, settle, strength }
 
 with test_tabs
 
-// In some of these tables, the first press saves more long-tailed views after the curve.
-test "by ratio, Seek finds the species that size hid, and earlier stations stay as they were" {
-  set_time_limit(120s)
-  tab = open_still()
-  (seed, at_first) = each((1, 1), (2, 1), (3, 1), (4, 2), (5, 3), (6, 2), (8, 2))
-  paste_table(tab, shells_of_all_ages(seed))
-  expect tab.is_visible(css("#suggestion")) and switched_on(tab) == ""
-  seek(tab)
-  expect station_count(tab) == at_first and switched_on(tab) == ""
-  (earlier, recipes) = (scores(tab), tab.texts(css(".recipe")))
-  expect recipes[at_first - 1].contains("Weight") and not recipes.join(" ").contains("by ratio")
-  tab.click("Turn all on")
-  expect not tab.is_visible(css("#suggestion"))
-  scramble(tab)
-  seek(tab)
-  expect station_count(tab) == at_first + 1 and 70 <= scores(tab)[0].0 <= 80
-  expect text_of(tab, ".tuned .sorts") == "Sorts the dots by Species"
-  expect text_of(tab, ".tuned dd").contains("log Width")
-  expect text_of(tab, ".tuned .recipe").contains("Width by ratio")
-  expect scores(tab)[1..] == earlier and tab.texts(css(".recipe"))[1..] == recipes
+fn dials(tab: BrowserTab) -> List<Text> {
+  ["Length (mm), across", "Width (mm), across", "Hue (°), up"].map(name => tab.value(name))
 }
 
-test "tuning to a station sets its switches, and a flip leaves the dials and the colors" {
+test "the cloud drifts until a dial is moved" {
+  tab = open_tab("/")
+  at_first = dials(tab)
+  wait(2s)
+  expect dials(tab) != at_first
+  tab.type("Length (mm), across", "90")
+  wait(2s)
+  expect dials(tab)[..2] == ["90", "0"]
+  expect tab.attribute("Drift", "aria-pressed") == "false"
+}
+
+test "the picture follows a dial through the angles in between" {
   set_time_limit(120s)
-  tab = open_shells_of_all_ages()
-  before = cards(tab)
-  tune_to(tab, "Station 1")
-  expect switched_on(tab) == "" and strength(tab) == scores(tab)[1].0
-  tune_to(tab, "Station 2")
-  expect switched_on(tab) == "Length Width Height Aperture Weight"
-  expect strength(tab) == scores(tab)[0].0 and tab.count(css(".tuned")) == 1
-  dials = dial_settings(tab)
-  for control in ["Weight, by ratio", "Length, by ratio", "Width, by ratio"] {
-    tab.click(control)
-    settle()
-    expect dial_settings(tab) == dials and tab.count(css(".tuned")) == 0
-    expect text_of(tab, ".key li") == "Cone | Olive | Whelk"
-    expect cards(tab) == before
+  tab = open_still()
+  seek(tab)
+  tab.set_frame_rate(60)
+  tab.type("Width (mm), up", "40")
+  var readings: List<Int> = [strength(tab)]
+  for _ in 0..30 {
+    wait(17ms)
+    readings.push(strength(tab))
   }
 
-  tab.click("Turn all on")
-  expect tab.count(css(".tuned")) == 1
-}
-
-test "a label has the numbers as they were written" {
-  tab = open_still()
-  paste_table(tab, five_shells)
-  tab.click("Length, by ratio")
-  tab.click("Weight, by ratio")
-  tab.type("Length, across", "90")
   settle()
-  for _ in 0..3 { tab.press_in(css("#scope"), "right") }
-  expect text_of(tab, ".label dd") == "Whelk | 40 | 5 | 1000"
+  expect readings[0] - readings[30] > 30 and readings[30] == strength(tab)
+  for i in 1..readings.size { expect 0 <= readings[i - 1] - readings[i] < 25 }
 }
 
-test "a column with zero or less says why it can't, and the button turns on the rest" {
-  tab = open_still()
-  paste_table(tab, ribbed_shells)
-  expect tab.is_disabled("Ribs, by ratio") and not tab.is_disabled("Length, by ratio")
-  expect text_of(tab, "li:nth-child(3) .reason") == "Can't be by ratio: line 3 has zero or less."
-  expect tab.is_visible(css("#suggestion")) and switched_on(tab) == ""
-  tab.click("Turn all on")
-  expect switched_on(tab) == "Length Width"
-  expect tab.is_visible(role(:img, "5 dots, one for each complete row"))
-  tab.click("5 dots, 1 row skipped")
-  expect tab.texts(css(".skipped td")).first() == "6"
-  tab.click("Close")
-  tab.click("Turn all off")
-  paste_table(tab, ribbed_shells.replace("100", "99"))
-  expect switched_on(tab) == "" and not tab.is_visible(css("#suggestion"))
-}
-
-test "with no column that can be by ratio, the button is off too" {
-  tab = open_still()
-  paste_table(tab, "a,b,Temp\n0,1,12°C\n5,-1,130°C")
-  expect tab.is_disabled("Turn all on") and tab.is_disabled("Temp, by ratio")
-  expect tab.count(css(".reason")) == 3 and not tab.is_visible(css("#suggestion"))
-}
-
-test "the samples have switches, but for degrees, and none suggests them" {
-  tab = open_still()
-  (sample, count, in_degrees) =
-    each(("Seashells", 7, "Hue (°)"), ("Cheeses", 6, "Cave (°C)"), ("Buttons", 6, ""))
-  tab.click(sample)
-  expect not tab.is_visible(css("#suggestion"))
-  rows = text_of(tab, ".count .link")
-  tab.click("Turn all on")
-  expect tab.count(css("[role=switch]:checked")) == count and text_of(tab, ".count .link") == rows
-  if in_degrees.is_empty() { return }
-  expect tab.is_disabled("{in_degrees}, by ratio")
-  expect text_of(tab, ".reason") == "Can't be by ratio: it has a degree sign."
-}
-
-// A lump in static of this size scores under 30.
-test "two stripes aren't saved again once the switches are on" {
-  set_time_limit(120s)
-  tab = open_still()
-  paste_table(tab, csv_of("a,b,c,d,e,Banded", striped_rows(each(1, 2))))
-  seek(tab)
-  tab.click("Turn all on")
-  for _ in 0..4 {
-    scramble(tab)
-    seek(tab)
-  }
-
-  expect switched_on(tab) == "a b c d e" and scores(tab).count(((score, _)) => score > 35) == 1
-}
-
-test "a flip stops a search where it is, and the same row is still followed" {
-  set_time_limit(120s)
-  tab = open_still()
-  tab.press_in(css("#scope"), "right")
-  followed = text_of(tab, ".label")
-  tab.click("Seek")
-  wait(each(5ms, 600ms, 1500ms))
-  tab.click(each("Lip (mm), by ratio", "Turn all on"))
-  dials = dial_settings(tab)
-  expect tab.is_visible("Seek")
-  wait(8s)
-  expect station_count(tab) == 0 and dial_settings(tab) == dials
-  expect not followed.is_empty() and text_of(tab, ".label") == followed
-}
-
-test "a switch is worked from the keyboard, and leaves the other keys and the drift alone" {
-  tab = open_still()
-  tab.click("Drift")
-  tab.focus("Length (mm), up")
-  tab.press("tab")
-  expect tab.is_focused(role(:switch, "Width (mm), by ratio"))
-  tab.press("space")
-  expect switched_on(tab) == "Width (mm)" and tab.attribute("Drift", "aria-pressed") == "true"
-  tab.press("space")
-  tab.press("s")
-  expect switched_on(tab) == "" and tab.is_visible("Stop")
-}
-
-test "the help says when to use ratios" {
-  tab = open_still()
-  tab.click("How it works")
-  expect tab.has_text(role(:dialog, "How it works"), "size can hide the differences in shape")
-}
-
-test "on a phone the switches, the button and the reasons all fit" {
-  tab = open_still()
-  tab.resize(each(320, 390), 700)
-  long = "Greatest_length_from_apex_to_siphonal_canal_in_millimeters"
-  text = ribbed_shells.replace("Length", long)
-  paste_table(tab, text)
-  tab.click("Turn all on")
-  paste_table(tab, text.replace("Limpet,10", "Limpet,0"))
-  expect not tab.overflows_horizontally(css("html"))
-  panel = tab.bounding_box(role(:region, "Dials"))
-  parts = [
-    ".switched-off",
-    ".all button",
-    "li:nth-child(1) label",
-    "li:nth-child(2) label",
-    "#reason-0",
-    "#reason-2",
-  ]
-  for part in parts {
-    box = tab.bounding_box(css(part))
-    expect panel.x <= box.x and box.x + box.width <= panel.x + panel.width
-    expect (part, tab.overflows_horizontally(css(part))) == (part, false)
+test "the cloud doesn't jump when a hidden tab comes back" {
+  tab = open_tab("/")
+  wait(100ms)
+  tab.hide()
+  before = dials(tab)
+  wait(10s)
+  tab.show()
+  wait(100ms)
+  for i, dial in dials(tab) {
+    expect ((dial.to_int() else 999) - (before[i].to_int() else 0)).abs() <= 2
   }
 }

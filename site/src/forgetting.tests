@@ -1,10 +1,88 @@
-// Forgetting a station on a sample leaves the person's own table alone.
 import random
-import test_tabs { BrowserTab, css }
-import ./helpers { five_shells, lines_of, mended_seashells, seashells }
-import ./page_helpers { card_parts, cards, edit_to, mend, name_station, nudge, open_still, paste_table, scramble, seek, shown_names, text_of, tune_to, undo }
+import test_tabs { BrowserTab, css, wait }
+import ./helpers {
+  five_shells, lines_of, mended_seashells, seashells, shells_of_all_ages, with_weights,
+}
+import ./page_helpers {
+  card_parts, cards, edit_to, mend, name_station, nudge, open_shells_of_all_ages, open_still,
+  paste_table, scramble, seek, shown_names, station_count, switched_on, text_of, tune_to, undo,
+}
 
 with test_tabs
+
+test "a forgotten station can be brought back" {
+  set_time_limit(120s)
+  tab = open_still()
+  seek(tab)
+  tab.click("Forget Station 1")
+  expect station_count(tab) == 1 and not tab.is_visible("Tune to Station 1")
+  tab.click("Undo")
+  expect station_count(tab) == 2 and tab.is_visible("Tune to Station 1")
+}
+
+test "Undo doesn't double a station that Seek has found again" {
+  set_time_limit(120s)
+  tab = open_still()
+  seek(tab)
+  scramble(tab)
+  tab.click("Forget Station 1")
+  tab.hover("Undo")
+  tab.click("Seek")
+  wait(6s)
+  tab.click("Undo")
+  expect station_count(tab) == 2
+  expect tab.is_visible("Seek has already found that station again.")
+}
+
+test "Undo gives a station back to its own table, though another has been opened" {
+  set_time_limit(120s)
+  tab = open_still()
+  seek(tab)
+  tab.click("Forget Station 1")
+  tab.click("Cheeses")
+  tab.click("Undo")
+  expect station_count(tab) == 0
+  tab.click("Seashells")
+  expect station_count(tab) == 2 and tab.is_visible("Tune to Station 1")
+}
+
+test "Undo brings a station back with its own switches, whatever they are now" {
+  set_time_limit(120s)
+  tab = open_shells_of_all_ages()
+  before = cards(tab)
+  tab.click("Forget Station 2")
+  tab.click("Turn all off")
+  tab.click("Undo")
+  expect cards(tab) == before and switched_on(tab) == ""
+}
+
+test "Undo doesn't double a station that Seek has found again with other switches" {
+  set_time_limit(120s)
+  tab = open_still()
+  seek(tab)
+  tab.click("Turn all on")
+  scramble(tab)
+  tab.click("Forget Station 1")
+  tab.hover("Undo")
+  tab.click("Seek")
+  wait(6s)
+  tab.click("Undo")
+  expect station_count(tab) == 2 and tab.is_visible("Seek has already found that station again.")
+}
+
+// An offset leaves the name that a table's stations are stored under.
+test "Undo keeps a station that an offset has barred meanwhile" {
+  set_time_limit(120s)
+  tab = open_shells_of_all_ages()
+  before = cards(tab)
+  offset = each(-5.0, 100.0)
+  tab.click("Forget Station 2")
+  edit_to(tab, with_weights((_, weight) => (weight + offset).to_fixed(2)))
+  tab.click("Undo")
+  expect station_count(tab) == 1 and text_of(tab, "#hidden, #barred").starts_with("1 station isn't")
+  edit_to(tab, lines_of(shells_of_all_ages(1)))
+  expect cards(tab) == before
+}
 
 fn touch_up_as_kinds(tab: BrowserTab) {
   name_station(tab, "Station 1", "Kinds")

@@ -1,6 +1,8 @@
 import test_tabs { BrowserTab, css, open_blank_tab, wait }
 import ./helpers { five_shells }
-import ./page_helpers { dial_settings, open_still, paste_table, picture_on, plot, scramble, settle, switched_on, text_of }
+import ./page_helpers {
+  dial_settings, open_still, paste_table, picture_on, plot, scramble, settle, switched_on, text_of,
+}
 
 with test_tabs
 

@@ -1,7 +1,9 @@
 import random
 import test_tabs { BrowserTab, css, open_tab, wait }
 import ./helpers { bell_rows, csv_of, with_stripes }
-import ./page_helpers { open_still, paste_table, scores, scramble, seek, station_count, strength, text_of, tune_to }
+import ./page_helpers {
+  open_still, paste_table, scores, scramble, seek, station_count, strength, text_of, tune_to,
+}
 
 with test_tabs
 

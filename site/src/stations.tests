@@ -1,7 +1,5 @@
-import test_tabs { css, wait }
-import ./page_helpers {
-  cards, name_station, open_still, scramble, seek, station_count, switched_on, text_of,
-}
+import test_tabs { wait }
+import ./page_helpers { cards, name_station, open_still, seek, station_count, switched_on, text_of }
 
 with test_tabs
 
@@ -32,30 +30,6 @@ test "a blank name is refused" {
   expect tab.value("Name of Station 1") == "Station 1"
 }
 
-test "a forgotten station can be brought back" {
-  set_time_limit(120s)
-  tab = open_still()
-  seek(tab)
-  tab.click("Forget Station 1")
-  expect station_count(tab) == 1 and not tab.is_visible("Tune to Station 1")
-  tab.click("Undo")
-  expect station_count(tab) == 2 and tab.is_visible("Tune to Station 1")
-}
-
-test "Undo doesn't double a station that Seek has found again" {
-  set_time_limit(120s)
-  tab = open_still()
-  seek(tab)
-  scramble(tab)
-  tab.click("Forget Station 1")
-  tab.hover("Undo")
-  tab.click("Seek")
-  wait(6s)
-  tab.click("Undo")
-  expect station_count(tab) == 2
-  expect tab.is_visible("Seek has already found that station again.")
-}
-
 test "Seek still works when the browser's storage is full" {
   set_time_limit(120s)
   tab = open_still()
@@ -78,18 +52,6 @@ test "saving one table's stations leaves another's alone" {
   expect text_of(tab, ".recipe") == cheeses and station_count(tab) == 2
 }
 
-test "Undo gives a station back to its own table, though another has been opened" {
-  set_time_limit(120s)
-  tab = open_still()
-  seek(tab)
-  tab.click("Forget Station 1")
-  tab.click("Cheeses")
-  tab.click("Undo")
-  expect station_count(tab) == 0
-  tab.click("Seashells")
-  expect station_count(tab) == 2 and tab.is_visible("Tune to Station 1")
-}
-
 test "stations from before there were switches open with theirs all off" {
   set_time_limit(120s)
   tab = open_still()
@@ -103,4 +65,18 @@ test "stations from before there were switches open with theirs all off" {
   expect cards(tab) == before and tab.is_visible("Turn all off")
   tab.click("Tune to Station 1")
   expect switched_on(tab) == ""
+}
+
+test "opening another table ends a search, and each table has its own stations" {
+  set_time_limit(120s)
+  tab = open_still()
+  seek(tab)
+  tab.click("Buttons")
+  tab.click("Seek")
+  wait(600ms)
+  tab.click("Cheeses")
+  wait(5s)
+  expect station_count(tab) == 0
+  tab.click("Seashells")
+  expect station_count(tab) == 2
 }

@@ -1,7 +1,13 @@
 // Keeping a view of one's own as a station.
 import test_tabs { BrowserTab, css, wait }
-import ./helpers { bell_rows, csv_of, five_shells, lines_of, mended_seashells, seashells, striped_rows }
-import ./page_helpers { card_parts, cards, dial_settings, edit_to, mend, name_station, nudge, open_still, paste_table, picture_on, plot, scores, scramble, seek, settle, station_count, strength, switched_on, text_of, thumbnail, tune_to, undo }
+import ./helpers {
+  bell_rows, csv_of, five_shells, lines_of, mended_seashells, seashells, striped_rows,
+}
+import ./page_helpers {
+  card_parts, cards, dial_settings, edit_to, mend, name_station, nudge, open_still, paste_table,
+  picture_on, plot, scores, scramble, seek, settle, station_count, strength, switched_on, text_of,
+  thumbnail, tune_to, undo,
+}
 
 with test_tabs
 
