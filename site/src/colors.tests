@@ -1,5 +1,5 @@
 import random
-import test_tabs { css }
+import test_tabs { BrowserTab, css, role }
 import ./helpers { bell_rows, csv_of, haze_rows, lines_of, seashells }
 import ./page_helpers {
   edit_to, open_still, paste_table, scramble, seek, station_count, text_of, tune_to,
@@ -77,4 +77,56 @@ test "a small group with its own clump is sorted from the rest" {
   paste_table(tab, lines.join("\n"))
   seek(tab)
   expect text_of(tab, "article:last-of-type .sorts") == "Sorts the dots by Kind"
+}
+
+fn color_choice(tab: BrowserTab) -> Text {
+  text_of(tab, "select option[value='{tab.value("Color by")}']")
+}
+
+test "the colors follow a renamed column, and go with a deleted one" {
+  tab = open_still()
+  tab.type("Color by", "By Season")
+  renamed = lines_of(seashells().replace("Season", "Found in"))
+  edit_to(tab, renamed)
+  expect color_choice(tab) == "By Found in"
+  expect text_of(tab, ".key li") == "Autumn | Spring | Summer | Winter"
+  edit_to(tab, renamed.map(line => {
+    cells = line.split(',').list()
+    (cells[..2] + cells[3..]).join(",")
+  }))
+
+  expect color_choice(tab) == "As stations come in"
+}
+
+test "eight groups get colors, a blank one among them, and nine don't" {
+  tab = open_still()
+  kinds = ["A", "A", "B", "C", "D", "E", "F", "G", "", "A"]
+  var lines: List<Text> = ["Kind,a,b,c"]
+  for n in 1..=10 { lines.push("{kinds[n - 1]},{n},{n * n},{n % 3}") }
+  paste_table(tab, lines.join("\n"))
+  tab.type("Color by", "By Kind")
+  expect text_of(tab, ".key li") == "(blank) | A | B | C | D | E | F | G"
+  expect tab.is_visible(role(:region, "Color"))
+  lines[10] = lines[10].replace("A", "H")
+  edit_to(tab, lines)
+  expect tab.is_visible("10 dots, 0 rows skipped") and not tab.is_visible(role(:region, "Color"))
+}
+
+test "words that only one row has don't stop a station from sorting by their column" {
+  set_time_limit(120s)
+  var lines: List<Text> = ["Kind,a,b,c"]
+  for n in 1..=20 {
+    kind = match n {
+      1..=7 => "Whelk"
+      11..=17 => "Cockle"
+      else => "Odd{Char(u8(64 + n))}"
+    }
+
+    lines.push("{kind},{if n > 10 { n + 100 } else { n }},{n * n % 11},{n * n % 7}")
+  }
+
+  tab = open_still()
+  paste_table(tab, lines.join("\n"))
+  seek(tab)
+  expect text_of(tab, "article[aria-label='Station 1'] .sorts") == "Sorts the dots by Kind"
 }

@@ -398,3 +398,25 @@ test "a column with a number in half of the rows starts out measured" {
   tab.paste(css("main"), one_note.cut_last('\n').0.replace("13,", "13,1 chip"))
   expect text_of(tab, "#preview") == "2 dots, 2 rows skipped." and tab.is_checked("Notes")
 }
+
+test "with no names, a table has as many columns as most of its rows have cells" {
+  tab = open_still()
+  tab.paste(css("main"), """
+    Whelk,41,26,11,7
+    Conch,44,27,13,7
+    Murex,39,24,10,7,worn
+    Cockle,30,28,8,7
+    Limpet,25,20
+    """)
+  expect text_of(tab, "#preview") == "3 dots, 2 rows skipped." and not tab.is_checked(has_names)
+  expect text_of(tab, "dialog fieldset label")
+    == "Column 1 (words) | Column 2 | Column 3 | Column 4 | Column 5 (never varies)"
+  expect skipped_rows(tab) == [
+    "3",
+    "It has 6 cells, and the table has 5 columns.",
+    "Murex, 39, 24, 10, 7, worn",
+    "5",
+    "Column 4 is missing. Column 5 is missing.",
+    "Limpet, 25, 20",
+  ]
+}

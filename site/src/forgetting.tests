@@ -84,6 +84,19 @@ test "Undo keeps a station that an offset has barred meanwhile" {
   expect cards(tab) == before
 }
 
+test "Undo gives a station back to a sample, and to an edit of it that was made meanwhile" {
+  set_time_limit(120s)
+  tab = open_still()
+  seek(tab)
+  tab.click("Forget Station 1")
+  mend(tab)
+  expect shown_names(tab) == ["Station 2"]
+  tab.click("Undo")
+  expect shown_names(tab) == ["Station 1", "Station 2"]
+  tab.click("Seashells")
+  expect shown_names(tab) == ["Station 1", "Station 2"]
+}
+
 fn touch_up_as_kinds(tab: BrowserTab) {
   name_station(tab, "Station 1", "Kinds")
   tune_to(tab, "Kinds")
@@ -239,4 +252,26 @@ test "a station that's forgotten on a sample and found again there doesn't hide 
   paste_table(tab, mended_seashells())
   expect shown_names(tab).sorted() == ["Kinds", "Station 2"]
   expect text_of(tab, "#hidden").starts_with("1 station isn't shown.")
+}
+
+// README.md gives this as a limit.
+test "your stations hide the sample's like ones, until your table is pasted after another" {
+  set_time_limit(120s)
+  tab = open_still()
+  mend(tab)
+  scramble(tab)
+  seek(tab)
+  for number in 1..=2 { name_station(tab, "Station {number}", "Mine {number}") }
+  tab.click("Seashells")
+  scramble(tab)
+  seek(tab)
+  paste_table(tab, mended_seashells())
+  expect shown_names(tab) == ["Mine 2", "Mine 1"]
+  paste_table(tab, five_shells)
+  tab.click("Seashells")
+  paste_table(tab, mended_seashells())
+  expect shown_names(tab) == ["Station 2", "Station 1"]
+  expect text_of(tab, "#hidden").starts_with("2 stations aren't shown.")
+  for number in 1..=2 { tab.click("Forget Station {number}") }
+  expect shown_names(tab) == ["Mine 2", "Mine 1"] and text_of(tab, "#hidden") == ""
 }

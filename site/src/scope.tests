@@ -189,6 +189,24 @@ test "each arrow key reaches every dot, in order" {
   expect places == places.sorted()
 }
 
+test "with Shift, an arrow key passes twenty dots, and stops at the last" {
+  tab = open_still()
+  paste_table(
+    tab,
+    "a,b,c\n" + List.filled_by(50, i => "{i + 1},{(i + 1) % 7},{(i + 1) % 5}").join("\n"),
+  )
+  tab.type("a, across", "90")
+  settle()
+  tab.focus("Seek")
+  tab.press("shift+tab")
+  for (key, line) in [
+    ("right", 2), ("shift+right", 22), ("shift+right", 42), ("shift+right", 51), ("shift+left", 31),
+  ] {
+    tab.press(key)
+    expect text_of(tab, ".label h2") == "Line {line}"
+  }
+}
+
 // With Length across and Width up, Whelk is the only dot at about this height. It's where its
 // 40 puts it, or by ratio in the very middle. This gives how far left of there it's drawn.
 fn whelk_offset(tab: BrowserTab) -> Int {

@@ -2,8 +2,8 @@
 // converted.
 import test_tabs { BrowserTab, css, role, wait }
 import ./helpers {
-  bell_rows, csv_of, five_shells, lines_of, ribbed_shells, shells_of_all_ages, striped_rows,
-  with_weights,
+  bell_rows, csv_of, five_shells, lines_of, ribbed_shells, seashells, shells_of_all_ages,
+  striped_rows, with_weights,
 }
 import ./page_helpers {
   cards, dial_settings, edit_to, mend, name_station, open_shells_of_all_ages, open_still,
@@ -335,4 +335,22 @@ test "a station whose column is barred is hidden and counted, and returns as it 
   expect switched_on(tab) == all_but_weight
   tune_to(tab, "Species")
   expect switched_on(tab) == all_five
+}
+
+test "two stations whose column is barred get one message, and return as they were" {
+  set_time_limit(120s)
+  tab = open_still()
+  tab.click("Turn all on")
+  seek(tab)
+  expect station_count(tab) == 2
+  before = cards(tab)
+  var lines = lines_of(seashells())
+  expect lines[1].contains(",45.8,")
+  lines[1] = lines[1].replace(",45.8,", ",0,")
+  edit_to(tab, lines)
+  expect station_count(tab) == 0
+  expect text_of(tab, "#hidden, #barred")
+    == "2 stations aren't shown, since each has a column by ratio that can't be. Length (mm): line 2 has zero or less."
+  edit_to(tab, lines_of(seashells()))
+  expect cards(tab) == before and text_of(tab, "#hidden, #barred") == ""
 }

@@ -441,6 +441,21 @@ test "Undo doesn't bring back a station that has been forgotten" {
   expect station_count(tab) == 1 and text_of(tab, "#report") == "Kinds has been forgotten."
 }
 
+test "a touch-up can be undone on a station that was forgotten and brought back" {
+  set_time_limit(120s)
+  tab = open_still()
+  seek(tab)
+  mend(tab)
+  for label in ["Forget Station 1", "Undo"] { tab.click(label) }
+  tune_to(tab, "Station 1")
+  before = cards(tab)
+  nudge(tab)
+  tab.click(keep)
+  expect cards(tab) != before
+  undo(tab, 1)
+  expect text_of(tab, "#report") == "Station 1 has its former view again." and cards(tab) == before
+}
+
 test "a forgotten station doesn't come back over one that has been moved to its view" {
   set_time_limit(120s)
   tab = open_kinds()
