@@ -2,10 +2,10 @@
 import big { Integer }
 import math { tau }
 import random { Rng }
-import ./band { Find }
 import ./cloud { Cloud }
 import ./clouds { Clouds }
 import ./dataset { Dataset }
+import ./find { Find }
 import ./plane { Plane }
 import ./samples { Sample }
 import ./source { Source }

@@ -1,6 +1,6 @@
 // What the Seek button does: it hunts, flies to what it found, saves that, and hunts again.
 import worker
-import ./band { Find }
+import ./find { Find }
 import ./hunt
 import ./plane { Plane }
 import ./signal

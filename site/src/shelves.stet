@@ -1,7 +1,7 @@
 // How stations are stored. Each sample has a shelf of them, and so does each state of the person's
 // own table.
 import json { Json }
-import ./band { Find }
+import ./find { Find }
 import ./samples { Sample }
 
 // A table of one's own is known by its cloud's fingerprint.

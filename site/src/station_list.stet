@@ -2,8 +2,9 @@
 import browser
 import icons { Icon }
 import router
-import ./band { Find, Station }
+import ./band { Station }
 import ./colors
+import ./find { Find }
 import ./paint
 import ./plane { Axis, Plane }
 import ./recipe

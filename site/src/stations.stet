@@ -1,8 +1,9 @@
 // The open table's stations, which are kept in the browser.
 import storage
 import widgets/toasts
-import ./band { Band, Find, Objection, Station, Verdict }
+import ./band { Band, Objection, Station, Verdict }
 import ./clouds { Clouds }
+import ./find { Find, merged, undone }
 import ./kinship { Kinship }
 import ./seeker
 import ./shelves { Filed, Home, Shelves }
@@ -81,7 +82,7 @@ fn undo_touch_up(kept: Find, touched_at: Home, formers: Filed, hidden: [Find]) {
     return
   }
 
-  finds = band.undone(@shelf, formers.get(@home.key()) else [], kept.touch_up)
+  finds = undone(@shelf, formers.get(@home.key()) else [], kept.touch_up)
   former: read Find? = finds.first_where(find => find.id == kept.id)
   if former is some(find) and @band.shows(find.id) {
     alike = Band(clouds_for(@shelf + [find]), @shelf).too_like(find)
@@ -92,7 +93,7 @@ fn undo_touch_up(kept: Find, touched_at: Home, formers: Filed, hidden: [Find]) {
   }
 
   for key, copies in formers {
-    shelve(key, band.undone(@shelves.under(key), copies, kept.touch_up))
+    shelve(key, undone(@shelves.under(key), copies, kept.touch_up))
   }
 
   seeker.note("{former?.name else kept.name} has its former view again.")
@@ -136,7 +137,7 @@ pub action forget(id: Int) {
     // and at once if this is an edit of it.
     shelve(forgotten_at.key(), @shelves.under(forgotten_at.key()) + [forgotten])
     if kinship.between(table, tuner.table) is some(kin) {
-      shelve(@home.key(), band.merged(@shelf, carried([forgotten], kin)))
+      shelve(@home.key(), merged(@shelf, carried([forgotten], kin)))
     }
 
     return
@@ -172,13 +173,13 @@ pub fn hand_on(from: [(Home, Kinship)], to: Home) {
   handed = carried_from(@shelves.finds, from)
   key = to.key()
   for _, edit formers in @undoable {
-    formers[key] = band.merged(carried_from(formers, from), formers.get(key) else [])
+    formers[key] = merged(carried_from(formers, from), formers.get(key) else [])
   }
 
   if handed.is_empty() and @shelves.under(key).is_empty() { return }
   waiting = if from.is_empty() { @shelves.under(key) } else { @shelves.waiting_at(to) }
   own = carried_from(@shelves.finds, from.filter(((earlier, _)) => earlier is :own(_))) + waiting
-  finds = band.merged(handed, waiting).sorted_by(find => own.all(other => other.id != find.id))
+  finds = merged(handed, waiting).sorted_by(find => own.all(other => other.id != find.id))
   change(it => it.stock(to, finds))
 }
 

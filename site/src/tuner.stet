@@ -1,10 +1,10 @@
 // The table that's open, its switches, the angle that it's seen from, and how that angle is moving.
 import math
 import random
-import ./band { Find }
 import ./cloud { Cloud }
 import ./clouds { Clouds }
 import ./dataset { Dataset }
+import ./find { Find }
 import ./kinship { Kinship }
 import ./plane { Axis, Plane }
 import ./ratio { Switches }
