@@ -1,5 +1,10 @@
 // The stations that have been saved for one table. Whatever a search proposes, and whatever was in
 // the browser's storage, it gets onto the band only through `admit`.
+//
+// A find gets these checks, in this order, and the first that it fails is the reason that's given.
+//   From Seek (`judge`):          switches, repeat, likeness, score
+//   From storage (`judge`):       switches, likeness, score
+//   A touch-up (`objection_to`):  score, likeness. Its switches are showing, so they're allowed.
 import ./cloud { Cloud }
 import ./clouds { Clouds }
 import ./find { Find }
@@ -8,6 +13,11 @@ import ./plane { Plane }
 import ./signal { Score, score }
 
 pub data Station { find: Find, cloud: Frozen<Cloud>, score: Score, start_score: Score }
+
+fn Station.beats_start(self) -> Bool { @score > @start_score }
+
+// A find that comes back through an edit or an Undo is from storage too.
+pub type Origin = seek | storage
 
 pub type Verdict = saved | no_better | already_saved | barred
 
@@ -84,7 +94,7 @@ pub fn Band.new(clouds: Clouds, finds: [Find]) -> Band {
     prove if keep_the_rules(finds, at, clouds) { not band.has(find.id) and band.would_keep(find) }
 
     if not find.fits(clouds) or band.has(find.id) { continue }
-    if band.admit(find) != :saved { band.hidden.push(find) }
+    if band.admit(find, :storage) != :saved { band.hidden.push(find) }
   }
 
   band
@@ -115,46 +125,45 @@ spec fn keep_the_rules(finds: [Find], last: Int, clouds: Clouds) -> Bool {
   every at in 0..finds.size { at > last or belongs_after(finds[..at], finds[at], clouds) }
 }
 
-// What would become of a view that Seek offered.
-pub fn Band.judge(self, view: Plane, start: Plane, by_ratio: [Int]) -> Verdict {
-  if not @clouds.allow(by_ratio) { return :barred }
-  if @is_repeated_by(view, by_ratio) { return :already_saved }
-  @judge_as_station(view, start, by_ratio)
+// What would become of a find if it were put after the last station.
+pub fn Band.judge(self, find: Find, origin: Origin) -> Verdict {
+  if not @clouds.allow(find.by_ratio) { return :barred }
+  if origin == :seek and @is_repeated_by(find) { return :already_saved }
+  if @stations.any(station => @are_alike(station.find, find)) { return :already_saved }
+  if @scored(find).beats_start() { :saved } else { :no_better }
 }
 
-// Seek's way onto the band. It's stricter than the way back for a station that was saved before.
-pub fn Band.offer(edit self, find: Find) -> Verdict {
+pub fn Band.admit(edit self, find: Find, origin: Origin) -> Verdict {
   claim (result == :saved)
-    == ((old self).would_keep(find) and not (old self).is_repeated_by(find.plane, find.by_ratio))
+    == ((old self).would_keep(find) and not (origin == :seek and (old self).is_repeated_by(find)))
   claim if result == :saved { @is_one_more_than(old self, find) } else { identical(self, old self) }
 
-  if not @clouds.allow(find.by_ratio) { return :barred }
-  if @is_repeated_by(find.plane, find.by_ratio) { :already_saved } else { @admit(find) }
-}
-
-fn Band.is_repeated_by(self, view: Plane, by_ratio: [Int]) -> Bool {
-  saved = @stations.map(station => @clouds.in_both(station.find.plane, station.find.by_ratio))
-  repeats_any(@clouds.both.value, @clouds.in_both(view, by_ratio), saved, @clouds.dials())
-}
-
-fn Band.admit(edit self, find: Find) -> Verdict {
-  claim (result == :saved) == (old self).would_keep(find)
-  claim if result == :saved { @is_one_more_than(old self, find) } else { identical(self, old self) }
-
-  if not @clouds.allow(find.by_ratio) { return :barred }
-  verdict = @judge_as_station(find.plane, find.start, find.by_ratio)
-  if verdict == :saved {
-    cloud = @clouds.by(find.by_ratio)
-    @stations.push(Station {
-      find,
-      score: score(cloud.value, find.plane),
-      start_score: score(cloud.value, find.start),
-      cloud,
-    })
-  }
-
+  verdict = @judge(find, origin)
+  if verdict == :saved { @stations.push(@scored(find)) }
   verdict
 }
+
+fn Band.scored(self, find: Find) -> Station {
+  cloud = @clouds.by(find.by_ratio)
+  Station {
+    find,
+    score: score(cloud.value, find.plane),
+    start_score: score(cloud.value, find.start),
+    cloud,
+  }
+}
+
+// The order can matter, so `earlier` has to be the one that comes first on the band.
+fn Band.are_alike(self, earlier: Find, later: Find) -> Bool {
+  not differ(@clouds.both.value, @angle_in_both(earlier), @angle_in_both(later))
+}
+
+fn Band.is_repeated_by(self, find: Find) -> Bool {
+  saved = @stations.map(station => @angle_in_both(station.find))
+  repeats_any(@clouds.both.value, @angle_in_both(find), saved, @clouds.dials())
+}
+
+fn Band.angle_in_both(self, find: Find) -> Plane { @clouds.in_both(find.plane, find.by_ratio) }
 
 spec fn Band.would_keep(self, find: Find) -> Bool {
   @clouds.allow(find.by_ratio)
@@ -171,17 +180,6 @@ spec fn Band.is_one_more_than(self, before: Band, find: Find) -> Bool {
     and every i, station in before.stations { identical(@stations[i], station) }
 }
 
-fn Band.judge_as_station(self, view: Plane, start: Plane, by_ratio: [Int]) -> Verdict {
-  wide = @clouds.in_both(view, by_ratio)
-  are_all_different = @stations.all(station => {
-    differ(@clouds.both.value, @clouds.in_both(station.find.plane, station.find.by_ratio), wide)
-  })
-
-  if not are_all_different { return :already_saved }
-  cloud = @clouds.by(by_ratio)
-  if score(cloud.value, view) > score(cloud.value, start) { :saved } else { :no_better }
-}
-
 pub type Objection = no_better(start_score: Score) | too_like(name: Text)
 
 // Why a station can't be moved by hand to `moved`, which has its id.
@@ -190,24 +188,20 @@ pub fn Band.objection_to(self, moved: Find) -> Objection? {
   claim (result is none)
     == (moved.beats_start(@clouds) and every at in 0..@stations.size { @is_apart(at, moved) })
 
-  cloud = @clouds.by(moved.by_ratio)
-  start_score = score(cloud.value, moved.start)
-  if score(cloud.value, moved.plane) <= start_score { return :no_better(start_score) }
+  station = @scored(moved)
+  if not station.beats_start() { return :no_better(station.start_score) }
   :too_like((try @too_like(moved).first()).name)
 }
 
-// The other stations that `moved` doesn't differ from. The earlier of each pair is measured first,
-// as it is when they're read from storage.
+// The other stations that `moved` doesn't differ from, in its own place on the band.
 pub fn Band.too_like(self, moved: Find) -> List<Find> {
   claim result.is_empty() == (every at in 0..@stations.size { @is_apart(at, moved) })
 
   place = @place_of(moved.id)
-  wide = @clouds.in_both(moved.plane, moved.by_ratio)
   var alike = List<Find>()
   for at, station in @stations {
-    other = @clouds.in_both(station.find.plane, station.find.by_ratio)
-    if (at < place and not differ(@clouds.both.value, other, wide))
-        or (at > place and not differ(@clouds.both.value, wide, other)) {
+    if (at < place and @are_alike(station.find, moved))
+        or (at > place and @are_alike(moved, station.find)) {
       alike.push(station.find)
     }
   }

@@ -16,12 +16,12 @@ fn plain_band(cloud: Cloud, finds: [Find]) -> Band { Band(Clouds.without_ratios(
 
 test "a find is saved only if it beats its start and is new" {
   var band = plain_band(cloud_of_rows(planted_rows()), [])
-  expect band.offer(find_of(1, ring, ring)) == :no_better
-  expect band.offer(find_of(2, ring, clumps)) == :no_better
-  expect band.offer(find_of(3, ring, static)) == :saved
-  expect band.offer(find_of(4, ring, static)) == :already_saved
-  expect band.offer(find_of(5, facing(1, 0), static)) == :already_saved
-  expect band.offer(find_of(6, clumps, ring)) == :saved
+  expect band.admit(find_of(1, ring, ring), :seek) == :no_better
+  expect band.admit(find_of(2, ring, clumps), :seek) == :no_better
+  expect band.admit(find_of(3, ring, static), :seek) == :saved
+  expect band.admit(find_of(4, ring, static), :seek) == :already_saved
+  expect band.admit(find_of(5, facing(1, 0), static), :seek) == :already_saved
+  expect band.admit(find_of(6, clumps, ring), :seek) == :saved
   expect band.finds().map(find => find.id) == [3, 6]
 }
 
@@ -83,7 +83,7 @@ fn stations_for(gap: Gap, rows: Rows, columns: Columns, seed: Int) -> Int {
   start = facing(2, 3, dimensions: columns)
   for press in 0..3 {
     for peak in hunt.peaks(band.clouds.plain.value, start, band.landmarks([]), press) {
-      _ = band.offer(find_of(band.stations.size, peak, start))
+      _ = band.admit(find_of(band.stations.size, peak, start), :seek)
     }
   }
 
@@ -122,9 +122,9 @@ test "a view that shares a direction is new just if it has a shape of its own, h
     ((banded, 2), (2, 3), Verdict.saved),
   )
   start = facing(4, 5, dimensions: 10)
-  expect band.offer(find_of(1, facing(saved.0, saved.1, dimensions: 10), start)) == :saved
+  expect band.admit(find_of(1, facing(saved.0, saved.1, dimensions: 10), start), :seek) == :saved
   view = facing(offered.0, offered.1, dimensions: 10).spun(F64(spin))
-  expect band.offer(find_of(2, view, start)) == verdict
+  expect band.admit(find_of(2, view, start), :seek) == verdict
 }
 
 test "stations that repeat a gap come back from storage and from Undo, as they were saved" {
@@ -134,7 +134,7 @@ test "stations that repeat a gap come back from storage and from Undo, as they w
     (find_of(1, facing(6, 4, dimensions: 7), start), find_of(2, facing(6, 5, dimensions: 7), start))
   expect plain_band(cloud, [first, second]).stations.size == 2
   var band = plain_band(cloud, [first])
-  expect band.judge(second.plane, start, []) == :already_saved and band.admit(second) == :saved
+  expect band.judge(second, :seek) == :already_saved and band.admit(second, :storage) == :saved
 }
 
 test "a find that fails the rules is hidden and keeps its name, and a damaged one isn't counted" {
@@ -156,8 +156,8 @@ fn find_by_ratio(by_ratio: Switches, id: Int, view: Plane, start: Plane) -> Find
 
 test "a station and its start are scored with its own switches" {
   var band = Band(clouds_of(csv_of("a,b,c,d,e,f", grown_rows())), [])
-  expect band.offer(find_of(1, ring, static)) == :no_better
-  expect band.offer(find_by_ratio(all_six, 2, ring, static)) == :saved
+  expect band.admit(find_of(1, ring, static), :seek) == :no_better
+  expect band.admit(find_by_ratio(all_six, 2, ring, static), :seek) == :saved
   by_hand = cloud_of_rows(planted_rows())
   expect band.stations.map(station => (station.score, station.start_score))
     == [(score(by_hand, ring), score(by_hand, static))]
@@ -178,8 +178,8 @@ test "one angle with other switches is another station just if it's another pict
 test "a gap isn't saved again with other switches" {
   (first, second) = each((all_six[..0], all_six[..5]), (all_six[..5], all_six[..0]))
   var band = Band(clouds_of(csv_of("a,b,c,d,e,Banded", striped_rows(1))), [])
-  expect band.offer(find_by_ratio(first, 1, facing(5, 0), clumps)) == :saved
-  expect band.offer(find_by_ratio(second, 2, facing(5, 1), clumps)) == :already_saved
+  expect band.admit(find_by_ratio(first, 1, facing(5, 0), clumps), :seek) == :saved
+  expect band.admit(find_by_ratio(second, 2, facing(5, 1), clumps), :seek) == :already_saved
 }
 
 test "whatever the hunts offer, and whichever switches each has, two stripes get one station" {
@@ -195,7 +195,7 @@ test "whatever the hunts offer, and whichever switches each has, two stripes get
       band.landmarks(by_ratio),
       press,
     ) {
-      _ = band.offer(find_by_ratio(by_ratio, band.stations.size, peak, clumps))
+      _ = band.admit(find_by_ratio(by_ratio, band.stations.size, peak, clumps), :seek)
     }
   }
 
@@ -213,7 +213,7 @@ test "a find with a column that can't be by ratio is hidden, and one with no suc
   ]
   var band = Band(clouds_of(csv_of("a,b,c,d,e,f", rows)), finds)
   expect band.hidden == finds[..1] and band.finds() == finds[1..2]
-  expect band.offer(find_by_ratio(all_six, 4, clumps, static)) == :barred
+  expect band.admit(find_by_ratio(all_six, 4, clumps, static), :seek) == :barred
 }
 
 // The ring, with its second direction turned so many degrees toward static.
@@ -236,7 +236,7 @@ test "a move isn't held to Seek's test for a repeat" {
     find_of(2, facing(0, 1, dimensions: 7), start),
   ])
   moved = find_of(2, facing(6, 5, dimensions: 7), start)
-  expect band.judge(moved.plane, start, []) == :already_saved and band.objection_to(moved) is none
+  expect band.judge(moved, :seek) == :already_saved and band.objection_to(moved) is none
 }
 
 test "a moved station's start is scored with its new switches" {

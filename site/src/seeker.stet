@@ -45,27 +45,36 @@ action seek() {
   chance = await worker.run(() => hunt.reach_of_chance(cloud)) else hunt.reach_of_chance(cloud)
   for count in 1..=most_stations_a_press {
     peaks = await next_peaks(start)
-    peak = peaks.first_where(view => stations.band.judge(view, start, by_ratio) == :saved) else {
-      if count == 1 { give_up(peaks, start) }
+
+    // Only the one that's saved gets an id and a name.
+    candidates = peaks.map(plane => Find {
+      id: 0,
+      name: "",
+      plane,
+      start: copy start,
+      by_ratio: copy by_ratio,
+    })
+
+    best = candidates.first_where(each => stations.band.judge(each, :seek) == :saved) else {
+      if count == 1 { give_up(candidates, start) }
       return
     }
 
     // After its first find, a press goes on only for those that are well worth having.
-    could_be_chance = signal.score(cloud, peak) <= chance
+    could_be_chance = signal.score(cloud, best.plane) <= chance
     if count > 1
-        and (could_be_chance or not hunt.is_fresh(cloud, peak, stations.band.landmarks(by_ratio))) {
+        and (could_be_chance
+          or not hunt.is_fresh(cloud, best.plane, stations.band.landmarks(by_ratio))) {
       return
     }
 
-    tuner.fly_to(peak)
+    tuner.fly_to(best.plane)
     await until tuner.is_still
     find = Find {
+      ..copy best,
       id: Random.below(1 << 50),
       name: stations.band.free_name(),
-      plane: peak,
-      start: copy start,
       could_be_chance,
-      by_ratio: copy by_ratio,
     }
 
     // Another tab may have saved it during the flight.
@@ -99,9 +108,9 @@ fn next_peaks(start: Plane) -> List<Plane> {
   peaks
 }
 
-fn give_up(peaks: [Plane], start: Plane) {
-  are_all_saved = not peaks.is_empty()
-    and peaks.all(view => stations.band.judge(view, start, tuner.by_ratio) == :already_saved)
+fn give_up(candidates: [Find], start: Plane) {
+  are_all_saved = not candidates.is_empty()
+    and candidates.all(each => stations.band.judge(each, :seek) == :already_saved)
   @report = if are_all_saved {
     :none_new
   } else {

@@ -39,7 +39,7 @@ fn clouds_for(finds: [Find]) -> Clouds {
 
 pub fn offer(find: Find) -> Verdict {
   var larger = copy @band
-  verdict = larger.offer(find)
+  verdict = larger.admit(find, :seek)
   if verdict == :saved { shelve(@home.key(), @shelf + [find]) }
   verdict
 }
