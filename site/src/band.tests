@@ -6,6 +6,7 @@ import ./helpers {
 import ./hunt
 import ./ratio { Switches }
 import ./shadow
+import ./spread
 import ./vector
 
 const ring = facing(0, 1)
@@ -66,7 +67,7 @@ fn Gap.rows(self, count: Size, columns: Size, seed: Int) -> List<List<F64>> {
 
 // Whether most of a row's group can be told from where its dot is.
 fn shows(gap: Gap, cloud: Cloud, view: Plane) -> Bool {
-  dots = shadow.rounded(shadow.picture(cloud, view))
+  dots = spread.evened(shadow.picture(cloud, view))
   groups = cloud_of_rows(List.filled_by(dots.size, row => [F64(gap.group_of(row))])).points
     .map(point => point[0])
   told =

@@ -16,7 +16,7 @@ pub type Cloud {
   // How strongly each column goes with each other one, from -1 to 1.
   correlations: List<Vector>,
   // The step that each column's numbers are rounded to, in spreads.
-  steps: Vector,
+  pub readonly steps: Vector,
 }
 
 pub fn Cloud.new(rows: Size, columns: [List<Integer>]) -> Cloud {
@@ -94,17 +94,6 @@ pub fn Cloud.covariance(self, a: [F64], b: [F64]) -> F64 {
 
 pub fn Cloud.covariance_with(self, column: Int, direction: [F64]) -> F64 {
   dot(@correlations[column], direction)
-}
-
-// One step of rounding, in a direction that mixes the columns. A yes-or-no column's step is mostly
-// not rounding, and a trace of it mustn't drown the others.
-pub fn Cloud.step_along(self, direction: [F64]) -> F64 {
-  var squares = 0.0
-  for column, step in @steps {
-    squares += (direction[column] * min(step, widest_rounding)).powi(2)
-  }
-
-  squares.sqrt()
 }
 
 // For a cloud whose second half is the logarithms of its first. Those weren't rounded to steps of

@@ -1,6 +1,7 @@
 import random
 import ./helpers { clouds_of, five_shells, switches_of }
-import ./shadow { Point }
+import ./point { Point }
+import ./shadow
 
 fn are_near(a: [Point], b: [Point]) -> Bool {
   a.size == b.size and List.filled_by(a.size, at => a[at].distance_to(b[at])).all(gap => gap < 1e-7)

@@ -1,6 +1,6 @@
 // Sorts the dots into groups by a column that isn't measured, such as their species.
 import ./dataset { Dataset }
-import ./shadow { Point }
+import ./point { Point }
 
 // More colors than this can't be told apart.
 pub const most_groups = 8

@@ -1,5 +1,6 @@
 import random
 import ./helpers { facing, table_of }
+import ./shadow
 
 const stones = """
   Name,Kind,Beach,Finder,a,b,c

@@ -4,8 +4,11 @@ import random
 import ./cloud { Cloud }
 import ./clouds { Clouds }
 import ./plane { Plane }
-import ./shadow { Point }
+import ./point { Point }
+import ./shadow
 import ./signal
+import ./spread { evened }
+import ./thinness
 import ./vector { Vector }
 
 // Two pictures that share one axis, and have nothing else in common, are 0.5 alike.
@@ -102,9 +105,7 @@ fn few_of(cloud: Cloud) -> Cloud {
   cloud.thinned(most_dots, edit rng)
 }
 
-fn on_screen(cloud: Cloud, view: Plane) -> List<Point> {
-  shadow.rounded(shadow.picture(cloud, view))
-}
+fn on_screen(cloud: Cloud, view: Plane) -> List<Point> { evened(shadow.picture(cloud, view)) }
 
 // How much of `values` can be predicted from where the dots are. Both have a spread of 1.
 fn predicted(values: [F64], dots: [Point]) -> F64 {
@@ -128,7 +129,7 @@ pub fn unrelated(cloud: Cloud, directions: [Vector]) -> List<Vector> {
     }
 
     spread = max(cloud.covariance(rest, rest), 0.0).sqrt()
-    if spread > 1e-6 and spread > shadow.rounding_along(cloud, rest) {
+    if spread > 1e-6 and spread > thinness.rounding_along(cloud, rest) {
       found.push(vector.scaled(rest, 1.0 / spread))
     }
   }

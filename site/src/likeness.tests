@@ -1,6 +1,5 @@
 import random
 import ./helpers { cloud_of_rows, clouds_of, csv_of, facing, grown_rows, planted_rows, switches_of }
-import ./shadow { Point }
 
 test "a view doesn't differ from itself, spun, mirrored or nudged" (seed: Int, spin: u8) {
   var rng = random.new(seed)

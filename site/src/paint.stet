@@ -3,8 +3,8 @@ import browser
 import math { tau }
 import ./grouping { Grouping }
 import ./plane { Plane }
+import ./point { Point }
 import ./rim
-import ./shadow { Point }
 import ./vector { Vector }
 
 // The canvas is this many pixels each way, and the style sheet scales it to fit.

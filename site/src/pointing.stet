@@ -4,7 +4,7 @@ import math
 import extra/gestures
 import ./grip { Grip }
 import ./paint
-import ./shadow { Point }
+import ./point { Point }
 import ./tuner
 
 // How near the pointer has to be to a dot, where the picture's radius is 1.
@@ -49,10 +49,10 @@ pub fn press_key(event: KeyEvent) {
   if event.ctrl or event.alt or event.meta { return }
   steps = if event.shift { stride } else { 1 }
   @pinned = match event.key {
-    "ArrowRight" => shadow.step_among(tuner.dots, @chosen, steps, dot => dot.x)
-    "ArrowLeft" => shadow.step_among(tuner.dots, @chosen, -steps, dot => dot.x)
-    "ArrowUp" => shadow.step_among(tuner.dots, @chosen, steps, dot => dot.y)
-    "ArrowDown" => shadow.step_among(tuner.dots, @chosen, -steps, dot => dot.y)
+    "ArrowRight" => point.step_among(tuner.dots, @chosen, steps, dot => dot.x)
+    "ArrowLeft" => point.step_among(tuner.dots, @chosen, -steps, dot => dot.x)
+    "ArrowUp" => point.step_among(tuner.dots, @chosen, steps, dot => dot.y)
+    "ArrowDown" => point.step_among(tuner.dots, @chosen, -steps, dot => dot.y)
     "Escape" => none
     else => return
   }
@@ -81,11 +81,11 @@ fn drag(spot: Point, right: F64, up: F64) {
 }
 
 fn grip_near(spot: Point) -> Grip? {
-  grip.on(tuner.cloud.points[try shadow.nearest(tuner.dots, spot)], tuner.angle)
+  grip.on(tuner.cloud.points[try point.nearest(tuner.dots, spot)], tuner.angle)
 }
 
 fn dot_at(spot: Point) -> Int? {
-  dot = try shadow.nearest(tuner.dots, spot)
+  dot = try point.nearest(tuner.dots, spot)
   if tuner.dots[dot].distance_to(spot) <= near { dot } else { none }
 }
 

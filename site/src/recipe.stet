@@ -2,6 +2,8 @@
 import ./cloud { Cloud }
 import ./plane { Axis, Plane }
 import ./shadow
+import ./spread { spread_of }
+import ./thinness
 import ./vector
 
 // A column that makes less of the picture than this is counted among "the rest".
@@ -43,8 +45,8 @@ pub fn terms(view: Plane, axis: Axis, names: [Text], by_ratio: [Int] = []) -> Li
 // So one shape comes out the same way up, wherever the search came at it from.
 pub fn tidied(cloud: Cloud, view: Plane) -> Plane {
   // A degree's slant would hide what's in a thin shadow, so those spins start from dead level.
-  spread = shadow.spread_of(shadow.cast(cloud, view))
-  first = if spread.is_thin() { spread.tilt() } else { 0.0 }
+  spread = spread_of(shadow.cast(cloud, view))
+  first = if thinness.is_thin(spread) { spread.tilt() } else { 0.0 }
   spins = List.filled_by(45, step => view.spun(first + F64(2 * step).to_radians()))
   best =
     spins.max_by(spun => simplicity(spun) - 2.0 * slant(cloud, spun)) else panic("there are spins")
@@ -73,7 +75,7 @@ fn simplicity(view: Plane) -> F64 {
 
 // How far the picture is from round toward a diagonal line, from 0 to 1.
 fn slant(cloud: Cloud, view: Plane) -> F64 {
-  spread = shadow.spread_of(shadow.cast(cloud, view))
+  spread = spread_of(shadow.cast(cloud, view))
   spread.xy * spread.xy / max(spread.xx * spread.yy, 1e-12)
 }
 

@@ -6,7 +6,10 @@
 import math { tau }
 import ./cloud { Cloud }
 import ./plane { Plane }
-import ./shadow { Point }
+import ./point { Point }
+import ./shadow
+import ./spread { Evener, spread_of }
+import ./thinness
 
 // The dots are counted in a square grid, whose cells are measured in spreads.
 const grid_size = 30
@@ -22,14 +25,14 @@ pub fn score(cloud: Cloud, plane: Plane) -> Score {
 // The score before it's rounded, from 0 for static toward 1.
 pub fn clarity(cloud: Cloud, plane: Plane) -> F64 {
   points = shadow.cast(cloud, plane)
-  spread = shadow.spread_of(points)
+  spread = spread_of(points)
 
   // Columns that repeat one another cast a thin line, which is no discovery.
-  solidity = shadow.solidity(cloud, plane, spread)
+  solidity = thinness.solidity(cloud, plane, spread)
   if solidity == 0.0 { return 0.0 }
 
   blur = blur_for(points.size)
-  density = blurred(counted(points, spread.rounder()), blur)
+  density = blurred(counted(points, spread.evener()), blur)
   haze = 1.0 + (tau * (1.0 + blur * blur)).ln()
 
   // Even a true haze is a little lumpy, and more so with few dots. Most of that is taken off.
@@ -42,7 +45,7 @@ pub fn clarity(cloud: Cloud, plane: Plane) -> F64 {
 // shortfall in entropy of each upright slice, so a ring has some and upright stripes have none.
 pub fn shape_upward(points: [Point]) -> F64 {
   blur = blur_for(points.size)
-  density = blurred(counted(points, shadow.spread_of(points).rounder()), blur)
+  density = blurred(counted(points, spread_of(points).evener()), blur)
   var slices = List.filled(grid_size, 0.0)
   for cell, amount in density { slices[cell % grid_size] += amount }
   haze = (1.0 + (tau * (1.0 + blur * blur)).ln()) / 2.0
@@ -53,11 +56,11 @@ pub fn shape_upward(points: [Point]) -> F64 {
 fn blur_for(dots: Size) -> F64 { 0.7 * F64(dots).pow(-0.2) }
 
 // Each dot is shared among the four cells round it, so the score changes smoothly as it moves.
-fn counted(points: [Point], rounder: shadow.Rounder) -> List<F64> {
+fn counted(points: [Point], evener: Evener) -> List<F64> {
   var grid = List.filled(grid_size * grid_size, 0.0)
   for point in points {
-    rounded = rounder.apply(point)
-    (x, y) = (grid_position(rounded.x), grid_position(rounded.y))
+    evened = evener.apply(point)
+    (x, y) = (grid_position(evened.x), grid_position(evened.y))
     (column, row) = (x.to_int_clamped(0, grid_size - 2), y.to_int_clamped(0, grid_size - 2))
     (right, above) = (x - F64(column), y - F64(row))
     corner = row * grid_size + column

@@ -7,9 +7,10 @@ import ./dataset { Dataset }
 import ./find { Find }
 import ./kinship { Kinship }
 import ./plane { Axis, Plane }
+import ./point { Point }
 import ./ratio { Switches }
 import ./seeker
-import ./shadow { Point }
+import ./shadow
 import ./signal
 import ./stations
 import ./switches

@@ -1,17 +1,34 @@
 // Views between columns that nearly copy each other.
 import random { Rng }
 import test_tabs { BrowserTab, css }
-import ./cloud { Cloud }
-import ./helpers { clouds_of }
+import ./helpers { cloud_of_columns, clouds_of }
 import ./hunt
 import ./likeness
 import ./page_helpers {
   edit_to, open_still, paste_table, picture_on, scores, seek, settle, station_count, strength,
   text_of,
 }
-import ./plane { Plane }
 import ./shadow
 import ./signal
+
+const difference = [0.5.sqrt(), -(0.5.sqrt())]
+
+// The two columns are the same, and each goes from 0 to 999 in steps of 1.
+test "a thin shadow counts for nothing up to one step, and in full from two" {
+  column = List.filled_by(1000, n => n)
+  cloud = cloud_of_columns([column, column])
+  step = cloud.points[1][0] - cloud.points[0][0]
+  for (steps, counts) in [(0.3, 0.0), (1.0, 0.0), (1.5, 0.5), (2.0, 1.0), (6.0, 1.0)] {
+    expect (solidity_along(cloud, difference, steps * step) - counts).abs() < 1e-6
+  }
+}
+
+test "a shadow that's 6% of a spread thick counts in full, however coarse the steps are" {
+  cloud = cloud_of_columns([[0, 1, 0, 1], [0, 1, 0, 1]])
+  for (thickness, counts) in [(0.03, 0.0), (0.045, 0.5), (0.06, 1.0)] {
+    expect (solidity_along(cloud, difference, thickness) - counts).abs() < 1e-6
+  }
+}
 
 fn bell(mean: F64, spread: F64, edit rng: Rng) -> F64 { mean + spread * rng.normal() }
 
@@ -79,7 +96,7 @@ type Places = Int where 0 <= it <= 4
 
 // In steps of the last decimal place.
 type Gap = Int where 12 <= it <= 500
-type Spread = Int where 1000 <= it <= 40_000
+type Deviation = Int where 1000 <= it <= 40_000
 
 // The first column less the second is across, and the third is up.
 fn difference_in(text: Str, by_ratio: [Int]) -> (Cloud, Plane) {
@@ -91,7 +108,7 @@ test "a gap of many steps of rounding shows and counts, however alike its two co
   rows: Rows,
   places: Places,
   gap: Gap,
-  spread: Spread,
+  spread: Deviation,
   has_yes_or_no: Bool,
   seed: Int,
 ) {
