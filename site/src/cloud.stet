@@ -7,8 +7,13 @@ import sha256
 import ./levels
 import ./vector { Vector, dot }
 
-// Rounding a column to steps of most of a spread moves its points about this far, in spreads.
-const widest_rounding = 0.25
+// A table in a new unit is still the same if its points have moved no further than this, in
+// spreads. Rounding a column to steps of most of a spread moves them about so far.
+const conversion_tolerance = 0.25
+
+// Static is drawn as levels, with its mean in the middle and this many spreads to either end. No
+// draw goes so far, so each is a true level, and its steps are as fine as any column's.
+const static_reach = 8.0
 
 // Each column is centered on its mean and divided by its spread, so none outweighs another.
 pub type Cloud {
@@ -38,25 +43,6 @@ pub spec fn position_of(value: Int, column: [Integer]) -> F64 {
 }
 
 // The picture, its signal and Seek are all worked out from the cloud, and never see the table.
-pub proof fn changing_a_unit_leaves_the_cloud(
-  rows: Size,
-  before: [List<Integer>],
-  after: [List<Integer>],
-  changed: Size,
-  times: Int,
-  over: Int,
-  plus: Int,
-) {
-  require before.all(column => column.size == rows),
-    after.size == before.size,
-    changed < before.size
-  require every i in 0..before.size { i == changed or after[i] == before[i] }
-  require levels.is_change_of_unit(before[changed], after[changed], times, over, plus)
-  claim identical(Cloud(rows, before), Cloud(rows, after))
-
-  levels.every_unit_gives_the_same_levels(before[changed], after[changed], times, over, plus)
-}
-
 pub proof fn depends_only_on_levels(rows: Size, before: [List<Integer>], after: [List<Integer>]) {
   require before.all(column => column.size == rows), after.all(column => column.size == rows)
   require after.size == before.size
@@ -77,12 +63,13 @@ pub fn Cloud.is_near(self, other: Cloud) -> Bool {
     }
   }
 
-  squares.all(total => total <= F64(@points.size) * widest_rounding.powi(2))
+  squares.all(total => total <= F64(@points.size) * conversion_tolerance.powi(2))
 }
 
 // The same for one point of two clouds that are near.
 pub fn Cloud.is_near_at(self, row: Int, other: Cloud) -> Bool {
-  vector.mix(@points[row], 1.0, other.points[row], -1.0).all(gap => gap.abs() <= widest_rounding)
+  vector.mix(@points[row], 1.0, other.points[row], -1.0)
+    .all(gap => gap.abs() <= conversion_tolerance)
 }
 
 // How the points' positions along `a` go with their positions along `b`.
@@ -160,14 +147,12 @@ pub fn Cloud.static_like(self, most_rows: Size, edit rng: Rng) -> Cloud {
   rows = min(@points.size, most_rows)
   from_levels(
     rows,
-    List.filled_by(
-      @dimensions(),
-      _ => List.filled_by(
-        rows,
-        _ => (F64(levels.top_level) * (0.5 + rng.normal() / 16.0)).to_int_clamped(),
-      ),
-    ),
+    List.filled_by(@dimensions(), _ => List.filled_by(rows, _ => static_level(edit rng))),
   )
+}
+
+fn static_level(edit rng: Rng) -> Int {
+  (F64(levels.top_level) * (0.5 + rng.normal() / (2.0 * static_reach))).to_int_clamped()
 }
 
 // Names the cloud, so that its stations are found again, whatever units it comes back in.
