@@ -3,7 +3,7 @@
 import ./cloud { Cloud }
 import ./column
 import ./number
-import ./sheet
+import ./outline { Outline }
 import ./source { Source }
 
 // This many cells show whether two columns hold the same.
@@ -16,7 +16,7 @@ pub fn carried(from: Source, text: Str) -> Source {
   if text == from.text { return from }
   var next = Source { text, title: from.title }
   if from.has_header is none and from.measured.is_empty() { return next }
-  (before, after) = (Outline(from), Outline(Source { ..from, text }))
+  (before, after) = (Profile(from), Profile(Source { ..from, text }))
   pairs = pair_up(before, after)
   has_most_cells =
     pairs.count(pair => pair.shares_cells or pair.is_converted) * 2 > before.columns.size
@@ -41,26 +41,24 @@ pub fn carried(from: Source, text: Str) -> Source {
   next
 }
 
-// `names` is empty if the table has none. `top` is the same, or else has names that are too few.
-type Outline { names: List<Text>, top: List<Text>, rows: List<List<Text>>, columns: List<Contents> }
+// What a table is known by. `names` is empty if it has none. `top` is the same, or else has names
+// that are too few.
+type Profile { names: List<Text>, top: List<Text>, rows: List<List<Text>>, columns: List<Contents> }
 
-fn Outline.new(from: Source) -> Outline {
-  var all = sheet.rows_of(from.text)
-  short = from.short_header_among(all)
-  names: List<Text> = if from.header_among(all) is some(at) { all.remove(at).cells } else { [] }
-  width = if names.is_empty() {
-    column.commonest(all.map(row => row.cells.size)) else 0
-  } else {
-    names.size
+fn Profile.new(from: Source) -> Profile {
+  outline = Outline(from)
+  names: List<Text> = outline.header?.cells else []
+  Profile {
+    top: outline.short_header?.row.cells else names,
+    names,
+    rows: outline.rows.map(row => row.cells),
+    columns: List.filled_by(outline.width, position => Contents(outline.cells_at(position))),
   }
-
-  columns = List.filled_by(width, position => Contents(all.map(row => Text(row.cell(position)))))
-  Outline { top: short?.row.cells else names, names, rows: all.map(row => row.cells), columns }
 }
 
 // Whether the first row is still the one that was marked as names. It may have gained or lost
 // columns, or else been mended above much the same rows.
-fn has_same_top(before: Outline, after: Outline) -> Bool {
+fn has_same_top(before: Profile, after: Profile) -> Bool {
   (were, are) = (before.top.map(first_word), after.top.map(first_word))
   if were.filter(word => are.has(word)) == are or are.filter(word => were.has(word)) == were {
     return true
@@ -81,7 +79,7 @@ fn first_word(name: Text) -> Text {
 data Pair { before: Int, after: Int, is_named_alike: Bool, shares_cells: Bool, is_converted: Bool }
 
 // The likeliest pairs are made first, and each column is in one at most.
-fn pair_up(before: Outline, after: Outline) -> List<Pair> {
+fn pair_up(before: Profile, after: Profile) -> List<Pair> {
   var ranked = List<((Bool, Bool, Int, Int), Pair)>()
   for from, was in before.columns {
     for to, now in after.columns {

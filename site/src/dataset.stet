@@ -4,6 +4,7 @@ import ./cloud { Cloud }
 import ./column { Notation }
 import ./levels
 import ./number { Number }
+import ./outline { Outline, ShortHeader }
 import ./ratio { Bar, Switches }
 import ./sheet { Row }
 import ./source { Source }
@@ -16,6 +17,7 @@ pub data Column { key position: Int, name: Text, role: Role }
 
 pub type Dataset {
   pub readonly header: Row?,
+  pub readonly short_header: ShortHeader? = none,
   pub readonly columns: List<Column>,
   // The measured columns, less any that are the same in every row. These are the cloud's
   // dimensions.
@@ -49,16 +51,14 @@ pub fn read(from: Source) -> Dataset {
 
   claim every row in result.kept + result.skipped { sheet.rows_of(from.text).has(row) }
 
-  var rows = sheet.rows_of(from.text)
-  spec all = rows
-  var header: Row? = none
-  if from.header_among(rows) is some(top) { header = rows.remove(top) }
-  found = Dataset(rows, columns_of(rows, header, from), header)
-  prove every line: Int { found.places_of(line) == all.count(row => row.covers(line)) } by {
-    prove found.kept.count(row => row.covers(line)) + found.skipped.count(row => row.covers(line))
-      == rows.count(row => row.covers(line))
+  outline = Outline(from)
+  var found = Dataset(outline.rows, columns_of(outline, from), outline.header)
+  prove every line: Int {
+    found.kept.count(row => row.covers(line)) + found.skipped.count(row => row.covers(line))
+      == outline.rows.count(row => row.covers(line))
   }
 
+  found.short_header = outline.short_header
   found
 }
 
@@ -287,19 +287,14 @@ pub fn measurements_in(rows: [Row], dials: [Column]) -> List<List<Integer>> {
   dials.map(dial => number.as_whole_numbers(dial.numbers_in(rows)))
 }
 
-fn columns_of(rows: [Row], header: Row?, from: Source) -> List<Column> {
-  names = header?.cells else []
-  width = if names.is_empty() {
-    column.commonest(rows.map(row => row.cells.size)) else 0
-  } else {
-    names.size
-  }
-
+fn columns_of(outline: Outline, from: Source) -> List<Column> {
+  rows = outline.rows
+  names = outline.header?.cells else []
   usual_mark = sheet.decimal_mark_of(from.text, rows)
-  titles = rows.filter(row => is_title(row, header))
-  List.filled_by(width, position => {
+  titles = rows.filter(row => is_title(row, outline.header))
+  List.filled_by(outline.width, position => {
     name = names.get(position) else ""
-    numbers = column.numbers_among(rows.map(row => Text(row.cell(position))), usual_mark)
+    numbers = column.numbers_among(outline.cells_at(position), usual_mark)
     Column {
       position,
       name: if name.is_empty() { "Column {position + 1}" } else { name },

@@ -8,7 +8,7 @@ import widgets/dialog
 import ./choices
 import ./dataset { Dataset }
 import ./library
-import ./sheet
+import ./outline { ShortHeader }
 import ./skipped { SkippedRows }
 import ./source { Source }
 import ./tables
@@ -113,8 +113,8 @@ view Form(first: Source, edit has_changes: Bool) {
         table={@preview}
         on.choose={@chosen = value}
       />
-      if words_for_short_header(@previewed, @preview) is some(words) {
-        <p id="short-header" class="alert" role="status">{words}</p>
+      if @preview.short_header is some(short) {
+        <p id="short-header" class="alert" role="status">{words_for_short_header(short)}</p>
       }
       if words_for_joined(@preview.joined_lines()) is some(words) {
         <p id="joined" class="alert" role="status" tabindex="0">{words}</p>
@@ -233,10 +233,7 @@ view Choices(given: Source, table: Dataset, on.choose: Source) {
   </fieldset>
 }
 
-fn words_for_short_header(given: Source, table: Dataset) -> Text? {
-  // This saves cutting up a long table again.
-  if given.has_header != true or table.header is not none { return none }
-  short = try given.short_header_among(sheet.rows_of(given.text))
+fn words_for_short_header(short: ShortHeader) -> Text {
   "Line {short.row.line} has {short.names} names for {short.columns} columns. Give each column a name, and they'll be used."
 }
 
