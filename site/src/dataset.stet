@@ -1,9 +1,9 @@
 // A table that has been read: its columns, the rows that are dots, and the rows that were skipped.
 import big { Integer }
 import ./cloud { Cloud }
-import ./column { Notation }
+import ./column { Notation, Numbers }
 import ./levels
-import ./number { Number }
+import ./number { DecimalMark, Number }
 import ./outline { Outline, ShortHeader }
 import ./ratio { Bar, Switches }
 import ./sheet { Row }
@@ -12,7 +12,14 @@ import ./source { Source }
 // With two columns there's only one picture, and nothing to tune.
 pub const fewest_dials = 3
 
-pub type Role = measured(Notation) | ignored | words
+pub type Role =
+  | measured(Notation)
+  // It has numbers, but has been unticked, or is a serial number.
+  | ignored
+  // It has numbers, but in so few rows that it would cost most their dots. It can still be ticked.
+  | mostly_empty
+  | words
+
 pub data Column { key position: Int, name: Text, role: Role }
 
 pub type Dataset {
@@ -288,25 +295,43 @@ pub fn measurements_in(rows: [Row], dials: [Column]) -> List<List<Integer>> {
 }
 
 fn columns_of(outline: Outline, from: Source) -> List<Column> {
-  rows = outline.rows
-  names = outline.header?.cells else []
-  usual_mark = sheet.decimal_mark_of(from.text, rows)
-  titles = rows.filter(row => is_title(row, outline.header))
+  usual_mark = sheet.decimal_mark_of(from.text, outline.rows)
+  titles = outline.rows.filter(row => is_title(row, outline.header))
   List.filled_by(outline.width, position => {
-    name = names.get(position) else ""
-    numbers = column.numbers_among(outline.cells_at(position), usual_mark)
+    name = outline.header?.cell(position) else ""
     Column {
       position,
       name: if name.is_empty() { "Column {position + 1}" } else { name },
-      role: match numbers {
-        none => :words
-        some(found) => {
-          in_titles = titles.count(row => found.notation.read(row.cell(position)) is not none)
-          is_sparse = (found.count - in_titles) * 2 < rows.size - titles.size
-          is_measured = from.measures(position, names.get(position), is_sparse: is_sparse)
-          if is_measured { :measured(found.notation) } else { :ignored }
-        }
-      },
+      role: role_of(position, outline, titles, usual_mark, from.measured.get(position)),
     }
   })
+}
+
+// `tick` is the person's choice, if they've made one.
+fn role_of(
+  position: Int,
+  outline: Outline,
+  titles: [Row],
+  usual_mark: DecimalMark,
+  tick: Bool?,
+) -> Role {
+  Numbers { notation, count } =
+    column.numbers_among(outline.cells_at(position), usual_mark) else return :words
+  if tick is some(is_ticked) {
+    return if is_ticked { :measured(notation) } else { :ignored }
+  }
+
+  if has_serial_name(position, outline.header) { return :ignored }
+  in_titles = titles.count(row => notation.read(row.cell(position)) is not none)
+  if (count - in_titles) * 2 < outline.rows.size - titles.size {
+    :mostly_empty
+  } else {
+    :measured(notation)
+  }
+}
+
+// R and pandas write their serial numbers first, under an empty name.
+fn has_serial_name(position: Int, header: read Row?) -> Bool {
+  name = header?.cell(position) else return false
+  column.is_serial_number(name) or (position == 0 and name.is_empty())
 }

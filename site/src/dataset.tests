@@ -44,6 +44,29 @@ test "a gap in an ignored column doesn't cost a row" {
   expect not found.can_be_tuned()
 }
 
+fn roles_in(table: Dataset) -> List<Text> {
+  table.columns.map(column => match column.role {
+    :measured(_) => "measured"
+    :ignored => "ignored"
+    :mostly_empty => "mostly empty"
+    :words => "words"
+  })
+}
+
+test "a serial number starts out unmeasured, and a person's tick comes before that guess" {
+  rows = "1,2,3,4\n5,6,7,9"
+  expect roles_in(with_ticks(",ID,ID,Length\n{rows}", [1]))
+    == ["ignored", "measured", "ignored", "measured"]
+  expect roles_in(table_of(rows)) == ["measured", "measured", "measured", "measured"]
+}
+
+// A saved table may be opened with its mostly empty columns ticked, and the others mustn't be.
+test "a column is left out as mostly empty only if nothing else leaves it out" {
+  text = "a,b,Chips,ID,Ribs\n1,2,3,4,5\n2,1,,,\n4,4,,,"
+  found = read(Source { text, measured: Map.of([4], position => (position, false)) })
+  expect roles_in(found) == ["measured", "measured", "mostly empty", "ignored", "ignored"]
+}
+
 test "a column that never varies gets no dial" {
   found = table_of("a,b,c,d\n1,5,2,3\n2,5.0,1,4")
   expect found.dials.map(dial => dial.name) == ["a", "c", "d"]

@@ -43,10 +43,7 @@ pub fn reopened(given: Source) -> (Source, Dataset)? {
   // It may have been saved when columns that are mostly empty started out measured.
   var ticked = given
   for column in table.columns {
-    name = table.header?.cell(column.position)
-    if column.role is :ignored and given.measures(column.position, name) {
-      ticked.measured[column.position] = true
-    }
+    if column.role is :mostly_empty { ticked.measured[column.position] = true }
   }
 
   as_it_was = dataset.read(ticked)
