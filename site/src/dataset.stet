@@ -79,8 +79,8 @@ pub fn Dataset.new(rows: [Row], columns: List<Column>, header: Row?) -> Dataset 
   claim result.columns == columns and result.header == header
 
   spec usual = sheet.usual_of(cell_counts_in(rows, header))
-  claim result.kept == rows.filter(row => has_every_number(row, columns, usual))
-  claim result.skipped == rows.filter(row => not has_every_number(row, columns, usual))
+  claim result.kept == rows.filter(row => deserves_a_dot(row, columns, usual))
+  claim result.skipped == rows.filter(row => not deserves_a_dot(row, columns, usual))
 
   // No row is lost, and none counts twice.
   claim result.cloud.points.size + result.skipped.size == rows.size
@@ -231,12 +231,14 @@ pub fn Dataset.reason_for_skipping(self, row: Row) -> Text {
 
 // A row is complete if it has a number in each measured column, and isn't too long.
 fn is_complete(row: Row, columns: [Column], usual_cells: Int) -> Bool {
-  claim result == has_every_number(row, columns, usual_cells)
+  claim result == deserves_a_dot(row, columns, usual_cells)
 
   not row.is_too_long(columns.size, usual_cells) and columns.all(column => column.is_filled_in(row))
 }
 
-pub spec fn has_every_number(row: Row, columns: [Column], usual_cells: Int) -> Bool {
+// README.md's rule, said apart from the code that it checks. Extra cells have to be empty, and no
+// more than most rows have.
+pub spec fn deserves_a_dot(row: Row, columns: [Column], usual_cells: Int) -> Bool {
   (row.cells.size <= columns.size
       or (not row.reaches_past(columns.size) and row.cells.size <= usual_cells))
     and every column in columns {

@@ -2,7 +2,7 @@
 import big { Integer }
 import ./cloud
 import ./clouds { Clouds, has_logarithms, position_by_ratio }
-import ./dataset { Column, Dataset, cell_counts_in, has_every_number, measurements_in }
+import ./dataset { Column, Dataset, cell_counts_in, deserves_a_dot, measurements_in }
 import ./levels
 import ./number { Number, as_whole_numbers, smallest_place }
 import ./ratio
@@ -216,16 +216,16 @@ pub proof fn the_same_rows_are_kept(rows: [Row], new_rows: [Row], change: Change
   require change.fits(), new_rows.size == rows.size
   require every i, row in rows { change.turns(row, new_rows[i]) }
 
-  spec kept = rows.filter(row => has_every_number(row, change.before, usual))
-  spec new_kept = new_rows.filter(row => has_every_number(row, change.after, usual))
+  spec kept = rows.filter(row => deserves_a_dot(row, change.before, usual))
+  spec new_kept = new_rows.filter(row => deserves_a_dot(row, change.after, usual))
   claim new_kept.size == kept.size
   claim every i, row in kept { change.turns(row, new_kept[i]) }
 
   if rows.is_empty() { return }
   spec last = rows.size - 1
   the_same_rows_are_kept(rows[..last], new_rows[..last], change, usual)
-  prove has_every_number(rows[last], change.before, usual)
-    == has_every_number(new_rows[last], change.after, usual)
+  prove deserves_a_dot(rows[last], change.before, usual)
+    == deserves_a_dot(new_rows[last], change.after, usual)
 }
 
 // Of the first `count` columns, the same ones are dials, and those have the same levels.
