@@ -5,7 +5,7 @@ import ./kinship { Kinship }
 import ./pointing
 import ./ratio { Switches }
 import ./samples { Sample }
-import ./shelves { Home }
+import ./shelves { Earlier }
 import ./source { Source }
 import ./stations
 import ./switches
@@ -30,20 +30,20 @@ pub fn tune_in(given: Source, table: Dataset) {
   require table.can_be_tuned()
 
   // It may be an edit or a conversion of the table that it replaces, or of the one that's showing.
-  var earlier = List<(Home, Kinship)>()
+  var earlier = List<Earlier>()
   waiting = switches.kept_for(table)
   var by_ratio = waiting
   if tables.own is some(own) and (tables.sample is not none or own != tables.source) {
     replaced = dataset.read(own)
     if kinship.between(replaced, table) is some(kin) {
-      earlier.push((:own(replaced.cloud.fingerprint()), kin))
+      earlier.push(Earlier { home: :own(replaced.cloud.fingerprint()), kin })
       by_ratio = kin.carry_switches(switches.kept_for(replaced), waiting: waiting)
     }
   }
 
   with_showing = kinship.between(tuner.table, table)
   if with_showing is some(kin) {
-    earlier.push((stations.home, kin))
+    earlier.push(Earlier { home: stations.home, kin })
 
     // The switches that are showing come first, so that the picture stays.
     by_ratio = kin.carry_switches(tuner.by_ratio, waiting: waiting)

@@ -3,15 +3,15 @@ import storage
 import widgets/toasts
 import ./band { Band, Objection, Station, Verdict }
 import ./clouds { Clouds }
-import ./find { Find, merged, undone }
-import ./kinship { Kinship }
+import ./find { Find, undone }
+import ./kinship
 import ./seeker
-import ./shelves { Filed, Home, Shelves }
+import ./shelves { Earlier, Formers, Home, Shelves }
 import ./tables
 import ./tuner
 
-live stored = storage.slot("stations", Shelves {})
-live shelves = parted(@stored.value)
+live stored = storage.slot("stations", Shelves())
+live shelves = upgraded(@stored.value)
 pub live fingerprint = tuner.table.cloud.fingerprint()
 
 pub live home: Home = if tables.sample is some(sample) {
@@ -20,12 +20,12 @@ pub live home: Home = if tables.sample is some(sample) {
   :own(@fingerprint)
 }
 
-live shelf = @shelves.under(@home.key())
+live shelf = @shelves.at(@home)
 
 pub live band = band_of(@shelf)
 
 // For each touch-up that can still be undone, its station on every shelf as it would be without it.
-var undoable = Map<Int, Filed>()
+var undoable = Map<Int, Formers>()
 
 fn band_of(finds: [Find]) -> Band { Band(clouds_for(finds), finds) }
 
@@ -40,16 +40,13 @@ fn clouds_for(finds: [Find]) -> Clouds {
 pub fn offer(find: Find) -> Verdict {
   var larger = copy @band
   verdict = larger.admit(find, :seek)
-  if verdict == :saved { shelve(@home.key(), @shelf + [find]) }
+  if verdict == :saved { shelve(@shelf + [find]) }
   verdict
 }
 
 pub fn rename(id: Int, name: Str) {
   if name.is_blank() { return }
-  shelve(
-    @home.key(),
-    @shelf.map(find => if find.id == id { Find { ..find, name: name.trim() } } else { find }),
-  )
+  shelve(@shelf.map(find => if find.id == id { Find { ..find, name: name.trim() } } else { find }))
 }
 
 // Moves a station to the picture that's showing.
@@ -66,9 +63,9 @@ pub action touch_up(id: Int) {
   }
 
   (touched_at, hidden) = (copy @home, copy @band.hidden)
-  @undoable[number] = copies_of(id)
-  change(it => it.touch_ups = number)
-  shelve(@home.key(), @band.shelf_with(@shelf, kept))
+  @undoable[number] = @shelves.formers_of(id)
+  finds = @band.shelf_with(@shelf, kept)
+  upgrade_and_change(it => it.touch_up(touched_at, finds, number))
   seeker.note("Kept this view as {kept.name}, with a signal of {tuner.strength}.")
   is_undone = await toasts.show_with_button("Touched up {kept.name}.", "Undo")
   formers = @undoable.swap_remove(number) else panic("only this touch-up removes it")
@@ -76,13 +73,13 @@ pub action touch_up(id: Int) {
 }
 
 // `hidden` is the finds that were hidden before the touch-up, and so may be hidden again.
-fn undo_touch_up(kept: Find, touched_at: Home, formers: Filed, hidden: [Find]) {
+fn undo_touch_up(kept: Find, touched_at: Home, formers: Formers, hidden: [Find]) {
   if not @shelves.waiting_at(touched_at).any(find => find.id == kept.id) {
     refuse("{kept.name} has been forgotten.")
     return
   }
 
-  finds = undone(@shelf, formers.get(@home.key()) else [], kept.touch_up)
+  finds = undone(@shelf, formers.at(@home), kept.touch_up)
   former: read Find? = finds.first_where(find => find.id == kept.id)
   if former is some(find) and @band.shows(find.id) {
     alike = Band(clouds_for(@shelf + [find]), @shelf).too_like(find)
@@ -92,20 +89,8 @@ fn undo_touch_up(kept: Find, touched_at: Home, formers: Filed, hidden: [Find]) {
     }
   }
 
-  for key, copies in formers {
-    shelve(key, undone(@shelves.under(key), copies, kept.touch_up))
-  }
-
+  upgrade_and_change(it => it.undo_touch_up(formers, kept.touch_up))
   seeker.note("{former?.name else kept.name} has its former view again.")
-}
-
-fn copies_of(id: Int) -> Filed {
-  var copies = Map<Text, List<Find>>()
-  for key, finds in @shelves.finds {
-    if finds.first_where(find => find.id == id) is some(find) { copies[key] = [find] }
-  }
-
-  copies
 }
 
 // On a phone, the line under the buttons is out of sight from the cards.
@@ -128,18 +113,15 @@ pub action forget(id: Int) {
   station = copy (@band.stations.first_where(each => each.find.id == id) else return)
   forgotten = station.find
   (forgotten_at, table, hidden) = (copy @home, copy tuner.table, copy @band.hidden)
-  change(it => it.forget(forgotten_at, id))
+  upgrade_and_change(it => it.forget(forgotten_at, id))
   if tuner.taken_from == id { tuner.leave_station() }
   if not await toasts.show_with_button("Forgot {forgotten.name}.", "Undo") { return }
-  if forgotten_at is :own(_) { change(it => it.forgotten.retain(other => other != id)) }
+  upgrade_and_change(it => it.unforget(forgotten_at, id))
   if forgotten_at != @home or has_moved(station) {
     // Another table has been opened since. The station is judged again when its own comes back,
     // and at once if this is an edit of it.
-    shelve(forgotten_at.key(), @shelves.under(forgotten_at.key()) + [forgotten])
-    if kinship.between(table, tuner.table) is some(kin) {
-      shelve(@home.key(), merged(@shelf, carried([forgotten], kin)))
-    }
-
+    (open, kin) = (copy @home, kinship.between(table, tuner.table))
+    upgrade_and_change(it => it.put_back(forgotten_at, forgotten, open, kin))
     return
   }
 
@@ -151,7 +133,7 @@ pub action forget(id: Int) {
   )
   restored = band_of(finds)
   if restored.shows(id) {
-    shelve(@home.key(), finds)
+    shelve(finds)
   } else if restored.too_like(forgotten).first_where(find => find.touch_up > 0) is some(other) {
     toasts.show("{forgotten.name} can't come back, since it's too like {other.name}.")
   } else {
@@ -166,47 +148,30 @@ fn has_moved(station: Station) -> Bool {
     and (not tuner.clouds.allow(by_ratio) or tuner.clouds.by(by_ratio).value != station.cloud.value)
 }
 
-// An edit or a rounding gives a table a new home, so its stations have to be carried over. They're
-// judged again, and of two that are alike, the earlier home's is shown. But one that only a sample
-// has comes last, so that it can't hide one of the person's own.
-pub fn hand_on(from: [(Home, Kinship)], to: Home) {
-  handed = carried_from(@shelves.finds, from)
-  key = to.key()
-  for _, edit formers in @undoable {
-    formers[key] = merged(carried_from(formers, from), formers.get(key) else [])
-  }
-
-  if handed.is_empty() and @shelves.under(key).is_empty() { return }
-  waiting = if from.is_empty() { @shelves.under(key) } else { @shelves.waiting_at(to) }
-  own = carried_from(@shelves.finds, from.filter(((earlier, _)) => earlier is :own(_))) + waiting
-  finds = merged(handed, waiting).sorted_by(find => own.all(other => other.id != find.id))
-  change(it => it.stock(to, finds))
+// An edit or a rounding gives a table a new home, so its stations have to be carried over.
+pub fn hand_on(from: [Earlier], to: Home) {
+  for _, edit formers in @undoable { formers.hand_on(from, to) }
+  finds = @shelves.handed_on(from, to)
+  if finds.is_empty() and @shelves.at(to).is_empty() { return }
+  upgrade_and_change(it => it.stock(to, finds))
 }
 
-fn carried_from(filed: Filed, from: [(Home, Kinship)]) -> List<Find> {
-  from.flat_map(((earlier, kin)) => carried(filed.get(earlier.key()) else [], kin))
+// Replaces the open table's shelf.
+fn shelve(finds: [Find]) {
+  open = copy @home
+  upgrade_and_change(it => it.put(open, finds))
 }
 
-fn carried(finds: [Find], kin: Kinship) -> List<Find> {
-  finds.filter_map(find => Find {
-    ..find,
-    plane: try kin.carry(find.plane),
-    start: try kin.carry(find.start),
-    by_ratio: kin.carry_switches(find.by_ratio),
-  })
+// Old storage is read as it would be once it's up to date, and is saved so at the first change.
+fn upgraded(take found: Shelves) -> Shelves {
+  found.upgrade_old_storage(tables.own is not none)
+  found
 }
 
-fn shelve(key: Text, finds: List<Find>) { change(it => it.finds[key] = copy finds) }
-
-fn change(make_change: pure fn(edit Shelves)) {
+fn upgrade_and_change(change: pure fn(edit Shelves)) {
   has_own = tables.own is not none
   @stored.change(it => {
-    it.part(has_own)
-    make_change(edit it)
+    it.upgrade_old_storage(has_own)
+    change(edit it)
   })
-}
-
-fn parted(take found: Shelves) -> Shelves {
-  found.part(tables.own is not none)
-  found
 }
