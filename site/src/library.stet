@@ -5,11 +5,12 @@ import ./kinship { Kinship }
 import ./pointing
 import ./ratio { Switches }
 import ./samples { Sample }
-import ./shelves { Earlier }
+import ./shelves { Earlier, Home }
 import ./source { Source }
 import ./stations
 import ./switches
 import ./tables
+import ./touch_up
 import ./tuner
 
 pub fn open_sample(chosen: Sample) {
@@ -49,7 +50,9 @@ pub fn tune_in(given: Source, table: Dataset) {
     by_ratio = kin.carry_switches(tuner.by_ratio, waiting: waiting)
   }
 
-  stations.hand_on(earlier, :own(table.cloud.fingerprint()))
+  home = Home.own(table.cloud.fingerprint())
+  stations.hand_on(earlier, home)
+  touch_up.hand_on_undos(earlier, home)
   show_own(given, table, with_showing, by_ratio)
 }
 

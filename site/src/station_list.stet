@@ -5,11 +5,13 @@ import router
 import ./band { Station }
 import ./colors
 import ./find { Find }
+import ./forgetting
 import ./paint
 import ./plane { Axis, Plane }
 import ./recipe
 import ./shadow
 import ./stations
+import ./touch_up
 import ./tuner
 
 const thumbnail_width = 200.0
@@ -112,7 +114,7 @@ view Card(station: Station) {
     <button
       class="ghost icon small"
       aria-label="Forget {@name}"
-      on.click={stations.forget(station.find.id)}
+      on.click={forgetting.forget(station.find.id)}
     >
       <Icon name={icons.x}/>
     </button>
@@ -120,7 +122,7 @@ view Card(station: Station) {
       <button
         class="keep small"
         aria-label="Keep this view as {@name}"
-        on.click={stations.touch_up(station.find.id)}
+        on.click={touch_up.keep_view(station.find.id)}
       >
         "Keep this view"
       </button>

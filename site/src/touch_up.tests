@@ -1,4 +1,3 @@
-// Keeping a view of one's own as a station.
 import test_tabs { BrowserTab, css, wait }
 import ./helpers {
   bell_rows, csv_of, five_shells, lines_of, mended_seashells, seashells, striped_rows,
