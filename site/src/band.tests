@@ -1,17 +1,13 @@
 import random
 import ./helpers {
-  bell_rows, cloud_of_rows, clouds_of, csv_of, facing, find_of, grown_rows, planted_rows,
-  striped_rows, with_stripes,
+  bell_rows, cloud_of_rows, clouds_of, clumps, csv_of, facing, find_of, grown_rows, planted_rows,
+  ring, static, striped_rows, with_stripes,
 }
 import ./hunt
 import ./ratio { Switches }
 import ./shadow
 import ./spread
 import ./vector
-
-const ring = facing(0, 1)
-const clumps = facing(2, 3)
-const static = facing(4, 5)
 
 fn plain_band(cloud: Cloud, finds: [Find]) -> Band { Band(Clouds.without_ratios(cloud), finds) }
 

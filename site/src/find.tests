@@ -1,8 +1,4 @@
-import ./helpers { facing, find_of }
-
-const ring = facing(0, 1)
-const clumps = facing(2, 3)
-const static = facing(4, 5)
+import ./helpers { clumps, facing, find_of, ring, static }
 
 test "a station that comes back has its old angle, and the name that it was given" {
   (plain, named) = (find_of(1, ring, static), Find { ..find_of(1, ring, static), name: "Year" })

@@ -39,11 +39,16 @@ pub fn grown_rows(count: Size = 300) -> List<List<F64>> {
 pub fn planted_rows(count: Size = 300) -> List<List<F64>> {
   var rng = random.new(1)
   List.filled_by(count, i => {
-    ring = on_circle(tau * rng.float(), 0.05, edit rng)
-    clumps = on_circle(tau * F64(i % 3) / 3.0, 0.15, edit rng)
-    ring + clumps + vector.at_random(2, edit rng)
+    on_ring = on_circle(tau * rng.float(), 0.05, edit rng)
+    in_clump = on_circle(tau * F64(i % 3) / 3.0, 0.15, edit rng)
+    on_ring + in_clump + vector.at_random(2, edit rng)
   })
 }
+
+// The views of those three.
+pub const ring = facing(0, 1)
+pub const clumps = facing(2, 3)
+pub const static = facing(4, 5)
 
 // Unrelated bell-shaped columns. Where `is_large`, a row is four spreads larger in the first three.
 pub fn bell_rows(
