@@ -3,7 +3,7 @@
 //
 // A find gets these checks, in this order, and the first that it fails is the reason that's given.
 //   From Seek (`judge`):          switches, repeat, likeness, score
-//   From storage (`judge`):       switches, likeness, score
+//   From storage (`judge`):       switches, likeness, score. `Band.new` first drops a damaged one.
 //   A touch-up (`objection_to`):  score, likeness. Its switches are showing, so they're allowed.
 import ./cloud { Cloud }
 import ./clouds { Clouds }

@@ -86,6 +86,7 @@ pub data Earlier { home: Home, kin: Kinship }
 // The finds that a table opens with: those of its earlier states, and those that it had before. Of
 // two that are alike the band shows the first, so any that only a sample has come last.
 pub fn Shelves.handed_on(self, from: [Earlier], to: Home) -> List<Find> {
+  // Only an edit leaves out the stations that were forgotten on another state of the table.
   waiting = if from.is_empty() { @at(to) } else { @waiting_at(to) }
   var handed = List<Find>(), own_ids = Set.of(waiting.map(find => find.id))
   for earlier in from {
